@@ -1,0 +1,97 @@
+// When a crop is ready, going by the warmth that it gathers in the bed.
+
+import json { Json }
+import ./climate { Temperature, Weather }
+import ./units { Count, Day, Span }
+
+pub data Growth {
+  base: Temperature,             // it doesn't grow below this
+  ceiling: Temperature? = none,  // it grows no faster above this
+  degree_days: Count,            // the warmth that it needs, from the day that it goes in the bed
+  harvest_days: Count,           // how long it stays fit to pick
+  coldest: Temperature? = none,  // a lower low ends it
+  hottest: Temperature? = none,  // a higher high ends it
+} where ceiling is not some(top) or top > base, "has a ceiling that isn't above its base"
+
+pub Growth is Json
+
+// Two places hold the mean of two temperatures exactly.
+type DegreeDays = Decimal(2)
+type DayOfWarmth = DegreeDays where 0 <= it <= 400
+
+fn Growth.capped(self, temperature: Temperature) -> Temperature {
+  if @ceiling is some(top) and temperature > top { top } else { temperature }
+}
+
+// How far the day's mean temperature is above the base.
+fn Growth.warmth(self, day: Weather) -> DayOfWarmth {
+  mean_hundredths = (@capped(day.low).units + @capped(day.high).units) * 5
+  DegreeDays.units(max(mean_hundredths - @base.units * 10, 0))
+}
+
+fn Growth.warmth_needed(self) -> DegreeDays { DegreeDays.units(@degree_days * 100) }
+
+fn Growth.survives(self, day: Weather) -> Bool {
+  is_too_cold = @coldest is some(limit) and day.low < limit
+  is_too_hot = @hottest is some(limit) and day.high > limit
+  not is_too_cold and not is_too_hot
+}
+
+spec fn Growth.is_ripe_after(self, days: [Weather]) -> Bool {
+  days.sum(day => @warmth(day)) >= @warmth_needed()
+}
+
+// The first morning on which the crop has all its warmth, if it lives that long.
+fn Growth.ripening_day(self, weather: [Weather], planted: Day) -> Day? {
+  require 0 <= planted < weather.size
+  claim if result is some(ripe) {
+    planted < ripe <= weather.size
+      and @is_ripe_after(weather[planted..ripe])
+      and not @is_ripe_after(weather[planted..ripe - 1])
+      and every day in planted..ripe { @survives(weather[day]) }
+  }
+
+  var gathered: DegreeDays = 0
+  for day in planted..weather.size {
+    invariant gathered == weather[planted..day].sum(past => @warmth(past))
+    invariant gathered < @warmth_needed()
+    invariant every past in planted..day { @survives(weather[past]) }
+
+    if not @survives(weather[day]) { return none }
+    gathered += @warmth(weather[day])
+    if gathered >= @warmth_needed() { return day + 1 }
+  }
+
+  none
+}
+
+// The days on which a crop that goes in the bed on `planted` can be picked. `weather` has an item
+// for each day of the season.
+pub fn Growth.harvest_window(self, weather: [Weather], planted: Day) -> Span? {
+  require 0 <= planted < weather.size
+
+  // It opens as soon as the crop is ripe, and no sooner.
+  claim if result is some(window) {
+    planted < window.first
+      and window.last < weather.size
+      and @is_ripe_after(weather[planted..window.first])
+      and not @is_ripe_after(weather[planted..window.first - 1])
+  }
+
+  // Nothing is picked once it's too old, or after weather that would have ruined it.
+  claim if result is some(window) {
+    window.last < window.first + @harvest_days
+      and every day in planted..=window.last { @survives(weather[day]) }
+  }
+
+  ripe = try @ripening_day(weather, planted)
+  var end = ripe
+  while end < weather.size and end - ripe < @harvest_days and @survives(weather[end]) {
+    invariant ripe <= end <= weather.size and end - ripe <= @harvest_days
+    invariant every day in ripe..end { @survives(weather[day]) }
+
+    end += 1
+  }
+
+  if end > ripe { Span { first: ripe, last: end - 1 } } else { none }
+}

@@ -1,0 +1,14 @@
+// The numbers that the rest of the program counts in.
+
+// A number that the grower gives. The limit is far beyond any farm, and keeps products exact.
+pub type Count = Int where 1 <= it <= 1_000_000
+
+// Days since the season's start, which is day 0. A past crop's days may be negative.
+pub type Day = Int
+
+// A run of days or of feet, which includes both of its ends.
+pub data Span { first: Int, last: Int } where first <= last
+
+pub fn Span.length(self) -> Int { @last - @first + 1 }
+
+pub fn Span.has(self, point: Int) -> Bool { @first <= point <= @last }
