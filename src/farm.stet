@@ -1,0 +1,63 @@
+// What the grower supplies, with names looked up and dates turned into days of the season.
+
+import json { Json }
+import time
+import ./climate { Weather }
+import ./growth { Growth }
+import ./units { Count, Day, Span }
+
+pub data Farm {
+  season: Season,
+  shares: Count,
+  variety: Count,  // a box with fewer different crops is thin
+  trays: Size,
+  beds: List<Bed>,
+  goals: List<Goal>,  // one for each crop that's wanted, most important first
+}
+
+pub data Season {
+  start: time.Date,
+  field_opens: Size,
+  first_box: Size,
+  weeks: Size,
+  weather: List<Weather>,  // for each day from the start to the last box
+}
+
+// Weeks count from 0, which has the first box.
+pub fn Season.box_day(self, week: Int) -> Day { @first_box + 7 * week }
+
+pub fn Season.date(self, day: Day) -> time.Date {
+  @start.plus_days(day) else panic("the season lies between two dates")
+}
+
+pub data Bed { name: Text, feet: Count, history: List<PastCrop> = [] }
+
+// A past crop holds its feet on every day up to `cleared`, which may be in this season.
+pub data PastCrop { family: Family, feet: Span, cleared: Day }
+
+pub type RestYears = Int where 0 <= it <= 1_000_000
+pub data Family { name: Text, rest_years: RestYears }
+
+pub data Crop {
+  name: Text,
+  family: Family,
+  growth: Growth,
+  harvest: Harvest,
+  seedlings: Seedlings? = none,  // none if it's sown straight in the bed
+}
+
+pub type Hundredths = Decimal(2)
+pub type PerFoot = Hundredths where 0.01 <= it <= 1_000_000
+
+// A crop that's picked once, like a carrot, yields its portions once, for any of the boxes in its
+// window. One that's picked weekly, like kale, yields them for each box, and none carry over.
+pub type Picked = once | weekly
+
+pub data Harvest { picked: Picked, portions_per_foot: PerFoot }
+pub data Seedlings { days: Count, cells_per_foot: PerFoot, cells_per_tray: Count }
+
+pub Harvest is Json
+pub Seedlings is Json
+
+// `portions` says how many each share should get, week by week.
+pub data Goal { crop: Crop, portions: List<Size> }

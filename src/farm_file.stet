@@ -1,0 +1,181 @@
+// Reads the grower's JSON file. README.md describes its fields.
+
+import json { Json }
+import scan
+import time { Date }
+import unicode
+import ./climate { Climate }
+import ./farm { Bed, Crop, Family, Farm, Goal, Harvest, PastCrop, RestYears, Season, Seedlings }
+import ./growth { Growth }
+import ./units { Count, Span }
+
+pub data Mistake { message: Text }
+
+// A plan is for one season, though it may start the year before. More is a mistyped year.
+const max_season_days = 731
+
+type Name = Text where is_name(it), "must be a name, on one line"
+
+fn is_name(text: Str) -> Bool {
+  not text.is_blank() and not text.chars.any(char => char.is_unsafe_to_print())
+}
+
+data FarmEntry {
+  season: SeasonEntry,
+  shares: Count,
+  variety: Count,
+  trays: Size = 0,
+  temperatures: Climate,
+  rest_years: Map<Text, RestYears>,
+  beds: List<BedEntry>,
+  crops: List<CropEntry>,
+  goals: List<GoalEntry>,
+}
+
+data SeasonEntry { start: Date, field_opens: Date?, first_box: Date, last_box: Date }
+  where start <= first_box <= last_box, "must have start, first_box and last_box in that order"
+
+data BedEntry { name: Name, feet: Count, history: List<PastEntry> = [] }
+data PastEntry { crop: Name, family: Name?, cleared: Date, from_foot: Count = 1, to_foot: Count? }
+data CropEntry { name: Name, family: Name, growth: Growth, harvest: Harvest, seedlings: Seedlings? }
+data GoalEntry { crop: Name, portions: Count = 1, from: Date?, to: Date?, every_weeks: Count = 1 }
+
+FarmEntry is Json
+
+pub fn parse(source: Str) -> Farm {
+  file = json.decode_strict<FarmEntry>(source) catch e {
+    fail Mistake { message: describe(e, source) }
+  }
+
+  check_distinct("families", file.rest_years.keys())
+  check_distinct("beds", file.beds.map(bed => "{bed.name}"))
+  check_distinct("crops", file.crops.map(crop => "{crop.name}"))
+  season = file.read_season()
+  crops = file.crops.map(crop => file.read_crop(crop))
+  Farm {
+    season,
+    shares: file.shares,
+    variety: file.variety,
+    trays: file.trays,
+    beds: file.beds.map(bed => file.read_bed(bed)),
+    goals: read_goals(file.goals, crops, season),
+  }
+}
+
+fn describe(e: json.Error, source: Str) -> Text {
+  message = if e.path.is_empty() { "{e.reason}" } else { "{e.path}: {e.reason}" }
+  offset = e.offset else return message
+  line = "line {scan.position(source, offset).line}"
+
+  // Some of the library's reasons give the line already.
+  if message.contains(line) { message } else { "{line}: {message}" }
+}
+
+// "Brassica" beside "brassica" would be two families, and each could follow the other with no rest.
+fn check_distinct(things: Str, names: [Text]) {
+  var seen = Set<Text>()
+  for name in names {
+    if not seen.add(unicode.name_key(name)) {
+      fail Mistake { message: "two {things} are named \"{name}\"" }
+    }
+  }
+}
+
+fn FarmEntry.read_season(self) -> Season {
+  SeasonEntry { start, first_box, last_box, .. } = @season
+  field_opens = @season.field_opens else start
+  if field_opens > last_box {
+    fail Mistake { message: "season: field_opens is after last_box" }
+  }
+
+  if time.days_between(start, last_box) > max_season_days {
+    fail Mistake { message: "season: last_box is over two years after start" }
+  }
+
+  Season {
+    start,
+    field_opens: if field_opens > start { time.days_between(start, field_opens) } else { 0 },
+    first_box: time.days_between(start, first_box),
+    weeks: time.days_between(first_box, last_box) / 7 + 1,
+    weather: start.through(last_box).map(date => climate.typical_weather(@temperatures, date)),
+  }
+}
+
+fn FarmEntry.family(self, name: Str, place: Str) -> Family {
+  rest_years = @rest_years.get(name)
+    else fail Mistake { message: "{place}: the family \"{name}\" isn't in rest_years" }
+  Family { name, rest_years }
+}
+
+fn FarmEntry.read_crop(self, entry: CropEntry) -> Crop {
+  CropEntry { name, family, growth, harvest, seedlings } = entry
+  Crop { name, family: @family(family, "crop \"{name}\""), growth, harvest, seedlings }
+}
+
+fn FarmEntry.read_bed(self, bed: BedEntry) -> Bed {
+  Bed {
+    name: bed.name,
+    feet: bed.feet,
+    history: bed.history.map(past => @read_past_crop(bed, past)),
+  }
+}
+
+fn FarmEntry.read_past_crop(self, bed: BedEntry, past: PastEntry) -> PastCrop {
+  place = "bed \"{bed.name}\", past crop \"{past.crop}\""
+  (first, last) = (past.from_foot, past.to_foot else bed.feet)
+  if not first <= last <= bed.feet {
+    fail Mistake { message: "{place}: feet {first} to {last} aren't a part of its {bed.feet} feet" }
+  }
+
+  PastCrop {
+    family: @family(@past_family_name(past, place), place),
+    feet: Span { first, last },
+    cleared: time.days_between(@season.start, past.cleared),
+  }
+}
+
+fn FarmEntry.past_family_name(self, past: PastEntry, place: Str) -> Text {
+  crop = @crops.first_where(listed => listed.name == past.crop) else {
+    return past.family
+      else fail Mistake { message: "{place}: it isn't in crops, so give its family" }
+  }
+
+  if past.family is some(given) and given != crop.family {
+    fail Mistake { message: "{place}: crops gives its family as \"{crop.family}\"" }
+  }
+
+  crop.family
+}
+
+// Merges each crop's goals into one. Where two cover the same week, the larger counts.
+fn read_goals(entries: [GoalEntry], crops: [Crop], season: Season) -> List<Goal> {
+  var goals = Map<Text, Goal>()
+  for entry in entries {
+    place = "goal for \"{entry.crop}\""
+    crop = crops.first_where(listed => listed.name == entry.crop)
+      else fail Mistake { message: "{place}: it isn't in crops" }
+    weeks = entry.weeks(season)
+    if weeks.is_empty() {
+      fail Mistake { message: "{place}: no box falls within its dates" }
+    }
+
+    edit goal =
+      goals.get_or_insert(crop.name, Goal { crop, portions: List.filled(season.weeks, 0) })
+    for week in weeks {
+      goal.portions[week] = max(goal.portions[week], entry.portions)
+    }
+  }
+
+  goals.values()
+}
+
+fn GoalEntry.weeks(self, season: Season) -> List<Int> {
+  covered = List
+    .filled_by(season.weeks, week => Int(week))
+    .filter(week => @covers(season.date(season.box_day(week))))
+  covered.filter(week => (week - covered[0]) % @every_weeks == 0)
+}
+
+fn GoalEntry.covers(self, date: Date) -> Bool {
+  (@from is not some(first) or first <= date) and (@to is not some(last) or date <= last)
+}

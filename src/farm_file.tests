@@ -1,0 +1,99 @@
+import ./fixtures { small_farm, small_farm_with }
+
+fn mistake(before: Str, after: Str) -> Text {
+  _ = parse(small_farm_with([(before, after)])) catch e { return e.message }
+  "no mistake"
+}
+
+fn radish_portions(goals: Str) -> List<Size> {
+  parse(small_farm_with([(`{"crop": "radish"}`, goals)])).goals[1].portions
+}
+
+test "dates become days of the season" {
+  season = parse(small_farm).season
+  expect (season.first_box, season.weeks, season.weather.size) == (94, 4, 116)
+  expect "{season.date(season.box_day(3))}" == "2027-06-24"
+  expect parse(small_farm_with([("06-24", "06-23")])).season.weeks == 3
+}
+
+test "a goal covers the boxes within its dates" {
+  expect radish_portions(`{"crop": "radish"}`) == [1, 1, 1, 1]
+  expect radish_portions(`{"crop": "radish", "from": "2027-06-10", "to": "2027-06-17"}`)
+    == [0, 1, 1, 0]
+  expect radish_portions(`{"crop": "radish", "from": "2027-06-04", "every_weeks": 2}`)
+    == [0, 1, 0, 1]
+}
+
+test "where a crop's goals overlap, the larger counts" {
+  goals = `{"crop": "radish", "portions": 3, "to": "2027-06-10"}, {"crop": "radish", "portions": 2}`
+  expect radish_portions(goals) == [3, 3, 2, 2]
+}
+
+test "a past crop has its crop's family or its own, and the whole bed or a part" {
+  kale = `{"crop": "kale", "cleared": "2027-02-27"}`
+  garlic =
+    `{"crop": "garlic", "family": "allium", "cleared": "2027-03-11", "from_foot": 5, "to_foot": 9}`
+  expect parse(small_farm_with([("[]", "[{kale}, {garlic}]")])).beds[0].history == [
+    PastCrop {
+      family: Family { name: "brassica", rest_years: 2 },
+      feet: Span { first: 1, last: 40 },
+      cleared: -2,
+    },
+    PastCrop {
+      family: Family { name: "allium", rest_years: 3 },
+      feet: Span { first: 5, last: 9 },
+      cleared: 10,
+    },
+  ]
+}
+
+test "a misspelled name can't slip past the rotation" {
+  expect mistake("[]", `[{"crop": "kail", "cleared": "2026-10-01"}]`)
+    == `bed "North", past crop "kail": it isn't in crops, so give its family`
+  expect mistake("[]", `[{"crop": "turnip", "family": "brasica", "cleared": "2026-10-01"}]`)
+    == `bed "North", past crop "turnip": the family "brasica" isn't in rest_years`
+  expect mistake("[]", `[{"crop": "kale", "family": "allium", "cleared": "2026-10-01"}]`)
+    == `bed "North", past crop "kale": crops gives its family as "brassica"`
+  expect mistake(`"allium"`, `"Brassica"`) == `two families are named "Brassica"`
+  expect mistake(`"brassica": 2,`, "") == `crop "kale": the family "brassica" isn't in rest_years`
+}
+
+test "entries have to agree with each other" {
+  expect mistake(`[]}`, `[]}, {"name": "north", "feet": 5}`) == `two beds are named "north"`
+  expect mistake(`"name": "radish"`, `"name": "kale"`) == `two crops are named "kale"`
+  expect mistake(`"crop": "kale"`, `"crop": "okra"`) == `goal for "okra": it isn't in crops`
+  expect mistake(`"crop": "kale"`, `"crop": "kale", "to": "2026-10-01"`)
+    == `goal for "kale": no box falls within its dates`
+  expect mistake("[]", `[{"crop": "kale", "cleared": "2026-10-01", "to_foot": 41}]`)
+    == `bed "North", past crop "kale": feet 1 to 41 aren't a part of its 40 feet`
+  expect mistake(`"start"`, `"field_opens": "2028-04-01", "start"`)
+    == "season: field_opens is after last_box"
+}
+
+test "a mistyped year is refused" {
+  expect mistake("2027-06-24", "2207-06-24") == "season: last_box is over two years after start"
+  expect mistake("2027-03-01", "2028-03-01")
+    == "line 2: season: must have start, first_box and last_box in that order"
+}
+
+test "a bad value is reported with its line" {
+  (before, after, message) = each(
+    (`"shares": 10`, `"shares": 0`, "line 3: shares: must be 1 to 1000000"),
+    (
+      "history",
+      "histroy",
+      "beds[0].histroy: line 8: histroy isn't allowed here. Did you mean history?",
+    ),
+    ("0.6", "0", "line 13: crops[0].harvest.portions_per_foot: must be 0.01 to 1000000"),
+    (`"low": 50`, `"low": 71`, "line 6: temperatures.06-01: has a low that's above its high"),
+    (
+      "06-01",
+      "06-31",
+      "line 6: temperatures.06-31: its name must be a month and a day, such as 04-15",
+    ),
+    ("North", `No\nrth`, "line 8: beds[0].name: must be a name, on one line"),
+    (`"trays": 4,`, `"trays": 4`, "must be JSON, but has a syntax error at line 6, column 3"),
+    (`"06-01": {"low": 50, "high": 70}`, "", "line 6: temperatures: needs at least one day"),
+  )
+  expect mistake(before, after) == message
+}
