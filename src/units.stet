@@ -12,3 +12,5 @@ pub data Span { first: Int, last: Int } where first <= last
 pub fn Span.length(self) -> Int { @last - @first + 1 }
 
 pub fn Span.has(self, point: Int) -> Bool { @first <= point <= @last }
+
+pub fn Span.overlaps(self, other: Span) -> Bool { @first <= other.last and other.first <= @last }
