@@ -1,0 +1,30 @@
+import time
+
+const brassica = Family { name: "brassica", rest_years: 1 }
+const legume = Family { name: "legume", rest_years: 0 }
+
+fn stay(family: Family, first: Day, last: Day) -> Stay {
+  Stay { family, days: Span { first, last } }
+}
+
+test "another family may go in the day after a clearing" {
+  expect not stay(legume, 50, 90).may_follow(brassica, 50)
+  expect stay(legume, 51, 90).may_follow(brassica, 50)
+}
+
+test "the same family waits out its rest" {
+  expect not stay(brassica, 416, 500).may_follow(brassica, 50)
+  expect stay(brassica, 417, 500).may_follow(brassica, 50)
+  expect stay(legume, 51, 90).may_follow(legume, 50)
+}
+
+test "a crop can't go in ahead of its own family either" {
+  expect not stay(brassica, 0, 30).may_share_feet(stay(brassica, 100, 130))
+  expect stay(legume, 0, 30).may_share_feet(stay(brassica, 100, 130))
+}
+
+test "a rest lasts until the anniversary at least" (cleared: time.Date, years: u8) {
+  anniversary = cleared.plus_months(12 * Int(years)) else return
+  expect rest_days(Family { ..brassica, rest_years: years })
+    >= time.days_between(cleared, anniversary)
+}

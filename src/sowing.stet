@@ -1,0 +1,137 @@
+// One sowing of a crop, and the space that a list of them leaves free.
+
+import ./farm { Bed, Crop }
+import ./rotation { Stay }
+import ./strips { Strip, are_apart }
+import ./units { Day, Span }
+
+pub data Sowing {
+  crop: Crop,
+  in_bed: Span,  // from planting to the last picking, when it's cleared
+  window: Span,  // the days on which it can be picked
+  strips: List<Strip>,
+  trays: Size,
+  portions: List<Size>,  // what it puts in each share's box, week by week
+}
+
+pub fn Sowing.feet(self) -> Int { @strips.sum(strip => strip.length()) }
+
+pub fn Sowing.stay(self) -> Stay { Stay { family: @crop.family, days: @in_bed } }
+
+// The day that the seed is sown, for a crop that goes in the bed on `planted`.
+pub fn sowing_day(crop: Crop, planted: Day) -> Day {
+  if crop.seedlings is some(seedlings) { planted - seedlings.days } else { planted }
+}
+
+// Its trays are held until the end of the day that it's planted out.
+pub fn Sowing.trays_on(self, day: Day) -> Size {
+  if sowing_day(@crop, @in_bed.first) <= day <= @in_bed.first { @trays } else { 0 }
+}
+
+// The most trays that are in use on any one of these days.
+pub fn peak_trays(sowings: [Sowing], days: Span) -> Int {
+  claim result >= 0
+  claim every day in days.first..=days.last {
+    sowings.sum(sowing => sowing.trays_on(day)) <= result
+  }
+
+  var peak = 0
+  for day in days.first..days.last + 1 {
+    invariant peak >= 0
+    invariant every past in days.first..day { sowings.sum(sowing => sowing.trays_on(past)) <= peak }
+
+    peak = max(peak, sowings.sum(sowing => sowing.trays_on(day)))
+  }
+
+  peak
+}
+
+// For each bed, the feet that past crops and other sowings keep from this stay.
+fn taken_feet(beds: [Bed], sowings: [Sowing], stay: Stay) -> List<List<Span>> {
+  claim result.size == beds.size
+  claim every at, bed in beds {
+    every past in bed.history {
+      stay.may_follow(past.family, past.cleared) or result[at].has(past.feet)
+    }
+  }
+
+  claim every sowing in sowings {
+    stay.may_share_feet(sowing.stay()) or every strip in sowing.strips { is_listed(strip, result) }
+  }
+
+  var taken = beds.map(bed => taken_by_past_crops(bed, stay))
+  spec by_past_crops = taken
+  for done, sowing in sowings {
+    invariant includes(taken, by_past_crops)
+    invariant every earlier in sowings[..done] {
+      stay.may_share_feet(earlier.stay())
+        or every strip in earlier.strips { is_listed(strip, taken) }
+    }
+
+    if not stay.may_share_feet(sowing.stay()) { list_by_bed(edit taken, sowing.strips) }
+  }
+
+  taken
+}
+
+fn taken_by_past_crops(bed: Bed, stay: Stay) -> List<Span> {
+  claim every past in bed.history {
+    stay.may_follow(past.family, past.cleared) or result.has(past.feet)
+  }
+
+  bed.history.filter_map(past => if stay.may_follow(past.family, past.cleared) {
+    none
+  } else {
+    past.feet
+  })
+}
+
+fn list_by_bed(edit taken: List<List<Span>>, added: [Strip]) {
+  claim includes(taken, old taken)
+  claim every strip in added { is_listed(strip, taken) }
+
+  for done, strip in added {
+    invariant includes(taken, old taken)
+    invariant every earlier in added[..done] { is_listed(earlier, taken) }
+
+    taken[strip.bed].push(strip.feet)
+  }
+}
+
+spec fn is_listed(strip: Strip, taken: [List<Span>]) -> Bool {
+  strip.bed < taken.size and taken[strip.bed].has(strip.feet)
+}
+
+spec fn includes(more: [List<Span>], fewer: [List<Span>]) -> Bool {
+  more.size == fewer.size and every bed, spans in fewer {
+    every span in spans { more[bed].has(span) }
+  }
+}
+
+pub spec fn is_free(strip: Strip, stay: Stay, beds: [Bed], sowings: [Sowing]) -> Bool {
+  strip.is_in(beds)
+    and (every past in beds[strip.bed].history {
+      stay.may_follow(past.family, past.cleared) or not strip.feet.overlaps(past.feet)
+    })
+    and every sowing in sowings {
+      stay.may_share_feet(sowing.stay())
+        or every other in sowing.strips { not strip.overlaps(other) }
+    }
+}
+
+// The strips that are empty for the whole of this stay, and rested from its family.
+pub fn free_strips(beds: [Bed], sowings: [Sowing], stay: Stay) -> List<Strip> {
+  claim are_apart(result)
+  claim every strip in result { is_free(strip, stay, beds, sowings) }
+
+  taken = taken_feet(beds, sowings, stay)
+  var free = List<Strip>()
+  for at, bed in beds {
+    invariant are_apart(free)
+    invariant every strip in free { strip.bed < at and is_free(strip, stay, beds, sowings) }
+
+    free.append(strips.gaps(at, bed.feet, taken[at]))
+  }
+
+  free
+}
