@@ -4,13 +4,13 @@ import json { Json }
 import time
 import ./climate { Weather }
 import ./growth { Growth }
-import ./units { Count, Day, Span }
+import ./units { Amount, Count, Day, Span }
 
 pub data Farm {
   season: Season,
   shares: Count,
   variety: Count,  // a box with fewer different crops is thin
-  trays: Size,
+  trays: Amount,
   beds: List<Bed>,
   goals: List<Goal>,  // one for each crop that's wanted, most important first
 }
@@ -35,8 +35,7 @@ pub data Bed { name: Text, feet: Count, history: List<PastCrop> = [] }
 // A past crop holds its feet on every day up to `cleared`, which may be in this season.
 pub data PastCrop { family: Family, feet: Span, cleared: Day }
 
-pub type RestYears = Int where 0 <= it <= 1_000_000
-pub data Family { name: Text, rest_years: RestYears }
+pub data Family { name: Text, rest_years: Amount }
 
 pub data Crop {
   name: Text,
@@ -47,7 +46,7 @@ pub data Crop {
 }
 
 pub type Hundredths = Decimal(2)
-pub type PerFoot = Hundredths where 0.01 <= it <= 1_000_000
+pub type PerFoot = Hundredths where 0.01 <= it <= 10_000
 
 // A crop that's picked once, like a carrot, yields its portions once, for any of the boxes in its
 // window. One that's picked weekly, like kale, yields them for each box, and none carry over.

@@ -5,9 +5,9 @@ import scan
 import time { Date }
 import unicode
 import ./climate { Climate }
-import ./farm { Bed, Crop, Family, Farm, Goal, Harvest, PastCrop, RestYears, Season, Seedlings }
+import ./farm { Bed, Crop, Family, Farm, Goal, Harvest, PastCrop, Season, Seedlings }
 import ./growth { Growth }
-import ./units { Count, Span }
+import ./units { Amount, Count, Span }
 
 pub data Mistake { message: Text }
 
@@ -24,9 +24,9 @@ data FarmEntry {
   season: SeasonEntry,
   shares: Count,
   variety: Count,
-  trays: Size = 0,
+  trays: Amount = 0,
   temperatures: Climate,
-  rest_years: Map<Text, RestYears>,
+  rest_years: Map<Text, Amount>,
   beds: List<BedEntry>,
   crops: List<CropEntry>,
   goals: List<GoalEntry>,

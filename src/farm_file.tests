@@ -84,7 +84,7 @@ test "a bad value is reported with its line" {
       "histroy",
       "beds[0].histroy: line 8: histroy isn't allowed here. Did you mean history?",
     ),
-    ("0.6", "0", "line 13: crops[0].harvest.portions_per_foot: must be 0.01 to 1000000"),
+    ("0.6", "0", "line 13: crops[0].harvest.portions_per_foot: must be 0.01 to 10000"),
     (`"low": 50`, `"low": 71`, "line 6: temperatures.06-01: has a low that's above its high"),
     (
       "06-01",

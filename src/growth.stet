@@ -65,24 +65,21 @@ fn Growth.ripening_day(self, weather: [Weather], planted: Day) -> Day? {
   none
 }
 
+// A window opens on the day that the crop is ripe. It has no day when the crop is too old, and none
+// after weather that would have ruined it.
+pub spec fn Growth.allows(self, window: Span, weather: [Weather], planted: Day) -> Bool {
+  0 <= planted < window.first <= window.last < weather.size
+    and @is_ripe_after(weather[planted..window.first])
+    and not @is_ripe_after(weather[planted..window.first - 1])
+    and window.last < window.first + @harvest_days
+    and every day in planted..=window.last { @survives(weather[day]) }
+}
+
 // The days on which a crop that goes in the bed on `planted` can be picked. `weather` has an item
 // for each day of the season.
 pub fn Growth.harvest_window(self, weather: [Weather], planted: Day) -> Span? {
   require 0 <= planted < weather.size
-
-  // It opens as soon as the crop is ripe, and no sooner.
-  claim if result is some(window) {
-    planted < window.first
-      and window.last < weather.size
-      and @is_ripe_after(weather[planted..window.first])
-      and not @is_ripe_after(weather[planted..window.first - 1])
-  }
-
-  // Nothing is picked once it's too old, or after weather that would have ruined it.
-  claim if result is some(window) {
-    window.last < window.first + @harvest_days
-      and every day in planted..=window.last { @survives(weather[day]) }
-  }
+  claim if result is some(window) { @allows(window, weather, planted) }
 
   ripe = try @ripening_day(weather, planted)
   var end = ripe

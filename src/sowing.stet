@@ -1,6 +1,6 @@
 // One sowing of a crop, and the space that a list of them leaves free.
 
-import ./farm { Bed, Crop }
+import ./farm { Bed, Crop, Season }
 import ./rotation { Stay }
 import ./strips { Strip, are_apart }
 import ./units { Day, Span }
@@ -21,6 +21,13 @@ pub fn Sowing.stay(self) -> Stay { Stay { family: @crop.family, days: @in_bed } 
 // The day that the seed is sown, for a crop that goes in the bed on `planted`.
 pub fn sowing_day(crop: Crop, planted: Day) -> Day {
   if crop.seedlings is some(seedlings) { planted - seedlings.days } else { planted }
+}
+
+// The harvest window for this planting day, or none if it's too early to plant or yields nothing.
+pub fn window_for(crop: Crop, planted: Day, season: Season) -> Span? {
+  if not season.field_opens <= planted < season.weather.size { return none }
+  if sowing_day(crop, planted) < 0 { return none }
+  crop.growth.harvest_window(season.weather, planted)
 }
 
 // Its trays are held until the end of the day that it's planted out.

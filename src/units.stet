@@ -1,7 +1,8 @@
 // The numbers that the rest of the program counts in.
 
-// A number that the grower gives. The limit is far beyond any farm, and keeps products exact.
+// Numbers that the grower gives. The limit is far beyond any farm, and keeps products exact.
 pub type Count = Int where 1 <= it <= 1_000_000
+pub type Amount = Int where 0 <= it <= 1_000_000
 
 // Days since the season's start, which is day 0. A past crop's days may be negative.
 pub type Day = Int

@@ -1,0 +1,133 @@
+// A season's sowings. `Plan.sow` is the only way to add one, and it keeps the farm's rules whatever
+// it's asked for, so the scheduler is free to try anything.
+
+import ./farm { Crop, Farm }
+import ./rotation { Stay }
+import ./rules
+import ./sizing
+import ./sowing { Sowing, free_strips, peak_trays, sowing_day }
+import ./strips
+import ./units { Day, Span }
+
+pub type Plan { pub readonly farm: Farm, pub readonly sowings: List<Sowing> }
+  claim every one in @sowings { rules.lies_in_beds(one, @farm.beds) }
+  claim every one in @sowings { rules.respects_history(one, @farm.beds) }
+  claim every i, one in @sowings {
+    every j in 0..i { rules.respect_each_other(one, @sowings[j]) }
+  }
+  claim every one in @sowings { rules.starts_in_season(one, @farm.season) }
+  claim every one in @sowings { rules.is_picked_in_window(one, @farm.season) }
+  claim every one in @sowings { rules.yields_its_portions(one, @farm.shares) }
+  claim every one in @sowings { rules.has_enough_cells(one) }
+  claim every day: Day { @sowings.sum(one => one.trays_on(day)) <= @farm.trays }
+
+pub fn Plan.new(take farm: Farm) -> Plan { Plan { farm, sowings: [] } }
+
+// The feet of bed that are free for this stay.
+pub fn Plan.bed_room(self, stay: Stay) -> Size {
+  free_strips(@farm.beds, @sowings, stay).sum(strip => strip.length())
+}
+
+// The feet that the free trays can raise seedlings for, or none if the crop needs no trays.
+pub fn Plan.tray_room(self, crop: Crop, planted: Day) -> Size? {
+  claim if crop.seedlings is some(seedlings) {
+    result is some(feet) and every day in planted - seedlings.days..=planted {
+      free = @farm.trays - @sowings.sum(one => one.trays_on(day))
+      feet * seedlings.cells_per_foot.units <= free * seedlings.cells_per_tray * 100
+    }
+  }
+
+  seedlings = try crop.seedlings
+  in_use = peak_trays(@sowings, Span { first: sowing_day(crop, planted), last: planted })
+  sizing.feet_from_trays(seedlings, @farm.trays - in_use)
+}
+
+// The most portions for each share that a new sowing could yield, if it's in the bed on these days.
+pub fn Plan.capacity(self, crop: Crop, in_bed: Span, tray_room: Size?) -> Size {
+  claim if tray_room is some(room) {
+    result * @farm.shares * 100 <= room * crop.harvest.portions_per_foot.units
+  }
+
+  var feet = @bed_room(Stay { family: crop.family, days: in_bed })
+  if tray_room is some(room) { feet = min(feet, room) }
+  sizing.whole_portions(crop.harvest, feet) / @farm.shares
+}
+
+// What a new sowing will give each share: `portions` week by week, out of a harvest of `size`.
+data Pickings { portions: List<Size>, size: Size, last_day: Day }
+
+// Takes on the wanted weeks in order, while there's room. Each one keeps the bed for longer, so the
+// room can only shrink.
+fn Plan.pickings(
+  self,
+  crop: Crop,
+  planted: Day,
+  window: Span,
+  tray_room: Size?,
+  wanted: [Size],
+) -> Pickings {
+  claim result.portions.size == wanted.size
+  claim every week, given in result.portions { given <= wanted[week] }
+  claim result.fits(@farm, crop, window, tray_room)
+
+  var pickings = Pickings { portions: List.filled(wanted.size, 0), size: 0, last_day: planted }
+  for week, asked in wanted {
+    invariant pickings.portions.size == wanted.size
+    invariant every at, given in pickings.portions {
+      given <= wanted[at] and (at < week or given == 0)
+    }
+
+    invariant pickings.fits(@farm, crop, window, tray_room)
+
+    day = @farm.season.box_day(week)
+    if asked == 0 or not window.has(day) { continue }
+
+    capacity = @capacity(crop, Span { first: planted, last: day }, tray_room)
+    spent = match crop.harvest.picked {
+      :once => pickings.size
+      :weekly => 0
+    }
+
+    if capacity < pickings.size or capacity == spent { break }
+    given = min(asked, capacity - spent)
+    pickings.portions[week] = given
+    pickings.size = max(pickings.size, spent + given)
+    pickings.last_day = day
+  }
+
+  pickings
+}
+
+spec fn Pickings.fits(self, farm: Farm, crop: Crop, window: Span, tray_room: Size?) -> Bool {
+  (every week, given in @portions {
+    day = farm.season.first_box + 7 * week
+    given <= @size and (given == 0 or (window.first <= day <= window.last and day <= @last_day))
+  })
+    and (crop.harvest.picked is :weekly or @portions.sum() == @size)
+    and (@size == 0
+      or tray_room is not some(room)
+      or @size * farm.shares * 100 <= room * crop.harvest.portions_per_foot.units)
+}
+
+// Adds a sowing that goes in the bed on `planted`, and gives each share as much of `wanted`, week
+// by week, as its window and the free space allow. If that's nothing, it sows nothing.
+pub fn Plan.sow(edit self, crop: Crop, planted: Day, wanted: [Size]) {
+  claim @farm == old @farm
+
+  window = sowing.window_for(crop, planted, @farm.season) else return
+  tray_room = @tray_room(crop, planted)
+  pickings = @pickings(crop, planted, window, tray_room, wanted)
+  if pickings.size == 0 { return }
+
+  in_bed = Span { first: planted, last: pickings.last_day }
+  feet = sizing.feet_to_yield(crop.harvest, pickings.size * @farm.shares)
+  free = free_strips(@farm.beds, @sowings, Stay { family: crop.family, days: in_bed })
+  pieces = strips.cut(free, feet) else panic("the pickings fit in the free feet")
+  trays = if crop.seedlings is some(seedlings) { sizing.trays_to_fill(seedlings, feet) } else { 0 }
+  prove tray_room is not some(room) or feet <= room
+  prove every day in sowing_day(crop, planted)..=planted {
+    @sowings.sum(one => one.trays_on(day)) + trays <= @farm.trays
+  }
+
+  @sowings.push(Sowing { crop, in_bed, window, strips: pieces, trays, portions: pickings.portions })
+}

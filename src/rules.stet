@@ -1,0 +1,62 @@
+// The rules in NOTES.md, as Plan claims them. They're written out apart from the code that keeps
+// them, so that one slip can't change both.
+
+import ./farm { Bed, Family, Season }
+import ./sowing { Sowing }
+import ./strips { are_apart, total_feet }
+
+pub spec fn lies_in_beds(sowing: Sowing, beds: [Bed]) -> Bool {
+  are_apart(sowing.strips) and every strip in sowing.strips { strip.is_in(beds) }
+}
+
+// The earlier crop is gone, and if it's of the same family, has been for years of 365.25 days.
+spec fn comes_after(sowing: Sowing, family: Family, cleared: Int) -> Bool {
+  empty_days = sowing.in_bed.first - cleared - 1
+  empty_days >= 0
+    and (sowing.crop.family.name != family.name or 4 * empty_days >= 1461 * family.rest_years)
+}
+
+pub spec fn respects_history(sowing: Sowing, beds: [Bed]) -> Bool {
+  every strip in sowing.strips {
+    strip.bed < beds.size and every past in beds[strip.bed].history {
+      if strip.feet.overlaps(past.feet) { comes_after(sowing, past.family, past.cleared) }
+    }
+  }
+}
+
+pub spec fn respect_each_other(a: Sowing, b: Sowing) -> Bool {
+  comes_after(a, b.crop.family, b.in_bed.last)
+    or comes_after(b, a.crop.family, a.in_bed.last)
+    or every strip in a.strips {
+      every other in b.strips { not strip.overlaps(other) }
+    }
+}
+
+pub spec fn starts_in_season(sowing: Sowing, season: Season) -> Bool {
+  season.field_opens <= sowing.in_bed.first
+    and if sowing.crop.seedlings is some(seedlings) { sowing.in_bed.first >= seedlings.days }
+}
+
+pub spec fn is_picked_in_window(sowing: Sowing, season: Season) -> Bool {
+  sowing.crop.growth.allows(sowing.window, season.weather, sowing.in_bed.first)
+    and every week, portions in sowing.portions {
+      day = season.first_box + 7 * week
+      if portions > 0 {
+        sowing.window.first <= day <= sowing.window.last and day <= sowing.in_bed.last
+      }
+    }
+}
+
+pub spec fn yields_its_portions(sowing: Sowing, shares: Int) -> Bool {
+  harvested = total_feet(sowing.strips) * sowing.crop.harvest.portions_per_foot.units / 100
+  match sowing.crop.harvest.picked {
+    :once => sowing.portions.sum() * shares <= harvested
+    :weekly => every portions in sowing.portions { portions * shares <= harvested }
+  }
+}
+
+pub spec fn has_enough_cells(sowing: Sowing) -> Bool {
+  seedlings = sowing.crop.seedlings else return sowing.trays == 0
+  total_feet(sowing.strips) * seedlings.cells_per_foot.units
+    <= sowing.trays * seedlings.cells_per_tray * 100
+}
