@@ -1,0 +1,48 @@
+import ./farm_file
+import ./fixtures { small_farm_with }
+
+fn plan_with(edits: [(Str, Str)]) -> Plan { make_plan(farm_file.parse(small_farm_with(edits))) }
+
+// Each sowing as its crop, its days in the bed and its feet.
+fn outline(plan: Plan) -> List<Text> {
+  plan.sowings.map(sown => {
+    feet = sown.strips.map(strip => "{strip.feet.first}-{strip.feet.last}").join(",")
+    "{sown.crop.name} {sown.in_bed.first}-{sown.in_bed.last} on {feet}"
+  })
+}
+
+test "a short-lived crop is sown again, each time as late as it can be" {
+  expect outline(plan_with([]))
+    == ["kale 64-115 on 1-17", "radish 69-101 on 18-24", "radish 83-115 on 25-31"]
+}
+
+test "cooler weather moves the sowings earlier" {
+  expect outline(plan_with([(`"high": 70`, `"high": 50`)]))
+    == ["kale 34-115 on 1-17", "radish 44-101 on 18-24", "radish 58-115 on 25-31"]
+}
+
+test "resting feet are passed over until their rest ends" {
+  // Two years after this is day 71.
+  history = `[{"crop": "kale", "cleared": "2025-05-11", "to_foot": 10}]`
+  expect outline(plan_with([("[]", history)]))
+    == ["kale 64-115 on 11-27", "radish 69-101 on 28-34", "radish 83-115 on 1-7"]
+}
+
+test "seedlings are started earlier when the trays are busy" {
+  plan = plan_with([
+    (`"trays": 4`, `"trays": 2`),
+    (
+      `"portions_per_foot": 3}`,
+      `"portions_per_foot": 3}, "seedlings": {"days": 10, "cells_per_foot": 1, "cells_per_tray": 32}`,
+    ),
+    (`{"crop": "kale"}, {"crop": "radish"}`, `{"crop": "radish"}, {"crop": "kale"}`),
+  ])
+
+  expect outline(plan) == ["radish 69-101 on 1-7", "radish 83-115 on 8-14", "kale 58-115 on 15-31"]
+}
+
+test "a farm with no beds or no goals has an empty plan" {
+  edit_out =
+    each(`{"name": "North", "feet": 40, "history": []}`, `{"crop": "kale"}, {"crop": "radish"}`)
+  expect plan_with([(edit_out, "")]).sowings.is_empty()
+}
