@@ -1,0 +1,57 @@
+// The goals that a plan misses, and what stands in the way of each.
+
+import ./boxes
+import ./farm { Crop, Family }
+import ./plan { Plan }
+import ./rotation { Stay }
+import ./schedule
+import ./sizing
+import ./units { Day, Span }
+
+pub table Cause | text: Str {
+  season        | "no sowing date has it ready then"
+  trays         | "too few greenhouse trays"
+  rotation      | "the free bed space is resting from its family"
+  beds          | "too little bed space"
+}
+
+// A run of weeks in which a crop is short for the same cause.
+pub data Shortfall { crop: Text, weeks: Span, cause: Cause }
+
+// Why one more portion for each share can't be planted on any of these days.
+fn cause_of(plan: Plan, crop: Crop, days: [Day], week: Size) -> Cause {
+  if days.is_empty() { return :season }
+
+  // The latest planting has the shortest stay, and so the most room.
+  in_bed = Span { first: days[0], last: plan.farm.season.box_day(week) }
+  feet = sizing.feet_to_yield(crop.harvest, plan.farm.shares)
+  if plan.bed_room(Stay { family: crop.family, days: in_bed }) >= feet { return :trays }
+
+  unrelated = Family { name: "", rest_years: 0 }  // No real family's name is blank.
+  if plan.bed_room(Stay { family: unrelated, days: in_bed }) >= feet { :rotation } else { :beds }
+}
+
+pub fn find(plan: Plan) -> List<Shortfall> {
+  var found = List<Shortfall>()
+  for goal in plan.farm.goals {
+    for week, days in schedule.planting_days(goal.crop, plan.farm.season) {
+      if boxes.promised(plan, goal.crop, week) >= goal.portions[week] { continue }
+
+      cause = cause_of(plan, goal.crop, days, week)
+      if edit found.last() is some(run)
+          and run.crop == goal.crop.name
+          and run.cause == cause
+          and run.weeks.last == week - 1 {
+        run.weeks.last = week
+      } else {
+        found.push(Shortfall {
+          crop: goal.crop.name,
+          weeks: Span { first: week, last: week },
+          cause,
+        })
+      }
+    }
+  }
+
+  found
+}
