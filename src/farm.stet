@@ -33,7 +33,7 @@ pub fn Season.date(self, day: Day) -> time.Date {
 pub data Bed { name: Text, feet: Count, history: List<PastCrop> = [] }
 
 // A past crop holds its feet on every day up to `cleared`, which may be in this season.
-pub data PastCrop { family: Family, feet: Span, cleared: Day }
+pub data PastCrop { name: Text, family: Family, feet: Span, cleared: Day }
 
 pub data Family { name: Text, rest_years: Amount }
 

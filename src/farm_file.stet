@@ -128,6 +128,7 @@ fn FarmEntry.read_past_crop(self, bed: BedEntry, past: PastEntry) -> PastCrop {
   }
 
   PastCrop {
+    name: past.crop,
     family: @family(@past_family_name(past, place), place),
     feet: Span { first, last },
     cleared: time.days_between(@season.start, past.cleared),

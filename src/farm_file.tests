@@ -35,11 +35,13 @@ test "a past crop has its crop's family or its own, and the whole bed or a part"
     `{"crop": "garlic", "family": "allium", "cleared": "2027-03-11", "from_foot": 5, "to_foot": 9}`
   expect parse(small_farm_with([("[]", "[{kale}, {garlic}]")])).beds[0].history == [
     PastCrop {
+      name: "kale",
       family: Family { name: "brassica", rest_years: 2 },
       feet: Span { first: 1, last: 40 },
       cleared: -2,
     },
     PastCrop {
+      name: "garlic",
       family: Family { name: "allium", rest_years: 3 },
       feet: Span { first: 5, last: 9 },
       cleared: 10,

@@ -5,11 +5,13 @@ import ./box_report
 import ./farm_file
 import ./plan { Plan }
 import ./schedule
+import ./task_list
 
 const example_farm: Str = embed "../examples/farm.json"
 
 // Works backward from a farm's weekly boxes to sowing dates and bed space.
 type Command =
+  | tasks(farm: cli.FileOrDash)  // list the work, week by week
   | boxes(farm: cli.FileOrDash)  // list the expected boxes, with thin weeks marked
   | example                      // print a farm file to start from
 
@@ -33,6 +35,7 @@ fn print_report(file: cli.FileOrDash, report: fn(Plan) -> Text) -> u8 {
 fn main() -> u8 {
   command = cli.read<Command>("sowing") catch e { return cli.report(e) }
   match command {
+    :tasks(file) => print_report(file, task_list.text)
     :boxes(file) => print_report(file, box_report.text)
     :example => print(example_farm)
   }

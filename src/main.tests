@@ -41,3 +41,50 @@ test "a mistake in the farm exits with 1, and one in the command with 2" with sc
     expect run_command(each("", "boxes", "dig farm.json")).exit_code == 2
   })
 }
+
+test "tasks lists each week's work" with scenarios {
+  with_tool(() => {
+    leeks = `[{"crop": "leek", "family": "allium", "cleared": "2027-04-11", "from_foot": 40}]`
+    farm =
+      small_farm_with([("[]", leeks), (`"crop": "kale"`, `"crop": "kale", "to": "2027-06-17"`)])
+    expect run_command("tasks -", input: farm) == CommandResult {
+      stdout: """
+        TASKS
+
+        Week of 2027-04-05
+          Tue Apr 6   start       kale #1 in 2 trays of 32, to go out on May 4
+          Sun Apr 11  clear       leek from North foot 40
+
+        Week of 2027-05-03
+          Tue May 4   transplant  kale #1 to North feet 1-17
+          Sun May 9   sow         radish #1 in North feet 18-24
+
+        Week of 2027-05-17
+          Sun May 23  sow         radish #2 in North feet 25-31
+
+        Week of 2027-05-31
+          Thu Jun 3   pick        kale #1, 10 portions from North feet 1-17
+          Thu Jun 3   pick        radish #1, 10 portions from North feet 18-24
+          Thu Jun 3   pack        10 boxes of 2 crops
+
+        Week of 2027-06-07
+          Thu Jun 10  pick        kale #1, 10 portions from North feet 1-17
+          Thu Jun 10  pick        radish #1, 10 portions from North feet 18-24
+          Thu Jun 10  pack        10 boxes of 2 crops
+          Thu Jun 10  clear       radish #1 from North feet 18-24
+
+        Week of 2027-06-14
+          Thu Jun 17  pick        kale #1, 10 portions from North feet 1-17
+          Thu Jun 17  pick        radish #2, 10 portions from North feet 25-31
+          Thu Jun 17  pack        10 boxes of 2 crops
+          Thu Jun 17  clear       kale #1 from North feet 1-17
+
+        Week of 2027-06-21
+          Thu Jun 24  pick        radish #2, 10 portions from North feet 25-31
+          Thu Jun 24  pack        10 boxes of 1 crop (THIN)
+          Thu Jun 24  clear       radish #2 from North feet 25-31
+
+        """,
+    }
+  })
+}

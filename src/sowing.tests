@@ -20,7 +20,13 @@ fn kale(planted: Day, trays: Size) -> Sowing {
 
 // The bed has garlic on feet 31 to 40 until day 20, and kale from day 50 to day 100.
 fn free_feet(family: Family, first: Day, last: Day) -> List<(Int, Int)> {
-  garlic = PastCrop { family: allium, feet: Span { first: 31, last: 40 }, cleared: 20 }
+  garlic = PastCrop {
+    name: "garlic",
+    family: allium,
+    feet: Span { first: 31, last: 40 },
+    cleared: 20,
+  }
+
   bed = Bed { name: "North", feet: 40, history: [garlic] }
   free_strips([bed], [kale(50, 1)], Stay { family, days: Span { first, last } })
     .map(strip => (strip.feet.first, strip.feet.last))

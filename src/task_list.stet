@@ -1,0 +1,86 @@
+// The work that a plan takes, week by week.
+
+import ./boxes
+import ./farm { Farm }
+import ./plan { Plan }
+import ./sowing { Sowing, sowing_day }
+import ./units { Day }
+import ./wording { feet_text, short_date }
+
+// In the order that they're done within a day.
+type Job = start | sow | transplant | pick | pack | clear
+
+data Task { day: Day, job: Job, details: Text }
+
+const weekday_names = ["Mon", "Tue", "Wed", "Thu", "Fri", "Sat", "Sun"]
+
+fn place_of(sown: Sowing, farm: Farm) -> Text {
+  sown.strips.map(strip => "{farm.beds[strip.bed].name} {feet_text(strip.feet)}").join(" and ")
+}
+
+fn sowing_tasks(sown: Sowing, label: Str, farm: Farm) -> List<Task> {
+  (planted, place) = (sown.in_bed.first, place_of(sown, farm))
+  var tasks = List<Task>()
+  if sown.crop.seedlings is some(seedlings) {
+    trays = "{sown.trays.with_noun("tray", "trays")} of {seedlings.cells_per_tray}"
+    details = "{label} in {trays}, to go out on {short_date(farm.season, planted)}"
+    tasks.push(Task { day: sowing_day(sown.crop, planted), job: :start, details })
+    tasks.push(Task { day: planted, job: :transplant, details: "{label} to {place}" })
+  } else {
+    tasks.push(Task { day: planted, job: :sow, details: "{label} in {place}" })
+  }
+
+  for week, portions in sown.portions {
+    if portions == 0 { continue }
+    details = "{label}, {(portions * farm.shares).with_noun("portion", "portions")} from {place}"
+    tasks.push(Task { day: farm.season.box_day(week), job: :pick, details })
+  }
+
+  tasks.push(Task { day: sown.in_bed.last, job: :clear, details: "{label} from {place}" })
+  tasks
+}
+
+// The plan counts on these crops being gone when the grower said they would be.
+fn past_crop_tasks(farm: Farm) -> List<Task> {
+  farm.beds.flat_map(bed => {
+    bed.history.filter(past => 0 <= past.cleared < farm.season.weather.size).map(past => Task {
+      day: past.cleared,
+      job: :clear,
+      details: "{past.name} from {bed.name} {feet_text(past.feet)}",
+    })
+  })
+}
+
+fn packing_tasks(plan: Plan) -> List<Task> {
+  List.filled_by(plan.farm.season.weeks, week => {
+    box = boxes.box_for(plan, week)
+    count = plan.farm.shares.with_noun("box", "boxes")
+    mark = if box.is_thin { " (THIN)" } else { "" }
+    details = "{count} of {box.variety().with_noun("crop", "crops")}{mark}"
+    Task { day: plan.farm.season.box_day(week), job: :pack, details }
+  })
+}
+
+fn all_tasks(plan: Plan) -> List<Task> {
+  var tasks = past_crop_tasks(plan.farm) + packing_tasks(plan)
+  for at, label in wording.labels(plan.sowings) {
+    tasks.append(sowing_tasks(plan.sowings[at], label, plan.farm))
+  }
+
+  tasks.sort_by(task => (task.day, Int(task.job)))
+  tasks
+}
+
+pub fn text(plan: Plan) -> Text {
+  season = plan.farm.season
+  var report = "TASKS\n"
+  for week in all_tasks(plan).chunks_by(task => season.date(task.day).monday()) {
+    report.add("\nWeek of {season.date(week[0].day).monday()}\n")
+    for task in week {
+      date = "{weekday_names[season.date(task.day).weekday() - 1]} {short_date(season, task.day)}"
+      report.add("  {date.pad_end(10)}  {task.job.name.pad_end(10)}  {task.details}\n")
+    }
+  }
+
+  report
+}
