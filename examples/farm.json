@@ -5,7 +5,7 @@
   },
   "shares": 40,
   "variety": 6,
-  "trays": 14,
+  "trays": 18,
   "temperatures": {
     "01-15": {"low": 16, "high": 32},
     "02-15": {"low": 18, "high": 36},
@@ -44,7 +44,8 @@
     ]},
     {"name": "South 3", "feet": 100, "history": [{"crop": "beet", "cleared": "2026-09-17"}]},
     {"name": "South 4", "feet": 100, "history": [{"crop": "pea", "cleared": "2026-07-02"}]},
-    {"name": "Orchard", "feet": 120}
+    {"name": "Orchard", "feet": 120},
+    {"name": "Creek", "feet": 150}
   ],
   "crops": [
     {
@@ -128,11 +129,11 @@
   ],
   "goals": [
     {"crop": "lettuce"},
-    {"crop": "tomato", "from": "2027-07-20", "to": "2027-09-25", "portions": 2},
-    {"crop": "carrot", "from": "2027-07-01"},
+    {"crop": "tomato", "from": "2027-07-20", "to": "2027-09-18", "portions": 2},
+    {"crop": "carrot", "from": "2027-06-15"},
     {"crop": "kale"},
     {"crop": "zucchini", "from": "2027-07-01", "to": "2027-09-20"},
-    {"crop": "bean", "from": "2027-07-20", "to": "2027-09-25"},
+    {"crop": "bean", "from": "2027-07-15", "to": "2027-09-10"},
     {"crop": "pea", "from": "2027-06-15", "to": "2027-07-05"},
     {"crop": "radish", "to": "2027-06-25"},
     {"crop": "radish", "from": "2027-09-25"},

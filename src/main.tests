@@ -16,14 +16,14 @@ test "boxes marks thin weeks and explains missed goals" with scenarios {
 
         Jun 3   1 crop   THIN  radish x2
         Jun 10  1 crop   THIN  radish x2
-        Jun 17  2 crops        kale, radish x2
-        Jun 24  1 crop   THIN  kale
+        Jun 17  2 crops        kale, radish
+        Jun 24  2 crops        kale, radish
 
-        Thin weeks, with fewer than 2 crops: 3 of 4
+        Thin weeks, with fewer than 2 crops: 2 of 4
 
         Goals that fall short:
-        kale    Jun 3 to Jun 10  no sowing date has it ready then
-        radish  Jun 24           too little bed space
+        kale    Jun 3 to Jun 10   no sowing date has it ready then
+        radish  Jun 17 to Jun 24  too little bed space
 
         """,
     }

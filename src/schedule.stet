@@ -3,6 +3,7 @@
 import ./boxes
 import ./farm { Crop, Farm, Goal, Season }
 import ./plan { Plan }
+import ./sizing
 import ./sowing
 import ./units { Day, Span }
 
@@ -51,15 +52,83 @@ fn fill_week(edit plan: Plan, goal: Goal, days: [Day], week: Size) {
   }
 }
 
-pub fn make_plan(farm: Farm) -> Plan {
-  claim result.farm == farm
-
-  var plan = Plan.new(farm)
+fn fill_by_priority(edit plan: Plan, farm: Farm) {
   for goal in farm.goals {
     for week, days in planting_days(goal.crop, farm.season) {
       fill_week(edit plan, goal, days, week)
     }
   }
+}
 
-  plan
+// A way to add one more crop to a week's box. Its goal asks for single portions.
+data Choice { goal: Goal, days: List<Day>, cost: F64 }
+
+// The bed space that a sowing would take, in foot-days, for each box from `week` on that it serves.
+fn cost_per_box(farm: Farm, goal: Goal, days_by_week: [List<Day>], week: Size) -> F64 {
+  planted = days_by_week[week][0]
+  var served = 0, last_day = planted
+  for later in week..farm.season.weeks {
+    if goal.portions[later] > 0 and days_by_week[later].has(planted) {
+      served += 1
+      last_day = farm.season.box_day(later)
+    }
+  }
+
+  size = match goal.crop.harvest.picked {
+    :once => served
+    :weekly => 1
+  }
+
+  feet = sizing.feet_to_yield(goal.crop.harvest, size * farm.shares)
+  F64(feet) * F64(last_day - planted + 1) / F64(served)
+}
+
+// For each week, its choices in the order to pop them: cheapest first, and then by priority.
+fn choices_by_week(farm: Farm) -> List<List<Choice>> {
+  var by_week = List.filled(farm.season.weeks, List<Choice>())
+  for goal in reverse farm.goals {
+    single = Goal { ..goal, portions: goal.portions.map(portions => min(portions, 1)) }
+    days_by_week = planting_days(goal.crop, farm.season)
+    for week, days in days_by_week {
+      if goal.portions[week] == 0 or days.is_empty() { continue }
+      cost = cost_per_box(farm, goal, days_by_week, week)
+      by_week[week].push(Choice { goal: single, days, cost })
+    }
+  }
+
+  for edit choices in by_week { choices.sort_by(choice => -choice.cost) }
+  by_week
+}
+
+// Gives every box one crop, then every box a second, and so on until none is thin.
+fn fill_for_variety(edit plan: Plan, farm: Farm) {
+  var choices = choices_by_week(farm)
+  for variety in 1..=min(farm.variety, farm.goals.size) {
+    for week in 0..farm.season.weeks {
+      while boxes.box_for(plan, week).variety() < variety {
+        choice = choices[week].pop() else break
+        fill_week(edit plan, choice.goal, choice.days, week)
+      }
+    }
+  }
+}
+
+// How many crops the thin boxes lack between them, and then how many boxes are thin.
+fn thinness(plan: Plan) -> (Int, Int) {
+  thin = boxes.all_boxes(plan).filter(box => box.is_thin)
+  (thin.sum(box => plan.farm.variety - box.variety()), thin.size)
+}
+
+// Follows the order of the grower's goals, unless putting variety first makes the boxes less thin.
+pub fn make_plan(farm: Farm) -> Plan {
+  claim result.farm == farm
+
+  var by_priority = Plan.new(farm)
+  fill_by_priority(edit by_priority, farm)
+  if thinness(by_priority) == (0, 0) { return by_priority }
+
+  var for_variety = Plan.new(farm)
+  fill_for_variety(edit for_variety, farm)
+  fill_by_priority(edit for_variety, farm)
+  if thinness(for_variety) < thinness(by_priority) { for_variety } else { by_priority }
 }

@@ -46,3 +46,17 @@ test "a farm with no beds or no goals has an empty plan" {
     each(`{"name": "North", "feet": 40, "history": []}`, `{"crop": "kale"}, {"crop": "radish"}`)
   expect plan_with([(edit_out, "")]).sowings.is_empty()
 }
+
+test "a second portion gives way to a second crop" {
+  greedy = (`"crop": "kale"`, `"crop": "kale", "portions": 2`)
+  expect outline(plan_with([greedy]))
+    == ["radish 69-101 on 1-7", "radish 83-115 on 8-14", "kale 64-115 on 15-31"]
+}
+
+test "the first goal is served in full if the boxes are varied enough" {
+  plan = plan_with([
+    (`"crop": "kale"`, `"crop": "kale", "portions": 2`),
+    (`"variety": 2`, `"variety": 1`),
+  ])
+  expect plan.sowings[0].portions == [2, 2, 2, 2]
+}
