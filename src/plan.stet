@@ -131,3 +131,20 @@ pub fn Plan.sow(edit self, crop: Crop, planted: Day, wanted: [Size]) {
 
   @sowings.push(Sowing { crop, in_bed, window, strips: pieces, trays, portions: pickings.portions })
 }
+
+// The first rule again, as someone standing at one foot of one bed would see it.
+pub proof fn one_crop_to_a_foot(plan: Plan, i: Size, j: Size, bed: Size, foot: Int, day: Day) {
+  require i < j < plan.sowings.size
+  claim not (rules.holds(plan.sowings[i], bed, foot, day)
+    and rules.holds(plan.sowings[j], bed, foot, day))
+}
+
+// Nobody is promised a portion from a sowing that isn't in the ground, or that has no ground.
+pub proof fn portions_come_from_the_ground(plan: Plan, at: Size, week: Size) {
+  require at < plan.sowings.size and week < plan.sowings[at].portions.size
+  require plan.sowings[at].portions[week] > 0
+  claim strips.total_feet(plan.sowings[at].strips) > 0
+  claim plan.sowings[at].in_bed.first
+    < plan.farm.season.first_box + 7 * week
+    <= plan.sowings[at].in_bed.last
+}

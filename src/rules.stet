@@ -60,3 +60,9 @@ pub spec fn has_enough_cells(sowing: Sowing) -> Bool {
   total_feet(sowing.strips) * seedlings.cells_per_foot.units
     <= sowing.trays * seedlings.cells_per_tray * 100
 }
+
+pub spec fn holds(sowing: Sowing, bed: Int, foot: Int, day: Int) -> Bool {
+  sowing.in_bed.first <= day <= sowing.in_bed.last and any strip in sowing.strips {
+    strip.bed == bed and strip.feet.first <= foot <= strip.feet.last
+  }
+}
