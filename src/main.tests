@@ -122,3 +122,29 @@ test "plan prints every report" with scenarios {
     expect run_command("plan farm.json") == CommandResult { stdout: reports.join("\n") }
   })
 }
+
+fn report_with(edits: [(Str, Str)]) -> Text {
+  whole_report(schedule.make_plan(farm_file.parse(small_farm_with(edits))))
+}
+
+test "the smallest and largest numbers give a plan" {
+  report = report_with([
+    (`"shares": 10`, each(`"shares": 1`, `"shares": 1000000`)),
+    (`"variety": 2`, `"variety": 1000000`),
+    (`"trays": 4`, each(`"trays": 0`, `"trays": 1000000`)),
+    (`"feet": 40`, each(`"feet": 1`, `"feet": 1000000`)),
+    ("0.6", each("0.01", "10000")),
+    (`"cells_per_foot": 2`, each(`"cells_per_foot": 0.01`, `"cells_per_foot": 10000`)),
+    ("32", each("1", "1000000")),
+    (`"crop": "kale"`, each(`"crop": "kale"`, `"crop": "kale", "portions": 1000000`)),
+  ])
+
+  expect report.contains("crops: 4 of 4\n")
+}
+
+test "so do the ends of the calendar, and a season of one day" {
+  (start, box) =
+    each(("0000-01-01", "0000-01-26"), ("9999-01-01", "9999-12-31"), ("2030-01-01", "2030-01-01"))
+  report = report_with([("2027-03-01", start), ("2027-06-03", box), ("2027-06-24", box)])
+  expect report.count("pack") == 1
+}

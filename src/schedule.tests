@@ -60,3 +60,32 @@ test "the first goal is served in full if the boxes are varied enough" {
   ])
   expect plan.sowings[0].portions == [2, 2, 2, 2]
 }
+
+type Few = Int where 1 <= it <= 4
+
+test "a box never has more than was asked for, or less if one more sowing would help" (
+  spare_feet: u8,
+  trays: Few,
+  portions: Few,
+  has_rest: Bool,
+) {
+  plan = plan_with([
+    (`"feet": 40`, "\"feet\": {Int(spare_feet) + 1}"),
+    (`"trays": 4`, "\"trays\": {trays}"),
+    (`"brassica": 2`, if has_rest { `"brassica": 2` } else { `"brassica": 0` }),
+    (`"crop": "kale"`, "\"crop\": \"kale\", \"portions\": {portions}"),
+    (`"crop": "radish"`, "\"crop\": \"radish\", \"portions\": {portions}"),
+  ])
+
+  for goal in plan.farm.goals {
+    for week, wanted in goal.portions {
+      promised = boxes.promised(plan, goal.crop, week)
+      expect promised <= wanted
+
+      var rest: List<Size> = [0, 0, 0, 0], retried = copy plan
+      rest[week] = wanted - promised
+      for planted in 0..plan.farm.season.weather.size { retried.sow(goal.crop, planted, rest) }
+      expect retried.sowings.size == plan.sowings.size
+    }
+  }
+}
