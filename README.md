@@ -1,4 +1,74 @@
 # Sowing for Weekly Shares
 
-Works backward from a farm's weekly vegetable boxes to sowing dates and bed space. SPEC.md has the
-brief, and NOTES.md the rules.
+`sowing` works backward from a farm's weekly vegetable boxes. It schedules repeated sowings by the
+warmth that each crop needs, fits them into beds around the rotation, and reserves greenhouse trays.
+
+    stet build -o tmp/sowing
+    tmp/sowing example > tmp/farm.json   # a farm to edit. Its crop figures are only illustrations
+    tmp/sowing boxes tmp/farm.json       # the expected boxes, thin weeks and missed goals
+    tmp/sowing tasks tmp/farm.json       # the work, week by week
+    tmp/sowing space tmp/farm.json       # what holds each bed, and the trays in use
+    tmp/sowing plan tmp/farm.json        # all three
+
+Some lines from the example's boxes and tasks:
+
+    Sep 16  6 crops        lettuce, tomato, carrot, kale, zucchini, pepper
+    Sep 23  4 crops  THIN  lettuce, carrot, kale, pepper
+
+    Goals that fall short:
+    tomato  Aug 26 to Sep 16  too little bed space
+    carrot  Jun 17 to Jun 24  no sowing date has it ready then
+
+    Week of 2027-03-22
+      Mon Mar 22  start       lettuce #1 in 1 tray of 128, to go out on Apr 19
+
+A file named `-` is standard input. It exits with 0 for a plan, even a thin one, with 1 for a mistake
+in the farm file, and with 2 for a wrong command or a file that can't be read. It writes no files.
+
+## The farm file
+
+It's JSON, like [examples/farm.json](examples/farm.json). Fields in *italics* may be left out.
+
+| Field | What it says |
+|-|-|
+| season | `start` is the first day to sow anything, and *field_opens* the first to plant in a bed. Boxes go out every 7 days from `first_box` until `last_box`. |
+| shares | How many boxes there are each week. |
+| variety | A box with fewer different crops than this is thin. |
+| *trays* | How many trays the greenhouse holds at once. None, if it's left out. |
+| temperatures | The typical `low` and `high` by month and day. List every day or just some, and the rest are filled in along straight lines. Use Fahrenheit or Celsius throughout the file. |
+| rest_years | For each plant family, the years from its clearing until it may return to the same feet. |
+| beds | Each has a `name`, its `feet` and a *history* of past crops. |
+| crops | Each has a `name`, a `family`, its `growth` and `harvest`, and *seedlings* if it's transplanted. |
+| goals | Most important first. Each asks for *portions* (1) of a `crop` in each box *from* one date *to* another (all season), once in *every_weeks* (1). |
+
+| Within those | What it says |
+|-|-|
+| history | The `crop`, its *family* if it isn't in crops, the date that it was or will be `cleared`, and *from_foot* and *to_foot* if it had only part of the bed. Feet count from 1. |
+| growth | It needs `degree_days` of warmth, from the day that it goes in the bed. A day gives the mean of its low and high, each held to *ceiling*, less `base`. It can then be picked for `harvest_days`. A typical low below *coldest* or high above *hottest* ends it, so leave a margin for real frosts. |
+| harvest | `portions_per_foot`, either in all if it's `"picked": "once"`, or for each box if `"weekly"`. Allow for losses here. |
+| seedlings | The `days` in the greenhouse, the `cells_per_foot` to sow with spares included, and the `cells_per_tray`. |
+
+## How it plans
+
+It takes the goals in order, and for each box that still needs the crop, sows on the latest day that
+has room. If that leaves thin weeks, it plans again with variety first: one portion each of the
+crops that take least bed space, spread over all the weeks, and only then the rest of the goals. It
+keeps the plan whose thin boxes lack fewer crops in all. It never moves a sowing to make room, so a
+better plan may exist.
+
+## What's proved, and what's tested
+
+Proved of every plan, for the farm as it was read (src/rules.stet, claimed in src/plan.stet):
+- No foot of bed holds two sowings at once, or a sowing and a past crop, and no sowing runs off its bed.
+- A family never returns to a foot before its rest ends, after a past crop or another sowing.
+- A sowing is picked only during its harvest window, and while it's still in the bed. The window
+  opens on the day that it has its warmth, and outlasts neither `harvest_days` nor the weather that it
+  can stand. Working out one day's weather, its warmth, and whether a crop stands it is only tested.
+- The portions that a sowing promises to all shares never exceed the whole portions that its feet yield.
+- Every seedling has a cell, and no day needs more trays than there are. Which days a sowing holds
+  its trays is only tested.
+- A box is flagged as thin exactly when fewer of the goals' crops are in it than `variety`.
+
+Only tested: reading the file, printing the reports, how well goals are met, the causes given for
+missed ones, and that a run ends without a crash. test/audit.py follows the printed tasks of 100
+random farms foot by foot, and checks each rule again with none of the program's code.
