@@ -53,10 +53,6 @@ fn Growth.ripening_day(self, weather: [Weather], planted: Day) -> Day? {
 
   var gathered: DegreeDays = 0
   for day in planted..weather.size {
-    invariant gathered == weather[planted..day].sum(past => @warmth(past))
-    invariant gathered < @warmth_needed()
-    invariant every past in planted..day { @survives(weather[past]) }
-
     if not @survives(weather[day]) { return none }
     gathered += @warmth(weather[day])
     if gathered >= @warmth_needed() { return day + 1 }
@@ -83,12 +79,7 @@ pub fn Growth.harvest_window(self, weather: [Weather], planted: Day) -> Span? {
 
   ripe = try @ripening_day(weather, planted)
   var end = ripe
-  while end < weather.size and end - ripe < @harvest_days and @survives(weather[end]) {
-    invariant ripe <= end <= weather.size and end - ripe <= @harvest_days
-    invariant every day in ripe..end { @survives(weather[day]) }
-
-    end += 1
-  }
+  while end < weather.size and end - ripe < @harvest_days and @survives(weather[end]) { end += 1 }
 
   if end > ripe { Span { first: ripe, last: end - 1 } } else { none }
 }

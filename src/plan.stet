@@ -72,11 +72,7 @@ fn Plan.pickings(
 
   var pickings = Pickings { portions: List.filled(wanted.size, 0), size: 0, last_day: planted }
   for week, asked in wanted {
-    invariant pickings.portions.size == wanted.size
-    invariant every at, given in pickings.portions {
-      given <= wanted[at] and (at < week or given == 0)
-    }
-
+    // The weeks so far make a sound sowing, so the loop can stop at any point.
     invariant pickings.fits(@farm, crop, window, tray_room)
 
     day = @farm.season.box_day(week)

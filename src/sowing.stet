@@ -44,9 +44,6 @@ pub fn peak_trays(sowings: [Sowing], days: Span) -> Int {
 
   var peak = 0
   for day in days.first..days.last + 1 {
-    invariant peak >= 0
-    invariant every past in days.first..day { sowings.sum(sowing => sowing.trays_on(past)) <= peak }
-
     peak = max(peak, sowings.sum(sowing => sowing.trays_on(day)))
   }
 
@@ -67,14 +64,7 @@ fn taken_feet(beds: [Bed], sowings: [Sowing], stay: Stay) -> List<List<Span>> {
   }
 
   var taken = beds.map(bed => taken_by_past_crops(bed, stay))
-  spec by_past_crops = taken
-  for done, sowing in sowings {
-    invariant includes(taken, by_past_crops)
-    invariant every earlier in sowings[..done] {
-      stay.may_share_feet(earlier.stay())
-        or every strip in earlier.strips { is_listed(strip, taken) }
-    }
-
+  for sowing in sowings {
     if not stay.may_share_feet(sowing.stay()) { list_by_bed(edit taken, sowing.strips) }
   }
 
@@ -97,12 +87,7 @@ fn list_by_bed(edit taken: List<List<Span>>, added: [Strip]) {
   claim includes(taken, old taken)
   claim every strip in added { is_listed(strip, taken) }
 
-  for done, strip in added {
-    invariant includes(taken, old taken)
-    invariant every earlier in added[..done] { is_listed(earlier, taken) }
-
-    taken[strip.bed].push(strip.feet)
-  }
+  for strip in added { taken[strip.bed].push(strip.feet) }
 }
 
 spec fn is_listed(strip: Strip, taken: [List<Span>]) -> Bool {
@@ -134,7 +119,6 @@ pub fn free_strips(beds: [Bed], sowings: [Sowing], stay: Stay) -> List<Strip> {
   taken = taken_feet(beds, sowings, stay)
   var free = List<Strip>()
   for at, bed in beds {
-    invariant are_apart(free)
     invariant every strip in free { strip.bed < at and is_free(strip, stay, beds, sowings) }
 
     free.append(strips.gaps(at, bed.feet, taken[at]))

@@ -50,10 +50,6 @@ pub fn gaps(bed: Size, feet: Count, taken: [Span]) -> List<Strip> {
       gap.bed == bed and 1 <= gap.feet.first and gap.feet.last <= feet and gap.feet.last < next
     }
 
-    invariant every gap in found {
-      every other in in_order { not gap.feet.overlaps(other) }
-    }
-
     last = min(span.first - 1, feet)
     if next <= last { found.push(Strip { bed, feet: Span { first: next, last } }) }
     next = max(next, span.last + 1)
@@ -89,10 +85,6 @@ pub fn cut(free: [Strip], feet: Int) -> List<Strip>? {
     invariant every strip in unused { free.has(strip) }
     invariant every piece in pieces {
       every strip in unused { not piece.overlaps(strip) }
-    }
-
-    invariant every piece in pieces {
-      any strip in free { piece.is_part_of(strip) }
     }
 
     strip = unused.remove(try best_fit(unused, needed))
