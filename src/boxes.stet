@@ -24,6 +24,7 @@ pub fn promised(plan: Plan, crop: Crop, week: Size) -> Size {
 
 pub fn box_for(plan: Plan, week: Size) -> ShareBox {
   claim result.items.size == plan.farm.goals.size
+  claim every at, item in result.items { item.crop == plan.farm.goals[at].crop }
   claim every item in result.items { item.portions == promised(plan, item.crop, week) }
   claim result.is_thin == (result.items.count(item => item.portions > 0) < plan.farm.variety)
 

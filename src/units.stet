@@ -14,4 +14,6 @@ pub fn Span.length(self) -> Int { @last - @first + 1 }
 
 pub fn Span.has(self, point: Int) -> Bool { @first <= point <= @last }
 
-pub fn Span.overlaps(self, other: Span) -> Bool { @first <= other.last and other.first <= @last }
+pub spec fn Span.overlaps(self, other: Span) -> Bool {
+  @first <= other.last and other.first <= @last
+}
