@@ -10,11 +10,25 @@ import random
 import re
 import subprocess
 from collections import Counter, defaultdict
+from dataclasses import dataclass
 from datetime import date, timedelta
 from fractions import Fraction
 from functools import cache
+from itertools import groupby
 
 iso = date.fromisoformat
+
+
+@dataclass
+class Sowing:
+    """What the task list says to do with one sowing."""
+
+    crop: dict
+    started: date
+    trays: int
+    planted: date
+    feet: list
+    cleared: date = None
 
 
 def run(*args, source=""):
@@ -26,6 +40,10 @@ def run(*args, source=""):
 
 def days(first, last):
     return [first + timedelta(n) for n in range((last - first).days + 1)]
+
+
+def short(day):
+    return f"{day:%b} {day.day}"
 
 
 def weather_of(farm):
@@ -45,15 +63,34 @@ def weather_of(farm):
     return weather
 
 
-def can_pick(growth, weather, planted, picked):
-    warmth, days_ripe = 0, 0
-    for low, high in map(weather, days(planted, picked)):
-        if low < growth.get("coldest", low) or high > growth.get("hottest", high):
-            return False
-        days_ripe += warmth >= growth["degree_days"]
-        ceiling = growth.get("ceiling", high)
-        warmth += max(Fraction(min(low, ceiling) + min(high, ceiling), 2) - growth["base"], 0)
-    return 1 <= days_ripe <= growth["harvest_days"]
+def windows_of(farm):
+    weather, last_box = weather_of(farm), iso(farm["season"]["last_box"])
+    growths = {crop["name"]: crop["growth"] for crop in farm["crops"]}
+
+    @cache
+    def window(name, planted):
+        """The days on which the crop can be picked."""
+        growth, warmth, ripe = growths[name], 0, []
+        for day in days(planted, last_box):
+            low, high = weather(day)
+            if low < growth.get("coldest", low) or high > growth.get("hottest", high):
+                break
+            if warmth < growth["degree_days"]:
+                ceiling = growth.get("ceiling", high)
+                warmth += max(Fraction(min(low, ceiling) + min(high, ceiling), 2) - growth["base"], 0)
+            elif len(ripe) < growth["harvest_days"]:
+                ripe.append(day)
+            else:
+                break
+        return ripe
+
+    return window
+
+
+def table_after(heading, report):
+    """The cells in each row of the table that follows a heading."""
+    table = report.partition(heading)[2].partition("\n\n")[0]
+    return [re.split("  +", line) for line in table.splitlines()]
 
 
 def tasks_in(report):
@@ -85,11 +122,11 @@ def past_clearings(farm, crops):
     return clearings
 
 
-def follow_tasks(farm, report):
-    """Returns the portions that are picked, by day and crop."""
+def follow_tasks(farm, window, report):
+    """Returns the sowings by label, and the portions that are picked by day and crop."""
     crops = {crop["name"]: crop for crop in farm["crops"]}
-    weather, clearings = weather_of(farm), past_clearings(farm, crops)
-    occupant, trays, started, planted, taken = {}, {}, {}, {}, Counter()
+    clearings = past_clearings(farm, crops)
+    occupant, trays, started, sowings, taken = {}, {}, {}, {}, Counter()
     picked = defaultdict(Counter)
     for day, job, details in tasks_in(report):
         assert day >= iso(farm["season"]["start"])
@@ -107,7 +144,7 @@ def follow_tasks(farm, report):
         feet = feet_in(details)
         if job in ("sow", "transplant"):
             assert day >= iso(farm["season"]["field_opens"])
-            planted[label] = day
+            sowings[label] = Sowing(crop, started.get(label, day), trays.get(label, 0), day, feet)
             if seedlings := crop.get("seedlings"):
                 assert (day - started[label]).days == seedlings["days"]
                 cells = trays.pop(label) * seedlings["cells_per_tray"]
@@ -120,28 +157,69 @@ def follow_tasks(farm, report):
                     assert day.timetuple()[:3] > (cleared.year + rest, cleared.month, cleared.day)
         elif job == "pick":
             assert all(occupant[foot] == label for foot in feet)
-            assert can_pick(crop["growth"], weather, planted[label], day)
+            assert day in window(crop["name"], sowings[label].planted)
             portions = int(re.search(r"([\d,]+) portion", details)[1].replace(",", ""))
             harvest = label if crop["harvest"]["picked"] == "once" else (label, day)
             taken[harvest] += portions
             assert taken[harvest] <= len(feet) * crop["harvest"]["portions_per_foot"]
             picked[day][crop["name"]] += portions
         else:
+            sowings[label].cleared = day
             for foot in feet:
                 assert occupant.pop(foot) == label
                 clearings[foot].append((crop["family"], day))
 
     assert not occupant and not trays
-    return picked
+    return sowings, picked
+
+
+def check_beds(farm, window, sowings, report):
+    """The table has every bed in order, and on each foot just what the tasks put there."""
+    _, *rows = table_after("BEDS\n\n", report)
+    names = [bed["name"] for bed in farm["beds"]]
+    assert [name for name, _ in groupby(row[0] for row in rows)] == names
+    used = {bed for sown in sowings.values() for bed, _ in sown.feet}
+    unused = [[name, "(none)"] for name in names if name not in used]
+    assert [row for row in rows if row[0] not in used] == unused
+
+    listed = defaultdict(list)
+    for bed, where, label, in_bed, harvest in (row for row in rows if row[0] in used):
+        sown = sowings[label]
+        ripe = window(sown.crop["name"], sown.planted)
+        assert in_bed == f"{short(sown.planted)} to {short(sown.cleared)}"
+        assert harvest == f"{short(ripe[0])} to {short(ripe[-1])}"
+        listed[label] += feet_in(f"{bed} {where}")
+    for label, sown in sowings.items():
+        assert sorted(listed[label]) == sorted(sown.feet)
+
+
+def trays_by_day(sowings):
+    in_use = Counter()
+    for sown in sowings.values():
+        in_use.update({day: sown.trays for day in days(sown.started, sown.planted)})
+    return in_use
+
+
+def check_greenhouse(farm, sowings, report):
+    peaks = Counter()
+    for day, trays in trays_by_day(sowings).items():
+        monday = day - timedelta(day.weekday())
+        peaks[monday] = max(peaks[monday], trays)
+    rows = [[f"{week}", f"{peak} of {farm['trays']}"] for week, peak in sorted(peaks.items()) if peak]
+    expected = [["Week of", "Trays in use"], *rows] if rows else [["No trays are used."]]
+    assert table_after("GREENHOUSE\n\n", report) == expected
 
 
 def audit(source):
     """Returns how many of the farm's boxes are thin, and how many aren't."""
     farm, report = json.loads(source, parse_float=Fraction), run("plan", "-", source=source)
-    picked = follow_tasks(farm, report)
+    window = windows_of(farm)
+    sowings, picked = follow_tasks(farm, window, report)
+    check_beds(farm, window, sowings, report)
+    check_greenhouse(farm, sowings, report)
     box_days = days(iso(farm["season"]["first_box"]), iso(farm["season"]["last_box"]))[::7]
     rows = re.findall(r"^(\w+ \d+) +(\d+) crops? +(THIN)? *(.+)$", report, re.MULTILINE)
-    assert [row[0] for row in rows] == [f"{day:%b} {day.day}" for day in box_days]
+    assert [row[0] for row in rows] == [short(day) for day in box_days]
     for day, (_, count, mark, contents) in zip(box_days, rows):
         items = [item.partition(" x") for item in contents.split(", ") if item != "(empty)"]
         assert {name: int(n or 1) * farm["shares"] for name, _, n in items} == picked.pop(day, {})
