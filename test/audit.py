@@ -15,8 +15,14 @@ from datetime import date, timedelta
 from fractions import Fraction
 from functools import cache
 from itertools import groupby
+from math import ceil
 
 iso = date.fromisoformat
+
+NO_DATE = "no sowing date has it ready then"
+NO_TRAYS = "too few greenhouse trays"
+RESTING = "the free bed space is resting from its family"
+NO_BEDS = "too little bed space"
 
 
 @dataclass
@@ -63,25 +69,33 @@ def weather_of(farm):
     return weather
 
 
+def warmth_of(growth, low, high):
+    """A day's warmth in hundredths of a degree day, or None if the day ends the crop."""
+    if low < growth.get("coldest", low) or high > growth.get("hottest", high):
+        return None
+    ceiling = growth.get("ceiling", high)
+    return int(100 * max(Fraction(min(low, ceiling) + min(high, ceiling), 2) - growth["base"], 0))
+
+
 def windows_of(farm):
-    weather, last_box = weather_of(farm), iso(farm["season"]["last_box"])
+    weather = weather_of(farm)
     growths = {crop["name"]: crop["growth"] for crop in farm["crops"]}
+    season = days(iso(farm["season"]["start"]), iso(farm["season"]["last_box"]))
+
+    @cache
+    def daily_warmth(name):
+        return [(day, warmth_of(growths[name], *weather(day))) for day in season]
 
     @cache
     def window(name, planted):
         """The days on which the crop can be picked."""
-        growth, warmth, ripe = growths[name], 0, []
-        for day in days(planted, last_box):
-            low, high = weather(day)
-            if low < growth.get("coldest", low) or high > growth.get("hottest", high):
+        needed, ripe = growths[name]["degree_days"] * 100, []
+        for day, warmth in daily_warmth(name)[season.index(planted) :]:
+            if warmth is None or len(ripe) == growths[name]["harvest_days"]:
                 break
-            if warmth < growth["degree_days"]:
-                ceiling = growth.get("ceiling", high)
-                warmth += max(Fraction(min(low, ceiling) + min(high, ceiling), 2) - growth["base"], 0)
-            elif len(ripe) < growth["harvest_days"]:
+            if needed <= 0:
                 ripe.append(day)
-            else:
-                break
+            needed -= warmth
         return ripe
 
     return window
@@ -210,23 +224,120 @@ def check_greenhouse(farm, sowings, report):
     assert table_after("GREENHOUSE\n\n", report) == expected
 
 
-def audit(source):
+def box_days(farm):
+    return days(iso(farm["season"]["first_box"]), iso(farm["season"]["last_box"]))[::7]
+
+
+def counted(number, one, many):
+    return f"{number:,} {one if number == 1 else many}"
+
+
+def check_boxes(farm, picked, report):
     """Returns how many of the farm's boxes are thin, and how many aren't."""
+    rows = re.findall(r"^(\w+ \d+) +(\d+) crops? +(THIN)? *(.+)$", report, re.MULTILINE)
+    assert [row[0] for row in rows] == [short(day) for day in box_days(farm)]
+    assert set(picked) <= set(box_days(farm))
+    packing = []
+    for day, (_, count, mark, contents) in zip(box_days(farm), rows):
+        items = [item.partition(" x") for item in contents.split(", ") if item != "(empty)"]
+        assert {name: int(n or 1) * farm["shares"] for name, _, n in items} == picked[day]
+        assert int(count) == len(items) and bool(mark) == (len(items) < farm["variety"])
+        details = f"{counted(farm['shares'], 'box', 'boxes')} of {counted(len(items), 'crop', 'crops')}"
+        packing.append((day, "pack", f"{details} (THIN)" if mark else details))
+
+    assert [task for task in tasks_in(report) if task[1] == "pack"] == packing
+    boxes = Counter("thin" if row[2] else "varied" for row in rows)
+    variety = counted(farm["variety"], "crop", "crops")
+    assert f"fewer than {variety}: {boxes['thin']} of {len(rows)}\n" in report
+    return boxes
+
+
+def wanted_portions(farm):
+    """What each share should get, by crop in order of priority, and then by day."""
+    wanted = defaultdict(Counter)
+    for goal in farm["goals"]:
+        first, last = iso(goal.get("from", "0001-01-01")), iso(goal.get("to", "9999-12-31"))
+        covered = [day for day in box_days(farm) if first <= day <= last]
+        for day in covered[:: goal.get("every_weeks", 1)]:
+            wanted[goal["crop"]][day] = max(wanted[goal["crop"]][day], goal.get("portions", 1))
+    return wanted
+
+
+def feet_by_stays(farm, crops, sowings):
+    """Counts the feet that hold each series of stays, as (family, planted, cleared)."""
+    stays = {
+        foot: [(family, date.min, cleared) for family, cleared in clearings]
+        for foot, clearings in past_clearings(farm, crops).items()
+    }
+    for sown in sowings.values():
+        for foot in sown.feet:
+            stays[foot].append((sown.crop["family"], sown.planted, sown.cleared))
+    return Counter(map(tuple, stays.values()))
+
+
+def free_feet(ground, first, last, rests):
+    """The feet that are empty on these days, and for each family's years in `rests` around them."""
+
+    def is_apart(family, planted, cleared):
+        empty_days = max(first - cleared, planted - last).days - 1
+        return empty_days >= 365.25 * rests.get(family, 0)
+
+    return sum(feet for stays, feet in ground.items() if all(is_apart(*stay) for stay in stays))
+
+
+def cause_of(farm, window, ground, trays, crop, box):
+    """Tries every day for a sowing that gives each share one more portion, and says why none fits."""
+    season, seedlings = farm["season"], crop.get("seedlings")
+    raising = timedelta(seedlings["days"] if seedlings else 0)
+    earliest = max(iso(season["start"]) + raising, iso(season["field_opens"]))
+    ready = [day for day in days(earliest, box) if box in window(crop["name"], day)]
+    if not ready:
+        return NO_DATE
+
+    feet = ceil(Fraction(farm["shares"], crop["harvest"]["portions_per_foot"]))
+    rests = {crop["family"]: farm["rest_years"][crop["family"]]}
+    roomy = [day for day in ready if free_feet(ground, day, box, rests) >= feet]
+    if not roomy:
+        return RESTING if any(free_feet(ground, day, box, {}) >= feet for day in ready) else NO_BEDS
+
+    for day in roomy:
+        assert seedlings, f"{crop['name']} could be sown on {day}"
+        free = farm["trays"] - max(trays[held] for held in days(day - raising, day))
+        assert free * seedlings["cells_per_tray"] < feet * seedlings["cells_per_foot"]
+    return NO_TRAYS
+
+
+def check_goals(farm, window, sowings, picked, report):
+    """Returns how many boxes are short of a crop for each cause."""
+    crops = {crop["name"]: crop for crop in farm["crops"]}
+    ground, trays = feet_by_stays(farm, crops, sowings), trays_by_day(sowings)
+    wanted, rows, counts = wanted_portions(farm), [], Counter()
+    assert all(sown.crop["name"] in wanted for sown in sowings.values())
+    for name, portions in wanted.items():
+        causes = {}
+        for day in box_days(farm):
+            missing = portions[day] * farm["shares"] - picked[day][name]
+            assert missing >= 0
+            if missing:
+                causes[day] = cause_of(farm, window, ground, trays, crops[name], day)
+        counts.update(causes.values())
+        for cause, (first, *rest) in groupby(box_days(farm), causes.get):
+            if cause:
+                rows.append([name, " to ".join(map(short, [first, *rest[-1:]])), cause])
+
+    assert table_after("Goals that fall short:\n", report) == rows
+    assert ("Every goal is met." in report) == (not rows)
+    return counts
+
+
+def audit(source):
+    """Returns how often the plan has each kind of box, and each cause of a missed goal."""
     farm, report = json.loads(source, parse_float=Fraction), run("plan", "-", source=source)
     window = windows_of(farm)
     sowings, picked = follow_tasks(farm, window, report)
     check_beds(farm, window, sowings, report)
     check_greenhouse(farm, sowings, report)
-    box_days = days(iso(farm["season"]["first_box"]), iso(farm["season"]["last_box"]))[::7]
-    rows = re.findall(r"^(\w+ \d+) +(\d+) crops? +(THIN)? *(.+)$", report, re.MULTILINE)
-    assert [row[0] for row in rows] == [short(day) for day in box_days]
-    for day, (_, count, mark, contents) in zip(box_days, rows):
-        items = [item.partition(" x") for item in contents.split(", ") if item != "(empty)"]
-        assert {name: int(n or 1) * farm["shares"] for name, _, n in items} == picked.pop(day, {})
-        assert int(count) == len(items) and bool(mark) == (len(items) < farm["variety"])
-
-    assert not picked
-    return Counter("thin" if row[2] else "varied" for row in rows)
+    return check_boxes(farm, picked, report) + check_goals(farm, window, sowings, picked, report)
 
 
 def random_farm(example, rng):
@@ -254,17 +365,18 @@ def random_farm(example, rng):
 
 def main():
     example = run("example")
-    boxes = audit(example)
+    seen = audit(example)
     for seed in range(100):
         try:
-            boxes += audit(random_farm(example, random.Random(seed)))
+            seen += audit(random_farm(example, random.Random(seed)))
         except Exception:
             print(f"the farm from seed {seed} failed")
             raise
 
     # Empty plans would keep every rule, and roomy ones would test few of them.
-    assert boxes["varied"] > 500 and boxes["thin"] > 500, boxes
-    print(dict(boxes))
+    assert seen["varied"] > 500 and seen["thin"] > 500, seen
+    assert all(seen[cause] > 100 for cause in (NO_DATE, NO_TRAYS, RESTING, NO_BEDS)), seen
+    print(dict(seen))
 
 
 main()
