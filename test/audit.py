@@ -1,7 +1,8 @@
 #!/usr/bin/env python3
 """Plans the example and many random farms, and follows each printed task list foot by foot.
 
-It shares no code with the program, and works from the farm file and the printed reports alone.
+It then checks the other reports against what it found. It shares no code with the program, and works
+from the farm file and the printed reports alone.
 """
 
 import json
@@ -9,6 +10,7 @@ import os
 import random
 import re
 import subprocess
+from bisect import bisect_left
 from collections import Counter, defaultdict
 from dataclasses import dataclass
 from datetime import date, timedelta
@@ -50,6 +52,10 @@ def days(first, last):
 
 def short(day):
     return f"{day:%b} {day.day}"
+
+
+def field_opens(farm):
+    return iso(farm["season"].get("field_opens", farm["season"]["start"]))
 
 
 def weather_of(farm):
@@ -142,8 +148,10 @@ def follow_tasks(farm, window, report):
     clearings = past_clearings(farm, crops)
     occupant, trays, started, sowings, taken = {}, {}, {}, {}, Counter()
     picked = defaultdict(Counter)
+    today = iso(farm["season"]["start"])
     for day, job, details in tasks_in(report):
-        assert day >= iso(farm["season"]["start"])
+        assert day >= today
+        today = day
         found = re.match(r"(.+) #\d+", details)
         if not found:
             assert job in ("pack", "clear")
@@ -157,7 +165,7 @@ def follow_tasks(farm, window, report):
 
         feet = feet_in(details)
         if job in ("sow", "transplant"):
-            assert day >= iso(farm["season"]["field_opens"])
+            assert day >= field_opens(farm)
             sowings[label] = Sowing(crop, started.get(label, day), trays.get(label, 0), day, feet)
             if seedlings := crop.get("seedlings"):
                 assert (day - started[label]).days == seedlings["days"]
@@ -185,6 +193,23 @@ def follow_tasks(farm, window, report):
 
     assert not occupant and not trays
     return sowings, picked
+
+
+def check_past_crops(farm, report):
+    """Each past crop that's due out during the season has a task to clear it, and no other does."""
+    due = [
+        (iso(past["cleared"]), past["crop"], [(bed["name"], foot) for foot in feet])
+        for bed in farm["beds"]
+        for past in bed.get("history", [])
+        for feet in [range(past.get("from_foot", 1), past.get("to_foot", bed["feet"]) + 1)]
+        if farm["season"]["start"] <= past["cleared"] <= farm["season"]["last_box"]
+    ]
+    listed = [
+        (day, details.partition(" from ")[0], feet_in(details))
+        for day, job, details in tasks_in(report)
+        if job == "clear" and "#" not in details
+    ]
+    assert sorted(listed) == sorted(due)
 
 
 def check_beds(farm, window, sowings, report):
@@ -287,18 +312,22 @@ def free_feet(ground, first, last, rests):
 
 def cause_of(farm, window, ground, trays, crop, box):
     """Tries every day for a sowing that gives each share one more portion, and says why none fits."""
-    season, seedlings = farm["season"], crop.get("seedlings")
+    seedlings = crop.get("seedlings")
     raising = timedelta(seedlings["days"] if seedlings else 0)
-    earliest = max(iso(season["start"]) + raising, iso(season["field_opens"]))
+    earliest = max(iso(farm["season"]["start"]) + raising, field_opens(farm))
     ready = [day for day in days(earliest, box) if box in window(crop["name"], day)]
     if not ready:
         return NO_DATE
 
     feet = ceil(Fraction(farm["shares"], crop["harvest"]["portions_per_foot"]))
-    rests = {crop["family"]: farm["rest_years"][crop["family"]]}
-    roomy = [day for day in ready if free_feet(ground, day, box, rests) >= feet]
+
+    def with_room(rests):
+        # Feet that are free from one day until the box are free from any later day too.
+        return ready[bisect_left(ready, feet, key=lambda day: free_feet(ground, day, box, rests)) :]
+
+    roomy = with_room({crop["family"]: farm["rest_years"][crop["family"]]})
     if not roomy:
-        return RESTING if any(free_feet(ground, day, box, {}) >= feet for day in ready) else NO_BEDS
+        return RESTING if with_room({}) else NO_BEDS
 
     for day in roomy:
         assert seedlings, f"{crop['name']} could be sown on {day}"
@@ -335,12 +364,13 @@ def audit(source):
     farm, report = json.loads(source, parse_float=Fraction), run("plan", "-", source=source)
     window = windows_of(farm)
     sowings, picked = follow_tasks(farm, window, report)
+    check_past_crops(farm, report)
     check_beds(farm, window, sowings, report)
     check_greenhouse(farm, sowings, report)
     return check_boxes(farm, picked, report) + check_goals(farm, window, sowings, picked, report)
 
 
-def random_farm(example, rng):
+def varied_example(example, rng):
     farm = json.loads(example)
     farm.update(shares=rng.randint(1, 25), variety=rng.randint(1, 7), trays=rng.randint(0, 9))
     year = rng.choice([2027, 2028])
@@ -363,20 +393,107 @@ def random_farm(example, rng):
     return json.dumps(farm).replace("2027-", f"{year}-")
 
 
-def main():
-    example = run("example")
-    seen = audit(example)
-    for seed in range(100):
+def some_of(rng, **fields):
+    """Leaves out about half of these optional fields."""
+    return {name: value for name, value in fields.items() if rng.random() < 0.5}
+
+
+def invented_crop(name, family, rng):
+    base = rng.randint(-30, 100)
+    limits = some_of(
+        rng,
+        ceiling=(base + rng.randint(1, 200)) / 10,
+        coldest=rng.randint(-80, 60) / 10,
+        hottest=rng.randint(180, 380) / 10,
+    )
+    seedlings = {
+        "days": rng.randint(1, 60),
+        "cells_per_foot": rng.randint(1, 800) / 100,
+        "cells_per_tray": rng.randint(1, 128),
+    }
+    return {
+        "name": name,
+        "family": family,
+        "growth": {
+            "base": base / 10,
+            "degree_days": rng.randint(1, rng.choice([20, 300, 900])),
+            "harvest_days": rng.choice([1, 6, 7, 8, rng.randint(1, 120)]),
+            **limits,
+        },
+        "harvest": {
+            "picked": rng.choice(["once", "weekly"]),
+            "portions_per_foot": rng.randint(1, rng.choice([100, 500, 3000])) / 100,
+        },
+        **some_of(rng, seedlings=seedlings),
+    }
+
+
+def invented_bed(name, crops, families, start, rng):
+    feet, history = rng.randint(1, 60), []
+    for _ in range(rng.randint(0, 3)):
+        first, last = sorted(rng.randint(1, feet) for _ in range(2))
+        listed, other = {"crop": rng.choice(crops)}, {"crop": "rye", "family": rng.choice(families)}
+        past = {**rng.choice([listed, other]), "cleared": start + timedelta(rng.randint(-800, 200))}
+        history.append({**past, **some_of(rng, from_foot=first, to_foot=last)})
+    return {"name": name, "feet": feet, "history": history}
+
+
+def invented_goal(crop, boxes, rng):
+    first, last = sorted(rng.choices(boxes, k=2))
+    dates = {"from": first - timedelta(rng.randint(0, 8)), "to": last + timedelta(rng.randint(0, 8))}
+    amounts = {"portions": rng.randint(1, 6), "every_weeks": rng.randint(1, 3)}
+    return {"crop": crop, **some_of(rng, **dates, **amounts)}
+
+
+def invented_farm(rng):
+    """It has nothing of the example's. It's in Celsius, and its season may cross New Year or a leap day."""
+    start = date(2027, 1, 1) + timedelta(rng.randint(0, 730))
+    first_box = start + timedelta(rng.randint(0, 150))
+    last_box = first_box + timedelta(rng.randint(0, rng.choice([150, 150, 580])))
+    opens = start + timedelta(rng.randint(-20, (first_box - start).days))
+    families = [f"family {n}" for n in range(rng.randint(1, 4))]
+    crops = [f"crop {n}" for n in range(rng.randint(1, 7))]
+    temperatures = {}
+    for day in rng.sample(days(date(2000, 1, 1), date(2000, 12, 31)), rng.choice([1, 2, 5, 12, 366])):
+        low = rng.randint(-60, 220)
+        temperatures[f"{day:%m-%d}"] = {"low": low / 10, "high": (low + rng.randint(0, 150)) / 10}
+
+    boxes = days(first_box, last_box)[::7]
+    season = {"start": start, "first_box": first_box, "last_box": last_box}
+    farm = {
+        "season": {**season, **some_of(rng, field_opens=opens)},
+        "shares": rng.randint(1, 15),
+        "variety": rng.randint(1, 3),
+        "trays": rng.randint(0, 9),
+        "temperatures": temperatures,
+        "rest_years": {family: rng.randint(0, 2) for family in families},
+        "beds": [invented_bed(f"Bed {n}", crops, families, start, rng) for n in range(rng.randint(1, 6))],
+        "crops": [invented_crop(name, rng.choice(families), rng) for name in crops],
+        "goals": [invented_goal(name, boxes, rng) for name in rng.choices(crops, k=rng.randint(1, 12))],
+    }
+    return json.dumps(farm, default=str)
+
+
+def audit_farms(kind, count, make_farm):
+    seen = Counter()
+    for seed in range(count):
         try:
-            seen += audit(random_farm(example, random.Random(seed)))
+            seen += audit(make_farm(random.Random(seed)))
         except Exception:
-            print(f"the farm from seed {seed} failed")
+            print(f"the {kind} farm from seed {seed} failed")
             raise
 
     # Empty plans would keep every rule, and roomy ones would test few of them.
     assert seen["varied"] > 500 and seen["thin"] > 500, seen
     assert all(seen[cause] > 100 for cause in (NO_DATE, NO_TRAYS, RESTING, NO_BEDS)), seen
-    print(dict(seen))
+    print(kind, dict(seen))
+
+
+def main():
+    example = run("example")
+    audit(example)
+    audit_farms("varied", 100, lambda rng: varied_example(example, rng))
+    audit_farms("invented", 200, invented_farm)
 
 
 main()
