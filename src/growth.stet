@@ -15,6 +15,33 @@ pub data Growth {
 
 pub Growth is Json
 
+// The spec functions here are README.md's rule for growth. They call none of the code below them,
+// so that one slip can't change both.
+
+// A day's warmth in twentieths of a degree day, since that's the mean of two numbers of tenths.
+spec fn Growth.twentieths(self, day: Weather) -> Int {
+  top = (@ceiling else day.high).units
+  max(min(day.low.units, top) + min(day.high.units, top) - 2 * @base.units, 0)
+}
+
+spec fn Growth.is_ripe_after(self, days: [Weather]) -> Bool {
+  days.sum(day => @twentieths(day)) >= 20 * @degree_days
+}
+
+spec fn Growth.can_stand(self, day: Weather) -> Bool {
+  (@coldest else day.low) <= day.low and day.high <= (@hottest else day.high)
+}
+
+// A window opens on the day that the crop is ripe. It has no day when the crop is too old, and none
+// after weather that would have ruined it.
+pub spec fn Growth.allows(self, window: Span, weather: [Weather], planted: Day) -> Bool {
+  0 <= planted < window.first <= window.last < weather.size
+    and @is_ripe_after(weather[planted..window.first])
+    and not @is_ripe_after(weather[planted..window.first - 1])
+    and window.last < window.first + @harvest_days
+    and every day in planted..=window.last { @can_stand(weather[day]) }
+}
+
 // Two places hold the mean of two temperatures exactly.
 type DegreeDays = Decimal(2)
 type DayOfWarmth = DegreeDays where 0 <= it <= 400
@@ -25,6 +52,8 @@ fn Growth.capped(self, temperature: Temperature) -> Temperature {
 
 // How far the day's mean temperature is above the base.
 fn Growth.warmth(self, day: Weather) -> DayOfWarmth {
+  claim result.units == 5 * @twentieths(day)
+
   mean_hundredths = (@capped(day.low).units + @capped(day.high).units) * 5
   DegreeDays.units(max(mean_hundredths - @base.units * 10, 0))
 }
@@ -32,13 +61,11 @@ fn Growth.warmth(self, day: Weather) -> DayOfWarmth {
 fn Growth.warmth_needed(self) -> DegreeDays { DegreeDays.units(@degree_days * 100) }
 
 fn Growth.survives(self, day: Weather) -> Bool {
+  claim result == @can_stand(day)
+
   is_too_cold = @coldest is some(limit) and day.low < limit
   is_too_hot = @hottest is some(limit) and day.high > limit
   not is_too_cold and not is_too_hot
-}
-
-spec fn Growth.is_ripe_after(self, days: [Weather]) -> Bool {
-  days.sum(day => @warmth(day)) >= @warmth_needed()
 }
 
 // The first morning on which the crop has all its warmth, if it lives that long.
@@ -48,11 +75,18 @@ fn Growth.ripening_day(self, weather: [Weather], planted: Day) -> Day? {
     planted < ripe <= weather.size
       and @is_ripe_after(weather[planted..ripe])
       and not @is_ripe_after(weather[planted..ripe - 1])
-      and every day in planted..ripe { @survives(weather[day]) }
+      and every day in planted..ripe { @can_stand(weather[day]) }
+  }
+
+  claim every window: Span {
+    if @allows(window, weather, planted) { result == window.first }
   }
 
   var gathered: DegreeDays = 0
   for day in planted..weather.size {
+    invariant gathered.units == 5 * weather[planted..day].sum(past => @twentieths(past))
+    invariant every end in planted..=day { not @is_ripe_after(weather[planted..end]) }
+
     if not @survives(weather[day]) { return none }
     gathered += @warmth(weather[day])
     if gathered >= @warmth_needed() { return day + 1 }
@@ -61,21 +95,18 @@ fn Growth.ripening_day(self, weather: [Weather], planted: Day) -> Day? {
   none
 }
 
-// A window opens on the day that the crop is ripe. It has no day when the crop is too old, and none
-// after weather that would have ruined it.
-pub spec fn Growth.allows(self, window: Span, weather: [Weather], planted: Day) -> Bool {
-  0 <= planted < window.first <= window.last < weather.size
-    and @is_ripe_after(weather[planted..window.first])
-    and not @is_ripe_after(weather[planted..window.first - 1])
-    and window.last < window.first + @harvest_days
-    and every day in planted..=window.last { @survives(weather[day]) }
-}
-
 // The days on which a crop that goes in the bed on `planted` can be picked. `weather` has an item
 // for each day of the season.
 pub fn Growth.harvest_window(self, weather: [Weather], planted: Day) -> Span? {
   require 0 <= planted < weather.size
   claim if result is some(window) { @allows(window, weather, planted) }
+
+  // No day of picking is left out.
+  claim every other: Span {
+    if @allows(other, weather, planted) {
+      result is some(window) and window.first == other.first and window.last >= other.last
+    }
+  }
 
   ripe = try @ripening_day(weather, planted)
   var end = ripe

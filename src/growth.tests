@@ -32,3 +32,9 @@ test "the window ends with the season" {
   expect bean.harvest_window(spell(10, mild), 0) is none
   expect bean.harvest_window(spell(300, frosty), 0) is none
 }
+
+test "a crop stands a day that's exactly at its limits" {
+  tender = Growth { ..bean, coldest: -2, hottest: 30 }
+  expect tender.survives(Weather { low: -2, high: 30 })
+  expect not tender.survives(each(Weather { low: -2.1, high: 30 }, Weather { low: -2, high: 30.1 }))
+}
