@@ -19,7 +19,7 @@ pub type Plan { pub readonly farm: Farm, pub readonly sowings: List<Sowing> }
   claim every one in @sowings { rules.is_picked_in_window(one, @farm.season) }
   claim every one in @sowings { rules.yields_its_portions(one, @farm.shares) }
   claim every one in @sowings { rules.has_enough_cells(one) }
-  claim every day: Day { @sowings.sum(one => one.trays_on(day)) <= @farm.trays }
+  claim every day: Day { rules.trays_in_use(@sowings, day) <= @farm.trays }
 
 pub fn Plan.new(take farm: Farm) -> Plan { Plan { farm, sowings: [] } }
 
@@ -32,9 +32,13 @@ pub fn Plan.bed_room(self, stay: Stay) -> Size {
 pub fn Plan.tray_room(self, crop: Crop, planted: Day) -> Size? {
   claim if crop.seedlings is some(seedlings) {
     result is some(feet) and every day in planted - seedlings.days..=planted {
-      free = @farm.trays - @sowings.sum(one => one.trays_on(day))
+      free = @farm.trays - rules.trays_in_use(@sowings, day)
       feet * seedlings.cells_per_foot.units <= free * seedlings.cells_per_tray * 100
     }
+  }
+
+  prove every day: Day {
+    @sowings.sum(one => one.trays_on(day)) == rules.trays_in_use(@sowings, day)
   }
 
   seedlings = try crop.seedlings
@@ -122,7 +126,7 @@ pub fn Plan.sow(edit self, crop: Crop, planted: Day, wanted: [Size]) {
   trays = if crop.seedlings is some(seedlings) { sizing.trays_to_fill(seedlings, feet) } else { 0 }
   prove tray_room is not some(room) or feet <= room
   prove every day in sowing_day(crop, planted)..=planted {
-    @sowings.sum(one => one.trays_on(day)) + trays <= @farm.trays
+    rules.trays_in_use(@sowings, day) + trays <= @farm.trays
   }
 
   @sowings.push(Sowing { crop, in_bed, window, strips: pieces, trays, portions: pickings.portions })

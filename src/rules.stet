@@ -61,6 +61,14 @@ pub spec fn has_enough_cells(sowing: Sowing) -> Bool {
     <= sowing.trays * seedlings.cells_per_tray * 100
 }
 
+// A sowing has its trays for all of its seedlings' days, and on the day that they're planted out.
+pub spec fn trays_in_use(sowings: [Sowing], day: Int) -> Int {
+  sowings.sum(sowing => match sowing.crop.seedlings {
+    some(seedlings) if 0 <= sowing.in_bed.first - day <= seedlings.days => sowing.trays
+    else => 0
+  })
+}
+
 pub spec fn holds(sowing: Sowing, bed: Int, foot: Int, day: Int) -> Bool {
   sowing.in_bed.first <= day <= sowing.in_bed.last and any strip in sowing.strips {
     strip.bed == bed and strip.feet.first <= foot <= strip.feet.last
