@@ -15,6 +15,15 @@ pub data Farm {
   goals: List<Goal>,  // one for each crop that's wanted, most important first
 }
 
+// What the planner relies on, and what reading the file makes sure of.
+pub spec fn Farm.is_consistent(self) -> Bool {
+  (every goal in @goals { goal.portions.size == @season.weeks })
+    and (every i, goal in @goals {
+      every j in 0..i { @goals[j].crop.name != goal.crop.name }
+    })
+    and every bed in @beds { bed.holds_its_history() }
+}
+
 pub data Season {
   start: time.Date,
   field_opens: Size,
@@ -31,6 +40,10 @@ pub fn Season.date(self, day: Day) -> time.Date {
 }
 
 pub data Bed { name: Text, feet: Count, history: List<PastCrop> = [] }
+
+pub spec fn Bed.holds_its_history(self) -> Bool {
+  every past in @history { 1 <= past.feet.first and past.feet.last <= @feet }
+}
 
 // A past crop holds its feet on every day up to `cleared`, which may be in this season.
 pub data PastCrop { name: Text, family: Family, feet: Span, cleared: Day }

@@ -43,8 +43,32 @@ data GoalEntry { crop: Name, portions: Count = 1, from: Date?, to: Date?, every_
 FarmEntry is Json
 
 pub fn parse(source: Str) -> Farm {
+  claim if succeeds { result.is_consistent() }
+
   file = json.decode_strict<FarmEntry>(source) catch e {
     fail Mistake { message: describe(e, source) }
+  }
+
+  read_farm(file)
+}
+
+fn read_farm(file: FarmEntry) -> Farm {
+  claim if succeeds { result.is_consistent() }
+
+  // The rotation is only as good as the history, so no bed or past crop is lost or altered.
+  claim if succeeds {
+    result.beds.size == file.beds.size
+      and every at, bed in result.beds { file.describes_bed(file.beds[at], bed) }
+  }
+
+  claim if succeeds {
+    every goal in result.goals {
+      any entry in file.crops { file.describes_crop(entry, goal.crop) }
+    }
+  }
+
+  claim if succeeds {
+    (result.shares, result.variety, result.trays) == (file.shares, file.variety, file.trays)
   }
 
   check_distinct("families", file.rest_years.keys())
@@ -60,6 +84,34 @@ pub fn parse(source: Str) -> Farm {
     beds: file.beds.map(bed => file.read_bed(bed)),
     goals: read_goals(file.goals, crops, season),
   }
+}
+
+spec fn FarmEntry.describes_crop(self, entry: CropEntry, crop: Crop) -> Bool {
+  crop.name == entry.name
+    and crop.family.name == entry.family
+    and @rest_years.get(entry.family) == crop.family.rest_years
+    and (crop.growth, crop.harvest, crop.seedlings)
+      == (entry.growth, entry.harvest, entry.seedlings)
+}
+
+spec fn FarmEntry.describes_bed(self, entry: BedEntry, bed: Bed) -> Bool {
+  bed.name == entry.name
+    and bed.feet == entry.feet
+    and bed.history.size == entry.history.size
+    and every at, past in bed.history { @describes_past_crop(entry.history[at], entry.feet, past) }
+}
+
+spec fn FarmEntry.describes_past_crop(self, entry: PastEntry, feet: Count, past: PastCrop) -> Bool {
+  is_of_family = match entry.family {
+    some(family) => past.family.name == family
+    none => any crop in @crops { crop.name == entry.crop and crop.family == past.family.name }
+  }
+
+  is_of_family
+    and @rest_years.get(past.family.name) == past.family.rest_years
+    and past.feet.first == entry.from_foot
+    and past.feet.last == (entry.to_foot else feet)
+    and past.cleared == time.days_between(@season.start, entry.cleared)
 }
 
 fn describe(e: json.Error, source: Str) -> Text {
@@ -108,11 +160,15 @@ fn FarmEntry.family(self, name: Str, place: Str) -> Family {
 }
 
 fn FarmEntry.read_crop(self, entry: CropEntry) -> Crop {
+  claim if succeeds { @describes_crop(entry, result) }
+
   CropEntry { name, family, growth, harvest, seedlings } = entry
   Crop { name, family: @family(family, "crop \"{name}\""), growth, harvest, seedlings }
 }
 
 fn FarmEntry.read_bed(self, bed: BedEntry) -> Bed {
+  claim if succeeds { result.holds_its_history() and @describes_bed(bed, result) }
+
   Bed {
     name: bed.name,
     feet: bed.feet,
@@ -121,6 +177,10 @@ fn FarmEntry.read_bed(self, bed: BedEntry) -> Bed {
 }
 
 fn FarmEntry.read_past_crop(self, bed: BedEntry, past: PastEntry) -> PastCrop {
+  claim if succeeds {
+    result.feet.last <= bed.feet and @describes_past_crop(past, bed.feet, result)
+  }
+
   place = "bed \"{bed.name}\", past crop \"{past.crop}\""
   (first, last) = (past.from_foot, past.to_foot else bed.feet)
   if not first <= last <= bed.feet {
@@ -150,8 +210,22 @@ fn FarmEntry.past_family_name(self, past: PastEntry, place: Str) -> Text {
 
 // Merges each crop's goals into one. Where two cover the same week, the larger counts.
 fn read_goals(entries: [GoalEntry], crops: [Crop], season: Season) -> List<Goal> {
+  claim if succeeds {
+    every goal in result { goal.portions.size == season.weeks and crops.has(goal.crop) }
+  }
+
+  claim if succeeds {
+    every i, goal in result {
+      every j in 0..i { result[j].crop.name != goal.crop.name }
+    }
+  }
+
   var goals = Map<Text, Goal>()
   for entry in entries {
+    invariant every name, goal in goals {
+      goal.crop.name == name and goal.portions.size == season.weeks and crops.has(goal.crop)
+    }
+
     place = "goal for \"{entry.crop}\""
     crop = crops.first_where(listed => listed.name == entry.crop)
       else fail Mistake { message: "{place}: it isn't in crops" }
