@@ -197,6 +197,12 @@ fn FarmEntry.read_past_crop(self, bed: BedEntry, past: PastEntry) -> PastCrop {
 
 fn FarmEntry.past_family_name(self, past: PastEntry, place: Str) -> Text {
   crop = @crops.first_where(listed => listed.name == past.crop) else {
+    // Taking "Kale" for another crop than "kale" would let it have another family, and no rest.
+    key = unicode.name_key(past.crop)
+    if @crops.first_where(listed => unicode.name_key(listed.name) == key) is some(alike) {
+      fail Mistake { message: "{place}: crops spells it \"{alike.name}\"" }
+    }
+
     return past.family
       else fail Mistake { message: "{place}: it isn't in crops, so give its family" }
   }

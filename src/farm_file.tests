@@ -56,6 +56,8 @@ test "a misspelled name can't slip past the rotation" {
     == `bed "North", past crop "turnip": the family "brasica" isn't in rest_years`
   expect mistake("[]", `[{"crop": "kale", "family": "allium", "cleared": "2026-10-01"}]`)
     == `bed "North", past crop "kale": crops gives its family as "brassica"`
+  expect mistake("[]", `[{"crop": "Kale", "family": "allium", "cleared": "2026-10-01"}]`)
+    == `bed "North", past crop "Kale": crops spells it "kale"`
   expect mistake(`"allium"`, `"Brassica"`) == `two families are named "Brassica"`
   expect mistake(`"brassica": 2,`, "") == `crop "kale": the family "brassica" isn't in rest_years`
 }
