@@ -2,6 +2,7 @@
 
 import ./farm { Crop }
 import ./plan { Plan }
+import ./rules
 
 // Portions are for each share, since every share gets the same box.
 pub data Item { crop: read Crop, wanted: Size, portions: Size }
@@ -12,6 +13,7 @@ pub data ShareBox { items: List<Item>, is_thin: Bool }
 pub fn ShareBox.variety(self) -> Size { @items.count(item => item.portions > 0) }
 
 pub fn promised(plan: Plan, crop: Crop, week: Size) -> Size {
+  claim result == rules.portions_in_box(plan.sowings, crop.name, week)
   claim if result > 0 {
     any sowing in plan.sowings {
       sowing.crop.name == crop.name

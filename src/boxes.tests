@@ -1,8 +1,8 @@
 import ./farm_file
-import ./fixtures { small_farm }
+import ./fixtures { small_farm_with, three_of_each }
 
 test "a box adds up its sowings, and is thin if it has too few crops" {
-  farm = farm_file.parse(small_farm)
+  farm = farm_file.parse(small_farm_with([three_of_each]))
   var plan = Plan.new(farm)
   plan.sow(farm.goals[0].crop, 64, [1, 0, 1, 0])
   plan.sow(farm.goals[1].crop, 69, [1, 1, 0, 0])

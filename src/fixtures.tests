@@ -3,6 +3,12 @@
 // 108 and 115.
 pub const small_farm: Str = embed "../test/small_farm.json"
 
+// An edit that asks for three portions of each crop in every box.
+pub const three_of_each: (Str, Str) = (
+  `{"crop": "kale"}, {"crop": "radish"}`,
+  `{"crop": "kale", "portions": 3}, {"crop": "radish", "portions": 3}`,
+)
+
 // The small farm's file with some of its text replaced.
 pub fn small_farm_with(edits: [(Str, Str)]) -> Text {
   var source: Text = small_farm

@@ -1,5 +1,6 @@
-// A season's sowings. `Plan.sow` is the only way to add one, and it keeps the farm's rules whatever
-// it's asked for, so the scheduler is free to try anything.
+// A season's sowings. `Plan.sow` is the only way to add one, and it keeps the farm's rules on
+// whatever day it's asked to plant. The scheduler only has to ask for no more than the goals still
+// lack.
 
 import ./farm { Crop, Farm }
 import ./rotation { Stay }
@@ -10,6 +11,9 @@ import ./strips
 import ./units { Day, Span }
 
 pub type Plan { pub readonly farm: Farm, pub readonly sowings: List<Sowing> }
+  claim @farm.is_consistent()
+  claim every one in @sowings { rules.is_for_a_goal(one, @farm) }
+  claim every goal in @farm.goals { rules.stay_within_goal(@sowings, goal) }
   claim every one in @sowings { rules.lies_in_beds(one, @farm.beds) }
   claim every one in @sowings { rules.respects_history(one, @farm.beds) }
   claim every i, one in @sowings {
@@ -21,7 +25,20 @@ pub type Plan { pub readonly farm: Farm, pub readonly sowings: List<Sowing> }
   claim every one in @sowings { rules.has_enough_cells(one) }
   claim every day: Day { rules.trays_in_use(@sowings, day) <= @farm.trays }
 
-pub fn Plan.new(take farm: Farm) -> Plan { Plan { farm, sowings: [] } }
+pub fn Plan.new(take farm: Farm) -> Plan {
+  proved require farm.is_consistent()
+
+  Plan { farm, sowings: [] }
+}
+
+// The farm has a goal for this crop, and each week's box is at least this far short of it.
+pub spec fn Plan.lacks(self, crop: Crop, wanted: [Size]) -> Bool {
+  any goal in @farm.goals {
+    goal.crop == crop and wanted.size == goal.portions.size and every week, more in wanted {
+      rules.portions_in_box(@sowings, crop.name, week) + more <= goal.portions[week]
+    }
+  }
+}
 
 // The feet of bed that are free for this stay.
 pub fn Plan.bed_room(self, stay: Stay) -> Size {
@@ -112,6 +129,7 @@ spec fn Pickings.fits(self, farm: Farm, crop: Crop, window: Span, tray_room: Siz
 // Adds a sowing that goes in the bed on `planted`, and gives each share as much of `wanted`, week
 // by week, as its window and the free space allow. If that's nothing, it sows nothing.
 pub fn Plan.sow(edit self, crop: Crop, planted: Day, wanted: [Size]) {
+  proved require @lacks(crop, wanted)
   claim @farm == old @farm
 
   window = sowing.window_for(crop, planted, @farm.season) else return

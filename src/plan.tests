@@ -1,7 +1,10 @@
 import ./farm_file
-import ./fixtures { small_farm_with }
+import ./fixtures { small_farm_with, three_of_each }
 
-fn empty_plan(edits: [(Str, Str)]) -> Plan { Plan.new(farm_file.parse(small_farm_with(edits))) }
+// Its goals are large enough for all that these tests sow.
+fn empty_plan(edits: [(Str, Str)]) -> Plan {
+  Plan.new(farm_file.parse(small_farm_with([three_of_each] + edits)))
+}
 
 fn kale() -> Crop { empty_plan([]).farm.goals[0].crop }
 fn radish() -> Crop { empty_plan([]).farm.goals[1].crop }

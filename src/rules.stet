@@ -1,7 +1,7 @@
 // The rules in NOTES.md, as Plan claims them. They're written out apart from the code that keeps
 // them, so that one slip can't change both.
 
-import ./farm { Bed, Family, Season }
+import ./farm { Bed, Family, Farm, Goal, Season }
 import ./sowing { Sowing }
 import ./strips { are_apart, total_feet }
 
@@ -67,6 +67,28 @@ pub spec fn trays_in_use(sowings: [Sowing], day: Int) -> Int {
     some(seedlings) if 0 <= sowing.in_bed.first - day <= seedlings.days => sowing.trays
     else => 0
   })
+}
+
+// Its crop is one that the farm wants, with the same family and figures.
+pub spec fn is_for_a_goal(sowing: Sowing, farm: Farm) -> Bool {
+  sowing.portions.size == farm.season.weeks and any goal in farm.goals { goal.crop == sowing.crop }
+}
+
+// What one sowing puts in each share's box, of the crop with this name.
+pub spec fn portions_from(sowing: Sowing, name: Str, week: Int) -> Int {
+  if sowing.crop.name == name and 0 <= week < sowing.portions.size {
+    sowing.portions[week]
+  } else {
+    0
+  }
+}
+
+pub spec fn portions_in_box(sowings: [Sowing], name: Str, week: Int) -> Int {
+  sowings.sum(sowing => portions_from(sowing, name, week))
+}
+
+pub spec fn stay_within_goal(sowings: [Sowing], goal: Goal) -> Bool {
+  every week, wanted in goal.portions { portions_in_box(sowings, goal.crop.name, week) <= wanted }
 }
 
 pub spec fn holds(sowing: Sowing, bed: Int, foot: Int, day: Int) -> Bool {

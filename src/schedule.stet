@@ -38,8 +38,20 @@ fn missing(plan: Plan, goal: Goal, week: Size) -> Size {
   max(goal.portions[week] - boxes.promised(plan, goal.crop, week), 0)
 }
 
+// It asks for no more than one of the farm's own goals does.
+spec fn is_within_goals(part: Goal, farm: Farm) -> Bool {
+  any whole in farm.goals {
+    whole.crop == part.crop
+      and whole.portions.size == part.portions.size
+      and every week, portions in part.portions { portions <= whole.portions[week] }
+  }
+}
+
 // Sows until this week's goal is met or there's no room. Each sowing serves later weeks too.
 fn fill_week(edit plan: Plan, goal: Goal, days: [Day], week: Size) {
+  proved require is_within_goals(goal, plan.farm)
+  claim plan.farm == old plan.farm
+
   while missing(plan, goal, week) > 0 {
     planted = best_day(plan, goal.crop, days, week, missing(plan, goal, week)) else return
     wanted = List.filled_by(goal.portions.size, later => if later < week {
@@ -53,6 +65,9 @@ fn fill_week(edit plan: Plan, goal: Goal, days: [Day], week: Size) {
 }
 
 fn fill_by_priority(edit plan: Plan, farm: Farm) {
+  proved require plan.farm == farm
+  claim plan.farm == farm
+
   for goal in farm.goals {
     for week, days in planting_days(goal.crop, farm.season) {
       fill_week(edit plan, goal, days, week)
@@ -62,6 +77,12 @@ fn fill_by_priority(edit plan: Plan, farm: Farm) {
 
 // A way to add one more crop to a week's box. Its goal asks for single portions.
 data Choice { goal: Goal, days: List<Day>, cost: F64 }
+
+spec fn are_usable(by_week: [List<Choice>], farm: Farm) -> Bool {
+  every choices in by_week {
+    every choice in choices { is_within_goals(choice.goal, farm) }
+  }
+}
 
 // The bed space that a sowing would take, in foot-days, for each box from `week` on that it serves.
 fn cost_per_box(farm: Farm, goal: Goal, days_by_week: [List<Day>], week: Size) -> F64 {
@@ -85,6 +106,8 @@ fn cost_per_box(farm: Farm, goal: Goal, days_by_week: [List<Day>], week: Size) -
 
 // For each week, its choices in the order to pop them: cheapest first, and then by priority.
 fn choices_by_week(farm: Farm) -> List<List<Choice>> {
+  claim are_usable(result, farm)
+
   var by_week = List.filled(farm.season.weeks, List<Choice>())
   for goal in reverse farm.goals {
     single = Goal { ..goal, portions: goal.portions.map(portions => min(portions, 1)) }
@@ -102,10 +125,19 @@ fn choices_by_week(farm: Farm) -> List<List<Choice>> {
 
 // Gives every box one crop, then every box a second, and so on until none is thin.
 fn fill_for_variety(edit plan: Plan, farm: Farm) {
+  proved require plan.farm == farm
+  claim plan.farm == farm
+
   var choices = choices_by_week(farm)
   for variety in 1..=min(farm.variety, farm.goals.size) {
+    invariant are_usable(choices, farm)
+
     for week in 0..farm.season.weeks {
+      invariant are_usable(choices, farm)
+
       while boxes.box_for(plan, week).variety() < variety {
+        invariant are_usable(choices, farm)
+
         choice = choices[week].pop() else break
         fill_week(edit plan, choice.goal, choice.days, week)
       }
@@ -121,6 +153,7 @@ fn thinness(plan: Plan) -> (Int, Int) {
 
 // Follows the order of the grower's goals, unless putting variety first makes the boxes less thin.
 pub fn make_plan(farm: Farm) -> Plan {
+  proved require farm.is_consistent()
   claim result.farm == farm
 
   var by_priority = Plan.new(farm)
