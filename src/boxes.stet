@@ -1,6 +1,8 @@
 // What a plan puts in each week's box.
 
-import ./farm { Crop }
+part proofs/boxes
+
+import ./farm { Crop, Goal }
 import ./plan { Plan }
 import ./rules
 
@@ -24,11 +26,55 @@ pub fn promised(plan: Plan, crop: Crop, week: Size) -> Size {
   plan.sowings.sum(sowing => if sowing.crop.name == crop.name { sowing.portions[week] } else { 0 })
 }
 
+// It lists each goal's crop with just what the sowings put in, and that's never more than the goal.
+pub spec fn ShareBox.follows_goals(self, plan: Plan, week: Int) -> Bool {
+  @items.size == plan.farm.goals.size and every at, item in @items {
+    item.crop == plan.farm.goals[at].crop
+      and plan.farm.goals[at].portions.get(week) == item.wanted
+      and item.portions == rules.portions_in_box(plan.sowings, item.crop.name, week)
+      and item.portions <= item.wanted
+  }
+}
+
+// Each crop in it has a sowing that's in the bed that day, and in the window that its growth gives.
+pub spec fn ShareBox.is_in_season(self, plan: Plan, week: Int) -> Bool {
+  day = plan.farm.season.first_box + 7 * week
+  every item in @items {
+    item.portions == 0 or any sowing in plan.sowings {
+      rules.is_ready(sowing, item.crop, day, day)
+        and item.crop.growth.allows(sowing.window, plan.farm.season.weather, sowing.in_bed.first)
+    }
+  }
+}
+
+// There are enough whole portions ready that day to fill it for every share.
+pub spec fn ShareBox.is_within_harvest(self, plan: Plan, week: Int) -> Bool {
+  day = plan.farm.season.first_box + 7 * week
+  every item in @items {
+    item.portions * plan.farm.shares <= rules.ready_harvest(plan.sowings, item.crop, day, day)
+  }
+}
+
+// No crop is listed twice, so it's different crops that count toward its variety.
+pub spec fn ShareBox.is_marked_truly(self, variety: Int) -> Bool {
+  @is_thin == (@items.count(item => item.portions > 0) < variety) and every i, item in @items {
+    every j in 0..i { @items[j].crop.name != item.crop.name }
+  }
+}
+
 pub fn box_for(plan: Plan, week: Size) -> ShareBox {
-  claim result.items.size == plan.farm.goals.size
-  claim every at, item in result.items { item.crop == plan.farm.goals[at].crop }
-  claim every item in result.items { item.portions == promised(plan, item.crop, week) }
-  claim result.is_thin == (result.items.count(item => item.portions > 0) < plan.farm.variety)
+  claim result.follows_goals(plan, week)
+  claim result.is_in_season(plan, week)
+  claim result.is_within_harvest(plan, week)
+  claim result.is_marked_truly(plan.farm.variety)
+
+  spec day = plan.farm.season.first_box + 7 * week
+  prove every goal in plan.farm.goals {
+    rules.portions_in_box(plan.sowings, goal.crop.name, week) * plan.farm.shares
+      <= rules.ready_harvest(plan.sowings, goal.crop, day, day)
+  } by {
+    harvest_covers_week(plan, goal, week)
+  }
 
   items = plan.farm.goals.map(goal => Item {
     crop: goal.crop,
@@ -40,5 +86,37 @@ pub fn box_for(plan: Plan, week: Size) -> ShareBox {
 }
 
 pub fn all_boxes(plan: Plan) -> List<ShareBox> {
+  claim result.size == plan.farm.season.weeks
+  claim every week, box in result { box.follows_goals(plan, week) }
+  claim every week, box in result { box.is_in_season(plan, week) }
+  claim every week, box in result { box.is_within_harvest(plan, week) }
+  claim every box in result { box.is_marked_truly(plan.farm.variety) }
+
   List.filled_by(plan.farm.season.weeks, week => box_for(plan, week))
+}
+
+// A carrot can't be promised twice. Over any run of weeks, the boxes hold no more of a crop that's
+// picked once than the sowings that are ready in those weeks yield.
+pub proof fn nothing_is_picked_twice(
+  plan: Plan,
+  weekly: [ShareBox],
+  at: Size,
+  first: Size,
+  last: Size,
+) {
+  require weekly == all_boxes(plan)
+  require at < plan.farm.goals.size and first <= last < weekly.size
+
+  spec crop = plan.farm.goals[at].crop
+
+  require crop.harvest.picked is :once
+
+  spec weeks = range_list(first, last + 1)
+  spec first_box = plan.farm.season.first_box
+  claim weeks.sum(week => weekly[week].items[at].portions) * plan.farm.shares
+    <= rules.ready_harvest(plan.sowings, crop, first_box + 7 * first, first_box + 7 * last)
+
+  harvest_covers_weeks(plan, plan.farm.goals[at], first, last)
+  prove weeks.sum(week => weekly[week].items[at].portions)
+    == weeks.sum(week => rules.portions_in_box(plan.sowings, crop.name, week))
 }

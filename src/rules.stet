@@ -1,7 +1,7 @@
 // The rules in NOTES.md, as Plan claims them. They're written out apart from the code that keeps
 // them, so that one slip can't change both.
 
-import ./farm { Bed, Family, Farm, Goal, Season }
+import ./farm { Bed, Crop, Family, Farm, Goal, Season }
 import ./sowing { Sowing }
 import ./strips { are_apart, total_feet }
 
@@ -47,8 +47,14 @@ pub spec fn is_picked_in_window(sowing: Sowing, season: Season) -> Bool {
     }
 }
 
+pub spec fn whole_harvest(sowing: Sowing) -> Int {
+  claim result >= 0
+
+  total_feet(sowing.strips) * sowing.crop.harvest.portions_per_foot.units / 100
+}
+
 pub spec fn yields_its_portions(sowing: Sowing, shares: Int) -> Bool {
-  harvested = total_feet(sowing.strips) * sowing.crop.harvest.portions_per_foot.units / 100
+  harvested = whole_harvest(sowing)
   match sowing.crop.harvest.picked {
     :once => sowing.portions.sum() * shares <= harvested
     :weekly => every portions in sowing.portions { portions * shares <= harvested }
@@ -89,6 +95,17 @@ pub spec fn portions_in_box(sowings: [Sowing], name: Str, week: Int) -> Int {
 
 pub spec fn stay_within_goal(sowings: [Sowing], goal: Goal) -> Bool {
   every week, wanted in goal.portions { portions_in_box(sowings, goal.crop.name, week) <= wanted }
+}
+
+// On some day from `first` to `last`, it has this crop in its window and still in the bed.
+pub spec fn is_ready(sowing: Sowing, crop: Crop, first: Int, last: Int) -> Bool {
+  sowing.crop == crop
+    and max(first, sowing.window.first) <= min(last, min(sowing.window.last, sowing.in_bed.last))
+}
+
+// The whole portions of a crop that there are to pick on those days.
+pub spec fn ready_harvest(sowings: [Sowing], crop: Crop, first: Int, last: Int) -> Int {
+  sowings.sum(sowing => if is_ready(sowing, crop, first, last) { whole_harvest(sowing) } else { 0 })
 }
 
 pub spec fn holds(sowing: Sowing, bed: Int, foot: Int, day: Int) -> Bool {

@@ -1,0 +1,72 @@
+// Adds up what Plan claims of each sowing's harvest, to get the same for a box.
+
+part of boxes
+
+import ../sowing { Sowing }
+
+proof fn harvest_covers_week(plan: Plan, goal: Goal, week: Size) {
+  require plan.farm.goals.has(goal)
+
+  spec day = plan.farm.season.first_box + 7 * week
+  claim rules.portions_in_box(plan.sowings, goal.crop.name, week) * plan.farm.shares
+    <= rules.ready_harvest(plan.sowings, goal.crop, day, day)
+
+  prove every one in plan.sowings {
+    rules.portions_from(one, goal.crop.name, week) * plan.farm.shares
+      <= if rules.is_ready(one, goal.crop, day, day) { rules.whole_harvest(one) } else { 0 }
+  }
+
+  harvests_add_up(plan, goal.crop, day, day, one => rules.portions_from(one, goal.crop.name, week))
+}
+
+proof fn harvest_covers_weeks(plan: Plan, goal: Goal, first: Size, last: Size) {
+  require plan.farm.goals.has(goal) and goal.crop.harvest.picked is :once
+  require first <= last < plan.farm.season.weeks
+
+  spec weeks = range_list(first, last + 1)
+  spec name = goal.crop.name
+  spec from = plan.farm.season.first_box + 7 * first
+  spec to = plan.farm.season.first_box + 7 * last
+  claim weeks.sum(week => rules.portions_in_box(plan.sowings, name, week)) * plan.farm.shares
+    <= rules.ready_harvest(plan.sowings, goal.crop, from, to)
+
+  prove every one in plan.sowings {
+    weeks.sum(week => rules.portions_from(one, name, week)) * plan.farm.shares
+      <= if rules.is_ready(one, goal.crop, from, to) { rules.whole_harvest(one) } else { 0 }
+  } by {
+    if rules.is_ready(one, goal.crop, from, to) {
+      prove weeks.sum(week => rules.portions_from(one, name, week))
+        == one.portions[first..=last].sum()
+      prove one.portions[first..=last].sum() <= one.portions.sum()
+    } else {
+      prove every week in weeks { rules.portions_from(one, name, week) == 0 }
+    }
+  }
+
+  sum_by_rows_or_columns(
+    plan.sowings,
+    weeks,
+    (one, week) => rules.portions_from(one, name, week),
+    one => weeks.sum(week => rules.portions_from(one, name, week)),
+    week => rules.portions_in_box(plan.sowings, name, week),
+  )
+  harvests_add_up(
+    plan,
+    goal.crop,
+    from,
+    to,
+    one => weeks.sum(week => rules.portions_from(one, name, week)),
+  )
+}
+
+proof fn harvests_add_up(plan: Plan, crop: Crop, from: Int, to: Int, given: fn(Sowing) -> Int) {
+  require every one in plan.sowings {
+    given(one) * plan.farm.shares
+      <= if rules.is_ready(one, crop, from, to) { rules.whole_harvest(one) } else { 0 }
+  }
+
+  claim plan.sowings.sum(given) * plan.farm.shares
+    <= rules.ready_harvest(plan.sowings, crop, from, to)
+
+  sum_scaled(plan.sowings, plan.farm.shares, given, one => given(one) * plan.farm.shares)
+}
