@@ -32,4 +32,4 @@
   and a goal whose dates hold no box.
 - The season needn't be June to October, but ends within two years of its start.
 - Whole numbers go up to 1,000,000, and rates per foot from 0.01 to 10,000, with two decimal places.
-  Temperatures go from -200 to 200, with one.
+  Temperatures go from -200 to 200, with one. A farm has at most 1,000,000 beds.

@@ -4,7 +4,7 @@ import json { Json }
 import time
 import ./climate { Weather }
 import ./growth { Growth }
-import ./units { Amount, Count, Day, Span }
+import ./units { Amount, Count, Day, Span, max_count, max_day }
 
 pub data Farm {
   season: Season,
@@ -21,6 +21,8 @@ pub spec fn Farm.is_consistent(self) -> Bool {
     and (every i, goal in @goals {
       every j in 0..i { @goals[j].crop.name != goal.crop.name }
     })
+    and @season.first_box + 7 * (@season.weeks - 1) < @season.weather.size <= max_day
+    and @beds.size <= max_count
     and every bed in @beds { bed.holds_its_history() }
 }
 
@@ -42,7 +44,9 @@ pub fn Season.date(self, day: Day) -> time.Date {
 pub data Bed { name: Text, feet: Count, history: List<PastCrop> = [] }
 
 pub spec fn Bed.holds_its_history(self) -> Bool {
-  every past in @history { 1 <= past.feet.first and past.feet.last <= @feet }
+  every past in @history {
+    1 <= past.feet.first and past.feet.last <= @feet and past.cleared <= max_day
+  }
 }
 
 // A past crop holds its feet on every day up to `cleared`, which may be in this season.

@@ -7,7 +7,7 @@ import unicode
 import ./climate { Climate }
 import ./farm { Bed, Crop, Family, Farm, Goal, Harvest, PastCrop, Season, Seedlings }
 import ./growth { Growth }
-import ./units { Amount, Count, Span }
+import ./units { Amount, Count, Span, max_count }
 
 pub data Mistake { message: Text }
 
@@ -69,6 +69,10 @@ fn read_farm(file: FarmEntry) -> Farm {
 
   claim if succeeds {
     (result.shares, result.variety, result.trays) == (file.shares, file.variety, file.trays)
+  }
+
+  if file.beds.size > max_count {
+    fail Mistake { message: "beds: there can be at most {max_count}" }
   }
 
   check_distinct("families", file.rest_years.keys())
@@ -134,6 +138,10 @@ fn check_distinct(things: Str, names: [Text]) {
 }
 
 fn FarmEntry.read_season(self) -> Season {
+  claim if succeeds {
+    result.first_box + 7 * (result.weeks - 1) < result.weather.size <= max_season_days + 1
+  }
+
   SeasonEntry { start, first_box, last_box, .. } = @season
   field_opens = @season.field_opens else start
   if field_opens > last_box {

@@ -8,7 +8,7 @@ import ./rules
 import ./sizing
 import ./sowing { Sowing, free_strips, peak_trays, sowing_day }
 import ./strips
-import ./units { Day, Span }
+import ./units { Day, Span, max_count, max_day }
 
 pub type Plan { pub readonly farm: Farm, pub readonly sowings: List<Sowing> }
   claim @farm.is_consistent()
@@ -21,6 +21,7 @@ pub type Plan { pub readonly farm: Farm, pub readonly sowings: List<Sowing> }
   }
   claim every one in @sowings { rules.starts_in_season(one, @farm.season) }
   claim every one in @sowings { rules.is_picked_in_window(one, @farm.season) }
+  claim every one in @sowings { rules.is_cleared_at_a_picking(one, @farm.season) }
   claim every one in @sowings { rules.yields_its_portions(one, @farm.shares) }
   claim every one in @sowings { rules.has_enough_cells(one) }
   claim every day: Day { rules.trays_in_use(@sowings, day) <= @farm.trays }
@@ -40,13 +41,22 @@ pub spec fn Plan.lacks(self, crop: Crop, wanted: [Size]) -> Bool {
   }
 }
 
+const max_feet = max_count * max_count
+
 // The feet of bed that are free for this stay.
 pub fn Plan.bed_room(self, stay: Stay) -> Size {
+  proved require stay.days.last <= max_day
+  claim never panics
+  claim result == strips.total_feet(free_strips(@farm.beds, @sowings, stay))
+  claim result <= max_feet
+
   free_strips(@farm.beds, @sowings, stay).sum(strip => strip.length())
 }
 
 // The feet that the free trays can raise seedlings for, or none if the crop needs no trays.
 pub fn Plan.tray_room(self, crop: Crop, planted: Day) -> Size? {
+  proved require 0 <= planted <= max_day
+  claim never panics
   claim if crop.seedlings is some(seedlings) {
     result is some(feet) and every day in planted - seedlings.days..=planted {
       free = @farm.trays - rules.trays_in_use(@sowings, day)
@@ -63,8 +73,19 @@ pub fn Plan.tray_room(self, crop: Crop, planted: Day) -> Size? {
   sizing.feet_from_trays(seedlings, @farm.trays - in_use)
 }
 
+// The feet that are free on these days would yield this many portions for each share.
+pub spec fn Plan.has_feet_for(self, crop: Crop, in_bed: Span, portions: Int) -> Bool {
+  in_bed.last <= max_day
+    and portions * @farm.shares * 100
+      <= @bed_room(Stay { family: crop.family, days: in_bed })
+        * crop.harvest.portions_per_foot.units
+}
+
 // The most portions for each share that a new sowing could yield, if it's in the bed on these days.
 pub fn Plan.capacity(self, crop: Crop, in_bed: Span, tray_room: Size?) -> Size {
+  proved require in_bed.last <= max_day
+  claim never panics
+  claim @has_feet_for(crop, in_bed, result)
   claim if tray_room is some(room) {
     result * @farm.shares * 100 <= room * crop.harvest.portions_per_foot.units
   }
@@ -87,6 +108,10 @@ fn Plan.pickings(
   tray_room: Size?,
   wanted: [Size],
 ) -> Pickings {
+  proved require planted < window.first and window.last <= max_day
+  claim never panics
+  claim planted <= result.last_day <= window.last
+  claim @has_feet_for(crop, Span { first: planted, last: result.last_day }, result.size)
   claim result.portions.size == wanted.size
   claim every week, given in result.portions { given <= wanted[week] }
   claim result.fits(@farm, crop, window, tray_room)
@@ -95,6 +120,9 @@ fn Plan.pickings(
   for week, asked in wanted {
     // The weeks so far make a sound sowing, so the loop can stop at any point.
     invariant pickings.fits(@farm, crop, window, tray_room)
+    invariant planted <= pickings.last_day <= window.last
+    invariant @has_feet_for(crop, Span { first: planted, last: pickings.last_day }, pickings.size)
+    invariant every later in week..pickings.portions.size { pickings.portions[later] == 0 }
 
     day = @farm.season.box_day(week)
     if asked == 0 or not window.has(day) { continue }
@@ -120,6 +148,9 @@ spec fn Pickings.fits(self, farm: Farm, crop: Crop, window: Span, tray_room: Siz
     day = farm.season.first_box + 7 * week
     given <= @size and (given == 0 or (window.first <= day <= window.last and day <= @last_day))
   })
+    and (@size == 0 or any week, given in @portions {
+      given > 0 and @last_day == farm.season.first_box + 7 * week
+    })
     and (crop.harvest.picked is :weekly or @portions.sum() == @size)
     and (@size == 0
       or tray_room is not some(room)
@@ -130,6 +161,8 @@ spec fn Pickings.fits(self, farm: Farm, crop: Crop, window: Span, tray_room: Siz
 // by week, as its window and the free space allow. If that's nothing, it sows nothing.
 pub fn Plan.sow(edit self, crop: Crop, planted: Day, wanted: [Size]) {
   proved require @lacks(crop, wanted)
+  claim never panics
+  claim terminates
   claim @farm == old @farm
 
   window = sowing.window_for(crop, planted, @farm.season) else return
@@ -138,7 +171,11 @@ pub fn Plan.sow(edit self, crop: Crop, planted: Day, wanted: [Size]) {
   if pickings.size == 0 { return }
 
   in_bed = Span { first: planted, last: pickings.last_day }
+  spec bed_room = @bed_room(Stay { family: crop.family, days: in_bed })
+  prove bed_room <= max_feet
+  prove pickings.size * @farm.shares * 100 <= max_feet * 1_000_000
   feet = sizing.feet_to_yield(crop.harvest, pickings.size * @farm.shares)
+  prove feet <= bed_room
   free = free_strips(@farm.beds, @sowings, Stay { family: crop.family, days: in_bed })
   pieces = strips.cut(free, feet) else panic("the pickings fit in the free feet")
   trays = if crop.seedlings is some(seedlings) { sizing.trays_to_fill(seedlings, feet) } else { 0 }

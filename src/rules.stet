@@ -4,6 +4,7 @@
 import ./farm { Bed, Crop, Family, Farm, Goal, Season }
 import ./sowing { Sowing }
 import ./strips { are_apart, total_feet }
+import ./units { Day, Span }
 
 pub spec fn lies_in_beds(sowing: Sowing, beds: [Bed]) -> Bool {
   are_apart(sowing.strips) and every strip in sowing.strips { strip.is_in(beds) }
@@ -37,6 +38,16 @@ pub spec fn starts_in_season(sowing: Sowing, season: Season) -> Bool {
     and if sowing.crop.seedlings is some(seedlings) { sowing.in_bed.first >= seedlings.days }
 }
 
+// The crop may go in the bed on `planted`, and could then be picked for this week's box.
+pub spec fn can_be_ready(crop: Crop, season: Season, planted: Day, week: Int) -> Bool {
+  season.field_opens <= planted
+    and (crop.seedlings is not some(seedlings) or planted >= seedlings.days)
+    and any window: Span {
+      crop.growth.allows(window, season.weather, planted)
+        and window.first <= season.first_box + 7 * week <= window.last
+    }
+}
+
 pub spec fn is_picked_in_window(sowing: Sowing, season: Season) -> Bool {
   sowing.crop.growth.allows(sowing.window, season.weather, sowing.in_bed.first)
     and every week, portions in sowing.portions {
@@ -45,6 +56,12 @@ pub spec fn is_picked_in_window(sowing: Sowing, season: Season) -> Bool {
         sowing.window.first <= day <= sowing.window.last and day <= sowing.in_bed.last
       }
     }
+}
+
+pub spec fn is_cleared_at_a_picking(sowing: Sowing, season: Season) -> Bool {
+  any week, portions in sowing.portions {
+    portions > 0 and sowing.in_bed.last == season.first_box + 7 * week
+  }
 }
 
 pub spec fn whole_harvest(sowing: Sowing) -> Int {

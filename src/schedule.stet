@@ -3,16 +3,28 @@
 import ./boxes
 import ./farm { Crop, Farm, Goal, Season }
 import ./plan { Plan }
+import ./rules { can_be_ready }
 import ./sizing
 import ./sowing
 import ./units { Day, Span }
 
+pub spec fn are_planting_days(days: [Day], crop: Crop, season: Season, week: Int) -> Bool {
+  every planted in days { can_be_ready(crop, season, planted, week) }
+}
+
 // For each week, the planting days that have the crop ready for that box, latest first.
 pub fn planting_days(crop: Crop, season: Season) -> List<List<Day>> {
+  claim result.size == season.weeks
+  claim every week, days in result { are_planting_days(days, crop, season, week) }
+
   var by_week = List.filled(season.weeks, List<Day>())
   for planted in reverse 0..season.weather.size {
+    invariant every at, days in by_week { are_planting_days(days, crop, season, at) }
+
     window = sowing.window_for(crop, planted, season) else continue
     for week in 0..season.weeks {
+      invariant every at, days in by_week { are_planting_days(days, crop, season, at) }
+
       if window.has(season.box_day(week)) { by_week[week].push(planted) }
     }
   }
@@ -23,6 +35,8 @@ pub fn planting_days(crop: Crop, season: Season) -> List<List<Day>> {
 // The latest day with room for all the portions, since that holds the bed for the least time and
 // reaches the most later boxes. Failing that, the day with room for the most.
 fn best_day(plan: Plan, crop: Crop, days: [Day], week: Size, portions: Size) -> Day? {
+  proved require are_planting_days(days, crop, plan.farm.season, week)
+
   var best: Day? = none, most = 0
   for planted in days {
     in_bed = Span { first: planted, last: plan.farm.season.box_day(week) }
@@ -50,6 +64,7 @@ spec fn is_within_goals(part: Goal, farm: Farm) -> Bool {
 // Sows until this week's goal is met or there's no room. Each sowing serves later weeks too.
 fn fill_week(edit plan: Plan, goal: Goal, days: [Day], week: Size) {
   proved require is_within_goals(goal, plan.farm)
+  proved require are_planting_days(days, goal.crop, plan.farm.season, week)
   claim plan.farm == old plan.farm
 
   while missing(plan, goal, week) > 0 {
@@ -78,9 +93,13 @@ fn fill_by_priority(edit plan: Plan, farm: Farm) {
 // A way to add one more crop to a week's box. Its goal asks for single portions.
 data Choice { goal: Goal, days: List<Day>, cost: F64 }
 
+spec fn Choice.is_usable(self, farm: Farm, week: Int) -> Bool {
+  is_within_goals(@goal, farm) and are_planting_days(@days, @goal.crop, farm.season, week)
+}
+
 spec fn are_usable(by_week: [List<Choice>], farm: Farm) -> Bool {
-  every choices in by_week {
-    every choice in choices { is_within_goals(choice.goal, farm) }
+  every week, choices in by_week {
+    every choice in choices { choice.is_usable(farm, week) }
   }
 }
 
@@ -110,9 +129,13 @@ fn choices_by_week(farm: Farm) -> List<List<Choice>> {
 
   var by_week = List.filled(farm.season.weeks, List<Choice>())
   for goal in reverse farm.goals {
+    invariant are_usable(by_week, farm)
+
     single = Goal { ..goal, portions: goal.portions.map(portions => min(portions, 1)) }
     days_by_week = planting_days(goal.crop, farm.season)
     for week, days in days_by_week {
+      invariant are_usable(by_week, farm)
+
       if goal.portions[week] == 0 or days.is_empty() { continue }
       cost = cost_per_box(farm, goal, days_by_week, week)
       by_week[week].push(Choice { goal: single, days, cost })

@@ -20,6 +20,8 @@ pub data Shortfall { crop: Text, weeks: Span, cause: Cause }
 
 // Why one more portion for each share can't be planted on any of these days.
 fn cause_of(plan: Plan, crop: Crop, days: [Day], week: Size) -> Cause {
+  proved require schedule.are_planting_days(days, crop, plan.farm.season, week)
+
   if days.is_empty() { return :season }
 
   // The latest planting has the shortest stay, and so the most room.

@@ -2,8 +2,8 @@
 
 import ./farm { Bed, Crop, Season }
 import ./rotation { Stay }
-import ./strips { Strip, are_apart }
-import ./units { Day, Span }
+import ./strips { Strip, are_apart, could_be_feet, total_feet }
+import ./units { Day, Span, max_count, max_day }
 
 pub data Sowing {
   crop: Crop,
@@ -32,11 +32,20 @@ pub fn window_for(crop: Crop, planted: Day, season: Season) -> Span? {
 
 // Its trays are held until the end of the day that it's planted out.
 pub fn Sowing.trays_on(self, day: Day) -> Size {
+  require @in_bed.first >= 0
+  claim never panics
+
   if sowing_day(@crop, @in_bed.first) <= day <= @in_bed.first { @trays } else { 0 }
 }
 
 // The most trays that are in use on any one of these days.
 pub fn peak_trays(sowings: [Sowing], days: Span) -> Int {
+  require days.last <= max_day
+  proved require every sowing in sowings { sowing.in_bed.first >= 0 }
+  proved require every day: Day { sowings.sum(sowing => sowing.trays_on(day)) <= max_count }
+  claim never panics
+  claim result == 0
+    or any day in days.first..=days.last { sowings.sum(sowing => sowing.trays_on(day)) == result }
   claim result >= 0
   claim every day in days.first..=days.last {
     sowings.sum(sowing => sowing.trays_on(day)) <= result
@@ -44,15 +53,40 @@ pub fn peak_trays(sowings: [Sowing], days: Span) -> Int {
 
   var peak = 0
   for day in days.first..days.last + 1 {
+    invariant peak == 0
+      or any past in days.first..day { sowings.sum(sowing => sowing.trays_on(past)) == peak }
+
+    prove sowings.sum(sowing => sowing.trays_on(day)) <= max_count
+    prove every n in 0..=sowings.size {
+      0 <= sowings[..n].sum(sowing => sowing.trays_on(day)) <= max_count
+    }
+
     peak = max(peak, sowings.sum(sowing => sowing.trays_on(day)))
   }
 
   peak
 }
 
+// Every foot is in its bed, and no day is so far off that adding a rest to it would overflow.
+pub spec fn are_in_range(beds: [Bed], sowings: [Sowing], stay: Stay) -> Bool {
+  stay.days.last <= max_day
+    and (every bed in beds { bed.holds_its_history() })
+    and every sowing in sowings {
+      sowing.in_bed.last <= max_day and every strip in sowing.strips { strip.is_in(beds) }
+    }
+}
+
+spec fn are_all_feet(taken: [List<Span>]) -> Bool {
+  every spans in taken {
+    every span in spans { could_be_feet(span) }
+  }
+}
+
 // For each bed, the feet that past crops and other sowings keep from this stay.
 fn taken_feet(beds: [Bed], sowings: [Sowing], stay: Stay) -> List<List<Span>> {
-  claim result.size == beds.size
+  proved require are_in_range(beds, sowings, stay)
+  claim never panics
+  claim result.size == beds.size and are_all_feet(result)
   claim every at, bed in beds {
     every past in bed.history {
       stay.may_follow(past.family, past.cleared) or result[at].has(past.feet)
@@ -65,6 +99,8 @@ fn taken_feet(beds: [Bed], sowings: [Sowing], stay: Stay) -> List<List<Span>> {
 
   var taken = beds.map(bed => taken_by_past_crops(bed, stay))
   for sowing in sowings {
+    invariant are_all_feet(taken)
+
     if not stay.may_share_feet(sowing.stay()) { list_by_bed(edit taken, sowing.strips) }
   }
 
@@ -72,6 +108,9 @@ fn taken_feet(beds: [Bed], sowings: [Sowing], stay: Stay) -> List<List<Span>> {
 }
 
 fn taken_by_past_crops(bed: Bed, stay: Stay) -> List<Span> {
+  proved require bed.holds_its_history()
+  claim never panics
+  claim every span in result { could_be_feet(span) }
   claim every past in bed.history {
     stay.may_follow(past.family, past.cleared) or result.has(past.feet)
   }
@@ -84,7 +123,10 @@ fn taken_by_past_crops(bed: Bed, stay: Stay) -> List<Span> {
 }
 
 fn list_by_bed(edit taken: List<List<Span>>, added: [Strip]) {
-  claim includes(taken, old taken)
+  proved require are_all_feet(taken)
+  proved require every strip in added { strip.bed < taken.size and could_be_feet(strip.feet) }
+  claim never panics
+  claim includes(taken, old taken) and are_all_feet(taken)
   claim every strip in added { is_listed(strip, taken) }
 
   for strip in added { taken[strip.bed].push(strip.feet) }
@@ -113,12 +155,15 @@ pub spec fn is_free(strip: Strip, stay: Stay, beds: [Bed], sowings: [Sowing]) ->
 
 // The strips that are empty for the whole of this stay, and rested from its family.
 pub fn free_strips(beds: [Bed], sowings: [Sowing], stay: Stay) -> List<Strip> {
-  claim are_apart(result)
+  proved require are_in_range(beds, sowings, stay)
+  claim never panics
+  claim are_apart(result) and total_feet(result) <= beds.size * max_count
   claim every strip in result { is_free(strip, stay, beds, sowings) }
 
   taken = taken_feet(beds, sowings, stay)
   var free = List<Strip>()
   for at, bed in beds {
+    invariant total_feet(free) <= at * max_count
     invariant every strip in free { strip.bed < at and is_free(strip, stay, beds, sowings) }
 
     free.append(strips.gaps(at, bed.feet, taken[at]))

@@ -1,7 +1,7 @@
 // Lengths of bed: finding the free ones, and fitting a sowing into them.
 
 import ./farm { Bed }
-import ./units { Count, Span }
+import ./units { Count, Span, max_count }
 
 // `bed` is a position in the farm's beds, and feet count from 1.
 pub data Strip { bed: Size, feet: Span }
@@ -30,9 +30,13 @@ pub spec fn total_feet(strips: [Strip]) -> Int {
   strips.sum(strip => strip.feet.last - strip.feet.first + 1)
 }
 
+pub spec fn could_be_feet(span: Span) -> Bool { 1 <= span.first and span.last <= max_count }
+
 // What's left of a bed without the `taken` feet, which may overlap and come in any order.
 pub fn gaps(bed: Size, feet: Count, taken: [Span]) -> List<Strip> {
-  claim are_apart(result)
+  proved require every span in taken { could_be_feet(span) }
+  claim never panics
+  claim are_apart(result) and total_feet(result) <= feet
   claim every gap in result {
     gap.bed == bed and 1 <= gap.feet.first and gap.feet.last <= feet
   }
@@ -45,6 +49,7 @@ pub fn gaps(bed: Size, feet: Count, taken: [Span]) -> List<Strip> {
   var found = List<Strip>(), next = 1
   for at, span in in_order {
     invariant next >= 1 and are_apart(found)
+    invariant total_feet(found) <= min(next - 1, feet)
     invariant every i in 0..at { in_order[i].last < next }
     invariant every gap in found {
       gap.bed == bed and 1 <= gap.feet.first and gap.feet.last <= feet and gap.feet.last < next
@@ -71,7 +76,10 @@ fn best_fit(free: [Strip], feet: Int) -> Size? {
 // Cuts `feet` out of the free strips, or returns none if they're too short.
 pub fn cut(free: [Strip], feet: Int) -> List<Strip>? {
   require feet >= 0
-  proved require are_apart(free)
+  proved require are_apart(free) and every strip in free { could_be_feet(strip.feet) }
+  claim never panics
+  claim terminates
+  claim (result is none) == (total_feet(free) < feet)
   claim if result is some(pieces) {
     total_feet(pieces) == feet and are_apart(pieces) and every piece in pieces {
       any strip in free { piece.is_part_of(strip) }
@@ -81,6 +89,8 @@ pub fn cut(free: [Strip], feet: Int) -> List<Strip>? {
   var unused = copy free, pieces = List<Strip>(), needed = feet
   while needed > 0 {
     invariant needed >= 0 and total_feet(pieces) + needed == feet
+    invariant feet - needed <= total_feet(free) - total_feet(unused)
+    invariant needed == 0 or total_feet(unused) + feet - needed == total_feet(free)
     invariant are_apart(unused) and are_apart(pieces)
     invariant every strip in unused { free.has(strip) }
     invariant every piece in pieces {

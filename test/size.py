@@ -28,3 +28,12 @@ for shares, variety, thin_weeks in [(100, 8, 0), (2000, 140, 22)]:
     report = subprocess.check_output([program, "plan", "-"], input=json.dumps(farm), text=True)
     assert f"crops: {thin_weeks} of 22\n" in report
     print(f"{shares} shares took {time.monotonic() - start:.1f} s")
+
+# The most beds that a file may have, each as long and as fruitful as it can be, and then one more.
+farm["crops"][0]["harvest"]["portions_per_foot"] = 10_000
+farm.update(shares=1, variety=1, goals=[{"crop": farm["crops"][0]["name"], "to": "2027-06-03"}])
+for beds, code, error in [(1_000_000, 0, ""), (1_000_001, 1, "sowing: beds: there can be at most 1000000\n")]:
+    farm["beds"] = [{"name": f"{n}", "feet": 1_000_000} for n in range(beds)]
+    done = subprocess.run([program, "boxes", "-"], input=json.dumps(farm), capture_output=True, text=True)
+    assert (done.returncode, done.stderr) == (code, error)
+    assert done.stdout.endswith("Every goal is met.\n") == (code == 0)
