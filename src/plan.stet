@@ -113,6 +113,12 @@ fn Plan.pickings(
   claim planted <= result.last_day <= window.last
   claim @has_feet_for(crop, Span { first: planted, last: result.last_day }, result.size)
   claim result.portions.size == wanted.size
+  claim every week in 0..wanted.size {
+    if is_first_wanted(wanted, week) and @has_room(crop, planted, window, tray_room, week) {
+      result.portions[week] > 0
+    }
+  }
+
   claim every week, given in result.portions { given <= wanted[week] }
   claim result.fits(@farm, crop, window, tray_room)
 
@@ -120,6 +126,13 @@ fn Plan.pickings(
   for week, asked in wanted {
     // The weeks so far make a sound sowing, so the loop can stop at any point.
     invariant pickings.fits(@farm, crop, window, tray_room)
+    invariant pickings.size == 0 or any earlier in 0..week { wanted[earlier] > 0 }
+    invariant every earlier in 0..week {
+      if is_first_wanted(wanted, earlier) and @has_room(crop, planted, window, tray_room, earlier) {
+        pickings.portions[earlier] > 0
+      }
+    }
+
     invariant planted <= pickings.last_day <= window.last
     invariant @has_feet_for(crop, Span { first: planted, last: pickings.last_day }, pickings.size)
     invariant every later in week..pickings.portions.size { pickings.portions[later] == 0 }
@@ -143,6 +156,34 @@ fn Plan.pickings(
   pickings
 }
 
+pub spec fn is_first_wanted(wanted: [Size], week: Size) -> Bool {
+  week < wanted.size and wanted[week] > 0 and every earlier in 0..week { wanted[earlier] == 0 }
+}
+
+spec fn Plan.has_room(
+  self,
+  crop: Crop,
+  planted: Day,
+  window: Span,
+  tray_room: Size?,
+  week: Size,
+) -> Bool {
+  day = @farm.season.first_box + 7 * week
+  planted < window.first <= day <= window.last <= max_day
+    and @capacity(crop, Span { first: planted, last: day }, tray_room) > 0
+}
+
+// A sowing on this day would be ready for the week's box, and has room to give each share a
+// portion.
+pub spec fn Plan.can_serve(self, crop: Crop, planted: Day, week: Size) -> Bool {
+  rules.can_be_ready(crop, @farm.season, planted, week)
+    and @capacity(
+      crop,
+      Span { first: planted, last: @farm.season.first_box + 7 * week },
+      @tray_room(crop, planted),
+    ) > 0
+}
+
 spec fn Pickings.fits(self, farm: Farm, crop: Crop, window: Span, tray_room: Size?) -> Bool {
   (every week, given in @portions {
     day = farm.season.first_box + 7 * week
@@ -164,6 +205,14 @@ pub fn Plan.sow(edit self, crop: Crop, planted: Day, wanted: [Size]) {
   claim never panics
   claim terminates
   claim @farm == old @farm
+
+  // If there's room for the first week that's wanted, that week's box does get more.
+  claim every week in 0..wanted.size {
+    if is_first_wanted(wanted, week) and (old self).can_serve(crop, planted, week) {
+      rules.portions_in_box(@sowings, crop.name, week)
+        > rules.portions_in_box(old @sowings, crop.name, week)
+    }
+  }
 
   window = sowing.window_for(crop, planted, @farm.season) else return
   tray_room = @tray_room(crop, planted)

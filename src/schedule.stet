@@ -2,7 +2,7 @@
 
 import ./boxes
 import ./farm { Crop, Farm, Goal, Season }
-import ./plan { Plan }
+import ./plan { Plan, is_first_wanted }
 import ./rules { can_be_ready }
 import ./sizing
 import ./sowing
@@ -35,10 +35,19 @@ pub fn planting_days(crop: Crop, season: Season) -> List<List<Day>> {
 // The latest day with room for all the portions, since that holds the bed for the least time and
 // reaches the most later boxes. Failing that, the day with room for the most.
 fn best_day(plan: Plan, crop: Crop, days: [Day], week: Size, portions: Size) -> Day? {
-  proved require are_planting_days(days, crop, plan.farm.season, week)
+  proved require portions > 0 and are_planting_days(days, crop, plan.farm.season, week)
+  claim match result {
+    some(planted) => plan.can_serve(crop, planted, week)
+    none => every planted in days { not plan.can_serve(crop, planted, week) }
+  }
 
   var best: Day? = none, most = 0
-  for planted in days {
+  for at, planted in days {
+    invariant match best {
+      some(day) => plan.can_serve(crop, day, week)
+      none => most == 0 and every i in 0..at { not plan.can_serve(crop, days[i], week) }
+    }
+
     in_bed = Span { first: planted, last: plan.farm.season.box_day(week) }
     capacity = plan.capacity(crop, in_bed, plan.tray_room(crop, planted))
     if capacity >= portions { return planted }
@@ -63,11 +72,16 @@ spec fn is_within_goals(part: Goal, farm: Farm) -> Bool {
 
 // Sows until this week's goal is met or there's no room. Each sowing serves later weeks too.
 fn fill_week(edit plan: Plan, goal: Goal, days: [Day], week: Size) {
-  proved require is_within_goals(goal, plan.farm)
+  proved require is_within_goals(goal, plan.farm) and week < plan.farm.season.weeks
   proved require are_planting_days(days, goal.crop, plan.farm.season, week)
+  claim terminates
   claim plan.farm == old plan.farm
+  claim missing(plan, goal, week) == 0
+    or every planted in days { not plan.can_serve(goal.crop, planted, week) }
 
   while missing(plan, goal, week) > 0 {
+    decreases goal.portions[week] - rules.portions_in_box(plan.sowings, goal.crop.name, week)
+
     planted = best_day(plan, goal.crop, days, week, missing(plan, goal, week)) else return
     wanted = List.filled_by(goal.portions.size, later => if later < week {
       0
@@ -75,6 +89,7 @@ fn fill_week(edit plan: Plan, goal: Goal, days: [Day], week: Size) {
       missing(plan, goal, later)
     })
 
+    prove is_first_wanted(wanted, week)
     plan.sow(goal.crop, planted, wanted)
   }
 }
@@ -177,6 +192,7 @@ fn thinness(plan: Plan) -> (Int, Int) {
 // Follows the order of the grower's goals, unless putting variety first makes the boxes less thin.
 pub fn make_plan(farm: Farm) -> Plan {
   proved require farm.is_consistent()
+  claim terminates
   claim result.farm == farm
 
   var by_priority = Plan.new(farm)
