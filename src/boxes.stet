@@ -5,6 +5,7 @@ part proofs/boxes
 import ./farm { Crop, Goal }
 import ./plan { Plan }
 import ./rules
+import ./units { max_count }
 
 // Portions are for each share, since every share gets the same box.
 pub data Item { crop: read Crop, wanted: Size, portions: Size }
@@ -15,12 +16,31 @@ pub data ShareBox { items: List<Item>, is_thin: Bool }
 pub fn ShareBox.variety(self) -> Size { @items.count(item => item.portions > 0) }
 
 pub fn promised(plan: Plan, crop: Crop, week: Size) -> Size {
+  proved require week < plan.farm.season.weeks
+  claim never panics
   claim result == rules.portions_in_box(plan.sowings, crop.name, week)
   claim if result > 0 {
     any sowing in plan.sowings {
       sowing.crop.name == crop.name
         and sowing.window.first <= plan.farm.season.first_box + 7 * week <= sowing.window.last
     }
+  }
+
+  prove rules.portions_in_box(plan.sowings, crop.name, week) <= max_count by {
+    cases any goal in plan.farm.goals { goal.crop.name == crop.name }
+  }
+
+  prove every n in 0..=plan.sowings.size {
+    0
+      <= plan.sowings[..n].sum(sowing => if sowing.crop.name == crop.name {
+        sowing.portions[week]
+      } else {
+        0
+      })
+      <= max_count
+  } by {
+    prove rules.portions_in_box(plan.sowings[..n], crop.name, week)
+      <= rules.portions_in_box(plan.sowings, crop.name, week)
   }
 
   plan.sowings.sum(sowing => if sowing.crop.name == crop.name { sowing.portions[week] } else { 0 })
@@ -63,6 +83,8 @@ pub spec fn ShareBox.is_marked_truly(self, variety: Int) -> Bool {
 }
 
 pub fn box_for(plan: Plan, week: Size) -> ShareBox {
+  proved require week < plan.farm.season.weeks
+  claim never panics
   claim result.follows_goals(plan, week)
   claim result.is_in_season(plan, week)
   claim result.is_within_harvest(plan, week)
@@ -86,6 +108,7 @@ pub fn box_for(plan: Plan, week: Size) -> ShareBox {
 }
 
 pub fn all_boxes(plan: Plan) -> List<ShareBox> {
+  claim never panics
   claim result.size == plan.farm.season.weeks
   claim every week, box in result { box.follows_goals(plan, week) }
   claim every week, box in result { box.is_in_season(plan, week) }

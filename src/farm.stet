@@ -17,7 +17,7 @@ pub data Farm {
 
 // What the planner relies on, and what reading the file makes sure of.
 pub spec fn Farm.is_consistent(self) -> Bool {
-  (every goal in @goals { goal.portions.size == @season.weeks })
+  (every goal in @goals { goal.covers(@season) })
     and (every i, goal in @goals {
       every j in 0..i { @goals[j].crop.name != goal.crop.name }
     })
@@ -77,3 +77,7 @@ pub Seedlings is Json
 
 // `portions` says how many each share should get, week by week.
 pub data Goal { crop: Crop, portions: List<Size> }
+
+pub spec fn Goal.covers(self, season: Season) -> Bool {
+  @portions.size == season.weeks and every portions in @portions { portions <= max_count }
+}

@@ -225,7 +225,7 @@ fn FarmEntry.past_family_name(self, past: PastEntry, place: Str) -> Text {
 // Merges each crop's goals into one. Where two cover the same week, the larger counts.
 fn read_goals(entries: [GoalEntry], crops: [Crop], season: Season) -> List<Goal> {
   claim if succeeds {
-    every goal in result { goal.portions.size == season.weeks and crops.has(goal.crop) }
+    every goal in result { goal.covers(season) and crops.has(goal.crop) }
   }
 
   claim if succeeds {
@@ -237,7 +237,7 @@ fn read_goals(entries: [GoalEntry], crops: [Crop], season: Season) -> List<Goal>
   var goals = Map<Text, Goal>()
   for entry in entries {
     invariant every name, goal in goals {
-      goal.crop.name == name and goal.portions.size == season.weeks and crops.has(goal.crop)
+      goal.crop.name == name and goal.covers(season) and crops.has(goal.crop)
     }
 
     place = "goal for \"{entry.crop}\""

@@ -6,7 +6,7 @@ import ./plan { Plan, is_first_wanted }
 import ./rules { can_be_ready }
 import ./sizing
 import ./sowing
-import ./units { Day, Span }
+import ./units { Day, Span, max_count, max_day }
 
 pub spec fn are_planting_days(days: [Day], crop: Crop, season: Season, week: Int) -> Bool {
   every planted in days { can_be_ready(crop, season, planted, week) }
@@ -58,6 +58,9 @@ fn best_day(plan: Plan, crop: Crop, days: [Day], week: Size, portions: Size) -> 
 }
 
 fn missing(plan: Plan, goal: Goal, week: Size) -> Size {
+  proved require week < goal.portions.size == plan.farm.season.weeks
+  claim never panics
+
   max(goal.portions[week] - boxes.promised(plan, goal.crop, week), 0)
 }
 
@@ -75,6 +78,7 @@ fn fill_week(edit plan: Plan, goal: Goal, days: [Day], week: Size) {
   proved require is_within_goals(goal, plan.farm) and week < plan.farm.season.weeks
   proved require are_planting_days(days, goal.crop, plan.farm.season, week)
   claim terminates
+  claim never panics
   claim plan.farm == old plan.farm
   claim missing(plan, goal, week) == 0
     or every planted in days { not plan.can_serve(goal.crop, planted, week) }
@@ -120,6 +124,11 @@ spec fn are_usable(by_week: [List<Choice>], farm: Farm) -> Bool {
 
 // The bed space that a sowing would take, in foot-days, for each box from `week` on that it serves.
 fn cost_per_box(farm: Farm, goal: Goal, days_by_week: [List<Day>], week: Size) -> F64 {
+  proved require farm.is_consistent() and goal.covers(farm.season)
+  proved require week < days_by_week.size == farm.season.weeks and days_by_week[week].size > 0
+  proved require are_planting_days(days_by_week[week], goal.crop, farm.season, week)
+  claim never panics
+
   planted = days_by_week[week][0]
   var served = 0, last_day = planted
   for later in week..farm.season.weeks {
@@ -140,7 +149,9 @@ fn cost_per_box(farm: Farm, goal: Goal, days_by_week: [List<Day>], week: Size) -
 
 // For each week, its choices in the order to pop them: cheapest first, and then by priority.
 fn choices_by_week(farm: Farm) -> List<List<Choice>> {
-  claim are_usable(result, farm)
+  proved require farm.is_consistent()
+  claim never panics
+  claim result.size == farm.season.weeks and are_usable(result, farm)
 
   var by_week = List.filled(farm.season.weeks, List<Choice>())
   for goal in reverse farm.goals {
@@ -185,7 +196,17 @@ fn fill_for_variety(edit plan: Plan, farm: Farm) {
 
 // How many crops the thin boxes lack between them, and then how many boxes are thin.
 fn thinness(plan: Plan) -> (Int, Int) {
+  claim never panics
+
   thin = boxes.all_boxes(plan).filter(box => box.is_thin)
+  prove thin.size <= max_day
+  prove every box in thin { 0 <= plan.farm.variety - box.variety() <= max_count }
+  prove every n in 0..=thin.size {
+    0 <= thin[..n].sum(box => plan.farm.variety - box.variety()) <= n * max_count
+  } by {
+    sum_bounds(thin[..n], box => plan.farm.variety - box.variety(), 0, max_count)
+  }
+
   (thin.sum(box => plan.farm.variety - box.variety()), thin.size)
 }
 
@@ -193,6 +214,7 @@ fn thinness(plan: Plan) -> (Int, Int) {
 pub fn make_plan(farm: Farm) -> Plan {
   proved require farm.is_consistent()
   claim terminates
+  claim never panics
   claim result.farm == farm
 
   var by_priority = Plan.new(farm)
