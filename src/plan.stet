@@ -252,3 +252,22 @@ pub proof fn portions_come_from_the_ground(plan: Plan, at: Size, week: Size) {
     < plan.farm.season.first_box + 7 * week
     <= plan.sowings[at].in_bed.last
 }
+
+// The second rule from the same place. Whatever of its family grew on a foot before a sowing, in
+// this plan or in the past, was cleared more than the rest's years earlier.
+pub proof fn each_foot_has_its_rest(plan: Plan, sown: Sowing, bed: Size, foot: Int, day: Day) {
+  require plan.sowings.has(sown) and rules.holds(sown, bed, foot, day)
+  claim every past in plan.farm.beds[bed].history {
+    if past.family.name == sown.crop.family.name and past.feet.first <= foot <= past.feet.last {
+      day - past.cleared > 365 * past.family.rest_years
+    }
+  }
+
+  claim every earlier in plan.sowings {
+    if earlier.crop.family.name == sown.crop.family.name
+        and earlier.in_bed.first < sown.in_bed.first
+        and rules.holds(earlier, bed, foot, earlier.in_bed.first) {
+      day - earlier.in_bed.last > 365 * earlier.crop.family.rest_years
+    }
+  }
+}
