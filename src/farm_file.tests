@@ -101,3 +101,25 @@ test "a bad value is reported with its line" {
   )
   expect mistake(before, after) == message
 }
+
+test "a season may last two years, and not a day more" {
+  expect mistake("2027-06-24", "2029-03-01") == "no mistake"
+  expect mistake("2027-06-24", "2029-03-02") == "season: last_box is over two years after start"
+}
+
+test "a rest or a history can't be wiped out by giving it twice" {
+  expect mistake(`"brassica": 2`, `"brassica": 2, "brassica": 0`)
+    == "line 7: rest_years.brassica: appears twice"
+  expect mistake("[]", `[{"crop": "kale", "cleared": "2026-10-01"}], "history": []`)
+    == "line 8: beds[0].history: appears twice"
+}
+
+test "a yield is never rounded up" {
+  expect mistake("0.6", "0.599")
+    == "line 13: crops[0].harvest.portions_per_foot: must have at most 2 digits after the point"
+}
+
+test "a ceiling has to leave room to grow" {
+  expect mistake("600", `600, "ceiling": 40`)
+    == "line 12: crops[0].growth: has a ceiling that isn't above its base"
+}

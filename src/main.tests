@@ -1,4 +1,4 @@
-import server/scenarios { CommandResult, run_command }
+import server/scenarios { CommandResult, run_command, write_file }
 import ./fixtures { small_farm, small_farm_with }
 
 fn with_tool(scene: fn()) {
@@ -39,6 +39,14 @@ test "a mistake in the farm exits with 1, and one in the command with 2" with sc
     expect run_command("boxes gone.json")
       == CommandResult { exit_code: 2, stderr: "sowing: \"gone.json\": no such file or folder\n" }
     expect run_command(each("", "boxes", "dig farm.json")).exit_code == 2
+  })
+}
+
+test "a file in another encoding is refused" with scenarios {
+  with_tool(() => {
+    write_file("utf16.json", [0xFF, 0xFE, '{', 0, '}', 0])
+    expect run_command("boxes utf16.json")
+      == CommandResult { exit_code: 1, stderr: "sowing: the farm file has to be saved as UTF-8\n" }
   })
 }
 
