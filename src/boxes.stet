@@ -140,6 +140,4 @@ pub proof fn nothing_is_picked_twice(
     <= rules.ready_harvest(plan.sowings, crop, first_box + 7 * first, first_box + 7 * last)
 
   harvest_covers_weeks(plan, plan.farm.goals[at], first, last)
-  prove weeks.sum(week => weekly[week].items[at].portions)
-    == weeks.sum(week => rules.portions_in_box(plan.sowings, crop.name, week))
 }

@@ -64,10 +64,6 @@ pub fn Plan.tray_room(self, crop: Crop, planted: Day) -> Size? {
     }
   }
 
-  prove every day: Day {
-    @sowings.sum(one => one.trays_on(day)) == rules.trays_in_use(@sowings, day)
-  }
-
   seedlings = try crop.seedlings
   in_use = peak_trays(@sowings, Span { first: sowing_day(crop, planted), last: planted })
   sizing.feet_from_trays(seedlings, @farm.trays - in_use)
@@ -126,16 +122,9 @@ fn Plan.pickings(
   for week, asked in wanted {
     // The weeks so far make a sound sowing, so the loop can stop at any point.
     invariant pickings.fits(@farm, crop, window, tray_room)
-    invariant pickings.size == 0 or any earlier in 0..week { wanted[earlier] > 0 }
-    invariant every earlier in 0..week {
-      if is_first_wanted(wanted, earlier) and @has_room(crop, planted, window, tray_room, earlier) {
-        pickings.portions[earlier] > 0
-      }
-    }
 
-    invariant planted <= pickings.last_day <= window.last
+    // This is why `sow` can always cut its feet out of the free ones.
     invariant @has_feet_for(crop, Span { first: planted, last: pickings.last_day }, pickings.size)
-    invariant every later in week..pickings.portions.size { pickings.portions[later] == 0 }
 
     day = @farm.season.box_day(week)
     if asked == 0 or not window.has(day) { continue }

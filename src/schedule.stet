@@ -19,12 +19,8 @@ pub fn planting_days(crop: Crop, season: Season) -> List<List<Day>> {
 
   var by_week = List.filled(season.weeks, List<Day>())
   for planted in reverse 0..season.weather.size {
-    invariant every at, days in by_week { are_planting_days(days, crop, season, at) }
-
     window = sowing.window_for(crop, planted, season) else continue
     for week in 0..season.weeks {
-      invariant every at, days in by_week { are_planting_days(days, crop, season, at) }
-
       if window.has(season.box_day(week)) { by_week[week].push(planted) }
     }
   }
@@ -155,13 +151,9 @@ fn choices_by_week(farm: Farm) -> List<List<Choice>> {
 
   var by_week = List.filled(farm.season.weeks, List<Choice>())
   for goal in reverse farm.goals {
-    invariant are_usable(by_week, farm)
-
     single = Goal { ..goal, portions: goal.portions.map(portions => min(portions, 1)) }
     days_by_week = planting_days(goal.crop, farm.season)
     for week, days in days_by_week {
-      invariant are_usable(by_week, farm)
-
       if goal.portions[week] == 0 or days.is_empty() { continue }
       cost = cost_per_box(farm, goal, days_by_week, week)
       by_week[week].push(Choice { goal: single, days, cost })
@@ -182,11 +174,7 @@ fn fill_for_variety(edit plan: Plan, farm: Farm) {
     invariant are_usable(choices, farm)
 
     for week in 0..farm.season.weeks {
-      invariant are_usable(choices, farm)
-
       while boxes.box_for(plan, week).variety() < variety {
-        invariant are_usable(choices, farm)
-
         choice = choices[week].pop() else break
         fill_week(edit plan, choice.goal, choice.days, week)
       }

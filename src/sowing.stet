@@ -99,8 +99,6 @@ fn taken_feet(beds: [Bed], sowings: [Sowing], stay: Stay) -> List<List<Span>> {
 
   var taken = beds.map(bed => taken_by_past_crops(bed, stay))
   for sowing in sowings {
-    invariant are_all_feet(taken)
-
     if not stay.may_share_feet(sowing.stay()) { list_by_bed(edit taken, sowing.strips) }
   }
 

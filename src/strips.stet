@@ -48,7 +48,6 @@ pub fn gaps(bed: Size, feet: Count, taken: [Span]) -> List<Strip> {
   in_order = taken.sorted_by(span => span.first)
   var found = List<Strip>(), next = 1
   for at, span in in_order {
-    invariant next >= 1 and are_apart(found)
     invariant total_feet(found) <= min(next - 1, feet)
     invariant every i in 0..at { in_order[i].last < next }
     invariant every gap in found {

@@ -11,11 +11,6 @@ proof fn harvest_covers_week(plan: Plan, goal: Goal, week: Size) {
   claim rules.portions_in_box(plan.sowings, goal.crop.name, week) * plan.farm.shares
     <= rules.ready_harvest(plan.sowings, goal.crop, day, day)
 
-  prove every one in plan.sowings {
-    rules.portions_from(one, goal.crop.name, week) * plan.farm.shares
-      <= if rules.is_ready(one, goal.crop, day, day) { rules.whole_harvest(one) } else { 0 }
-  }
-
   harvests_add_up(plan, goal.crop, day, day, one => rules.portions_from(one, goal.crop.name, week))
 }
 
@@ -35,11 +30,7 @@ proof fn harvest_covers_weeks(plan: Plan, goal: Goal, first: Size, last: Size) {
       <= if rules.is_ready(one, goal.crop, from, to) { rules.whole_harvest(one) } else { 0 }
   } by {
     if rules.is_ready(one, goal.crop, from, to) {
-      prove weeks.sum(week => rules.portions_from(one, name, week))
-        == one.portions[first..=last].sum()
       prove one.portions[first..=last].sum() <= one.portions.sum()
-    } else {
-      prove every week in weeks { rules.portions_from(one, name, week) == 0 }
     }
   }
 
