@@ -5,7 +5,6 @@ part proofs/boxes
 import ./farm { Crop, Goal }
 import ./plan { Plan }
 import ./rules
-import ./units { max_count }
 
 // Portions are for each share, since every share gets the same box.
 pub data Item { crop: read Crop, wanted: Size, portions: Size }
@@ -26,23 +25,7 @@ pub fn promised(plan: Plan, crop: Crop, week: Size) -> Size {
     }
   }
 
-  prove rules.portions_in_box(plan.sowings, crop.name, week) <= max_count by {
-    cases any goal in plan.farm.goals { goal.crop.name == crop.name }
-  }
-
-  prove every n in 0..=plan.sowings.size {
-    0
-      <= plan.sowings[..n].sum(sowing => if sowing.crop.name == crop.name {
-        sowing.portions[week]
-      } else {
-        0
-      })
-      <= max_count
-  } by {
-    prove rules.portions_in_box(plan.sowings[..n], crop.name, week)
-      <= rules.portions_in_box(plan.sowings, crop.name, week)
-  }
-
+  proof subtotals_fit(plan, crop, week)
   plan.sowings.sum(sowing => if sowing.crop.name == crop.name { sowing.portions[week] } else { 0 })
 }
 

@@ -149,6 +149,7 @@ pub spec fn is_first_wanted(wanted: [Size], week: Size) -> Bool {
   week < wanted.size and wanted[week] > 0 and every earlier in 0..week { wanted[earlier] == 0 }
 }
 
+// `can_serve`, for a window and trays that are already worked out.
 spec fn Plan.has_room(
   self,
   crop: Crop,
@@ -210,7 +211,6 @@ pub fn Plan.sow(edit self, crop: Crop, planted: Day, wanted: [Size]) {
 
   in_bed = Span { first: planted, last: pickings.last_day }
   spec bed_room = @bed_room(Stay { family: crop.family, days: in_bed })
-  prove bed_room <= max_feet
   prove pickings.size * @farm.shares * 100 <= max_feet * 1_000_000
   feet = sizing.feet_to_yield(crop.harvest, pickings.size * @farm.shares)
   prove feet <= bed_room

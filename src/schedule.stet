@@ -6,7 +6,7 @@ import ./plan { Plan, is_first_wanted }
 import ./rules { can_be_ready }
 import ./sizing
 import ./sowing
-import ./units { Day, Span, max_count, max_day }
+import ./units { Day, Span, max_count }
 
 pub spec fn are_planting_days(days: [Day], crop: Crop, season: Season, week: Int) -> Bool {
   every planted in days { can_be_ready(crop, season, planted, week) }
@@ -187,8 +187,8 @@ fn thinness(plan: Plan) -> (Int, Int) {
   claim never panics
 
   thin = boxes.all_boxes(plan).filter(box => box.is_thin)
-  prove thin.size <= max_day
-  prove every box in thin { 0 <= plan.farm.variety - box.variety() <= max_count }
+
+  // The sum can't overflow.
   prove every n in 0..=thin.size {
     0 <= thin[..n].sum(box => plan.farm.variety - box.variety()) <= n * max_count
   } by {

@@ -1,8 +1,28 @@
-// Adds up what Plan claims of each sowing's harvest, to get the same for a box.
+// Adds up what Plan claims of each sowing, to get the same for a box.
 
 part of boxes
 
 import ../sowing { Sowing }
+import ../units { max_count }
+
+// Adding up a box can't overflow, since it stays within its goal.
+proof fn subtotals_fit(plan: Plan, crop: Crop, week: Size) {
+  require week < plan.farm.season.weeks
+  claim every n in 0..=plan.sowings.size {
+    subtotal =
+      plan.sowings[..n].sum(one => if one.crop.name == crop.name { one.portions[week] } else { 0 })
+    0 <= subtotal <= max_count
+  }
+
+  spec total = rules.portions_in_box(plan.sowings, crop.name, week)
+  prove total <= max_count by {
+    cases any goal in plan.farm.goals { goal.crop.name == crop.name }
+  }
+
+  prove every n in 0..=plan.sowings.size {
+    rules.portions_in_box(plan.sowings[..n], crop.name, week) <= total
+  }
+}
 
 proof fn harvest_covers_week(plan: Plan, goal: Goal, week: Size) {
   require plan.farm.goals.has(goal)
