@@ -15,21 +15,22 @@
 4. Promised portions never exceed the expected whole portions harvested.
 5. Every seedling has a cell, and the greenhouse is never asked for more trays than it has.
 6. Every thin week is marked, and no other.
+7. Only the goals' crops are sown, and no box gets more than its goal.
 
 ## Other rules
-- Every share gets the same box. Nothing is sown that can't give each share a whole portion, and no
-  box gets more than its goal.
+- Every share gets the same box. Nothing is sown that can't give each share a whole portion.
 - Where a crop's goals cover the same week, the larger counts. Its first goal sets its priority.
 - Sowings take whole feet, and are split between strips only if no one strip holds them. Crops don't
   share a foot side by side, and sowings don't share a tray.
 - Picking is done on the box's day, and nothing is stored. A sowing is cleared at its last picking,
   and its feet are free the next day. Trays are free the day after transplanting.
+- A missed goal is given one cause: the first that applies of the season, bed space, rotation and trays.
 - Work may fall on any day of the week.
 - A past crop holds its feet on every day until it's cleared, even if that's in this season.
 - A year of rest is 365.25 days, and the total is rounded up, so a rest can run a day over.
 - Filled-in temperatures round down to a tenth. Harvest windows are cut off at `last_box`.
-- Names have to match exactly, and two that differ only in case are refused. So are unknown fields,
-  and a goal whose dates hold no box.
+- Names have to match exactly, and two that differ only in case are refused, even if one is a
+  past crop's. So are unknown or repeated fields, and a goal whose dates hold no box.
 - The season needn't be June to October, but ends within two years of its start.
 - Whole numbers go up to 1,000,000, and rates per foot from 0.01 to 10,000, with two decimal places.
   Temperatures go from -200 to 200, with one. A farm has at most 1,000,000 beds.

@@ -58,17 +58,39 @@ better plan may exist.
 
 ## What's proved, and what's tested
 
-Proved of every plan, for the farm as it was read (src/rules.stet, claimed in src/plan.stet):
+Proved of every plan (src/rules.stet and src/growth.stet, claimed in src/plan.stet). These rules are
+written apart from the planner, and call none of its code.
 - No foot of bed holds two sowings at once, or a sowing and a past crop, and no sowing runs off its bed.
 - A family never returns to a foot before its rest ends, after a past crop or another sowing.
-- A sowing is picked only during its harvest window, and while it's still in the bed. The window
+- Nothing is sown before `start`, or goes in a bed before `field_opens`.
+- A sowing is picked only during its harvest window, and is cleared at its last picking. The window
   opens on the day that it has its warmth, and outlasts neither `harvest_days` nor the weather that it
-  can stand. Working out one day's weather, its warmth, and whether a crop stands it is only tested.
+  can stand. Filling in each day's temperatures is only tested.
 - The portions that a sowing promises to all shares never exceed the whole portions that its feet yield.
-- Every seedling has a cell, and no day needs more trays than there are. Which days a sowing holds
-  its trays is only tested.
-- A box is flagged as thin exactly when fewer of the goals' crops are in it than `variety`.
+- Every seedling has a cell, and no day from sowing to planting out needs more trays than there are.
+- Only the goals' crops are sown.
 
-Only tested: reading the file, printing the reports, how well goals are met, the causes given for
-missed ones, and that a run ends without a crash. test/audit.py follows the printed tasks of 100
-random farms foot by foot, and checks each rule again with none of the program's code.
+Proved of every week's box, before it's printed (src/boxes.stet):
+- It holds just what the sowings put in it, and no more of a crop than its goal.
+- Each crop in it has a sowing that's in the bed, and in its window, on that day. Those sowings yield
+  enough whole portions for every share.
+- Over any run of weeks, the boxes hold no more of a crop that's picked once than the sowings that are
+  ready in those weeks yield.
+- It's flagged as thin exactly when it has fewer different crops than `variety`.
+
+Proved of a farm that's accepted (src/farm_file.stet, src/schedule.stet):
+- It has the file's shares, variety and trays, all of its beds and past crops, and its figures for
+  each wanted crop and for their families' rests. Decoding the JSON, turning the season's dates into
+  days, and working out what the goals ask for each week are only tested.
+- Planning it always ends, and never crashes unless memory runs out. That reading the file and
+  printing the reports do the same is only tested, and so is speed.
+
+Also only tested: what the reports print, how well goals are met, and the causes given for missed
+ones. An empty plan would keep every rule above. It's proved that the planner sows until a goal is
+met or it finds no room, but that it finds all the room there is is only tested.
+
+test/audit.py checks those with none of the program's code, on 100 variations of the example and 200
+farms with invented crops, climates and seasons. It follows the printed tasks foot by foot, checks
+each rule again, and compares every other report with what it found. Where a box falls short, it
+tries every planting day, to confirm the cause and that no further sowing would fit. test/size.py
+runs very large farms.
