@@ -88,6 +88,7 @@ pub fn cut(free: [Strip], feet: Int) -> List<Strip>? {
   var unused = copy free, pieces = List<Strip>(), needed = feet
   while needed > 0 {
     invariant needed >= 0 and total_feet(pieces) + needed == feet
+    invariant feet - needed <= total_feet(free) - total_feet(unused)
     invariant needed == 0 or total_feet(unused) + feet - needed == total_feet(free)
     invariant are_apart(unused) and are_apart(pieces)
     invariant every strip in unused { free.has(strip) }
