@@ -86,8 +86,9 @@ Proved of a farm that's accepted (src/farm_file.stet, src/schedule.stet):
   printing the reports do the same is only tested, and so is speed.
 
 Also only tested: what the reports print, how well goals are met, and the causes given for missed
-ones. An empty plan would keep every rule above. It's proved that the planner sows until a goal is
-met or it finds no room, but that it finds all the room there is is only tested.
+ones. An empty plan would keep every rule above. Filling one box with one crop is proved to go on
+until the goal is met or no room is found. That every goal gets its turn, and that all the room is
+found, are only tested.
 
 test/audit.py checks those with none of the program's code, on 100 variations of the example and 200
 farms with invented crops, climates and seasons. It follows the printed tasks foot by foot, checks
