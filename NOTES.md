@@ -29,8 +29,9 @@
 - A past crop holds its feet on every day until it's cleared, even if that's in this season.
 - A year of rest is 365.25 days, and the total is rounded up, so a rest can run a day over.
 - Filled-in temperatures round down to a tenth. Harvest windows are cut off at `last_box`.
-- Names have to match exactly, and two that differ only in case are refused, even if one is a
-  past crop's. So are unknown or repeated fields, and a goal whose dates hold no box.
+- Names have to match exactly. Two beds, crops or families that differ only in case are refused, and
+  so is a past crop that differs only in case from one in `crops`.
+- Unknown or repeated fields are refused, and so is a goal whose dates hold no box.
 - The season needn't be June to October, but ends within two years of its start.
 - Whole numbers go up to 1,000,000, and rates per foot from 0.01 to 10,000, with two decimal places.
   Temperatures go from -200 to 200, with one. A farm has at most 1,000,000 beds.
