@@ -61,6 +61,47 @@ test "the first goal is served in full if the boxes are varied enough" {
   expect plan.sowings[0].portions == [2, 2, 2, 2]
 }
 
+// What each share gets of the crop, week by week.
+fn boxed(plan: Plan, name: Str) -> List<Size> {
+  goal = plan.farm.goals.first_where(one => one.crop.name == name) else panic("it has a goal")
+  List.filled_by(plan.farm.season.weeks, week => boxes.promised(plan, goal.crop, week))
+}
+
+const both_goals = `{"crop": "kale"}, {"crop": "radish"}`
+
+test "a box isn't left thin while a crop stands ripe in the bed" {
+  // Nothing grows from June 2, so the kale for June 10 is ripe a week earlier too.
+  cold = `"06-02": {"low": 35, "high": 45}, "07-01": {"low": 35, "high": 45}`
+  plan = plan_with([
+    (`"high": 70}`, `"high": 70}, ` + cold + `, "07-02": {"low": 50, "high": 70}`),
+    (`"feet": 40`, `"feet": 21`),
+    (both_goals, `{"crop": "radish", "portions": 3, "to": "2027-06-03"}, {"crop": "kale"}`),
+  ])
+
+  expect boxed(plan, "kale") == [1, 1, 1, 1]
+}
+
+test "a box gets what's left of a crop that's picked once" {
+  // The one foot of radishes yields three portions.
+  plan = plan_with([
+    (`"shares": 10`, `"shares": 1`),
+    (`"feet": 40`, `"feet": 3`),
+    (both_goals, `{"crop": "radish", "portions": 2, "to": "2027-06-10"}, {"crop": "kale"}`),
+  ])
+
+  expect boxed(plan, "radish") == [2, 1, 0, 0]
+}
+
+test "a crop isn't cleared while a box lacks it and nothing needs its feet" {
+  plan = plan_with([
+    (`"shares": 10`, `"shares": 1`),
+    (`"feet": 40`, `"feet": 5`),
+    (both_goals, `{"crop": "kale", "portions": 3}, {"crop": "radish", "to": "2027-06-10"}`),
+  ])
+
+  expect boxed(plan, "kale") == [1, 1, 2, 2]
+}
+
 type Few = Int where 1 <= it <= 4
 
 test "a box never has more than was asked for, or less if one more sowing would help" (
