@@ -12,7 +12,7 @@ import re
 import subprocess
 from bisect import bisect_left
 from collections import Counter, defaultdict
-from dataclasses import dataclass
+from dataclasses import dataclass, field
 from datetime import date, timedelta
 from fractions import Fraction
 from functools import cache
@@ -37,6 +37,13 @@ class Sowing:
     planted: date
     feet: list
     cleared: date = None
+    picks: Counter = field(default_factory=Counter)
+
+    def spare(self, day):
+        """What its feet could give on this day, beyond what the tasks pick."""
+        harvest = self.crop["harvest"]
+        taken = sum(self.picks.values()) if harvest["picked"] == "once" else self.picks[day]
+        return len(self.feet) * harvest["portions_per_foot"] - taken
 
 
 def run(*args, source=""):
@@ -146,7 +153,7 @@ def follow_tasks(farm, window, report):
     """Returns the sowings by label, and the portions that are picked by day and crop."""
     crops = {crop["name"]: crop for crop in farm["crops"]}
     clearings = past_clearings(farm, crops)
-    occupant, trays, started, sowings, taken = {}, {}, {}, {}, Counter()
+    occupant, trays, started, sowings = {}, {}, {}, {}
     picked = defaultdict(Counter)
     today = iso(farm["season"]["start"])
     for day, job, details in tasks_in(report):
@@ -181,9 +188,9 @@ def follow_tasks(farm, window, report):
             assert all(occupant[foot] == label for foot in feet)
             assert day in window(crop["name"], sowings[label].planted)
             portions = int(re.search(r"([\d,]+) portion", details)[1].replace(",", ""))
-            harvest = label if crop["harvest"]["picked"] == "once" else (label, day)
-            taken[harvest] += portions
-            assert taken[harvest] <= len(feet) * crop["harvest"]["portions_per_foot"]
+            assert feet == sowings[label].feet
+            sowings[label].picks[day] += portions
+            assert sowings[label].spare(day) >= 0
             picked[day][crop["name"]] += portions
         else:
             sowings[label].cleared = day
@@ -336,6 +343,25 @@ def cause_of(farm, window, ground, trays, crop, box):
     return NO_TRAYS
 
 
+def could_stay(farm, sowings, sown, day):
+    """No later sowing needs its feet, or their rest, if it's left in the bed until this day."""
+    family, feet = sown.crop["family"], set(sown.feet)
+    return all(
+        (later.planted - day).days - 1 >= 365.25 * rest
+        for later in sowings.values()
+        if later.planted > sown.planted and not feet.isdisjoint(later.feet)
+        for rest in [farm["rest_years"][family] if later.crop["family"] == family else 0]
+    )
+
+
+def check_nothing_to_pick(farm, window, sowings, name, box):
+    """No sowing of the crop has a portion to spare for each share in this box."""
+    for label, sown in sowings.items():
+        if sown.crop["name"] == name and box in window(name, sown.planted):
+            has_more = sown.spare(box) >= farm["shares"] and could_stay(farm, sowings, sown, box)
+            assert not has_more, f"{label} could be picked on {box}"
+
+
 def check_goals(farm, window, sowings, picked, report):
     """Returns how many boxes are short of a crop for each cause."""
     crops = {crop["name"]: crop for crop in farm["crops"]}
@@ -348,6 +374,7 @@ def check_goals(farm, window, sowings, picked, report):
             missing = portions[day] * farm["shares"] - picked[day][name]
             assert missing >= 0
             if missing:
+                check_nothing_to_pick(farm, window, sowings, name, day)
                 causes[day] = cause_of(farm, window, ground, trays, crops[name], day)
         counts.update(causes.values())
         for cause, (first, *rest) in groupby(box_days(farm), causes.get):
