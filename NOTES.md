@@ -16,9 +16,12 @@
 5. Every seedling has a cell, and the greenhouse is never asked for more trays than it has.
 6. Every thin week is marked, and no other.
 7. Only the goals' crops are sown, and no box gets more than its goal.
+8. No box is short of a crop while a sowing in its window could give every share another portion,
+   and could keep all its feet until that day.
 
 ## Other rules
-- Every share gets the same box. Nothing is sown that can't give each share a whole portion.
+- Every share gets the same box. Nothing is sown or picked that can't give each share a whole
+  portion, so what's left over from two sowings isn't pooled.
 - Where a crop's goals cover the same week, the larger counts. Its first goal sets its priority.
 - Sowings take whole feet, and are split between strips only if no one strip holds them. Crops don't
   share a foot side by side, and sowings don't share a tray.

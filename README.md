@@ -53,8 +53,9 @@ It's JSON, like [examples/farm.json](examples/farm.json). Fields in *italics* ma
 It takes the goals in order, and for each box that still needs the crop, sows on the latest day that
 has room. If that leaves thin weeks, it plans again with variety first: one portion each of the
 crops that take least bed space, spread over all the weeks, and only then the rest of the goals. It
-keeps the plan whose thin boxes lack fewer crops in all. It never moves a sowing to make room, so a
-better plan may exist.
+keeps the plan whose thin boxes lack fewer crops in all. A box that's still short gets whatever a
+sowing in its window can spare, and that sowing stays in the bed longer if nothing needs its feet.
+It never moves or enlarges a sowing, so a better plan may exist.
 
 ## What's proved, and what's tested
 
@@ -87,11 +88,11 @@ Proved of a farm that's accepted (src/farm_file.stet, src/schedule.stet):
 
 Also only tested: what the reports print, how well goals are met, and the causes given for missed
 ones. An empty plan would keep every rule above. Filling one box with one crop is proved to go on
-until the goal is met or no room is found. That every goal gets its turn, and that all the room is
-found, are only tested.
+until the goal is met or no room is found. That every goal gets its turn, that all the room is found,
+and that no spare portion is left for a short box are only tested.
 
 test/audit.py checks those with none of the program's code, on 100 variations of the example and 200
 farms with invented crops, climates and seasons. It follows the printed tasks foot by foot, checks
 each rule again, and compares every other report with what it found. Where a box falls short, it
-tries every planting day, to confirm the cause and that no further sowing would fit. test/size.py
-runs very large farms.
+tries every planting day and every sowing, to confirm the cause, that no further sowing would fit, and
+that none has a portion to spare. test/size.py runs very large farms.

@@ -1,6 +1,6 @@
-// A season's sowings. `Plan.sow` is the only way to add one, and it keeps the farm's rules on
-// whatever day it's asked to plant. The scheduler only has to ask for no more than the goals still
-// lack.
+// A season's sowings. `Plan.sow` is the only way to add one, and `Plan.pick_more` the only way to
+// change one. They keep the farm's rules on whatever day they're asked to plant or pick. The
+// scheduler only has to ask for no more than the goals still lack.
 
 import ./farm { Crop, Farm }
 import ./rotation { Stay }
@@ -15,6 +15,7 @@ pub type Plan { pub readonly farm: Farm, pub readonly sowings: List<Sowing> }
   claim every one in @sowings { rules.is_for_a_goal(one, @farm) }
   claim every goal in @farm.goals { rules.stay_within_goal(@sowings, goal) }
   claim every one in @sowings { rules.lies_in_beds(one, @farm.beds) }
+  claim every one in @sowings { strips.total_feet(one.strips) <= max_feet }
   claim every one in @sowings { rules.respects_history(one, @farm.beds) }
   claim every i, one in @sowings {
     every j in 0..i { rules.respect_each_other(one, @sowings[j]) }
@@ -38,6 +39,15 @@ pub spec fn Plan.lacks(self, crop: Crop, wanted: [Size]) -> Bool {
     goal.crop == crop and wanted.size == goal.portions.size and every week, more in wanted {
       rules.portions_in_box(@sowings, crop.name, week) + more <= goal.portions[week]
     }
+  }
+}
+
+// The same, of one week's box.
+pub spec fn Plan.lacks_in_week(self, crop: Crop, week: Size, wanted: Size) -> Bool {
+  any goal in @farm.goals {
+    goal.crop == crop
+      and week < goal.portions.size
+      and rules.portions_in_box(@sowings, crop.name, week) + wanted <= goal.portions[week]
   }
 }
 
@@ -223,6 +233,75 @@ pub fn Plan.sow(edit self, crop: Crop, planted: Day, wanted: [Size]) {
   }
 
   @sowings.push(Sowing { crop, in_bed, window, strips: pieces, trays, portions: pickings.portions })
+}
+
+// It would keep the rules with every other sowing, if it were left in the bed until `day`.
+spec fn Plan.has_feet_until(self, at: Size, day: Day) -> Bool {
+  require at < @sowings.size
+
+  sown = @sowings[at]
+  if day <= sown.in_bed.last { return true }
+
+  longer = Sowing { ..sown, in_bed: Span { first: sown.in_bed.first, last: day } }
+  every other_at, other in @sowings { other_at == at or rules.respect_each_other(longer, other) }
+}
+
+fn Plan.may_stay_until(self, at: Size, day: Day) -> Bool {
+  proved require at < @sowings.size and day <= max_day
+  claim never panics
+  claim result == @has_feet_until(at, day)
+
+  sown = @sowings[at]
+  if day <= sown.in_bed.last { return true }
+
+  longer = Stay { family: sown.crop.family, days: Span { ..sown.in_bed, last: day } }
+  for other_at, other in @sowings {
+    if other_at == at or longer.may_share_feet(other.stay()) { continue }
+    if sown.shares_feet_with(other) { return false }
+  }
+
+  true
+}
+
+// How many more portions for each share a sowing could give this week's box, from the feet it has.
+fn Plan.spare_portions(self, at: Size, week: Size) -> Size {
+  proved require at < @sowings.size and week < @farm.season.weeks
+  claim never panics
+  claim if result > 0 { @has_feet_until(at, @farm.season.first_box + 7 * week) }
+
+  sown = @sowings[at]
+  day = @farm.season.box_day(week)
+  if not sown.window.has(day) { return 0 }
+
+  promised = match sown.crop.harvest.picked {
+    :once => sown.portions.sum()
+    :weekly => sown.portions[week]
+  }
+
+  prove every n in 0..=sown.strips.size {
+    0 <= sown.strips[..n].sum(strip => strip.length()) <= max_feet
+  }
+
+  spare = sizing.whole_portions(sown.crop.harvest, sown.feet()) / @farm.shares - promised
+  if spare > 0 and @may_stay_until(at, day) { spare } else { 0 }
+}
+
+// Has a sowing give each share as much of `wanted` as it can spare for this week's box, and leaves
+// it in the bed until then.
+pub fn Plan.pick_more(edit self, at: Size, week: Size, wanted: Size) {
+  proved require at < @sowings.size and week < @farm.season.weeks
+  proved require @lacks_in_week(@sowings[at].crop, week, wanted)
+  claim never panics
+  claim @farm == old @farm and @sowings.size == (old @sowings).size
+  claim @sowings[at].crop == (old @sowings)[at].crop
+
+  more = min(wanted, @spare_portions(at, week))
+  if more == 0 { return }
+
+  day = @farm.season.box_day(week)
+  edit sown = @sowings[at]
+  sown.portions[week] += more
+  sown.in_bed.last = max(sown.in_bed.last, day)
 }
 
 // The first rule again, as someone standing at one foot of one bed would see it.

@@ -43,6 +43,29 @@ test "a sowing stops short of a later one that needs its feet" {
   expect plan.sowings[1].portions == [1, 0, 0, 0, 0]
 }
 
+test "a sowing gives more only in its window, and only what its feet yield" {
+  var plan = empty_plan([(`"shares": 10`, `"shares": 1`)])
+  plan.sow(radish(), 69, [1, 0, 0, 0])
+  plan.pick_more(0, 2, 3)
+  expect plan.sowings[0].portions == [1, 0, 0, 0] and plan.sowings[0].in_bed.last == 94
+  plan.pick_more(0, 1, 3)
+  expect plan.sowings[0].portions == [1, 2, 0, 0] and plan.sowings[0].in_bed.last == 101
+}
+
+test "a sowing stays for another box only if it's gone before the next one goes in" {
+  var plan = empty_plan([
+    (`"feet": 40`, `"feet": 17`),
+    (`"brassica": 2`, `"brassica": 0`),
+    ("06-24", "07-08"),
+  ])
+  (kale, radish) = (plan.farm.goals[0].crop, plan.farm.goals[1].crop)
+  (next_planted, given) = each((101, 0), (102, 1))
+  plan.sow(kale, 64, [1, 0, 0, 0, 0, 0])
+  plan.sow(radish, next_planted, [0, 0, 0, 0, 0, 1])
+  plan.pick_more(0, 1, 1)
+  expect plan.sowings[0].portions == [1, given, 0, 0, 0, 0]
+}
+
 test "no seed is sown outside the season" {
   var plan = empty_plan([])
   plan.sow(kale(), each(Int.min_value(), 27, 115, 116, Int.max_value()), [1, 1, 1, 1])

@@ -182,6 +182,20 @@ fn fill_for_variety(edit plan: Plan, farm: Farm) {
   }
 }
 
+// Putting variety first fills a crop's boxes out of order, and one portion at a time. So a sowing
+// may have portions to spare for a box that it wasn't sown for.
+fn pick_spare_portions(edit plan: Plan, farm: Farm) {
+  proved require plan.farm == farm
+  claim plan.farm == farm
+
+  for goal in farm.goals {
+    for at in 0..plan.sowings.size {
+      if plan.sowings[at].crop.name != goal.crop.name { continue }
+      for week in 0..farm.season.weeks { plan.pick_more(at, week, missing(plan, goal, week)) }
+    }
+  }
+}
+
 // How many crops the thin boxes lack between them, and then how many boxes are thin.
 fn thinness(plan: Plan) -> (Int, Int) {
   claim never panics
@@ -212,5 +226,6 @@ pub fn make_plan(farm: Farm) -> Plan {
   var for_variety = Plan.new(farm)
   fill_for_variety(edit for_variety, farm)
   fill_by_priority(edit for_variety, farm)
+  pick_spare_portions(edit for_variety, farm)
   if thinness(for_variety) < thinness(by_priority) { for_variety } else { by_priority }
 }

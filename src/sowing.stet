@@ -14,9 +14,25 @@ pub data Sowing {
   portions: List<Size>,  // what it puts in each share's box, week by week
 }
 
-pub fn Sowing.feet(self) -> Int { @strips.sum(strip => strip.length()) }
+pub fn Sowing.feet(self) -> Int {
+  claim result == total_feet(@strips)
+
+  @strips.sum(strip => strip.length())
+}
 
 pub fn Sowing.stay(self) -> Stay { Stay { family: @crop.family, days: @in_bed } }
+
+pub fn Sowing.shares_feet_with(self, other: Sowing) -> Bool {
+  claim result == any mine in @strips {
+    any theirs in other.strips { mine.overlaps(theirs) }
+  }
+
+  @strips.any(mine => other.strips.any(theirs => {
+    mine.bed == theirs.bed
+      and mine.feet.first <= theirs.feet.last
+      and theirs.feet.first <= mine.feet.last
+  }))
+}
 
 // The day that the seed is sown, for a crop that goes in the bed on `planted`.
 pub fn sowing_day(crop: Crop, planted: Day) -> Day {
