@@ -135,6 +135,18 @@ fn report_with(edits: [(Str, Str)]) -> Text {
   whole_report(schedule.make_plan(farm_file.parse(small_farm_with(edits))))
 }
 
+test "dates have their years in a season of over a year" {
+  report = report_with([
+    ("2027-06-24", "2028-06-22"),
+    (`"degree_days": 600`, `"degree_days": 7500`),
+    (`"degree_days": 500`, `"degree_days": 50000`),
+    (`"crop": "kale"`, `"crop": "kale", "from": "2028-06-22"`),
+  ])
+
+  expect report.contains("kale #1  Jun 13, 2027 to Jun 22, 2028  ")
+  expect report.contains("radish  Jun 3, 2027 to Jun 22, 2028  no sowing date")
+}
+
 test "the smallest and largest numbers give a plan" {
   report = report_with([
     (`"shares": 10`, each(`"shares": 1`, `"shares": 1000000`)),
