@@ -35,6 +35,7 @@
 - Names have to match exactly. Two beds, crops or families that differ only in case are refused, and
   so is a past crop that differs only in case from one in `crops`.
 - Unknown or repeated fields are refused, and so is a goal whose dates hold no box.
-- The season needn't be June to October, but ends within two years of its start.
+- The season needn't be June to October, but ends within two years of its start. If it has more than
+  365 days, the reports' dates have their years. A task's own date has it in the week's heading.
 - Whole numbers go up to 1,000,000, and rates per foot from 0.01 to 10,000, with two decimal places.
   Temperatures go from -200 to 200, with one. A farm has at most 1,000,000 beds.

@@ -5,7 +5,7 @@ import ./farm { Farm }
 import ./plan { Plan }
 import ./sowing { Sowing, sowing_day }
 import ./units { Day }
-import ./wording { feet_text, short_date }
+import ./wording { feet_text, month_and_day, short_date }
 
 // In the order that they're done within a day.
 type Job = start | sow | transplant | pick | pack | clear
@@ -77,8 +77,9 @@ pub fn text(plan: Plan) -> Text {
   for week in all_tasks(plan).chunks_by(task => season.date(task.day).monday()) {
     report.add("\nWeek of {season.date(week[0].day).monday()}\n")
     for task in week {
-      date = "{weekday_names[season.date(task.day).weekday() - 1]} {short_date(season, task.day)}"
-      report.add("  {date.pad_end(10)}  {task.job.name.pad_end(10)}  {task.details}\n")
+      date = season.date(task.day)
+      when = "{weekday_names[date.weekday() - 1]} {month_and_day(date)}"
+      report.add("  {when.pad_end(10)}  {task.job.name.pad_end(10)}  {task.details}\n")
     }
   }
 

@@ -6,9 +6,14 @@ import ./sowing { Sowing }
 import ./units { Day, Span }
 
 // As in "Jun 3".
+pub fn month_and_day(date: time.Date) -> Text {
+  "{time.month_names[date.month - 1].first_bytes(3)} {date.day}"
+}
+
+// It has the year too, as in "Jun 3, 2027", if the season is long enough for a day to come twice.
 pub fn short_date(season: Season, day: Day) -> Text {
   date = season.date(day)
-  "{time.month_names[date.month - 1].first_bytes(3)} {date.day}"
+  if season.weather.size > 365 { "{month_and_day(date)}, {date.year}" } else { month_and_day(date) }
 }
 
 pub fn feet_text(feet: Span) -> Text {

@@ -57,8 +57,9 @@ def days(first, last):
     return [first + timedelta(n) for n in range((last - first).days + 1)]
 
 
-def short(day):
-    return f"{day:%b} {day.day}"
+def short(farm, day):
+    length = (iso(farm["season"]["last_box"]) - iso(farm["season"]["start"])).days + 1
+    return f"{day:%b} {day.day}" + (f", {day.year}" if length > 365 else "")
 
 
 def field_opens(farm):
@@ -232,8 +233,8 @@ def check_beds(farm, window, sowings, report):
     for bed, where, label, in_bed, harvest in (row for row in rows if row[0] in used):
         sown = sowings[label]
         ripe = window(sown.crop["name"], sown.planted)
-        assert in_bed == f"{short(sown.planted)} to {short(sown.cleared)}"
-        assert harvest == f"{short(ripe[0])} to {short(ripe[-1])}"
+        assert in_bed == f"{short(farm, sown.planted)} to {short(farm, sown.cleared)}"
+        assert harvest == f"{short(farm, ripe[0])} to {short(farm, ripe[-1])}"
         listed[label] += feet_in(f"{bed} {where}")
     for label, sown in sowings.items():
         assert sorted(listed[label]) == sorted(sown.feet)
@@ -266,8 +267,8 @@ def counted(number, one, many):
 
 def check_boxes(farm, picked, report):
     """Returns how many of the farm's boxes are thin, and how many aren't."""
-    rows = re.findall(r"^(\w+ \d+) +(\d+) crops? +(THIN)? *(.+)$", report, re.MULTILINE)
-    assert [row[0] for row in rows] == [short(day) for day in box_days(farm)]
+    rows = re.findall(r"^(\w+ \d+(?:, \d+)?) +(\d+) crops? +(THIN)? *(.+)$", report, re.MULTILINE)
+    assert [row[0] for row in rows] == [short(farm, day) for day in box_days(farm)]
     assert set(picked) <= set(box_days(farm))
     packing = []
     for day, (_, count, mark, contents) in zip(box_days(farm), rows):
@@ -379,7 +380,7 @@ def check_goals(farm, window, sowings, picked, report):
         counts.update(causes.values())
         for cause, (first, *rest) in groupby(box_days(farm), causes.get):
             if cause:
-                rows.append([name, " to ".join(map(short, [first, *rest[-1:]])), cause])
+                rows.append([name, " to ".join(short(farm, day) for day in [first, *rest[-1:]]), cause])
 
     assert table_after("Goals that fall short:\n", report) == rows
     assert ("Every goal is met." in report) == (not rows)
