@@ -86,8 +86,8 @@ Proved of a farm that's accepted (src/farm_file.stet, src/schedule.stet):
 - Planning it always ends, and never crashes unless memory runs out. That reading the file and
   printing the reports do the same is only tested, and so is speed.
 
-Also only tested: what the reports print, how well goals are met, and the causes given for missed
-ones. An empty plan would keep every rule above. Filling one box with one crop is proved to go on
+Also only tested: what the reports print, that a sowing takes no more feet or trays than it needs, how
+well goals are met, and the causes given for missed ones. An empty plan would keep every rule above. Filling one box with one crop is proved to go on
 until the goal is met or no room is found. That every goal gets its turn, that all the room is found,
 and that no spare portion is left for a short box are only tested.
 

@@ -169,6 +169,8 @@ def follow_tasks(farm, window, report):
         if job == "start":
             trays[label], started[label] = int(re.search(r"(\d+) tray", details)[1]), day
             assert sum(trays.values()) <= farm["trays"]
+            out = short(farm, day + timedelta(crop["seedlings"]["days"]))
+            assert details.endswith(f" of {crop['seedlings']['cells_per_tray']}, to go out on {out}")
             continue
 
         feet = feet_in(details)
@@ -201,6 +203,15 @@ def follow_tasks(farm, window, report):
 
     assert not occupant and not trays
     return sowings, picked
+
+
+def check_sizes(sowings):
+    """No sowing takes a foot or a tray that it could do without."""
+    for sown in sowings.values():
+        assert min(map(sown.spare, sown.picks)) < sown.crop["harvest"]["portions_per_foot"]
+        if seedlings := sown.crop.get("seedlings"):
+            cells = len(sown.feet) * seedlings["cells_per_foot"]
+            assert (sown.trays - 1) * seedlings["cells_per_tray"] < cells
 
 
 def check_past_crops(farm, report):
@@ -392,6 +403,7 @@ def audit(source):
     farm, report = json.loads(source, parse_float=Fraction), run("plan", "-", source=source)
     window = windows_of(farm)
     sowings, picked = follow_tasks(farm, window, report)
+    check_sizes(sowings)
     check_past_crops(farm, report)
     check_beds(farm, window, sowings, report)
     check_greenhouse(farm, sowings, report)
