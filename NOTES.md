@@ -7,6 +7,16 @@
   season" should write 2.
 - **What makes a week thin?** Here, a box with fewer different crops than the grower's `variety`.
   A goal that's missed in a box that's varied enough is listed, but doesn't mark the week.
+- **Should a crop's later goal keep its own place in the order?** Here all of a crop's goals share
+  the priority of its first. So with the goals "radish on Jun 3", "kale" and "two radishes a week",
+  the last can take all the room from the kale.
+- **Is a plan that wastes some room good enough?** A sowing is never moved, enlarged, dropped or
+  cleared in part. The example gives pepper #2 58 feet for one box that pepper #1 could fill, while
+  other goals lack bed space. And a whole sowing is cleared when the next needs a few of its feet.
+- **Should a past crop have a planting date?** Here it holds its feet on every day until it's
+  cleared. So garlic that will go in this October can't be listed without losing the summer before.
+- **May two past crops of one name have different families?** Here they may, if the name isn't in
+  `crops`, which suits "cover crop". But a turnip that's given the wrong family once goes unnoticed.
 
 ## Rules that always hold
 1. No foot of bed holds two crops at once, and no planting runs off the end of its bed.
@@ -22,14 +32,14 @@
 ## Other rules
 - Every share gets the same box. Nothing is sown or picked that can't give each share a whole
   portion, so what's left over from two sowings isn't pooled.
-- Where a crop's goals cover the same week, the larger counts. Its first goal sets its priority.
+- Where a crop's goals cover the same week, the larger counts.
+- `every_weeks` counts from the first box within the goal's dates, and not from `from` itself.
 - Sowings take whole feet, and are split between strips only if no one strip holds them. Crops don't
   share a foot side by side, and sowings don't share a tray.
 - Picking is done on the box's day, and nothing is stored. A sowing is cleared at its last picking,
   and its feet are free the next day. Trays are free the day after transplanting.
 - A missed goal is given one cause: the first that applies of the season, bed space, rotation and trays.
 - Work may fall on any day of the week.
-- A past crop holds its feet on every day until it's cleared, even if that's in this season.
 - A year of rest is 365.25 days, and the total is rounded up, so a rest can run a day over.
 - Filled-in temperatures round down to a tenth. Harvest windows are cut off at `last_box`.
 - Names have to match exactly. Two beds, crops or families that differ only in case are refused, and

@@ -23,7 +23,8 @@ Some lines from the example's boxes and tasks:
       Mon Mar 22  start       lettuce #1 in 1 tray of 128, to go out on Apr 19
 
 A file named `-` is standard input. It exits with 0 for a plan, even a thin one, with 1 for a mistake
-in the farm file, and with 2 for a wrong command or a file that can't be read. It writes no files.
+in the farm file, with 2 for a wrong command or a file that can't be read, and with 101 if the report
+can't be written, as on a full disk. It writes no files.
 
 ## The farm file
 
@@ -39,7 +40,7 @@ It's JSON, like [examples/farm.json](examples/farm.json). Fields in *italics* ma
 | rest_years | For each plant family, the years from its clearing until it may return to the same feet. |
 | beds | Each has a `name`, its `feet` and a *history* of past crops. |
 | crops | Each has a `name`, a `family`, its `growth` and `harvest`, and *seedlings* if it's transplanted. |
-| goals | Most important first. Each asks for *portions* (1) of a `crop` in each box *from* one date *to* another (all season), once in *every_weeks* (1). |
+| goals | Most important first, though all of a crop's goals rank with its first. Each asks for *portions* (1) of a `crop` in each box *from* one date *to* another (all season), once in *every_weeks* (1). |
 
 | Within those | What it says |
 |-|-|
@@ -82,17 +83,19 @@ Proved of every week's box, before it's printed (src/boxes.stet):
 Proved of a farm that's accepted (src/farm_file.stet, src/schedule.stet):
 - It has the file's shares, variety and trays, all of its beds and past crops, and its figures for
   each wanted crop and for their families' rests. Decoding the JSON, turning the season's dates into
-  days, and working out what the goals ask for each week are only tested.
+  days, working out what the goals ask for each week, and refusing names or families that disagree
+  with each other are only tested.
 - Planning it always ends, and never crashes unless memory runs out. That reading the file and
   printing the reports do the same is only tested, and so is speed.
 
-Also only tested: what the reports print, that a sowing takes no more feet or trays than it needs, how
-well goals are met, and the causes given for missed ones. An empty plan would keep every rule above. Filling one box with one crop is proved to go on
-until the goal is met or no room is found. That every goal gets its turn, that all the room is found,
-and that no spare portion is left for a short box are only tested.
+Also only tested: what the reports print, that a sowing takes no more feet or trays than it needs,
+how well goals are met, and the causes given for missed ones. An empty plan would keep every rule
+above. Filling one box with one crop is proved to go on until the goal is met or no room is found.
+That every goal gets its turn, that all the room is found, and that no spare portion is left for a
+short box are only tested.
 
 test/audit.py checks those with none of the program's code, on 100 variations of the example and 200
 farms with invented crops, climates and seasons. It follows the printed tasks foot by foot, checks
 each rule again, and compares every other report with what it found. Where a box falls short, it
-tries every planting day and every sowing, to confirm the cause, that no further sowing would fit, and
-that none has a portion to spare. test/size.py runs very large farms.
+tries every planting day and every sowing, to confirm the cause, that no further sowing would fit,
+and that none has a portion to spare. test/size.py runs very large farms.
