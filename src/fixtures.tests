@@ -19,3 +19,49 @@ pub fn small_farm_with(edits: [(Str, Str)]) -> Text {
 
   source
 }
+
+// A farm of one bed for 10 shares, with boxes on June 3, 10, 17 and 24. Chard and kale take 20 days
+// and are picked weekly, and radishes take 25 and are picked once.
+pub data GreensFarm {
+  feet: Int,
+  goals: List<Text>,
+  variety: Int = 1,
+  rest_years: Int = 1,
+  chard_per_foot: Int = 1,
+  kale_harvest_days: Int = 28,
+}
+
+pub fn GreensFarm.source(self) -> Text {
+  """
+    \{
+      "season": \{"start": "2027-05-01", "first_box": "2027-06-03", "last_box": "2027-06-24"},
+      "shares": 10,
+      "variety": {@variety},
+      "temperatures": \{"01-01": \{"low": 50, "high": 70}},
+      "rest_years": \{"amaranth": {@rest_years}, "brassica": {@rest_years}},
+      "beds": [\{"name": "North", "feet": {@feet}}],
+      "crops": [
+        \{
+          "name": "chard", "family": "amaranth",
+          "growth": \{"base": 50, "degree_days": 200, "harvest_days": 28},
+          "harvest": \{"picked": "weekly", "portions_per_foot": {@chard_per_foot}}
+        },
+        \{
+          "name": "kale", "family": "brassica",
+          "growth": \{"base": 50, "degree_days": 200, "harvest_days": {@kale_harvest_days}},
+          "harvest": \{"picked": "weekly", "portions_per_foot": 1}
+        },
+        \{
+          "name": "radish", "family": "brassica",
+          "growth": \{"base": 50, "degree_days": 250, "harvest_days": 28},
+          "harvest": \{"picked": "once", "portions_per_foot": 8}
+        }
+      ],
+      "goals": [{@goals.join(", ")}]
+    }
+    """
+}
+
+pub const chard: Str = `{"crop": "chard"}`
+pub const two_chard: Str = `{"crop": "chard", "portions": 2}`
+pub const kale: Str = `{"crop": "kale"}`

@@ -1,5 +1,6 @@
 import server/scenarios { CommandResult, run_command, write_file }
-import ./fixtures { small_farm, small_farm_with }
+import ./boxes
+import ./fixtures { GreensFarm, chard, kale, small_farm, small_farm_with, two_chard }
 
 fn with_tool(scene: fn()) {
   files: [(Str, [u8])] = [("farm.json", small_farm)]
@@ -167,4 +168,132 @@ test "so do the ends of the calendar, and a season of one day" {
     each(("0000-01-01", "0000-01-26"), ("9999-01-01", "9999-12-31"), ("2030-01-01", "2030-01-01"))
   report = report_with([("2027-03-01", start), ("2027-06-03", box), ("2027-06-24", box)])
   expect report.count("pack") == 1
+}
+
+fn plan_for(farm: GreensFarm) -> Plan { schedule.make_plan(farm_file.parse(farm.source())) }
+
+fn boxes_for(farm: GreensFarm) -> Text { box_report.text(plan_for(farm)) }
+
+test "a crop's later goal takes no room from the goals above it" {
+  expect boxes_for(GreensFarm { feet: 20, goals: [chard, kale, two_chard] }) == """
+    BOXES for 10 shares
+
+    Jun 3   2 crops    chard, kale
+    Jun 10  2 crops    chard, kale
+    Jun 17  2 crops    chard, kale
+    Jun 24  2 crops    chard, kale
+
+    Thin weeks, with fewer than 1 crop: 0 of 4
+
+    Goals that fall short:
+    chard  Jun 3 to Jun 24  too little bed space
+
+    """
+}
+
+test "nor does one that asks for other weeks" {
+  goals: List<Text> = [
+    `{"crop": "radish", "to": "2027-06-03"}`,
+    kale,
+    `{"crop": "radish", "portions": 2}`,
+  ]
+  expect boxes_for(GreensFarm { feet: 12, goals }) == """
+    BOXES for 10 shares
+
+    Jun 3   2 crops    radish, kale
+    Jun 10  1 crop     kale
+    Jun 17  1 crop     kale
+    Jun 24  1 crop     kale
+
+    Thin weeks, with fewer than 1 crop: 0 of 4
+
+    Goals that fall short:
+    radish  Jun 3 to Jun 24  too little bed space
+
+    """
+}
+
+test "a later goal asks only for what the box still lacks" {
+  expect boxes_for(GreensFarm { feet: 40, goals: [chard, kale, two_chard] }) == """
+    BOXES for 10 shares
+
+    Jun 3   2 crops    chard x2, kale
+    Jun 10  2 crops    chard x2, kale
+    Jun 17  2 crops    chard x2, kale
+    Jun 24  2 crops    chard x2, kale
+
+    Thin weeks, with fewer than 1 crop: 0 of 4
+    Every goal is met.
+
+    """
+}
+
+test "a crop's first goal comes first, however large it is" {
+  expect boxes_for(GreensFarm { feet: 20, goals: [two_chard, kale, chard] }) == """
+    BOXES for 10 shares
+
+    Jun 3   1 crop    chard x2
+    Jun 10  1 crop    chard x2
+    Jun 17  1 crop    chard x2
+    Jun 24  1 crop    chard x2
+
+    Thin weeks, with fewer than 1 crop: 0 of 4
+
+    Goals that fall short:
+    kale  Jun 3 to Jun 24  too little bed space
+
+    """
+}
+
+test "variety still comes before a crop's second goal" {
+  expect boxes_for(GreensFarm { feet: 20, variety: 2, goals: [chard, two_chard, kale] }) == """
+    BOXES for 10 shares
+
+    Jun 3   2 crops    chard, kale
+    Jun 10  2 crops    chard, kale
+    Jun 17  2 crops    chard, kale
+    Jun 24  2 crops    chard, kale
+
+    Thin weeks, with fewer than 2 crops: 0 of 4
+
+    Goals that fall short:
+    chard  Jun 3 to Jun 24  too little bed space
+
+    """
+}
+
+test "a later goal is served by a sowing that's already growing" {
+  goals: List<Text> = [
+    `{"crop": "chard", "to": "2027-06-03"}`,
+    kale,
+    `{"crop": "chard", "from": "2027-06-10"}`,
+  ]
+  expect space_report.text(plan_for(GreensFarm { feet: 30, goals })) == """
+    BEDS
+
+    Bed    Where       Sowing    In the bed        Harvest window
+    North  feet 1-10   chard #1  May 14 to Jun 24  Jun 3 to Jun 24
+    North  feet 11-20  kale #1   May 14 to Jun 24  Jun 3 to Jun 24
+
+    GREENHOUSE
+
+    No trays are used.
+
+    """
+}
+
+test "extras at the end of the example's goals take nothing from its staples" {
+  staples =
+    example_farm.replace(`"shares": 40`, `"shares": 30`).replace(`"variety": 6`, `"variety": 4`)
+  last_goal = `"2027-09-28", "every_weeks": 2}`
+  extras =
+    `, {"crop": "lettuce", "portions": 2}, {"crop": "carrot", "from": "2027-07-01", "portions": 2}`
+  before = schedule.make_plan(farm_file.parse(staples))
+  after = schedule.make_plan(farm_file.parse(staples.replace(last_goal, last_goal + extras)))
+  expect box_report.text(after).contains("lettuce x2")
+  for goal in before.farm.goals {
+    for week in 0..before.farm.season.weeks {
+      expect boxes.promised(after, goal.crop, week) >= boxes.promised(before, goal.crop, week)
+    }
+  }
 }
