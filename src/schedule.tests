@@ -1,5 +1,5 @@
 import ./farm_file
-import ./fixtures { small_farm_with }
+import ./fixtures { GreensFarm, small_farm_with }
 
 fn plan_with(edits: [(Str, Str)]) -> Plan { make_plan(farm_file.parse(small_farm_with(edits))) }
 
@@ -128,5 +128,64 @@ test "a box never has more than was asked for, or less if one more sowing would 
       for planted in 0..plan.farm.season.weather.size { retried.sow(goal.crop, planted, rest) }
       expect retried.sowings.size == plan.sowings.size
     }
+  }
+}
+
+type Green = chard | kale | radish
+type Week = Int where 0 <= it <= 3
+
+const box_dates = ["2027-06-03", "2027-06-10", "2027-06-17", "2027-06-24"]
+
+data DrawnGoal { crop: Green, portions: Few, weeks: (Week, Week) }
+
+fn DrawnGoal.source(self) -> Text {
+  (from, to) = (box_dates[min(@weeks.0, @weeks.1)], box_dates[max(@weeks.0, @weeks.1)])
+  "\{\"crop\": \"{@crop.name}\", \"portions\": {@portions}, \"from\": \"{from}\", \"to\": \"{to}\"}"
+}
+
+type BedFeet = Int where 10 <= it <= 70
+type DrawnGoals = List<DrawnGoal> where it.size <= 8
+
+data DrawnFarm {
+  feet: BedFeet,
+  variety: Few,
+  has_rest: Bool,
+  chard_per_foot: Few,
+  goals: DrawnGoals,
+}
+
+// The farm with only so many of its goals.
+fn DrawnFarm.with_first(self, count: Size) -> Farm {
+  greens = GreensFarm {
+    feet: @feet,
+    goals: @goals[..count].map(goal => goal.source()),
+    variety: @variety,
+    rest_years: if @has_rest { 1 } else { 0 },
+    chard_per_foot: @chard_per_foot,
+  }
+
+  farm_file.parse(greens.source())
+}
+
+fn plan_in_order(farm: Farm) -> Plan {
+  var plan = Plan.new(farm)
+  fill_by_priority(edit plan, farm)
+  plan
+}
+
+fn expect_nothing_lost(before: Plan, after: Plan) {
+  for goal in before.farm.goals {
+    for week in 0..before.farm.season.weeks {
+      expect boxes.promised(after, goal.crop, week) >= boxes.promised(before, goal.crop, week)
+    }
+  }
+}
+
+test "a goal at the end of the list takes no portion out of any box" (drawn: DrawnFarm) {
+  for count in 0..drawn.goals.size {
+    (shorter, longer) = (drawn.with_first(count), drawn.with_first(count + 1))
+    in_order = plan_in_order(shorter)
+    expect_nothing_lost(in_order, plan_in_order(longer))
+    if thinness(in_order) == (0, 0) { expect_nothing_lost(make_plan(shorter), make_plan(longer)) }
   }
 }

@@ -276,16 +276,29 @@ def counted(number, one, many):
     return f"{number:,} {one if number == 1 else many}"
 
 
+def box_rows(report):
+    """Each box's date, count of crops, mark and contents."""
+    return re.findall(r"^(\w+ \d+(?:, \d+)?) +(\d+) crops? +(THIN)? *(.+)$", report, re.MULTILINE)
+
+
+def portions_in(contents):
+    items = [item.partition(" x") for item in contents.split(", ") if item != "(empty)"]
+    portions = {name: int(n or 1) for name, _, n in items}
+    assert len(portions) == len(items)
+    return portions
+
+
 def check_boxes(farm, picked, report):
     """Returns how many of the farm's boxes are thin, and how many aren't."""
-    rows = re.findall(r"^(\w+ \d+(?:, \d+)?) +(\d+) crops? +(THIN)? *(.+)$", report, re.MULTILINE)
+    rows = box_rows(report)
     assert [row[0] for row in rows] == [short(farm, day) for day in box_days(farm)]
     assert set(picked) <= set(box_days(farm))
     packing = []
     for day, (_, count, mark, contents) in zip(box_days(farm), rows):
-        items = [item.partition(" x") for item in contents.split(", ") if item != "(empty)"]
-        assert {name: int(n or 1) * farm["shares"] for name, _, n in items} == picked[day]
-        assert int(count) == len(items) and bool(mark) == (len(items) < farm["variety"])
+        items = portions_in(contents)
+        assert {name: n * farm["shares"] for name, n in items.items()} == picked[day]
+        assert int(count) == len(items)
+        assert bool(mark) == (len(items) < farm["variety"])
         details = f"{counted(farm['shares'], 'box', 'boxes')} of {counted(len(items), 'crop', 'crops')}"
         packing.append((day, "pack", f"{details} (THIN)" if mark else details))
 
@@ -410,6 +423,33 @@ def audit(source):
     return check_boxes(farm, picked, report) + check_goals(farm, window, sowings, picked, report)
 
 
+def audit_ranks(source):
+    """Adds the farm's goals one at a time, and returns how many it could check for taking a portion."""
+    farm = json.loads(source)
+
+    # A foot of cress comes first and keeps every box from being thin, so the goals go in order.
+    growth = {"base": -100, "degree_days": 1, "harvest_days": 1000}
+    harvest = {"picked": "weekly", "portions_per_foot": farm["shares"]}
+    farm["crops"].append({"name": "cress", "family": "cress", "growth": growth, "harvest": harvest})
+    farm["rest_years"]["cress"] = 0
+    farm["beds"].append({"name": "Trough", "feet": 1})
+    goals, farm["goals"], farm["variety"] = farm["goals"], [{"crop": "cress"}], 1
+
+    def boxes():
+        rows = box_rows(run("boxes", "-", source=json.dumps(farm)))
+        return Counter({(row[0], name): n for row in rows for name, n in portions_in(row[3]).items()})
+
+    before = boxes()
+    if len(before) < len(box_days(farm)):
+        return 0  # The first box is due before anything can be planted.
+    for goal in goals:
+        farm["goals"].append(goal)
+        after = boxes()
+        assert not before - after, f"{goal} took {dict(before - after)}"
+        before = after
+    return len(goals)
+
+
 def varied_example(example, rng):
     farm = json.loads(example)
     farm.update(shares=rng.randint(1, 25), variety=rng.randint(1, 7), trays=rng.randint(0, 9))
@@ -518,13 +558,15 @@ def audit_farms(kind, count, make_farm):
     seen = Counter()
     for seed in range(count):
         try:
-            seen += audit(make_farm(random.Random(seed)))
+            source = make_farm(random.Random(seed))
+            seen += audit(source)
+            seen["ranked"] += audit_ranks(source)
         except Exception:
             print(f"the {kind} farm from seed {seed} failed")
             raise
 
     # Empty plans would keep every rule, and roomy ones would test few of them.
-    assert seen["varied"] > 500 and seen["thin"] > 500, seen
+    assert seen["varied"] > 500 and seen["thin"] > 500 and seen["ranked"] > 500, seen
     assert all(seen[cause] > 100 for cause in (NO_DATE, NO_TRAYS, RESTING, NO_BEDS)), seen
     print(kind, dict(seen))
 
