@@ -7,9 +7,6 @@
   season" should write 2.
 - **What makes a week thin?** Here, a box with fewer different crops than the grower's `variety`.
   A goal that's missed in a box that's varied enough is listed, but doesn't mark the week.
-- **Should a crop's later goal keep its own place in the order?** Here all of a crop's goals share
-  the priority of its first. So with the goals "radish on Jun 3", "kale" and "two radishes a week",
-  the last can take all the room from the kale.
 - **Is a plan that wastes some room good enough?** A sowing is never moved, enlarged, dropped or
   cleared in part. The example gives pepper #2 58 feet for one box that pepper #1 could fill, while
   other goals lack bed space. And a whole sowing is cleared when the next needs a few of its feet.
@@ -28,11 +25,15 @@
 7. Only the goals' crops are sown, and no box gets more than its goal.
 8. No box is short of a crop while a sowing in its window could give every share another portion,
    and could keep all its feet until that day.
+9. Where following the goals in order leaves no thin week, adding a goal at the end of the list
+   takes no portion out of any box.
 
 ## Other rules
 - Every share gets the same box. Nothing is sown or picked that can't give each share a whole
   portion, so what's left over from two sowings isn't pooled.
-- Where a crop's goals cover the same week, the larger counts.
+- Where a crop's goals cover the same week, the larger counts, so the later one asks only for what
+  the box still lacks. The reports list crops in the order of their first goals, and a crop's
+  shortfall in a week once.
 - `every_weeks` counts from the first box within the goal's dates, and not from `from` itself.
 - Sowings take whole feet, and are split between strips only if no one strip holds them. Crops don't
   share a foot side by side, and sowings don't share a tray.

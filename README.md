@@ -40,7 +40,7 @@ It's JSON, like [examples/farm.json](examples/farm.json). Fields in *italics* ma
 | rest_years | For each plant family, the years from its clearing until it may return to the same feet. |
 | beds | Each has a `name`, its `feet` and a *history* of past crops. |
 | crops | Each has a `name`, a `family`, its `growth` and `harvest`, and *seedlings* if it's transplanted. |
-| goals | Most important first, though all of a crop's goals rank with its first. Each asks for *portions* (1) of a `crop` in each box *from* one date *to* another (all season), once in *every_weeks* (1). |
+| goals | Most important first. A later goal for a crop gets only the room that the goals above it leave. Each asks for *portions* (1) of a `crop` in each box *from* one date *to* another (all season), once in *every_weeks* (1). |
 
 | Within those | What it says |
 |-|-|

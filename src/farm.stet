@@ -12,7 +12,15 @@ pub data Farm {
   variety: Count,  // a box with fewer different crops is thin
   trays: Amount,
   beds: List<Bed>,
-  goals: List<Goal>,  // one for each crop that's wanted, most important first
+  goals: List<Goal>,  // all that's wanted of each crop, in the order of the crops' first goals
+  ranked_goals: List<Goal>,  // as the grower listed them, most important first
+}
+
+// A goal above this one is for the same crop.
+pub fn Farm.is_later_goal(self, rank: Size) -> Bool {
+  proved require rank < @ranked_goals.size
+
+  @ranked_goals[..rank].any(above => above.crop.name == @ranked_goals[rank].crop.name)
 }
 
 // What the planner relies on, and what reading the file makes sure of.
@@ -21,6 +29,7 @@ pub spec fn Farm.is_consistent(self) -> Bool {
     and (every i, goal in @goals {
       every j in 0..i { @goals[j].crop.name != goal.crop.name }
     })
+    and are_merged(@goals, @ranked_goals)
     and @season.first_box + 7 * (@season.weeks - 1) < @season.weather.size <= max_day
     and @beds.size <= max_count
     and every bed in @beds { bed.holds_its_history() }
@@ -80,4 +89,24 @@ pub data Goal { crop: Crop, portions: List<Size> }
 
 pub spec fn Goal.covers(self, season: Season) -> Bool {
   @portions.size == season.weeks and every portions in @portions { portions <= max_count }
+}
+
+// It asks for no more than one of these goals does.
+pub spec fn Goal.is_within(self, goals: [Goal]) -> Bool {
+  any whole in goals {
+    whole.crop == @crop
+      and whole.portions.size == @portions.size
+      and every week, portions in @portions { portions <= whole.portions[week] }
+  }
+}
+
+// Each week, a crop's merged goal asks for as much as the largest of its listed ones.
+pub spec fn are_merged(merged: [Goal], listed: [Goal]) -> Bool {
+  (every goal in listed { goal.is_within(merged) }) and every whole in merged {
+    every week, portions in whole.portions {
+      portions == 0 or any goal in listed {
+        goal.crop == whole.crop and goal.portions.get(week) == portions
+      }
+    }
+  }
 }

@@ -5,7 +5,7 @@ import scan
 import time { Date }
 import unicode
 import ./climate { Climate }
-import ./farm { Bed, Crop, Family, Farm, Goal, Harvest, PastCrop, Season, Seedlings }
+import ./farm { Bed, Crop, Family, Farm, Goal, Harvest, PastCrop, Season, Seedlings, are_merged }
 import ./growth { Growth }
 import ./units { Amount, Count, Span, max_count }
 
@@ -80,13 +80,16 @@ fn read_farm(file: FarmEntry) -> Farm {
   check_distinct("crops", file.crops.map(crop => "{crop.name}"))
   season = file.read_season()
   crops = file.crops.map(crop => file.read_crop(crop))
+  beds = file.beds.map(bed => file.read_bed(bed))
+  ranked_goals = file.goals.map(goal => read_goal(goal, crops, season))
   Farm {
     season,
     shares: file.shares,
     variety: file.variety,
     trays: file.trays,
-    beds: file.beds.map(bed => file.read_bed(bed)),
-    goals: read_goals(file.goals, crops, season),
+    beds,
+    goals: merge_goals(ranked_goals, season),
+    ranked_goals,
   }
 }
 
@@ -222,40 +225,59 @@ fn FarmEntry.past_family_name(self, past: PastEntry, place: Str) -> Text {
   crop.family
 }
 
+fn read_goal(entry: GoalEntry, crops: [Crop], season: Season) -> Goal {
+  claim if succeeds {
+    result.covers(season)
+      and crops.first_where(listed => listed.name == result.crop.name) == result.crop
+  }
+
+  place = "goal for \"{entry.crop}\""
+  crop = crops.first_where(listed => listed.name == entry.crop)
+    else fail Mistake { message: "{place}: it isn't in crops" }
+  weeks = entry.weeks(season)
+  if weeks.is_empty() {
+    fail Mistake { message: "{place}: no box falls within its dates" }
+  }
+
+  var portions: List<Size> = List.filled(season.weeks, 0)
+  for week in weeks { portions[week] = entry.portions }
+  Goal { crop, portions }
+}
+
 // Merges each crop's goals into one. Where two cover the same week, the larger counts.
-fn read_goals(entries: [GoalEntry], crops: [Crop], season: Season) -> List<Goal> {
-  claim if succeeds {
-    every goal in result { goal.covers(season) and crops.has(goal.crop) }
-  }
-
-  claim if succeeds {
-    every i, goal in result {
-      every j in 0..i { result[j].crop.name != goal.crop.name }
+fn merge_goals(listed: [Goal], season: Season) -> List<Goal> {
+  proved require every goal in listed { goal.covers(season) }
+  proved require every a in listed {
+    every b in listed {
+      if a.crop.name == b.crop.name { a.crop == b.crop }
     }
   }
 
-  var goals = Map<Text, Goal>()
-  for entry in entries {
-    invariant every name, goal in goals {
-      goal.crop.name == name and goal.covers(season) and crops.has(goal.crop)
+  claim every goal in result {
+    goal.covers(season) and any one in listed { one.crop == goal.crop }
+  }
+
+  claim are_merged(result, listed)
+  claim every i, goal in result {
+    every j in 0..i { result[j].crop.name != goal.crop.name }
+  }
+
+  var goals = List<Goal>()
+  for rank, goal in listed {
+    invariant are_merged(goals, listed[..rank])
+    invariant every whole in goals {
+      whole.covers(season) and any one in listed { one.crop == whole.crop }
     }
 
-    place = "goal for \"{entry.crop}\""
-    crop = crops.first_where(listed => listed.name == entry.crop)
-      else fail Mistake { message: "{place}: it isn't in crops" }
-    weeks = entry.weeks(season)
-    if weeks.is_empty() {
-      fail Mistake { message: "{place}: no box falls within its dates" }
-    }
-
-    edit goal =
-      goals.get_or_insert(crop.name, Goal { crop, portions: List.filled(season.weeks, 0) })
-    for week in weeks {
-      goal.portions[week] = max(goal.portions[week], entry.portions)
+    if goals.find_where(whole => whole.crop.name == goal.crop.name) is some(at) {
+      goals[at].portions =
+        List.filled_by(season.weeks, week => max(goals[at].portions[week], goal.portions[week]))
+    } else {
+      goals.push(goal)
     }
   }
 
-  goals.values()
+  goals
 }
 
 fn GoalEntry.weeks(self, season: Season) -> List<Int> {

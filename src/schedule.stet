@@ -60,18 +60,9 @@ fn missing(plan: Plan, goal: Goal, week: Size) -> Size {
   max(goal.portions[week] - boxes.promised(plan, goal.crop, week), 0)
 }
 
-// It asks for no more than one of the farm's own goals does.
-spec fn is_within_goals(part: Goal, farm: Farm) -> Bool {
-  any whole in farm.goals {
-    whole.crop == part.crop
-      and whole.portions.size == part.portions.size
-      and every week, portions in part.portions { portions <= whole.portions[week] }
-  }
-}
-
 // Sows until this week's goal is met or there's no room. Each sowing serves later weeks too.
 fn fill_week(edit plan: Plan, goal: Goal, days: [Day], week: Size) {
-  proved require is_within_goals(goal, plan.farm) and week < plan.farm.season.weeks
+  proved require goal.is_within(plan.farm.goals) and week < plan.farm.season.weeks
   proved require are_planting_days(days, goal.crop, plan.farm.season, week)
   claim terminates
   claim never panics
@@ -94,22 +85,45 @@ fn fill_week(edit plan: Plan, goal: Goal, days: [Day], week: Size) {
   }
 }
 
+// Gives the boxes that are short of this goal whatever the crop's sowings can spare.
+fn pick_spare_portions(edit plan: Plan, goal: Goal) {
+  proved require goal.is_within(plan.farm.goals)
+  claim plan.farm == old plan.farm
+
+  for at in 0..plan.sowings.size {
+    if plan.sowings[at].crop.name != goal.crop.name { continue }
+    for week in 0..goal.portions.size { plan.pick_more(at, week, missing(plan, goal, week)) }
+  }
+}
+
+// Gives a goal all the room that it can use, and the crop's sowings that can stay for it.
+fn fill_goal(edit plan: Plan, farm: Farm, rank: Size) {
+  proved require plan.farm == farm and rank < farm.ranked_goals.size
+  claim plan.farm == farm
+
+  // What was sown for the crop's goals above this one may be enough for it too.
+  goal = farm.ranked_goals[rank]
+  if farm.is_later_goal(rank) { pick_spare_portions(edit plan, goal) }
+
+  for week, days in planting_days(goal.crop, farm.season) { fill_week(edit plan, goal, days, week) }
+
+  // Putting variety first fills a crop's boxes out of order, and one portion at a time. So a sowing
+  // may have portions to spare for a box that it wasn't sown for.
+  pick_spare_portions(edit plan, goal)
+}
+
 fn fill_by_priority(edit plan: Plan, farm: Farm) {
   proved require plan.farm == farm
   claim plan.farm == farm
 
-  for goal in farm.goals {
-    for week, days in planting_days(goal.crop, farm.season) {
-      fill_week(edit plan, goal, days, week)
-    }
-  }
+  for rank in 0..farm.ranked_goals.size { fill_goal(edit plan, farm, rank) }
 }
 
 // A way to add one more crop to a week's box. Its goal asks for single portions.
-data Choice { goal: Goal, days: List<Day>, cost: F64 }
+data Choice { goal: Goal, days: List<Day>, cost: F64, rank: Size }
 
 spec fn Choice.is_usable(self, farm: Farm, week: Int) -> Bool {
-  is_within_goals(@goal, farm) and are_planting_days(@days, @goal.crop, farm.season, week)
+  @goal.is_within(farm.goals) and are_planting_days(@days, @goal.crop, farm.season, week)
 }
 
 spec fn are_usable(by_week: [List<Choice>], farm: Farm) -> Bool {
@@ -150,17 +164,20 @@ fn choices_by_week(farm: Farm) -> List<List<Choice>> {
   claim result.size == farm.season.weeks and are_usable(result, farm)
 
   var by_week = List.filled(farm.season.weeks, List<Choice>())
-  for goal in reverse farm.goals {
+  for goal in farm.goals {
     single = Goal { ..goal, portions: goal.portions.map(portions => min(portions, 1)) }
     days_by_week = planting_days(goal.crop, farm.season)
     for week, days in days_by_week {
       if goal.portions[week] == 0 or days.is_empty() { continue }
       cost = cost_per_box(farm, goal, days_by_week, week)
-      by_week[week].push(Choice { goal: single, days, cost })
+      rank = farm.ranked_goals.find_where(
+        one => one.crop.name == goal.crop.name and one.portions[week] > 0
+      ) else panic("a listed goal asks for it")
+      by_week[week].push(Choice { goal: single, days, cost, rank })
     }
   }
 
-  for edit choices in by_week { choices.sort_by(choice => -choice.cost) }
+  for edit choices in by_week { choices.sort_by(choice => (-choice.cost, -choice.rank)) }
   by_week
 }
 
@@ -178,20 +195,6 @@ fn fill_for_variety(edit plan: Plan, farm: Farm) {
         choice = choices[week].pop() else break
         fill_week(edit plan, choice.goal, choice.days, week)
       }
-    }
-  }
-}
-
-// Putting variety first fills a crop's boxes out of order, and one portion at a time. So a sowing
-// may have portions to spare for a box that it wasn't sown for.
-fn pick_spare_portions(edit plan: Plan, farm: Farm) {
-  proved require plan.farm == farm
-  claim plan.farm == farm
-
-  for goal in farm.goals {
-    for at in 0..plan.sowings.size {
-      if plan.sowings[at].crop.name != goal.crop.name { continue }
-      for week in 0..farm.season.weeks { plan.pick_more(at, week, missing(plan, goal, week)) }
     }
   }
 }
@@ -226,6 +229,5 @@ pub fn make_plan(farm: Farm) -> Plan {
   var for_variety = Plan.new(farm)
   fill_for_variety(edit for_variety, farm)
   fill_by_priority(edit for_variety, farm)
-  pick_spare_portions(edit for_variety, farm)
   if thinness(for_variety) < thinness(by_priority) { for_variety } else { by_priority }
 }

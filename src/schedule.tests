@@ -189,3 +189,16 @@ test "a goal at the end of the list takes no portion out of any box" (drawn: Dra
     if thinness(in_order) == (0, 0) { expect_nothing_lost(make_plan(shorter), make_plan(longer)) }
   }
 }
+
+test "between crops that add variety as cheaply, the higher goal for that week is chosen" {
+  // Eight radishes would leave three boxes empty. With one, there's room for chard or for kale.
+  goals: List<Text> = [
+    `{"crop": "radish", "portions": 8, "to": "2027-06-03"}`,
+    `{"crop": "chard", "to": "2027-06-03"}`,
+    `{"crop": "kale"}`,
+    `{"crop": "chard"}`,
+  ]
+
+  plan = make_plan(farm_file.parse(GreensFarm { feet: 12, goals }.source()))
+  expect (boxed(plan, "kale"), boxed(plan, "chard")) == ([0, 1, 1, 1], [0, 0, 0, 0])
+}
