@@ -297,3 +297,53 @@ test "extras at the end of the example's goals take nothing from its staples" {
     }
   }
 }
+
+// Putting variety first sows kale for June 24 before it sows kale for the boxes before.
+const chard_and_kale = GreensFarm {
+  feet: 25,
+  variety: 2,
+  chard_per_foot: 2,
+  goals: [`{"crop": "chard", "portions": 4, "to": "2027-06-17"}`, kale],
+}
+
+test "a sowing that another can stand in for leaves its feet to a goal that's short" {
+  expect boxes_for(chard_and_kale) == """
+    BOXES for 10 shares
+
+    Jun 3   2 crops        chard x3, kale
+    Jun 10  2 crops        chard x3, kale
+    Jun 17  2 crops        chard x3, kale
+    Jun 24  1 crop   THIN  kale
+
+    Thin weeks, with fewer than 2 crops: 1 of 4
+
+    Goals that fall short:
+    chard  Jun 3 to Jun 17  too little bed space
+
+    """
+  report = whole_report(plan_for(chard_and_kale))
+  expect report.contains("kale #1") and not report.contains("kale #2")
+}
+
+test "a second sowing stays if the first one's window ends too soon" {
+  expect boxes_for(GreensFarm { ..chard_and_kale, kale_harvest_days: 21 }) == """
+    BOXES for 10 shares
+
+    Jun 3   2 crops        chard x3, kale
+    Jun 10  2 crops        chard, kale
+    Jun 17  2 crops        chard, kale
+    Jun 24  1 crop   THIN  kale
+
+    Thin weeks, with fewer than 2 crops: 1 of 4
+
+    Goals that fall short:
+    chard  Jun 3 to Jun 17  too little bed space
+
+    """
+}
+
+test "the example's peppers come from one sowing" {
+  plan = schedule.make_plan(farm_file.parse(example_farm))
+  peppers = plan.sowings.filter(sown => sown.crop.name == "pepper")
+  expect peppers.size == 1 and peppers[0].portions.sum() == 7
+}
