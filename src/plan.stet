@@ -22,6 +22,7 @@ pub type Plan { pub readonly farm: Farm, pub readonly sowings: List<Sowing> }
   }
   claim every one in @sowings { rules.starts_in_season(one, @farm.season) }
   claim every one in @sowings { rules.is_picked_in_window(one, @farm.season) }
+  claim every one in @sowings { rules.has_whole_window(one, @farm.season) }
   claim every one in @sowings { rules.is_cleared_at_a_picking(one, @farm.season) }
   claim every one in @sowings { rules.yields_its_portions(one, @farm.shares) }
   claim every one in @sowings { rules.has_enough_cells(one) }

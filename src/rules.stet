@@ -58,6 +58,15 @@ pub spec fn is_picked_in_window(sowing: Sowing, season: Season) -> Bool {
     }
 }
 
+// Its window leaves out no day on which it could be picked.
+pub spec fn has_whole_window(sowing: Sowing, season: Season) -> Bool {
+  every other: Span {
+    if sowing.crop.growth.allows(other, season.weather, sowing.in_bed.first) {
+      sowing.window.first <= other.first and other.last <= sowing.window.last
+    }
+  }
+}
+
 pub spec fn is_cleared_at_a_picking(sowing: Sowing, season: Season) -> Bool {
   any week, portions in sowing.portions {
     portions > 0 and sowing.in_bed.last == season.first_box + 7 * week
@@ -112,6 +121,42 @@ pub spec fn portions_in_box(sowings: [Sowing], name: Str, week: Int) -> Int {
 
 pub spec fn stay_within_goal(sowings: [Sowing], goal: Goal) -> Bool {
   every week, wanted in goal.portions { portions_in_box(sowings, goal.crop.name, week) <= wanted }
+}
+
+// Its feet yield enough for the other sowing's portions as well as its own.
+pub spec fn yields_for_both(sowing: Sowing, other: Sowing, shares: Int) -> Bool {
+  harvested = whole_harvest(sowing)
+  match sowing.crop.harvest.picked {
+    :once => (sowing.portions.sum() + other.portions.sum()) * shares <= harvested
+    :weekly => every week, portions in other.portions {
+      (portions_from(sowing, other.crop.name, week) + portions) * shares <= harvested
+    }
+  }
+}
+
+// The sowing at `kept` could give all the portions of the one at `dropped` too: in its own window,
+// from its own feet, and by staying on them only while no third sowing needs them or their rest.
+pub spec fn could_stand_in(sowings: [Sowing], kept: Size, dropped: Size, farm: Farm) -> Bool {
+  require kept < sowings.size and dropped < sowings.size
+
+  (sowing, other) = (sowings[kept], sowings[dropped])
+  last = max(sowing.in_bed.last, other.in_bed.last)
+  longer = Sowing { ..sowing, in_bed: Span { first: sowing.in_bed.first, last } }
+  kept != dropped
+    and sowing.crop.name == other.crop.name
+    and (every week, portions in other.portions {
+      portions == 0 or sowing.window.first <= farm.season.first_box + 7 * week <= sowing.window.last
+    })
+    and yields_for_both(sowing, other, farm.shares)
+    and every at, third in sowings {
+      at == kept or at == dropped or respect_each_other(longer, third)
+    }
+}
+
+pub spec fn are_all_needed(sowings: [Sowing], farm: Farm) -> Bool {
+  every dropped in 0..sowings.size {
+    every kept in 0..sowings.size { not could_stand_in(sowings, kept, dropped, farm) }
+  }
 }
 
 // On some day from `first` to `last`, it has this crop in its window and still in the bed.

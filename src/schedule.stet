@@ -221,6 +221,7 @@ pub fn make_plan(farm: Farm) -> Plan {
   claim terminates
   claim never panics
   claim result.farm == farm
+  claim rules.are_all_needed(result.sowings, farm)
 
   var by_priority = Plan.new(farm)
   fill_by_priority(edit by_priority, farm)

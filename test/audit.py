@@ -12,7 +12,7 @@ import re
 import subprocess
 from bisect import bisect_left
 from collections import Counter, defaultdict
-from dataclasses import dataclass, field
+from dataclasses import dataclass, field, replace
 from datetime import date, timedelta
 from fractions import Fraction
 from functools import cache
@@ -387,6 +387,28 @@ def check_nothing_to_pick(farm, window, sowings, name, box):
             assert not has_more, f"{label} could be picked on {box}"
 
 
+def check_all_needed(farm, window, sowings):
+    """No sowing's pickings could all come from one other sowing of its crop."""
+    for label, sown in sowings.items():
+        others = {name: other for name, other in sowings.items() if other is not sown}
+        for name, other in others.items():
+            ripe = window(other.crop["name"], other.planted)
+            if other.crop is sown.crop and all(day in ripe for day in sown.picks):
+                both = replace(other, picks=other.picks + sown.picks)
+                has_enough = min(map(both.spare, both.picks)) >= 0
+                can_stay = could_stay(farm, others, other, max(both.picks))
+                assert not (has_enough and can_stay), f"{name} could stand in for {label}"
+
+
+def check_numbers(sowings):
+    """Each crop's sowings are numbered by date, from 1 and with no gaps."""
+    counts = Counter()
+    for label in sorted(sowings, key=lambda label: (sowings[label].planted, int(label.split("#")[-1]))):
+        name = sowings[label].crop["name"]
+        counts[name] += 1
+        assert label == f"{name} #{counts[name]}"
+
+
 def check_goals(farm, window, sowings, picked, report):
     """Returns how many boxes are short of a crop for each cause."""
     crops = {crop["name"]: crop for crop in farm["crops"]}
@@ -417,6 +439,8 @@ def audit(source):
     window = windows_of(farm)
     sowings, picked = follow_tasks(farm, window, report)
     check_sizes(sowings)
+    check_all_needed(farm, window, sowings)
+    check_numbers(sowings)
     check_past_crops(farm, report)
     check_beds(farm, window, sowings, report)
     check_greenhouse(farm, sowings, report)
