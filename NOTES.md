@@ -1,19 +1,10 @@
 # Notes
 
 ## Open questions
-- **When does a rest period start?** SPEC.md doesn't say. Here it runs from the day that the crop is
-  cleared, foot by foot, and also binds sowings within the season. So with a rest of 3 years,
-  tomatoes cleared in October 2024 can't return in May 2027. A grower who means "every third
-  season" should write 2.
-- **What makes a week thin?** Here, a box with fewer different crops than the grower's `variety`.
-  A goal that's missed in a box that's varied enough is listed, but doesn't mark the week.
-- **Is a plan that wastes some room good enough?** A sowing is never moved, enlarged, dropped or
-  cleared in part. The example gives pepper #2 58 feet for one box that pepper #1 could fill, while
-  other goals lack bed space. And a whole sowing is cleared when the next needs a few of its feet.
-- **Should a past crop have a planting date?** Here it holds its feet on every day until it's
-  cleared. So garlic that will go in this October can't be listed without losing the summer before.
-- **May two past crops of one name have different families?** Here they may, if the name isn't in
-  `crops`, which suits "cover crop". But a turnip that's given the wrong family once goes unnoticed.
+- **Should a last goal be harmless when variety is put first, too?** Rule 9 is read as being about
+  the list before the goal is added. If that leaves thin weeks, a last goal for a new crop or other
+  weeks can still cost the goals above it. It may be sown for variety ahead of them, take feet that
+  a sowing would have stayed on to stand in for another, or change which of the two plans is kept.
 
 ## Rules that always hold
 1. No foot of bed holds two crops at once, and no planting runs off the end of its bed.
@@ -23,12 +14,28 @@
 5. Every seedling has a cell, and the greenhouse is never asked for more trays than it has.
 6. Every thin week is marked, and no other.
 7. Only the goals' crops are sown, and no box gets more than its goal.
-8. No box is short of a crop while a sowing in its window could give every share another portion,
-   and could keep all its feet until that day.
+8. No goal falls short while one more sowing could give every share another portion, or one that's
+   already growing could, in its window and keeping all its feet until that day.
 9. Where following the goals in order leaves no thin week, adding a goal at the end of the list
    takes no portion out of any box.
+10. No plan has a needless sowing: one whose portions could all come from one other sowing of its
+    crop, in that other's window and from the whole portions that its feet yield. The other may stay
+    longer for this only where no third sowing needs its feet or their rest.
 
 ## Other rules
+- A rest runs from the day of clearing, foot by foot, and also binds sowings within the season. So
+  with a rest of 3 years, tomatoes cleared in October 2024 can't return in May 2027.
+- A box is thin when it has fewer different crops than `variety`. A goal that's missed in a box that's
+  varied enough is listed, but doesn't mark the week.
+- A past crop has no planting date, and holds its feet on every day until it's cleared.
+- Past crops of one name may have different families, if the name isn't in `crops`.
+- Doing without a needless sowing takes no portion from any box. Its feet and trays go to the goals
+  that fall short, in their order. Of two sowings that could each do for both, the one that was
+  planned first is kept. A crop's sowings are numbered by date, from 1 with no gaps.
+- The plan in the goals' order and the one with variety first are compared when neither has a needless
+  sowing left.
+- A sowing is never moved, enlarged or cleared in part. So a crop's later goal gets sowings of its
+  own for what the earlier ones can't spare, and two goals can take more sowings than one for the same.
 - Every share gets the same box. Nothing is sown or picked that can't give each share a whole
   portion, so what's left over from two sowings isn't pooled.
 - Where a crop's goals cover the same week, the larger counts, so the later one asks only for what

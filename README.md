@@ -12,12 +12,12 @@ warmth that each crop needs, fits them into beds around the rotation, and reserv
 
 Some lines from the example's boxes and tasks:
 
-    Sep 16  6 crops        lettuce, tomato, carrot, kale, zucchini, pepper
+    Sep 16  6 crops        lettuce, tomato x2, carrot, kale, zucchini, pepper
     Sep 23  4 crops  THIN  lettuce, carrot, kale, pepper
 
     Goals that fall short:
-    tomato  Aug 26 to Sep 16  too little bed space
     carrot  Jun 17 to Jun 24  no sowing date has it ready then
+    bean    Aug 5 to Aug 26   too little bed space
 
     Week of 2027-03-22
       Mon Mar 22  start       lettuce #1 in 1 tray of 128, to go out on Apr 19
@@ -54,14 +54,17 @@ It's JSON, like [examples/farm.json](examples/farm.json). Fields in *italics* ma
 It takes the goals in order, and for each box that still needs the crop, sows on the latest day that
 has room. If that leaves thin weeks, it plans again with variety first: one portion each of the
 crops that take least bed space, spread over all the weeks, and only then the rest of the goals. It
-keeps the plan whose thin boxes lack fewer crops in all. A box that's still short gets whatever a
-sowing in its window can spare, and that sowing stays in the bed longer if nothing needs its feet.
-It never moves or enlarges a sowing, so a better plan may exist.
+keeps the plan whose thin boxes lack fewer crops in all.
+
+In its turn, a goal also gets whatever the crop's sowings can spare, and such a sowing stays in the bed
+longer if nothing needs its feet. If one sowing can give all of another's portions in that way, the
+other is dropped, and its feet and trays are offered to the goals from the top. It never moves or
+enlarges a sowing, so a better plan may exist.
 
 ## What's proved, and what's tested
 
-Proved of every plan (src/rules.stet and src/growth.stet, claimed in src/plan.stet). These rules are
-written apart from the planner, and call none of its code.
+Proved of every plan (src/rules.stet and src/growth.stet, claimed in src/plan.stet and
+src/schedule.stet). These rules are written apart from the planner, and call none of its code.
 - No foot of bed holds two sowings at once, or a sowing and a past crop, and no sowing runs off its bed.
 - A family never returns to a foot before its rest ends, after a past crop or another sowing.
 - Nothing is sown before `start`, or goes in a bed before `field_opens`.
@@ -71,9 +74,12 @@ written apart from the planner, and call none of its code.
 - The portions that a sowing promises to all shares never exceed the whole portions that its feet yield.
 - Every seedling has a cell, and no day from sowing to planting out needs more trays than there are.
 - Only the goals' crops are sown.
+- No sowing is needless: no one other sowing of its crop could give all of its portions too, in its
+  whole window, from its own feet, and staying only while no third sowing needs those feet or their
+  rest. Dropping a needless sowing leaves every box as it was.
 
 Proved of every week's box, before it's printed (src/boxes.stet):
-- It holds just what the sowings put in it, and no more of a crop than its goal.
+- It holds just what the sowings put in it, and no more of a crop than its largest goal.
 - Each crop in it has a sowing that's in the bed, and in its window, on that day. Those sowings yield
   enough whole portions for every share.
 - Over any run of weeks, the boxes hold no more of a crop that's picked once than the sowings that are
@@ -82,20 +88,23 @@ Proved of every week's box, before it's printed (src/boxes.stet):
 
 Proved of a farm that's accepted (src/farm_file.stet, src/schedule.stet):
 - It has the file's shares, variety and trays, all of its beds and past crops, and its figures for
-  each wanted crop and for their families' rests. Decoding the JSON, turning the season's dates into
-  days, working out what the goals ask for each week, and refusing names or families that disagree
-  with each other are only tested.
+  each wanted crop and for their families' rests. Where a crop's goals cover the same week, the
+  largest counts. Decoding the JSON, turning the season's dates into days, working out what each goal
+  asks for each week, keeping the goals in order, and refusing names or families that disagree with
+  each other are only tested.
 - Planning it always ends, and never crashes unless memory runs out. That reading the file and
   printing the reports do the same is only tested, and so is speed.
 
 Also only tested: what the reports print, that a sowing takes no more feet or trays than it needs,
 how well goals are met, and the causes given for missed ones. An empty plan would keep every rule
 above. Filling one box with one crop is proved to go on until the goal is met or no room is found.
-That every goal gets its turn, that all the room is found, and that no spare portion is left for a
-short box are only tested.
+That every goal gets its turn, that a goal at the end of the list takes nothing from those above it,
+that all the room is found, even what a dropped sowing leaves, and that no spare portion is left for
+a short box are only tested.
 
 test/audit.py checks those with none of the program's code, on 100 variations of the example and 200
 farms with invented crops, climates and seasons. It follows the printed tasks foot by foot, checks
 each rule again, and compares every other report with what it found. Where a box falls short, it
 tries every planting day and every sowing, to confirm the cause, that no further sowing would fit,
-and that none has a portion to spare. test/size.py runs very large farms.
+and that none has a portion to spare. It also plans each farm again one goal at a time, with no week
+thin, to see that no box loses a portion. test/size.py runs very large farms.

@@ -283,8 +283,11 @@ test "a later goal is served by a sowing that's already growing" {
 }
 
 test "extras at the end of the example's goals take nothing from its staples" {
-  staples =
-    example_farm.replace(`"shares": 40`, `"shares": 30`).replace(`"variety": 6`, `"variety": 4`)
+  // With 40 shares and a variety of 6, variety is put first.
+  (shares, variety) = each((30, 4), (40, 6))
+  staples = example_farm
+    .replace(`"shares": 40`, "\"shares\": {shares}")
+    .replace(`"variety": 6`, "\"variety\": {variety}")
   last_goal = `"2027-09-28", "every_weeks": 2}`
   extras =
     `, {"crop": "lettuce", "portions": 2}, {"crop": "carrot", "from": "2027-07-01", "portions": 2}`

@@ -1,12 +1,15 @@
-// A season's sowings. `Plan.sow` is the only way to add one, and `Plan.pick_more` the only way to
-// change one. They keep the farm's rules on whatever day they're asked to plant or pick. The
-// scheduler only has to ask for no more than the goals still lack.
+// A season's sowings. `Plan.sow` is the only way to add one, `Plan.pick_more` picks more from one,
+// and `Plan.drop_needless` takes out those that others can stand in for. They keep the farm's rules
+// on whatever day they're asked to plant or pick. The scheduler only has to ask for no more than
+// the goals still lack.
+
+part proofs/plan
 
 import ./farm { Crop, Farm }
 import ./rotation { Stay }
 import ./rules
 import ./sizing
-import ./sowing { Sowing, free_strips, peak_trays, sowing_day }
+import ./sowing { Sowing, free_strips, peak_trays, positions_by_crop, sowing_day }
 import ./strips
 import ./units { Day, Span, max_count, max_day }
 
@@ -205,7 +208,7 @@ pub fn Plan.sow(edit self, crop: Crop, planted: Day, wanted: [Size]) {
   proved require @lacks(crop, wanted)
   claim never panics
   claim terminates
-  claim @farm == old @farm
+  claim @farm == old @farm and @progress() >= (old self).progress()
 
   // If there's room for the first week that's wanted, that week's box does get more.
   claim every week in 0..wanted.size {
@@ -236,39 +239,56 @@ pub fn Plan.sow(edit self, crop: Crop, planted: Day, wanted: [Size]) {
   @sowings.push(Sowing { crop, in_bed, window, strips: pieces, trays, portions: pickings.portions })
 }
 
-// It would keep the rules with every other sowing, if it were left in the bed until `day`.
-spec fn Plan.has_feet_until(self, at: Size, day: Day) -> Bool {
+// It would keep the rules with every other sowing but `dropped`, if it were left in the bed until
+// `day`.
+spec fn Plan.has_feet_until(self, at: Size, day: Day, dropped: Size?) -> Bool {
   require at < @sowings.size
 
   sown = @sowings[at]
   if day <= sown.in_bed.last { return true }
 
   longer = Sowing { ..sown, in_bed: Span { first: sown.in_bed.first, last: day } }
-  every other_at, other in @sowings { other_at == at or rules.respect_each_other(longer, other) }
+  every other_at, other in @sowings {
+    other_at == at or other_at == dropped or rules.respect_each_other(longer, other)
+  }
 }
 
-fn Plan.may_stay_until(self, at: Size, day: Day) -> Bool {
+fn Plan.may_stay_until(self, at: Size, day: Day, dropped: Size? = none) -> Bool {
   proved require at < @sowings.size and day <= max_day
   claim never panics
-  claim result == @has_feet_until(at, day)
+  claim result == @has_feet_until(at, day, dropped)
 
   sown = @sowings[at]
   if day <= sown.in_bed.last { return true }
 
   longer = Stay { family: sown.crop.family, days: Span { ..sown.in_bed, last: day } }
   for other_at, other in @sowings {
-    if other_at == at or longer.may_share_feet(other.stay()) { continue }
+    if other_at == at or other_at == dropped or longer.may_share_feet(other.stay()) { continue }
     if sown.shares_feet_with(other) { return false }
   }
 
   true
 }
 
+// The whole portions for each share that a sowing's feet yield.
+fn Plan.yield_per_share(self, at: Size) -> Size {
+  proved require at < @sowings.size
+  claim never panics
+  claim result == rules.whole_harvest(@sowings[at]) / @farm.shares
+
+  sown = @sowings[at]
+  prove every n in 0..=sown.strips.size {
+    0 <= sown.strips[..n].sum(strip => strip.length()) <= max_feet
+  }
+
+  sizing.whole_portions(sown.crop.harvest, sown.feet()) / @farm.shares
+}
+
 // How many more portions for each share a sowing could give this week's box, from the feet it has.
 fn Plan.spare_portions(self, at: Size, week: Size) -> Size {
   proved require at < @sowings.size and week < @farm.season.weeks
   claim never panics
-  claim if result > 0 { @has_feet_until(at, @farm.season.first_box + 7 * week) }
+  claim if result > 0 { @has_feet_until(at, @farm.season.first_box + 7 * week, none) }
 
   sown = @sowings[at]
   day = @farm.season.box_day(week)
@@ -279,11 +299,7 @@ fn Plan.spare_portions(self, at: Size, week: Size) -> Size {
     :weekly => sown.portions[week]
   }
 
-  prove every n in 0..=sown.strips.size {
-    0 <= sown.strips[..n].sum(strip => strip.length()) <= max_feet
-  }
-
-  spare = sizing.whole_portions(sown.crop.harvest, sown.feet()) / @farm.shares - promised
+  spare = @yield_per_share(at) - promised
   if spare > 0 and @may_stay_until(at, day) { spare } else { 0 }
 }
 
@@ -295,6 +311,7 @@ pub fn Plan.pick_more(edit self, at: Size, week: Size, wanted: Size) {
   claim never panics
   claim @farm == old @farm and @sowings.size == (old @sowings).size
   claim @sowings[at].crop == (old @sowings)[at].crop
+  claim @progress() >= (old self).progress()
 
   more = min(wanted, @spare_portions(at, week))
   if more == 0 { return }
@@ -303,6 +320,111 @@ pub fn Plan.pick_more(edit self, at: Size, week: Size, wanted: Size) {
   edit sown = @sowings[at]
   sown.portions[week] += more
   sown.in_bed.last = max(sown.in_bed.last, day)
+}
+
+// The sowing at `kept` could give all the portions of the one at `dropped`, as well as its own.
+fn Plan.can_stand_in(self, kept: Size, dropped: Size) -> Bool {
+  proved require kept < @sowings.size and dropped < @sowings.size
+  claim never panics
+  claim result == rules.could_stand_in(@sowings, kept, dropped, @farm)
+
+  (sown, other) = (@sowings[kept], @sowings[dropped])
+  if kept == dropped or sown.crop.name != other.crop.name { return false }
+
+  for week, portions in other.portions {
+    if portions > 0 and not sown.window.has(@farm.season.box_day(week)) { return false }
+  }
+
+  harvest = @yield_per_share(kept)
+  has_enough = match sown.crop.harvest.picked {
+    :once => other.portions.sum() <= harvest - sown.portions.sum()
+    :weekly => @joint_portions(kept, dropped).all(portions => portions <= harvest)
+  }
+
+  has_enough and @may_stay_until(kept, other.in_bed.last, dropped)
+}
+
+// What two sowings of a crop put in each share's box between them, week by week.
+fn Plan.joint_portions(self, a: Size, b: Size) -> List<Size> {
+  proved require a < @sowings.size and b < @sowings.size
+  claim never panics
+  claim result.size == @farm.season.weeks
+  claim every week, both in result {
+    both == @sowings[a].portions[week] + @sowings[b].portions[week]
+  }
+
+  claim result.sum() == @sowings[a].portions.sum() + @sowings[b].portions.sum()
+
+  var joint = List<Size>()
+  for week, portions in @sowings[a].portions {
+    invariant joint.sum() == @sowings[a].portions[..week].sum() + @sowings[b].portions[..week].sum()
+
+    joint.push(portions + @sowings[b].portions[week])
+  }
+
+  joint
+}
+
+// A sowing that can stand in for another, and that other. Of two that could each stand in for the
+// other, the one that was made first is kept.
+fn Plan.find_stand_in(self) -> (Size, Size)? {
+  claim never panics
+  claim match result {
+    some((kept, dropped)) => kept < @sowings.size
+      and dropped < @sowings.size
+      and rules.could_stand_in(@sowings, kept, dropped, @farm)
+    none => rules.are_all_needed(@sowings, @farm)
+  }
+
+  by_crop = positions_by_crop(@sowings)
+  for dropped in reverse 0..@sowings.size {
+    invariant every later in dropped..@sowings.size {
+      every kept in 0..@sowings.size { not rules.could_stand_in(@sowings, kept, later, @farm) }
+    }
+
+    alike = by_crop[@sowings[dropped].crop.name]
+    if alike.first_where(at => @can_stand_in(at, dropped)) is some(kept) { return (kept, dropped) }
+  }
+
+  none
+}
+
+// Every box holds just what it does in the other plan.
+pub spec fn Plan.has_same_boxes(self, other: Plan) -> Bool {
+  every goal in @farm.goals {
+    every week in 0..@farm.season.weeks {
+      rules.portions_in_box(@sowings, goal.crop.name, week)
+        == rules.portions_in_box(other.sowings, goal.crop.name, week)
+    }
+  }
+}
+
+fn Plan.stand_in(edit self, kept: Size, dropped: Size) {
+  proved require kept < @sowings.size and dropped < @sowings.size
+  proved require rules.could_stand_in(@sowings, kept, dropped, @farm)
+  claim never panics
+  claim @farm == old @farm and @sowings.size == (old @sowings).size - 1
+  claim @has_same_boxes(old self) and @progress() > (old self).progress()
+
+  portions = @joint_portions(kept, dropped)
+  cleared = max(@sowings[kept].in_bed.last, @sowings[dropped].in_bed.last)
+  edit sown = @sowings[kept]
+  sown.portions = portions
+  sown.in_bed.last = cleared
+  _ = @sowings.remove(dropped)
+}
+
+// Drops each sowing that another can stand in for, and returns whether there were any.
+pub fn Plan.drop_needless(edit self) -> Bool {
+  claim never panics
+  claim terminates
+  claim @farm == old @farm and @has_same_boxes(old self)
+  claim rules.are_all_needed(@sowings, @farm)
+  claim if result { @progress() > (old self).progress() } else { @sowings == old @sowings }
+
+  count = @sowings.size
+  while @find_stand_in() is some((kept, dropped)) { @stand_in(kept, dropped) }
+  @sowings.size < count
 }
 
 // The first rule again, as someone standing at one foot of one bed would see it.

@@ -2,7 +2,7 @@
 
 import ./boxes
 import ./farm { Crop, Farm, Goal, Season }
-import ./plan { Plan, is_first_wanted }
+import ./plan { Plan, is_first_wanted, most_progress, progress_is_limited }
 import ./rules { can_be_ready }
 import ./sizing
 import ./sowing
@@ -66,7 +66,7 @@ fn fill_week(edit plan: Plan, goal: Goal, days: [Day], week: Size) {
   proved require are_planting_days(days, goal.crop, plan.farm.season, week)
   claim terminates
   claim never panics
-  claim plan.farm == old plan.farm
+  claim plan.farm == old plan.farm and plan.progress() >= (old plan).progress()
   claim missing(plan, goal, week) == 0
     or every planted in days { not plan.can_serve(goal.crop, planted, week) }
 
@@ -88,7 +88,7 @@ fn fill_week(edit plan: Plan, goal: Goal, days: [Day], week: Size) {
 // Gives the boxes that are short of this goal whatever the crop's sowings can spare.
 fn pick_spare_portions(edit plan: Plan, goal: Goal) {
   proved require goal.is_within(plan.farm.goals)
-  claim plan.farm == old plan.farm
+  claim plan.farm == old plan.farm and plan.progress() >= (old plan).progress()
 
   for at in 0..plan.sowings.size {
     if plan.sowings[at].crop.name != goal.crop.name { continue }
@@ -99,7 +99,7 @@ fn pick_spare_portions(edit plan: Plan, goal: Goal) {
 // Gives a goal all the room that it can use, and the crop's sowings that can stay for it.
 fn fill_goal(edit plan: Plan, farm: Farm, rank: Size) {
   proved require plan.farm == farm and rank < farm.ranked_goals.size
-  claim plan.farm == farm
+  claim plan.farm == farm and plan.progress() >= (old plan).progress()
 
   // What was sown for the crop's goals above this one may be enough for it too.
   goal = farm.ranked_goals[rank]
@@ -112,11 +112,41 @@ fn fill_goal(edit plan: Plan, farm: Farm, rank: Size) {
   pick_spare_portions(edit plan, goal)
 }
 
-fn fill_by_priority(edit plan: Plan, farm: Farm) {
-  proved require plan.farm == farm
+// Goes down the list, of which `filled` goals have had their turn. A goal waits until the plan for
+// those above it is final, so it can take nothing from them.
+fn fill_by_priority(edit plan: Plan, farm: Farm, filled: Size = 0) {
+  proved require plan.farm == farm and filled <= farm.ranked_goals.size
   claim plan.farm == farm
+  claim rules.are_all_needed(plan.sowings, farm)
 
-  for rank in 0..farm.ranked_goals.size { fill_goal(edit plan, farm, rank) }
+  var rank = filled
+  proof progress_is_limited(plan)
+  loop {
+    decreases (most_progress(farm) - plan.progress(), farm.ranked_goals.size - rank)
+    invariant plan.progress() <= most_progress(farm)
+
+    // The room that a dropped sowing leaves is offered to the goals from the top.
+    if plan.drop_needless() { rank = 0 }
+    if rank == farm.ranked_goals.size { return }
+    fill_goal(edit plan, farm, rank)
+    rank += 1
+    proof progress_is_limited(plan)
+  }
+}
+
+// Fills goals until one repeats a crop, and returns how many. No sowing is dropped before then, so
+// dropping one only adds to what they get. A crop's later goal has to wait, or it could take room
+// that a dropped sowing would leave to the goals above it.
+fn fill_first_goals(edit plan: Plan, farm: Farm) -> Size {
+  proved require plan.farm == farm
+  claim plan.farm == farm and result <= farm.ranked_goals.size
+
+  for rank in 0..farm.ranked_goals.size {
+    if farm.is_later_goal(rank) { return rank }
+    fill_goal(edit plan, farm, rank)
+  }
+
+  farm.ranked_goals.size
 }
 
 // A way to add one more crop to a week's box. Its goal asks for single portions.
@@ -229,6 +259,7 @@ pub fn make_plan(farm: Farm) -> Plan {
 
   var for_variety = Plan.new(farm)
   fill_for_variety(edit for_variety, farm)
-  fill_by_priority(edit for_variety, farm)
+  filled = fill_first_goals(edit for_variety, farm)
+  fill_by_priority(edit for_variety, farm, filled)
   if thinness(for_variety) < thinness(by_priority) { for_variety } else { by_priority }
 }

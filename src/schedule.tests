@@ -202,3 +202,21 @@ test "between crops that add variety as cheaply, the higher goal for that week i
   plan = make_plan(farm_file.parse(GreensFarm { feet: 12, goals }.source()))
   expect (boxed(plan, "kale"), boxed(plan, "chard")) == ([0, 1, 1, 1], [0, 0, 0, 0])
 }
+
+test "the feet of a dropped sowing go to the highest goal that's short" {
+  chard = `{"crop": "chard", "portions": 4, "to": "2027-06-17"}`
+  (kale, two_kale) = (`{"crop": "kale"}`, `{"crop": "kale", "portions": 2, "to": "2027-06-17"}`)
+  farm = GreensFarm { feet: 25, variety: 2, chard_per_foot: 2, goals: [chard, kale, two_kale] }
+  chard_first = make_plan(farm_file.parse(farm.source()))
+  expect (boxed(chard_first, "chard"), boxed(chard_first, "kale")) == ([3, 3, 3, 0], [1, 1, 1, 1])
+
+  swapped = GreensFarm { ..farm, goals: [kale, two_kale, chard] }
+  kale_first = make_plan(farm_file.parse(swapped.source()))
+  expect (boxed(kale_first, "chard"), boxed(kale_first, "kale")) == ([1, 1, 1, 0], [2, 2, 2, 1])
+}
+
+test "what's sown for a later goal can stand in for an earlier goal's sowing" {
+  goals: List<Text> = [`{"crop": "chard", "from": "2027-06-24"}`, `{"crop": "chard"}`]
+  expect outline(make_plan(farm_file.parse(GreensFarm { feet: 20, goals }.source())))
+    == ["chard 13-54 on 11-20"]
+}

@@ -34,6 +34,22 @@ pub fn Sowing.shares_feet_with(self, other: Sowing) -> Bool {
   }))
 }
 
+// For each crop's name, the positions of its sowings.
+pub fn positions_by_crop(sowings: [Sowing]) -> Map<Text, List<Size>> {
+  claim never panics
+  claim every at, sowing in sowings {
+    result.get(sowing.crop.name) is some(positions) and positions.has(at)
+  }
+
+  claim every _, positions in result {
+    every at in positions { at < sowings.size }
+  }
+
+  var by_crop = Map<Text, List<Size>>()
+  for at, sowing in sowings { by_crop.get_or_insert(sowing.crop.name, []).push(at) }
+  by_crop
+}
+
 // The day that the seed is sown, for a crop that goes in the bed on `planted`.
 pub fn sowing_day(crop: Crop, planted: Day) -> Day {
   if crop.seedlings is some(seedlings) { planted - seedlings.days } else { planted }
