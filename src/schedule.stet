@@ -80,6 +80,7 @@ fn fill_week(edit plan: Plan, goal: Goal, days: [Day], week: Size) {
       missing(plan, goal, later)
     })
 
+    // So this week's box does get more, and the loop ends.
     prove is_first_wanted(wanted, week)
     plan.sow(goal.crop, planted, wanted)
   }
@@ -119,18 +120,18 @@ fn fill_by_priority(edit plan: Plan, farm: Farm, filled: Size = 0) {
   claim plan.farm == farm
   claim rules.are_all_needed(plan.sowings, farm)
 
-  var rank = filled
+  // Each drop is progress, and that has a limit, so the list is begun again only so often.
   proof progress_is_limited(plan)
+
+  var rank = filled
   loop {
     decreases (most_progress(farm) - plan.progress(), farm.ranked_goals.size - rank)
-    invariant plan.progress() <= most_progress(farm)
 
     // The room that a dropped sowing leaves is offered to the goals from the top.
     if plan.drop_needless() { rank = 0 }
     if rank == farm.ranked_goals.size { return }
     fill_goal(edit plan, farm, rank)
     rank += 1
-    proof progress_is_limited(plan)
   }
 }
 

@@ -59,5 +59,4 @@ proof fn crop_is_limited(plan: Plan, goal: Goal) {
     one => all_portions_from(one, goal),
     week => rules.portions_in_box(plan.sowings, name, week),
   )
-  sum_bounds(weeks, week => rules.portions_in_box(plan.sowings, name, week), 0, max_count)
 }
