@@ -29,6 +29,14 @@ for shares, variety, thin_weeks in [(100, 8, 0), (2000, 140, 22)]:
     assert f"crops: {thin_weeks} of 22\n" in report
     print(f"{shares} shares took {time.monotonic() - start:.1f} s")
 
+# Each crop has a second goal at the end of the list, and each goal takes its own turn.
+extras = [{**goal, "portions": 2} for goal in farm["goals"]]
+farm.update(shares=400, variety=100, trays=5000, goals=farm["goals"] + extras)
+start = time.monotonic()
+report = subprocess.check_output([program, "plan", "-"], input=json.dumps(farm), text=True)
+assert " x2" in report and "too little bed space" in report
+print(f"{len(farm['goals'])} goals took {time.monotonic() - start:.1f} s")
+
 # The most beds that a file may have, each as long and as fruitful as it can be, and then one more.
 farm["crops"][0]["harvest"]["portions_per_foot"] = 10_000
 farm.update(shares=1, variety=1, goals=[{"crop": farm["crops"][0]["name"], "to": "2027-06-03"}])
