@@ -1,26 +1,34 @@
 # Notes
 
 ## Open questions
-- **Should a last goal be harmless when variety is put first, too?** Rule 9 is read as being about
-  the list before the goal is added. If that leaves thin weeks, a last goal for a new crop or other
-  weeks can still cost the goals above it. It may be sown for variety ahead of them, take feet that
-  a sowing would have stayed on to stand in for another, or change which of the two plans is kept.
+- **Should boxes draw on recorded sowings earliest first across all the goals?** That would break
+  rule 9, since a last goal could use up a recorded sowing, or keep it on feet that a higher goal
+  needs. So each goal's boxes draw, earliest first, in that goal's turn. The cost is that a higher
+  goal's late box may take portions that were a lower goal's only hope for an early one, even where
+  the late box could have had a new sowing.
 
 ## Rules that always hold
+A sowing here is a recorded or a new one, unless the rule says which.
+
 1. No foot of bed holds two crops at once, and no planting runs off the end of its bed.
 2. A plant family never returns to a foot of bed before its rest period ends.
 3. A crop goes into a box only during its calculated harvest window.
-4. Promised portions never exceed the expected whole portions harvested.
-5. Every seedling has a cell, and the greenhouse is never asked for more trays than it has.
-6. Every thin week is marked, and no other.
-7. Only the goals' crops are sown, and no box gets more than its goal.
+4. Promised portions never exceed the expected whole portions harvested, or what a recorded sowing
+   has left. One that was cleared before `today` gives nothing.
+5. Every seedling has a cell, and from `today` on the greenhouse is never asked for more trays than
+   it has.
+6. Every thin week from `today` on is marked, and no other.
+7. New sowings are only of the goals' crops, and no box gets more than its goal.
 8. No goal falls short while one more sowing could give every share another portion, or one that's
    already growing could, in its window and keeping all its feet until that day.
 9. Where following the goals in order leaves no thin week, adding a goal at the end of the list
    takes no portion out of any box.
-10. No plan has a needless sowing: one whose portions could all come from one other sowing of its
-    crop, in that other's window and from the whole portions that its feet yield. The other may stay
+10. No plan has a needless new sowing: one whose portions could all come from one other sowing of its
+    crop, in that other's window and from the whole portions that it has to give. The other may stay
     longer for this only where no third sowing needs its feet or their rest.
+11. Replanning never rewrites the past: nothing new starts before `today`, and each recorded sowing
+    keeps its crop, feet and planting day, and is never cleared early.
+12. Whatever `record` prints is accepted as a farm file.
 
 ## Other rules
 - A rest runs from the day of clearing, foot by foot, and also binds sowings within the season. So
@@ -32,6 +40,8 @@
 - Doing without a needless sowing takes no portion from any box. Its feet and trays go to the goals
   that fall short, in their order. Of two sowings that could each do for both, the one that was
   planned first is kept. A crop's sowings are numbered by date, from 1 with no gaps.
+- Variety comes before rule 9. Where the goals in order leave thin weeks, a last goal for a new crop
+  or other weeks can still cost the goals above it.
 - The plan in the goals' order and the one with variety first are compared when neither has a needless
   sowing left.
 - A sowing is never moved, enlarged or cleared in part. So a crop's later goal gets sowings of its
@@ -45,8 +55,19 @@
 - Sowings take whole feet, and are split between strips only if no one strip holds them. Crops don't
   share a foot side by side, and sowings don't share a tray.
 - Picking is done on the box's day, and nothing is stored. A sowing is cleared at its last picking,
-  and its feet are free the next day. Trays are free the day after transplanting.
-- A missed goal is given one cause: the first that applies of the season, bed space, rotation and trays.
+  or on its recorded day if that's later, and its feet are free the next day. Trays are free the day
+  after transplanting.
+- A missed goal is given one cause: the first that applies of the season, being too late to sow, bed
+  space, rotation and trays. It says why no new sowing can help, whatever became of the recorded ones.
+- `today` itself is still to come: its box is planned, and a sowing that's cleared on it can be picked
+  or stay longer.
+- Goals keep their weeks whatever `today` is, and one whose boxes have all gone out isn't a mistake.
+- A recorded sowing that the plan already keeps longer counts as due in the bed until then. Those that
+  would have to stay longer are drawn on in the order of the list, whenever they were to be cleared.
+- When variety is put first, every box draws one portion of each crop from the recorded sowings before
+  anything is sown, or any box gets a second.
+- `record` keeps the file's entries in their order, and adds the new ones after them by planting date.
+  It gives `portions` for every crop that's picked once, and for a weekly one only if the file did.
 - Work may fall on any day of the week.
 - A year of rest is 365.25 days, and the total is rounded up, so a rest can run a day over.
 - Filled-in temperatures round down to a tenth. Harvest windows are cut off at `last_box`.
@@ -56,4 +77,5 @@
 - The season needn't be June to October, but ends within two years of its start. If it has more than
   365 days, the reports' dates have their years. A task's own date has it in the week's heading.
 - Whole numbers go up to 1,000,000, and rates per foot from 0.01 to 10,000, with two decimal places.
-  Temperatures go from -200 to 200, with one. A farm has at most 1,000,000 beds.
+  Temperatures go from -200 to 200, with one. A farm has at most 1,000,000 beds. A recorded sowing's
+  `portions` go from 0 to whatever its feet yield, even over 1,000,000.
