@@ -30,6 +30,7 @@ pub spec fn Farm.is_consistent(self) -> Bool {
       every j in 0..i { @goals[j].crop.name != goal.crop.name }
     })
     and are_merged(@goals, @ranked_goals)
+    and @season.today <= @season.first_box
     and @season.first_box + 7 * (@season.weeks - 1) < @season.weather.size <= max_day
     and @beds.size <= max_count
     and every bed in @beds { bed.holds_its_history() }
@@ -38,7 +39,8 @@ pub spec fn Farm.is_consistent(self) -> Bool {
 pub data Season {
   start: time.Date,
   field_opens: Size,
-  first_box: Size,
+  today: Size,      // nothing new is started before it. It's 0 if the grower gives none
+  first_box: Size,  // the first from today on, since only those are planned
   weeks: Size,
   weather: List<Weather>,  // for each day from the start to the last box
 }
@@ -48,6 +50,37 @@ pub fn Season.box_day(self, week: Int) -> Day { @first_box + 7 * week }
 
 pub fn Season.date(self, day: Day) -> time.Date {
   @start.plus_days(day) else panic("the season lies between two dates")
+}
+
+pub table UnfitToday | text: Str {
+  before_start       | "is before the season's start"
+  before_today       | "is before the farm file's today"
+  no_box_left        | "is after the season's last box"
+}
+
+// What's left of the season on this date.
+pub fn Season.as_of(self, date: time.Date) -> Season {
+  spec day = time.days_between(@start, date)
+  claim succeeds == (@today <= day <= @first_box + 7 * (@weeks - 1) and @weeks > 0)
+  claim if succeeds {
+    result == Season { ..self, today: day, first_box: result.first_box, weeks: result.weeks }
+  }
+
+  // It has every box from that day on, and no other.
+  claim if succeeds {
+    0 < result.weeks <= @weeks
+      and result.first_box == @first_box + 7 * (@weeks - result.weeks)
+      and day <= result.first_box
+      and (result.weeks == @weeks or result.first_box - 7 < day)
+  }
+
+  today = time.days_between(@start, date)
+  if today < 0 { fail UnfitToday.before_start }
+  if today < @today { fail UnfitToday.before_today }
+
+  weeks_gone = max(today - @first_box, 0).ceil_div(7)
+  if weeks_gone >= @weeks { fail UnfitToday.no_box_left }
+  Season { ..self, today, first_box: @box_day(weeks_gone), weeks: @weeks - weeks_gone }
 }
 
 pub data Bed { name: Text, feet: Count, history: List<PastCrop> = [] }

@@ -30,6 +30,7 @@ data FarmEntry {
   beds: List<BedEntry>,
   crops: List<CropEntry>,
   goals: List<GoalEntry>,
+  today: Date?,
 }
 
 data SeasonEntry { start: Date, field_opens: Date?, first_box: Date, last_box: Date }
@@ -78,10 +79,11 @@ fn read_farm(file: FarmEntry) -> Farm {
   check_distinct("families", file.rest_years.keys())
   check_distinct("beds", file.beds.map(bed => "{bed.name}"))
   check_distinct("crops", file.crops.map(crop => "{crop.name}"))
-  season = file.read_season()
+  whole_season = file.read_season()
+  season = file.season_left(whole_season)
   crops = file.crops.map(crop => file.read_crop(crop))
   beds = file.beds.map(bed => file.read_bed(bed))
-  ranked_goals = file.goals.map(goal => read_goal(goal, crops, season))
+  ranked_goals = file.goals.map(goal => read_goal(goal, crops, whole_season, season.weeks))
   Farm {
     season,
     shares: file.shares,
@@ -141,6 +143,7 @@ fn check_distinct(things: Str, names: [Text]) {
 }
 
 fn FarmEntry.read_season(self) -> Season {
+  claim if succeeds { result.today == 0 and result.start == @season.start }
   claim if succeeds {
     result.first_box + 7 * (result.weeks - 1) < result.weather.size <= max_season_days + 1
   }
@@ -158,10 +161,16 @@ fn FarmEntry.read_season(self) -> Season {
   Season {
     start,
     field_opens: if field_opens > start { time.days_between(start, field_opens) } else { 0 },
+    today: 0,
     first_box: time.days_between(start, first_box),
     weeks: time.days_between(first_box, last_box) / 7 + 1,
     weather: start.through(last_box).map(date => climate.typical_weather(@temperatures, date)),
   }
+}
+
+fn FarmEntry.season_left(self, whole_season: Season) -> Season {
+  today = @today else return whole_season
+  whole_season.as_of(today) catch e { fail Mistake { message: "today: {today} {e.text}" } }
 }
 
 fn FarmEntry.family(self, name: Str, place: Str) -> Family {
@@ -225,23 +234,26 @@ fn FarmEntry.past_family_name(self, past: PastEntry, place: Str) -> Text {
   crop.family
 }
 
-fn read_goal(entry: GoalEntry, crops: [Crop], season: Season) -> Goal {
+// Its weeks are counted in the whole season, so that they don't shift as boxes go out.
+fn read_goal(entry: GoalEntry, crops: [Crop], whole_season: Season, weeks_left: Size) -> Goal {
+  require weeks_left <= whole_season.weeks
   claim if succeeds {
-    result.covers(season)
+    result.portions.size == weeks_left
+      and (every portions in result.portions { portions <= max_count })
       and crops.first_where(listed => listed.name == result.crop.name) == result.crop
   }
 
   place = "goal for \"{entry.crop}\""
   crop = crops.first_where(listed => listed.name == entry.crop)
     else fail Mistake { message: "{place}: it isn't in crops" }
-  weeks = entry.weeks(season)
+  weeks = entry.weeks(whole_season)
   if weeks.is_empty() {
     fail Mistake { message: "{place}: no box falls within its dates" }
   }
 
-  var portions: List<Size> = List.filled(season.weeks, 0)
+  var portions: List<Size> = List.filled(whole_season.weeks, 0)
   for week in weeks { portions[week] = entry.portions }
-  Goal { crop, portions }
+  Goal { crop, portions: portions.last_items(weeks_left) }
 }
 
 // Merges each crop's goals into one. Where two cover the same week, the larger counts.

@@ -1,4 +1,4 @@
-import ./fixtures { small_farm, small_farm_with }
+import ./fixtures { as_of, small_farm, small_farm_with }
 
 fn mistake(before: Str, after: Str) -> Text {
   _ = parse(small_farm_with([(before, after)])) catch e { return e.message }
@@ -122,4 +122,35 @@ test "a yield is never rounded up" {
 test "a ceiling has to leave room to grow" {
   expect mistake("600", `600, "ceiling": 40`)
     == "line 12: crops[0].growth: has a ceiling that isn't above its base"
+}
+
+test "only the boxes from today on are left" {
+  (today, first_box, weeks) = each(
+    ("2027-03-01", 94, 4),
+    ("2027-06-03", 94, 4),
+    ("2027-06-04", 101, 3),
+    ("2027-06-24", 115, 1),
+  )
+  season = parse(as_of(today, small_farm)).season
+  expect ("{season.date(season.today)}", season.first_box, season.weeks)
+    == (today, first_box, weeks)
+}
+
+test "goals keep their weeks as boxes go out, even if they have none left" {
+  goals = `{"crop": "kale", "to": "2027-06-03"}, {"crop": "radish", "every_weeks": 2}`
+  source = small_farm_with([(`{"crop": "kale"}, {"crop": "radish"}`, goals)])
+  farm = parse(as_of("2027-06-04", source))
+  expect farm.goals[0].portions == [0, 0, 0] and farm.goals[1].portions == [0, 1, 0]
+}
+
+test "today is within the season, and has a box left" {
+  // The last box goes out on June 24, whatever last_box says.
+  source = small_farm_with([("06-24", "06-30")])
+  expect parse(as_of("2027-02-28", source)) fails Mistake {
+    message: "today: 2027-02-28 is before the season's start",
+  }
+
+  expect parse(as_of("2027-06-25", source)) fails Mistake {
+    message: "today: 2027-06-25 is after the season's last box",
+  }
 }

@@ -9,6 +9,11 @@ pub const three_of_each: (Str, Str) = (
   `{"crop": "kale", "portions": 3}, {"crop": "radish", "portions": 3}`,
 )
 
+// A farm's file with a `today`.
+pub fn as_of(today: Str, source: Str) -> Text {
+  source.replace(`"shares"`, "\"today\": \"{today}\", \"shares\"")
+}
+
 // The small farm's file with some of its text replaced.
 pub fn small_farm_with(edits: [(Str, Str)]) -> Text {
   var source: Text = small_farm

@@ -1,6 +1,6 @@
 import server/scenarios { CommandResult, run_command, write_file }
 import ./boxes
-import ./fixtures { GreensFarm, chard, kale, small_farm, small_farm_with, two_chard }
+import ./fixtures { GreensFarm, as_of, chard, kale, small_farm, small_farm_with, two_chard }
 
 fn with_tool(scene: fn()) {
   files: [(Str, [u8])] = [("farm.json", small_farm)]
@@ -349,4 +349,39 @@ test "the example's peppers come from one sowing" {
   plan = schedule.make_plan(farm_file.parse(example_farm))
   peppers = plan.sowings.filter(sown => sown.crop.name == "pepper")
   expect peppers.size == 1 and peppers[0].portions.sum() == 7
+}
+
+test "the reports leave out what's before today" with scenarios {
+  with_tool(() => {
+    leeks = `{"crop": "leek", "family": "allium", "cleared": "2027-06-03"}`
+    farm = as_of("2027-06-18", small_farm_with([("[]", "[{leeks}]")]))
+    expect run_command("plan -", input: farm) == CommandResult {
+      stdout: """
+        BOXES for 10 shares
+
+        Jun 24  0 crops  THIN  (empty)
+
+        Thin weeks, with fewer than 2 crops: 1 of 1
+
+        Goals that fall short:
+        kale    Jun 24  too late to sow it
+        radish  Jun 24  too late to sow it
+
+        TASKS
+
+        Week of 2027-06-21
+          Thu Jun 24  pack        10 boxes of 0 crops (THIN)
+
+        BEDS
+
+        Bed    Where  Sowing  In the bed  Harvest window
+        North         (none)
+
+        GREENHOUSE
+
+        No trays are used.
+
+        """,
+    }
+  })
 }

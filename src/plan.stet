@@ -24,6 +24,9 @@ pub type Plan { pub readonly farm: Farm, pub readonly sowings: List<Sowing> }
     every j in 0..i { rules.respect_each_other(one, @sowings[j]) }
   }
   claim every one in @sowings { rules.starts_in_season(one, @farm.season) }
+  claim every one in @sowings {
+    not rules.starts_before_today(one.crop, one.in_bed.first, @farm.season)
+  }
   claim every one in @sowings { rules.is_picked_in_window(one, @farm.season) }
   claim every one in @sowings { rules.has_whole_window(one, @farm.season) }
   claim every one in @sowings { rules.is_cleared_at_a_picking(one, @farm.season) }

@@ -38,10 +38,14 @@ pub spec fn starts_in_season(sowing: Sowing, season: Season) -> Bool {
     and if sowing.crop.seedlings is some(seedlings) { sowing.in_bed.first >= seedlings.days }
 }
 
-// The crop may go in the bed on `planted`, and could then be picked for this week's box.
+pub spec fn starts_before_today(crop: Crop, planted: Day, season: Season) -> Bool {
+  planted - (crop.seedlings?.days else 0) < season.today
+}
+
+// A new sowing may go in the bed on `planted`, and could then be picked for this week's box.
 pub spec fn can_be_ready(crop: Crop, season: Season, planted: Day, week: Int) -> Bool {
   season.field_opens <= planted
-    and (crop.seedlings is not some(seedlings) or planted >= seedlings.days)
+    and not starts_before_today(crop, planted, season)
     and any window: Span {
       crop.growth.allows(window, season.weather, planted)
         and window.first <= season.first_box + 7 * week <= window.last

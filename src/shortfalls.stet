@@ -1,15 +1,17 @@
 // The goals that a plan misses, and what stands in the way of each.
 
 import ./boxes
-import ./farm { Crop, Family }
+import ./farm { Crop, Family, Season }
 import ./plan { Plan }
 import ./rotation { Stay }
 import ./schedule
 import ./sizing
+import ./sowing { sowing_day }
 import ./units { Day, Span }
 
 pub table Cause | text: Str {
   season        | "no sowing date has it ready then"
+  too_late      | "too late to sow it"
   trays         | "too few greenhouse trays"
   rotation      | "the free bed space is resting from its family"
   beds          | "too little bed space"
@@ -20,9 +22,15 @@ pub data Shortfall { crop: Text, weeks: Span, cause: Cause }
 
 // Why one more portion for each share can't be planted on any of these days.
 fn cause_of(plan: Plan, crop: Crop, days: [Day], week: Size) -> Cause {
-  proved require schedule.are_planting_days(days, crop, plan.farm.season, week)
+  proved require schedule.are_planting_days(
+    days,
+    crop,
+    Season { ..plan.farm.season, today: 0 },
+    week,
+  )
 
   if days.is_empty() { return :season }
+  if sowing_day(crop, days[0]) < plan.farm.season.today { return :too_late }
 
   // The latest planting has the shortest stay, and so the most room.
   in_bed = Span { first: days[0], last: plan.farm.season.box_day(week) }
@@ -34,9 +42,12 @@ fn cause_of(plan: Plan, crop: Crop, days: [Day], week: Size) -> Cause {
 }
 
 pub fn find(plan: Plan) -> List<Shortfall> {
+  // The sowing dates that have passed count too, to tell a box that's too soon from one out of
+  // season.
+  from_the_start = Season { ..plan.farm.season, today: 0 }
   var found = List<Shortfall>()
   for goal in plan.farm.goals {
-    for week, days in schedule.planting_days(goal.crop, plan.farm.season) {
+    for week, days in schedule.planting_days(goal.crop, from_the_start) {
       if boxes.promised(plan, goal.crop, week) >= goal.portions[week] { continue }
 
       cause = cause_of(plan, goal.crop, days, week)

@@ -55,10 +55,10 @@ pub fn sowing_day(crop: Crop, planted: Day) -> Day {
   if crop.seedlings is some(seedlings) { planted - seedlings.days } else { planted }
 }
 
-// The harvest window for this planting day, or none if it's too early to plant or yields nothing.
+// A new sowing's harvest window, or none if it's too early to start or plant, or yields nothing.
 pub fn window_for(crop: Crop, planted: Day, season: Season) -> Span? {
   if not season.field_opens <= planted < season.weather.size { return none }
-  if sowing_day(crop, planted) < 0 { return none }
+  if sowing_day(crop, planted) < season.today { return none }
   crop.growth.harvest_window(season.weather, planted)
 }
 

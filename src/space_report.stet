@@ -52,7 +52,7 @@ fn beds_text(plan: Plan) -> Text {
 
 fn greenhouse_text(plan: Plan) -> Text {
   season = plan.farm.season
-  days = List.filled_by(season.weather.size, day => day)
+  days = List.filled_by(season.weather.size - season.today, ahead => season.today + ahead)
   var rows: List<List<Text>> = [["Week of", "Trays in use"]]
   for week in days.chunks_by(day => season.date(day).monday()) {
     peak = peak_trays(plan.sowings, Span { first: week[0], last: week[week.size - 1] })

@@ -43,7 +43,7 @@ fn sowing_tasks(sown: Sowing, label: Str, farm: Farm) -> List<Task> {
 // The plan counts on these crops being gone when the grower said they would be.
 fn past_crop_tasks(farm: Farm) -> List<Task> {
   farm.beds.flat_map(bed => {
-    bed.history.filter(past => 0 <= past.cleared < farm.season.weather.size).map(past => Task {
+    bed.history.filter(past => past.cleared < farm.season.weather.size).map(past => Task {
       day: past.cleared,
       job: :clear,
       details: "{past.name} from {bed.name} {feet_text(past.feet)}",
@@ -67,6 +67,7 @@ fn all_tasks(plan: Plan) -> List<Task> {
     tasks.append(sowing_tasks(plan.sowings[at], label, plan.farm))
   }
 
+  tasks.retain(task => task.day >= plan.farm.season.today)
   tasks.sort_by(task => (task.day, Int(task.job)))
   tasks
 }
