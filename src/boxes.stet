@@ -21,7 +21,7 @@ pub fn promised(plan: Plan, crop: Crop, week: Size) -> Size {
   claim if result > 0 {
     any sowing in plan.sowings {
       sowing.crop.name == crop.name
-        and sowing.window.first <= plan.farm.season.first_box + 7 * week <= sowing.window.last
+        and rules.window_has(sowing, plan.farm.season.first_box + 7 * week)
     }
   }
 
@@ -45,7 +45,8 @@ pub spec fn ShareBox.is_in_season(self, plan: Plan, week: Int) -> Bool {
   every item in @items {
     item.portions == 0 or any sowing in plan.sowings {
       rules.is_ready(sowing, item.crop, day, day)
-        and item.crop.growth.allows(sowing.window, plan.farm.season.weather, sowing.in_bed.first)
+        and sowing.window is some(window)
+        and item.crop.growth.allows(window, plan.farm.season.weather, sowing.in_bed.first)
     }
   }
 }

@@ -4,6 +4,7 @@ import json { Json }
 import time
 import ./climate { Weather }
 import ./growth { Growth }
+import ./sowing { Sowing }
 import ./units { Amount, Count, Day, Span, max_count, max_day }
 
 pub data Farm {
@@ -14,6 +15,7 @@ pub data Farm {
   beds: List<Bed>,
   goals: List<Goal>,  // all that's wanted of each crop, in the order of the crops' first goals
   ranked_goals: List<Goal>,  // as the grower listed them, most important first
+  sown: List<Sowing> = [],  // the recorded sowings, as the grower listed them
 }
 
 // A goal above this one is for the same crop.

@@ -7,6 +7,8 @@ import unicode
 import ./climate { Climate }
 import ./farm { Bed, Crop, Family, Farm, Goal, Harvest, PastCrop, Season, Seedlings, are_merged }
 import ./growth { Growth }
+import ./rules
+import ./sown_list { SownEntry, read_sown }
 import ./units { Amount, Count, Span, max_count }
 
 pub data Mistake { message: Text }
@@ -31,6 +33,7 @@ data FarmEntry {
   crops: List<CropEntry>,
   goals: List<GoalEntry>,
   today: Date?,
+  sown: List<SownEntry>?,
 }
 
 data SeasonEntry { start: Date, field_opens: Date?, first_box: Date, last_box: Date }
@@ -44,7 +47,9 @@ data GoalEntry { crop: Name, portions: Count = 1, from: Date?, to: Date?, every_
 FarmEntry is Json
 
 pub fn parse(source: Str) -> Farm {
-  claim if succeeds { result.is_consistent() }
+  claim if succeeds {
+    result.is_consistent() and rules.are_sound_records(result.sown, result)
+  }
 
   file = json.decode_strict<FarmEntry>(source) catch e {
     fail Mistake { message: describe(e, source) }
@@ -54,7 +59,9 @@ pub fn parse(source: Str) -> Farm {
 }
 
 fn read_farm(file: FarmEntry) -> Farm {
-  claim if succeeds { result.is_consistent() }
+  claim if succeeds {
+    result.is_consistent() and rules.are_sound_records(result.sown, result)
+  }
 
   // The rotation is only as good as the history, so no bed or past crop is lost or altered.
   claim if succeeds {
@@ -68,12 +75,28 @@ fn read_farm(file: FarmEntry) -> Farm {
     }
   }
 
+  // Nor is a recorded sowing, or the day that it's planned from.
+  claim if succeeds {
+    result.sown.size == (file.sown else []).size and every at, sown in result.sown {
+      (file.sown else [])[at].describes(sown, result.beds, file.season.start)
+        and any entry in file.crops { file.describes_crop(entry, sown.crop) }
+    }
+  }
+
+  claim if succeeds {
+    result.season.today == time.days_between(file.season.start, file.today else file.season.start)
+  }
+
   claim if succeeds {
     (result.shares, result.variety, result.trays) == (file.shares, file.variety, file.trays)
   }
 
   if file.beds.size > max_count {
     fail Mistake { message: "beds: there can be at most {max_count}" }
+  }
+
+  if file.sown is not none and file.today is none {
+    fail Mistake { message: "sown: the file has to give today too" }
   }
 
   check_distinct("families", file.rest_years.keys())
@@ -84,7 +107,7 @@ fn read_farm(file: FarmEntry) -> Farm {
   crops = file.crops.map(crop => file.read_crop(crop))
   beds = file.beds.map(bed => file.read_bed(bed))
   ranked_goals = file.goals.map(goal => read_goal(goal, crops, whole_season, season.weeks))
-  Farm {
+  var farm = Farm {
     season,
     shares: file.shares,
     variety: file.variety,
@@ -93,6 +116,9 @@ fn read_farm(file: FarmEntry) -> Farm {
     goals: merge_goals(ranked_goals, season),
     ranked_goals,
   }
+
+  farm.sown = read_sown(file.sown else [], crops, farm)
+  farm
 }
 
 spec fn FarmEntry.describes_crop(self, entry: CropEntry, crop: Crop) -> Bool {

@@ -14,6 +14,19 @@ pub fn as_of(today: Str, source: Str) -> Text {
   source.replace(`"shares"`, "\"today\": \"{today}\", \"shares\"")
 }
 
+// A recorded sowing on some feet of the bed "North". Its dates are in 2027, and written as 05-04.
+pub fn recorded(crop: Str, in_bed: (Str, Str), feet: (Int, Int), portions: Int? = none) -> Text {
+  dates = "\"planted\": \"2027-{in_bed.0}\", \"cleared\": \"2027-{in_bed.1}\""
+  place = "\{\"bed\": \"North\", \"from_foot\": {feet.0}, \"to_foot\": {feet.1}}"
+  left = if portions is some(count) { ", \"portions\": {count}" } else { "" }
+  "\{\"crop\": \"{crop}\", {dates}, \"where\": [{place}]{left}}"
+}
+
+// A farm's file with a `today`, and the sowings that were recorded by then.
+pub fn with_sown(today: Str, sown: [Text], source: Str) -> Text {
+  as_of(today, source).replace(`"shares"`, "\"sown\": [{sown.join(", ")}], \"shares\"")
+}
+
 // The small farm's file with some of its text replaced.
 pub fn small_farm_with(edits: [(Str, Str)]) -> Text {
   var source: Text = small_farm
@@ -33,6 +46,7 @@ pub data GreensFarm {
   variety: Int = 1,
   rest_years: Int = 1,
   chard_per_foot: Int = 1,
+  chard_degree_days: Int = 200,
   kale_harvest_days: Int = 28,
 }
 
@@ -48,7 +62,7 @@ pub fn GreensFarm.source(self) -> Text {
       "crops": [
         \{
           "name": "chard", "family": "amaranth",
-          "growth": \{"base": 50, "degree_days": 200, "harvest_days": 28},
+          "growth": \{"base": 50, "degree_days": {@chard_degree_days}, "harvest_days": 28},
           "harvest": \{"picked": "weekly", "portions_per_foot": {@chard_per_foot}}
         },
         \{

@@ -1,6 +1,8 @@
 import server/scenarios { CommandResult, run_command, write_file }
 import ./boxes
-import ./fixtures { GreensFarm, as_of, chard, kale, small_farm, small_farm_with, two_chard }
+import ./fixtures {
+  GreensFarm, as_of, chard, kale, recorded, small_farm, small_farm_with, two_chard, with_sown,
+}
 
 fn with_tool(scene: fn()) {
   files: [(Str, [u8])] = [("farm.json", small_farm)]
@@ -382,6 +384,151 @@ test "the reports leave out what's before today" with scenarios {
         No trays are used.
 
         """,
+    }
+  })
+}
+
+test "a failed sowing gives nothing, and is replaced as soon as it can be" with scenarios {
+  with_tool(() => {
+    failed = recorded("kale", ("05-04", "05-24"), (1, 10))
+    farm = with_sown("2027-05-25", [failed], GreensFarm { feet: 20, goals: [kale] }.source())
+    expect run_command("plan -", input: farm) == CommandResult {
+      stdout: """
+        BOXES for 10 shares
+
+        Jun 3   0 crops  THIN  (empty)
+        Jun 10  0 crops  THIN  (empty)
+        Jun 17  1 crop         kale
+        Jun 24  1 crop         kale
+
+        Thin weeks, with fewer than 1 crop: 2 of 4
+
+        Goals that fall short:
+        kale  Jun 3 to Jun 10  too late to sow it
+
+        TASKS
+
+        Week of 2027-05-24
+          Fri May 28  sow         kale #2 in North feet 11-20
+
+        Week of 2027-05-31
+          Thu Jun 3   pack        10 boxes of 0 crops (THIN)
+
+        Week of 2027-06-07
+          Thu Jun 10  pack        10 boxes of 0 crops (THIN)
+
+        Week of 2027-06-14
+          Thu Jun 17  pick        kale #2, 10 portions from North feet 11-20
+          Thu Jun 17  pack        10 boxes of 1 crop
+
+        Week of 2027-06-21
+          Thu Jun 24  pick        kale #2, 10 portions from North feet 11-20
+          Thu Jun 24  pack        10 boxes of 1 crop
+          Thu Jun 24  clear       kale #2 from North feet 11-20
+
+        BEDS
+
+        Bed    Where       Sowing   In the bed        Harvest window
+        North  feet 1-10   kale #1  May 4 to May 24   May 24 to Jun 20
+        North  feet 11-20  kale #2  May 28 to Jun 24  Jun 17 to Jun 24
+
+        GREENHOUSE
+
+        No trays are used.
+
+        """,
+    }
+  })
+}
+
+test "a failed sowing's feet still have to rest" with scenarios {
+  with_tool(() => {
+    failed = `{"crop": "kale", "planted": "2027-05-04", "cleared": "2027-05-24", "where": [{"bed": "North"}]}`
+    farm = with_sown("2027-05-25", [failed], GreensFarm { feet: 10, goals: [kale] }.source())
+    expect run_command("boxes -", input: farm) == CommandResult {
+      stdout: """
+        BOXES for 10 shares
+
+        Jun 3   0 crops  THIN  (empty)
+        Jun 10  0 crops  THIN  (empty)
+        Jun 17  0 crops  THIN  (empty)
+        Jun 24  0 crops  THIN  (empty)
+
+        Thin weeks, with fewer than 1 crop: 4 of 4
+
+        Goals that fall short:
+        kale  Jun 3 to Jun 10   too late to sow it
+        kale  Jun 17 to Jun 24  the free bed space is resting from its family
+
+        """,
+    }
+  })
+}
+
+test "a recorded sowing holds its feet, though it has no goal and never ripens" with scenarios {
+  with_tool(() => {
+    slow = GreensFarm { feet: 10, goals: [kale], chard_degree_days: 900 }.source()
+    farm = with_sown("2027-05-10", [recorded("chard", ("05-01", "05-27"), (1, 10))], slow)
+    expect run_command("plan -", input: farm) == CommandResult {
+      stdout: """
+        BOXES for 10 shares
+
+        Jun 3   0 crops  THIN  (empty)
+        Jun 10  0 crops  THIN  (empty)
+        Jun 17  1 crop         kale
+        Jun 24  1 crop         kale
+
+        Thin weeks, with fewer than 1 crop: 2 of 4
+
+        Goals that fall short:
+        kale  Jun 3 to Jun 10  too little bed space
+
+        TASKS
+
+        Week of 2027-05-24
+          Thu May 27  clear       chard #1 from North feet 1-10
+          Fri May 28  sow         kale #1 in North feet 1-10
+
+        Week of 2027-05-31
+          Thu Jun 3   pack        10 boxes of 0 crops (THIN)
+
+        Week of 2027-06-07
+          Thu Jun 10  pack        10 boxes of 0 crops (THIN)
+
+        Week of 2027-06-14
+          Thu Jun 17  pick        kale #1, 10 portions from North feet 1-10
+          Thu Jun 17  pack        10 boxes of 1 crop
+
+        Week of 2027-06-21
+          Thu Jun 24  pick        kale #1, 10 portions from North feet 1-10
+          Thu Jun 24  pack        10 boxes of 1 crop
+          Thu Jun 24  clear       kale #1 from North feet 1-10
+
+        BEDS
+
+        Bed    Where      Sowing    In the bed        Harvest window
+        North  feet 1-10  chard #1  May 1 to May 27   none
+        North  feet 1-10  kale #1   May 28 to Jun 24  Jun 17 to Jun 24
+
+        GREENHOUSE
+
+        No trays are used.
+
+        """,
+    }
+  })
+}
+
+test "a recorded sowing that breaks a rest exits with 1" with scenarios {
+  with_tool(() => {
+    turnip = `{"crop": "turnip", "family": "brassica", "cleared": "2026-10-01", "from_foot": 10}`
+    source = GreensFarm { feet: 20, goals: [kale] }.source()
+      .replace(`"feet": 20`, "\"feet\": 20, \"history\": [{turnip}]")
+    farm = with_sown("2027-05-25", [recorded("kale", ("05-04", "06-24"), (1, 10))], source)
+    problem = `it breaks its family's rest, with the past crop "turnip" in bed "North"`
+    expect run_command("boxes -", input: farm) == CommandResult {
+      exit_code: 1,
+      stderr: "sowing: sown \"kale\", planted 2027-05-04: {problem}\n",
     }
   })
 }

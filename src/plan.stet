@@ -1,7 +1,7 @@
-// A season's sowings. `Plan.sow` is the only way to add one, `Plan.pick_more` picks more from one,
-// and `Plan.drop_needless` takes out those that others can stand in for. They keep the farm's rules
-// on whatever day they're asked to plant or pick. The scheduler only has to ask for no more than
-// the goals still lack.
+// A season's sowings, which begin as the recorded ones. `Plan.sow` is the only way to add one,
+// `Plan.pick_more` picks more from one, and `Plan.drop_needless` takes out those that others can
+// stand in for. They keep the farm's rules on whatever day they're asked to plant or pick. The
+// scheduler only has to ask for no more than the goals still lack.
 
 part proofs/plan
 
@@ -10,12 +10,27 @@ import ./rotation { Stay }
 import ./rules
 import ./sizing
 import ./sowing { Sowing, free_strips, peak_trays, positions_by_crop, sowing_day }
-import ./strips
+import ./strips { max_feet }
 import ./units { Day, Span, max_count, max_day }
 
 pub type Plan { pub readonly farm: Farm, pub readonly sowings: List<Sowing> }
   claim @farm.is_consistent()
-  claim every one in @sowings { rules.is_for_a_goal(one, @farm) }
+  claim @farm.sown.size <= @sowings.size
+  claim every at, one in @sowings {
+    if at < @farm.sown.size {
+      rules.keeps_to_record(one, @farm.sown[at], @farm.season)
+    } else {
+      rules.is_for_a_goal(one, @farm)
+        and rules.is_cleared_at_a_picking(one, @farm.season)
+        and not rules.starts_before_today(one.crop, one.in_bed.first, @farm.season)
+    }
+  }
+  claim every one in @sowings {
+    rules.is_for_a_goal(one, @farm) or rules.is_unwanted(one, @farm)
+  }
+  claim every one in @sowings {
+    one.portions.size == @farm.season.weeks and one.in_bed.last < @farm.season.weather.size
+  }
   claim every goal in @farm.goals { rules.stay_within_goal(@sowings, goal) }
   claim every one in @sowings { rules.lies_in_beds(one, @farm.beds) }
   claim every one in @sowings { strips.total_feet(one.strips) <= max_feet }
@@ -24,20 +39,16 @@ pub type Plan { pub readonly farm: Farm, pub readonly sowings: List<Sowing> }
     every j in 0..i { rules.respect_each_other(one, @sowings[j]) }
   }
   claim every one in @sowings { rules.starts_in_season(one, @farm.season) }
-  claim every one in @sowings {
-    not rules.starts_before_today(one.crop, one.in_bed.first, @farm.season)
-  }
   claim every one in @sowings { rules.is_picked_in_window(one, @farm.season) }
   claim every one in @sowings { rules.has_whole_window(one, @farm.season) }
-  claim every one in @sowings { rules.is_cleared_at_a_picking(one, @farm.season) }
   claim every one in @sowings { rules.yields_its_portions(one, @farm.shares) }
   claim every one in @sowings { rules.has_enough_cells(one) }
-  claim every day: Day { rules.trays_in_use(@sowings, day) <= @farm.trays }
+  claim rules.have_enough_trays(@sowings, @farm)
 
 pub fn Plan.new(take farm: Farm) -> Plan {
-  proved require farm.is_consistent()
+  proved require farm.is_consistent() and rules.are_sound_records(farm.sown, farm)
 
-  Plan { farm, sowings: [] }
+  Plan { sowings: farm.sown, farm }
 }
 
 // The farm has a goal for this crop, and each week's box is at least this far short of it.
@@ -58,8 +69,6 @@ pub spec fn Plan.lacks_in_week(self, crop: Crop, week: Size, wanted: Size) -> Bo
   }
 }
 
-const max_feet = max_count * max_count
-
 // The feet of bed that are free for this stay.
 pub fn Plan.bed_room(self, stay: Stay) -> Size {
   proved require stay.days.last <= max_day
@@ -72,7 +81,7 @@ pub fn Plan.bed_room(self, stay: Stay) -> Size {
 
 // The feet that the free trays can raise seedlings for, or none if the crop needs no trays.
 pub fn Plan.tray_room(self, crop: Crop, planted: Day) -> Size? {
-  proved require 0 <= planted <= max_day
+  proved require planted <= max_day and not rules.starts_before_today(crop, planted, @farm.season)
   claim never panics
   claim if crop.seedlings is some(seedlings) {
     result is some(feet) and every day in planted - seedlings.days..=planted {
@@ -273,18 +282,19 @@ fn Plan.may_stay_until(self, at: Size, day: Day, dropped: Size? = none) -> Bool 
   true
 }
 
-// The whole portions for each share that a sowing's feet yield.
+// The whole portions for each share that a sowing has to give.
 fn Plan.yield_per_share(self, at: Size) -> Size {
   proved require at < @sowings.size
   claim never panics
-  claim result == rules.whole_harvest(@sowings[at]) / @farm.shares
+  claim result == rules.harvest_left(@sowings[at]) / @farm.shares
 
   sown = @sowings[at]
   prove every n in 0..=sown.strips.size {
     0 <= sown.strips[..n].sum(strip => strip.length()) <= max_feet
   }
 
-  sizing.whole_portions(sown.crop.harvest, sown.feet()) / @farm.shares
+  harvest = sizing.whole_portions(sown.crop.harvest, sown.feet())
+  min(harvest, sown.portions_left else harvest) / @farm.shares
 }
 
 // How many more portions for each share a sowing could give this week's box, from the feet it has.
@@ -295,7 +305,7 @@ fn Plan.spare_portions(self, at: Size, week: Size) -> Size {
 
   sown = @sowings[at]
   day = @farm.season.box_day(week)
-  if not sown.window.has(day) { return 0 }
+  if not sown.is_in_window(day) or sown.is_finished(@farm.season) { return 0 }
 
   promised = match sown.crop.harvest.picked {
     :once => sown.portions.sum()
@@ -333,9 +343,10 @@ fn Plan.can_stand_in(self, kept: Size, dropped: Size) -> Bool {
 
   (sown, other) = (@sowings[kept], @sowings[dropped])
   if kept == dropped or sown.crop.name != other.crop.name { return false }
+  if dropped < @farm.sown.size or sown.is_finished(@farm.season) { return false }
 
   for week, portions in other.portions {
-    if portions > 0 and not sown.window.has(@farm.season.box_day(week)) { return false }
+    if portions > 0 and not sown.is_in_window(@farm.season.box_day(week)) { return false }
   }
 
   harvest = @yield_per_share(kept)
@@ -380,7 +391,7 @@ fn Plan.find_stand_in(self) -> (Size, Size)? {
   }
 
   by_crop = positions_by_crop(@sowings)
-  for dropped in reverse 0..@sowings.size {
+  for dropped in reverse @farm.sown.size..@sowings.size {
     invariant every later in dropped..@sowings.size {
       every kept in 0..@sowings.size { not rules.could_stand_in(@sowings, kept, later, @farm) }
     }

@@ -3,7 +3,7 @@
 
 import ./farm { Bed, Crop, Family, Farm, Goal, Season }
 import ./sowing { Sowing }
-import ./strips { are_apart, total_feet }
+import ./strips { are_apart, max_feet, total_feet }
 import ./units { Day, Span }
 
 pub spec fn lies_in_beds(sowing: Sowing, beds: [Bed]) -> Bool {
@@ -52,13 +52,16 @@ pub spec fn can_be_ready(crop: Crop, season: Season, planted: Day, week: Int) ->
     }
 }
 
+pub spec fn window_has(sowing: Sowing, day: Int) -> Bool {
+  sowing.window is some(window) and window.first <= day <= window.last
+}
+
 pub spec fn is_picked_in_window(sowing: Sowing, season: Season) -> Bool {
-  sowing.crop.growth.allows(sowing.window, season.weather, sowing.in_bed.first)
+  (sowing.window is not some(window)
+      or sowing.crop.growth.allows(window, season.weather, sowing.in_bed.first))
     and every week, portions in sowing.portions {
       day = season.first_box + 7 * week
-      if portions > 0 {
-        sowing.window.first <= day <= sowing.window.last and day <= sowing.in_bed.last
-      }
+      if portions > 0 { window_has(sowing, day) and day <= sowing.in_bed.last }
     }
 }
 
@@ -66,7 +69,7 @@ pub spec fn is_picked_in_window(sowing: Sowing, season: Season) -> Bool {
 pub spec fn has_whole_window(sowing: Sowing, season: Season) -> Bool {
   every other: Span {
     if sowing.crop.growth.allows(other, season.weather, sowing.in_bed.first) {
-      sowing.window.first <= other.first and other.last <= sowing.window.last
+      window_has(sowing, other.first) and window_has(sowing, other.last)
     }
   }
 }
@@ -83,8 +86,16 @@ pub spec fn whole_harvest(sowing: Sowing) -> Int {
   total_feet(sowing.strips) * sowing.crop.harvest.portions_per_foot.units / 100
 }
 
+// No more than its feet yield, and no more than the grower says that it has left.
+pub spec fn harvest_left(sowing: Sowing) -> Int {
+  claim 0 <= result <= whole_harvest(sowing)
+
+  left = sowing.portions_left else return whole_harvest(sowing)
+  min(left, whole_harvest(sowing))
+}
+
 pub spec fn yields_its_portions(sowing: Sowing, shares: Int) -> Bool {
-  harvested = whole_harvest(sowing)
+  harvested = harvest_left(sowing)
   match sowing.crop.harvest.picked {
     :once => sowing.portions.sum() * shares <= harvested
     :weekly => every portions in sowing.portions { portions * shares <= harvested }
@@ -105,9 +116,56 @@ pub spec fn trays_in_use(sowings: [Sowing], day: Int) -> Int {
   })
 }
 
+pub spec fn have_enough_trays(sowings: [Sowing], farm: Farm) -> Bool {
+  every day: Day {
+    day < farm.season.today or trays_in_use(sowings, day) <= farm.trays
+  }
+}
+
 // Its crop is one that the farm wants, with the same family and figures.
 pub spec fn is_for_a_goal(sowing: Sowing, farm: Farm) -> Bool {
-  sowing.portions.size == farm.season.weeks and any goal in farm.goals { goal.crop == sowing.crop }
+  any goal in farm.goals { goal.crop == sowing.crop }
+}
+
+// Its crop is one that no goal names, and nothing is picked from it.
+pub spec fn is_unwanted(sowing: Sowing, farm: Farm) -> Bool {
+  (every goal in farm.goals { goal.crop.name != sowing.crop.name })
+    and every portions in sowing.portions { portions == 0 }
+}
+
+// It was started before today and keeps the rules for one sowing, and nothing is picked from it
+// yet.
+pub spec fn is_sound_record(record: Sowing, farm: Farm) -> Bool {
+  starts_before_today(record.crop, record.in_bed.first, farm.season)
+    and starts_in_season(record, farm.season)
+    and record.in_bed.last < farm.season.weather.size
+    and lies_in_beds(record, farm.beds)
+    and total_feet(record.strips) <= max_feet
+    and respects_history(record, farm.beds)
+    and is_picked_in_window(record, farm.season)
+    and has_whole_window(record, farm.season)
+    and has_enough_cells(record)
+    and (is_for_a_goal(record, farm) or is_unwanted(record, farm))
+    and record.portions.size == farm.season.weeks
+    and every portions in record.portions { portions == 0 }
+}
+
+pub spec fn are_sound_records(records: [Sowing], farm: Farm) -> Bool {
+  have_enough_trays(records, farm) and every i, record in records {
+    is_sound_record(record, farm) and every j in 0..i { respect_each_other(record, records[j]) }
+  }
+}
+
+// It's the recorded sowing still. It may stay longer for a picking, unless it was cleared before
+// today.
+pub spec fn keeps_to_record(sowing: Sowing, record: Sowing, season: Season) -> Bool {
+  stays_longer = season.today <= record.in_bed.last < sowing.in_bed.last
+  sowing.crop == record.crop
+    and sowing.strips == record.strips
+    and sowing.portions_left == record.portions_left
+    and sowing.in_bed.first == record.in_bed.first
+    and (sowing.in_bed.last == record.in_bed.last
+      or (stays_longer and is_cleared_at_a_picking(sowing, season)))
 }
 
 // What one sowing puts in each share's box, of the crop with this name.
@@ -127,9 +185,9 @@ pub spec fn stay_within_goal(sowings: [Sowing], goal: Goal) -> Bool {
   every week, wanted in goal.portions { portions_in_box(sowings, goal.crop.name, week) <= wanted }
 }
 
-// Its feet yield enough for the other sowing's portions as well as its own.
+// It has enough for the other sowing's portions as well as its own.
 pub spec fn yields_for_both(sowing: Sowing, other: Sowing, shares: Int) -> Bool {
-  harvested = whole_harvest(sowing)
+  harvested = harvest_left(sowing)
   match sowing.crop.harvest.picked {
     :once => (sowing.portions.sum() + other.portions.sum()) * shares <= harvested
     :weekly => every week, portions in other.portions {
@@ -140,6 +198,7 @@ pub spec fn yields_for_both(sowing: Sowing, other: Sowing, shares: Int) -> Bool 
 
 // The sowing at `kept` could give all the portions of the one at `dropped` too: in its own window,
 // from its own feet, and by staying on them only while no third sowing needs them or their rest.
+// A recorded sowing is never dropped, and one that's finished stands in for none.
 pub spec fn could_stand_in(sowings: [Sowing], kept: Size, dropped: Size, farm: Farm) -> Bool {
   require kept < sowings.size and dropped < sowings.size
 
@@ -147,9 +206,11 @@ pub spec fn could_stand_in(sowings: [Sowing], kept: Size, dropped: Size, farm: F
   last = max(sowing.in_bed.last, other.in_bed.last)
   longer = Sowing { ..sowing, in_bed: Span { first: sowing.in_bed.first, last } }
   kept != dropped
+    and dropped >= farm.sown.size
+    and sowing.in_bed.last >= farm.season.today
     and sowing.crop.name == other.crop.name
     and (every week, portions in other.portions {
-      portions == 0 or sowing.window.first <= farm.season.first_box + 7 * week <= sowing.window.last
+      portions == 0 or window_has(sowing, farm.season.first_box + 7 * week)
     })
     and yields_for_both(sowing, other, farm.shares)
     and every at, third in sowings {
@@ -166,12 +227,13 @@ pub spec fn are_all_needed(sowings: [Sowing], farm: Farm) -> Bool {
 // On some day from `first` to `last`, it has this crop in its window and still in the bed.
 pub spec fn is_ready(sowing: Sowing, crop: Crop, first: Int, last: Int) -> Bool {
   sowing.crop == crop
-    and max(first, sowing.window.first) <= min(last, min(sowing.window.last, sowing.in_bed.last))
+    and sowing.window is some(window)
+    and max(first, window.first) <= min(last, min(window.last, sowing.in_bed.last))
 }
 
 // The whole portions of a crop that there are to pick on those days.
 pub spec fn ready_harvest(sowings: [Sowing], crop: Crop, first: Int, last: Int) -> Int {
-  sowings.sum(sowing => if is_ready(sowing, crop, first, last) { whole_harvest(sowing) } else { 0 })
+  sowings.sum(sowing => if is_ready(sowing, crop, first, last) { harvest_left(sowing) } else { 0 })
 }
 
 pub spec fn holds(sowing: Sowing, bed: Int, foot: Int, day: Int) -> Bool {

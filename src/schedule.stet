@@ -248,7 +248,7 @@ fn thinness(plan: Plan) -> (Int, Int) {
 
 // Follows the order of the grower's goals, unless putting variety first makes the boxes less thin.
 pub fn make_plan(farm: Farm) -> Plan {
-  proved require farm.is_consistent()
+  proved require farm.is_consistent() and rules.are_sound_records(farm.sown, farm)
   claim terminates
   claim never panics
   claim result.farm == farm

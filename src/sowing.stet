@@ -7,12 +7,18 @@ import ./units { Day, Span, max_count, max_day }
 
 pub data Sowing {
   crop: Crop,
-  in_bed: Span,  // from planting to the last picking, when it's cleared
-  window: Span,  // the days on which it can be picked
+  in_bed: Span,   // from planting to clearing
+  window: Span?,  // the days on which it can be picked. A recorded one may have none
   strips: List<Strip>,
   trays: Size,
-  portions: List<Size>,  // what it puts in each share's box, week by week
+  portions: List<Size>,         // what it puts in each share's box, week by week
+  portions_left: Size? = none,  // for all shares, if the grower recorded how many
 }
+
+pub fn Sowing.is_in_window(self, day: Day) -> Bool { @window is some(window) and window.has(day) }
+
+// It was picked out or it failed, and either way it gives nothing more.
+pub fn Sowing.is_finished(self, season: Season) -> Bool { @in_bed.last < season.today }
 
 pub fn Sowing.feet(self) -> Int {
   claim result == total_feet(@strips)
@@ -74,7 +80,10 @@ pub fn Sowing.trays_on(self, day: Day) -> Size {
 pub fn peak_trays(sowings: [Sowing], days: Span) -> Int {
   require days.last <= max_day
   proved require every sowing in sowings { sowing.in_bed.first >= 0 }
-  proved require every day: Day { sowings.sum(sowing => sowing.trays_on(day)) <= max_count }
+  proved require every day in days.first..=days.last {
+    sowings.sum(sowing => sowing.trays_on(day)) <= max_count
+  }
+
   claim never panics
   claim result == 0
     or any day in days.first..=days.last { sowings.sum(sowing => sowing.trays_on(day)) == result }

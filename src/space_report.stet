@@ -11,7 +11,7 @@ fn dates_text(season: Season, days: Span) -> Text {
   "{short_date(season, days.first)} to {short_date(season, days.last)}"
 }
 
-data Plot { feet: Span, in_bed: Span, window: Span, label: Text }
+data Plot { feet: Span, in_bed: Span, window: Span?, label: Text }
 
 fn plots_by_bed(plan: Plan) -> List<List<Plot>> {
   var by_bed = List.filled(plan.farm.beds.size, List<Plot>())
@@ -42,7 +42,7 @@ fn beds_text(plan: Plan) -> Text {
         feet_text(plot.feet),
         plot.label,
         dates_text(season, plot.in_bed),
-        dates_text(season, plot.window),
+        if plot.window is some(window) { dates_text(season, window) } else { "none" },
       ])
     }
   }

@@ -3,6 +3,9 @@
 import ./farm { Bed }
 import ./units { Count, Span, max_count }
 
+// No farm has more feet than this.
+pub const max_feet = max_count * max_count
+
 // `bed` is a position in the farm's beds, and feet count from 1.
 pub data Strip { bed: Size, feet: Span }
 

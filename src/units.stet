@@ -19,6 +19,12 @@ pub fn Span.length(self) -> Int { @last - @first + 1 }
 
 pub fn Span.has(self, point: Int) -> Bool { @first <= point <= @last }
 
+pub fn Span.meets(self, other: Span) -> Bool {
+  claim result == @overlaps(other)
+
+  max(@first, other.first) <= min(@last, other.last)
+}
+
 pub spec fn Span.overlaps(self, other: Span) -> Bool {
   @first <= other.last and other.first <= @last
 }

@@ -47,7 +47,7 @@ proof fn harvest_covers_weeks(plan: Plan, goal: Goal, first: Size, last: Size) {
 
   prove every one in plan.sowings {
     weeks.sum(week => rules.portions_from(one, name, week)) * plan.farm.shares
-      <= if rules.is_ready(one, goal.crop, from, to) { rules.whole_harvest(one) } else { 0 }
+      <= if rules.is_ready(one, goal.crop, from, to) { rules.harvest_left(one) } else { 0 }
   } by {
     if rules.is_ready(one, goal.crop, from, to) {
       prove one.portions[first..=last].sum() <= one.portions.sum()
@@ -73,7 +73,7 @@ proof fn harvest_covers_weeks(plan: Plan, goal: Goal, first: Size, last: Size) {
 proof fn harvests_add_up(plan: Plan, crop: Crop, from: Int, to: Int, given: fn(Sowing) -> Int) {
   require every one in plan.sowings {
     given(one) * plan.farm.shares
-      <= if rules.is_ready(one, crop, from, to) { rules.whole_harvest(one) } else { 0 }
+      <= if rules.is_ready(one, crop, from, to) { rules.harvest_left(one) } else { 0 }
   }
 
   claim plan.sowings.sum(given) * plan.farm.shares

@@ -1,0 +1,112 @@
+import ./farm_file
+import ./fixtures { recorded, small_farm, small_farm_with, with_sown }
+
+// The small farm's kale has 28 days in the greenhouse, at 16 feet to a tray.
+fn kale(planted: Str, feet: (Int, Int)) -> Text { recorded("kale", (planted, "06-24"), feet) }
+
+fn mistake(sown: [Text], edits: [(Str, Str)] = []) -> Text {
+  _ = farm_file.parse(with_sown("2027-05-01", sown, small_farm_with(edits))) catch e {
+    return e.message
+  }
+
+  "no mistake"
+}
+
+test "a recorded sowing has its window and its trays, and the whole bed unless it says" {
+  entry = `{"crop": "kale", "planted": "2027-05-04", "cleared": "2027-06-10", "where": [{"bed": "North"}]}`
+  sown = farm_file.parse(with_sown("2027-05-01", [entry], small_farm)).sown[0]
+  expect sown.in_bed == Span { first: 64, last: 101 }
+  expect sown.window == Span { first: 94, last: 115 }
+  expect sown.strips == [Strip { bed: 0, feet: Span { first: 1, last: 40 } }] and sown.trays == 3
+}
+
+test "sown needs a today, even if it's empty" {
+  expect farm_file.parse(small_farm_with([(`"shares"`, `"sown": [], "shares"`)])) fails Mistake {
+    message: "sown: the file has to give today too",
+  }
+}
+
+test "an entry has a known crop, and feet in a known bed" {
+  expect mistake([recorded("Kale", ("05-04", "06-24"), (1, 5))])
+    == `sown "Kale", planted 2027-05-04: it isn't in crops`
+
+  place = `{"bed": "North", "from_foot": 1, "to_foot": 5}`
+  (places, problem) = each(
+    ("", "it has no feet"),
+    (`{"bed": "South"}`, `bed "South" isn't in beds`),
+    (
+      `{"bed": "North", "from_foot": 0}`,
+      `feet 0 to 40 aren't a part of the 40 feet of bed "North"`,
+    ),
+    (`{"bed": "North", "to_foot": 41}`, `feet 1 to 41 aren't a part of the 40 feet of bed "North"`),
+    (
+      `{"bed": "North", "from_foot": 41}`,
+      `feet 41 to 40 aren't a part of the 40 feet of bed "North"`,
+    ),
+    (
+      `{"bed": "North", "to_foot": 5}, {"bed": "North", "from_foot": 5}`,
+      `it lists a foot of bed "North" twice`,
+    ),
+  )
+  expect mistake([kale("05-04", (1, 5)).replace(place, places)])
+    == "sown \"kale\", planted 2027-05-04: {problem}"
+}
+
+test "an entry is started in the season and before today, and cleared by last_box" {
+  (crop, in_bed, problem) = each(
+    ("radish", ("04-30", "04-30"), "no mistake"),
+    ("radish", ("05-01", "06-24"), "it isn't started before today"),
+    ("kale", ("05-28", "06-24"), "no mistake"),
+    ("kale", ("05-29", "06-24"), "it isn't started before today"),
+    ("kale", ("03-29", "06-24"), "no mistake"),
+    ("kale", ("03-28", "06-24"), "it's started before the season's start"),
+    ("radish", ("03-10", "06-24"), "no mistake"),
+    ("radish", ("03-09", "06-24"), "it's planted before field_opens"),
+    ("radish", ("04-30", "04-29"), "it's cleared before it's planted"),
+    ("radish", ("04-30", "06-25"), "it's cleared after last_box"),
+  )
+  opens = (`"start"`, `"field_opens": "2027-03-10", "start"`)
+  expect mistake([recorded(crop, in_bed, (1, 5))], [opens]).ends_with(problem)
+}
+
+test "an entry has no more portions left than its feet yield" {
+  expect mistake([recorded("kale", ("05-04", "06-24"), (1, 9), each(0, 5))]) == "no mistake"
+  expect mistake([recorded("kale", ("05-04", "06-24"), (1, 9), 6)])
+    == `sown "kale", planted 2027-05-04: it has 6 portions, but its feet yield 5`
+}
+
+test "an entry keeps off a past crop's feet and their rest" {
+  (crop, family, cleared, problem) = each(
+    ("leek", "allium", "2027-05-03", "no mistake"),
+    ("leek", "allium", "2027-05-04", `it shares a foot with the past crop "leek" in bed "North"`),
+    ("turnip", "brassica", "2025-05-02", "no mistake"),
+    (
+      "turnip",
+      "brassica",
+      "2025-05-03",
+      `it breaks its family's rest, with the past crop "turnip" in bed "North"`,
+    ),
+  )
+  past = "\"crop\": \"{crop}\", \"family\": \"{family}\", \"cleared\": \"{cleared}\""
+  history = "[\{{past}, \"from_foot\": 10}]"
+  expect mistake([kale("05-04", (1, 10))], [("[]", history)]).ends_with(problem)
+  expect mistake([kale("05-04", (1, 9))], [("[]", history)]) == "no mistake"
+}
+
+test "entries keep off each other's feet and their rest, in whichever order they're listed" {
+  radish = recorded("radish", ("04-01", "05-03"), (10, 20))
+  expect mistake([radish, kale("05-03", (1, 10))])
+    == `sown "kale", planted 2027-05-03: it shares a foot with the "radish" planted 2027-04-01`
+  expect mistake([kale("05-04", (1, 10)), radish])
+    == `sown "radish", planted 2027-04-01: it breaks its family's rest, with the "kale" planted 2027-05-04`
+  expect mistake([radish, kale("05-03", (1, 9))]) == "no mistake"
+  expect mistake([radish, kale("05-04", (1, 10))], [(`"brassica": 2`, `"brassica": 0`)])
+    == "no mistake"
+}
+
+test "only the trays that are in use from today on have to be there" {
+  one_tray = [(`"trays": 4`, `"trays": 1`)]
+  expect mistake([kale("04-30", (1, 24)), kale("05-04", (25, 40))], one_tray) == "no mistake"
+  expect mistake([kale("05-01", (1, 16)), kale("05-04", (25, 40))], one_tray)
+    == `sown "kale", planted 2027-05-04: it brings the trays in use to 2, and the greenhouse has 1`
+}
