@@ -532,3 +532,155 @@ test "a recorded sowing that breaks a rest exits with 1" with scenarios {
     }
   })
 }
+
+test "a recorded sowing gives the whole portions that it has left, and stays for them"
+    with scenarios {
+  with_tool(() => {
+    radish = recorded("radish", ("05-09", "06-10"), (1, 5), portions: 25)
+    greens = GreensFarm { feet: 20, goals: [`{"crop": "radish"}`] }
+    farm = with_sown("2027-06-04", [radish], greens.source())
+    expect run_command("plan -", input: farm) == CommandResult {
+      stdout: """
+        BOXES for 10 shares
+
+        Jun 10  1 crop         radish
+        Jun 17  1 crop         radish
+        Jun 24  0 crops  THIN  (empty)
+
+        Thin weeks, with fewer than 1 crop: 1 of 3
+
+        Goals that fall short:
+        radish  Jun 24  too late to sow it
+
+        TASKS
+
+        Week of 2027-06-07
+          Thu Jun 10  pick        radish #1, 10 portions from North feet 1-5
+          Thu Jun 10  pack        10 boxes of 1 crop
+
+        Week of 2027-06-14
+          Thu Jun 17  pick        radish #1, 10 portions from North feet 1-5
+          Thu Jun 17  pack        10 boxes of 1 crop
+          Thu Jun 17  clear       radish #1 from North feet 1-5
+
+        Week of 2027-06-21
+          Thu Jun 24  pack        10 boxes of 0 crops (THIN)
+
+        BEDS
+
+        Bed    Where     Sowing     In the bed       Harvest window
+        North  feet 1-5  radish #1  May 9 to Jun 17  Jun 3 to Jun 24
+
+        GREENHOUSE
+
+        No trays are used.
+
+        """,
+    }
+  })
+}
+
+test "recorded seedlings hold their trays, which are shown from today on" with scenarios {
+  with_tool(() => {
+    seedlings = `"seedlings": {"cells_per_foot": 1, "cells_per_tray": 10, "days":`
+    source = GreensFarm {
+      feet: 30,
+      goals: [chard, `{"crop": "kale", "to": "2027-06-10"}`],
+    }.source()
+      .replace(`"variety"`, `"trays": 1, "variety"`)
+      .replace(`"name": "chard",`, "\"name\": \"chard\", {seedlings} 7},")
+      .replace(`"name": "kale",`, "\"name\": \"kale\", {seedlings} 14},")
+    farm = with_sown("2027-05-12", [recorded("kale", ("05-20", "06-10"), (1, 10))], source)
+    expect run_command("plan -", input: farm) == CommandResult {
+      stdout: """
+        BOXES for 10 shares
+
+        Jun 3   0 crops  THIN  (empty)
+        Jun 10  1 crop         kale
+        Jun 17  1 crop         chard
+        Jun 24  1 crop         chard
+
+        Thin weeks, with fewer than 1 crop: 1 of 4
+
+        Goals that fall short:
+        chard  Jun 3   too late to sow it
+        chard  Jun 10  too few greenhouse trays
+        kale   Jun 3   no sowing date has it ready then
+
+        TASKS
+
+        Week of 2027-05-17
+          Thu May 20  transplant  kale #1 to North feet 1-10
+          Fri May 21  start       chard #1 in 1 tray of 10, to go out on May 28
+
+        Week of 2027-05-24
+          Fri May 28  transplant  chard #1 to North feet 11-20
+
+        Week of 2027-05-31
+          Thu Jun 3   pack        10 boxes of 0 crops (THIN)
+
+        Week of 2027-06-07
+          Thu Jun 10  pick        kale #1, 10 portions from North feet 1-10
+          Thu Jun 10  pack        10 boxes of 1 crop
+          Thu Jun 10  clear       kale #1 from North feet 1-10
+
+        Week of 2027-06-14
+          Thu Jun 17  pick        chard #1, 10 portions from North feet 11-20
+          Thu Jun 17  pack        10 boxes of 1 crop
+
+        Week of 2027-06-21
+          Thu Jun 24  pick        chard #1, 10 portions from North feet 11-20
+          Thu Jun 24  pack        10 boxes of 1 crop
+          Thu Jun 24  clear       chard #1 from North feet 11-20
+
+        BEDS
+
+        Bed    Where       Sowing    In the bed        Harvest window
+        North  feet 1-10   kale #1   May 20 to Jun 10  Jun 9 to Jun 24
+        North  feet 11-20  chard #1  May 28 to Jun 24  Jun 17 to Jun 24
+
+        GREENHOUSE
+
+        Week of     Trays in use
+        2027-05-10        1 of 1
+        2027-05-17        1 of 1
+        2027-05-24        1 of 1
+
+        """,
+    }
+  })
+}
+
+test "the recorded sowing that's cleared soonest is picked first" with scenarios {
+  with_tool(() => {
+    sown = [
+      recorded("kale", ("05-14", "06-24"), (11, 20)),
+      recorded("kale", ("05-04", "06-10"), (1, 10)),
+    ]
+    farm = with_sown("2027-06-03", sown, GreensFarm { feet: 30, goals: [kale] }.source())
+    expect run_command("tasks -", input: farm) == CommandResult {
+      stdout: """
+        TASKS
+
+        Week of 2027-05-31
+          Thu Jun 3   pick        kale #1, 10 portions from North feet 1-10
+          Thu Jun 3   pack        10 boxes of 1 crop
+
+        Week of 2027-06-07
+          Thu Jun 10  pick        kale #1, 10 portions from North feet 1-10
+          Thu Jun 10  pack        10 boxes of 1 crop
+          Thu Jun 10  clear       kale #1 from North feet 1-10
+
+        Week of 2027-06-14
+          Thu Jun 17  pick        kale #2, 10 portions from North feet 11-20
+          Thu Jun 17  pack        10 boxes of 1 crop
+
+        Week of 2027-06-21
+          Thu Jun 24  pick        kale #2, 10 portions from North feet 11-20
+          Thu Jun 24  pack        10 boxes of 1 crop
+          Thu Jun 24  clear       kale #2 from North feet 11-20
+
+        """,
+    }
+  })
+}

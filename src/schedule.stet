@@ -97,13 +97,40 @@ fn pick_spare_portions(edit plan: Plan, goal: Goal) {
   }
 }
 
+// The order to draw on recorded sowings for a box on this day. Those that are due to be in the bed
+// come first, soonest cleared first, and those that would have to stay longer all tie for last.
+fn picking_order(in_bed: Span, day: Day) -> Day {
+  if in_bed.last >= day { in_bed.last } else { Int.max_value() }
+}
+
+// Gives this goal's boxes, earliest first, whatever the crop's recorded sowings can spare.
+fn draw_on_recorded(edit plan: Plan, goal: Goal) {
+  proved require goal.is_within(plan.farm.goals)
+  claim plan.farm == old plan.farm and plan.progress() >= (old plan).progress()
+
+  recorded = List
+    .filled_by(plan.farm.sown.size, at => at)
+    .filter(at => plan.sowings[at].crop.name == goal.crop.name)
+  for week in 0..goal.portions.size {
+    day = plan.farm.season.box_day(week)
+    for at in recorded.sorted_by(one => picking_order(plan.sowings[one].in_bed, day)) {
+      wanted = missing(plan, goal, week)
+      if wanted == 0 { break }
+      plan.pick_more(at, week, wanted)
+    }
+  }
+}
+
 // Gives a goal all the room that it can use, and the crop's sowings that can stay for it.
 fn fill_goal(edit plan: Plan, farm: Farm, rank: Size) {
   proved require plan.farm == farm and rank < farm.ranked_goals.size
   claim plan.farm == farm and plan.progress() >= (old plan).progress()
 
-  // What was sown for the crop's goals above this one may be enough for it too.
+  // This waits for the goal's turn, or it could take portions or feet from the goals above it.
   goal = farm.ranked_goals[rank]
+  draw_on_recorded(edit plan, goal)
+
+  // What was sown for the crop's goals above this one may be enough for it too.
   if farm.is_later_goal(rank) { pick_spare_portions(edit plan, goal) }
 
   for week, days in planting_days(goal.crop, farm.season) { fill_week(edit plan, goal, days, week) }
@@ -148,6 +175,11 @@ fn fill_first_goals(edit plan: Plan, farm: Farm) -> Size {
   }
 
   farm.ranked_goals.size
+}
+
+// The goal, with no more than one portion in any box.
+fn single_portions(goal: Goal) -> Goal {
+  Goal { ..goal, portions: goal.portions.map(portions => min(portions, 1)) }
 }
 
 // A way to add one more crop to a week's box. Its goal asks for single portions.
@@ -196,7 +228,7 @@ fn choices_by_week(farm: Farm) -> List<List<Choice>> {
 
   var by_week = List.filled(farm.season.weeks, List<Choice>())
   for goal in farm.goals {
-    single = Goal { ..goal, portions: goal.portions.map(portions => min(portions, 1)) }
+    single = single_portions(goal)
     days_by_week = planting_days(goal.crop, farm.season)
     for week, days in days_by_week {
       if goal.portions[week] == 0 or days.is_empty() { continue }
@@ -216,6 +248,8 @@ fn choices_by_week(farm: Farm) -> List<List<Choice>> {
 fn fill_for_variety(edit plan: Plan, farm: Farm) {
   proved require plan.farm == farm
   claim plan.farm == farm
+
+  for goal in farm.goals { draw_on_recorded(edit plan, single_portions(goal)) }
 
   var choices = choices_by_week(farm)
   for variety in 1..=min(farm.variety, farm.goals.size) {

@@ -1,5 +1,5 @@
 import ./farm_file
-import ./fixtures { GreensFarm, small_farm_with }
+import ./fixtures { GreensFarm, recorded, small_farm_with, with_sown }
 
 fn plan_with(edits: [(Str, Str)]) -> Plan { make_plan(farm_file.parse(small_farm_with(edits))) }
 
@@ -219,4 +219,92 @@ test "what's sown for a later goal can stand in for an earlier goal's sowing" {
   goals: List<Text> = [`{"crop": "chard", "from": "2027-06-24"}`, `{"crop": "chard"}`]
   expect outline(make_plan(farm_file.parse(GreensFarm { feet: 20, goals }.source())))
     == ["chard 13-54 on 11-20"]
+}
+
+fn replan(today: Str, sown: [Text], farm: GreensFarm) -> Plan {
+  make_plan(farm_file.parse(with_sown(today, sown, farm.source())))
+}
+
+// What each sowing gives a share, week by week.
+fn pickings(plan: Plan) -> List<List<Size>> { plan.sowings.map(sown => copy sown.portions) }
+
+const kale_farm = GreensFarm { feet: 40, goals: [`{"crop": "kale"}`] }
+const radish_farm = GreensFarm { feet: 40, goals: [`{"crop": "radish"}`] }
+
+test "recorded sowings that have to stay longer are drawn on last, and by the list" {
+  sown = [
+    recorded("radish", ("05-09", "06-02"), (1, 2)),
+    recorded("radish", ("05-09", "06-01"), (3, 4)),
+    recorded("radish", ("05-09", "06-24"), (5, 6)),
+    recorded("radish", ("05-09", "06-24"), (7, 8)),
+  ]
+  expect pickings(replan("2027-06-01", sown, radish_farm))
+    == [[0, 0, 1, 0], [0, 0, 0, 1], [1, 0, 0, 0], [0, 1, 0, 0]]
+}
+
+test "a recorded sowing may stay longer unless it was cleared before today" {
+  (today, given) = each(("2027-06-01", 1), ("2027-06-02", 0))
+  plan = replan(today, [recorded("kale", ("05-14", "06-01"), (1, 10))], kale_farm)
+  expect plan.sowings[0].portions == [given, given, given, given]
+}
+
+test "a recorded sowing doesn't stay on feet that another recorded one needs" {
+  // The chard is still in its trays.
+  source = kale_farm.source()
+    .replace(`"variety"`, `"trays": 1, "variety"`)
+    .replace(
+      `"name": "chard",`,
+      `"name": "chard", "seedlings": {"days": 28, "cells_per_foot": 1, "cells_per_tray": 10},`,
+    )
+  sown = [
+    recorded("kale", ("05-14", "06-03"), (1, 10)),
+    recorded("chard", ("06-17", "06-24"), (10, 10)),
+  ]
+  plan = make_plan(farm_file.parse(with_sown("2027-06-01", sown, source)))
+  expect plan.sowings[0].portions == [1, 1, 0, 0]
+}
+
+test "what recorded sowings have left isn't pooled" {
+  sown = [
+    recorded("kale", ("05-14", "06-24"), (1, 10), portions: 9),
+    recorded("kale", ("05-14", "06-24"), (11, 20), portions: 9),
+  ]
+  expect boxed(replan("2027-06-03", sown, kale_farm), "kale") == [0, 0, 0, 1]
+}
+
+test "a recorded sowing is neither dropped nor cleared early when another could do for both" {
+  sown = [
+    recorded("kale", ("05-14", "06-24"), (1, 20)),
+    recorded("kale", ("05-14", "06-24"), (21, 30)),
+  ]
+  plan = replan("2027-06-03", sown, kale_farm)
+  expect outline(plan) == ["kale 13-54 on 1-20", "kale 13-54 on 21-30"]
+  expect pickings(plan) == [[1, 1, 1, 1], [0, 0, 0, 0]]
+}
+
+test "a new sowing serves no box that a recorded one can" {
+  // There's still time to sow for every box, and the recorded kale's window ends on June 18.
+  plan = replan("2027-05-03", [recorded("kale", ("05-02", "05-30"), (1, 10))], kale_farm)
+  expect pickings(plan) == [[1, 1, 1, 0], [0, 0, 0, 1]]
+}
+
+test "a lower goal doesn't keep a recorded sowing on feet that a higher one needs" {
+  sown = [recorded("kale", ("05-01", "05-27"), (1, 10))]
+  late_chard = `{"crop": "chard", "from": "2027-06-17"}`
+  goals: List<Text> = [late_chard, `{"crop": "kale", "from": "2027-06-17", "to": "2027-06-17"}`]
+  plan = replan("2027-05-20", sown, GreensFarm { feet: 10, goals })
+  expect (boxed(plan, "chard"), boxed(plan, "kale")) == ([0, 0, 1, 1], [0, 0, 0, 0])
+}
+
+test "nor does it use up a recorded sowing that a higher one needs" {
+  sown = [recorded("radish", ("05-09", "06-24"), (1, 2))]
+  goals: List<Text> = [`{"crop": "radish", "from": "2027-06-24"}`, `{"crop": "radish"}`]
+  plan = replan("2027-06-03", sown, GreensFarm { feet: 2, goals })
+  expect boxed(plan, "radish") == [0, 0, 0, 1]
+}
+
+test "with variety first, a recorded sowing is spread over the boxes before any is sown" {
+  sown = [recorded("radish", ("05-09", "06-03"), (1, 5))]
+  farm = GreensFarm { feet: 5, goals: [`{"crop": "radish", "portions": 2}`] }
+  expect pickings(replan("2027-05-10", sown, farm)) == [[1, 1, 1, 1]]
 }
