@@ -684,3 +684,36 @@ test "the recorded sowing that's cleared soonest is picked first" with scenarios
     }
   })
 }
+
+test "on April 14 the example has six sowings to record" with scenarios {
+  with_tool(() => {
+    run = run_command("record - 2027-04-14", input: example_farm)
+    expect run.exit_code == 0 and run.stdout.count("planted") == 6
+    expect run.stdout.contains(
+      `{"crop": "kale", "planted": "2027-04-24", "cleared": "2027-06-24", `
+        + `"where": [{"bed": "South 4", "from_foot": 1, "to_foot": 50}]}`
+    )
+    expect run_command("plan -", input: run.stdout).exit_code == 0
+  })
+}
+
+test "record exits with 2 for a date that can't be today, and with 1 for a mistake in the farm"
+    with scenarios {
+  with_tool(() => {
+    sown = [recorded("kale", ("05-04", "06-24"), (1, 10))]
+    farm = with_sown("2027-05-25", sown, GreensFarm { feet: 20, goals: [kale] }.source())
+    (date, problem) = each(
+      ("2027-04-30", "is before the season's start"),
+      ("2027-05-24", "is before the farm file's today"),
+      ("2027-06-25", "is after the season's last box"),
+    )
+    expect run_command("record - {date}", input: farm)
+      == CommandResult { exit_code: 2, stderr: "sowing: {date} {problem}\n" }
+    for malformed in ["", "June", "2027-06-31", "2027-6-1"] {
+      expect run_command("record - {malformed}", input: farm).exit_code == 2
+    }
+
+    expect run_command("record - 2027-05-25", input: farm).exit_code == 0
+    expect run_command("record - 2027-05-25", input: "[]").exit_code == 1
+  })
+}

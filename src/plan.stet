@@ -293,8 +293,7 @@ fn Plan.yield_per_share(self, at: Size) -> Size {
     0 <= sown.strips[..n].sum(strip => strip.length()) <= max_feet
   }
 
-  harvest = sizing.whole_portions(sown.crop.harvest, sown.feet())
-  min(harvest, sown.portions_left else harvest) / @farm.shares
+  sown.harvest_left() / @farm.shares
 }
 
 // How many more portions for each share a sowing could give this week's box, from the feet it has.

@@ -2,6 +2,7 @@
 
 import ./farm { Bed, Crop, Season }
 import ./rotation { Stay }
+import ./sizing
 import ./strips { Strip, are_apart, could_be_feet, total_feet }
 import ./units { Day, Span, max_count, max_day }
 
@@ -24,6 +25,12 @@ pub fn Sowing.feet(self) -> Int {
   claim result == total_feet(@strips)
 
   @strips.sum(strip => strip.length())
+}
+
+// The whole portions that it has for all shares, before this plan picks any.
+pub fn Sowing.harvest_left(self) -> Size {
+  harvest = sizing.whole_portions(@crop.harvest, @feet())
+  min(harvest, @portions_left else harvest)
 }
 
 pub fn Sowing.stay(self) -> Stay { Stay { family: @crop.family, days: @in_bed } }

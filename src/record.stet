@@ -1,0 +1,64 @@
+// Writes the farm file again for a later day, with the sowings that its plan has started by then.
+
+import json
+import time { Date }
+import ./plan { Plan }
+import ./sowing { Sowing, sowing_day }
+import ./units { Day }
+
+// What it has left for all shares on this day, or none if that's still its feet's weekly yield.
+fn portions_left(plan: Plan, sown: Sowing, today: Day) -> Size? {
+  if sown.crop.harvest.picked is :weekly { return sown.portions_left }
+
+  var left = sown.harvest_left()
+  for week, portions in sown.portions {
+    if plan.farm.season.box_day(week) < today { left -= portions * plan.farm.shares }
+  }
+
+  left
+}
+
+// The recorded sowings keep their order, which breaks ties, and the new ones follow by date.
+fn started_before(plan: Plan, today: Day) -> List<Sowing> {
+  recorded = plan.farm.sown.size
+  new = plan.sowings[recorded..].filter(sown => sowing_day(sown.crop, sown.in_bed.first) < today)
+  plan.sowings[..recorded] + new.sorted_by(sown => sown.in_bed.first)
+}
+
+fn entry_text(plan: Plan, sown: Sowing, today: Day) -> Text {
+  season = plan.farm.season
+  places = sown.strips.map(strip => {
+    bed = json.quote(plan.farm.beds[strip.bed].name)
+    "\{\"bed\": {bed}, \"from_foot\": {strip.feet.first}, \"to_foot\": {strip.feet.last}}"
+  })
+
+  var fields: List<Text> = [
+    "\"crop\": {json.quote(sown.crop.name)}",
+    "\"planted\": \"{season.date(sown.in_bed.first)}\"",
+    "\"cleared\": \"{season.date(sown.in_bed.last)}\"",
+    "\"where\": [{places.join(", ")}]",
+  ]
+  if portions_left(plan, sown, today) is some(left) { fields.push("\"portions\": {left}") }
+  "\{{fields.join(", ")}}"
+}
+
+// Every field but today and sown, with its value laid out as the grower had it.
+fn other_fields(source: Str) -> List<Text> {
+  file = json.parse(source)
+  var fields = List<Text>()
+  for field in file.root().entries() {
+    if field.name is "today" | "sown" { continue }
+    fields.push("{json.quote(field.name)}: {field.value.raw().text()}")
+  }
+
+  fields
+}
+
+// `source` is the file that the plan's farm was read from.
+pub fn farm_text(source: Str, plan: Plan, today: Day) -> Text {
+  lines = started_before(plan, today).map(sown => "\n    {entry_text(plan, sown, today)}")
+  var fields = other_fields(source) catch e { panic("the file was read once already: {e}") }
+  fields.push("\"today\": \"{plan.farm.season.date(today)}\"")
+  fields.push(if lines.is_empty() { "\"sown\": []" } else { "\"sown\": [{lines.join(",")}\n  ]" })
+  "\{\n  {fields.join(",\n  ")}\n}\n"
+}

@@ -1,0 +1,94 @@
+import ./farm_file
+import ./fixtures { GreensFarm, kale, recorded, small_farm, small_farm_with, with_sown }
+import ./schedule
+import ./wording
+
+fn plan_of(source: Str) -> Plan { schedule.make_plan(farm_file.parse(source)) }
+
+fn record_on(date: Str, source: Str) -> Text {
+  plan = plan_of(source)
+  today = plan.farm.season.as_of(Date.parse(date) else panic("it's a date")).today
+  farm_text(source, plan, today)
+}
+
+fn entries_in(source: Str) -> List<Text> {
+  source.lines()
+    .filter(line => line.contains("planted"))
+    .map(line => "{line.trim().trim_suffix(",")}")
+}
+
+test "the grower's file is kept as it's written, and gains a line for each sowing" {
+  expect record_on("2027-06-04", small_farm) == small_farm.trim_suffix("\n}\n") + """
+    ,
+      "today": "2027-06-04",
+      "sown": [
+        {recorded("kale", ("05-04", "06-24"), (1, 17))},
+        {recorded("radish", ("05-09", "06-10"), (18, 24), portions: 11)},
+        {recorded("radish", ("05-23", "06-24"), (25, 31), portions: 21)}
+      ]
+    }
+
+    """
+}
+
+test "a sowing is recorded from the day after its seed is sown" {
+  expect record_on("2027-04-06", small_farm).ends_with("\"sown\": []\n}\n")
+  expect entries_in(record_on("2027-04-07", small_farm))
+    == [recorded("kale", ("05-04", "06-24"), (1, 17))]
+}
+
+test "recording again takes off only what was picked since, and has the plan's clearing dates" {
+  sown = [
+    recorded("radish", ("05-09", "06-10"), (1, 5), portions: 35),
+    recorded("kale", ("05-01", "05-20"), (6, 10)),
+    recorded("kale", ("05-14", "06-10"), (11, 30), portions: 12),
+  ]
+  source = with_sown(
+    "2027-06-04",
+    sown,
+    GreensFarm { feet: 30, goals: [kale, `{"crop": "radish"}`] }.source(),
+  )
+  expect entries_in(record_on("2027-06-17", source)) == [
+    recorded("radish", ("05-09", "06-24"), (1, 5), portions: 25),
+    recorded("kale", ("05-01", "05-20"), (6, 10)),
+    recorded("kale", ("05-14", "06-24"), (11, 30), portions: 12),
+  ]
+}
+
+test "odd names, a byte-order mark and millions of portions are read back" {
+  source = small_farm_with([
+    ("North", `N\"o\\rd é`),
+    (`"shares": 10`, `"today": null, "sown": null, "shares": 1000000`),
+    (`"feet": 40`, `"feet": 1000000`),
+  ])
+  farm = farm_file.parse(record_on("2027-05-24", "\u{FEFF}" + source))
+  expect farm.beds[0].name == `N"o\rd é` and farm.sown[0].portions_left == 2_000_001
+}
+
+type SeasonDay = Int where 0 <= it <= 115
+type BedFeet = Int where 1 <= it <= 60
+
+test "what's recorded on any two days is accepted, and each sowing keeps its number" (
+  days: (SeasonDay, SeasonDay),
+  feet: BedFeet,
+  has_rest: Bool,
+) {
+  var source = small_farm_with([
+    (`"feet": 40`, "\"feet\": {feet}"),
+    (`"brassica": 2`, if has_rest { `"brassica": 2` } else { `"brassica": 0` }),
+    (`{"crop": "radish"}`, `{"crop": "radish"}, {"crop": "radish", "portions": 2}`),
+  ])
+
+  for today in [days.0, days.1].sorted() {
+    before = plan_of(source)
+    source = farm_text(source, before, today)
+    after = plan_of(source)
+    labels = wording.labels(after.sowings)
+    for at, label in wording.labels(before.sowings) {
+      sown = before.sowings[at]
+      if sowing_day(sown.crop, sown.in_bed.first) >= today { continue }
+      kept = after.farm.sown[labels.find(label) else panic("it keeps its number")]
+      expect kept.in_bed == sown.in_bed and kept.strips == sown.strips
+    }
+  }
+}
