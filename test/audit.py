@@ -22,6 +22,7 @@ from math import ceil
 iso = date.fromisoformat
 
 NO_DATE = "no sowing date has it ready then"
+TOO_LATE = "too late to sow it"
 NO_TRAYS = "too few greenhouse trays"
 RESTING = "the free bed space is resting from its family"
 NO_BEDS = "too little bed space"
@@ -38,12 +39,13 @@ class Sowing:
     feet: list
     cleared: date = None
     picks: Counter = field(default_factory=Counter)
+    entry: dict = None  # its entry in the farm file, if it's recorded
 
     def spare(self, day):
         """What its feet could give on this day, beyond what the tasks pick."""
         harvest = self.crop["harvest"]
         taken = sum(self.picks.values()) if harvest["picked"] == "once" else self.picks[day]
-        return len(self.feet) * harvest["portions_per_foot"] - taken
+        return (self.entry or {}).get("portions", len(self.feet) * harvest["portions_per_foot"]) - taken
 
 
 def run(*args, source=""):
@@ -64,6 +66,10 @@ def short(farm, day):
 
 def field_opens(farm):
     return iso(farm["season"].get("field_opens", farm["season"]["start"]))
+
+
+def today_of(farm):
+    return iso(farm.get("today", farm["season"]["start"]))
 
 
 def weather_of(farm):
@@ -150,13 +156,47 @@ def past_clearings(farm, crops):
     return clearings
 
 
+def recorded_sowings(farm):
+    """The file's recorded sowings by label, in the order of its list."""
+    crops = {crop["name"]: crop for crop in farm["crops"]}
+    lengths = {bed["name"]: bed["feet"] for bed in farm["beds"]}
+    entries, sowings = farm.get("sown", []), {}
+    for at, entry in enumerate(entries):
+        crop, planted = crops[entry["crop"]], iso(entry["planted"])
+        feet = [
+            (place["bed"], foot)
+            for place in entry["where"]
+            for foot in range(place.get("from_foot", 1), place.get("to_foot", lengths[place["bed"]]) + 1)
+        ]
+        started, trays = planted, 0
+        if seedlings := crop.get("seedlings"):
+            started -= timedelta(seedlings["days"])
+            trays = ceil(Fraction(len(feet) * seedlings["cells_per_foot"], seedlings["cells_per_tray"]))
+        number = sum(
+            other["crop"] == entry["crop"] and (other["planted"], n) <= (entry["planted"], at)
+            for n, other in enumerate(entries)
+        )
+        sown = Sowing(crop, started, trays, planted, feet, iso(entry["cleared"]), entry=entry)
+        sowings[f"{crop['name']} #{number}"] = sown
+    return sowings
+
+
 def follow_tasks(farm, window, report):
     """Returns the sowings by label, and the portions that are picked by day and crop."""
     crops = {crop["name"]: crop for crop in farm["crops"]}
     clearings = past_clearings(farm, crops)
-    occupant, trays, started, sowings = {}, {}, {}, {}
+    occupant, trays, started, sowings = {}, {}, {}, recorded_sowings(farm)
     picked = defaultdict(Counter)
-    today = iso(farm["season"]["start"])
+    today = today_of(farm)
+    for label, sown in sowings.items():
+        if sown.planted >= today:
+            trays[label], started[label] = sown.trays, sown.started
+        elif sown.cleared >= today:
+            occupant.update(dict.fromkeys(sown.feet, label))
+        else:
+            for foot in sown.feet:
+                clearings[foot].append((sown.crop["family"], sown.cleared))
+
     for day, job, details in tasks_in(report):
         assert day >= today
         today = day
@@ -167,6 +207,7 @@ def follow_tasks(farm, window, report):
 
         label, crop = found[0], crops[found[1]]
         if job == "start":
+            assert label not in sowings
             trays[label], started[label] = int(re.search(r"(\d+) tray", details)[1]), day
             assert sum(trays.values()) <= farm["trays"]
             out = short(farm, day + timedelta(crop["seedlings"]["days"]))
@@ -176,7 +217,8 @@ def follow_tasks(farm, window, report):
         feet = feet_in(details)
         if job in ("sow", "transplant"):
             assert day >= field_opens(farm)
-            sowings[label] = Sowing(crop, started.get(label, day), trays.get(label, 0), day, feet)
+            sowings.setdefault(label, Sowing(crop, started.get(label, day), trays.get(label, 0), day, feet))
+            assert (sowings[label].planted, sowings[label].feet) == (day, feet)
             if seedlings := crop.get("seedlings"):
                 assert (day - started[label]).days == seedlings["days"]
                 cells = trays.pop(label) * seedlings["cells_per_tray"]
@@ -196,7 +238,9 @@ def follow_tasks(farm, window, report):
             assert sowings[label].spare(day) >= 0
             picked[day][crop["name"]] += portions
         else:
-            sowings[label].cleared = day
+            sown = sowings[label]
+            assert day == max([*sown.picks, sown.cleared or date.min])
+            sown.cleared = day
             for foot in feet:
                 assert occupant.pop(foot) == label
                 clearings[foot].append((crop["family"], day))
@@ -206,8 +250,8 @@ def follow_tasks(farm, window, report):
 
 
 def check_sizes(sowings):
-    """No sowing takes a foot or a tray that it could do without."""
-    for sown in sowings.values():
+    """No new sowing takes a foot or a tray that it could do without."""
+    for sown in (sown for sown in sowings.values() if not sown.entry):
         assert min(map(sown.spare, sown.picks)) < sown.crop["harvest"]["portions_per_foot"]
         if seedlings := sown.crop.get("seedlings"):
             cells = len(sown.feet) * seedlings["cells_per_foot"]
@@ -215,13 +259,13 @@ def check_sizes(sowings):
 
 
 def check_past_crops(farm, report):
-    """Each past crop that's due out during the season has a task to clear it, and no other does."""
+    """Each past crop that's due out in the rest of the season has a task to clear it, and no other does."""
     due = [
         (iso(past["cleared"]), past["crop"], [(bed["name"], foot) for foot in feet])
         for bed in farm["beds"]
         for past in bed.get("history", [])
         for feet in [range(past.get("from_foot", 1), past.get("to_foot", bed["feet"]) + 1)]
-        if farm["season"]["start"] <= past["cleared"] <= farm["season"]["last_box"]
+        if f"{today_of(farm)}" <= past["cleared"] <= farm["season"]["last_box"]
     ]
     listed = [
         (day, details.partition(" from ")[0], feet_in(details))
@@ -245,22 +289,22 @@ def check_beds(farm, window, sowings, report):
         sown = sowings[label]
         ripe = window(sown.crop["name"], sown.planted)
         assert in_bed == f"{short(farm, sown.planted)} to {short(farm, sown.cleared)}"
-        assert harvest == f"{short(farm, ripe[0])} to {short(farm, ripe[-1])}"
+        assert harvest == (f"{short(farm, ripe[0])} to {short(farm, ripe[-1])}" if ripe else "none")
         listed[label] += feet_in(f"{bed} {where}")
     for label, sown in sowings.items():
         assert sorted(listed[label]) == sorted(sown.feet)
 
 
-def trays_by_day(sowings):
+def trays_by_day(farm, sowings):
     in_use = Counter()
     for sown in sowings.values():
-        in_use.update({day: sown.trays for day in days(sown.started, sown.planted)})
+        in_use.update({day: sown.trays for day in days(max(sown.started, today_of(farm)), sown.planted)})
     return in_use
 
 
 def check_greenhouse(farm, sowings, report):
     peaks = Counter()
-    for day, trays in trays_by_day(sowings).items():
+    for day, trays in trays_by_day(farm, sowings).items():
         monday = day - timedelta(day.weekday())
         peaks[monday] = max(peaks[monday], trays)
     rows = [[f"{week}", f"{peak} of {farm['trays']}"] for week, peak in sorted(peaks.items()) if peak]
@@ -268,8 +312,12 @@ def check_greenhouse(farm, sowings, report):
     assert table_after("GREENHOUSE\n\n", report) == expected
 
 
-def box_days(farm):
+def all_box_days(farm):
     return days(iso(farm["season"]["first_box"]), iso(farm["season"]["last_box"]))[::7]
+
+
+def box_days(farm):
+    return [day for day in all_box_days(farm) if day >= today_of(farm)]
 
 
 def counted(number, one, many):
@@ -314,7 +362,7 @@ def wanted_portions(farm):
     wanted = defaultdict(Counter)
     for goal in farm["goals"]:
         first, last = iso(goal.get("from", "0001-01-01")), iso(goal.get("to", "9999-12-31"))
-        covered = [day for day in box_days(farm) if first <= day <= last]
+        covered = [day for day in all_box_days(farm) if first <= day <= last]
         for day in covered[:: goal.get("every_weeks", 1)]:
             wanted[goal["crop"]][day] = max(wanted[goal["crop"]][day], goal.get("portions", 1))
     return wanted
@@ -351,6 +399,10 @@ def cause_of(farm, window, ground, trays, crop, box):
     if not ready:
         return NO_DATE
 
+    ready = [day for day in ready if day - raising >= today_of(farm)]
+    if not ready:
+        return TOO_LATE
+
     feet = ceil(Fraction(farm["shares"], crop["harvest"]["portions_per_foot"]))
 
     def with_room(rests):
@@ -369,9 +421,9 @@ def cause_of(farm, window, ground, trays, crop, box):
 
 
 def could_stay(farm, sowings, sown, day):
-    """No later sowing needs its feet, or their rest, if it's left in the bed until this day."""
+    """It isn't finished, and no later sowing needs its feet or their rest if it stays until this day."""
     family, feet = sown.crop["family"], set(sown.feet)
-    return all(
+    return sown.cleared >= today_of(farm) and all(
         (later.planted - day).days - 1 >= 365.25 * rest
         for later in sowings.values()
         if later.planted > sown.planted and not feet.isdisjoint(later.feet)
@@ -388,12 +440,12 @@ def check_nothing_to_pick(farm, window, sowings, name, box):
 
 
 def check_all_needed(farm, window, sowings):
-    """No sowing's pickings could all come from one other sowing of its crop."""
+    """No new sowing's pickings could all come from one other sowing of its crop."""
     for label, sown in sowings.items():
         others = {name: other for name, other in sowings.items() if other is not sown}
         for name, other in others.items():
             ripe = window(other.crop["name"], other.planted)
-            if other.crop is sown.crop and all(day in ripe for day in sown.picks):
+            if not sown.entry and other.crop is sown.crop and all(day in ripe for day in sown.picks):
                 both = replace(other, picks=other.picks + sown.picks)
                 has_enough = min(map(both.spare, both.picks)) >= 0
                 can_stay = could_stay(farm, others, other, max(both.picks))
@@ -412,9 +464,9 @@ def check_numbers(sowings):
 def check_goals(farm, window, sowings, picked, report):
     """Returns how many boxes are short of a crop for each cause."""
     crops = {crop["name"]: crop for crop in farm["crops"]}
-    ground, trays = feet_by_stays(farm, crops, sowings), trays_by_day(sowings)
+    ground, trays = feet_by_stays(farm, crops, sowings), trays_by_day(farm, sowings)
     wanted, rows, counts = wanted_portions(farm), [], Counter()
-    assert all(sown.crop["name"] in wanted for sown in sowings.values())
+    assert all(sown.crop["name"] in wanted or (sown.entry and not sown.picks) for sown in sowings.values())
     for name, portions in wanted.items():
         causes = {}
         for day in box_days(farm):
@@ -602,4 +654,5 @@ def main():
     audit_farms("invented", 200, invented_farm)
 
 
-main()
+if __name__ == "__main__":
+    main()
