@@ -81,7 +81,8 @@ pub fn Plan.bed_room(self, stay: Stay) -> Size {
 
 // The feet that the free trays can raise seedlings for, or none if the crop needs no trays.
 pub fn Plan.tray_room(self, crop: Crop, planted: Day) -> Size? {
-  proved require planted <= max_day and not rules.starts_before_today(crop, planted, @farm.season)
+  proved require 0 <= planted <= max_day
+    and not rules.starts_before_today(crop, planted, @farm.season)
   claim never panics
   claim if crop.seedlings is some(seedlings) {
     result is some(feet) and every day in planted - seedlings.days..=planted {
@@ -473,5 +474,30 @@ pub proof fn each_foot_has_its_rest(plan: Plan, sown: Sowing, bed: Size, foot: I
         and rules.holds(earlier, bed, foot, earlier.in_bed.first) {
       day - earlier.in_bed.last > 365 * earlier.crop.family.rest_years
     }
+  }
+}
+
+// The grower is never told to undo what's done, or to do anything in the past. What they sowed
+// holds each of its feet on every day that they said, and no seed is sown before today but theirs.
+pub proof fn the_past_stands(plan: Plan, at: Size, bed: Size, foot: Int, day: Day) {
+  require at < plan.sowings.size
+
+  spec sown = plan.sowings[at]
+  claim at < plan.farm.sown.size
+    or sowing_day(sown.crop, sown.in_bed.first) >= plan.farm.season.today
+  claim if at < plan.farm.sown.size and rules.holds(plan.farm.sown[at], bed, foot, day) {
+    sown.crop == plan.farm.sown[at].crop and rules.holds(sown, bed, foot, day)
+  }
+}
+
+// Nobody is promised a portion from a sowing that has failed, or one that it no longer has.
+pub proof fn lost_portions_are_not_promised(plan: Plan, at: Size, week: Size) {
+  require at < plan.farm.sown.size and week < plan.farm.season.weeks
+
+  spec (record, promised) = (plan.farm.sown[at], plan.sowings[at].portions)
+  claim if record.in_bed.last < plan.farm.season.today { promised[week] == 0 }
+  claim if record.portions_left is some(left) {
+    promised[week] * plan.farm.shares <= left
+      and (record.crop.harvest.picked is :weekly or promised.sum() * plan.farm.shares <= left)
   }
 }

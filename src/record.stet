@@ -2,16 +2,36 @@
 
 import json
 import time { Date }
+import ./farm { Season }
 import ./plan { Plan }
+import ./rules
 import ./sowing { Sowing, sowing_day }
 import ./units { Day }
 
+// What it gives each share before this day, in the first so many weeks.
+spec fn picked_before(sown: Sowing, season: Season, day: Day, weeks: Int) -> Int {
+  range_list(0, weeks).sum(week => if season.first_box + 7 * week < day {
+    rules.portions_from(sown, sown.crop.name, week)
+  } else {
+    0
+  })
+}
+
 // What it has left for all shares on this day, or none if that's still its feet's weekly yield.
 fn portions_left(plan: Plan, sown: Sowing, today: Day) -> Size? {
+  claim if sown.crop.harvest.picked is :once {
+    result is some(left)
+      and left + plan.farm.shares * picked_before(sown, plan.farm.season, today, sown.portions.size)
+        == rules.harvest_left(sown)
+  }
+
   if sown.crop.harvest.picked is :weekly { return sown.portions_left }
 
   var left = sown.harvest_left()
   for week, portions in sown.portions {
+    invariant left + plan.farm.shares * picked_before(sown, plan.farm.season, today, week)
+      == rules.harvest_left(sown)
+
     if plan.farm.season.box_day(week) < today { left -= portions * plan.farm.shares }
   }
 

@@ -174,7 +174,7 @@ fn clash_text(is_at_once: Bool) -> Str {
 fn SownEntry.check_trays(self, sown: Sowing, others: [Sowing], farm: Farm) {
   proved require rules.have_enough_trays(others, farm)
   proved require rules.starts_before_today(sown.crop, sown.in_bed.first, farm.season)
-  proved require every other in others { other.in_bed.first >= 0 }
+  proved require every other in others { rules.is_sound_record(other, farm) }
   claim if succeeds { rules.have_enough_trays(others + [sown], farm) }
 
   if sown.in_bed.first < farm.season.today { return }

@@ -52,10 +52,13 @@ fn beds_text(plan: Plan) -> Text {
 
 fn greenhouse_text(plan: Plan) -> Text {
   season = plan.farm.season
-  days = List.filled_by(season.weather.size - season.today, ahead => season.today + ahead)
+  days = List.filled_by(season.weather.size, day => day)
   var rows: List<List<Text>> = [["Week of", "Trays in use"]]
   for week in days.chunks_by(day => season.date(day).monday()) {
-    peak = peak_trays(plan.sowings, Span { first: week[0], last: week[week.size - 1] })
+    (first, last) = (max(week[0], season.today), week[week.size - 1])
+    if first > last { continue }
+
+    peak = peak_trays(plan.sowings, Span { first, last })
     if peak > 0 {
       rows.push(["{season.date(week[0]).monday()}", "{peak} of {plan.farm.trays}"])
     }
