@@ -86,12 +86,12 @@ fn fill_week(edit plan: Plan, goal: Goal, days: [Day], week: Size) {
   }
 }
 
-// Gives the boxes that are short of this goal whatever the crop's sowings can spare.
+// Gives the boxes that are short of this goal whatever the crop's new sowings can spare.
 fn pick_spare_portions(edit plan: Plan, goal: Goal) {
   proved require goal.is_within(plan.farm.goals)
   claim plan.farm == old plan.farm and plan.progress() >= (old plan).progress()
 
-  for at in 0..plan.sowings.size {
+  for at in plan.farm.sown.size..plan.sowings.size {
     if plan.sowings[at].crop.name != goal.crop.name { continue }
     for week in 0..goal.portions.size { plan.pick_more(at, week, missing(plan, goal, week)) }
   }
@@ -108,12 +108,15 @@ fn draw_on_recorded(edit plan: Plan, goal: Goal) {
   proved require goal.is_within(plan.farm.goals)
   claim plan.farm == old plan.farm and plan.progress() >= (old plan).progress()
 
-  recorded = List
-    .filled_by(plan.farm.sown.size, at => at)
-    .filter(at => plan.sowings[at].crop.name == goal.crop.name)
+  var recorded = List<Size>()
+  for at, sown in plan.farm.sown {
+    if sown.crop.name == goal.crop.name { recorded.push(at) }
+  }
+
   for week in 0..goal.portions.size {
     day = plan.farm.season.box_day(week)
-    for at in recorded.sorted_by(one => picking_order(plan.sowings[one].in_bed, day)) {
+    ripe = recorded.filter(at => plan.sowings[at].is_in_window(day))
+    for at in ripe.sorted_by(one => picking_order(plan.sowings[one].in_bed, day)) {
       wanted = missing(plan, goal, week)
       if wanted == 0 { break }
       plan.pick_more(at, week, wanted)

@@ -37,6 +37,15 @@ report = subprocess.check_output([program, "plan", "-"], input=json.dumps(farm),
 assert " x2" in report and "too little bed space" in report
 print(f"{len(farm['goals'])} goals took {time.monotonic() - start:.1f} s")
 
+# With room to spare again, it's recorded at the height of its season, and planned from there.
+farm.update(shares=100, variety=8)
+start = time.monotonic()
+recorded = subprocess.check_output([program, "record", "-", "2027-07-20"], input=json.dumps(farm), text=True)
+report = subprocess.check_output([program, "plan", "-"], input=recorded, text=True)
+sown = json.loads(recorded)["sown"]
+assert len(sown) > 500 and "crops: 0 of 15\n" in report
+print(f"recording {len(sown)} sowings and replanning took {time.monotonic() - start:.1f} s")
+
 # The most beds that a file may have, each as long and as fruitful as it can be, and then one more.
 farm["crops"][0]["harvest"]["portions_per_foot"] = 10_000
 farm.update(shares=1, variety=1, goals=[{"crop": farm["crops"][0]["name"], "to": "2027-06-03"}])
@@ -45,3 +54,12 @@ for beds, code, error in [(1_000_000, 0, ""), (1_000_001, 1, "sowing: beds: ther
     done = subprocess.run([program, "boxes", "-"], input=json.dumps(farm), capture_output=True, text=True)
     assert (done.returncode, done.stderr) == (code, error)
     assert done.stdout.endswith("Every goal is met.\n") == (code == 0)
+
+# A recorded sowing on a thousand of those beds has far more portions than any other number allows.
+farm["beds"].pop()
+where = [{"bed": f"{n}"} for n in range(999_000, 1_000_000)]
+entry = {"crop": farm["crops"][0]["name"], "planted": "2027-04-19", "cleared": "2027-06-03", "where": where}
+farm.update(today="2027-06-03", sown=[entry])
+recorded = subprocess.check_output([program, "record", "-", "2027-06-04"], input=json.dumps(farm), text=True)
+assert json.loads(recorded)["sown"][0]["portions"] == 1000 * 1_000_000 * 10_000 - 1
+assert "0 crops" in subprocess.check_output([program, "boxes", "-"], input=recorded, text=True)
