@@ -9,6 +9,7 @@ warmth that each crop needs, fits them into beds around the rotation, and reserv
     tmp/sowing tasks tmp/farm.json       # the work, week by week
     tmp/sowing space tmp/farm.json       # what holds each bed, and the trays in use
     tmp/sowing plan tmp/farm.json        # all three
+    tmp/sowing record tmp/farm.json 2027-06-14 > tmp/june.json   # the farm as of that day, to replan
 
 Some lines from the example's boxes and tasks:
 
@@ -23,8 +24,8 @@ Some lines from the example's boxes and tasks:
       Mon Mar 22  start       lettuce #1 in 1 tray of 128, to go out on Apr 19
 
 A file named `-` is standard input. It exits with 0 for a plan, even a thin one, with 1 for a mistake
-in the farm file, with 2 for a wrong command or a file that can't be read, and with 101 if the report
-can't be written, as on a full disk. It writes no files.
+in the farm file, with 2 for a wrong command or date or a file that can't be read, and with 101 if the
+report can't be written, as on a full disk. It writes no files.
 
 ## The farm file
 
@@ -41,6 +42,8 @@ It's JSON, like [examples/farm.json](examples/farm.json). Fields in *italics* ma
 | beds | Each has a `name`, its `feet` and a *history* of past crops. |
 | crops | Each has a `name`, a `family`, its `growth` and `harvest`, and *seedlings* if it's transplanted. |
 | goals | Most important first. A later goal for a crop gets only the room that the goals above it leave. Each asks for *portions* (1) of a `crop` in each box *from* one date *to* another (all season), once in *every_weeks* (1). |
+| *today* | The day to plan from. It's `start` or later, and has a box left. |
+| *sown* | The recorded sowings, which were started before `today`. It needs `today`. |
 
 | Within those | What it says |
 |-|-|
@@ -48,6 +51,7 @@ It's JSON, like [examples/farm.json](examples/farm.json). Fields in *italics* ma
 | growth | It needs `degree_days` of warmth, from the day that it goes in the bed. A day gives the mean of its low and high, each held to *ceiling*, less `base`. It can then be picked for `harvest_days`. A typical low below *coldest* or high above *hottest* ends it, so leave a margin for real frosts. |
 | harvest | `portions_per_foot`, either in all if it's `"picked": "once"`, or for each box if `"weekly"`. Allow for losses here. |
 | seedlings | The `days` in the greenhouse, the `cells_per_foot` to sow with spares included, and the `cells_per_tray`. |
+| sown | The `crop`, the date that it was or will be `planted` in the bed, and `cleared`. `where` lists its feet, each as a `bed` with *from_foot* and *to_foot* as in history. *portions* is what it has left for all shares, in all if it's picked once or else each week, and is its feet's whole yield by default. |
 
 ## How it plans
 
@@ -61,50 +65,79 @@ longer if nothing needs its feet. If one sowing can give all of another's portio
 other is dropped, and its feet and trays are offered to the goals from the top. It never moves or
 enlarges a sowing, so a better plan may exist.
 
+## Replanning in season
+
+`sowing record FARM DATE` prints the farm file with `today` set to DATE, and with a line in `sown` for
+each sowing that its plan starts before then:
+
+    {"crop": "kale", "planted": "2027-04-24", "cleared": "2027-06-24", "where": [{"bed": "South 4", "from_foot": 1, "to_foot": 50}]}
+
+Save that under a new name, correct it to what really happened, and plan from it. For a sowing that
+failed, set `cleared` to a day before `today`. For a poor one, lower its `portions`. Remove one that
+never reached the bed. An entry that breaks the rules on dates, feet, rests, yields or trays is a
+mistake, which names its crop and planting date.
+
+Nothing new is started before `today`, and the boxes, tasks and trays are shown from then on. A recorded
+sowing holds its feet and trays whether or not a goal wants it. In a goal's turn, its boxes draw on the
+recorded sowings before anything is sown, earliest box first. They take those that are due to be in the
+bed, soonest cleared first, and then those that can stay longer. A box that only an earlier start could
+have filled is short because it's `too late to sow it`. What isn't yet sown is planned afresh, so it
+can differ from the old plan even if nothing was corrected.
+
 ## What's proved, and what's tested
 
 Proved of every plan (src/rules.stet and src/growth.stet, claimed in src/plan.stet and
-src/schedule.stet). These rules are written apart from the planner, and call none of its code.
+src/schedule.stet). These rules are written apart from the planner, and call none of its code. They cover
+recorded and new sowings together.
 - No foot of bed holds two sowings at once, or a sowing and a past crop, and no sowing runs off its bed.
 - A family never returns to a foot before its rest ends, after a past crop or another sowing.
 - Nothing is sown before `start`, or goes in a bed before `field_opens`.
-- A sowing is picked only during its harvest window, and is cleared at its last picking. The window
-  opens on the day that it has its warmth, and outlasts neither `harvest_days` nor the weather that it
-  can stand. Filling in each day's temperatures is only tested.
-- The portions that a sowing promises to all shares never exceed the whole portions that its feet yield.
-- Every seedling has a cell, and no day from sowing to planting out needs more trays than there are.
-- Only the goals' crops are sown.
-- No sowing is needless: no one other sowing of its crop could give all of its portions too, in its
-  whole window, from its own feet, and staying only while no third sowing needs those feet or their
+- Nothing new is started before `today`. Each recorded sowing keeps its crop, feet and planting day,
+  and is never cleared early. It stays longer only until a picking, and one that was cleared before
+  `today` gives nothing.
+- A sowing is picked only during its harvest window, and a new one is cleared at its last picking. The
+  window opens on the day that it has its warmth, and outlasts neither `harvest_days` nor the weather
+  that it can stand. Filling in each day's temperatures is only tested.
+- The portions that a sowing promises to all shares never exceed the whole portions that its feet yield,
+  or those that it's recorded to have left.
+- Every seedling has a cell, and no day from `today` on needs more trays than there are.
+- Only the goals' crops are newly sown.
+- No new sowing is needless: no one other sowing of its crop could give all of its portions too, in its
+  whole window, from what it has, and staying only while no third sowing needs its feet or their
   rest. Dropping a needless sowing leaves every box as it was.
 
 Proved of every week's box, before it's printed (src/boxes.stet):
 - It holds just what the sowings put in it, and no more of a crop than its largest goal.
-- Each crop in it has a sowing that's in the bed, and in its window, on that day. Those sowings yield
+- Each crop in it has a sowing that's in the bed, and in its window, on that day. Those sowings have
   enough whole portions for every share.
 - Over any run of weeks, the boxes hold no more of a crop that's picked once than the sowings that are
-  ready in those weeks yield.
+  ready in those weeks have.
 - It's flagged as thin exactly when it has fewer different crops than `variety`.
 
-Proved of a farm that's accepted (src/farm_file.stet, src/schedule.stet):
+Proved of a farm that's accepted (src/farm_file.stet, src/sown_list.stet, src/schedule.stet):
 - It has the file's shares, variety and trays, all of its beds and past crops, and its figures for
   each wanted crop and for their families' rests. Where a crop's goals cover the same week, the
   largest counts. Decoding the JSON, turning the season's dates into days, working out what each goal
   asks for each week, keeping the goals in order, and refusing names or families that disagree with
   each other are only tested.
+- It has the file's `today`, and each recorded sowing with the file's crop, dates, feet and portions.
+  That no sound entry is refused is only tested.
 - Planning it always ends, and never crashes unless memory runs out. That reading the file and
   printing the reports do the same is only tested, and so is speed.
 
-Also only tested: what the reports print, that a sowing takes no more feet or trays than it needs,
-how well goals are met, and the causes given for missed ones. An empty plan would keep every rule
-above. Filling one box with one crop is proved to go on until the goal is met or no room is found.
-That every goal gets its turn, that a goal at the end of the list takes nothing from those above it,
-that all the room is found, even what a dropped sowing leaves, and that no spare portion is left for
-a short box are only tested.
+Also only tested: what `record` prints and that it's accepted as a farm file, that boxes draw on
+recorded sowings first and in the right order, what the reports print, that a sowing takes no more
+feet or trays than it needs, how well goals are met, and the causes given for missed ones. An empty
+plan would keep every rule above. Filling one box with one crop is proved to go on until the goal is
+met or no room is found. That every goal gets its turn, that a goal at the end of the list takes
+nothing from those above it, that all the room is found, even what a dropped sowing leaves, and that
+no spare portion is left for a short box are only tested.
 
 test/audit.py checks those with none of the program's code, on 100 variations of the example and 200
 farms with invented crops, climates and seasons. It follows the printed tasks foot by foot, checks
 each rule again, and compares every other report with what it found. Where a box falls short, it
 tries every planting day and every sowing, to confirm the cause, that no further sowing would fit,
 and that none has a portion to spare. It also plans each farm again one goal at a time, with no week
-thin, to see that no box loses a portion. test/size.py runs very large farms.
+thin, to see that no box loses a portion. test/audit_replans.py records 100 such farms twice each, fails
+and alters their sowings, and audits the new plans in the same way. It also mistypes entries, to see that
+just the unsound ones are refused. test/size.py runs very large farms.
