@@ -371,6 +371,7 @@ fn Plan.joint_portions(self, a: Size, b: Size) -> List<Size> {
 
   var joint = List<Size>()
   for week, portions in @sowings[a].portions {
+    // The total is what a crop that's picked once has to yield.
     invariant joint.sum() == @sowings[a].portions[..week].sum() + @sowings[b].portions[..week].sum()
 
     joint.push(portions + @sowings[b].portions[week])

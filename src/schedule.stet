@@ -114,6 +114,11 @@ fn draw_on_recorded(edit plan: Plan, goal: Goal) {
   }
 
   for week in 0..goal.portions.size {
+    // Picking drops no sowing, so these positions stay good.
+    invariant every at in recorded {
+      at < plan.sowings.size and plan.sowings[at].crop == goal.crop
+    }
+
     day = plan.farm.season.box_day(week)
     ripe = recorded.filter(at => plan.sowings[at].is_in_window(day))
     for at in ripe.sorted_by(one => picking_order(plan.sowings[one].in_bed, day)) {
