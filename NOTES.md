@@ -1,17 +1,21 @@
 # Notes
 
 ## Open questions
-- **Should boxes draw on recorded sowings earliest first across all the goals?** That would break
-  rule 9, since a last goal could use up a recorded sowing, or keep it on feet that a higher goal
-  needs. So each goal's boxes draw, earliest first, in that goal's turn. The cost is that a higher
-  goal's late box may take portions that were a lower goal's only hope for an early one, even where
-  the late box could have had a new sowing.
+- **Should a past crop with `planted` have a task to clear it?** The ticket says that it has no tasks,
+  and also that it's like any other past crop. But the others do get a `clear` task if they're due out
+  in the season, and have to keep it. "No tasks" is followed, so giving an entry its `planted` takes
+  that reminder off the list, even where a sowing goes on its feet the next day.
+- **May a sowing go ahead of a past crop of its own family, with no rest between them?** The ticket
+  frees the time before `planted`, but then the past crop would break rule 2. So the rule is kept: kale
+  can't use feet in June that are saved for mustard in September, and recording it there is a mistake.
 
 ## Rules that always hold
 A sowing here is a recorded or a new one, unless the rule says which.
 
-1. No foot of bed holds two crops at once, and no planting runs off the end of its bed.
-2. A plant family never returns to a foot of bed before its rest period ends.
+1. No foot of bed holds two crops at once, and no planting runs off the end of its bed. So no sowing
+   is on a past crop's feet on any day that the past crop holds them.
+2. A plant family never returns to a foot of bed before its rest period ends, whether a sowing follows
+   a past crop or goes ahead of it.
 3. A crop goes into a box only during its calculated harvest window.
 4. Promised portions never exceed the expected whole portions harvested, or what a recorded sowing
    has left. One that was cleared before `today` gives nothing.
@@ -25,17 +29,24 @@ A sowing here is a recorded or a new one, unless the rule says which.
    takes no portion out of any box.
 10. No plan has a needless new sowing: one whose portions could all come from one other sowing of its
     crop, in that other's window and from the whole portions that it has to give. The other may stay
-    longer for this only where no third sowing needs its feet or their rest.
+    longer for this only where no third sowing or past crop needs its feet or their rest.
 11. Replanning never rewrites the past: nothing new starts before `today`, and each recorded sowing
     keeps its crop, feet and planting day, and is never cleared early.
 12. Whatever `record` prints is accepted as a farm file.
+13. A farm with no `planted` in its history gets every answer that it did before there was such a field.
 
 ## Other rules
 - A rest runs from the day of clearing, foot by foot, and also binds sowings within the season. So
   with a rest of 3 years, tomatoes cleared in October 2024 can't return in May 2027.
 - A box is thin when it has fewer different crops than `variety`. A goal that's missed in a box that's
   varied enough is listed, but doesn't mark the week.
-- A past crop has no planting date, and holds its feet on every day until it's cleared.
+- A past crop holds its feet from `planted` to `cleared`, both included, or with no `planted`, on every
+  day until it's cleared. `planted` may be any day up to `cleared`, whatever the season and `today` are.
+- Past crops aren't checked against one another, so rules 1 and 2 don't hold between two of them.
+- A past crop with no `planted` has a task to clear it, if that's due from `today` to `last_box`. One
+  with `planted` has no task.
+- Feet that a later past crop needs count as too little bed space, and those that only its rest
+  needs as resting from the family.
 - Past crops of one name may have different families, if the name isn't in `crops`.
 - Doing without a needless sowing takes no portion from any box. Its feet and trays go to the goals
   that fall short, in their order. Of two sowings that could each do for both, the one that was
@@ -62,6 +73,8 @@ A sowing here is a recorded or a new one, unless the rule says which.
 - `today` itself is still to come: its box is planned, and a sowing that's cleared on it can be picked
   or stay longer.
 - Goals keep their weeks whatever `today` is, and one whose boxes have all gone out isn't a mistake.
+- Boxes draw on recorded sowings in each goal's turn. So a higher goal's late box may take portions
+  that were a lower goal's only hope for an early one, even where it could have had a new sowing.
 - A recorded sowing that the plan already keeps longer counts as due in the bed until then. Those that
   would have to stay longer are drawn on in the order of the list, whenever they were to be cleared.
 - When variety is put first, every box draws one portion of each crop from the recorded sowings before
