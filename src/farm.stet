@@ -93,8 +93,9 @@ pub spec fn Bed.holds_its_history(self) -> Bool {
   }
 }
 
-// A past crop holds its feet on every day up to `cleared`, which may be in this season.
-pub data PastCrop { name: Text, family: Family, feet: Span, cleared: Day }
+// A past crop holds its feet from `planted` to `cleared`, or on every day up to `cleared` if it has
+// no planting date. Either day may be before this season, in it or after it.
+pub data PastCrop { name: Text, family: Family, feet: Span, planted: Day? = none, cleared: Day }
 
 pub data Family { name: Text, rest_years: Amount }
 

@@ -40,7 +40,16 @@ data SeasonEntry { start: Date, field_opens: Date?, first_box: Date, last_box: D
   where start <= first_box <= last_box, "must have start, first_box and last_box in that order"
 
 data BedEntry { name: Name, feet: Count, history: List<PastEntry> = [] }
-data PastEntry { crop: Name, family: Name?, cleared: Date, from_foot: Count = 1, to_foot: Count? }
+
+data PastEntry {
+  crop: Name,
+  family: Name?,
+  planted: Date?,
+  cleared: Date,
+  from_foot: Count = 1,
+  to_foot: Count?,
+}
+
 data CropEntry { name: Name, family: Name, growth: Growth, harvest: Harvest, seedlings: Seedlings? }
 data GoalEntry { crop: Name, portions: Count = 1, from: Date?, to: Date?, every_weeks: Count = 1 }
 
@@ -146,6 +155,7 @@ spec fn FarmEntry.describes_past_crop(self, entry: PastEntry, feet: Count, past:
     and @rest_years.get(past.family.name) == past.family.rest_years
     and past.feet.first == entry.from_foot
     and past.feet.last == (entry.to_foot else feet)
+    and past.planted == entry.planted.map(date => time.days_between(@season.start, date))
     and past.cleared == time.days_between(@season.start, entry.cleared)
 }
 
@@ -233,10 +243,15 @@ fn FarmEntry.read_past_crop(self, bed: BedEntry, past: PastEntry) -> PastCrop {
     fail Mistake { message: "{place}: feet {first} to {last} aren't a part of its {bed.feet} feet" }
   }
 
+  if past.planted is some(planted) and planted > past.cleared {
+    fail Mistake { message: "{place}: it's cleared before it's planted" }
+  }
+
   PastCrop {
     name: past.crop,
     family: @family(@past_family_name(past, place), place),
     feet: Span { first, last },
+    planted: past.planted.map(date => time.days_between(@season.start, date)),
     cleared: time.days_between(@season.start, past.cleared),
   }
 }

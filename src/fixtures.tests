@@ -27,6 +27,12 @@ pub fn with_sown(today: Str, sown: [Text], source: Str) -> Text {
   as_of(today, source).replace(`"shares"`, "\"sown\": [{sown.join(", ")}], \"shares\"")
 }
 
+// An entry in a bed's history that has a planting date, and the whole bed.
+pub fn dated(crop: Str, family: Str, planted: Str, cleared: Str) -> Text {
+  dates = "\"planted\": \"{planted}\", \"cleared\": \"{cleared}\""
+  "\{\"crop\": \"{crop}\", \"family\": \"{family}\", {dates}}"
+}
+
 // The small farm's file with some of its text replaced.
 pub fn small_farm_with(edits: [(Str, Str)]) -> Text {
   var source: Text = small_farm
