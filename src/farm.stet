@@ -97,6 +97,10 @@ pub spec fn Bed.holds_its_history(self) -> Bool {
 // no planting date. Either day may be before this season, in it or after it.
 pub data PastCrop { name: Text, family: Family, feet: Span, planted: Day? = none, cleared: Day }
 
+pub fn PastCrop.is_in_bed_during(self, days: Span) -> Bool {
+  days.first <= @cleared and (@planted is not some(planted) or planted <= days.last)
+}
+
 pub data Family { name: Text, rest_years: Amount }
 
 pub data Crop {

@@ -54,6 +54,7 @@ pub data GreensFarm {
   chard_per_foot: Int = 1,
   chard_degree_days: Int = 200,
   kale_harvest_days: Int = 28,
+  history: List<Text> = [],
 }
 
 pub fn GreensFarm.source(self) -> Text {
@@ -63,8 +64,8 @@ pub fn GreensFarm.source(self) -> Text {
       "shares": 10,
       "variety": {@variety},
       "temperatures": \{"01-01": \{"low": 50, "high": 70}},
-      "rest_years": \{"amaranth": {@rest_years}, "brassica": {@rest_years}},
-      "beds": [\{"name": "North", "feet": {@feet}}],
+      "rest_years": \{"amaranth": {@rest_years}, "brassica": {@rest_years}, "allium": 3, "grass": 0},
+      "beds": [\{"name": "North", "feet": {@feet}, "history": [{@history.join(", ")}]}],
       "crops": [
         \{
           "name": "chard", "family": "amaranth",

@@ -1,7 +1,8 @@
 import server/scenarios { CommandResult, run_command, write_file }
 import ./boxes
 import ./fixtures {
-  GreensFarm, as_of, chard, kale, recorded, small_farm, small_farm_with, two_chard, with_sown,
+  GreensFarm, as_of, chard, dated, kale, recorded, small_farm, small_farm_with, two_chard,
+  with_sown,
 }
 
 fn with_tool(scene: fn()) {
@@ -522,8 +523,7 @@ test "a recorded sowing holds its feet, though it has no goal and never ripens" 
 test "a recorded sowing that breaks a rest exits with 1" with scenarios {
   with_tool(() => {
     turnip = `{"crop": "turnip", "family": "brassica", "cleared": "2026-10-01", "from_foot": 10}`
-    source = GreensFarm { feet: 20, goals: [kale] }.source()
-      .replace(`"feet": 20`, "\"feet\": 20, \"history\": [{turnip}]")
+    source = GreensFarm { feet: 20, goals: [kale], history: [turnip] }.source()
     farm = with_sown("2027-05-25", [recorded("kale", ("05-04", "06-24"), (1, 10))], source)
     problem = `it breaks its family's rest, with the past crop "turnip" in bed "North"`
     expect run_command("boxes -", input: farm) == CommandResult {
@@ -715,5 +715,210 @@ test "record exits with 2 for a date that can't be today, and with 1 for a mista
 
     expect run_command("record - 2027-05-25", input: farm).exit_code == 0
     expect run_command("record - 2027-05-25", input: "[]").exit_code == 1
+  })
+}
+
+// Ten feet for kale, in a bed that has this past crop.
+fn kale_around(past: Str) -> Text {
+  GreensFarm { feet: 10, goals: [kale], history: [past] }.source()
+}
+
+test "feet that are saved for garlic in October grow kale in June" with scenarios {
+  with_tool(() => {
+    farm = kale_around(dated("garlic", "allium", "2027-10-15", "2028-07-15"))
+    expect run_command("plan -", input: farm) == CommandResult {
+      stdout: """
+        BOXES for 10 shares
+
+        Jun 3   1 crop    kale
+        Jun 10  1 crop    kale
+        Jun 17  1 crop    kale
+        Jun 24  1 crop    kale
+
+        Thin weeks, with fewer than 1 crop: 0 of 4
+        Every goal is met.
+
+        TASKS
+
+        Week of 2027-05-10
+          Fri May 14  sow         kale #1 in North feet 1-10
+
+        Week of 2027-05-31
+          Thu Jun 3   pick        kale #1, 10 portions from North feet 1-10
+          Thu Jun 3   pack        10 boxes of 1 crop
+
+        Week of 2027-06-07
+          Thu Jun 10  pick        kale #1, 10 portions from North feet 1-10
+          Thu Jun 10  pack        10 boxes of 1 crop
+
+        Week of 2027-06-14
+          Thu Jun 17  pick        kale #1, 10 portions from North feet 1-10
+          Thu Jun 17  pack        10 boxes of 1 crop
+
+        Week of 2027-06-21
+          Thu Jun 24  pick        kale #1, 10 portions from North feet 1-10
+          Thu Jun 24  pack        10 boxes of 1 crop
+          Thu Jun 24  clear       kale #1 from North feet 1-10
+
+        BEDS
+
+        Bed    Where      Sowing   In the bed        Harvest window
+        North  feet 1-10  kale #1  May 14 to Jun 24  Jun 3 to Jun 24
+
+        GREENHOUSE
+
+        No trays are used.
+
+        """,
+    }
+  })
+}
+
+test "a sowing is gone by the day before a past crop is planted" with scenarios {
+  with_tool(() => {
+    farm = kale_around(dated("oats", "grass", "2027-06-18", "2027-09-01"))
+    expect run_command("boxes -", input: farm) == CommandResult {
+      stdout: """
+        BOXES for 10 shares
+
+        Jun 3   1 crop         kale
+        Jun 10  1 crop         kale
+        Jun 17  1 crop         kale
+        Jun 24  0 crops  THIN  (empty)
+
+        Thin weeks, with fewer than 1 crop: 1 of 4
+
+        Goals that fall short:
+        kale  Jun 24  too little bed space
+
+        """,
+    }
+  })
+}
+
+test "a sowing isn't picked on the day that a past crop is planted" with scenarios {
+  with_tool(() => {
+    farm = kale_around(dated("oats", "grass", "2027-06-17", "2027-09-01"))
+    expect run_command("boxes -", input: farm) == CommandResult {
+      stdout: """
+        BOXES for 10 shares
+
+        Jun 3   1 crop         kale
+        Jun 10  1 crop         kale
+        Jun 17  0 crops  THIN  (empty)
+        Jun 24  0 crops  THIN  (empty)
+
+        Thin weeks, with fewer than 1 crop: 2 of 4
+
+        Goals that fall short:
+        kale  Jun 17 to Jun 24  too little bed space
+
+        """,
+    }
+  })
+}
+
+test "a cover crop's feet are used before it and after it" with scenarios {
+  with_tool(() => {
+    farm = GreensFarm {
+      feet: 10,
+      goals: [`{"crop": "chard", "to": "2027-06-03"}`, `{"crop": "kale", "from": "2027-07-08"}`],
+      history: [dated("oats", "grass", "2027-06-04", "2027-06-17")],
+    }.source().replace("06-24", "07-08")
+
+    expect run_command("space -", input: farm) == CommandResult {
+      stdout: """
+        BEDS
+
+        Bed    Where      Sowing    In the bed       Harvest window
+        North  feet 1-10  chard #1  May 14 to Jun 3  Jun 3 to Jun 30
+        North  feet 1-10  kale #1   Jun 18 to Jul 8  Jul 8 to Jul 8
+
+        GREENHOUSE
+
+        No trays are used.
+
+        """,
+    }
+  })
+}
+
+test "last year's garlic holds its feet, and next year's doesn't yet" with scenarios {
+  with_tool(() => {
+    history: List<Text> = [
+      dated("garlic", "allium", "2026-10-15", "2027-07-15").replace("}", `, "to_foot": 10}`),
+      dated("garlic", "allium", "2027-10-15", "2028-07-15").replace("}", `, "from_foot": 11}`),
+    ]
+    farm = GreensFarm { feet: 20, goals: [kale], history }.source()
+    expect run_command("space -", input: farm) == CommandResult {
+      stdout: """
+        BEDS
+
+        Bed    Where       Sowing   In the bed        Harvest window
+        North  feet 11-20  kale #1  May 14 to Jun 24  Jun 3 to Jun 24
+
+        GREENHOUSE
+
+        No trays are used.
+
+        """,
+    }
+  })
+}
+
+// The recorded kale is cleared on June 24.
+fn recorded_kale_before_oats(planted: Str) -> Text {
+  source = kale_around(dated("oats", "grass", planted, "2027-09-01"))
+  with_sown("2027-06-15", [recorded("kale", ("05-14", "06-24"), (1, 10))], source)
+}
+
+test "a recorded sowing may be cleared on the day before a past crop is planted" with scenarios {
+  with_tool(() => {
+    expect run_command("tasks -", input: recorded_kale_before_oats("2027-06-25")) == CommandResult {
+      stdout: """
+        TASKS
+
+        Week of 2027-06-14
+          Thu Jun 17  pick        kale #1, 10 portions from North feet 1-10
+          Thu Jun 17  pack        10 boxes of 1 crop
+
+        Week of 2027-06-21
+          Thu Jun 24  pick        kale #1, 10 portions from North feet 1-10
+          Thu Jun 24  pack        10 boxes of 1 crop
+          Thu Jun 24  clear       kale #1 from North feet 1-10
+
+        """,
+    }
+  })
+}
+
+test "a recorded sowing that's still there when a past crop is planted exits with 1"
+    with scenarios {
+  with_tool(() => {
+    problem = `it shares a foot with the past crop "oats" in bed "North"`
+    expect run_command("tasks -", input: recorded_kale_before_oats("2027-06-24")) == CommandResult {
+      exit_code: 1,
+      stderr: "sowing: sown \"kale\", planted 2027-05-14: {problem}\n",
+    }
+  })
+}
+
+test "a past crop that's planted after it's cleared exits with 1" with scenarios {
+  with_tool(() => {
+    farm = kale_around(dated("garlic", "allium", "2027-10-15", "2027-07-15"))
+    expect run_command("boxes -", input: farm) == CommandResult {
+      exit_code: 1,
+      stderr: "sowing: bed \"North\", past crop \"garlic\": it's cleared before it's planted\n",
+    }
+  })
+}
+
+test "saving the example's Orchard for garlic from after the last box costs nothing"
+    with scenarios {
+  with_tool(() => {
+    garlic = dated("garlic", "allium", "2027-10-29", "2028-07-15")
+    farm = example_farm.replace(`"feet": 120`, "\"feet\": 120, \"history\": [{garlic}]")
+    expect farm.contains(garlic)
+    expect run_command("plan -", input: farm) == run_command("plan -", input: example_farm)
   })
 }

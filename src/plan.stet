@@ -252,8 +252,8 @@ pub fn Plan.sow(edit self, crop: Crop, planted: Day, wanted: [Size]) {
   @sowings.push(Sowing { crop, in_bed, window, strips: pieces, trays, portions: pickings.portions })
 }
 
-// It would keep the rules with every other sowing but `dropped`, if it were left in the bed until
-// `day`.
+// It would keep the rules with the past crops, and with every other sowing but `dropped`, if it
+// were left in the bed until `day`.
 spec fn Plan.has_feet_until(self, at: Size, day: Day, dropped: Size?) -> Bool {
   require at < @sowings.size
 
@@ -261,7 +261,7 @@ spec fn Plan.has_feet_until(self, at: Size, day: Day, dropped: Size?) -> Bool {
   if day <= sown.in_bed.last { return true }
 
   longer = Sowing { ..sown, in_bed: Span { first: sown.in_bed.first, last: day } }
-  every other_at, other in @sowings {
+  rules.respects_history(longer, @farm.beds) and every other_at, other in @sowings {
     other_at == at or other_at == dropped or rules.respect_each_other(longer, other)
   }
 }
@@ -275,6 +275,12 @@ fn Plan.may_stay_until(self, at: Size, day: Day, dropped: Size? = none) -> Bool 
   if day <= sown.in_bed.last { return true }
 
   longer = Stay { family: sown.crop.family, days: Span { ..sown.in_bed, last: day } }
+  for strip in sown.strips {
+    for past in @farm.beds[strip.bed].history {
+      if not longer.may_use_feet_of(past) and past.feet.meets(strip.feet) { return false }
+    }
+  }
+
   for other_at, other in @sowings {
     if other_at == at or other_at == dropped or longer.may_share_feet(other.stay()) { continue }
     if sown.shares_feet_with(other) { return false }

@@ -1,7 +1,7 @@
 // The rules in NOTES.md, as Plan claims them. They're written out apart from the code that keeps
 // them, so that one slip can't change both.
 
-import ./farm { Bed, Crop, Family, Farm, Goal, Season }
+import ./farm { Bed, Crop, Family, Farm, Goal, PastCrop, Season }
 import ./sowing { Sowing }
 import ./strips { are_apart, max_feet, total_feet }
 import ./units { Day, Span }
@@ -17,10 +17,21 @@ spec fn comes_after(sowing: Sowing, family: Family, cleared: Int) -> Bool {
     and (sowing.crop.family.name != family.name or 4 * empty_days >= 1461 * family.rest_years)
 }
 
+// The past crop has a planting date, and by then the sowing is gone in the same way.
+spec fn comes_before(sowing: Sowing, past: PastCrop) -> Bool {
+  planted = past.planted else return false
+  empty_days = planted - sowing.in_bed.last - 1
+  family = sowing.crop.family
+  empty_days >= 0
+    and (past.family.name != family.name or 4 * empty_days >= 1461 * family.rest_years)
+}
+
 pub spec fn respects_history(sowing: Sowing, beds: [Bed]) -> Bool {
   every strip in sowing.strips {
     strip.bed < beds.size and every past in beds[strip.bed].history {
-      if strip.feet.overlaps(past.feet) { comes_after(sowing, past.family, past.cleared) }
+      if strip.feet.overlaps(past.feet) {
+        comes_after(sowing, past.family, past.cleared) or comes_before(sowing, past)
+      }
     }
   }
 }
@@ -197,8 +208,8 @@ pub spec fn yields_for_both(sowing: Sowing, other: Sowing, shares: Int) -> Bool 
 }
 
 // The sowing at `kept` could give all the portions of the one at `dropped` too: in its own window,
-// from its own feet, and by staying on them only while no third sowing needs them or their rest.
-// A recorded sowing is never dropped, and one that's finished stands in for none.
+// from its own feet, and by staying on them only while no third sowing or past crop needs them or
+// their rest. A recorded sowing is never dropped, and one that's finished stands in for none.
 pub spec fn could_stand_in(sowings: [Sowing], kept: Size, dropped: Size, farm: Farm) -> Bool {
   require kept < sowings.size and dropped < sowings.size
 
@@ -213,6 +224,7 @@ pub spec fn could_stand_in(sowings: [Sowing], kept: Size, dropped: Size, farm: F
       portions == 0 or window_has(sowing, farm.season.first_box + 7 * week)
     })
     and yields_for_both(sowing, other, farm.shares)
+    and respects_history(longer, farm.beds)
     and every at, third in sowings {
       at == kept or at == dropped or respect_each_other(longer, third)
     }

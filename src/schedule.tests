@@ -1,5 +1,5 @@
 import ./farm_file
-import ./fixtures { GreensFarm, recorded, small_farm_with, with_sown }
+import ./fixtures { GreensFarm, dated, recorded, small_farm_with, with_sown }
 
 fn plan_with(edits: [(Str, Str)]) -> Plan { make_plan(farm_file.parse(small_farm_with(edits))) }
 
@@ -307,4 +307,42 @@ test "with variety first, a recorded sowing is spread over the boxes before any 
   sown = [recorded("radish", ("05-09", "06-03"), (1, 5))]
   farm = GreensFarm { feet: 5, goals: [`{"crop": "radish", "portions": 2}`] }
   expect pickings(replan("2027-05-10", sown, farm)) == [[1, 1, 1, 1]]
+}
+
+// They're on foot 10 alone, from this day in 2027.
+fn oats(planted: Str) -> Text {
+  dated("oats", "grass", "2027-{planted}", "2027-09-01")
+    .replace("}", `, "from_foot": 10, "to_foot": 10}`)
+}
+
+test "a recorded sowing doesn't stay on feet that a past crop needs" {
+  (feet, planted, given): ((Int, Int), Str, List<Size>) = each(
+    ((1, 10), "06-17", [1, 1, 0, 0]),
+    ((1, 10), "06-18", [1, 1, 1, 0]),
+    ((11, 20), "06-17", [1, 1, 1, 1]),
+  )
+  farm = GreensFarm { ..kale_farm, history: [oats(planted)] }
+  plan = replan("2027-06-01", [recorded("kale", ("05-14", "06-03"), feet)], farm)
+  expect plan.sowings[0].portions == given
+}
+
+test "nor does it stay into the rest that a past crop of its family needs" {
+  // A year's rest is 366 days, so the kale has to be gone by June 10.
+  farm = GreensFarm {
+    ..kale_farm,
+    history: [dated("mustard", "brassica", "2028-06-11", "2028-09-01")],
+  }
+
+  plan = replan("2027-06-01", [recorded("kale", ("05-14", "06-03"), (1, 10))], farm)
+  expect pickings(plan) == [[1, 1, 0, 0]]
+}
+
+test "a new sowing stays to stand in for another unless a past crop needs its feet" {
+  goals: List<Text> = [`{"crop": "kale", "to": "2027-06-03"}`, `{"crop": "kale"}`]
+  (planted, expected): (Str, List<Text>) = each(
+    ("06-24", ["kale 13-47 on 1-10", "kale 34-54 on 11-20"]),
+    ("06-25", ["kale 13-54 on 1-10"]),
+  )
+  farm = GreensFarm { feet: 20, goals, history: [oats(planted)] }
+  expect outline(make_plan(farm_file.parse(farm.source()))) == expected
 }

@@ -1,5 +1,5 @@
 import ./farm_file
-import ./fixtures { as_of, small_farm_with }
+import ./fixtures { as_of, dated, small_farm_with }
 
 fn shortfalls_with(edits: [(Str, Str)]) -> List<Text> { shortfalls_in(small_farm_with(edits)) }
 
@@ -16,6 +16,13 @@ test "each shortfall names what would mend it" {
   expect shortfalls_with([(`"feet": 40`, `"feet": 28`)]) == ["radish 3-3 beds"]
   expect shortfalls_with([("[]", `[{"crop": "kale", "cleared": "2026-10-01"}]`)])
     == ["kale 0-3 rotation", "radish 0-3 rotation"]
+}
+
+test "a later past crop takes bed space on its own days, and before them only from its family" {
+  expect shortfalls_with([("[]", "[{dated("garlic", "allium", "2027-06-17", "2028-07-15")}]")])
+    == ["kale 2-3 beds", "radish 2-3 beds"]
+  expect shortfalls_with([("[]", "[{dated("mustard", "brassica", "2027-06-17", "2027-10-15")}]")])
+    == ["kale 0-1 rotation", "kale 2-3 beds", "radish 0-1 rotation", "radish 2-3 beds"]
 }
 
 test "it's too late once the last day to start the seedlings has passed" {

@@ -136,9 +136,7 @@ fn taken_feet(beds: [Bed], sowings: [Sowing], stay: Stay) -> List<List<Span>> {
   claim never panics
   claim result.size == beds.size and are_all_feet(result)
   claim every at, bed in beds {
-    every past in bed.history {
-      stay.may_follow(past.family, past.cleared) or result[at].has(past.feet)
-    }
+    every past in bed.history { stay.may_use_feet_of(past) or result[at].has(past.feet) }
   }
 
   claim every sowing in sowings {
@@ -157,15 +155,9 @@ fn taken_by_past_crops(bed: Bed, stay: Stay) -> List<Span> {
   proved require bed.holds_its_history()
   claim never panics
   claim every span in result { could_be_feet(span) }
-  claim every past in bed.history {
-    stay.may_follow(past.family, past.cleared) or result.has(past.feet)
-  }
+  claim every past in bed.history { stay.may_use_feet_of(past) or result.has(past.feet) }
 
-  bed.history.filter_map(past => if stay.may_follow(past.family, past.cleared) {
-    none
-  } else {
-    past.feet
-  })
+  bed.history.filter_map(past => if stay.may_use_feet_of(past) { none } else { past.feet })
 }
 
 fn list_by_bed(edit taken: List<List<Span>>, added: [Strip]) {
@@ -191,7 +183,7 @@ spec fn includes(more: [List<Span>], fewer: [List<Span>]) -> Bool {
 pub spec fn is_free(strip: Strip, stay: Stay, beds: [Bed], sowings: [Sowing]) -> Bool {
   strip.is_in(beds)
     and (every past in beds[strip.bed].history {
-      stay.may_follow(past.family, past.cleared) or not strip.feet.overlaps(past.feet)
+      stay.may_use_feet_of(past) or not strip.feet.overlaps(past.feet)
     })
     and every sowing in sowings {
       stay.may_share_feet(sowing.stay())

@@ -146,11 +146,9 @@ fn SownEntry.check_history(self, sown: Sowing, beds: [Bed]) {
 
   for strip in sown.strips {
     for past in beds[strip.bed].history {
-      if sown.stay().may_follow(past.family, past.cleared) or not past.feet.meets(strip.feet) {
-        continue
-      }
+      if sown.stay().may_use_feet_of(past) or not past.feet.meets(strip.feet) { continue }
 
-      clash = clash_text(sown.in_bed.first <= past.cleared)
+      clash = clash_text(past.is_in_bed_during(sown.in_bed))
       fail @mistake("{clash} the past crop \"{past.name}\" in bed \"{beds[strip.bed].name}\"")
     }
   }

@@ -1,5 +1,5 @@
 import ./farm_file
-import ./fixtures { recorded, small_farm, small_farm_with, with_sown }
+import ./fixtures { dated, recorded, small_farm, small_farm_with, with_sown }
 
 // The small farm's kale has 28 days in the greenhouse, at 16 feet to a tray.
 fn kale(planted: Str, feet: (Int, Int)) -> Text { recorded("kale", (planted, "06-24"), feet) }
@@ -91,6 +91,27 @@ test "an entry keeps off a past crop's feet and their rest" {
   history = "[\{{past}, \"from_foot\": 10}]"
   expect mistake([kale("05-04", (1, 10))], [("[]", history)]).ends_with(problem)
   expect mistake([kale("05-04", (1, 9))], [("[]", history)]) == "no mistake"
+}
+
+test "an entry may go ahead of a past crop, if it's gone in time for it and for their rest" {
+  (family, planted, problem) = each(
+    ("allium", "2027-06-25", "no mistake"),
+    ("allium", "2027-06-24", `it shares a foot with the past crop "next" in bed "North"`),
+    ("brassica", "2029-06-25", "no mistake"),
+    (
+      "brassica",
+      "2029-06-24",
+      `it breaks its family's rest, with the past crop "next" in bed "North"`,
+    ),
+    (
+      "brassica",
+      "2027-06-25",
+      `it breaks its family's rest, with the past crop "next" in bed "North"`,
+    ),
+    ("brassica", "2027-06-24", `it shares a foot with the past crop "next" in bed "North"`),
+  )
+  history = "[{dated("next", family, planted, "2029-09-01")}]"
+  expect mistake([kale("05-04", (1, 10))], [("[]", history)]).ends_with(problem)
 }
 
 test "entries keep off each other's feet and their rest, in whichever order they're listed" {
