@@ -913,6 +913,14 @@ test "a past crop that's planted after it's cleared exits with 1" with scenarios
   })
 }
 
+test "a past crop with a planting date has no tasks, and is in no report" with scenarios {
+  with_tool(() => {
+    farm = kale_around(dated("oats", "grass", each("2026-10-01", "2027-05-03"), "2027-05-13"))
+    no_past_crop = GreensFarm { feet: 10, goals: [kale] }.source()
+    expect run_command("plan -", input: farm) == run_command("plan -", input: no_past_crop)
+  })
+}
+
 test "saving the example's Orchard for garlic from after the last box costs nothing"
     with scenarios {
   with_tool(() => {

@@ -40,14 +40,17 @@ fn sowing_tasks(sown: Sowing, label: Str, farm: Farm) -> List<Task> {
   tasks
 }
 
-// The plan counts on these crops being gone when the grower said they would be.
+// The plan counts on these crops being gone when the grower said they would be. One that has a
+// planting date only saves its feet, and has no tasks.
 fn past_crop_tasks(farm: Farm) -> List<Task> {
   farm.beds.flat_map(bed => {
-    bed.history.filter(past => past.cleared < farm.season.weather.size).map(past => Task {
-      day: past.cleared,
-      job: :clear,
-      details: "{past.name} from {bed.name} {feet_text(past.feet)}",
-    })
+    bed.history
+      .filter(past => past.planted is none and past.cleared < farm.season.weather.size)
+      .map(past => Task {
+        day: past.cleared,
+        job: :clear,
+        details: "{past.name} from {bed.name} {feet_text(past.feet)}",
+      })
   })
 }
 
