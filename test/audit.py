@@ -143,17 +143,17 @@ def feet_in(details):
     return [(bed, foot) for bed, a, b in strips for foot in range(int(a), int(b or a) + 1)]
 
 
-def past_clearings(farm, crops):
-    """For every foot of the farm, each family that it has held and the day that was cleared."""
-    clearings = {}
+def past_stays(farm):
+    """For every foot of the farm, its past crops as (family, planted, cleared)."""
+    families, stays = {crop["name"]: crop["family"] for crop in farm["crops"]}, {}
     for bed in farm["beds"]:
-        for foot in range(1, bed["feet"] + 1):
-            clearings[bed["name"], foot] = [
-                (past.get("family") or crops[past["crop"]]["family"], iso(past["cleared"]))
-                for past in bed.get("history", [])
-                if past.get("from_foot", 1) <= foot <= past.get("to_foot", foot)
-            ]
-    return clearings
+        stays.update({(bed["name"], foot): [] for foot in range(1, bed["feet"] + 1)})
+        for past in bed.get("history", []):
+            family = past.get("family") or families[past["crop"]]
+            stay = (family, iso(past.get("planted", "0001-01-01")), iso(past["cleared"]))
+            for foot in range(past.get("from_foot", 1), past.get("to_foot", bed["feet"]) + 1):
+                stays[bed["name"], foot].append(stay)
+    return stays
 
 
 def recorded_sowings(farm):
@@ -181,10 +181,16 @@ def recorded_sowings(farm):
     return sowings
 
 
+def check_rest(farm, earlier, cleared, later, planted):
+    """One family follows another on a foot, and if they're the same, after its rest's anniversary."""
+    rest = farm["rest_years"][earlier] if earlier == later else 0
+    assert planted.timetuple()[:3] > (cleared.year + rest, cleared.month, cleared.day)
+
+
 def follow_tasks(farm, window, report):
     """Returns the sowings by label, and the portions that are picked by day and crop."""
     crops = {crop["name"]: crop for crop in farm["crops"]}
-    clearings = past_clearings(farm, crops)
+    clearings = {foot: [] for foot in past_stays(farm)}
     occupant, trays, started, sowings = {}, {}, {}, recorded_sowings(farm)
     picked = defaultdict(Counter)
     today = today_of(farm)
@@ -227,8 +233,7 @@ def follow_tasks(farm, window, report):
                 assert foot not in occupant
                 occupant[foot] = label
                 for family, cleared in clearings[foot]:
-                    rest = farm["rest_years"][family] if family == crop["family"] else 0
-                    assert day.timetuple()[:3] > (cleared.year + rest, cleared.month, cleared.day)
+                    check_rest(farm, family, cleared, crop["family"], day)
         elif job == "pick":
             assert all(occupant[foot] == label for foot in feet)
             assert day in window(crop["name"], sowings[label].planted)
@@ -258,14 +263,27 @@ def check_sizes(sowings):
             assert (sown.trays - 1) * seedlings["cells_per_tray"] < cells
 
 
+def check_history(farm, sowings):
+    """Each sowing keeps off the past crops' days and rests. Returns how many go ahead of one."""
+    history, ahead = past_stays(farm), set()
+    for label, sown in sowings.items():
+        for family, planted, cleared in {stay for foot in sown.feet for stay in history[foot]}:
+            if sown.planted < planted:
+                check_rest(farm, sown.crop["family"], sown.cleared, family, planted)
+                ahead.add(label)
+            else:
+                check_rest(farm, family, cleared, sown.crop["family"], sown.planted)
+    return Counter(ahead=len(ahead))
+
+
 def check_past_crops(farm, report):
-    """Each past crop that's due out in the rest of the season has a task to clear it, and no other does."""
+    """Just the undated past crops that are due out in the rest of the season have a task to clear them."""
     due = [
         (iso(past["cleared"]), past["crop"], [(bed["name"], foot) for foot in feet])
         for bed in farm["beds"]
         for past in bed.get("history", [])
         for feet in [range(past.get("from_foot", 1), past.get("to_foot", bed["feet"]) + 1)]
-        if f"{today_of(farm)}" <= past["cleared"] <= farm["season"]["last_box"]
+        if "planted" not in past and f"{today_of(farm)}" <= past["cleared"] <= farm["season"]["last_box"]
     ]
     listed = [
         (day, details.partition(" from ")[0], feet_in(details))
@@ -368,12 +386,9 @@ def wanted_portions(farm):
     return wanted
 
 
-def feet_by_stays(farm, crops, sowings):
+def feet_by_stays(farm, sowings):
     """Counts the feet that hold each series of stays, as (family, planted, cleared)."""
-    stays = {
-        foot: [(family, date.min, cleared) for family, cleared in clearings]
-        for foot, clearings in past_clearings(farm, crops).items()
-    }
+    stays = past_stays(farm)
     for sown in sowings.values():
         for foot in sown.feet:
             stays[foot].append((sown.crop["family"], sown.planted, sown.cleared))
@@ -421,13 +436,15 @@ def cause_of(farm, window, ground, trays, crop, box):
 
 
 def could_stay(farm, sowings, sown, day):
-    """It isn't finished, and no later sowing needs its feet or their rest if it stays until this day."""
-    family, feet = sown.crop["family"], set(sown.feet)
+    """It isn't finished, and no later crop needs its feet or their rest if it stays until this day."""
+    feet, history = set(sown.feet), past_stays(farm)
+    others = {(family, planted) for foot in feet for family, planted, _ in history[foot]}
+    others |= {(one.crop["family"], one.planted) for one in sowings.values() if not feet.isdisjoint(one.feet)}
     return sown.cleared >= today_of(farm) and all(
-        (later.planted - day).days - 1 >= 365.25 * rest
-        for later in sowings.values()
-        if later.planted > sown.planted and not feet.isdisjoint(later.feet)
-        for rest in [farm["rest_years"][family] if later.crop["family"] == family else 0]
+        (planted - day).days - 1 >= 365.25 * rest
+        for family, planted in others
+        if planted > sown.planted
+        for rest in [farm["rest_years"][family] if family == sown.crop["family"] else 0]
     )
 
 
@@ -464,7 +481,7 @@ def check_numbers(sowings):
 def check_goals(farm, window, sowings, picked, report):
     """Returns how many boxes are short of a crop for each cause."""
     crops = {crop["name"]: crop for crop in farm["crops"]}
-    ground, trays = feet_by_stays(farm, crops, sowings), trays_by_day(farm, sowings)
+    ground, trays = feet_by_stays(farm, sowings), trays_by_day(farm, sowings)
     wanted, rows, counts = wanted_portions(farm), [], Counter()
     assert all(sown.crop["name"] in wanted or (sown.entry and not sown.picks) for sown in sowings.values())
     for name, portions in wanted.items():
@@ -486,7 +503,7 @@ def check_goals(farm, window, sowings, picked, report):
 
 
 def audit(source):
-    """Returns how often the plan has each kind of box, and each cause of a missed goal."""
+    """Returns how often the plan has each kind of box, each cause of a missed goal, and a sowing ahead."""
     farm, report = json.loads(source, parse_float=Fraction), run("plan", "-", source=source)
     window = windows_of(farm)
     sowings, picked = follow_tasks(farm, window, report)
@@ -496,7 +513,8 @@ def audit(source):
     check_past_crops(farm, report)
     check_beds(farm, window, sowings, report)
     check_greenhouse(farm, sowings, report)
-    return check_boxes(farm, picked, report) + check_goals(farm, window, sowings, picked, report)
+    seen = check_history(farm, sowings) + check_boxes(farm, picked, report)
+    return seen + check_goals(farm, window, sowings, picked, report)
 
 
 def audit_ranks(source):
@@ -645,6 +663,7 @@ def audit_farms(kind, count, make_farm):
     assert seen["varied"] > 500 and seen["thin"] > 500 and seen["ranked"] > 500, seen
     assert all(seen[cause] > 100 for cause in (NO_DATE, NO_TRAYS, RESTING, NO_BEDS)), seen
     print(kind, dict(seen))
+    return seen
 
 
 def main():

@@ -39,7 +39,7 @@ def record(source, rng):
     printed = run("record", "-", f"{today}", source=source)
     after = json.loads(printed, parse_float=Fraction)
     assert after == {**farm, "today": f"{today}", "sown": after["sown"]}
-    lines = [line.strip(" ,") for line in printed.splitlines() if '"planted"' in line]
+    lines = [line.strip(" ,") for line in printed.splitlines() if '"where"' in line]
     assert list(map(json.loads, lines)) == after["sown"]
 
     recorded = audit.recorded_sowings(after)
@@ -107,13 +107,12 @@ def check_drawing_order(source):
 
 def is_sound(farm):
     """The recorded sowings keep every rule that the farm file has for them."""
-    crops = {crop["name"]: crop for crop in farm["crops"]}
-    clearings = audit.past_clearings(farm, crops)
+    history = audit.past_stays(farm)
     sowings = audit.recorded_sowings(farm)
 
-    def follows(sown, family, cleared):
+    def is_apart(sown, family, planted, cleared):
         rest = farm["rest_years"][family] if family == sown.crop["family"] else 0
-        return (sown.planted - cleared).days - 1 >= 365.25 * rest
+        return max(sown.planted - cleared, planted - sown.cleared).days - 1 >= 365.25 * rest
 
     return (
         all(
@@ -121,15 +120,13 @@ def is_sound(farm):
             and audit.field_opens(farm) <= sown.planted <= sown.cleared <= iso(farm["season"]["last_box"])
             and all(place["from_foot"] <= place["to_foot"] for place in sown.entry["where"])
             and len(set(sown.feet)) == len(sown.feet)
-            and all(foot in clearings for foot in sown.feet)
-            and all(follows(sown, *past) for foot in sown.feet for past in clearings[foot])
+            and all(foot in history for foot in sown.feet)
+            and all(is_apart(sown, *past) for foot in sown.feet for past in history[foot])
             and portions_left(sown) <= len(sown.feet) * sown.crop["harvest"]["portions_per_foot"]
             for sown in sowings.values()
         )
         and all(
-            set(a.feet).isdisjoint(b.feet)
-            or follows(a, b.crop["family"], b.cleared)
-            or follows(b, a.crop["family"], a.cleared)
+            set(a.feet).isdisjoint(b.feet) or is_apart(a, b.crop["family"], b.planted, b.cleared)
             for a, b in combinations(sowings.values(), 2)
         )
         and all(trays <= farm["trays"] for trays in audit.trays_by_day(farm, sowings).values())
