@@ -455,6 +455,15 @@ pub proof fn one_crop_to_a_foot(plan: Plan, i: Size, j: Size, bed: Size, foot: I
     and rules.holds(plan.sowings[j], bed, foot, day))
 }
 
+// The feet that the grower saved for a past crop are there for it, on each day that they gave.
+pub proof fn past_crops_have_their_feet(plan: Plan, sown: Sowing, bed: Size, foot: Int, day: Day) {
+  require plan.sowings.has(sown) and rules.holds(sown, bed, foot, day)
+  claim every past in plan.farm.beds[bed].history {
+    not (past.feet.first <= foot <= past.feet.last
+      and (past.planted else day) <= day <= past.cleared)
+  }
+}
+
 // Nobody is promised a portion from a sowing that isn't in the ground, or that has no ground.
 pub proof fn portions_come_from_the_ground(plan: Plan, at: Size, week: Size) {
   require at < plan.sowings.size and week < plan.sowings[at].portions.size
@@ -466,12 +475,14 @@ pub proof fn portions_come_from_the_ground(plan: Plan, at: Size, week: Size) {
 }
 
 // The second rule from the same place. Whatever of its family grew on a foot before a sowing, in
-// this plan or in the past, was cleared more than the rest's years earlier.
+// this plan or in the past, was cleared more than the rest's years earlier. A past crop of its
+// family that's still to come goes in as long after.
 pub proof fn each_foot_has_its_rest(plan: Plan, sown: Sowing, bed: Size, foot: Int, day: Day) {
   require plan.sowings.has(sown) and rules.holds(sown, bed, foot, day)
   claim every past in plan.farm.beds[bed].history {
     if past.family.name == sown.crop.family.name and past.feet.first <= foot <= past.feet.last {
       day - past.cleared > 365 * past.family.rest_years
+        or (past.planted is some(planted) and planted - day > 365 * sown.crop.family.rest_years)
     }
   }
 

@@ -152,7 +152,7 @@ fn taken_feet(beds: [Bed], sowings: [Sowing], stay: Stay) -> List<List<Span>> {
 }
 
 fn taken_by_past_crops(bed: Bed, stay: Stay) -> List<Span> {
-  proved require bed.holds_its_history()
+  proved require bed.holds_its_history() and stay.days.last <= max_day
   claim never panics
   claim every span in result { could_be_feet(span) }
   claim every past in bed.history { stay.may_use_feet_of(past) or result.has(past.feet) }
