@@ -921,12 +921,24 @@ test "a past crop with a planting date has no tasks, and is in no report" with s
   })
 }
 
+fn orchard_garlic(planted: Str) -> Text {
+  garlic = dated("garlic", "allium", planted, "2028-07-15")
+  farm = example_farm.replace(`"feet": 120`, "\"feet\": 120, \"history\": [{garlic}]")
+  expect farm.contains(garlic)
+  farm
+}
+
 test "saving the example's Orchard for garlic from after the last box costs nothing"
     with scenarios {
   with_tool(() => {
-    garlic = dated("garlic", "allium", "2027-10-29", "2028-07-15")
-    farm = example_farm.replace(`"feet": 120`, "\"feet\": 120, \"history\": [{garlic}]")
-    expect farm.contains(garlic)
+    farm = orchard_garlic("2027-10-29")
     expect run_command("plan -", input: farm) == run_command("plan -", input: example_farm)
+  })
+}
+
+test "saving it from October 15 leaves every box as it was" with scenarios {
+  with_tool(() => {
+    farm = orchard_garlic("2027-10-15")
+    expect run_command("boxes -", input: farm) == run_command("boxes -", input: example_farm)
   })
 }

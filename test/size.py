@@ -46,6 +46,16 @@ sown = json.loads(recorded)["sown"]
 assert len(sown) > 500 and "crops: 0 of 15\n" in report
 print(f"recording {len(sown)} sowings and replanning took {time.monotonic() - start:.1f} s")
 
+# Half of each bed is saved for garlic, from a day between July and October.
+for n, bed in enumerate(farm["beds"]):
+    dates = {"planted": f"2027-{7 + n % 4:02}-15", "cleared": "2028-07-15"}
+    bed["history"].append({"crop": "garlic", "family": "allium", **dates, "to_foot": 150})
+start = time.monotonic()
+recorded = subprocess.check_output([program, "record", "-", "2027-07-20"], input=json.dumps(farm), text=True)
+report = subprocess.check_output([program, "plan", "-"], input=recorded, text=True)
+assert "crops: 0 of 15\n" in report and "garlic" not in report
+print(f"the same around {len(farm['beds'])} dated past crops took {time.monotonic() - start:.1f} s")
+
 # The most beds that a file may have, each as long and as fruitful as it can be, and then one more.
 farm["crops"][0]["harvest"]["portions_per_foot"] = 10_000
 farm.update(shares=1, variety=1, goals=[{"crop": farm["crops"][0]["name"], "to": "2027-06-03"}])
