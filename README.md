@@ -47,11 +47,19 @@ It's JSON, like [examples/farm.json](examples/farm.json). Fields in *italics* ma
 
 | Within those | What it says |
 |-|-|
-| history | The `crop`, its *family* if it isn't in crops, the date that it was or will be `cleared`, and *from_foot* and *to_foot* if it had only part of the bed. Feet count from 1. |
+| history | The `crop`, its *family* if it isn't in crops, the dates that it was or will be *planted* and `cleared`, and *from_foot* and *to_foot* if it had only part of the bed. Feet count from 1. |
 | growth | It needs `degree_days` of warmth, from the day that it goes in the bed. A day gives the mean of its low and high, each held to *ceiling*, less `base`. It can then be picked for `harvest_days`. A typical low below *coldest* or high above *hottest* ends it, so leave a margin for real frosts. |
 | harvest | `portions_per_foot`, either in all if it's `"picked": "once"`, or for each box if `"weekly"`. Allow for losses here. |
 | seedlings | The `days` in the greenhouse, the `cells_per_foot` to sow with spares included, and the `cells_per_tray`. |
 | sown | The `crop`, the date that it was or will be `planted` in the bed, and `cleared`. `where` lists its feet, each as a `bed` with *from_foot* and *to_foot* as in history. *portions* is what it has left for all shares, in all if it's picked once or else each week, and is its feet's whole yield by default. |
+
+To save feet for garlic or a cover crop, put it in the bed's history with the day that it goes in:
+
+    {"crop": "garlic", "family": "allium", "planted": "2027-10-15", "cleared": "2028-07-15"}
+
+It holds them from `planted` to `cleared`, both days included, and without `planted`, on every day until
+it's cleared. Sowings can use them before then, but one of the same family has to be gone a whole rest
+earlier. An entry with `planted` is in no report, and has no task to plant it or clear it.
 
 ## How it plans
 
@@ -89,8 +97,10 @@ can differ from the old plan even if nothing was corrected.
 Proved of every plan (src/rules.stet and src/growth.stet, claimed in src/plan.stet and
 src/schedule.stet). These rules are written apart from the planner, and call none of its code. They cover
 recorded and new sowings together.
-- No foot of bed holds two sowings at once, or a sowing and a past crop, and no sowing runs off its bed.
-- A family never returns to a foot before its rest ends, after a past crop or another sowing.
+- No foot of bed holds two sowings at once, or a sowing on a day that a past crop holds it, and no
+  sowing runs off its bed.
+- A family never returns to a foot before its rest ends, between two sowings, or between a sowing and a
+  past crop in either order. Past crops aren't checked against one another.
 - Nothing is sown before `start`, or goes in a bed before `field_opens`.
 - Nothing new is started before `today`. Each recorded sowing keeps its crop, feet and planting day,
   and is never cleared early. It stays longer only until a picking, and one that was cleared before
@@ -103,8 +113,8 @@ recorded and new sowings together.
 - Every seedling has a cell, and no day from `today` on needs more trays than there are.
 - Only the goals' crops are newly sown.
 - No new sowing is needless: no one other sowing of its crop could give all of its portions too, in its
-  whole window, from what it has, and staying only while no third sowing needs its feet or their
-  rest. Dropping a needless sowing leaves every box as it was.
+  whole window, from what it has, and staying only while no third sowing or past crop needs its feet
+  or their rest. Dropping a needless sowing leaves every box as it was.
 
 Proved of every week's box, before it's printed (src/boxes.stet):
 - It holds just what the sowings put in it, and no more of a crop than its largest goal.
@@ -119,7 +129,7 @@ Proved of a farm that's accepted (src/farm_file.stet, src/sown_list.stet, src/sc
   each wanted crop and for their families' rests. Where a crop's goals cover the same week, the
   largest counts. Decoding the JSON, turning the season's dates into days, working out what each goal
   asks for each week, keeping the goals in order, and refusing names or families that disagree with
-  each other are only tested.
+  each other, or a past crop that's planted after it's cleared, are only tested.
 - It has the file's `today`, and each recorded sowing with the file's crop, dates, feet and portions.
   That no sound entry is refused is only tested.
 - Planning it always ends, and never crashes unless memory runs out. That reading the file and
@@ -140,4 +150,5 @@ tries every planting day and every sowing, to confirm the cause, that no further
 and that none has a portion to spare. It also plans each farm again one goal at a time, with no week
 thin, to see that no box loses a portion. test/audit_replans.py records 100 such farms twice each, fails
 and alters their sowings, and audits the new plans in the same way. It also mistypes entries, to see that
-just the unsound ones are refused. test/size.py runs very large farms.
+just the unsound ones are refused. test/audit_dated.py gives past crops planting dates, and runs the first
+audit on 120 such farms and the second on 80. test/size.py runs very large farms.
