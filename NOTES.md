@@ -40,11 +40,9 @@ A sowing here is a recorded or a new one, unless the rule says which.
   with a rest of 3 years, tomatoes cleared in October 2024 can't return in May 2027.
 - A box is thin when it has fewer different crops than `variety`. A goal that's missed in a box that's
   varied enough is listed, but doesn't mark the week.
-- A past crop holds its feet from `planted` to `cleared`, both included, or with no `planted`, on every
-  day until it's cleared. `planted` may be any day up to `cleared`, whatever the season and `today` are.
+- A past crop's `planted` may be any day up to `cleared`, whatever the season and `today` are.
 - Past crops aren't checked against one another, so rules 1 and 2 don't hold between two of them.
-- A past crop with no `planted` has a task to clear it, if that's due from `today` to `last_box`. One
-  with `planted` has no task.
+- A past crop with no `planted` has a task to clear it, if that's due from `today` to `last_box`.
 - Feet that a later past crop needs count as too little bed space, and those that only its rest
   needs as resting from the family.
 - Past crops of one name may have different families, if the name isn't in `crops`.
