@@ -94,57 +94,57 @@ can differ from the old plan even if nothing was corrected.
 
 ## What's proved, and what's tested
 
-Proved of every plan (src/rules.stet and src/growth.stet, claimed in src/plan.stet and
-src/schedule.stet). These rules are written apart from the planner, and call none of its code. They cover
-recorded and new sowings together.
-- No foot of bed holds two sowings at once, or a sowing on a day that a past crop holds it, and no
-  sowing runs off its bed.
-- A family never returns to a foot before its rest ends, between two sowings, or between a sowing and a
-  past crop in either order. Past crops aren't checked against one another.
-- Nothing is sown before `start`, or goes in a bed before `field_opens`.
-- Nothing new is started before `today`. Each recorded sowing keeps its crop, feet and planting day,
-  and is never cleared early. It stays longer only until a picking, and one that was cleared before
-  `today` gives nothing.
-- A sowing is picked only during its harvest window, and a new one is cleared at its last picking. The
-  window opens on the day that it has its warmth, and outlasts neither `harvest_days` nor the weather
-  that it can stand. Filling in each day's temperatures is only tested.
-- The portions that a sowing promises to all shares never exceed the whole portions that its feet yield,
-  or those that it's recorded to have left.
-- Every seedling has a cell, and no day from `today` on needs more trays than there are.
-- Only the goals' crops are newly sown.
-- No new sowing is needless: no one other sowing of its crop could give all of its portions too, in its
-  whole window, from what it has, and staying only while no third sowing or past crop needs its feet
-  or their rest. Dropping a needless sowing leaves every box as it was.
+The proofs are about the plan, once the file is read and before anything is printed. They don't say that
+it's a good plan: one that sows nothing new would keep every rule for sowings and boxes below.
 
-Proved of every week's box, before it's printed (src/boxes.stet):
-- It holds just what the sowings put in it, and no more of a crop than its largest goal.
+Proved of every sowing, recorded or new (src/plan.stet and src/schedule.stet). These rules are written
+apart from the planner, in src/rules.stet and src/growth.stet, and call none of its code.
+- No foot of bed holds two sowings at once, or a sowing and a past crop. No sowing runs off its bed.
+- A family never returns to a foot before its rest ends, between two sowings, or between a sowing and a
+  past crop in either order. Past crops aren't checked against one another, even those still to be planted.
+- Nothing is sown before `start`, or goes in a bed before `field_opens`.
+- Nothing new is started before `today`, and only the goals' crops are newly sown.
+- A recorded sowing keeps its crop, feet and planting day, and is never cleared early. It stays longer
+  only for a picking. If it was cleared before `today`, it gives nothing.
+- A sowing is picked only during its harvest window, and a new one is cleared at its last picking. The
+  window opens once the crop has its warmth, and ends after `harvest_days` or when the typical weather
+  would end the crop.
+- A sowing never promises more whole portions than its feet yield, or than it's recorded to have left.
+- Every seedling has a cell, and no day from `today` on needs more trays than there are.
+- No new sowing is needless. It would be if one other sowing of its crop could give all of its portions
+  too, within that other's window and yield, and without taking feet or a rest that anything else needs.
+  Dropping a needless sowing leaves every box as it was.
+
+Proved of every week's box (src/boxes.stet):
+- It holds just what the sowings put in it, and no more of a crop than the largest goal for that week.
 - Each crop in it has a sowing that's in the bed, and in its window, on that day. Those sowings have
   enough whole portions for every share.
-- Over any run of weeks, the boxes hold no more of a crop that's picked once than the sowings that are
-  ready in those weeks have.
-- It's flagged as thin exactly when it has fewer different crops than `variety`.
+- A crop that's picked once is never promised twice: no run of boxes holds more of it than the sowings
+  that are ready in those weeks have.
+- It's marked thin exactly when it has fewer different crops than `variety`.
 
-Proved of a farm that's accepted (src/farm_file.stet, src/sown_list.stet, src/schedule.stet):
-- It has the file's shares, variety and trays, all of its beds and past crops, and its figures for
-  each wanted crop and for their families' rests. Where a crop's goals cover the same week, the
-  largest counts. Decoding the JSON, turning the season's dates into days, working out what each goal
-  asks for each week, keeping the goals in order, and refusing names or families that disagree with
-  each other, or a past crop that's planted after it's cleared, are only tested.
-- It has the file's `today`, and each recorded sowing with the file's crop, dates, feet and portions.
-  That no sound entry is refused is only tested.
-- Planning it always ends, and never crashes unless memory runs out. That reading the file and
-  printing the reports do the same is only tested, and so is speed.
+Proved of a farm file that's accepted (src/farm_file.stet, src/sown_list.stet and src/schedule.stet):
+- The plan uses the file's shares, variety, trays and `today`, and its figures for each crop and rest.
+- No bed, past crop or recorded sowing is lost. Each bed keeps its length, each past crop its family, dates
+  and feet, and each recorded sowing its crop, dates, feet and portions.
+- Planning always ends, and never crashes unless memory runs out. That doesn't limit how long it takes.
 
-Also only tested: what `record` prints and that it's accepted as a farm file, that boxes draw on
-recorded sowings first and in the right order, what the reports print, that a sowing takes no more
-feet or trays than it needs, how well goals are met, and the causes given for missed ones. An empty
-plan would keep every rule above. Filling one box with one crop is proved to go on until the goal is
-met or no room is found. That every goal gets its turn, that a goal at the end of the list takes
-nothing from those above it, that all the room is found, even what a dropped sowing leaves, and that
-no spare portion is left for a short box are only tested.
+Only tested:
+- **The rest of reading the file.** That's decoding the JSON, the season's dates, each day's filled-in
+  temperatures, and the goals: that none is lost, and each has the crop, weeks, portions and rank that you
+  gave it. The rules above take all of these as they were read.
+- **Refusals.** That a sound file is accepted, and that one is refused if its names or families disagree,
+  or a past crop is planted after it's cleared.
+- **All that's printed.** That's the reports, the causes of missed goals, and the file that `record` prints,
+  including that it's accepted as a farm file. So is the promise that reading and printing never crash.
+- **How well goals are met.** It's proved that the planner goes on sowing a crop for a box until the goal is
+  met or it finds no room. It's only tested that it finds all the room and every spare portion, that every
+  goal gets its turn, and that a last goal takes nothing from those above it while no week is thin.
+- **Thrift and speed.** That boxes draw on recorded sowings first and in the right order, that a sowing
+  takes no more feet or trays than it needs, and how long a large farm takes.
 
-test/audit.py checks those with none of the program's code, on 100 variations of the example and 200
-farms with invented crops, climates and seasons. It follows the printed tasks foot by foot, checks
+test/audit.py checks the printed plans with none of the program's code, on 100 variations of the example
+and 200 farms with invented crops, climates and seasons. It follows the printed tasks foot by foot, checks
 each rule again, and compares every other report with what it found. Where a box falls short, it
 tries every planting day and every sowing, to confirm the cause, that no further sowing would fit,
 and that none has a portion to spare. It also plans each farm again one goal at a time, with no week
