@@ -63,3 +63,39 @@ example on 2027-06-14.
    tomatoes in all nine of its boxes.
 8. **Should goals for single boxes share sowings?** With only carrots wanted from Jul 1, the example sows
    them 5 times. The same boxes as 18 goals take 18 sowings.
+
+## 2027-01-08, at a140bca, a second look
+I found no new bug. The code is as it was for the review above, so its slow case is still open.
+
+### What I tried
+- 900 random farms, before and after `record`, each changed in ways that shouldn't matter: crops and
+  temperatures reordered, past crops split foot by foot or planted long ago, a goal repeated, the scale of
+  temperature shifted, the dates moved by 400 years, and shares and yields tripled together. No plan changed.
+- The 450 of those with no dated past crop, against a build of 3249d0a. Plans and records are the same to
+  the byte, as rule 13 asks. Recording again on the same day changed the boxes of 5 of the 900, as in question 6.
+- The example with one figure varied at a time, and June's file with the corrections that a grower would make.
+- About 80 more odd files, with repeated keys in `rest_years` and `temperatures`, other spellings of numbers
+  and dates, names that differ in Unicode form, and empty lists. Also a dozen odd command lines.
+- 384 large farms with goals in tiers, by month or on alternate weeks, and with tiny beds, scarce trays or
+  dated past crops. 160 were replanned with a fifth of their sowings lost. The slowest run took 49 s, for
+  56 crops, 2,000 beds and a two-year season. No June to October season took over 8 s.
+
+### For the owner to decide
+These go on from the list above. They too follow README.md or NOTES.md, but could hurt a grower.
+
+9. **Should one more subscriber empty the boxes?** In June's file, change `shares` from 40 to 41. Thin weeks
+   go from 2 to 16 of 20, and each share gets 77 portions where it had 132. Sowings were sized for 40 and
+   aren't pooled, so no tomato or pepper is ever picked, though two tomato sowings have 80 portions a week
+   between them. The tasks say to clear them unpicked, and `boxes` says only "too late to sow it". Likewise,
+   lowering the pepper's `portions` to 39, as the README advises for a poor sowing, drops it from all 7 boxes.
+10. **Should the README warn that `record` has to come before any edit?** It records the plan of the file as
+    it now stands. Change the example to 41 shares and then record Jun 14: none of the 26 entries has the crop,
+    day and feet of a sowing that the grower was told to make, and the boxes look fine, with 2 thin weeks.
+    Moving `today` by hand is as quiet. Set it to Jul 5 in June's file, and carrots are sown on Jul 8 in
+    North 1, over those that the same file had the grower sow there on Jun 24.
+11. **Should the grower be able to put off a transplanting?** An entry's start is worked out from `planted`.
+    Record the example on Jun 1, and move the lettuce that was started on May 31 from Jun 28 to Jun 29. The file
+    is refused, since "it isn't started before today", though the seedlings are in their tray.
+12. **Should more land be able to give less?** Add an empty bed of 20 feet to the end of the example's beds.
+    Each share gets 136 portions where it had 142. Tomatoes, the second goal, were met in full, and now fall
+    short in 6 of their 9 boxes, 4 of them for "too little bed space".
