@@ -4,6 +4,7 @@ import ./fixtures {
   GreensFarm, as_of, chard, dated, kale, recorded, small_farm, small_farm_with, two_chard,
   with_sown,
 }
+import ./units { Span }
 
 fn with_tool(scene: fn()) {
   files: [(Str, [u8])] = [("farm.json", small_farm)]
@@ -940,5 +941,100 @@ test "saving it from October 15 leaves every box as it was" with scenarios {
   with_tool(() => {
     farm = orchard_garlic("2027-10-15")
     expect run_command("boxes -", input: farm) == run_command("boxes -", input: example_farm)
+  })
+}
+
+// Tomatoes that went in on May 4, though the typical low is under their limit until May 6.
+fn early_tomatoes(today: Str) -> Text {
+  cold_start = `"05-01": {"low": 40, "high": 80}, "05-11": {"low": 50, "high": 70}, "12-31"`
+  source = GreensFarm { feet: 10, goals: [kale], kale_harvest_days: 35 }.source()
+    .replace(`"01-01"`, cold_start)
+    .replace(`"harvest_days": 35`, `"harvest_days": 35, "coldest": 45`)
+    .replace("kale", "tomato")
+  with_sown(today, [recorded("tomato", ("05-04", "06-24"), (1, 10))], source)
+}
+
+test "a recorded sowing that has lived through the typical cold is picked" with scenarios {
+  with_tool(() => {
+    expect run_command("plan -", input: early_tomatoes("2027-05-06")) == CommandResult {
+      stdout: """
+        BOXES for 10 shares
+
+        Jun 3   1 crop    tomato
+        Jun 10  1 crop    tomato
+        Jun 17  1 crop    tomato
+        Jun 24  1 crop    tomato
+
+        Thin weeks, with fewer than 1 crop: 0 of 4
+        Every goal is met.
+
+        TASKS
+
+        Week of 2027-05-31
+          Thu Jun 3   pick        tomato #1, 10 portions from North feet 1-10
+          Thu Jun 3   pack        10 boxes of 1 crop
+
+        Week of 2027-06-07
+          Thu Jun 10  pick        tomato #1, 10 portions from North feet 1-10
+          Thu Jun 10  pack        10 boxes of 1 crop
+
+        Week of 2027-06-14
+          Thu Jun 17  pick        tomato #1, 10 portions from North feet 1-10
+          Thu Jun 17  pack        10 boxes of 1 crop
+
+        Week of 2027-06-21
+          Thu Jun 24  pick        tomato #1, 10 portions from North feet 1-10
+          Thu Jun 24  pack        10 boxes of 1 crop
+          Thu Jun 24  clear       tomato #1 from North feet 1-10
+
+        BEDS
+
+        Bed    Where      Sowing     In the bed       Harvest window
+        North  feet 1-10  tomato #1  May 4 to Jun 24  May 24 to Jun 24
+
+        GREENHOUSE
+
+        No trays are used.
+
+        """,
+    }
+  })
+}
+
+test "today's typical cold still ends it" with scenarios {
+  with_tool(() => {
+    expect run_command("space -", input: early_tomatoes("2027-05-05")) == CommandResult {
+      stdout: """
+        BEDS
+
+        Bed    Where      Sowing     In the bed       Harvest window
+        North  feet 1-10  tomato #1  May 4 to Jun 24  none
+
+        GREENHOUSE
+
+        No trays are used.
+
+        """,
+    }
+  })
+}
+
+test "so does the cold after the day that it was cleared" {
+  (cleared, window): (Str, Span?) = each(("05-04", none), ("05-05", Span { first: 23, last: 54 }))
+  source = early_tomatoes("2027-05-20")
+    .replace(`"cleared": "2027-06-24"`, "\"cleared\": \"2027-{cleared}\"")
+  expect farm_file.parse(source).sown[0].window == window
+}
+
+fn junes_file() -> Text {
+  run_command("record - 2027-06-14", input: example_farm).stdout
+}
+
+test "June's tomatoes fill the same boxes if they went in three days early" with scenarios {
+  with_tool(() => {
+    (june, on_time) = (junes_file(), `"tomato", "planted": "2027-05-14"`)
+    expect june.count(on_time) == 2
+    early = june.replace(on_time, `"tomato", "planted": "2027-05-11"`)
+    expect run_command("boxes -", input: early) == run_command("boxes -", input: june)
   })
 }
