@@ -46,7 +46,7 @@ pub spec fn ShareBox.is_in_season(self, plan: Plan, week: Int) -> Bool {
     item.portions == 0 or any sowing in plan.sowings {
       rules.is_ready(sowing, item.crop, day, day)
         and sowing.window is some(window)
-        and item.crop.growth.allows(window, plan.farm.season.weather, sowing.in_bed.first)
+        and rules.could_be_window(sowing, window, plan.farm.season)
     }
   }
 }

@@ -33,13 +33,20 @@ spec fn Growth.can_stand(self, day: Weather) -> Bool {
 }
 
 // A window opens on the day that the crop is ripe. It has no day when the crop is too old, and none
-// after weather that would have ruined it.
-pub spec fn Growth.allows(self, window: Span, weather: [Weather], planted: Day) -> Bool {
+// after weather that would have ruined it. It's known to have lived through the days before
+// `at_risk`, so theirs can't.
+pub spec fn Growth.allows(
+  self,
+  window: Span,
+  weather: [Weather],
+  planted: Day,
+  at_risk: Day,
+) -> Bool {
   0 <= planted < window.first <= window.last < weather.size
     and @is_ripe_after(weather[planted..window.first])
     and not @is_ripe_after(weather[planted..window.first - 1])
     and window.last < window.first + @harvest_days
-    and every day in planted..=window.last { @can_stand(weather[day]) }
+    and every day in planted..=window.last { day < at_risk or @can_stand(weather[day]) }
 }
 
 // Two places hold the mean of two temperatures exactly.
@@ -79,7 +86,7 @@ fn Growth.ripening_day(self, weather: [Weather], planted: Day) -> Day? {
   }
 
   claim every window: Span {
-    if @allows(window, weather, planted) { result == window.first }
+    if @allows(window, weather, planted, planted) { result == window.first }
   }
 
   var gathered: DegreeDays = 0
@@ -99,11 +106,11 @@ fn Growth.ripening_day(self, weather: [Weather], planted: Day) -> Day? {
 // for each day of the season.
 pub fn Growth.harvest_window(self, weather: [Weather], planted: Day) -> Span? {
   require 0 <= planted < weather.size
-  claim if result is some(window) { @allows(window, weather, planted) }
+  claim if result is some(window) { @allows(window, weather, planted, planted) }
 
   // No day of picking is left out.
   claim every other: Span {
-    if @allows(other, weather, planted) {
+    if @allows(other, weather, planted, planted) {
       result is some(window) and window.first == other.first and window.last >= other.last
     }
   }

@@ -519,3 +519,15 @@ pub proof fn lost_portions_are_not_promised(plan: Plan, at: Size, week: Size) {
       and (record.crop.harvest.picked is :weekly or promised.sum() * plan.farm.shares <= left)
   }
 }
+
+// Nobody is promised a portion from a crop that a typical frost or heat wave is still to end.
+pub proof fn no_box_counts_on_luck(plan: Plan, sown: Sowing, week: Size, day: Day) {
+  require plan.sowings.has(sown) and week < sown.portions.size and sown.portions[week] > 0
+
+  spec season = plan.farm.season
+
+  require max(season.today, sown.in_bed.first) <= day <= season.first_box + 7 * week
+
+  claim if sown.crop.growth.coldest is some(limit) { season.weather[day].low >= limit }
+  claim if sown.crop.growth.hottest is some(limit) { season.weather[day].high <= limit }
+}

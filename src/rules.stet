@@ -58,7 +58,7 @@ pub spec fn can_be_ready(crop: Crop, season: Season, planted: Day, week: Int) ->
   season.field_opens <= planted
     and not starts_before_today(crop, planted, season)
     and any window: Span {
-      crop.growth.allows(window, season.weather, planted)
+      crop.growth.allows(window, season.weather, planted, season.today)
         and window.first <= season.first_box + 7 * week <= window.last
     }
 }
@@ -67,9 +67,15 @@ pub spec fn window_has(sowing: Sowing, day: Int) -> Bool {
   sowing.window is some(window) and window.first <= day <= window.last
 }
 
+// Its crop could be picked on these days. It has lived through each day that's before today and no
+// later than its clearing, whatever the typical weather was.
+pub spec fn could_be_window(sowing: Sowing, window: Span, season: Season) -> Bool {
+  at_risk = min(season.today, sowing.in_bed.last + 1)
+  sowing.crop.growth.allows(window, season.weather, sowing.in_bed.first, at_risk)
+}
+
 pub spec fn is_picked_in_window(sowing: Sowing, season: Season) -> Bool {
-  (sowing.window is not some(window)
-      or sowing.crop.growth.allows(window, season.weather, sowing.in_bed.first))
+  (sowing.window is not some(window) or could_be_window(sowing, window, season))
     and every week, portions in sowing.portions {
       day = season.first_box + 7 * week
       if portions > 0 { window_has(sowing, day) and day <= sowing.in_bed.last }
@@ -79,7 +85,7 @@ pub spec fn is_picked_in_window(sowing: Sowing, season: Season) -> Bool {
 // Its window leaves out no day on which it could be picked.
 pub spec fn has_whole_window(sowing: Sowing, season: Season) -> Bool {
   every other: Span {
-    if sowing.crop.growth.allows(other, season.weather, sowing.in_bed.first) {
+    if could_be_window(sowing, other, season) {
       window_has(sowing, other.first) and window_has(sowing, other.last)
     }
   }

@@ -40,6 +40,10 @@ class Sowing:
     cleared: date = None
     picks: Counter = field(default_factory=Counter)
     entry: dict = None  # its entry in the farm file, if it's recorded
+    lived_to: date = date.min  # the last day that it's known to have lived through
+
+    def ripe_days(self, window):
+        return window(self.crop["name"], self.planted, self.lived_to)
 
     def spare(self, day):
         """What its feet could give on this day, beyond what the tasks pick."""
@@ -89,10 +93,12 @@ def weather_of(farm):
     return weather
 
 
+def is_harsh(growth, low, high):
+    return low < growth.get("coldest", low) or high > growth.get("hottest", high)
+
+
 def warmth_of(growth, low, high):
-    """A day's warmth in hundredths of a degree day, or None if the day ends the crop."""
-    if low < growth.get("coldest", low) or high > growth.get("hottest", high):
-        return None
+    """A day's warmth in hundredths of a degree day."""
     ceiling = growth.get("ceiling", high)
     return int(100 * max(Fraction(min(low, ceiling) + min(high, ceiling), 2) - growth["base"], 0))
 
@@ -104,14 +110,15 @@ def windows_of(farm):
 
     @cache
     def daily_warmth(name):
-        return [(day, warmth_of(growths[name], *weather(day))) for day in season]
+        growth = growths[name]
+        return [(day, warmth_of(growth, *weather(day)), is_harsh(growth, *weather(day))) for day in season]
 
     @cache
-    def window(name, planted):
+    def window(name, planted, lived_to=date.min):
         """The days on which the crop can be picked."""
         needed, ripe = growths[name]["degree_days"] * 100, []
-        for day, warmth in daily_warmth(name)[season.index(planted) :]:
-            if warmth is None or len(ripe) == growths[name]["harvest_days"]:
+        for day, warmth, harsh in daily_warmth(name)[season.index(planted) :]:
+            if (harsh and day > lived_to) or len(ripe) == growths[name]["harvest_days"]:
                 break
             if needed <= 0:
                 ripe.append(day)
@@ -177,6 +184,7 @@ def recorded_sowings(farm):
             for n, other in enumerate(entries)
         )
         sown = Sowing(crop, started, trays, planted, feet, iso(entry["cleared"]), entry=entry)
+        sown.lived_to = min(sown.cleared, today_of(farm) - timedelta(1))
         sowings[f"{crop['name']} #{number}"] = sown
     return sowings
 
@@ -236,7 +244,7 @@ def follow_tasks(farm, window, report):
                     check_rest(farm, family, cleared, crop["family"], day)
         elif job == "pick":
             assert all(occupant[foot] == label for foot in feet)
-            assert day in window(crop["name"], sowings[label].planted)
+            assert day in sowings[label].ripe_days(window)
             portions = int(re.search(r"([\d,]+) portion", details)[1].replace(",", ""))
             assert feet == sowings[label].feet
             sowings[label].picks[day] += portions
@@ -305,7 +313,7 @@ def check_beds(farm, window, sowings, report):
     listed = defaultdict(list)
     for bed, where, label, in_bed, harvest in (row for row in rows if row[0] in used):
         sown = sowings[label]
-        ripe = window(sown.crop["name"], sown.planted)
+        ripe = sown.ripe_days(window)
         assert in_bed == f"{short(farm, sown.planted)} to {short(farm, sown.cleared)}"
         assert harvest == (f"{short(farm, ripe[0])} to {short(farm, ripe[-1])}" if ripe else "none")
         listed[label] += feet_in(f"{bed} {where}")
@@ -451,7 +459,7 @@ def could_stay(farm, sowings, sown, day):
 def check_nothing_to_pick(farm, window, sowings, name, box):
     """No sowing of the crop has a portion to spare for each share in this box."""
     for label, sown in sowings.items():
-        if sown.crop["name"] == name and box in window(name, sown.planted):
+        if sown.crop["name"] == name and box in sown.ripe_days(window):
             has_more = sown.spare(box) >= farm["shares"] and could_stay(farm, sowings, sown, box)
             assert not has_more, f"{label} could be picked on {box}"
 
@@ -461,7 +469,7 @@ def check_all_needed(farm, window, sowings):
     for label, sown in sowings.items():
         others = {name: other for name, other in sowings.items() if other is not sown}
         for name, other in others.items():
-            ripe = window(other.crop["name"], other.planted)
+            ripe = other.ripe_days(window)
             if not sown.entry and other.crop is sown.crop and all(day in ripe for day in sown.picks):
                 both = replace(other, picks=other.picks + sown.picks)
                 has_enough = min(map(both.spare, both.picks)) >= 0

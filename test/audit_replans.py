@@ -79,6 +79,19 @@ def upset(source, rng):
     return json.dumps(farm)
 
 
+def make_tender(source, rng):
+    """The recorded crops can't quite stand the weather around their planting, their clearing or today."""
+    farm = json.loads(source)
+    weather, tenth = audit.weather_of(json.loads(source, parse_float=Fraction)), Fraction(1, 10)
+    growths = {crop["name"]: crop["growth"] for crop in farm["crops"]}
+    for entry in farm["sown"]:
+        edge = rng.choice([iso(entry["planted"])] * 3 + [iso(entry["cleared"]), today_of(farm)])
+        low, high = weather(edge + timedelta(rng.randint(-1, 1)))
+        name, limit = rng.choice([("coldest", low + tenth), ("hottest", high - tenth)])
+        growths[entry["crop"]][name] = float(limit)
+    return json.dumps(farm)
+
+
 def check_drawing_order(source):
     """Nothing is picked ahead of a recorded sowing that's due in the bed and has a portion to spare.
 
@@ -91,7 +104,8 @@ def check_drawing_order(source):
             continue
         seen["stayed"] += sown.cleared > iso(sown.entry["cleared"])
         seen["drawn"] += bool(sown.picks)
-        for day in window(sown.crop["name"], sown.planted):
+        seen["outlived"] += any(day not in window(sown.crop["name"], sown.planted) for day in sown.picks)
+        for day in sown.ripe_days(window):
             if day > iso(sown.entry["cleared"]) or sown.spare(day) < farm["shares"]:
                 continue
             for other_at, other in enumerate(listed):
@@ -170,6 +184,8 @@ def audit_replans(kind, count, make_farm):
                 source = upset(record(source, rng), rng)
                 seen += audit.audit(source) + check_drawing_order(source)
                 if json.loads(source)["sown"]:
+                    tender = make_tender(source, rng)
+                    seen += audit.audit(tender) + check_drawing_order(tender)
                     seen.update(mistype(source, rng) for _ in range(3))
             seen["ranked"] += audit.audit_ranks(source)
         except Exception:
@@ -177,7 +193,7 @@ def audit_replans(kind, count, make_farm):
             raise
 
     print(kind, dict(seen))
-    cases = ("drawn", "stayed", "passed over", "accepted", "refused", "ranked", audit.TOO_LATE)
+    cases = ("drawn", "stayed", "outlived", "passed over", "accepted", "refused", "ranked", audit.TOO_LATE)
     assert all(seen[case] > 10 for case in cases), seen
 
 
