@@ -16,7 +16,8 @@ A sowing here is a recorded or a new one, unless the rule says which.
    is on a past crop's feet on any day that the past crop holds them.
 2. A plant family never returns to a foot of bed before its rest period ends, whether a sowing follows
    a past crop or goes ahead of it.
-3. A crop goes into a box only during its calculated harvest window.
+3. A crop goes into a box only during its calculated harvest window. So no box counts on a crop after
+   typical weather from `today` on would end it.
 4. Promised portions never exceed the expected whole portions harvested, or what a recorded sowing
    has left. One that was cleared before `today` gives nothing.
 5. Every seedling has a cell, and from `today` on the greenhouse is never asked for more trays than
@@ -70,6 +71,8 @@ A sowing here is a recorded or a new one, unless the rule says which.
   space, rotation and trays. It says why no new sowing can help, whatever became of the recorded ones.
 - `today` itself is still to come: its box is planned, and a sowing that's cleared on it can be picked
   or stay longer.
+- A recorded sowing is taken to be alive up to `today` unless its `cleared` says otherwise. So one that
+  today's typical weather writes off is picked again if it's still in a later day's file.
 - Goals keep their weeks whatever `today` is, and one whose boxes have all gone out isn't a mistake.
 - Boxes draw on recorded sowings in each goal's turn. So a higher goal's late box may take portions
   that were a lower goal's only hope for an early one, even where it could have had a new sowing.

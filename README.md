@@ -85,6 +85,9 @@ failed, set `cleared` to a day before `today`. For a poor one, lower its `portio
 never reached the bed. An entry that breaks the rules on dates, feet, rests, yields or trays is a
 mistake, which names its crop and planting date.
 
+Typical weather doesn't end a recorded sowing on a day that it has lived through: one before `today`, and
+no later than its `cleared`. Those days give their warmth as usual.
+
 Nothing new is started before `today`, and the boxes, tasks and trays are shown from then on. A recorded
 sowing holds its feet and trays whether or not a goal wants it. In a goal's turn, its boxes draw on the
 recorded sowings before anything is sown, earliest box first. They take those that are due to be in the
@@ -108,7 +111,8 @@ apart from the planner, in src/rules.stet and src/growth.stet, and call none of 
   only for a picking. If it was cleared before `today`, it gives nothing.
 - A sowing is picked only during its harvest window, and a new one is cleared at its last picking. The
   window opens once the crop has its warmth, and ends after `harvest_days` or when the typical weather
-  would end the crop.
+  would end the crop. That weather counts on every day from `today` on, and on none that a recorded sowing
+  has lived through.
 - A sowing never promises more whole portions than its feet yield, or than it's recorded to have left.
 - Every seedling has a cell, and no day from `today` on needs more trays than there are.
 - No new sowing is needless. It would be if one other sowing of its crop could give all of its portions

@@ -76,17 +76,17 @@ fn Growth.survives(self, day: Weather) -> Bool {
 }
 
 // The first morning on which the crop has all its warmth, if it lives that long.
-fn Growth.ripening_day(self, weather: [Weather], planted: Day) -> Day? {
+fn Growth.ripening_day(self, weather: [Weather], planted: Day, at_risk: Day) -> Day? {
   require 0 <= planted < weather.size
   claim if result is some(ripe) {
     planted < ripe <= weather.size
       and @is_ripe_after(weather[planted..ripe])
       and not @is_ripe_after(weather[planted..ripe - 1])
-      and every day in planted..ripe { @can_stand(weather[day]) }
+      and every day in planted..ripe { day < at_risk or @can_stand(weather[day]) }
   }
 
   claim every window: Span {
-    if @allows(window, weather, planted, planted) { result == window.first }
+    if @allows(window, weather, planted, at_risk) { result == window.first }
   }
 
   var gathered: DegreeDays = 0
@@ -94,7 +94,7 @@ fn Growth.ripening_day(self, weather: [Weather], planted: Day) -> Day? {
     invariant gathered.units == 5 * weather[planted..day].sum(past => @twentieths(past))
     invariant every end in planted..=day { not @is_ripe_after(weather[planted..end]) }
 
-    if not @survives(weather[day]) { return none }
+    if day >= at_risk and not @survives(weather[day]) { return none }
     gathered += @warmth(weather[day])
     if gathered >= @warmth_needed() { return day + 1 }
   }
@@ -103,21 +103,24 @@ fn Growth.ripening_day(self, weather: [Weather], planted: Day) -> Day? {
 }
 
 // The days on which a crop that goes in the bed on `planted` can be picked. `weather` has an item
-// for each day of the season.
-pub fn Growth.harvest_window(self, weather: [Weather], planted: Day) -> Span? {
+// for each day of the season, and can end the crop only from `at_risk` on.
+pub fn Growth.harvest_window(self, weather: [Weather], planted: Day, at_risk: Day = 0) -> Span? {
   require 0 <= planted < weather.size
-  claim if result is some(window) { @allows(window, weather, planted, planted) }
+  claim if result is some(window) { @allows(window, weather, planted, at_risk) }
 
   // No day of picking is left out.
   claim every other: Span {
-    if @allows(other, weather, planted, planted) {
+    if @allows(other, weather, planted, at_risk) {
       result is some(window) and window.first == other.first and window.last >= other.last
     }
   }
 
-  ripe = try @ripening_day(weather, planted)
+  ripe = try @ripening_day(weather, planted, at_risk)
   var end = ripe
-  while end < weather.size and end - ripe < @harvest_days and @survives(weather[end]) { end += 1 }
+  while end < weather.size and end - ripe < @harvest_days {
+    if end >= at_risk and not @survives(weather[end]) { break }
+    end += 1
+  }
 
   if end > ripe { Span { first: ripe, last: end - 1 } } else { none }
 }

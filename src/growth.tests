@@ -27,6 +27,14 @@ test "cold or heat closes the window early" {
   expect tender.harvest_window(weather, 13) == Span { first: 23, last: 26 }
 }
 
+test "a day that the crop has lived through gives its warmth, and doesn't end it" {
+  tender = Growth { ..bean, hottest: 70 }
+  weather = [hot] + spell(8, mild) + [hot] + spell(20, mild)
+  expect tender.harvest_window(weather, 0, at_risk: 0) is none
+  expect tender.harvest_window(weather, 0, at_risk: each(1, 9)) == Span { first: 8, last: 8 }
+  expect tender.harvest_window(weather, 0, at_risk: 10) == Span { first: 8, last: 11 }
+}
+
 test "the window ends with the season" {
   expect bean.harvest_window(spell(11, mild), 0) == Span { first: 10, last: 10 }
   expect bean.harvest_window(spell(10, mild), 0) is none

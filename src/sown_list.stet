@@ -125,10 +125,12 @@ fn SownEntry.read_sowing(self, crop: Crop, strips: [Strip], season: Season) -> S
     fail @mistake("it has {left} portions, but its feet yield {harvest}")
   }
 
+  // It has lived through the days before this one, whatever their typical weather is.
+  at_risk = min(season.today, in_bed.last + 1)
   Sowing {
     crop,
     in_bed,
-    window: crop.growth.harvest_window(season.weather, in_bed.first),
+    window: crop.growth.harvest_window(season.weather, in_bed.first, at_risk),
     strips,
     trays: if crop.seedlings is some(seedlings) {
       sizing.trays_to_fill(seedlings, feet)

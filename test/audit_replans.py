@@ -79,16 +79,16 @@ def upset(source, rng):
     return json.dumps(farm)
 
 
-def make_tender(source, rng):
-    """The recorded crops can't quite stand the weather around their planting, their clearing or today."""
+def with_harsh_day(source, rng):
+    """No crop can stand the typical weather of one day, near today or a sowing's planting or clearing."""
     farm = json.loads(source)
-    weather, tenth = audit.weather_of(json.loads(source, parse_float=Fraction)), Fraction(1, 10)
-    growths = {crop["name"]: crop["growth"] for crop in farm["crops"]}
-    for entry in farm["sown"]:
-        edge = rng.choice([iso(entry["planted"])] * 3 + [iso(entry["cleared"]), today_of(farm)])
-        low, high = weather(edge + timedelta(rng.randint(-1, 1)))
-        name, limit = rng.choice([("coldest", low + tenth), ("hottest", high - tenth)])
-        growths[entry["crop"]][name] = float(limit)
+    entry, weather = rng.choice(farm["sown"]), audit.weather_of(json.loads(source, parse_float=Fraction))
+    harsh = iso(rng.choice([entry["planted"], entry["cleared"], farm["today"]])) - timedelta(rng.randint(-1, 2))
+    for day in days(harsh - timedelta(1), harsh + timedelta(1)):
+        farm["temperatures"][f"{day:%m-%d}"] = dict(zip(("low", "high"), map(float, weather(day))))
+    farm["temperatures"][f"{harsh:%m-%d}"].update(rng.choice([{"low": -51}, {"high": 141}]))
+    for crop in farm["crops"]:
+        crop["growth"] = {"coldest": -50, "hottest": 140, **crop["growth"]}
     return json.dumps(farm)
 
 
@@ -184,8 +184,8 @@ def audit_replans(kind, count, make_farm):
                 source = upset(record(source, rng), rng)
                 seen += audit.audit(source) + check_drawing_order(source)
                 if json.loads(source)["sown"]:
-                    tender = make_tender(source, rng)
-                    seen += audit.audit(tender) + check_drawing_order(tender)
+                    harsh = with_harsh_day(source, rng)
+                    seen += audit.audit(harsh) + check_drawing_order(harsh)
                     seen.update(mistype(source, rng) for _ in range(3))
             seen["ranked"] += audit.audit_ranks(source)
         except Exception:
