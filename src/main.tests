@@ -1038,3 +1038,70 @@ test "June's tomatoes fill the same boxes if they went in three days early" with
     expect run_command("boxes -", input: early) == run_command("boxes -", input: june)
   })
 }
+
+// Both crops take 20 days, and yield a portion to the foot.
+fn greens_sown(today: Str, sown: [Text], feet: Int, goal: Str) -> Text {
+  source = GreensFarm { feet, goals: [goal] }.source()
+    .replace(`"degree_days": 250`, `"degree_days": 200`)
+    .replace(`"portions_per_foot": 8`, `"portions_per_foot": 1`)
+  with_sown(today, sown, source)
+}
+
+test "a box that it's too late for is told of a ripe sowing that's too small" with scenarios {
+  with_tool(() => {
+    farm = greens_sown("2027-06-10", [recorded("kale", ("05-14", "06-17"), (1, 10))], 10, kale)
+      .replace(`"shares": 10`, `"shares": 11`)
+    expect run_command("boxes -", input: farm) == CommandResult {
+      stdout: """
+        BOXES for 11 shares
+
+        Jun 10  0 crops  THIN  (empty)
+        Jun 17  0 crops  THIN  (empty)
+        Jun 24  0 crops  THIN  (empty)
+
+        Thin weeks, with fewer than 1 crop: 3 of 3
+
+        Goals that fall short:
+        kale  Jun 10 to Jun 17  too late to sow it; a ripe sowing has only 10 portions left
+        kale  Jun 24            too late to sow it
+
+        """,
+    }
+  })
+}
+
+test "it's told the most that one sowing has, beyond all that's promised" with scenarios {
+  with_tool(() => {
+    sown = [
+      recorded("radish", ("05-14", "06-24"), (1, 11)),
+      recorded("radish", ("05-21", "06-17"), (12, 20), portions: 4),
+    ]
+    farm = greens_sown("2027-06-10", sown, 20, `{"crop": "radish"}`)
+    expect run_command("boxes -", input: farm) == CommandResult {
+      stdout: """
+        BOXES for 10 shares
+
+        Jun 10  1 crop         radish
+        Jun 17  0 crops  THIN  (empty)
+        Jun 24  0 crops  THIN  (empty)
+
+        Thin weeks, with fewer than 1 crop: 2 of 3
+
+        Goals that fall short:
+        radish  Jun 17  too late to sow it; a ripe sowing has only 4 portions left
+        radish  Jun 24  too late to sow it; a ripe sowing has only 1 portion left
+
+        """,
+    }
+  })
+}
+
+test "one more share in June is told why the peppers aren't picked" with scenarios {
+  with_tool(() => {
+    farm = junes_file().replace(`"shares": 40`, `"shares": 41`)
+    expect run_command("boxes -", input: farm).stdout.lines().any(line => {
+      line.starts_with("pepper")
+        and line.ends_with("  too late to sow it; a ripe sowing has only 40 portions left")
+    })
+  })
+}
