@@ -17,7 +17,7 @@ from datetime import date, timedelta
 from fractions import Fraction
 from functools import cache
 from itertools import groupby
-from math import ceil
+from math import ceil, floor
 
 iso = date.fromisoformat
 
@@ -464,6 +464,13 @@ def check_nothing_to_pick(farm, window, sowings, name, box):
             assert not has_more, f"{label} could be picked on {box}"
 
 
+def left_unpicked(window, sowings, name, box):
+    """The most whole portions that stand ripe in one recorded sowing of the crop, and that no task picks."""
+    in_bed = [sown for sown in sowings.values() if sown.entry and sown.planted <= box <= sown.cleared]
+    ripe = [sown for sown in in_bed if sown.crop["name"] == name and box in sown.ripe_days(window)]
+    return max((floor(sown.spare(box)) for sown in ripe), default=0)
+
+
 def check_all_needed(farm, window, sowings):
     """No new sowing's pickings could all come from one other sowing of its crop."""
     for label, sown in sowings.items():
@@ -500,7 +507,10 @@ def check_goals(farm, window, sowings, picked, report):
             if missing:
                 check_nothing_to_pick(farm, window, sowings, name, day)
                 causes[day] = cause_of(farm, window, ground, trays, crops[name], day)
-        counts.update(causes.values())
+                counts[causes[day]] += 1
+                if causes[day] == TOO_LATE and (left := left_unpicked(window, sowings, name, day)):
+                    causes[day] += f"; a ripe sowing has only {counted(left, 'portion', 'portions')} left"
+                    counts["left ripe"] += 1
         for cause, (first, *rest) in groupby(box_days(farm), causes.get):
             if cause:
                 rows.append([name, " to ".join(short(farm, day) for day in [first, *rest[-1:]]), cause])

@@ -193,8 +193,8 @@ def audit_replans(kind, count, make_farm):
             raise
 
     print(kind, dict(seen))
-    cases = ("drawn", "stayed", "outlived", "passed over", "accepted", "refused", "ranked", audit.TOO_LATE)
-    assert all(seen[case] > 10 for case in cases), seen
+    cases = ("drawn", "stayed", "outlived", "passed over", "left ripe", "accepted", "refused", "ranked")
+    assert all(seen[case] > 10 for case in (*cases, audit.TOO_LATE)), seen
 
 
 if __name__ == "__main__":
