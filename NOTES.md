@@ -68,7 +68,10 @@ A sowing here is a recorded or a new one, unless the rule says which.
   or on its recorded day if that's later, and its feet are free the next day. Trays are free the day
   after transplanting.
 - A missed goal is given one cause: the first that applies of the season, being too late to sow, bed
-  space, rotation and trays. It says why no new sowing can help, whatever became of the recorded ones.
+  space, rotation and trays. It says why no new sowing can help. Only "too late to sow it" goes on to
+  say what a recorded one has left. Weeks share a line only if their whole cause is the same.
+- For those words, a recorded sowing is in the bed until the plan clears it, which may be after its
+  `cleared`. It isn't kept longer for portions that are too few to pick.
 - `today` itself is still to come: its box is planned, and a sowing that's cleared on it can be picked
   or stay longer.
 - A recorded sowing is taken to be alive up to `today` unless its `cleared` says otherwise. So one that

@@ -95,6 +95,14 @@ bed, soonest cleared first, and then those that can stay longer. A box that only
 have filled is short because it's `too late to sow it`. What isn't yet sown is planned afresh, so it
 can differ from the old plan even if nothing was corrected.
 
+**Sowings aren't pooled, so one more share can empty the boxes.** Every share gets the same box, and a sowing
+is picked only if it alone can give each share a whole portion. One that was sized for 40 shares gives nothing
+to 41, even if there's another like it. Lowering its `portions` below `shares` does the same. Where it's too
+late to sow more, `boxes` gives the most that one recorded sowing has ripe in the bed and not promised, for
+that week if it's picked weekly, and otherwise in all:
+
+    pepper  Aug 12 to Sep 23  too late to sow it; a ripe sowing has only 40 portions left
+
 ## What's proved, and what's tested
 
 The proofs are about the plan, once the file is read and before anything is printed. They don't say that

@@ -313,12 +313,7 @@ fn Plan.spare_portions(self, at: Size, week: Size) -> Size {
   day = @farm.season.box_day(week)
   if not sown.is_in_window(day) or sown.is_finished(@farm.season) { return 0 }
 
-  promised = match sown.crop.harvest.picked {
-    :once => sown.portions.sum()
-    :weekly => sown.portions[week]
-  }
-
-  spare = @yield_per_share(at) - promised
+  spare = @yield_per_share(at) - sown.promised(week)
   if spare > 0 and @may_stay_until(at, day) { spare } else { 0 }
 }
 

@@ -17,8 +17,18 @@ pub table Cause | text: Str {
   beds          | "too little bed space"
 }
 
-// A run of weeks in which a crop is short for the same cause.
-pub data Shortfall { crop: Text, weeks: Span, cause: Cause }
+// A run of weeks in which a crop is short for the same cause, and with as much left ripe.
+pub data Shortfall {
+  crop: Text,
+  weeks: Span,
+  cause: Cause,
+  left_ripe: Size,  // the most portions in one recorded sowing. It's 0 unless it's too late to sow
+}
+
+pub fn Shortfall.cause_text(self) -> Text {
+  if @left_ripe == 0 { return @cause.text }
+  "{@cause.text}; a ripe sowing has only {@left_ripe.with_noun("portion", "portions")} left"
+}
 
 // Why one more portion for each share can't be planted on any of these days.
 fn cause_of(plan: Plan, crop: Crop, days: [Day], week: Size) -> Cause {
@@ -41,6 +51,19 @@ fn cause_of(plan: Plan, crop: Crop, days: [Day], week: Size) -> Cause {
   if plan.bed_room(Stay { family: unrelated, days: in_bed }) >= feet { :rotation } else { :beds }
 }
 
+// The most portions that one of the crop's recorded sowings has ready for this box, unpromised.
+fn most_left_ripe(plan: Plan, crop: Crop, week: Size) -> Size {
+  day = plan.farm.season.box_day(week)
+  var most: Size = 0
+  for sown in plan.sowings[..plan.farm.sown.size] {
+    if sown.crop.name == crop.name and sown.in_bed.has(day) and sown.is_in_window(day) {
+      most = max(most, sown.harvest_left() - sown.promised(week) * plan.farm.shares)
+    }
+  }
+
+  most
+}
+
 pub fn find(plan: Plan) -> List<Shortfall> {
   // The sowing dates that have passed count too, to tell a box that's too soon from one out of
   // season.
@@ -51,9 +74,10 @@ pub fn find(plan: Plan) -> List<Shortfall> {
       if boxes.promised(plan, goal.crop, week) >= goal.portions[week] { continue }
 
       cause = cause_of(plan, goal.crop, days, week)
+      left_ripe = if cause is :too_late { most_left_ripe(plan, goal.crop, week) } else { 0 }
       if edit found.last() is some(run)
           and run.crop == goal.crop.name
-          and run.cause == cause
+          and (run.cause, run.left_ripe) == (cause, left_ripe)
           and run.weeks.last == week - 1 {
         run.weeks.last = week
       } else {
@@ -61,6 +85,7 @@ pub fn find(plan: Plan) -> List<Shortfall> {
           crop: goal.crop.name,
           weeks: Span { first: week, last: week },
           cause,
+          left_ripe,
         })
       }
     }

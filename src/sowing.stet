@@ -33,6 +33,14 @@ pub fn Sowing.harvest_left(self) -> Size {
   min(harvest, @portions_left else harvest)
 }
 
+// What each share is promised from the harvest that this week's box would draw on.
+pub fn Sowing.promised(self, week: Size) -> Int {
+  match @crop.harvest.picked {
+    :once => @portions.sum()
+    :weekly => @portions[week]
+  }
+}
+
 pub fn Sowing.stay(self) -> Stay { Stay { family: @crop.family, days: @in_bed } }
 
 pub fn Sowing.shares_feet_with(self, other: Sowing) -> Bool {
