@@ -914,11 +914,81 @@ test "a past crop that's planted after it's cleared exits with 1" with scenarios
   })
 }
 
-test "a past crop with a planting date has no tasks, and is in no report" with scenarios {
+test "a past crop with a planting date has a task to clear it, and is otherwise in no report"
+    with scenarios {
   with_tool(() => {
-    farm = kale_around(dated("oats", "grass", each("2026-10-01", "2027-05-03"), "2027-05-13"))
+    farm = kale_around(dated("garlic", "allium", each("2026-10-15", "2027-05-03"), "2027-05-13"))
+    expect run_command("tasks -", input: farm) == CommandResult {
+      stdout: """
+        TASKS
+
+        Week of 2027-05-10
+          Thu May 13  clear       garlic from North feet 1-10
+          Fri May 14  sow         kale #1 in North feet 1-10
+
+        Week of 2027-05-31
+          Thu Jun 3   pick        kale #1, 10 portions from North feet 1-10
+          Thu Jun 3   pack        10 boxes of 1 crop
+
+        Week of 2027-06-07
+          Thu Jun 10  pick        kale #1, 10 portions from North feet 1-10
+          Thu Jun 10  pack        10 boxes of 1 crop
+
+        Week of 2027-06-14
+          Thu Jun 17  pick        kale #1, 10 portions from North feet 1-10
+          Thu Jun 17  pack        10 boxes of 1 crop
+
+        Week of 2027-06-21
+          Thu Jun 24  pick        kale #1, 10 portions from North feet 1-10
+          Thu Jun 24  pack        10 boxes of 1 crop
+          Thu Jun 24  clear       kale #1 from North feet 1-10
+
+        """,
+    }
+
     no_past_crop = GreensFarm { feet: 10, goals: [kale] }.source()
-    expect run_command("plan -", input: farm) == run_command("plan -", input: no_past_crop)
+    command = each("boxes -", "space -")
+    expect run_command(command, input: farm) == run_command(command, input: no_past_crop)
+  })
+}
+
+// It's on two feet from `foot`. Its dates are in 2027, and written as 05-04.
+fn cover_crop(name: Str, planted: Str, cleared: Str, foot: Int) -> Text {
+  dated(name, "grass", "2027-{planted}", "2027-{cleared}")
+    .replace("}", ", \"from_foot\": {foot}, \"to_foot\": {foot + 1}}")
+}
+
+test "it has that task only if it's due out from today to the last box" with scenarios {
+  with_tool(() => {
+    history = [
+      cover_crop("rye", "05-01", "06-14", 1),
+      cover_crop("oats", "05-01", "06-15", 3),
+      cover_crop("millet", "06-16", "06-24", 5),
+      cover_crop("barley", "06-16", "06-25", 7),
+    ]
+    farm = as_of("2027-06-15", GreensFarm { feet: 10, goals: [kale], history }.source())
+    expect run_command("tasks -", input: farm) == CommandResult {
+      stdout: """
+        TASKS
+
+        Week of 2027-06-14
+          Tue Jun 15  clear       oats from North feet 3-4
+          Thu Jun 17  pack        10 boxes of 0 crops (THIN)
+
+        Week of 2027-06-21
+          Thu Jun 24  pack        10 boxes of 0 crops (THIN)
+          Thu Jun 24  clear       millet from North feet 5-6
+
+        """,
+    }
+  })
+}
+
+test "giving the example's garlic its planting date changes no report" with scenarios {
+  with_tool(() => {
+    farm = example_farm.replace(`"crop": "garlic"`, `"crop": "garlic", "planted": "2026-10-15"`)
+    expect farm != example_farm
+    expect run_command("plan -", input: farm) == run_command("plan -", input: example_farm)
   })
 }
 
