@@ -1,7 +1,7 @@
 // The work that a plan takes, week by week.
 
 import ./boxes
-import ./farm { Farm }
+import ./farm { Bed, Farm, PastCrop }
 import ./plan { Plan }
 import ./sowing { Sowing, sowing_day }
 import ./units { Day }
@@ -40,18 +40,40 @@ fn sowing_tasks(sown: Sowing, label: Str, farm: Farm) -> List<Task> {
   tasks
 }
 
-// The plan counts on these crops being gone when the grower said they would be. One that has a
-// planting date only saves its feet, and has no tasks.
+fn clearing_task(past: PastCrop, bed: Bed) -> Task {
+  details = "{past.name} from {bed.name} {feet_text(past.feet)}"
+  Task { day: past.cleared, job: :clear, details }
+}
+
+// The plan counts on past crops being gone when the grower said they would be. So each one that's
+// due out from today to the last box has a task to clear it.
+spec fn clear_past_crops(tasks: [Task], farm: Farm) -> Bool {
+  every bed in farm.beds {
+    every past in bed.history {
+      if farm.season.today <= past.cleared < farm.season.weather.size {
+        any task in tasks {
+          task.day == past.cleared
+            and task.job is :clear
+            and task.details == clearing_task(past, bed).details
+        }
+      }
+    }
+  }
+}
+
 fn past_crop_tasks(farm: Farm) -> List<Task> {
-  farm.beds.flat_map(bed => {
-    bed.history
-      .filter(past => past.planted is none and past.cleared < farm.season.weather.size)
-      .map(past => Task {
-        day: past.cleared,
-        job: :clear,
-        details: "{past.name} from {bed.name} {feet_text(past.feet)}",
-      })
-  })
+  claim clear_past_crops(result, farm)
+
+  var tasks = List<Task>()
+  for bed in farm.beds {
+    for past in bed.history {
+      if past.planted is none and past.cleared < farm.season.weather.size {
+        tasks.push(clearing_task(past, bed))
+      }
+    }
+  }
+
+  tasks
 }
 
 fn packing_tasks(plan: Plan) -> List<Task> {
@@ -65,6 +87,8 @@ fn packing_tasks(plan: Plan) -> List<Task> {
 }
 
 fn all_tasks(plan: Plan) -> List<Task> {
+  claim clear_past_crops(result, plan.farm)
+
   var tasks = past_crop_tasks(plan.farm) + packing_tasks(plan)
   for at, label in wording.labels(plan.sowings) {
     tasks.append(sowing_tasks(plan.sowings[at], label, plan.farm))

@@ -285,13 +285,13 @@ def check_history(farm, sowings):
 
 
 def check_past_crops(farm, report):
-    """Just the undated past crops that are due out in the rest of the season have a task to clear them."""
+    """Just the past crops that are due out in the rest of the season have a task to clear them."""
     due = [
         (iso(past["cleared"]), past["crop"], [(bed["name"], foot) for foot in feet])
         for bed in farm["beds"]
         for past in bed.get("history", [])
         for feet in [range(past.get("from_foot", 1), past.get("to_foot", bed["feet"]) + 1)]
-        if "planted" not in past and f"{today_of(farm)}" <= past["cleared"] <= farm["season"]["last_box"]
+        if f"{today_of(farm)}" <= past["cleared"] <= farm["season"]["last_box"]
     ]
     listed = [
         (day, details.partition(" from ")[0], feet_in(details))
