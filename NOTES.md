@@ -1,13 +1,7 @@
 # Notes
 
 ## Open questions
-- **Should a past crop with `planted` have a task to clear it?** The ticket says that it has no tasks,
-  and also that it's like any other past crop. But the others do get a `clear` task if they're due out
-  in the season, and have to keep it. "No tasks" is followed, so giving an entry its `planted` takes
-  that reminder off the list, even where a sowing goes on its feet the next day.
-- **May a sowing go ahead of a past crop of its own family, with no rest between them?** The ticket
-  frees the time before `planted`, but then the past crop would break rule 2. So the rule is kept: kale
-  can't use feet in June that are saved for mustard in September, and recording it there is a mistake.
+None.
 
 ## Rules that always hold
 A sowing here is a recorded or a new one, unless the rule says which.
@@ -34,7 +28,8 @@ A sowing here is a recorded or a new one, unless the rule says which.
 11. Replanning never rewrites the past: nothing new starts before `today`, and each recorded sowing
     keeps its crop, feet and planting day, and is never cleared early.
 12. Whatever `record` prints is accepted as a farm file.
-13. A farm with no `planted` in its history gets every answer that it did before there was such a field.
+13. A farm with no recorded sowings gets the same sowings and boxes as it did at commit 5818a72.
+14. Every past crop that's due out from `today` to `last_box` has a task to clear it.
 
 ## Other rules
 - A rest runs from the day of clearing, foot by foot, and also binds sowings within the season. So
@@ -43,7 +38,6 @@ A sowing here is a recorded or a new one, unless the rule says which.
   varied enough is listed, but doesn't mark the week.
 - A past crop's `planted` may be any day up to `cleared`, whatever the season and `today` are.
 - Past crops aren't checked against one another, so rules 1 and 2 don't hold between two of them.
-- A past crop with no `planted` has a task to clear it, if that's due from `today` to `last_box`.
 - Feet that a later past crop needs count as too little bed space, and those that only its rest
   needs as resting from the family.
 - Past crops of one name may have different families, if the name isn't in `crops`.

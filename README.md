@@ -59,7 +59,7 @@ To save feet for garlic or a cover crop, put it in the bed's history with the da
 
 It holds them from `planted` to `cleared`, both days included, and without `planted`, on every day until
 it's cleared. Sowings can use them before then, but one of the same family has to be gone a whole rest
-earlier. An entry with `planted` is in no report, and has no task to plant it or clear it.
+earlier. Any past crop has a task to clear it, if that's due from `today` to `last_box`, and none to plant it.
 
 ## How it plans
 
@@ -134,6 +134,10 @@ Proved of every week's box (src/boxes.stet):
 - A crop that's picked once is never promised twice: no run of boxes holds more of it than the sowings
   that are ready in those weeks have.
 - It's marked thin exactly when it has fewer different crops than `variety`.
+
+Proved of the list of tasks (src/task_list.stet):
+- Every past crop that's due out from `today` to `last_box` has a task to clear it on that day. The task's
+  wording and the rest of the list are only tested.
 
 Proved of a farm file that's accepted (src/farm_file.stet, src/sown_list.stet and src/schedule.stet):
 - The plan uses the file's shares, variety, trays and `today`, and its figures for each crop and rest.

@@ -67,9 +67,7 @@ fn past_crop_tasks(farm: Farm) -> List<Task> {
   var tasks = List<Task>()
   for bed in farm.beds {
     for past in bed.history {
-      if past.planted is none and past.cleared < farm.season.weather.size {
-        tasks.push(clearing_task(past, bed))
-      }
+      if past.cleared < farm.season.weather.size { tasks.push(clearing_task(past, bed)) }
     }
   }
 
