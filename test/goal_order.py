@@ -1,0 +1,47 @@
+#!/usr/bin/env python3
+"""Plans a year-round farm that has a goal for each crop and box, with the latest box first."""
+
+import hashlib
+import json
+import resource
+from datetime import date, timedelta
+
+from audit import run
+
+LATEST_FIRST = [f"{date(2027, 12, 30) - timedelta(7 * week)}" for week in range(52)]
+
+
+def year_round_farm(copies, beds):
+    """It has so many copies of the example's 14 crops, and one goal for each."""
+    farm = json.loads(run("example"))
+    farm.update(shares=100, variety=10, trays=60)
+    farm["season"] = {"start": "2026-10-01", "first_box": "2027-01-07", "last_box": "2027-12-30"}
+    farm["temperatures"] = {"01-15": {"low": 42, "high": 60}, "07-15": {"low": 56, "high": 76}}
+    farm["beds"] = [{"name": f"Bed {n}", "feet": 100} for n in range(beds)]
+    farm["crops"] = [{**crop, "name": f"{crop['name']} {n}"} for n in range(copies) for crop in farm["crops"]]
+    farm["goals"] = [{"crop": crop["name"]} for crop in farm["crops"]]
+    return farm
+
+
+def box_by_box(farm):
+    return [{**goal, "from": day, "to": day} for goal in farm["goals"] for day in LATEST_FIRST]
+
+
+def timed_plan(farm):
+    """The plan, and its seconds on the processor, which other scripts don't add to."""
+    before = resource.getrusage(resource.RUSAGE_CHILDREN).ru_utime
+    report = run("plan", "-", source=json.dumps(farm))
+    return report, resource.getrusage(resource.RUSAGE_CHILDREN).ru_utime - before
+
+
+def check(name, farm, goals, digest):
+    """The plan is the one that commit 5818a72 made, and it's timed against one goal for each crop."""
+    _, usual = timed_plan(farm)
+    report, seconds = timed_plan({**farm, "goals": goals})
+    print(f"{len(goals)} goals, {name}: {seconds:.1f} s, or {seconds / usual:.0f} times the usual", flush=True)
+    assert hashlib.sha256(report.encode()).hexdigest().startswith(digest), "the plan has changed"
+    assert seconds < 40 * usual, "it's too slow"
+
+
+farm = year_round_farm(2, 100)
+check("latest first", farm, box_by_box(farm), "61ee6d5022829eb2")
