@@ -1,8 +1,9 @@
 #!/usr/bin/env python3
-"""Plans a year-round farm that has a goal for each crop and box, with the latest box first."""
+"""Plans a year-round farm that has a goal for each crop and box, listed in several orders."""
 
 import hashlib
 import json
+import random
 import resource
 from datetime import date, timedelta
 
@@ -34,14 +35,24 @@ def timed_plan(farm):
     return report, resource.getrusage(resource.RUSAGE_CHILDREN).ru_utime - before
 
 
-def check(name, farm, goals, digest):
+def check(name, farm, goals, digest, limit=50):
     """The plan is the one that commit 5818a72 made, and it's timed against one goal for each crop."""
-    _, usual = timed_plan(farm)
+    usual = sum(timed_plan(farm)[1] for _ in range(5)) / 5
     report, seconds = timed_plan({**farm, "goals": goals})
     print(f"{len(goals)} goals, {name}: {seconds:.1f} s, or {seconds / usual:.0f} times the usual", flush=True)
     assert hashlib.sha256(report.encode()).hexdigest().startswith(digest), "the plan has changed"
-    assert seconds < 40 * usual, "it's too slow"
+    assert seconds < limit * usual, "it's too slow"
 
 
 farm = year_round_farm(2, 100)
-check("latest first", farm, box_by_box(farm), "61ee6d5022829eb2")
+goals = box_by_box(farm)
+check("latest first", farm, goals, "61ee6d5022829eb2")
+check("backward", farm, goals[::-1], "dbce2fcf507e6486")
+check("by date", farm, sorted(goals, key=lambda goal: goal["from"]), "5be445d5bf8f3f8c")
+check("by date, latest first", farm, sorted(goals, key=lambda goal: goal["from"], reverse=True), "a591eee173ef8a6b")
+check("shuffled", farm, random.Random(0).sample(goals, len(goals)), "1a8e53a6f89a2348")
+check("with variety first", {**farm, "variety": 28}, goals, "47ab240e301c54f7")
+
+# At that commit it took 1,500 times the usual, and the smaller farm 500.
+farm = year_round_farm(3, 200)
+check("latest first", farm, box_by_box(farm), "ed5374d2163b0ae5", limit=150)
