@@ -13,8 +13,13 @@ import ./sowing { Sowing, free_strips, peak_trays, positions_by_crop, sowing_day
 import ./strips { max_feet }
 import ./units { Day, Span, max_count, max_day }
 
-pub type Plan { pub readonly farm: Farm, pub readonly sowings: List<Sowing> }
+pub type Plan {
+  pub readonly farm: Farm,
+  pub readonly sowings: List<Sowing>,
+  is_pruned: Bool = false,  // no sowing has changed since the needless ones were dropped
+}
   claim @farm.is_consistent()
+  claim if @is_pruned { rules.are_all_needed(@sowings, @farm) }
   claim @farm.sown.size <= @sowings.size
   claim every at, one in @sowings {
     if at < @farm.sown.size {
@@ -250,6 +255,7 @@ pub fn Plan.sow(edit self, crop: Crop, planted: Day, wanted: [Size]) {
   }
 
   @sowings.push(Sowing { crop, in_bed, window, strips: pieces, trays, portions: pickings.portions })
+  @is_pruned = false
 }
 
 // It would keep the rules with the past crops, and with every other sowing but `dropped`, if it
@@ -334,6 +340,7 @@ pub fn Plan.pick_more(edit self, at: Size, week: Size, wanted: Size) {
   edit sown = @sowings[at]
   sown.portions[week] += more
   sown.in_bed.last = max(sown.in_bed.last, day)
+  @is_pruned = false
 }
 
 // The sowing at `kept` could give all the portions of the one at `dropped`, as well as its own.
@@ -438,8 +445,11 @@ pub fn Plan.drop_needless(edit self) -> Bool {
   claim rules.are_all_needed(@sowings, @farm)
   claim if result { @progress() > (old self).progress() } else { @sowings == old @sowings }
 
+  if @is_pruned { return false }
+
   count = @sowings.size
   while @find_stand_in() is some((kept, dropped)) { @stand_in(kept, dropped) }
+  @is_pruned = true
   @sowings.size < count
 }
 

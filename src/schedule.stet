@@ -57,7 +57,19 @@ fn missing(plan: Plan, goal: Goal, week: Size) -> Size {
   proved require week < goal.portions.size == plan.farm.season.weeks
   claim never panics
 
+  // A goal may be for a single box, and adding up each of the others would be slow.
+  if goal.portions[week] == 0 { return 0 }
   max(goal.portions[week] - boxes.promised(plan, goal.crop, week), 0)
+}
+
+fn is_met(plan: Plan, goal: Goal) -> Bool {
+  proved require goal.portions.size == plan.farm.season.weeks
+
+  for week in 0..goal.portions.size {
+    if missing(plan, goal, week) > 0 { return false }
+  }
+
+  true
 }
 
 // Sows until this week's goal is met or there's no room. Each sowing serves later weeks too.
@@ -134,8 +146,11 @@ fn fill_goal(edit plan: Plan, farm: Farm, rank: Size) {
   proved require plan.farm == farm and rank < farm.ranked_goals.size
   claim plan.farm == farm and plan.progress() >= (old plan).progress()
 
-  // This waits for the goal's turn, or it could take portions or feet from the goals above it.
+  // Each dropped sowing gives the goals another turn, and by then most have all that they ask for.
   goal = farm.ranked_goals[rank]
+  if is_met(plan, goal) { return }
+
+  // This waits for the goal's turn, or it could take portions or feet from the goals above it.
   draw_on_recorded(edit plan, goal)
 
   // What was sown for the crop's goals above this one may be enough for it too.
