@@ -91,9 +91,56 @@ pub fn Sowing.trays_on(self, day: Day) -> Size {
   if sowing_day(@crop, @in_bed.first) <= day <= @in_bed.first { @trays } else { 0 }
 }
 
+// The trays in use on each of these days.
+fn trays_by_day(sowings: [Sowing], days: Span) -> List<Int> {
+  proved require 0 <= days.first and days.last <= max_day
+  proved require every sowing in sowings { sowing.in_bed.first >= 0 }
+  proved require every day in days.first..=days.last {
+    sowings.sum(sowing => sowing.trays_on(day)) <= max_count
+  }
+
+  claim never panics
+  claim result.size == days.length()
+  claim every day in days.first..=days.last {
+    result[day - days.first] == sowings.sum(sowing => sowing.trays_on(day))
+  }
+
+  var in_use = List.filled(days.length(), 0)
+  for at, sowing in sowings {
+    invariant in_use.size == days.length()
+    invariant every day in days.first..=days.last {
+      in_use[day - days.first] == sowings[..at].sum(one => one.trays_on(day))
+    }
+
+    prove every day in days.first..=days.last { 0 <= in_use[day - days.first] <= max_count } by {
+      prove 0
+        <= sowings[..at].sum(one => one.trays_on(day))
+        <= sowings.sum(one => one.trays_on(day))
+    }
+
+    sowing.add_trays(edit in_use, days)
+  }
+
+  in_use
+}
+
+fn Sowing.add_trays(self, edit in_use: List<Int>, days: Span) {
+  proved require 0 <= days.first and days.last <= max_day and @in_bed.first >= 0
+  proved require in_use.size == days.length()
+  proved require every day in days.first..=days.last { 0 <= in_use[day - days.first] <= max_count }
+  claim never panics
+  claim in_use.size == days.length()
+  claim every day in days.first..=days.last {
+    in_use[day - days.first] == (old in_use)[day - days.first] + @trays_on(day)
+  }
+
+  first = max(sowing_day(@crop, @in_bed.first), days.first)
+  for day in first..min(@in_bed.first, days.last) + 1 { in_use[day - days.first] += @trays }
+}
+
 // The most trays that are in use on any one of these days.
 pub fn peak_trays(sowings: [Sowing], days: Span) -> Int {
-  require days.last <= max_day
+  require 0 <= days.first and days.last <= max_day
   proved require every sowing in sowings { sowing.in_bed.first >= 0 }
   proved require every day in days.first..=days.last {
     sowings.sum(sowing => sowing.trays_on(day)) <= max_count
@@ -107,17 +154,13 @@ pub fn peak_trays(sowings: [Sowing], days: Span) -> Int {
     sowings.sum(sowing => sowing.trays_on(day)) <= result
   }
 
+  in_use = trays_by_day(sowings, days)
   var peak = 0
   for day in days.first..days.last + 1 {
     invariant peak == 0
       or any past in days.first..day { sowings.sum(sowing => sowing.trays_on(past)) == peak }
 
-    prove sowings.sum(sowing => sowing.trays_on(day)) <= max_count
-    prove every n in 0..=sowings.size {
-      0 <= sowings[..n].sum(sowing => sowing.trays_on(day)) <= max_count
-    }
-
-    peak = max(peak, sowings.sum(sowing => sowing.trays_on(day)))
+    peak = max(peak, in_use[day - days.first])
   }
 
   peak
