@@ -1175,3 +1175,47 @@ test "one more share in June is told why the peppers aren't picked" with scenari
     })
   })
 }
+
+test "a bed that rests for one day too long isn't called too small" with scenarios {
+  with_tool(() => {
+    farm = kale_around(`{"crop": "kale", "cleared": "2026-05-13"}`)
+    expect run_command("boxes -", input: farm) == CommandResult {
+      stdout: """
+        BOXES for 10 shares
+
+        Jun 3   0 crops  THIN  (empty)
+        Jun 10  1 crop         kale
+        Jun 17  1 crop         kale
+        Jun 24  1 crop         kale
+
+        Thin weeks, with fewer than 1 crop: 1 of 4
+
+        Goals that fall short:
+        kale  Jun 3  the free bed space is resting from its family
+
+        """,
+    }
+  })
+}
+
+test "nor is one that has to rest ahead of a past crop" with scenarios {
+  with_tool(() => {
+    farm = kale_around(dated("mustard", "brassica", "2028-06-24", "2028-09-01"))
+    expect run_command("boxes -", input: farm) == CommandResult {
+      stdout: """
+        BOXES for 10 shares
+
+        Jun 3   1 crop         kale
+        Jun 10  1 crop         kale
+        Jun 17  1 crop         kale
+        Jun 24  0 crops  THIN  (empty)
+
+        Thin weeks, with fewer than 1 crop: 1 of 4
+
+        Goals that fall short:
+        kale  Jun 24  the free bed space is resting from its family
+
+        """,
+    }
+  })
+}
