@@ -395,22 +395,35 @@ def wanted_portions(farm):
 
 
 def feet_by_stays(farm, sowings):
-    """Counts the feet that hold each series of stays, as (family, planted, cleared)."""
-    stays = past_stays(farm)
+    """Counts the feet that hold each series of stays, as (the sowing's crop or None, family, planted, cleared)."""
+    stays = {foot: [(None, *stay) for stay in past] for foot, past in past_stays(farm).items()}
     for sown in sowings.values():
         for foot in sown.feet:
-            stays[foot].append((sown.crop["family"], sown.planted, sown.cleared))
+            stays[foot].append((sown.crop["name"], sown.crop["family"], sown.planted, sown.cleared))
     return Counter(map(tuple, stays.values()))
 
 
+def is_free(stays, first, last, rests):
+    """A foot is empty on these days, and for each family's years in `rests` around them."""
+    return all(
+        max(first - cleared, planted - last).days - 1 >= 365.25 * rests.get(family, 0)
+        for _, family, planted, cleared in stays
+    )
+
+
 def free_feet(ground, first, last, rests):
-    """The feet that are empty on these days, and for each family's years in `rests` around them."""
+    return sum(feet for stays, feet in ground.items() if is_free(stays, first, last, rests))
 
-    def is_apart(family, planted, cleared):
-        empty_days = max(first - cleared, planted - last).days - 1
-        return empty_days >= 365.25 * rests.get(family, 0)
 
-    return sum(feet for stays, feet in ground.items() if all(is_apart(*stay) for stay in stays))
+def resting_under(name, ground, first, last, rests):
+    """The feet that only this crop's sowings hold on these days, and that a past crop's rest keeps from it."""
+    return sum(
+        feet
+        for stays, feet in ground.items()
+        if not is_free(stays, first, last, {})
+        and is_free([stay for stay in stays if stay[0] != name], first, last, {})
+        and not is_free([stay for stay in stays if stay[0] is None], first, last, rests)
+    )
 
 
 def cause_of(farm, window, ground, trays, crop, box):
@@ -427,14 +440,14 @@ def cause_of(farm, window, ground, trays, crop, box):
         return TOO_LATE
 
     feet = ceil(Fraction(farm["shares"], crop["harvest"]["portions_per_foot"]))
+    rest = {crop["family"]: farm["rest_years"][crop["family"]]}
 
-    def with_room(rests):
-        # Feet that are free from one day until the box are free from any later day too.
-        return ready[bisect_left(ready, feet, key=lambda day: free_feet(ground, day, box, rests)) :]
-
-    roomy = with_room({crop["family"]: farm["rest_years"][crop["family"]]})
+    # Feet that are free from one day until the box are free from any later day too.
+    roomy = ready[bisect_left(ready, feet, key=lambda day: free_feet(ground, day, box, rest)) :]
     if not roomy:
-        return RESTING if with_room({}) else NO_BEDS
+        # A rest keeps feet from the box only if it does so even for the latest planting.
+        unrested = free_feet(ground, ready[-1], box, {}) + resting_under(crop["name"], ground, ready[-1], box, rest)
+        return RESTING if unrested >= feet else NO_BEDS
 
     for day in roomy:
         assert seedlings, f"{crop['name']} could be sown on {day}"
