@@ -40,6 +40,9 @@ A sowing here is a recorded or a new one, unless the rule says which.
 - Past crops aren't checked against one another, so rules 1 and 2 don't hold between two of them.
 - Feet that a later past crop needs count as too little bed space, and those that only its rest
   needs as resting from the family.
+- Feet that a past crop's rest keeps from a box count as free but resting, even while sowings of the
+  same crop hold them, whether recorded or new. Any other crop on them, even of that family, makes them
+  too little bed space. Both are judged for the box's latest planting day.
 - Past crops of one name may have different families, if the name isn't in `crops`.
 - Doing without a needless sowing takes no portion from any box. Its feet and trays go to the goals
   that fall short, in their order. Of two sowings that could each do for both, the one that was

@@ -1,13 +1,14 @@
 // The goals that a plan misses, and what stands in the way of each.
 
 import ./boxes
-import ./farm { Crop, Family, Season }
+import ./farm { Bed, Crop, Season }
 import ./plan { Plan }
 import ./rotation { Stay }
 import ./schedule
 import ./sizing
-import ./sowing { sowing_day }
-import ./units { Day, Span }
+import ./sowing { sowing_day, taken_by_past_crops }
+import ./strips { Strip }
+import ./units { Day, Span, max_day }
 
 pub table Cause | text: Str {
   season        | "no sowing date has it ready then"
@@ -30,6 +31,43 @@ pub fn Shortfall.cause_text(self) -> Text {
   "{@cause.text}; a ripe sowing has only {@left_ripe.with_noun("portion", "portions")} left"
 }
 
+// The parts of a strip that the bed's past crops and their rests leave to this stay.
+fn rested_parts(strip: Strip, bed: Bed, stay: Stay) -> List<Span> {
+  proved require bed.holds_its_history() and stay.days.last <= max_day
+
+  strips.gaps(strip.bed, bed.feet, taken_by_past_crops(bed, stay))
+    .filter_map(gap => gap.feet.shared_with(strip.feet))
+}
+
+// The feet that no crop holds on these days. Where a past crop's rest keeps this crop out anyway,
+// its own sowings aren't what's in the way, so those feet count too.
+fn free_or_resting_feet(plan: Plan, crop: Crop, days: Span) -> Int {
+  proved require days.last <= max_day
+
+  (beds, stay) = (plan.farm.beds, Stay { family: crop.family, days })
+  var held = beds.map(bed => {
+    bed.history.filter_map(past => if past.is_in_bed_during(days) { past.feet } else { none })
+  })
+
+  for sown in plan.sowings {
+    if not sown.in_bed.meets(days) { continue }
+    for strip in sown.strips {
+      if sown.crop.name == crop.name {
+        held[strip.bed].append(rested_parts(strip, beds[strip.bed], stay))
+      } else {
+        held[strip.bed].push(strip.feet)
+      }
+    }
+  }
+
+  var feet = 0
+  for at, bed in beds {
+    feet += strips.gaps(at, bed.feet, held[at]).sum(gap => gap.length())
+  }
+
+  feet
+}
+
 // Why one more portion for each share can't be planted on any of these days.
 fn cause_of(plan: Plan, crop: Crop, days: [Day], week: Size) -> Cause {
   proved require schedule.are_planting_days(
@@ -46,9 +84,7 @@ fn cause_of(plan: Plan, crop: Crop, days: [Day], week: Size) -> Cause {
   in_bed = Span { first: days[0], last: plan.farm.season.box_day(week) }
   feet = sizing.feet_to_yield(crop.harvest, plan.farm.shares)
   if plan.bed_room(Stay { family: crop.family, days: in_bed }) >= feet { return :trays }
-
-  unrelated = Family { name: "", rest_years: 0 }  // No real family's name is blank.
-  if plan.bed_room(Stay { family: unrelated, days: in_bed }) >= feet { :rotation } else { :beds }
+  if free_or_resting_feet(plan, crop, in_bed) >= feet { :rotation } else { :beds }
 }
 
 // The most portions that one of the crop's recorded sowings has ready for this box, unpromised.

@@ -202,7 +202,7 @@ fn taken_feet(beds: [Bed], sowings: [Sowing], stay: Stay) -> List<List<Span>> {
   taken
 }
 
-fn taken_by_past_crops(bed: Bed, stay: Stay) -> List<Span> {
+pub fn taken_by_past_crops(bed: Bed, stay: Stay) -> List<Span> {
   proved require bed.holds_its_history() and stay.days.last <= max_day
   claim never panics
   claim every span in result { could_be_feet(span) }

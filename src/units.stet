@@ -25,6 +25,11 @@ pub fn Span.meets(self, other: Span) -> Bool {
   max(@first, other.first) <= min(@last, other.last)
 }
 
+pub fn Span.shared_with(self, other: Span) -> Span? {
+  if not @meets(other) { return none }
+  Span { first: max(@first, other.first), last: min(@last, other.last) }
+}
+
 pub spec fn Span.overlaps(self, other: Span) -> Bool {
   @first <= other.last and other.first <= @last
 }
