@@ -3,18 +3,19 @@
 
 import hashlib
 import json
+import os
 import random
 import resource
+import subprocess
 from datetime import date, timedelta
 
-from audit import run
-
+PROGRAM = os.environ["PROGRAM"]
 LATEST_FIRST = [f"{date(2027, 12, 30) - timedelta(7 * week)}" for week in range(52)]
 
 
 def year_round_farm(copies, beds):
     """It has so many copies of the example's 14 crops, and one goal for each."""
-    farm = json.loads(run("example"))
+    farm = json.loads(subprocess.check_output([PROGRAM, "example"]))
     farm.update(shares=100, variety=10, trays=60)
     farm["season"] = {"start": "2026-10-01", "first_box": "2027-01-07", "last_box": "2027-12-30"}
     farm["temperatures"] = {"01-15": {"low": 42, "high": 60}, "07-15": {"low": 56, "high": 76}}
@@ -31,7 +32,7 @@ def box_by_box(farm):
 def timed_plan(farm):
     """The plan, and its seconds on the processor, which other scripts don't add to."""
     before = resource.getrusage(resource.RUSAGE_CHILDREN).ru_utime
-    report = run("plan", "-", source=json.dumps(farm))
+    report = subprocess.check_output([PROGRAM, "plan", "-"], input=json.dumps(farm), text=True)
     return report, resource.getrusage(resource.RUSAGE_CHILDREN).ru_utime - before
 
 
