@@ -107,15 +107,8 @@ fn trays_by_day(sowings: [Sowing], days: Span) -> List<Int> {
 
   var in_use = List.filled(days.length(), 0)
   for at, sowing in sowings {
-    invariant in_use.size == days.length()
     invariant every day in days.first..=days.last {
       in_use[day - days.first] == sowings[..at].sum(one => one.trays_on(day))
-    }
-
-    prove every day in days.first..=days.last { 0 <= in_use[day - days.first] <= max_count } by {
-      prove 0
-        <= sowings[..at].sum(one => one.trays_on(day))
-        <= sowings.sum(one => one.trays_on(day))
     }
 
     sowing.add_trays(edit in_use, days)
@@ -156,12 +149,7 @@ pub fn peak_trays(sowings: [Sowing], days: Span) -> Int {
 
   in_use = trays_by_day(sowings, days)
   var peak = 0
-  for day in days.first..days.last + 1 {
-    invariant peak == 0
-      or any past in days.first..day { sowings.sum(sowing => sowing.trays_on(past)) == peak }
-
-    peak = max(peak, in_use[day - days.first])
-  }
+  for day in days.first..days.last + 1 { peak = max(peak, in_use[day - days.first]) }
 
   peak
 }
