@@ -165,6 +165,8 @@ each rule again, and compares every other report with what it found. Where a box
 tries every planting day and every sowing, to confirm the cause, that no further sowing would fit,
 and that none has a portion to spare. It also plans each farm again one goal at a time, with no week
 thin, to see that no box loses a portion. test/audit_replans.py records 100 such farms twice each, fails
-and alters their sowings, and audits the new plans in the same way. It also mistypes entries, to see that
-just the unsound ones are refused. test/audit_dated.py gives past crops planting dates, and runs the first
-audit on 120 such farms and the second on 80. test/size.py runs very large farms.
+and alters their sowings, gives them a day of harsh weather, and audits the new plans in the same way. It
+also mistypes entries, to see that just the unsound ones are refused. test/audit_dated.py gives past crops
+planting dates, and runs the first audit on 120 such farms and the second on 80. test/audit_rests.py audits
+200 crowded farms whose rests end or begin among the boxes. test/size.py runs very large farms, and
+test/goal_order.py times a goal for each crop and box in several orders, and checks that no plan has changed.
