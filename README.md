@@ -119,8 +119,8 @@ apart from the planner, in src/rules.stet and src/growth.stet, and call none of 
   only for a picking. If it was cleared before `today`, it gives nothing.
 - A sowing is picked only during its harvest window, and a new one is cleared at its last picking. The
   window opens once the crop has its warmth, and ends after `harvest_days` or when the typical weather
-  would end the crop. That weather counts on every day from `today` on, and on none that a recorded sowing
-  has lived through.
+  would end the crop. From its planting on, that weather counts on every day but those that a recorded
+  sowing has lived through, so on all of them from `today`.
 - A sowing never promises more whole portions than its feet yield, or than it's recorded to have left.
 - Every seedling has a cell, and no day from `today` on needs more trays than there are.
 - No new sowing is needless. It would be if one other sowing of its crop could give all of its portions
