@@ -30,10 +30,10 @@ test "where a crop's goals overlap, the larger counts" {
 }
 
 test "a past crop has its crop's family or its own, and the whole bed or a part" {
-  kale = `{"crop": "kale", "cleared": "2027-02-27"}`
+  past_kale = `{"crop": "kale", "cleared": "2027-02-27"}`
   garlic =
     `{"crop": "garlic", "family": "allium", "cleared": "2027-03-11", "from_foot": 5, "to_foot": 9}`
-  expect parse(small_farm_with([("[]", "[{kale}, {garlic}]")])).beds[0].history == [
+  expect parse(small_farm_with([("[]", "[{past_kale}, {garlic}]")])).beds[0].history == [
     PastCrop {
       name: "kale",
       family: Family { name: "brassica", rest_years: 2 },

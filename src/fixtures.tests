@@ -88,6 +88,7 @@ pub fn GreensFarm.source(self) -> Text {
     """
 }
 
-pub const chard: Str = `{"crop": "chard"}`
-pub const two_chard: Str = `{"crop": "chard", "portions": 2}`
-pub const kale: Str = `{"crop": "kale"}`
+pub const chard_goal: Str = `{"crop": "chard"}`
+pub const two_chard_goal: Str = `{"crop": "chard", "portions": 2}`
+pub const kale_goal: Str = `{"crop": "kale"}`
+pub const radish_goal: Str = `{"crop": "radish"}`

@@ -1,8 +1,8 @@
 import server/scenarios { CommandResult, run_command, write_file }
 import ./boxes
 import ./fixtures {
-  GreensFarm, as_of, chard, dated, kale, recorded, small_farm, small_farm_with, two_chard,
-  with_sown,
+  GreensFarm, as_of, chard_goal, dated, kale_goal, radish_goal, recorded, small_farm,
+  small_farm_with, two_chard_goal, with_sown,
 }
 import ./units { Span }
 
@@ -179,7 +179,7 @@ fn plan_for(farm: GreensFarm) -> Plan { schedule.make_plan(farm_file.parse(farm.
 fn boxes_for(farm: GreensFarm) -> Text { box_report.text(plan_for(farm)) }
 
 test "a crop's later goal takes no room from the goals above it" {
-  expect boxes_for(GreensFarm { feet: 20, goals: [chard, kale, two_chard] }) == """
+  expect boxes_for(GreensFarm { feet: 20, goals: [chard_goal, kale_goal, two_chard_goal] }) == """
     BOXES for 10 shares
 
     Jun 3   2 crops    chard, kale
@@ -198,7 +198,7 @@ test "a crop's later goal takes no room from the goals above it" {
 test "nor does one that asks for other weeks" {
   goals: List<Text> = [
     `{"crop": "radish", "to": "2027-06-03"}`,
-    kale,
+    kale_goal,
     `{"crop": "radish", "portions": 2}`,
   ]
   expect boxes_for(GreensFarm { feet: 12, goals }) == """
@@ -218,7 +218,7 @@ test "nor does one that asks for other weeks" {
 }
 
 test "a later goal asks only for what the box still lacks" {
-  expect boxes_for(GreensFarm { feet: 40, goals: [chard, kale, two_chard] }) == """
+  expect boxes_for(GreensFarm { feet: 40, goals: [chard_goal, kale_goal, two_chard_goal] }) == """
     BOXES for 10 shares
 
     Jun 3   2 crops    chard x2, kale
@@ -233,7 +233,7 @@ test "a later goal asks only for what the box still lacks" {
 }
 
 test "a crop's first goal comes first, however large it is" {
-  expect boxes_for(GreensFarm { feet: 20, goals: [two_chard, kale, chard] }) == """
+  expect boxes_for(GreensFarm { feet: 20, goals: [two_chard_goal, kale_goal, chard_goal] }) == """
     BOXES for 10 shares
 
     Jun 3   1 crop    chard x2
@@ -250,7 +250,11 @@ test "a crop's first goal comes first, however large it is" {
 }
 
 test "variety still comes before a crop's second goal" {
-  expect boxes_for(GreensFarm { feet: 20, variety: 2, goals: [chard, two_chard, kale] }) == """
+  expect boxes_for(GreensFarm {
+    feet: 20,
+    variety: 2,
+    goals: [chard_goal, two_chard_goal, kale_goal],
+  }) == """
     BOXES for 10 shares
 
     Jun 3   2 crops    chard, kale
@@ -269,7 +273,7 @@ test "variety still comes before a crop's second goal" {
 test "a later goal is served by a sowing that's already growing" {
   goals: List<Text> = [
     `{"crop": "chard", "to": "2027-06-03"}`,
-    kale,
+    kale_goal,
     `{"crop": "chard", "from": "2027-06-10"}`,
   ]
   expect space_report.text(plan_for(GreensFarm { feet: 30, goals })) == """
@@ -310,7 +314,7 @@ const chard_and_kale = GreensFarm {
   feet: 25,
   variety: 2,
   chard_per_foot: 2,
-  goals: [`{"crop": "chard", "portions": 4, "to": "2027-06-17"}`, kale],
+  goals: [`{"crop": "chard", "portions": 4, "to": "2027-06-17"}`, kale_goal],
 }
 
 test "a sowing that another can stand in for leaves its feet to a goal that's short" {
@@ -393,7 +397,7 @@ test "the reports leave out what's before today" with scenarios {
 test "a failed sowing gives nothing, and is replaced as soon as it can be" with scenarios {
   with_tool(() => {
     failed = recorded("kale", ("05-04", "05-24"), (1, 10))
-    farm = with_sown("2027-05-25", [failed], GreensFarm { feet: 20, goals: [kale] }.source())
+    farm = with_sown("2027-05-25", [failed], GreensFarm { feet: 20, goals: [kale_goal] }.source())
     expect run_command("plan -", input: farm) == CommandResult {
       stdout: """
         BOXES for 10 shares
@@ -446,7 +450,7 @@ test "a failed sowing gives nothing, and is replaced as soon as it can be" with 
 test "a failed sowing's feet still have to rest" with scenarios {
   with_tool(() => {
     failed = `{"crop": "kale", "planted": "2027-05-04", "cleared": "2027-05-24", "where": [{"bed": "North"}]}`
-    farm = with_sown("2027-05-25", [failed], GreensFarm { feet: 10, goals: [kale] }.source())
+    farm = with_sown("2027-05-25", [failed], GreensFarm { feet: 10, goals: [kale_goal] }.source())
     expect run_command("boxes -", input: farm) == CommandResult {
       stdout: """
         BOXES for 10 shares
@@ -469,7 +473,7 @@ test "a failed sowing's feet still have to rest" with scenarios {
 
 test "a recorded sowing holds its feet, though it has no goal and never ripens" with scenarios {
   with_tool(() => {
-    slow = GreensFarm { feet: 10, goals: [kale], chard_degree_days: 900 }.source()
+    slow = GreensFarm { feet: 10, goals: [kale_goal], chard_degree_days: 900 }.source()
     farm = with_sown("2027-05-10", [recorded("chard", ("05-01", "05-27"), (1, 10))], slow)
     expect run_command("plan -", input: farm) == CommandResult {
       stdout: """
@@ -524,7 +528,7 @@ test "a recorded sowing holds its feet, though it has no goal and never ripens" 
 test "a recorded sowing that breaks a rest exits with 1" with scenarios {
   with_tool(() => {
     turnip = `{"crop": "turnip", "family": "brassica", "cleared": "2026-10-01", "from_foot": 10}`
-    source = GreensFarm { feet: 20, goals: [kale], history: [turnip] }.source()
+    source = GreensFarm { feet: 20, goals: [kale_goal], history: [turnip] }.source()
     farm = with_sown("2027-05-25", [recorded("kale", ("05-04", "06-24"), (1, 10))], source)
     problem = `it breaks its family's rest, with the past crop "turnip" in bed "North"`
     expect run_command("boxes -", input: farm) == CommandResult {
@@ -538,7 +542,7 @@ test "a recorded sowing gives the whole portions that it has left, and stays for
     with scenarios {
   with_tool(() => {
     radish = recorded("radish", ("05-09", "06-10"), (1, 5), portions: 25)
-    greens = GreensFarm { feet: 20, goals: [`{"crop": "radish"}`] }
+    greens = GreensFarm { feet: 20, goals: [radish_goal] }
     farm = with_sown("2027-06-04", [radish], greens.source())
     expect run_command("plan -", input: farm) == CommandResult {
       stdout: """
@@ -586,7 +590,7 @@ test "recorded seedlings hold their trays, which are shown from today on" with s
     seedlings = `"seedlings": {"cells_per_foot": 1, "cells_per_tray": 10, "days":`
     source = GreensFarm {
       feet: 30,
-      goals: [chard, `{"crop": "kale", "to": "2027-06-10"}`],
+      goals: [chard_goal, `{"crop": "kale", "to": "2027-06-10"}`],
     }.source()
       .replace(`"variety"`, `"trays": 1, "variety"`)
       .replace(`"name": "chard",`, "\"name\": \"chard\", {seedlings} 7},")
@@ -658,7 +662,7 @@ test "the recorded sowing that's cleared soonest is picked first" with scenarios
       recorded("kale", ("05-14", "06-24"), (11, 20)),
       recorded("kale", ("05-04", "06-10"), (1, 10)),
     ]
-    farm = with_sown("2027-06-03", sown, GreensFarm { feet: 30, goals: [kale] }.source())
+    farm = with_sown("2027-06-03", sown, GreensFarm { feet: 30, goals: [kale_goal] }.source())
     expect run_command("tasks -", input: farm) == CommandResult {
       stdout: """
         TASKS
@@ -702,7 +706,7 @@ test "record exits with 2 for a date that can't be today, and with 1 for a mista
     with scenarios {
   with_tool(() => {
     sown = [recorded("kale", ("05-04", "06-24"), (1, 10))]
-    farm = with_sown("2027-05-25", sown, GreensFarm { feet: 20, goals: [kale] }.source())
+    farm = with_sown("2027-05-25", sown, GreensFarm { feet: 20, goals: [kale_goal] }.source())
     (date, problem) = each(
       ("2027-04-30", "is before the season's start"),
       ("2027-05-24", "is before the farm file's today"),
@@ -721,7 +725,7 @@ test "record exits with 2 for a date that can't be today, and with 1 for a mista
 
 // Ten feet for kale, in a bed that has this past crop.
 fn kale_around(past: Str) -> Text {
-  GreensFarm { feet: 10, goals: [kale], history: [past] }.source()
+  GreensFarm { feet: 10, goals: [kale_goal], history: [past] }.source()
 }
 
 test "feet that are saved for garlic in October grow kale in June" with scenarios {
@@ -850,7 +854,7 @@ test "last year's garlic holds its feet, and next year's doesn't yet" with scena
       dated("garlic", "allium", "2026-10-15", "2027-07-15").replace("}", `, "to_foot": 10}`),
       dated("garlic", "allium", "2027-10-15", "2028-07-15").replace("}", `, "from_foot": 11}`),
     ]
-    farm = GreensFarm { feet: 20, goals: [kale], history }.source()
+    farm = GreensFarm { feet: 20, goals: [kale_goal], history }.source()
     expect run_command("space -", input: farm) == CommandResult {
       stdout: """
         BEDS
@@ -946,7 +950,7 @@ test "a past crop with a planting date has a task to clear it, and is otherwise 
         """,
     }
 
-    no_past_crop = GreensFarm { feet: 10, goals: [kale] }.source()
+    no_past_crop = GreensFarm { feet: 10, goals: [kale_goal] }.source()
     command = each("boxes -", "space -")
     expect run_command(command, input: farm) == run_command(command, input: no_past_crop)
   })
@@ -966,7 +970,7 @@ test "it has that task only if it's due out from today to the last box" with sce
       cover_crop("millet", "06-16", "06-24", 5),
       cover_crop("barley", "06-16", "06-25", 7),
     ]
-    farm = as_of("2027-06-15", GreensFarm { feet: 10, goals: [kale], history }.source())
+    farm = as_of("2027-06-15", GreensFarm { feet: 10, goals: [kale_goal], history }.source())
     expect run_command("tasks -", input: farm) == CommandResult {
       stdout: """
         TASKS
@@ -1017,7 +1021,7 @@ test "saving it from October 15 leaves every box as it was" with scenarios {
 // Tomatoes that went in on May 4, though the typical low is under their limit until May 6.
 fn early_tomatoes(today: Str) -> Text {
   cold_start = `"05-01": {"low": 40, "high": 80}, "05-11": {"low": 50, "high": 70}, "12-31"`
-  source = GreensFarm { feet: 10, goals: [kale], kale_harvest_days: 35 }.source()
+  source = GreensFarm { feet: 10, goals: [kale_goal], kale_harvest_days: 35 }.source()
     .replace(`"01-01"`, cold_start)
     .replace(`"harvest_days": 35`, `"harvest_days": 35, "coldest": 45`)
     .replace("kale", "tomato")
@@ -1119,7 +1123,7 @@ fn greens_sown(today: Str, sown: [Text], feet: Int, goal: Str) -> Text {
 
 test "a box that it's too late for is told of a ripe sowing that's too small" with scenarios {
   with_tool(() => {
-    farm = greens_sown("2027-06-10", [recorded("kale", ("05-14", "06-17"), (1, 10))], 10, kale)
+    farm = greens_sown("2027-06-10", [recorded("kale", ("05-14", "06-17"), (1, 10))], 10, kale_goal)
       .replace(`"shares": 10`, `"shares": 11`)
     expect run_command("boxes -", input: farm) == CommandResult {
       stdout: """
@@ -1146,7 +1150,7 @@ test "it's told the most that one sowing has, beyond all that's promised" with s
       recorded("radish", ("05-14", "06-24"), (1, 11)),
       recorded("radish", ("05-21", "06-17"), (12, 20), portions: 4),
     ]
-    farm = greens_sown("2027-06-10", sown, 20, `{"crop": "radish"}`)
+    farm = greens_sown("2027-06-10", sown, 20, radish_goal)
     expect run_command("boxes -", input: farm) == CommandResult {
       stdout: """
         BOXES for 10 shares

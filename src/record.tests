@@ -1,5 +1,7 @@
 import ./farm_file
-import ./fixtures { GreensFarm, dated, kale, recorded, small_farm, small_farm_with, with_sown }
+import ./fixtures {
+  GreensFarm, dated, kale_goal, radish_goal, recorded, small_farm, small_farm_with, with_sown,
+}
 import ./schedule
 import ./wording
 
@@ -50,11 +52,8 @@ test "recording again takes off only what was picked since, and has the plan's c
     recorded("kale", ("05-01", "05-20"), (6, 10)),
     recorded("kale", ("05-14", "06-10"), (11, 30), portions: 12),
   ]
-  source = with_sown(
-    "2027-06-04",
-    sown,
-    GreensFarm { feet: 30, goals: [kale, `{"crop": "radish"}`] }.source(),
-  )
+  source =
+    with_sown("2027-06-04", sown, GreensFarm { feet: 30, goals: [kale_goal, radish_goal] }.source())
   expect entries_in(record_on("2027-06-17", source)) == [
     recorded("radish", ("05-09", "06-24"), (1, 5), portions: 25),
     recorded("kale", ("05-01", "05-20"), (6, 10)),

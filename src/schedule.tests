@@ -1,5 +1,7 @@
 import ./farm_file
-import ./fixtures { GreensFarm, dated, recorded, small_farm_with, with_sown }
+import ./fixtures {
+  GreensFarm, chard_goal, dated, kale_goal, radish_goal, recorded, small_farm_with, with_sown,
+}
 
 fn plan_with(edits: [(Str, Str)]) -> Plan { make_plan(farm_file.parse(small_farm_with(edits))) }
 
@@ -195,8 +197,8 @@ test "between crops that add variety as cheaply, the higher goal for that week i
   goals: List<Text> = [
     `{"crop": "radish", "portions": 8, "to": "2027-06-03"}`,
     `{"crop": "chard", "to": "2027-06-03"}`,
-    `{"crop": "kale"}`,
-    `{"crop": "chard"}`,
+    kale_goal,
+    chard_goal,
   ]
 
   plan = make_plan(farm_file.parse(GreensFarm { feet: 12, goals }.source()))
@@ -204,19 +206,25 @@ test "between crops that add variety as cheaply, the higher goal for that week i
 }
 
 test "the feet of a dropped sowing go to the highest goal that's short" {
-  chard = `{"crop": "chard", "portions": 4, "to": "2027-06-17"}`
-  (kale, two_kale) = (`{"crop": "kale"}`, `{"crop": "kale", "portions": 2, "to": "2027-06-17"}`)
-  farm = GreensFarm { feet: 25, variety: 2, chard_per_foot: 2, goals: [chard, kale, two_kale] }
+  four_chard_goal = `{"crop": "chard", "portions": 4, "to": "2027-06-17"}`
+  two_kale_goal = `{"crop": "kale", "portions": 2, "to": "2027-06-17"}`
+  farm = GreensFarm {
+    feet: 25,
+    variety: 2,
+    chard_per_foot: 2,
+    goals: [four_chard_goal, kale_goal, two_kale_goal],
+  }
+
   chard_first = make_plan(farm_file.parse(farm.source()))
   expect (boxed(chard_first, "chard"), boxed(chard_first, "kale")) == ([3, 3, 3, 0], [1, 1, 1, 1])
 
-  swapped = GreensFarm { ..farm, goals: [kale, two_kale, chard] }
+  swapped = GreensFarm { ..farm, goals: [kale_goal, two_kale_goal, four_chard_goal] }
   kale_first = make_plan(farm_file.parse(swapped.source()))
   expect (boxed(kale_first, "chard"), boxed(kale_first, "kale")) == ([1, 1, 1, 0], [2, 2, 2, 1])
 }
 
 test "what's sown for a later goal can stand in for an earlier goal's sowing" {
-  goals: List<Text> = [`{"crop": "chard", "from": "2027-06-24"}`, `{"crop": "chard"}`]
+  goals: List<Text> = [`{"crop": "chard", "from": "2027-06-24"}`, chard_goal]
   expect outline(make_plan(farm_file.parse(GreensFarm { feet: 20, goals }.source())))
     == ["chard 13-54 on 11-20"]
 }
@@ -228,8 +236,8 @@ fn replan(today: Str, sown: [Text], farm: GreensFarm) -> Plan {
 // What each sowing gives a share, week by week.
 fn pickings(plan: Plan) -> List<List<Size>> { plan.sowings.map(sown => copy sown.portions) }
 
-const kale_farm = GreensFarm { feet: 40, goals: [`{"crop": "kale"}`] }
-const radish_farm = GreensFarm { feet: 40, goals: [`{"crop": "radish"}`] }
+const kale_farm = GreensFarm { feet: 40, goals: [kale_goal] }
+const radish_farm = GreensFarm { feet: 40, goals: [radish_goal] }
 
 test "recorded sowings that have to stay longer are drawn on last, and by the list" {
   sown = [
@@ -298,7 +306,7 @@ test "a lower goal doesn't keep a recorded sowing on feet that a higher one need
 
 test "nor does it use up a recorded sowing that a higher one needs" {
   sown = [recorded("radish", ("05-09", "06-24"), (1, 2))]
-  goals: List<Text> = [`{"crop": "radish", "from": "2027-06-24"}`, `{"crop": "radish"}`]
+  goals: List<Text> = [`{"crop": "radish", "from": "2027-06-24"}`, radish_goal]
   plan = replan("2027-06-03", sown, GreensFarm { feet: 2, goals })
   expect boxed(plan, "radish") == [0, 0, 0, 1]
 }
@@ -338,7 +346,7 @@ test "nor does it stay into the rest that a past crop of its family needs" {
 }
 
 test "a new sowing stays to stand in for another unless a past crop needs its feet" {
-  goals: List<Text> = [`{"crop": "kale", "to": "2027-06-03"}`, `{"crop": "kale"}`]
+  goals: List<Text> = [`{"crop": "kale", "to": "2027-06-03"}`, kale_goal]
   (planted, expected): (Str, List<Text>) = each(
     ("06-24", ["kale 13-47 on 1-10", "kale 34-54 on 11-20"]),
     ("06-25", ["kale 13-54 on 1-10"]),

@@ -1,5 +1,5 @@
 import ./farm_file
-import ./fixtures { GreensFarm, as_of, dated, kale, recorded, small_farm_with, with_sown }
+import ./fixtures { GreensFarm, as_of, dated, kale_goal, recorded, small_farm_with, with_sown }
 
 fn shortfalls_with(edits: [(Str, Str)]) -> List<Text> { shortfalls_in(small_farm_with(edits)) }
 
@@ -44,13 +44,13 @@ fn old_kale(to_foot: Int) -> Text {
 
 test "the crop's own sowings hold just the feet that no past crop's rest keeps from the box" {
   (feet, resting, cause) = each((10, 10, "rotation"), (10, 9, "beds"), (11, 9, "rotation"))
-  farm = GreensFarm { feet, goals: [kale], history: [old_kale(resting)] }
+  farm = GreensFarm { feet, goals: [kale_goal], history: [old_kale(resting)] }
   expect shortfalls_in(farm.source()) == ["kale 0-0 {cause}"]
 }
 
 test "resting feet are too little bed space while another crop holds them" {
   (cleared, cause) = each(("05-13", "rotation"), ("05-14", "beds"))
-  farm = GreensFarm { feet: 10, goals: [kale], history: [old_kale(10)] }
+  farm = GreensFarm { feet: 10, goals: [kale_goal], history: [old_kale(10)] }
   oats = dated("oats", "grass", "2027-05-01", "2027-{cleared}")
   source = each(
     GreensFarm { ..farm, history: [old_kale(10), oats] }.source(),
@@ -62,7 +62,7 @@ test "resting feet are too little bed space while another crop holds them" {
 test "that goes for another crop of the same family too" {
   (cleared, last_run) = each(("06-03", "kale 3-3 rotation"), ("06-04", "kale 0-3 beds"))
   mustard = dated("mustard", "brassica", "2028-06-24", "2028-09-01")
-  source = GreensFarm { feet: 10, goals: [kale], history: [mustard] }.source()
+  source = GreensFarm { feet: 10, goals: [kale_goal], history: [mustard] }.source()
   radish = recorded("radish", ("05-01", cleared), (1, 1))
   expect shortfalls_in(with_sown("2027-05-02", [radish], source)).has(last_run)
 }

@@ -1,9 +1,9 @@
 test "a part of a portion isn't counted" {
-  kale = Harvest { picked: :weekly, portions_per_foot: 0.6 }
-  expect whole_portions(kale, 16) == 9
-  expect whole_portions(kale, 17) == 10
-  expect feet_to_yield(kale, 10) == 17
-  expect feet_to_yield(kale, 12) == 20
+  harvest = Harvest { picked: :weekly, portions_per_foot: 0.6 }
+  expect whole_portions(harvest, 16) == 9
+  expect whole_portions(harvest, 17) == 10
+  expect feet_to_yield(harvest, 10) == 17
+  expect feet_to_yield(harvest, 12) == 20
 }
 
 test "a part of a tray takes a whole one" {

@@ -7,7 +7,7 @@ const allium = Family { name: "allium", rest_years: 3 }
 const legume = Family { name: "legume", rest_years: 1 }
 
 // It's in the greenhouse for the 28 days before `planted`, and then on feet 1 to 10 for 50 more.
-fn kale(planted: Day, trays: Size) -> Sowing {
+fn kale_sowing(planted: Day, trays: Size) -> Sowing {
   Sowing {
     crop: farm_file.parse(small_farm).goals[0].crop,
     in_bed: Span { first: planted, last: planted + 50 },
@@ -28,7 +28,7 @@ fn free_feet(family: Family, first: Day, last: Day) -> List<(Int, Int)> {
   }
 
   bed = Bed { name: "North", feet: 40, history: [garlic] }
-  free_strips([bed], [kale(50, 1)], Stay { family, days: Span { first, last } })
+  free_strips([bed], [kale_sowing(50, 1)], Stay { family, days: Span { first, last } })
     .map(strip => (strip.feet.first, strip.feet.last))
 }
 
@@ -46,7 +46,7 @@ test "only the feet that a family grew on have to rest from it" {
 
 test "trays come back the day after planting out" {
   season = Span { first: 0, last: 100 }
-  expect peak_trays([kale(30, 2), kale(58, 3)], season) == 5
-  expect peak_trays([kale(30, 2), kale(59, 3)], season) == 3
-  expect peak_trays([kale(30, 2)], Span { first: 31, last: 100 }) == 0
+  expect peak_trays([kale_sowing(30, 2), kale_sowing(58, 3)], season) == 5
+  expect peak_trays([kale_sowing(30, 2), kale_sowing(59, 3)], season) == 3
+  expect peak_trays([kale_sowing(30, 2)], Span { first: 31, last: 100 }) == 0
 }

@@ -2,7 +2,7 @@ import ./farm_file
 import ./fixtures { dated, recorded, small_farm, small_farm_with, with_sown }
 
 // The small farm's kale has 28 days in the greenhouse, at 16 feet to a tray.
-fn kale(planted: Str, feet: (Int, Int)) -> Text { recorded("kale", (planted, "06-24"), feet) }
+fn kale_entry(planted: Str, feet: (Int, Int)) -> Text { recorded("kale", (planted, "06-24"), feet) }
 
 fn mistake(sown: [Text], edits: [(Str, Str)] = []) -> Text {
   _ = farm_file.parse(with_sown("2027-05-01", sown, small_farm_with(edits))) catch e {
@@ -48,7 +48,7 @@ test "an entry has a known crop, and feet in a known bed" {
       `it lists a foot of bed "North" twice`,
     ),
   )
-  expect mistake([kale("05-04", (1, 5)).replace(place, places)])
+  expect mistake([kale_entry("05-04", (1, 5)).replace(place, places)])
     == "sown \"kale\", planted 2027-05-04: {problem}"
 }
 
@@ -89,8 +89,8 @@ test "an entry keeps off a past crop's feet and their rest" {
   )
   past = "\"crop\": \"{crop}\", \"family\": \"{family}\", \"cleared\": \"{cleared}\""
   history = "[\{{past}, \"from_foot\": 10}]"
-  expect mistake([kale("05-04", (1, 10))], [("[]", history)]).ends_with(problem)
-  expect mistake([kale("05-04", (1, 9))], [("[]", history)]) == "no mistake"
+  expect mistake([kale_entry("05-04", (1, 10))], [("[]", history)]).ends_with(problem)
+  expect mistake([kale_entry("05-04", (1, 9))], [("[]", history)]) == "no mistake"
 }
 
 test "an entry may go ahead of a past crop, if it's gone in time for it and for their rest" {
@@ -111,23 +111,24 @@ test "an entry may go ahead of a past crop, if it's gone in time for it and for 
     ("brassica", "2027-06-24", `it shares a foot with the past crop "next" in bed "North"`),
   )
   history = "[{dated("next", family, planted, "2029-09-01")}]"
-  expect mistake([kale("05-04", (1, 10))], [("[]", history)]).ends_with(problem)
+  expect mistake([kale_entry("05-04", (1, 10))], [("[]", history)]).ends_with(problem)
 }
 
 test "entries keep off each other's feet and their rest, in whichever order they're listed" {
-  radish = recorded("radish", ("04-01", "05-03"), (10, 20))
-  expect mistake([radish, kale("05-03", (1, 10))])
+  radish_entry = recorded("radish", ("04-01", "05-03"), (10, 20))
+  expect mistake([radish_entry, kale_entry("05-03", (1, 10))])
     == `sown "kale", planted 2027-05-03: it shares a foot with the "radish" planted 2027-04-01`
-  expect mistake([kale("05-04", (1, 10)), radish])
+  expect mistake([kale_entry("05-04", (1, 10)), radish_entry])
     == `sown "radish", planted 2027-04-01: it breaks its family's rest, with the "kale" planted 2027-05-04`
-  expect mistake([radish, kale("05-03", (1, 9))]) == "no mistake"
-  expect mistake([radish, kale("05-04", (1, 10))], [(`"brassica": 2`, `"brassica": 0`)])
+  expect mistake([radish_entry, kale_entry("05-03", (1, 9))]) == "no mistake"
+  expect mistake([radish_entry, kale_entry("05-04", (1, 10))], [(`"brassica": 2`, `"brassica": 0`)])
     == "no mistake"
 }
 
 test "only the trays that are in use from today on have to be there" {
   one_tray = [(`"trays": 4`, `"trays": 1`)]
-  expect mistake([kale("04-30", (1, 24)), kale("05-04", (25, 40))], one_tray) == "no mistake"
-  expect mistake([kale("05-01", (1, 16)), kale("05-04", (25, 40))], one_tray)
+  expect mistake([kale_entry("04-30", (1, 24)), kale_entry("05-04", (25, 40))], one_tray)
+    == "no mistake"
+  expect mistake([kale_entry("05-01", (1, 16)), kale_entry("05-04", (25, 40))], one_tray)
     == `sown "kale", planted 2027-05-04: it brings the trays in use to 2, and the greenhouse has 1`
 }
