@@ -1,3 +1,11 @@
+// Farms and helpers that the tests share.
+
+import ./farm_file
+import ./plan { Plan }
+import ./schedule
+
+pub fn plan_of(source: Str) -> Plan { schedule.make_plan(farm_file.parse(source)) }
+
 // A farm that's small enough to plan by hand. Each day gives both crops 20 degree days, so radishes
 // take 25 days, and kale takes 30 after its 28 in the greenhouse. The boxes are on days 94, 101,
 // 108 and 115.

@@ -1,7 +1,7 @@
 import server/scenarios { CommandResult, run_command, write_file }
 import ./boxes
 import ./fixtures {
-  GreensFarm, as_of, chard_goal, dated, kale_goal, radish_goal, recorded, small_farm,
+  GreensFarm, as_of, chard_goal, dated, kale_goal, plan_of, radish_goal, recorded, small_farm,
   small_farm_with, two_chard_goal, with_sown,
 }
 import ./units { Span }
@@ -136,24 +136,21 @@ test "plan prints every report" with scenarios {
   })
 }
 
-fn report_with(edits: [(Str, Str)]) -> Text {
-  whole_report(schedule.make_plan(farm_file.parse(small_farm_with(edits))))
-}
-
 test "dates have their years in a season of over a year" {
-  report = report_with([
+  source = small_farm_with([
     ("2027-06-24", "2028-06-22"),
     (`"degree_days": 600`, `"degree_days": 7500`),
     (`"degree_days": 500`, `"degree_days": 50000`),
     (`"crop": "kale"`, `"crop": "kale", "from": "2028-06-22"`),
   ])
 
+  report = whole_report(plan_of(source))
   expect report.contains("kale #1  Jun 13, 2027 to Jun 22, 2028  ")
   expect report.contains("radish  Jun 3, 2027 to Jun 22, 2028  no sowing date")
 }
 
 test "the smallest and largest numbers give a plan" {
-  report = report_with([
+  source = small_farm_with([
     (`"shares": 10`, each(`"shares": 1`, `"shares": 1000000`)),
     (`"variety": 2`, `"variety": 1000000`),
     (`"trays": 4`, each(`"trays": 0`, `"trays": 1000000`)),
@@ -164,22 +161,19 @@ test "the smallest and largest numbers give a plan" {
     (`"crop": "kale"`, each(`"crop": "kale"`, `"crop": "kale", "portions": 1000000`)),
   ])
 
-  expect report.contains("crops: 4 of 4\n")
+  expect whole_report(plan_of(source)).contains("crops: 4 of 4\n")
 }
 
 test "so do the ends of the calendar, and a season of one day" {
   (start, box) =
     each(("0000-01-01", "0000-01-26"), ("9999-01-01", "9999-12-31"), ("2030-01-01", "2030-01-01"))
-  report = report_with([("2027-03-01", start), ("2027-06-03", box), ("2027-06-24", box)])
-  expect report.count("pack") == 1
+  source = small_farm_with([("2027-03-01", start), ("2027-06-03", box), ("2027-06-24", box)])
+  expect whole_report(plan_of(source)).count("pack") == 1
 }
 
-fn plan_for(farm: GreensFarm) -> Plan { schedule.make_plan(farm_file.parse(farm.source())) }
-
-fn boxes_for(farm: GreensFarm) -> Text { box_report.text(plan_for(farm)) }
-
 test "a crop's later goal takes no room from the goals above it" {
-  expect boxes_for(GreensFarm { feet: 20, goals: [chard_goal, kale_goal, two_chard_goal] }) == """
+  farm = GreensFarm { feet: 20, goals: [chard_goal, kale_goal, two_chard_goal] }
+  expect box_report.text(plan_of(farm.source())) == """
     BOXES for 10 shares
 
     Jun 3   2 crops    chard, kale
@@ -201,7 +195,8 @@ test "nor does one that asks for other weeks" {
     kale_goal,
     `{"crop": "radish", "portions": 2}`,
   ]
-  expect boxes_for(GreensFarm { feet: 12, goals }) == """
+  farm = GreensFarm { feet: 12, goals }
+  expect box_report.text(plan_of(farm.source())) == """
     BOXES for 10 shares
 
     Jun 3   2 crops    radish, kale
@@ -218,7 +213,8 @@ test "nor does one that asks for other weeks" {
 }
 
 test "a later goal asks only for what the box still lacks" {
-  expect boxes_for(GreensFarm { feet: 40, goals: [chard_goal, kale_goal, two_chard_goal] }) == """
+  farm = GreensFarm { feet: 40, goals: [chard_goal, kale_goal, two_chard_goal] }
+  expect box_report.text(plan_of(farm.source())) == """
     BOXES for 10 shares
 
     Jun 3   2 crops    chard x2, kale
@@ -233,7 +229,8 @@ test "a later goal asks only for what the box still lacks" {
 }
 
 test "a crop's first goal comes first, however large it is" {
-  expect boxes_for(GreensFarm { feet: 20, goals: [two_chard_goal, kale_goal, chard_goal] }) == """
+  farm = GreensFarm { feet: 20, goals: [two_chard_goal, kale_goal, chard_goal] }
+  expect box_report.text(plan_of(farm.source())) == """
     BOXES for 10 shares
 
     Jun 3   1 crop    chard x2
@@ -250,11 +247,8 @@ test "a crop's first goal comes first, however large it is" {
 }
 
 test "variety still comes before a crop's second goal" {
-  expect boxes_for(GreensFarm {
-    feet: 20,
-    variety: 2,
-    goals: [chard_goal, two_chard_goal, kale_goal],
-  }) == """
+  farm = GreensFarm { feet: 20, variety: 2, goals: [chard_goal, two_chard_goal, kale_goal] }
+  expect box_report.text(plan_of(farm.source())) == """
     BOXES for 10 shares
 
     Jun 3   2 crops    chard, kale
@@ -276,7 +270,8 @@ test "a later goal is served by a sowing that's already growing" {
     kale_goal,
     `{"crop": "chard", "from": "2027-06-10"}`,
   ]
-  expect space_report.text(plan_for(GreensFarm { feet: 30, goals })) == """
+  farm = GreensFarm { feet: 30, goals }
+  expect space_report.text(plan_of(farm.source())) == """
     BEDS
 
     Bed    Where       Sowing    In the bed        Harvest window
@@ -299,8 +294,8 @@ test "extras at the end of the example's goals take nothing from its staples" {
   last_goal = `"2027-09-28", "every_weeks": 2}`
   extras =
     `, {"crop": "lettuce", "portions": 2}, {"crop": "carrot", "from": "2027-07-01", "portions": 2}`
-  before = schedule.make_plan(farm_file.parse(staples))
-  after = schedule.make_plan(farm_file.parse(staples.replace(last_goal, last_goal + extras)))
+  before = plan_of(staples)
+  after = plan_of(staples.replace(last_goal, last_goal + extras))
   expect box_report.text(after).contains("lettuce x2")
   for goal in before.farm.goals {
     for week in 0..before.farm.season.weeks {
@@ -318,7 +313,7 @@ const chard_and_kale = GreensFarm {
 }
 
 test "a sowing that another can stand in for leaves its feet to a goal that's short" {
-  expect boxes_for(chard_and_kale) == """
+  expect box_report.text(plan_of(chard_and_kale.source())) == """
     BOXES for 10 shares
 
     Jun 3   2 crops        chard x3, kale
@@ -332,12 +327,13 @@ test "a sowing that another can stand in for leaves its feet to a goal that's sh
     chard  Jun 3 to Jun 17  too little bed space
 
     """
-  report = whole_report(plan_for(chard_and_kale))
+  report = whole_report(plan_of(chard_and_kale.source()))
   expect report.contains("kale #1") and not report.contains("kale #2")
 }
 
 test "a second sowing stays if the first one's window ends too soon" {
-  expect boxes_for(GreensFarm { ..chard_and_kale, kale_harvest_days: 21 }) == """
+  farm = GreensFarm { ..chard_and_kale, kale_harvest_days: 21 }
+  expect box_report.text(plan_of(farm.source())) == """
     BOXES for 10 shares
 
     Jun 3   2 crops        chard x3, kale
@@ -354,7 +350,7 @@ test "a second sowing stays if the first one's window ends too soon" {
 }
 
 test "the example's peppers come from one sowing" {
-  plan = schedule.make_plan(farm_file.parse(example_farm))
+  plan = plan_of(example_farm)
   peppers = plan.sowings.filter(sown => sown.crop.name == "pepper")
   expect peppers.size == 1 and peppers[0].portions.sum() == 7
 }

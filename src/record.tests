@@ -1,11 +1,9 @@
 import ./farm_file
 import ./fixtures {
-  GreensFarm, dated, kale_goal, radish_goal, recorded, small_farm, small_farm_with, with_sown,
+  GreensFarm, dated, kale_goal, plan_of, radish_goal, recorded, small_farm, small_farm_with,
+  with_sown,
 }
-import ./schedule
 import ./wording
-
-fn plan_of(source: Str) -> Plan { schedule.make_plan(farm_file.parse(source)) }
 
 fn record_on(date: Str, source: Str) -> Text {
   plan = plan_of(source)

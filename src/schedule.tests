@@ -1,9 +1,8 @@
 import ./farm_file
 import ./fixtures {
-  GreensFarm, chard_goal, dated, kale_goal, radish_goal, recorded, small_farm_with, with_sown,
+  GreensFarm, chard_goal, dated, kale_goal, plan_of, radish_goal, recorded, small_farm,
+  small_farm_with, with_sown,
 }
-
-fn plan_with(edits: [(Str, Str)]) -> Plan { make_plan(farm_file.parse(small_farm_with(edits))) }
 
 // Each sowing as its crop, its days in the bed and its feet.
 fn outline(plan: Plan) -> List<Text> {
@@ -14,31 +13,31 @@ fn outline(plan: Plan) -> List<Text> {
 }
 
 test "a short-lived crop is sown again, each time as late as it can be" {
-  expect outline(plan_with([]))
+  expect outline(plan_of(small_farm))
     == ["kale 64-115 on 1-17", "radish 69-101 on 18-24", "radish 83-115 on 25-31"]
 }
 
 test "cooler weather moves the sowings earlier" {
-  expect outline(plan_with([(`"high": 70`, `"high": 50`)]))
+  expect outline(plan_of(small_farm_with([(`"high": 70`, `"high": 50`)])))
     == ["kale 34-115 on 1-17", "radish 44-101 on 18-24", "radish 58-115 on 25-31"]
 }
 
 test "resting feet are passed over until their rest ends" {
   // Two years after this is day 71.
   history = `[{"crop": "kale", "cleared": "2025-05-11", "to_foot": 10}]`
-  expect outline(plan_with([("[]", history)]))
+  expect outline(plan_of(small_farm_with([("[]", history)])))
     == ["kale 64-115 on 11-27", "radish 69-101 on 28-34", "radish 83-115 on 1-7"]
 }
 
 test "seedlings are started earlier when the trays are busy" {
-  plan = plan_with([
+  plan = plan_of(small_farm_with([
     (`"trays": 4`, `"trays": 2`),
     (
       `"portions_per_foot": 3}`,
       `"portions_per_foot": 3}, "seedlings": {"days": 10, "cells_per_foot": 1, "cells_per_tray": 32}`,
     ),
     (`{"crop": "kale"}, {"crop": "radish"}`, `{"crop": "radish"}, {"crop": "kale"}`),
-  ])
+  ]))
 
   expect outline(plan) == ["radish 69-101 on 1-7", "radish 83-115 on 8-14", "kale 58-115 on 15-31"]
 }
@@ -46,20 +45,20 @@ test "seedlings are started earlier when the trays are busy" {
 test "a farm with no beds or no goals has an empty plan" {
   edit_out =
     each(`{"name": "North", "feet": 40, "history": []}`, `{"crop": "kale"}, {"crop": "radish"}`)
-  expect plan_with([(edit_out, "")]).sowings.is_empty()
+  expect plan_of(small_farm_with([(edit_out, "")])).sowings.is_empty()
 }
 
 test "a second portion gives way to a second crop" {
   greedy = (`"crop": "kale"`, `"crop": "kale", "portions": 2`)
-  expect outline(plan_with([greedy]))
+  expect outline(plan_of(small_farm_with([greedy])))
     == ["radish 69-101 on 1-7", "radish 83-115 on 8-14", "kale 64-115 on 15-31"]
 }
 
 test "the first goal is served in full if the boxes are varied enough" {
-  plan = plan_with([
+  plan = plan_of(small_farm_with([
     (`"crop": "kale"`, `"crop": "kale", "portions": 2`),
     (`"variety": 2`, `"variety": 1`),
-  ])
+  ]))
   expect plan.sowings[0].portions == [2, 2, 2, 2]
 }
 
@@ -74,32 +73,32 @@ const both_goals = `{"crop": "kale"}, {"crop": "radish"}`
 test "a box isn't left thin while a crop stands ripe in the bed" {
   // Nothing grows from June 2, so the kale for June 10 is ripe a week earlier too.
   cold = `"06-02": {"low": 35, "high": 45}, "07-01": {"low": 35, "high": 45}`
-  plan = plan_with([
+  plan = plan_of(small_farm_with([
     (`"high": 70}`, `"high": 70}, ` + cold + `, "07-02": {"low": 50, "high": 70}`),
     (`"feet": 40`, `"feet": 21`),
     (both_goals, `{"crop": "radish", "portions": 3, "to": "2027-06-03"}, {"crop": "kale"}`),
-  ])
+  ]))
 
   expect boxed(plan, "kale") == [1, 1, 1, 1]
 }
 
 test "a box gets what's left of a crop that's picked once" {
   // The one foot of radishes yields three portions.
-  plan = plan_with([
+  plan = plan_of(small_farm_with([
     (`"shares": 10`, `"shares": 1`),
     (`"feet": 40`, `"feet": 3`),
     (both_goals, `{"crop": "radish", "portions": 2, "to": "2027-06-10"}, {"crop": "kale"}`),
-  ])
+  ]))
 
   expect boxed(plan, "radish") == [2, 1, 0, 0]
 }
 
 test "a crop isn't cleared while a box lacks it and nothing needs its feet" {
-  plan = plan_with([
+  plan = plan_of(small_farm_with([
     (`"shares": 10`, `"shares": 1`),
     (`"feet": 40`, `"feet": 5`),
     (both_goals, `{"crop": "kale", "portions": 3}, {"crop": "radish", "to": "2027-06-10"}`),
-  ])
+  ]))
 
   expect boxed(plan, "kale") == [1, 1, 2, 2]
 }
@@ -112,13 +111,13 @@ test "a box never has more than was asked for, or less if one more sowing would 
   portions: Few,
   has_rest: Bool,
 ) {
-  plan = plan_with([
+  plan = plan_of(small_farm_with([
     (`"feet": 40`, "\"feet\": {Int(spare_feet) + 1}"),
     (`"trays": 4`, "\"trays\": {trays}"),
     (`"brassica": 2`, if has_rest { `"brassica": 2` } else { `"brassica": 0` }),
     (`"crop": "kale"`, "\"crop\": \"kale\", \"portions\": {portions}"),
     (`"crop": "radish"`, "\"crop\": \"radish\", \"portions\": {portions}"),
-  ])
+  ]))
 
   for goal in plan.farm.goals {
     for week, wanted in goal.portions {
@@ -201,7 +200,7 @@ test "between crops that add variety as cheaply, the higher goal for that week i
     chard_goal,
   ]
 
-  plan = make_plan(farm_file.parse(GreensFarm { feet: 12, goals }.source()))
+  plan = plan_of(GreensFarm { feet: 12, goals }.source())
   expect (boxed(plan, "kale"), boxed(plan, "chard")) == ([0, 1, 1, 1], [0, 0, 0, 0])
 }
 
@@ -215,22 +214,17 @@ test "the feet of a dropped sowing go to the highest goal that's short" {
     goals: [four_chard_goal, kale_goal, two_kale_goal],
   }
 
-  chard_first = make_plan(farm_file.parse(farm.source()))
+  chard_first = plan_of(farm.source())
   expect (boxed(chard_first, "chard"), boxed(chard_first, "kale")) == ([3, 3, 3, 0], [1, 1, 1, 1])
 
   swapped = GreensFarm { ..farm, goals: [kale_goal, two_kale_goal, four_chard_goal] }
-  kale_first = make_plan(farm_file.parse(swapped.source()))
+  kale_first = plan_of(swapped.source())
   expect (boxed(kale_first, "chard"), boxed(kale_first, "kale")) == ([1, 1, 1, 0], [2, 2, 2, 1])
 }
 
 test "what's sown for a later goal can stand in for an earlier goal's sowing" {
   goals: List<Text> = [`{"crop": "chard", "from": "2027-06-24"}`, chard_goal]
-  expect outline(make_plan(farm_file.parse(GreensFarm { feet: 20, goals }.source())))
-    == ["chard 13-54 on 11-20"]
-}
-
-fn replan(today: Str, sown: [Text], farm: GreensFarm) -> Plan {
-  make_plan(farm_file.parse(with_sown(today, sown, farm.source())))
+  expect outline(plan_of(GreensFarm { feet: 20, goals }.source())) == ["chard 13-54 on 11-20"]
 }
 
 // What each sowing gives a share, week by week.
@@ -246,13 +240,14 @@ test "recorded sowings that have to stay longer are drawn on last, and by the li
     recorded("radish", ("05-09", "06-24"), (5, 6)),
     recorded("radish", ("05-09", "06-24"), (7, 8)),
   ]
-  expect pickings(replan("2027-06-01", sown, radish_farm))
+  expect pickings(plan_of(with_sown("2027-06-01", sown, radish_farm.source())))
     == [[0, 0, 1, 0], [0, 0, 0, 1], [1, 0, 0, 0], [0, 1, 0, 0]]
 }
 
 test "a recorded sowing may stay longer unless it was cleared before today" {
   (today, given) = each(("2027-06-01", 1), ("2027-06-02", 0))
-  plan = replan(today, [recorded("kale", ("05-14", "06-01"), (1, 10))], kale_farm)
+  sown = [recorded("kale", ("05-14", "06-01"), (1, 10))]
+  plan = plan_of(with_sown(today, sown, kale_farm.source()))
   expect plan.sowings[0].portions == [given, given, given, given]
 }
 
@@ -268,7 +263,7 @@ test "a recorded sowing doesn't stay on feet that another recorded one needs" {
     recorded("kale", ("05-14", "06-03"), (1, 10)),
     recorded("chard", ("06-17", "06-24"), (10, 10)),
   ]
-  plan = make_plan(farm_file.parse(with_sown("2027-06-01", sown, source)))
+  plan = plan_of(with_sown("2027-06-01", sown, source))
   expect plan.sowings[0].portions == [1, 1, 0, 0]
 }
 
@@ -277,7 +272,7 @@ test "what recorded sowings have left isn't pooled" {
     recorded("kale", ("05-14", "06-24"), (1, 10), portions: 9),
     recorded("kale", ("05-14", "06-24"), (11, 20), portions: 9),
   ]
-  expect boxed(replan("2027-06-03", sown, kale_farm), "kale") == [0, 0, 0, 1]
+  expect boxed(plan_of(with_sown("2027-06-03", sown, kale_farm.source())), "kale") == [0, 0, 0, 1]
 }
 
 test "a recorded sowing is neither dropped nor cleared early when another could do for both" {
@@ -285,14 +280,15 @@ test "a recorded sowing is neither dropped nor cleared early when another could 
     recorded("kale", ("05-14", "06-24"), (1, 20)),
     recorded("kale", ("05-14", "06-24"), (21, 30)),
   ]
-  plan = replan("2027-06-03", sown, kale_farm)
+  plan = plan_of(with_sown("2027-06-03", sown, kale_farm.source()))
   expect outline(plan) == ["kale 13-54 on 1-20", "kale 13-54 on 21-30"]
   expect pickings(plan) == [[1, 1, 1, 1], [0, 0, 0, 0]]
 }
 
 test "a new sowing serves no box that a recorded one can" {
   // There's still time to sow for every box, and the recorded kale's window ends on June 18.
-  plan = replan("2027-05-03", [recorded("kale", ("05-02", "05-30"), (1, 10))], kale_farm)
+  sown = [recorded("kale", ("05-02", "05-30"), (1, 10))]
+  plan = plan_of(with_sown("2027-05-03", sown, kale_farm.source()))
   expect pickings(plan) == [[1, 1, 1, 0], [0, 0, 0, 1]]
 }
 
@@ -300,21 +296,21 @@ test "a lower goal doesn't keep a recorded sowing on feet that a higher one need
   sown = [recorded("kale", ("05-01", "05-27"), (1, 10))]
   late_chard = `{"crop": "chard", "from": "2027-06-17"}`
   goals: List<Text> = [late_chard, `{"crop": "kale", "from": "2027-06-17", "to": "2027-06-17"}`]
-  plan = replan("2027-05-20", sown, GreensFarm { feet: 10, goals })
+  plan = plan_of(with_sown("2027-05-20", sown, GreensFarm { feet: 10, goals }.source()))
   expect (boxed(plan, "chard"), boxed(plan, "kale")) == ([0, 0, 1, 1], [0, 0, 0, 0])
 }
 
 test "nor does it use up a recorded sowing that a higher one needs" {
   sown = [recorded("radish", ("05-09", "06-24"), (1, 2))]
   goals: List<Text> = [`{"crop": "radish", "from": "2027-06-24"}`, radish_goal]
-  plan = replan("2027-06-03", sown, GreensFarm { feet: 2, goals })
+  plan = plan_of(with_sown("2027-06-03", sown, GreensFarm { feet: 2, goals }.source()))
   expect boxed(plan, "radish") == [0, 0, 0, 1]
 }
 
 test "with variety first, a recorded sowing is spread over the boxes before any is sown" {
   sown = [recorded("radish", ("05-09", "06-03"), (1, 5))]
   farm = GreensFarm { feet: 5, goals: [`{"crop": "radish", "portions": 2}`] }
-  expect pickings(replan("2027-05-10", sown, farm)) == [[1, 1, 1, 1]]
+  expect pickings(plan_of(with_sown("2027-05-10", sown, farm.source()))) == [[1, 1, 1, 1]]
 }
 
 // They're on foot 10 alone, from this day in 2027.
@@ -330,7 +326,8 @@ test "a recorded sowing doesn't stay on feet that a past crop needs" {
     ((11, 20), "06-17", [1, 1, 1, 1]),
   )
   farm = GreensFarm { ..kale_farm, history: [oats(planted)] }
-  plan = replan("2027-06-01", [recorded("kale", ("05-14", "06-03"), feet)], farm)
+  sown = [recorded("kale", ("05-14", "06-03"), feet)]
+  plan = plan_of(with_sown("2027-06-01", sown, farm.source()))
   expect plan.sowings[0].portions == given
 }
 
@@ -341,7 +338,8 @@ test "nor does it stay into the rest that a past crop of its family needs" {
     history: [dated("mustard", "brassica", "2028-06-11", "2028-09-01")],
   }
 
-  plan = replan("2027-06-01", [recorded("kale", ("05-14", "06-03"), (1, 10))], farm)
+  sown = [recorded("kale", ("05-14", "06-03"), (1, 10))]
+  plan = plan_of(with_sown("2027-06-01", sown, farm.source()))
   expect pickings(plan) == [[1, 1, 0, 0]]
 }
 
@@ -352,5 +350,5 @@ test "a new sowing stays to stand in for another unless a past crop needs its fe
     ("06-25", ["kale 13-54 on 1-10"]),
   )
   farm = GreensFarm { feet: 20, goals, history: [oats(planted)] }
-  expect outline(make_plan(farm_file.parse(farm.source()))) == expected
+  expect outline(plan_of(farm.source())) == expected
 }

@@ -1,39 +1,41 @@
-import ./farm_file
-import ./fixtures { GreensFarm, as_of, dated, kale_goal, recorded, small_farm_with, with_sown }
-
-fn shortfalls_with(edits: [(Str, Str)]) -> List<Text> { shortfalls_in(small_farm_with(edits)) }
-
-fn shortfalls_in(source: Str) -> List<Text> {
-  find(schedule.make_plan(farm_file.parse(source)))
-    .map(run => "{run.crop} {run.weeks.first}-{run.weeks.last} {run.cause.name}")
+import ./fixtures {
+  GreensFarm, as_of, dated, kale_goal, plan_of, recorded, small_farm, small_farm_with, with_sown,
 }
 
-test "a plan that meets its goals has no shortfall" { expect shortfalls_with([]) == [] }
+// Each of its shortfalls as the crop, its weeks and the cause.
+fn missed(plan: Plan) -> List<Text> {
+  find(plan).map(run => "{run.crop} {run.weeks.first}-{run.weeks.last} {run.cause.name}")
+}
+
+test "a plan that meets its goals has no shortfall" { expect missed(plan_of(small_farm)) == [] }
 
 test "each shortfall names what would mend it" {
-  expect shortfalls_with([("03-01", "04-15")]) == ["kale 0-1 season"]
-  expect shortfalls_with([(`"trays": 4`, `"trays": 1`)]) == ["kale 0-3 trays"]
-  expect shortfalls_with([(`"feet": 40`, `"feet": 28`)]) == ["radish 3-3 beds"]
-  expect shortfalls_with([("[]", `[{"crop": "kale", "cleared": "2026-10-01"}]`)])
+  expect missed(plan_of(small_farm_with([("03-01", "04-15")]))) == ["kale 0-1 season"]
+  expect missed(plan_of(small_farm_with([(`"trays": 4`, `"trays": 1`)]))) == ["kale 0-3 trays"]
+  expect missed(plan_of(small_farm_with([(`"feet": 40`, `"feet": 28`)]))) == ["radish 3-3 beds"]
+  expect missed(plan_of(small_farm_with([("[]", `[{"crop": "kale", "cleared": "2026-10-01"}]`)])))
     == ["kale 0-3 rotation", "radish 0-3 rotation"]
 }
 
 test "a later past crop takes bed space on its own days, and before them only from its family" {
-  expect shortfalls_with([("[]", "[{dated("garlic", "allium", "2027-06-17", "2028-07-15")}]")])
+  garlic = dated("garlic", "allium", "2027-06-17", "2028-07-15")
+  expect missed(plan_of(small_farm_with([("[]", "[{garlic}]")])))
     == ["kale 2-3 beds", "radish 2-3 beds"]
-  expect shortfalls_with([("[]", "[{dated("mustard", "brassica", "2027-06-17", "2027-10-15")}]")])
+
+  mustard = dated("mustard", "brassica", "2027-06-17", "2027-10-15")
+  expect missed(plan_of(small_farm_with([("[]", "[{mustard}]")])))
     == ["kale 0-1 rotation", "kale 2-3 beds", "radish 0-1 rotation", "radish 2-3 beds"]
 }
 
 test "it's too late once the last day to start the seedlings has passed" {
   // The kale for June 3 has to be started by April 6.
-  expect shortfalls_in(as_of("2027-04-06", small_farm_with([]))) == []
-  expect shortfalls_in(as_of("2027-04-07", small_farm_with([]))) == ["kale 0-0 too_late"]
+  expect missed(plan_of(as_of("2027-04-06", small_farm))) == []
+  expect missed(plan_of(as_of("2027-04-07", small_farm))) == ["kale 0-0 too_late"]
 }
 
 test "being too late ranks after the season, and before the other causes" {
   source = small_farm_with([("03-01", "04-10"), (`"trays": 4`, `"trays": 0`)])
-  expect shortfalls_in(as_of("2027-04-14", source))
+  expect missed(plan_of(as_of("2027-04-14", source)))
     == ["kale 0-0 season", "kale 1-1 too_late", "kale 2-3 trays"]
 }
 
@@ -45,7 +47,7 @@ fn old_kale(to_foot: Int) -> Text {
 test "the crop's own sowings hold just the feet that no past crop's rest keeps from the box" {
   (feet, resting, cause) = each((10, 10, "rotation"), (10, 9, "beds"), (11, 9, "rotation"))
   farm = GreensFarm { feet, goals: [kale_goal], history: [old_kale(resting)] }
-  expect shortfalls_in(farm.source()) == ["kale 0-0 {cause}"]
+  expect missed(plan_of(farm.source())) == ["kale 0-0 {cause}"]
 }
 
 test "resting feet are too little bed space while another crop holds them" {
@@ -56,7 +58,7 @@ test "resting feet are too little bed space while another crop holds them" {
     GreensFarm { ..farm, history: [old_kale(10), oats] }.source(),
     with_sown("2027-05-02", [recorded("chard", ("05-01", cleared), (1, 1))], farm.source()),
   )
-  expect shortfalls_in(source) == ["kale 0-0 {cause}"]
+  expect missed(plan_of(source)) == ["kale 0-0 {cause}"]
 }
 
 test "that goes for another crop of the same family too" {
@@ -64,5 +66,5 @@ test "that goes for another crop of the same family too" {
   mustard = dated("mustard", "brassica", "2028-06-24", "2028-09-01")
   source = GreensFarm { feet: 10, goals: [kale_goal], history: [mustard] }.source()
   radish = recorded("radish", ("05-01", cleared), (1, 1))
-  expect shortfalls_in(with_sown("2027-05-02", [radish], source)).has(last_run)
+  expect missed(plan_of(with_sown("2027-05-02", [radish], source))).has(last_run)
 }
