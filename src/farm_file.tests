@@ -1,4 +1,4 @@
-import ./fixtures { as_of, dated, small_farm, small_farm_with }
+import ./fixtures { as_of, past_crop, small_farm, small_farm_with }
 
 fn mistake(before: Str, after: Str) -> Text {
   _ = parse(small_farm_with([(before, after)])) catch e { return e.message }
@@ -51,18 +51,18 @@ test "a past crop has its crop's family or its own, and the whole bed or a part"
 
 test "a past crop may be planted before the season, in it or after it, whatever today is" {
   (planted, day) = each(("2026-10-15", -137), ("2027-03-11", 10), ("2028-07-15", 502))
-  source = small_farm_with([("[]", "[{dated("garlic", "allium", planted, "2028-07-15")}]")])
+  source = small_farm_with([("[]", "[{past_crop("garlic", "allium", planted, "2028-07-15")}]")])
   past = parse(as_of(each("2027-03-01", "2027-06-24"), source)).beds[0].history[0]
   expect past.planted == day and past.cleared == 502
 }
 
 test "a past crop isn't planted after it's cleared" {
-  expect mistake("[]", "[{dated("garlic", "allium", "2027-07-16", "2027-07-15")}]")
+  expect mistake("[]", "[{past_crop("garlic", "allium", "2027-07-16", "2027-07-15")}]")
     == `bed "North", past crop "garlic": it's cleared before it's planted`
 }
 
 test "past crops aren't checked against one another" {
-  garlic = dated("garlic", "allium", "2027-04-01", "2027-07-15")
+  garlic = past_crop("garlic", "allium", "2027-04-01", "2027-07-15")
   expect mistake("[]", "[{garlic}, {garlic}]") == "no mistake"
 }
 

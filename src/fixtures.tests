@@ -35,10 +35,20 @@ pub fn with_sown(today: Str, sown: [Text], source: Str) -> Text {
   as_of(today, source).replace(`"shares"`, "\"sown\": [{sown.join(", ")}], \"shares\"")
 }
 
-// An entry in a bed's history that has a planting date, and the whole bed.
-pub fn dated(crop: Str, family: Str, planted: Str, cleared: Str) -> Text {
-  dates = "\"planted\": \"{planted}\", \"cleared\": \"{cleared}\""
-  "\{\"crop\": \"{crop}\", \"family\": \"{family}\", {dates}}"
+// An entry in a bed's history. It has the whole bed unless it's given its first and last foot.
+pub fn past_crop(
+  crop: Str,
+  family: Str? = none,
+  planted: Str? = none,
+  cleared: Str,
+  feet: (Int, Int)? = none,
+) -> Text {
+  var fields: List<Text> = ["\"crop\": \"{crop}\""]
+  if family is some(name) { fields.push("\"family\": \"{name}\"") }
+  if planted is some(date) { fields.push("\"planted\": \"{date}\"") }
+  fields.push("\"cleared\": \"{cleared}\"")
+  if feet is some((first, last)) { fields.push("\"from_foot\": {first}, \"to_foot\": {last}") }
+  "\{{fields.join(", ")}}"
 }
 
 // The small farm's file with some of its text replaced.

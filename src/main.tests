@@ -1,7 +1,7 @@
 import server/scenarios { CommandResult, run_command, write_file }
 import ./boxes
 import ./fixtures {
-  GreensFarm, as_of, chard_goal, dated, kale_goal, plan_of, radish_goal, recorded, small_farm,
+  GreensFarm, as_of, chard_goal, kale_goal, past_crop, plan_of, radish_goal, recorded, small_farm,
   small_farm_with, two_chard_goal, with_sown,
 }
 import ./units { Span }
@@ -726,7 +726,7 @@ fn kale_around(past: Str) -> Text {
 
 test "feet that are saved for garlic in October grow kale in June" with scenarios {
   with_tool(() => {
-    farm = kale_around(dated("garlic", "allium", "2027-10-15", "2028-07-15"))
+    farm = kale_around(past_crop("garlic", "allium", "2027-10-15", "2028-07-15"))
     expect run_command("plan -", input: farm) == CommandResult {
       stdout: """
         BOXES for 10 shares
@@ -777,7 +777,7 @@ test "feet that are saved for garlic in October grow kale in June" with scenario
 
 test "a sowing is gone by the day before a past crop is planted" with scenarios {
   with_tool(() => {
-    farm = kale_around(dated("oats", "grass", "2027-06-18", "2027-09-01"))
+    farm = kale_around(past_crop("oats", "grass", "2027-06-18", "2027-09-01"))
     expect run_command("boxes -", input: farm) == CommandResult {
       stdout: """
         BOXES for 10 shares
@@ -799,7 +799,7 @@ test "a sowing is gone by the day before a past crop is planted" with scenarios 
 
 test "a sowing isn't picked on the day that a past crop is planted" with scenarios {
   with_tool(() => {
-    farm = kale_around(dated("oats", "grass", "2027-06-17", "2027-09-01"))
+    farm = kale_around(past_crop("oats", "grass", "2027-06-17", "2027-09-01"))
     expect run_command("boxes -", input: farm) == CommandResult {
       stdout: """
         BOXES for 10 shares
@@ -824,7 +824,7 @@ test "a cover crop's feet are used before it and after it" with scenarios {
     farm = GreensFarm {
       feet: 10,
       goals: [`{"crop": "chard", "to": "2027-06-03"}`, `{"crop": "kale", "from": "2027-07-08"}`],
-      history: [dated("oats", "grass", "2027-06-04", "2027-06-17")],
+      history: [past_crop("oats", "grass", "2027-06-04", "2027-06-17")],
     }.source().replace("06-24", "07-08")
 
     expect run_command("space -", input: farm) == CommandResult {
@@ -847,8 +847,8 @@ test "a cover crop's feet are used before it and after it" with scenarios {
 test "last year's garlic holds its feet, and next year's doesn't yet" with scenarios {
   with_tool(() => {
     history: List<Text> = [
-      dated("garlic", "allium", "2026-10-15", "2027-07-15").replace("}", `, "to_foot": 10}`),
-      dated("garlic", "allium", "2027-10-15", "2028-07-15").replace("}", `, "from_foot": 11}`),
+      past_crop("garlic", "allium", "2026-10-15", "2027-07-15", feet: (1, 10)),
+      past_crop("garlic", "allium", "2027-10-15", "2028-07-15", feet: (11, 20)),
     ]
     farm = GreensFarm { feet: 20, goals: [kale_goal], history }.source()
     expect run_command("space -", input: farm) == CommandResult {
@@ -869,7 +869,7 @@ test "last year's garlic holds its feet, and next year's doesn't yet" with scena
 
 // The recorded kale is cleared on June 24.
 fn recorded_kale_before_oats(planted: Str) -> Text {
-  source = kale_around(dated("oats", "grass", planted, "2027-09-01"))
+  source = kale_around(past_crop("oats", "grass", planted, "2027-09-01"))
   with_sown("2027-06-15", [recorded("kale", ("05-14", "06-24"), (1, 10))], source)
 }
 
@@ -906,7 +906,7 @@ test "a recorded sowing that's still there when a past crop is planted exits wit
 
 test "a past crop that's planted after it's cleared exits with 1" with scenarios {
   with_tool(() => {
-    farm = kale_around(dated("garlic", "allium", "2027-10-15", "2027-07-15"))
+    farm = kale_around(past_crop("garlic", "allium", "2027-10-15", "2027-07-15"))
     expect run_command("boxes -", input: farm) == CommandResult {
       exit_code: 1,
       stderr: "sowing: bed \"North\", past crop \"garlic\": it's cleared before it's planted\n",
@@ -917,7 +917,8 @@ test "a past crop that's planted after it's cleared exits with 1" with scenarios
 test "a past crop with a planting date has a task to clear it, and is otherwise in no report"
     with scenarios {
   with_tool(() => {
-    farm = kale_around(dated("garlic", "allium", each("2026-10-15", "2027-05-03"), "2027-05-13"))
+    farm =
+      kale_around(past_crop("garlic", "allium", each("2026-10-15", "2027-05-03"), "2027-05-13"))
     expect run_command("tasks -", input: farm) == CommandResult {
       stdout: """
         TASKS
@@ -952,19 +953,13 @@ test "a past crop with a planting date has a task to clear it, and is otherwise 
   })
 }
 
-// It's on two feet from `foot`. Its dates are in 2027, and written as 05-04.
-fn cover_crop(name: Str, planted: Str, cleared: Str, foot: Int) -> Text {
-  dated(name, "grass", "2027-{planted}", "2027-{cleared}")
-    .replace("}", ", \"from_foot\": {foot}, \"to_foot\": {foot + 1}}")
-}
-
 test "it has that task only if it's due out from today to the last box" with scenarios {
   with_tool(() => {
     history = [
-      cover_crop("rye", "05-01", "06-14", 1),
-      cover_crop("oats", "05-01", "06-15", 3),
-      cover_crop("millet", "06-16", "06-24", 5),
-      cover_crop("barley", "06-16", "06-25", 7),
+      past_crop("rye", "grass", "2027-05-01", "2027-06-14", feet: (1, 2)),
+      past_crop("oats", "grass", "2027-05-01", "2027-06-15", feet: (3, 4)),
+      past_crop("millet", "grass", "2027-06-16", "2027-06-24", feet: (5, 6)),
+      past_crop("barley", "grass", "2027-06-16", "2027-06-25", feet: (7, 8)),
     ]
     farm = as_of("2027-06-15", GreensFarm { feet: 10, goals: [kale_goal], history }.source())
     expect run_command("tasks -", input: farm) == CommandResult {
@@ -993,7 +988,7 @@ test "giving the example's garlic its planting date changes no report" with scen
 }
 
 fn orchard_garlic(planted: Str) -> Text {
-  garlic = dated("garlic", "allium", planted, "2028-07-15")
+  garlic = past_crop("garlic", "allium", planted, "2028-07-15")
   farm = example_farm.replace(`"feet": 120`, "\"feet\": 120, \"history\": [{garlic}]")
   expect farm.contains(garlic)
   farm
@@ -1200,7 +1195,7 @@ test "a bed that rests for one day too long isn't called too small" with scenari
 
 test "nor is one that has to rest ahead of a past crop" with scenarios {
   with_tool(() => {
-    farm = kale_around(dated("mustard", "brassica", "2028-06-24", "2028-09-01"))
+    farm = kale_around(past_crop("mustard", "brassica", "2028-06-24", "2028-09-01"))
     expect run_command("boxes -", input: farm) == CommandResult {
       stdout: """
         BOXES for 10 shares

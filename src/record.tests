@@ -1,6 +1,6 @@
 import ./farm_file
 import ./fixtures {
-  GreensFarm, dated, kale_goal, plan_of, radish_goal, recorded, small_farm, small_farm_with,
+  GreensFarm, kale_goal, past_crop, plan_of, radish_goal, recorded, small_farm, small_farm_with,
   with_sown,
 }
 import ./wording
@@ -32,7 +32,8 @@ test "the grower's file is kept as it's written, and gains a line for each sowin
 }
 
 test "a past crop keeps its planting date, and doesn't become a recorded sowing" {
-  garlic = dated("garlic", "allium", each("2026-10-15", "2027-03-10", "2027-04-20"), "2027-04-30")
+  garlic =
+    past_crop("garlic", "allium", each("2026-10-15", "2027-03-10", "2027-04-20"), "2027-04-30")
   source = small_farm_with([("[]", "[{garlic}]")])
   expect record_on("2027-04-01", source)
     == source.trim_suffix("\n}\n") + ",\n  \"today\": \"2027-04-01\",\n  \"sown\": []\n}\n"

@@ -1,6 +1,6 @@
 import ./farm_file
 import ./fixtures {
-  GreensFarm, chard_goal, dated, kale_goal, plan_of, radish_goal, recorded, small_farm,
+  GreensFarm, chard_goal, kale_goal, past_crop, plan_of, radish_goal, recorded, small_farm,
   small_farm_with, with_sown,
 }
 
@@ -313,19 +313,14 @@ test "with variety first, a recorded sowing is spread over the boxes before any 
   expect pickings(plan_of(with_sown("2027-05-10", sown, farm.source()))) == [[1, 1, 1, 1]]
 }
 
-// They're on foot 10 alone, from this day in 2027.
-fn oats(planted: Str) -> Text {
-  dated("oats", "grass", "2027-{planted}", "2027-09-01")
-    .replace("}", `, "from_foot": 10, "to_foot": 10}`)
-}
-
 test "a recorded sowing doesn't stay on feet that a past crop needs" {
   (feet, planted, given): ((Int, Int), Str, List<Size>) = each(
     ((1, 10), "06-17", [1, 1, 0, 0]),
     ((1, 10), "06-18", [1, 1, 1, 0]),
     ((11, 20), "06-17", [1, 1, 1, 1]),
   )
-  farm = GreensFarm { ..kale_farm, history: [oats(planted)] }
+  oats = past_crop("oats", "grass", "2027-{planted}", "2027-09-01", feet: (10, 10))
+  farm = GreensFarm { ..kale_farm, history: [oats] }
   sown = [recorded("kale", ("05-14", "06-03"), feet)]
   plan = plan_of(with_sown("2027-06-01", sown, farm.source()))
   expect plan.sowings[0].portions == given
@@ -335,7 +330,7 @@ test "nor does it stay into the rest that a past crop of its family needs" {
   // A year's rest is 366 days, so the kale has to be gone by June 10.
   farm = GreensFarm {
     ..kale_farm,
-    history: [dated("mustard", "brassica", "2028-06-11", "2028-09-01")],
+    history: [past_crop("mustard", "brassica", "2028-06-11", "2028-09-01")],
   }
 
   sown = [recorded("kale", ("05-14", "06-03"), (1, 10))]
@@ -349,6 +344,7 @@ test "a new sowing stays to stand in for another unless a past crop needs its fe
     ("06-24", ["kale 13-47 on 1-10", "kale 34-54 on 11-20"]),
     ("06-25", ["kale 13-54 on 1-10"]),
   )
-  farm = GreensFarm { feet: 20, goals, history: [oats(planted)] }
+  oats = past_crop("oats", "grass", "2027-{planted}", "2027-09-01", feet: (10, 10))
+  farm = GreensFarm { feet: 20, goals, history: [oats] }
   expect outline(plan_of(farm.source())) == expected
 }

@@ -1,11 +1,15 @@
 import ./fixtures {
-  GreensFarm, as_of, dated, kale_goal, plan_of, recorded, small_farm, small_farm_with, with_sown,
+  GreensFarm, as_of, kale_goal, past_crop, plan_of, recorded, small_farm, small_farm_with,
+  with_sown,
 }
 
 // Each of its shortfalls as the crop, its weeks and the cause.
 fn missed(plan: Plan) -> List<Text> {
   find(plan).map(run => "{run.crop} {run.weeks.first}-{run.weeks.last} {run.cause.name}")
 }
+
+// Feet that kale left on this day rest until May 14, which is a day too late for the box of June 3.
+const late_clearing = "2026-05-13"
 
 test "a plan that meets its goals has no shortfall" { expect missed(plan_of(small_farm)) == [] }
 
@@ -18,11 +22,11 @@ test "each shortfall names what would mend it" {
 }
 
 test "a later past crop takes bed space on its own days, and before them only from its family" {
-  garlic = dated("garlic", "allium", "2027-06-17", "2028-07-15")
+  garlic = past_crop("garlic", "allium", "2027-06-17", "2028-07-15")
   expect missed(plan_of(small_farm_with([("[]", "[{garlic}]")])))
     == ["kale 2-3 beds", "radish 2-3 beds"]
 
-  mustard = dated("mustard", "brassica", "2027-06-17", "2027-10-15")
+  mustard = past_crop("mustard", "brassica", "2027-06-17", "2027-10-15")
   expect missed(plan_of(small_farm_with([("[]", "[{mustard}]")])))
     == ["kale 0-1 rotation", "kale 2-3 beds", "radish 0-1 rotation", "radish 2-3 beds"]
 }
@@ -39,23 +43,20 @@ test "being too late ranks after the season, and before the other causes" {
     == ["kale 0-0 season", "kale 1-1 too_late", "kale 2-3 trays"]
 }
 
-// Its feet rest until May 14, which is a day too late for the kale of June 3.
-fn old_kale(to_foot: Int) -> Text {
-  "\{\"crop\": \"kale\", \"cleared\": \"2026-05-13\", \"to_foot\": {to_foot}}"
-}
-
 test "the crop's own sowings hold just the feet that no past crop's rest keeps from the box" {
   (feet, resting, cause) = each((10, 10, "rotation"), (10, 9, "beds"), (11, 9, "rotation"))
-  farm = GreensFarm { feet, goals: [kale_goal], history: [old_kale(resting)] }
+  past_kale = past_crop("kale", cleared: late_clearing, feet: (1, resting))
+  farm = GreensFarm { feet, goals: [kale_goal], history: [past_kale] }
   expect missed(plan_of(farm.source())) == ["kale 0-0 {cause}"]
 }
 
 test "resting feet are too little bed space while another crop holds them" {
   (cleared, cause) = each(("05-13", "rotation"), ("05-14", "beds"))
-  farm = GreensFarm { feet: 10, goals: [kale_goal], history: [old_kale(10)] }
-  oats = dated("oats", "grass", "2027-05-01", "2027-{cleared}")
+  past_kale = past_crop("kale", cleared: late_clearing)
+  farm = GreensFarm { feet: 10, goals: [kale_goal], history: [past_kale] }
+  oats = past_crop("oats", "grass", "2027-05-01", "2027-{cleared}")
   source = each(
-    GreensFarm { ..farm, history: [old_kale(10), oats] }.source(),
+    GreensFarm { ..farm, history: [past_kale, oats] }.source(),
     with_sown("2027-05-02", [recorded("chard", ("05-01", cleared), (1, 1))], farm.source()),
   )
   expect missed(plan_of(source)) == ["kale 0-0 {cause}"]
@@ -63,7 +64,7 @@ test "resting feet are too little bed space while another crop holds them" {
 
 test "that goes for another crop of the same family too" {
   (cleared, last_run) = each(("06-03", "kale 3-3 rotation"), ("06-04", "kale 0-3 beds"))
-  mustard = dated("mustard", "brassica", "2028-06-24", "2028-09-01")
+  mustard = past_crop("mustard", "brassica", "2028-06-24", "2028-09-01")
   source = GreensFarm { feet: 10, goals: [kale_goal], history: [mustard] }.source()
   radish = recorded("radish", ("05-01", cleared), (1, 1))
   expect missed(plan_of(with_sown("2027-05-02", [radish], source))).has(last_run)

@@ -1,5 +1,5 @@
 import ./farm_file
-import ./fixtures { dated, recorded, small_farm, small_farm_with, with_sown }
+import ./fixtures { past_crop, recorded, small_farm, small_farm_with, with_sown }
 
 // The small farm's kale has 28 days in the greenhouse, at 16 feet to a tray.
 fn kale_entry(planted: Str, feet: (Int, Int)) -> Text { recorded("kale", (planted, "06-24"), feet) }
@@ -110,7 +110,7 @@ test "an entry may go ahead of a past crop, if it's gone in time for it and for 
     ),
     ("brassica", "2027-06-24", `it shares a foot with the past crop "next" in bed "North"`),
   )
-  history = "[{dated("next", family, planted, "2029-09-01")}]"
+  history = "[{past_crop("next", family, planted, "2029-09-01")}]"
   expect mistake([kale_entry("05-04", (1, 10))], [("[]", history)]).ends_with(problem)
 }
 
