@@ -1,8 +1,9 @@
 import server/scenarios { CommandResult, run_command, write_file }
 import ./boxes
 import ./fixtures {
-  GreensFarm, as_of, chard_goal, kale_goal, past_crop, plan_of, radish_goal, recorded, small_farm,
-  small_farm_with, two_chard_goal, with_sown,
+  CropFigures, GreensFarm, as_of, chard_figures, chard_goal, edited, kale_figures, kale_goal,
+  past_crop, plan_of, radish_figures, radish_goal, recorded, small_farm, small_farm_with,
+  two_chard_goal, with_sown,
 }
 import ./units { Span }
 
@@ -288,14 +289,16 @@ test "a later goal is served by a sowing that's already growing" {
 test "extras at the end of the example's goals take nothing from its staples" {
   // With 40 shares and a variety of 6, variety is put first.
   (shares, variety) = each((30, 4), (40, 6))
-  staples = example_farm
-    .replace(`"shares": 40`, "\"shares\": {shares}")
-    .replace(`"variety": 6`, "\"variety\": {variety}")
+  staples = edited(example_farm, [
+    (`"shares": 40`, "\"shares\": {shares}"),
+    (`"variety": 6`, "\"variety\": {variety}"),
+  ])
+
   last_goal = `"2027-09-28", "every_weeks": 2}`
   extras =
     `, {"crop": "lettuce", "portions": 2}, {"crop": "carrot", "from": "2027-07-01", "portions": 2}`
   before = plan_of(staples)
-  after = plan_of(staples.replace(last_goal, last_goal + extras))
+  after = plan_of(edited(staples, [(last_goal, last_goal + extras)]))
   expect box_report.text(after).contains("lettuce x2")
   for goal in before.farm.goals {
     for week in 0..before.farm.season.weeks {
@@ -308,7 +311,7 @@ test "extras at the end of the example's goals take nothing from its staples" {
 const chard_and_kale = GreensFarm {
   feet: 25,
   variety: 2,
-  chard_per_foot: 2,
+  crops: [CropFigures { ..chard_figures, portions_per_foot: 2 }, kale_figures],
   goals: [`{"crop": "chard", "portions": 4, "to": "2027-06-17"}`, kale_goal],
 }
 
@@ -332,7 +335,8 @@ test "a sowing that another can stand in for leaves its feet to a goal that's sh
 }
 
 test "a second sowing stays if the first one's window ends too soon" {
-  farm = GreensFarm { ..chard_and_kale, kale_harvest_days: 21 }
+  brief_kale = CropFigures { ..kale_figures, harvest_days: 21 }
+  farm = GreensFarm { ..chard_and_kale, crops: [chard_and_kale.crops[0], brief_kale] }
   expect box_report.text(plan_of(farm.source())) == """
     BOXES for 10 shares
 
@@ -469,8 +473,9 @@ test "a failed sowing's feet still have to rest" with scenarios {
 
 test "a recorded sowing holds its feet, though it has no goal and never ripens" with scenarios {
   with_tool(() => {
-    slow = GreensFarm { feet: 10, goals: [kale_goal], chard_degree_days: 900 }.source()
-    farm = with_sown("2027-05-10", [recorded("chard", ("05-01", "05-27"), (1, 10))], slow)
+    slow_chard = CropFigures { ..chard_figures, degree_days: 900 }
+    source = GreensFarm { feet: 10, goals: [kale_goal], crops: [slow_chard, kale_figures] }.source()
+    farm = with_sown("2027-05-10", [recorded("chard", ("05-01", "05-27"), (1, 10))], source)
     expect run_command("plan -", input: farm) == CommandResult {
       stdout: """
         BOXES for 10 shares
@@ -583,14 +588,16 @@ test "a recorded sowing gives the whole portions that it has left, and stays for
 
 test "recorded seedlings hold their trays, which are shown from today on" with scenarios {
   with_tool(() => {
-    seedlings = `"seedlings": {"cells_per_foot": 1, "cells_per_tray": 10, "days":`
     source = GreensFarm {
       feet: 30,
       goals: [chard_goal, `{"crop": "kale", "to": "2027-06-10"}`],
+      crops: [
+        CropFigures { ..chard_figures, seedling_days: 7 },
+        CropFigures { ..kale_figures, seedling_days: 14 },
+      ],
+      trays: 1,
     }.source()
-      .replace(`"variety"`, `"trays": 1, "variety"`)
-      .replace(`"name": "chard",`, "\"name\": \"chard\", {seedlings} 7},")
-      .replace(`"name": "kale",`, "\"name\": \"kale\", {seedlings} 14},")
+
     farm = with_sown("2027-05-12", [recorded("kale", ("05-20", "06-10"), (1, 10))], source)
     expect run_command("plan -", input: farm) == CommandResult {
       stdout: """
@@ -825,7 +832,8 @@ test "a cover crop's feet are used before it and after it" with scenarios {
       feet: 10,
       goals: [`{"crop": "chard", "to": "2027-06-03"}`, `{"crop": "kale", "from": "2027-07-08"}`],
       history: [past_crop("oats", "grass", "2027-06-04", "2027-06-17")],
-    }.source().replace("06-24", "07-08")
+      last_box: "2027-07-08",
+    }.source()
 
     expect run_command("space -", input: farm) == CommandResult {
       stdout: """
@@ -981,17 +989,14 @@ test "it has that task only if it's due out from today to the last box" with sce
 
 test "giving the example's garlic its planting date changes no report" with scenarios {
   with_tool(() => {
-    farm = example_farm.replace(`"crop": "garlic"`, `"crop": "garlic", "planted": "2026-10-15"`)
-    expect farm != example_farm
+    farm = edited(example_farm, [(`"crop": "garlic"`, `"crop": "garlic", "planted": "2026-10-15"`)])
     expect run_command("plan -", input: farm) == run_command("plan -", input: example_farm)
   })
 }
 
 fn orchard_garlic(planted: Str) -> Text {
   garlic = past_crop("garlic", "allium", planted, "2028-07-15")
-  farm = example_farm.replace(`"feet": 120`, "\"feet\": 120, \"history\": [{garlic}]")
-  expect farm.contains(garlic)
-  farm
+  edited(example_farm, [(`"feet": 120`, "\"feet\": 120, \"history\": [{garlic}]")])
 }
 
 test "saving the example's Orchard for garlic from after the last box costs nothing"
@@ -1010,13 +1015,16 @@ test "saving it from October 15 leaves every box as it was" with scenarios {
 }
 
 // Tomatoes that went in on May 4, though the typical low is under their limit until May 6.
-fn early_tomatoes(today: Str) -> Text {
-  cold_start = `"05-01": {"low": 40, "high": 80}, "05-11": {"low": 50, "high": 70}, "12-31"`
-  source = GreensFarm { feet: 10, goals: [kale_goal], kale_harvest_days: 35 }.source()
-    .replace(`"01-01"`, cold_start)
-    .replace(`"harvest_days": 35`, `"harvest_days": 35, "coldest": 45`)
-    .replace("kale", "tomato")
-  with_sown(today, [recorded("tomato", ("05-04", "06-24"), (1, 10))], source)
+fn early_tomatoes(today: Str, cleared: Str = "06-24") -> Text {
+  cold_start = `"05-01": {"low": 40, "high": 80}, "05-11": {"low": 50, "high": 70}`
+  farm = GreensFarm {
+    feet: 10,
+    goals: [`{"crop": "tomato"}`],
+    crops: [CropFigures { name: "tomato", family: "brassica", harvest_days: 35, coldest: 45 }],
+    temperatures: cold_start + `, "12-31": {"low": 50, "high": 70}`,
+  }
+
+  with_sown(today, [recorded("tomato", ("05-04", cleared), (1, 10))], farm.source())
 }
 
 test "a recorded sowing that has lived through the typical cold is picked" with scenarios {
@@ -1086,9 +1094,7 @@ test "today's typical cold still ends it" with scenarios {
 
 test "so does the cold after the day that it was cleared" {
   (cleared, window): (Str, Span?) = each(("05-04", none), ("05-05", Span { first: 23, last: 54 }))
-  source = early_tomatoes("2027-05-20")
-    .replace(`"cleared": "2027-06-24"`, "\"cleared\": \"2027-{cleared}\"")
-  expect farm_file.parse(source).sown[0].window == window
+  expect farm_file.parse(early_tomatoes("2027-05-20", cleared)).sown[0].window == window
 }
 
 fn junes_file() -> Text {
@@ -1104,18 +1110,10 @@ test "June's tomatoes fill the same boxes if they went in three days early" with
   })
 }
 
-// Both crops take 20 days, and yield a portion to the foot.
-fn greens_sown(today: Str, sown: [Text], feet: Int, goal: Str) -> Text {
-  source = GreensFarm { feet, goals: [goal] }.source()
-    .replace(`"degree_days": 250`, `"degree_days": 200`)
-    .replace(`"portions_per_foot": 8`, `"portions_per_foot": 1`)
-  with_sown(today, sown, source)
-}
-
 test "a box that it's too late for is told of a ripe sowing that's too small" with scenarios {
   with_tool(() => {
-    farm = greens_sown("2027-06-10", [recorded("kale", ("05-14", "06-17"), (1, 10))], 10, kale_goal)
-      .replace(`"shares": 10`, `"shares": 11`)
+    source = GreensFarm { feet: 10, goals: [kale_goal], shares: 11 }.source()
+    farm = with_sown("2027-06-10", [recorded("kale", ("05-14", "06-17"), (1, 10))], source)
     expect run_command("boxes -", input: farm) == CommandResult {
       stdout: """
         BOXES for 11 shares
@@ -1141,7 +1139,11 @@ test "it's told the most that one sowing has, beyond all that's promised" with s
       recorded("radish", ("05-14", "06-24"), (1, 11)),
       recorded("radish", ("05-21", "06-17"), (12, 20), portions: 4),
     ]
-    farm = greens_sown("2027-06-10", sown, 20, radish_goal)
+    crops: List<CropFigures> = [
+      CropFigures { ..radish_figures, degree_days: 200, portions_per_foot: 1 },
+    ]
+    source = GreensFarm { feet: 20, goals: [radish_goal], crops }.source()
+    farm = with_sown("2027-06-10", sown, source)
     expect run_command("boxes -", input: farm) == CommandResult {
       stdout: """
         BOXES for 10 shares
@@ -1163,7 +1165,7 @@ test "it's told the most that one sowing has, beyond all that's promised" with s
 
 test "one more share in June is told why the peppers aren't picked" with scenarios {
   with_tool(() => {
-    farm = junes_file().replace(`"shares": 40`, `"shares": 41`)
+    farm = edited(junes_file(), [(`"shares": 40`, `"shares": 41`)])
     expect run_command("boxes -", input: farm).stdout.lines().any(line => {
       line.starts_with("pepper")
         and line.ends_with("  too late to sow it; a ripe sowing has only 40 portions left")

@@ -1,7 +1,7 @@
 import ./farm_file
 import ./fixtures {
-  GreensFarm, chard_goal, kale_goal, past_crop, plan_of, radish_goal, recorded, small_farm,
-  small_farm_with, with_sown,
+  CropFigures, GreensFarm, chard_figures, chard_goal, kale_figures, kale_goal, past_crop, plan_of,
+  radish_figures, radish_goal, recorded, small_farm, small_farm_with, with_sown,
 }
 
 // Each sowing as its crop, its days in the bed and its feet.
@@ -162,7 +162,11 @@ fn DrawnFarm.with_first(self, count: Size) -> Farm {
     goals: @goals[..count].map(goal => goal.source()),
     variety: @variety,
     rest_years: if @has_rest { 1 } else { 0 },
-    chard_per_foot: @chard_per_foot,
+    crops: [
+      CropFigures { ..chard_figures, portions_per_foot: @chard_per_foot },
+      kale_figures,
+      radish_figures,
+    ],
   }
 
   farm_file.parse(greens.source())
@@ -210,7 +214,7 @@ test "the feet of a dropped sowing go to the highest goal that's short" {
   farm = GreensFarm {
     feet: 25,
     variety: 2,
-    chard_per_foot: 2,
+    crops: [CropFigures { ..chard_figures, portions_per_foot: 2 }, kale_figures],
     goals: [four_chard_goal, kale_goal, two_kale_goal],
   }
 
@@ -253,17 +257,13 @@ test "a recorded sowing may stay longer unless it was cleared before today" {
 
 test "a recorded sowing doesn't stay on feet that another recorded one needs" {
   // The chard is still in its trays.
-  source = kale_farm.source()
-    .replace(`"variety"`, `"trays": 1, "variety"`)
-    .replace(
-      `"name": "chard",`,
-      `"name": "chard", "seedlings": {"days": 28, "cells_per_foot": 1, "cells_per_tray": 10},`,
-    )
+  transplanted_chard = CropFigures { ..chard_figures, seedling_days: 28 }
+  farm = GreensFarm { ..kale_farm, crops: [transplanted_chard, kale_figures], trays: 1 }
   sown = [
     recorded("kale", ("05-14", "06-03"), (1, 10)),
     recorded("chard", ("06-17", "06-24"), (10, 10)),
   ]
-  plan = plan_of(with_sown("2027-06-01", sown, source))
+  plan = plan_of(with_sown("2027-06-01", sown, farm.source()))
   expect plan.sowings[0].portions == [1, 1, 0, 0]
 }
 

@@ -1,5 +1,5 @@
 import ./farm_file
-import ./fixtures { past_crop, recorded, small_farm, small_farm_with, with_sown }
+import ./fixtures { edited, past_crop, recorded, small_farm, small_farm_with, with_sown }
 
 // The small farm's kale has 28 days in the greenhouse, at 16 feet to a tray.
 fn kale_entry(planted: Str, feet: (Int, Int)) -> Text { recorded("kale", (planted, "06-24"), feet) }
@@ -48,7 +48,7 @@ test "an entry has a known crop, and feet in a known bed" {
       `it lists a foot of bed "North" twice`,
     ),
   )
-  expect mistake([kale_entry("05-04", (1, 5)).replace(place, places)])
+  expect mistake([edited(kale_entry("05-04", (1, 5)), [(place, places)])])
     == "sown \"kale\", planted 2027-05-04: {problem}"
 }
 
