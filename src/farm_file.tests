@@ -79,7 +79,7 @@ test "a misspelled name can't slip past the rotation" {
   expect mistake(`"brassica": 2,`, "") == `crop "kale": the family "brassica" isn't in rest_years`
 }
 
-test "entries have to agree with each other" {
+test "a farm file's names, dates and feet have to agree with each other" {
   expect mistake(`[]}`, `[]}, {"name": "north", "feet": 5}`) == `two beds are named "north"`
   expect mistake(`"name": "radish"`, `"name": "kale"`) == `two crops are named "kale"`
   expect mistake(`"crop": "kale"`, `"crop": "okra"`) == `goal for "okra": it isn't in crops`

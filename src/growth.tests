@@ -19,7 +19,7 @@ test "a day's warmth is its mean above the base" {
   expect Growth { ..bean, ceiling: 55 }.warmth(hot) == 5
 }
 
-test "cold or heat closes the window early" {
+test "cold or heat closes the harvest window early" {
   tender = Growth { ..bean, coldest: 50, hottest: 70 }
   weather = spell(12, mild) + [each(frosty, hot)] + spell(20, mild)
   expect tender.harvest_window(weather, 0) == Span { first: 10, last: 11 }
@@ -35,7 +35,7 @@ test "a day that the crop has lived through gives its warmth, and doesn't end it
   expect tender.harvest_window(weather, 0, at_risk: 10) == Span { first: 8, last: 11 }
 }
 
-test "the window ends with the season" {
+test "the harvest window ends with the season" {
   expect bean.harvest_window(spell(11, mild), 0) == Span { first: 10, last: 10 }
   expect bean.harvest_window(spell(10, mild), 0) is none
   expect bean.harvest_window(spell(300, frosty), 0) is none

@@ -165,7 +165,7 @@ test "the smallest and largest numbers give a plan" {
   expect whole_report(plan_of(source)).contains("crops: 4 of 4\n")
 }
 
-test "so do the ends of the calendar, and a season of one day" {
+test "the ends of the calendar and a season of one day give a plan" {
   (start, box) =
     each(("0000-01-01", "0000-01-26"), ("9999-01-01", "9999-12-31"), ("2030-01-01", "2030-01-01"))
   source = small_farm_with([("2027-03-01", start), ("2027-06-03", box), ("2027-06-24", box)])
@@ -190,7 +190,7 @@ test "a crop's later goal takes no room from the goals above it" {
     """
 }
 
-test "nor does one that asks for other weeks" {
+test "a crop's later goal for other weeks takes no room from the goals above it" {
   goals: List<Text> = [
     `{"crop": "radish", "to": "2027-06-03"}`,
     kale_goal,
@@ -213,7 +213,7 @@ test "nor does one that asks for other weeks" {
     """
 }
 
-test "a later goal asks only for what the box still lacks" {
+test "a crop's later goal asks only for what the box still lacks" {
   farm = GreensFarm { feet: 40, goals: [chard_goal, kale_goal, two_chard_goal] }
   expect box_report.text(plan_of(farm.source())) == """
     BOXES for 10 shares
@@ -247,7 +247,7 @@ test "a crop's first goal comes first, however large it is" {
     """
 }
 
-test "variety still comes before a crop's second goal" {
+test "variety comes before a crop's second goal" {
   farm = GreensFarm { feet: 20, variety: 2, goals: [chard_goal, two_chard_goal, kale_goal] }
   expect box_report.text(plan_of(farm.source())) == """
     BOXES for 10 shares
@@ -961,7 +961,8 @@ test "a past crop with a planting date has a task to clear it, and is otherwise 
   })
 }
 
-test "it has that task only if it's due out from today to the last box" with scenarios {
+test "a past crop has a task to clear it only if it's due out from today to the last box"
+    with scenarios {
   with_tool(() => {
     history = [
       past_crop("rye", "grass", "2027-05-01", "2027-06-14", feet: (1, 2)),
@@ -1007,7 +1008,8 @@ test "saving the example's Orchard for garlic from after the last box costs noth
   })
 }
 
-test "saving it from October 15 leaves every box as it was" with scenarios {
+test "saving the example's Orchard for garlic from October 15 leaves every box as it was"
+    with scenarios {
   with_tool(() => {
     farm = orchard_garlic("2027-10-15")
     expect run_command("boxes -", input: farm) == run_command("boxes -", input: example_farm)
@@ -1074,7 +1076,7 @@ test "a recorded sowing that has lived through the typical cold is picked" with 
   })
 }
 
-test "today's typical cold still ends it" with scenarios {
+test "today's typical cold ends a recorded sowing" with scenarios {
   with_tool(() => {
     expect run_command("space -", input: early_tomatoes("2027-05-05")) == CommandResult {
       stdout: """
@@ -1092,7 +1094,7 @@ test "today's typical cold still ends it" with scenarios {
   })
 }
 
-test "so does the cold after the day that it was cleared" {
+test "typical cold after the day that a recorded sowing was cleared ends its window" {
   (cleared, window): (Str, Span?) = each(("05-04", none), ("05-05", Span { first: 23, last: 54 }))
   expect farm_file.parse(early_tomatoes("2027-05-20", cleared)).sown[0].window == window
 }
@@ -1101,7 +1103,8 @@ fn junes_file() -> Text {
   run_command("record - 2027-06-14", input: example_farm).stdout
 }
 
-test "June's tomatoes fill the same boxes if they went in three days early" with scenarios {
+test "the example's tomatoes fill the same boxes if they're recorded three days early"
+    with scenarios {
   with_tool(() => {
     (june, on_time) = (junes_file(), `"tomato", "planted": "2027-05-14"`)
     expect june.count(on_time) == 2
@@ -1133,7 +1136,8 @@ test "a box that it's too late for is told of a ripe sowing that's too small" wi
   })
 }
 
-test "it's told the most that one sowing has, beyond all that's promised" with scenarios {
+test "a box that it's too late for is told the most that one ripe sowing has unpromised"
+    with scenarios {
   with_tool(() => {
     sown = [
       recorded("radish", ("05-14", "06-24"), (1, 11)),
@@ -1163,7 +1167,8 @@ test "it's told the most that one sowing has, beyond all that's promised" with s
   })
 }
 
-test "one more share in June is told why the peppers aren't picked" with scenarios {
+test "the example with one more share in June is told why its peppers aren't picked"
+    with scenarios {
   with_tool(() => {
     farm = edited(junes_file(), [(`"shares": 40`, `"shares": 41`)])
     expect run_command("boxes -", input: farm).stdout.lines().any(line => {
@@ -1195,7 +1200,7 @@ test "a bed that rests for one day too long isn't called too small" with scenari
   })
 }
 
-test "nor is one that has to rest ahead of a past crop" with scenarios {
+test "a bed that has to rest ahead of a past crop isn't called too small" with scenarios {
   with_tool(() => {
     farm = kale_around(past_crop("mustard", "brassica", "2028-06-24", "2028-09-01"))
     expect run_command("boxes -", input: farm) == CommandResult {

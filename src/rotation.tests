@@ -12,13 +12,13 @@ test "another family may go in the day after a clearing" {
   expect stay(legume, 51, 90).may_follow(brassica, 50)
 }
 
-test "the same family waits out its rest" {
+test "a family waits out its rest before it returns" {
   expect not stay(brassica, 416, 500).may_follow(brassica, 50)
   expect stay(brassica, 417, 500).may_follow(brassica, 50)
   expect stay(legume, 51, 90).may_follow(legume, 50)
 }
 
-test "a crop can't go in ahead of its own family either" {
+test "a crop can't go in less than a rest ahead of its own family" {
   expect not stay(brassica, 0, 30).may_share_feet(stay(brassica, 100, 130))
   expect stay(legume, 0, 30).may_share_feet(stay(brassica, 100, 130))
 }

@@ -300,7 +300,7 @@ test "a lower goal doesn't keep a recorded sowing on feet that a higher one need
   expect (boxed(plan, "chard"), boxed(plan, "kale")) == ([0, 0, 1, 1], [0, 0, 0, 0])
 }
 
-test "nor does it use up a recorded sowing that a higher one needs" {
+test "a lower goal doesn't use up a recorded sowing that a higher one needs" {
   sown = [recorded("radish", ("05-09", "06-24"), (1, 2))]
   goals: List<Text> = [`{"crop": "radish", "from": "2027-06-24"}`, radish_goal]
   plan = plan_of(with_sown("2027-06-03", sown, GreensFarm { feet: 2, goals }.source()))
@@ -326,7 +326,7 @@ test "a recorded sowing doesn't stay on feet that a past crop needs" {
   expect plan.sowings[0].portions == given
 }
 
-test "nor does it stay into the rest that a past crop of its family needs" {
+test "a recorded sowing doesn't stay into the rest that a past crop of its family needs" {
   // A year's rest is 366 days, so the kale has to be gone by June 10.
   farm = GreensFarm {
     ..kale_farm,

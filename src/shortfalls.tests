@@ -31,19 +31,19 @@ test "a later past crop takes bed space on its own days, and before them only fr
     == ["kale 0-1 rotation", "kale 2-3 beds", "radish 0-1 rotation", "radish 2-3 beds"]
 }
 
-test "it's too late once the last day to start the seedlings has passed" {
+test "it's too late to sow once the last day to start the seedlings has passed" {
   // The kale for June 3 has to be started by April 6.
   expect missed(plan_of(as_of("2027-04-06", small_farm))) == []
   expect missed(plan_of(as_of("2027-04-07", small_farm))) == ["kale 0-0 too_late"]
 }
 
-test "being too late ranks after the season, and before the other causes" {
+test "being too late to sow ranks after the season, and before the other causes" {
   source = small_farm_with([("03-01", "04-10"), (`"trays": 4`, `"trays": 0`)])
   expect missed(plan_of(as_of("2027-04-14", source)))
     == ["kale 0-0 season", "kale 1-1 too_late", "kale 2-3 trays"]
 }
 
-test "the crop's own sowings hold just the feet that no past crop's rest keeps from the box" {
+test "feet under the crop's own sowings count as resting where a past crop's rest keeps them" {
   (feet, resting, cause) = each((10, 10, "rotation"), (10, 9, "beds"), (11, 9, "rotation"))
   past_kale = past_crop("kale", cleared: late_clearing, feet: (1, resting))
   farm = GreensFarm { feet, goals: [kale_goal], history: [past_kale] }
@@ -62,7 +62,7 @@ test "resting feet are too little bed space while another crop holds them" {
   expect missed(plan_of(source)) == ["kale 0-0 {cause}"]
 }
 
-test "that goes for another crop of the same family too" {
+test "resting feet are too little bed space while another crop of the same family holds them" {
   (cleared, last_run) = each(("06-03", "kale 3-3 rotation"), ("06-04", "kale 0-3 beds"))
   mustard = past_crop("mustard", "brassica", "2028-06-24", "2028-09-01")
   source = GreensFarm { feet: 10, goals: [kale_goal], history: [mustard] }.source()

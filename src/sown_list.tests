@@ -26,7 +26,7 @@ test "sown needs a today, even if it's empty" {
   }
 }
 
-test "an entry has a known crop, and feet in a known bed" {
+test "a recorded sowing has a known crop, and feet in a known bed" {
   expect mistake([recorded("Kale", ("05-04", "06-24"), (1, 5))])
     == `sown "Kale", planted 2027-05-04: it isn't in crops`
 
@@ -52,7 +52,7 @@ test "an entry has a known crop, and feet in a known bed" {
     == "sown \"kale\", planted 2027-05-04: {problem}"
 }
 
-test "an entry is started in the season and before today, and cleared by last_box" {
+test "a recorded sowing is started in the season and before today, and cleared by last_box" {
   (crop, in_bed, problem) = each(
     ("radish", ("04-30", "04-30"), "no mistake"),
     ("radish", ("05-01", "06-24"), "it isn't started before today"),
@@ -69,13 +69,13 @@ test "an entry is started in the season and before today, and cleared by last_bo
   expect mistake([recorded(crop, in_bed, (1, 5))], [opens]).ends_with(problem)
 }
 
-test "an entry has no more portions left than its feet yield" {
+test "a recorded sowing has no more portions left than its feet yield" {
   expect mistake([recorded("kale", ("05-04", "06-24"), (1, 9), each(0, 5))]) == "no mistake"
   expect mistake([recorded("kale", ("05-04", "06-24"), (1, 9), 6)])
     == `sown "kale", planted 2027-05-04: it has 6 portions, but its feet yield 5`
 }
 
-test "an entry keeps off a past crop's feet and their rest" {
+test "a recorded sowing keeps off a past crop's feet and their rest" {
   (crop, family, cleared, problem) = each(
     ("leek", "allium", "2027-05-03", "no mistake"),
     ("leek", "allium", "2027-05-04", `it shares a foot with the past crop "leek" in bed "North"`),
@@ -93,7 +93,7 @@ test "an entry keeps off a past crop's feet and their rest" {
   expect mistake([kale_entry("05-04", (1, 9))], [("[]", history)]) == "no mistake"
 }
 
-test "an entry may go ahead of a past crop, if it's gone in time for it and for their rest" {
+test "a recorded sowing may go ahead of a past crop, if it's gone in time for it and for their rest" {
   (family, planted, problem) = each(
     ("allium", "2027-06-25", "no mistake"),
     ("allium", "2027-06-24", `it shares a foot with the past crop "next" in bed "North"`),
@@ -114,7 +114,7 @@ test "an entry may go ahead of a past crop, if it's gone in time for it and for 
   expect mistake([kale_entry("05-04", (1, 10))], [("[]", history)]).ends_with(problem)
 }
 
-test "entries keep off each other's feet and their rest, in whichever order they're listed" {
+test "recorded sowings keep off each other's feet and their rest, however they're listed" {
   radish_entry = recorded("radish", ("04-01", "05-03"), (10, 20))
   expect mistake([radish_entry, kale_entry("05-03", (1, 10))])
     == `sown "kale", planted 2027-05-03: it shares a foot with the "radish" planted 2027-04-01`
@@ -125,7 +125,7 @@ test "entries keep off each other's feet and their rest, in whichever order they
     == "no mistake"
 }
 
-test "only the trays that are in use from today on have to be there" {
+test "only the trays that recorded sowings use from today on have to be there" {
   one_tray = [(`"trays": 4`, `"trays": 1`)]
   expect mistake([kale_entry("04-30", (1, 24)), kale_entry("05-04", (25, 40))], one_tray)
     == "no mistake"
