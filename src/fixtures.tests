@@ -1,11 +1,29 @@
 // The farms and helpers that the tests share.
 
+import ./boxes
 import ./farm { Picked }
 import ./farm_file
 import ./plan { Plan }
 import ./schedule
 
 pub fn plan_of(source: Str) -> Plan { schedule.make_plan(farm_file.parse(source)) }
+
+// Each sowing as its crop, its days in the bed and its feet.
+pub fn outline(plan: Plan) -> List<Text> {
+  plan.sowings.map(sown => {
+    feet = sown.strips.map(strip => "{strip.feet.first}-{strip.feet.last}").join(",")
+    "{sown.crop.name} {sown.in_bed.first}-{sown.in_bed.last} on {feet}"
+  })
+}
+
+// What each share gets of the crop, week by week.
+pub fn boxed(plan: Plan, name: Str) -> List<Size> {
+  goal = plan.farm.goals.first_where(one => one.crop.name == name) else panic("it has a goal")
+  List.filled_by(plan.farm.season.weeks, week => boxes.promised(plan, goal.crop, week))
+}
+
+// What each sowing gives a share, week by week.
+pub fn pickings(plan: Plan) -> List<List<Size>> { plan.sowings.map(sown => copy sown.portions) }
 
 // A file with some of its text replaced. An edit that doesn't match exactly once fails the test.
 pub fn edited(source: Str, edits: [(Str, Str)]) -> Text {
@@ -50,6 +68,8 @@ pub fn past_crop(
   if feet is some((first, last)) { fields.push("\"from_foot\": {first}, \"to_foot\": {last}") }
   "\{{fields.join(", ")}}"
 }
+
+pub const example_farm: Str = embed "../examples/farm.json"
 
 // A farm that's small enough to plan by hand. Each day gives both crops 20 degree days, so radishes
 // take 25 days, and kale takes 30 after its 28 in the greenhouse. The boxes are on days 94, 101,

@@ -1,9 +1,7 @@
 import server/scenarios { CommandResult, run_command, write_file }
-import ./boxes
 import ./fixtures {
   CropFigures, GreensFarm, as_of, chard_figures, chard_goal, edited, kale_figures, kale_goal,
-  past_crop, plan_of, radish_figures, radish_goal, recorded, small_farm, small_farm_with,
-  two_chard_goal, with_sown,
+  past_crop, plan_of, radish_figures, radish_goal, recorded, small_farm, small_farm_with, with_sown,
 }
 import ./units { Span }
 
@@ -170,141 +168,6 @@ test "the ends of the calendar and a season of one day give a plan" {
     each(("0000-01-01", "0000-01-26"), ("9999-01-01", "9999-12-31"), ("2030-01-01", "2030-01-01"))
   source = small_farm_with([("2027-03-01", start), ("2027-06-03", box), ("2027-06-24", box)])
   expect whole_report(plan_of(source)).count("pack") == 1
-}
-
-test "a crop's later goal takes no room from the goals above it" {
-  farm = GreensFarm { feet: 20, goals: [chard_goal, kale_goal, two_chard_goal] }
-  expect box_report.text(plan_of(farm.source())) == """
-    BOXES for 10 shares
-
-    Jun 3   2 crops    chard, kale
-    Jun 10  2 crops    chard, kale
-    Jun 17  2 crops    chard, kale
-    Jun 24  2 crops    chard, kale
-
-    Thin weeks, with fewer than 1 crop: 0 of 4
-
-    Goals that fall short:
-    chard  Jun 3 to Jun 24  too little bed space
-
-    """
-}
-
-test "a crop's later goal for other weeks takes no room from the goals above it" {
-  goals: List<Text> = [
-    `{"crop": "radish", "to": "2027-06-03"}`,
-    kale_goal,
-    `{"crop": "radish", "portions": 2}`,
-  ]
-  farm = GreensFarm { feet: 12, goals }
-  expect box_report.text(plan_of(farm.source())) == """
-    BOXES for 10 shares
-
-    Jun 3   2 crops    radish, kale
-    Jun 10  1 crop     kale
-    Jun 17  1 crop     kale
-    Jun 24  1 crop     kale
-
-    Thin weeks, with fewer than 1 crop: 0 of 4
-
-    Goals that fall short:
-    radish  Jun 3 to Jun 24  too little bed space
-
-    """
-}
-
-test "a crop's later goal asks only for what the box still lacks" {
-  farm = GreensFarm { feet: 40, goals: [chard_goal, kale_goal, two_chard_goal] }
-  expect box_report.text(plan_of(farm.source())) == """
-    BOXES for 10 shares
-
-    Jun 3   2 crops    chard x2, kale
-    Jun 10  2 crops    chard x2, kale
-    Jun 17  2 crops    chard x2, kale
-    Jun 24  2 crops    chard x2, kale
-
-    Thin weeks, with fewer than 1 crop: 0 of 4
-    Every goal is met.
-
-    """
-}
-
-test "a crop's first goal comes first, however large it is" {
-  farm = GreensFarm { feet: 20, goals: [two_chard_goal, kale_goal, chard_goal] }
-  expect box_report.text(plan_of(farm.source())) == """
-    BOXES for 10 shares
-
-    Jun 3   1 crop    chard x2
-    Jun 10  1 crop    chard x2
-    Jun 17  1 crop    chard x2
-    Jun 24  1 crop    chard x2
-
-    Thin weeks, with fewer than 1 crop: 0 of 4
-
-    Goals that fall short:
-    kale  Jun 3 to Jun 24  too little bed space
-
-    """
-}
-
-test "variety comes before a crop's second goal" {
-  farm = GreensFarm { feet: 20, variety: 2, goals: [chard_goal, two_chard_goal, kale_goal] }
-  expect box_report.text(plan_of(farm.source())) == """
-    BOXES for 10 shares
-
-    Jun 3   2 crops    chard, kale
-    Jun 10  2 crops    chard, kale
-    Jun 17  2 crops    chard, kale
-    Jun 24  2 crops    chard, kale
-
-    Thin weeks, with fewer than 2 crops: 0 of 4
-
-    Goals that fall short:
-    chard  Jun 3 to Jun 24  too little bed space
-
-    """
-}
-
-test "a later goal is served by a sowing that's already growing" {
-  goals: List<Text> = [
-    `{"crop": "chard", "to": "2027-06-03"}`,
-    kale_goal,
-    `{"crop": "chard", "from": "2027-06-10"}`,
-  ]
-  farm = GreensFarm { feet: 30, goals }
-  expect space_report.text(plan_of(farm.source())) == """
-    BEDS
-
-    Bed    Where       Sowing    In the bed        Harvest window
-    North  feet 1-10   chard #1  May 14 to Jun 24  Jun 3 to Jun 24
-    North  feet 11-20  kale #1   May 14 to Jun 24  Jun 3 to Jun 24
-
-    GREENHOUSE
-
-    No trays are used.
-
-    """
-}
-
-test "extras at the end of the example's goals take nothing from its staples" {
-  // With 40 shares and a variety of 6, variety is put first.
-  (shares, variety) = each((30, 4), (40, 6))
-  staples = edited(example_farm, [
-    (`"shares": 40`, "\"shares\": {shares}"),
-    (`"variety": 6`, "\"variety\": {variety}"),
-  ])
-
-  last_goal = `"2027-09-28", "every_weeks": 2}`
-  extras =
-    `, {"crop": "lettuce", "portions": 2}, {"crop": "carrot", "from": "2027-07-01", "portions": 2}`
-  before = plan_of(staples)
-  after = plan_of(edited(staples, [(last_goal, last_goal + extras)]))
-  expect box_report.text(after).contains("lettuce x2")
-  for goal in before.farm.goals {
-    for week in 0..before.farm.season.weeks {
-      expect boxes.promised(after, goal.crop, week) >= boxes.promised(before, goal.crop, week)
-    }
-  }
 }
 
 // Putting variety first sows kale for June 24 before it sows kale for the boxes before.

@@ -1,15 +1,17 @@
-import ./farm_file
 import ./fixtures {
-  CropFigures, GreensFarm, chard_figures, chard_goal, kale_figures, kale_goal, past_crop, plan_of,
-  radish_figures, radish_goal, recorded, small_farm, small_farm_with, with_sown,
+  CropFigures, GreensFarm, boxed, chard_figures, chard_goal, kale_figures, kale_goal, outline,
+  past_crop, pickings, plan_of, radish_goal, recorded, small_farm, small_farm_with, with_sown,
 }
 
-// Each sowing as its crop, its days in the bed and its feet.
-fn outline(plan: Plan) -> List<Text> {
-  plan.sowings.map(sown => {
-    feet = sown.strips.map(strip => "{strip.feet.first}-{strip.feet.last}").join(",")
-    "{sown.crop.name} {sown.in_bed.first}-{sown.in_bed.last} on {feet}"
-  })
+const both_goals = `{"crop": "kale"}, {"crop": "radish"}`
+
+type Few = Int where 1 <= it <= 4
+
+// The plan that follows the goals in order, however thin it is.
+pub fn plan_in_order(farm: Farm) -> Plan {
+  var plan = Plan.new(farm)
+  fill_by_priority(edit plan, farm)
+  plan
 }
 
 test "a short-lived crop is sown again, each time as late as it can be" {
@@ -48,28 +50,6 @@ test "a farm with no beds or no goals has an empty plan" {
   expect plan_of(small_farm_with([(edit_out, "")])).sowings.is_empty()
 }
 
-test "a second portion gives way to a second crop" {
-  greedy = (`"crop": "kale"`, `"crop": "kale", "portions": 2`)
-  expect outline(plan_of(small_farm_with([greedy])))
-    == ["radish 69-101 on 1-7", "radish 83-115 on 8-14", "kale 64-115 on 15-31"]
-}
-
-test "the first goal is served in full if the boxes are varied enough" {
-  plan = plan_of(small_farm_with([
-    (`"crop": "kale"`, `"crop": "kale", "portions": 2`),
-    (`"variety": 2`, `"variety": 1`),
-  ]))
-  expect plan.sowings[0].portions == [2, 2, 2, 2]
-}
-
-// What each share gets of the crop, week by week.
-fn boxed(plan: Plan, name: Str) -> List<Size> {
-  goal = plan.farm.goals.first_where(one => one.crop.name == name) else panic("it has a goal")
-  List.filled_by(plan.farm.season.weeks, week => boxes.promised(plan, goal.crop, week))
-}
-
-const both_goals = `{"crop": "kale"}, {"crop": "radish"}`
-
 test "a box isn't left thin while a crop stands ripe in the bed" {
   // Nothing grows from June 2, so the kale for June 10 is ripe a week earlier too.
   cold = `"06-02": {"low": 35, "high": 45}, "07-01": {"low": 35, "high": 45}`
@@ -103,8 +83,6 @@ test "a crop isn't cleared while a box lacks it and nothing needs its feet" {
   expect boxed(plan, "kale") == [1, 1, 2, 2]
 }
 
-type Few = Int where 1 <= it <= 4
-
 test "a box never has more than was asked for, or less if one more sowing would help" (
   spare_feet: u8,
   trays: Few,
@@ -132,82 +110,6 @@ test "a box never has more than was asked for, or less if one more sowing would 
   }
 }
 
-type Green = chard | kale | radish
-type Week = Int where 0 <= it <= 3
-
-const box_dates = ["2027-06-03", "2027-06-10", "2027-06-17", "2027-06-24"]
-
-data DrawnGoal { crop: Green, portions: Few, weeks: (Week, Week) }
-
-fn DrawnGoal.source(self) -> Text {
-  (from, to) = (box_dates[min(@weeks.0, @weeks.1)], box_dates[max(@weeks.0, @weeks.1)])
-  "\{\"crop\": \"{@crop.name}\", \"portions\": {@portions}, \"from\": \"{from}\", \"to\": \"{to}\"}"
-}
-
-type BedFeet = Int where 10 <= it <= 70
-type DrawnGoals = List<DrawnGoal> where it.size <= 8
-
-data DrawnFarm {
-  feet: BedFeet,
-  variety: Few,
-  has_rest: Bool,
-  chard_per_foot: Few,
-  goals: DrawnGoals,
-}
-
-// The farm with only so many of its goals.
-fn DrawnFarm.with_first(self, count: Size) -> Farm {
-  greens = GreensFarm {
-    feet: @feet,
-    goals: @goals[..count].map(goal => goal.source()),
-    variety: @variety,
-    rest_years: if @has_rest { 1 } else { 0 },
-    crops: [
-      CropFigures { ..chard_figures, portions_per_foot: @chard_per_foot },
-      kale_figures,
-      radish_figures,
-    ],
-  }
-
-  farm_file.parse(greens.source())
-}
-
-fn plan_in_order(farm: Farm) -> Plan {
-  var plan = Plan.new(farm)
-  fill_by_priority(edit plan, farm)
-  plan
-}
-
-fn expect_nothing_lost(before: Plan, after: Plan) {
-  for goal in before.farm.goals {
-    for week in 0..before.farm.season.weeks {
-      expect boxes.promised(after, goal.crop, week) >= boxes.promised(before, goal.crop, week)
-    }
-  }
-}
-
-test "a goal at the end of the list takes no portion out of any box" (drawn: DrawnFarm) {
-  for count in 0..drawn.goals.size {
-    (shorter, longer) = (drawn.with_first(count), drawn.with_first(count + 1))
-    in_order = plan_in_order(shorter)
-    expect_nothing_lost(in_order, plan_in_order(longer))
-    if thinness(in_order) == (0, 0) { expect_nothing_lost(make_plan(shorter), make_plan(longer)) }
-  }
-}
-
-test "between crops that add variety as cheaply, the higher goal for that week is chosen" {
-  // Eight radishes would leave three boxes empty. With one, there's room for chard or for kale.
-  goals: List<Text> = [
-    `{"crop": "radish", "portions": 8, "to": "2027-06-03"}`,
-    `{"crop": "chard", "to": "2027-06-03"}`,
-    kale_goal,
-    chard_goal,
-  ]
-
-  plan = plan_of(GreensFarm { feet: 12, goals }.source())
-  expect (boxed(plan, "kale"), boxed(plan, "chard")) == ([0, 1, 1, 1], [0, 0, 0, 0])
-}
-
 test "the feet of a dropped sowing go to the highest goal that's short" {
   four_chard_goal = `{"crop": "chard", "portions": 4, "to": "2027-06-17"}`
   two_kale_goal = `{"crop": "kale", "portions": 2, "to": "2027-06-17"}`
@@ -230,9 +132,6 @@ test "what's sown for a later goal can stand in for an earlier goal's sowing" {
   goals: List<Text> = [`{"crop": "chard", "from": "2027-06-24"}`, chard_goal]
   expect outline(plan_of(GreensFarm { feet: 20, goals }.source())) == ["chard 13-54 on 11-20"]
 }
-
-// What each sowing gives a share, week by week.
-fn pickings(plan: Plan) -> List<List<Size>> { plan.sowings.map(sown => copy sown.portions) }
 
 const kale_farm = GreensFarm { feet: 40, goals: [kale_goal] }
 const radish_farm = GreensFarm { feet: 40, goals: [radish_goal] }
@@ -290,27 +189,6 @@ test "a new sowing serves no box that a recorded one can" {
   sown = [recorded("kale", ("05-02", "05-30"), (1, 10))]
   plan = plan_of(with_sown("2027-05-03", sown, kale_farm.source()))
   expect pickings(plan) == [[1, 1, 1, 0], [0, 0, 0, 1]]
-}
-
-test "a lower goal doesn't keep a recorded sowing on feet that a higher one needs" {
-  sown = [recorded("kale", ("05-01", "05-27"), (1, 10))]
-  late_chard = `{"crop": "chard", "from": "2027-06-17"}`
-  goals: List<Text> = [late_chard, `{"crop": "kale", "from": "2027-06-17", "to": "2027-06-17"}`]
-  plan = plan_of(with_sown("2027-05-20", sown, GreensFarm { feet: 10, goals }.source()))
-  expect (boxed(plan, "chard"), boxed(plan, "kale")) == ([0, 0, 1, 1], [0, 0, 0, 0])
-}
-
-test "a lower goal doesn't use up a recorded sowing that a higher one needs" {
-  sown = [recorded("radish", ("05-09", "06-24"), (1, 2))]
-  goals: List<Text> = [`{"crop": "radish", "from": "2027-06-24"}`, radish_goal]
-  plan = plan_of(with_sown("2027-06-03", sown, GreensFarm { feet: 2, goals }.source()))
-  expect boxed(plan, "radish") == [0, 0, 0, 1]
-}
-
-test "with variety first, a recorded sowing is spread over the boxes before any is sown" {
-  sown = [recorded("radish", ("05-09", "06-03"), (1, 5))]
-  farm = GreensFarm { feet: 5, goals: [`{"crop": "radish", "portions": 2}`] }
-  expect pickings(plan_of(with_sown("2027-05-10", sown, farm.source()))) == [[1, 1, 1, 1]]
 }
 
 test "a recorded sowing doesn't stay on feet that a past crop needs" {
