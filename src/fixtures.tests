@@ -159,3 +159,6 @@ pub const chard_goal: Str = `{"crop": "chard"}`
 pub const two_chard_goal: Str = `{"crop": "chard", "portions": 2}`
 pub const kale_goal: Str = `{"crop": "kale"}`
 pub const radish_goal: Str = `{"crop": "radish"}`
+
+pub const kale_farm = GreensFarm { feet: 40, goals: [kale_goal] }
+pub const radish_farm = GreensFarm { feet: 40, goals: [radish_goal] }

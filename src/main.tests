@@ -5,7 +5,8 @@ import ./fixtures {
 }
 import ./units { Span }
 
-fn with_tool(scene: fn()) {
+// Runs a scene in which the command is installed, beside the small farm as farm.json.
+pub fn with_tool(scene: fn()) {
   files: [(Str, [u8])] = [("farm.json", small_farm)]
   scenarios.run(main, autostart: false, files: files, scene)
 }
@@ -168,58 +169,6 @@ test "the ends of the calendar and a season of one day give a plan" {
     each(("0000-01-01", "0000-01-26"), ("9999-01-01", "9999-12-31"), ("2030-01-01", "2030-01-01"))
   source = small_farm_with([("2027-03-01", start), ("2027-06-03", box), ("2027-06-24", box)])
   expect whole_report(plan_of(source)).count("pack") == 1
-}
-
-// Putting variety first sows kale for June 24 before it sows kale for the boxes before.
-const chard_and_kale = GreensFarm {
-  feet: 25,
-  variety: 2,
-  crops: [CropFigures { ..chard_figures, portions_per_foot: 2 }, kale_figures],
-  goals: [`{"crop": "chard", "portions": 4, "to": "2027-06-17"}`, kale_goal],
-}
-
-test "a sowing that another can stand in for leaves its feet to a goal that's short" {
-  expect box_report.text(plan_of(chard_and_kale.source())) == """
-    BOXES for 10 shares
-
-    Jun 3   2 crops        chard x3, kale
-    Jun 10  2 crops        chard x3, kale
-    Jun 17  2 crops        chard x3, kale
-    Jun 24  1 crop   THIN  kale
-
-    Thin weeks, with fewer than 2 crops: 1 of 4
-
-    Goals that fall short:
-    chard  Jun 3 to Jun 17  too little bed space
-
-    """
-  report = whole_report(plan_of(chard_and_kale.source()))
-  expect report.contains("kale #1") and not report.contains("kale #2")
-}
-
-test "a second sowing stays if the first one's window ends too soon" {
-  brief_kale = CropFigures { ..kale_figures, harvest_days: 21 }
-  farm = GreensFarm { ..chard_and_kale, crops: [chard_and_kale.crops[0], brief_kale] }
-  expect box_report.text(plan_of(farm.source())) == """
-    BOXES for 10 shares
-
-    Jun 3   2 crops        chard x3, kale
-    Jun 10  2 crops        chard, kale
-    Jun 17  2 crops        chard, kale
-    Jun 24  1 crop   THIN  kale
-
-    Thin weeks, with fewer than 2 crops: 1 of 4
-
-    Goals that fall short:
-    chard  Jun 3 to Jun 17  too little bed space
-
-    """
-}
-
-test "the example's peppers come from one sowing" {
-  plan = plan_of(example_farm)
-  peppers = plan.sowings.filter(sown => sown.crop.name == "pepper")
-  expect peppers.size == 1 and peppers[0].portions.sum() == 7
 }
 
 test "the reports leave out what's before today" with scenarios {

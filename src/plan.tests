@@ -1,13 +1,13 @@
 import ./farm_file
 import ./fixtures { small_farm_with, three_of_each }
 
-// Its goals are large enough for all that these tests sow.
-fn empty_plan(edits: [(Str, Str)]) -> Plan {
+// The small farm with nothing sown. Its goals are large enough for all that the tests sow.
+pub fn empty_plan(edits: [(Str, Str)]) -> Plan {
   Plan.new(farm_file.parse(small_farm_with([three_of_each] + edits)))
 }
 
-fn kale() -> Crop { empty_plan([]).farm.goals[0].crop }
-fn radish() -> Crop { empty_plan([]).farm.goals[1].crop }
+pub fn kale() -> Crop { empty_plan([]).farm.goals[0].crop }
+pub fn radish() -> Crop { empty_plan([]).farm.goals[1].crop }
 
 test "a crop that's picked once is sized for all the boxes in its window" {
   var plan = empty_plan([])
@@ -80,53 +80,4 @@ test "nothing is planted before the field opens" {
   expect plan.sowings.is_empty()
   plan.sow(radish(), 69, [1, 1, 1, 1])
   expect plan.sowings.size == 1
-}
-
-test "a crop that's picked once stands in for another sowing only if its feet yield both" {
-  // Each sowing has one foot, which yields three portions.
-  var plan = empty_plan([(`"shares": 10`, `"shares": 1`)])
-  (later, expected): (Size, List<List<Size>>) =
-    each((1, [[2, 1, 0, 0]]), (2, [[2, 0, 0, 0], [0, 2, 0, 0]]))
-  plan.sow(radish(), 69, [2, 0, 0, 0])
-  plan.sow(radish(), 76, [0, later, 0, 0])
-  expect plan.drop_needless() == (expected.size == 1)
-  expect plan.sowings.map(sown => copy sown.portions) == expected
-}
-
-test "a crop that's picked weekly stands in only if its feet yield both in every week" {
-  var plan = empty_plan([])
-  (shared, count) = each((0, 1), (1, 2))
-  plan.sow(kale(), 35, [1, 1, 0, 0])
-  plan.sow(kale(), 64, [0, shared, 1, 1])
-  _ = plan.drop_needless()
-  expect plan.sowings.size == count
-}
-
-test "a sowing stays to stand in for another unless a third one needs its feet" {
-  var plan = empty_plan([
-    (`"feet": 40`, `"feet": 34`),
-    (`"brassica": 2`, `"brassica": 0`),
-    ("06-24", "07-08"),
-  ])
-  (kale, radish) = (plan.farm.goals[0].crop, plan.farm.goals[1].crop)
-  (third_planted, count) = each((101, 3), (102, 2))
-  plan.sow(kale, 64, [1, 0, 0, 0, 0, 0])
-  plan.sow(kale, 71, [0, 1, 0, 0, 0, 0])
-  plan.sow(radish, third_planted, [0, 0, 0, 0, 0, 1])
-  expect plan.sowings[2].shares_feet_with(plan.sowings[0])
-  _ = plan.drop_needless()
-  expect plan.sowings.size == count
-}
-
-test "a sowing may stay on feet that only the dropped one needed" {
-  var plan = empty_plan([
-    (`"feet": 40`, `"feet": 17`),
-    (`"brassica": 2`, `"brassica": 0`),
-    ("06-24", "07-08"),
-  ])
-  unrested = plan.farm.goals[0].crop
-  plan.sow(unrested, 64, [1, 0, 0, 0, 0, 0])
-  plan.sow(unrested, 97, [0, 0, 0, 0, 0, 1])
-  expect plan.drop_needless()
-  expect plan.sowings.map(sown => sown.in_bed) == [Span { first: 64, last: 129 }]
 }

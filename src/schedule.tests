@@ -1,6 +1,6 @@
 import ./fixtures {
-  CropFigures, GreensFarm, boxed, chard_figures, chard_goal, kale_figures, kale_goal, outline,
-  past_crop, pickings, plan_of, radish_goal, recorded, small_farm, small_farm_with, with_sown,
+  CropFigures, GreensFarm, boxed, chard_figures, kale_farm, kale_figures, outline, past_crop,
+  pickings, plan_of, radish_farm, recorded, small_farm, small_farm_with, with_sown,
 }
 
 const both_goals = `{"crop": "kale"}, {"crop": "radish"}`
@@ -110,32 +110,6 @@ test "a box never has more than was asked for, or less if one more sowing would 
   }
 }
 
-test "the feet of a dropped sowing go to the highest goal that's short" {
-  four_chard_goal = `{"crop": "chard", "portions": 4, "to": "2027-06-17"}`
-  two_kale_goal = `{"crop": "kale", "portions": 2, "to": "2027-06-17"}`
-  farm = GreensFarm {
-    feet: 25,
-    variety: 2,
-    crops: [CropFigures { ..chard_figures, portions_per_foot: 2 }, kale_figures],
-    goals: [four_chard_goal, kale_goal, two_kale_goal],
-  }
-
-  chard_first = plan_of(farm.source())
-  expect (boxed(chard_first, "chard"), boxed(chard_first, "kale")) == ([3, 3, 3, 0], [1, 1, 1, 1])
-
-  swapped = GreensFarm { ..farm, goals: [kale_goal, two_kale_goal, four_chard_goal] }
-  kale_first = plan_of(swapped.source())
-  expect (boxed(kale_first, "chard"), boxed(kale_first, "kale")) == ([1, 1, 1, 0], [2, 2, 2, 1])
-}
-
-test "what's sown for a later goal can stand in for an earlier goal's sowing" {
-  goals: List<Text> = [`{"crop": "chard", "from": "2027-06-24"}`, chard_goal]
-  expect outline(plan_of(GreensFarm { feet: 20, goals }.source())) == ["chard 13-54 on 11-20"]
-}
-
-const kale_farm = GreensFarm { feet: 40, goals: [kale_goal] }
-const radish_farm = GreensFarm { feet: 40, goals: [radish_goal] }
-
 test "recorded sowings that have to stay longer are drawn on last, and by the list" {
   sown = [
     recorded("radish", ("05-09", "06-02"), (1, 2)),
@@ -174,16 +148,6 @@ test "what recorded sowings have left isn't pooled" {
   expect boxed(plan_of(with_sown("2027-06-03", sown, kale_farm.source())), "kale") == [0, 0, 0, 1]
 }
 
-test "a recorded sowing is neither dropped nor cleared early when another could do for both" {
-  sown = [
-    recorded("kale", ("05-14", "06-24"), (1, 20)),
-    recorded("kale", ("05-14", "06-24"), (21, 30)),
-  ]
-  plan = plan_of(with_sown("2027-06-03", sown, kale_farm.source()))
-  expect outline(plan) == ["kale 13-54 on 1-20", "kale 13-54 on 21-30"]
-  expect pickings(plan) == [[1, 1, 1, 1], [0, 0, 0, 0]]
-}
-
 test "a new sowing serves no box that a recorded one can" {
   // There's still time to sow for every box, and the recorded kale's window ends on June 18.
   sown = [recorded("kale", ("05-02", "05-30"), (1, 10))]
@@ -214,15 +178,4 @@ test "a recorded sowing doesn't stay into the rest that a past crop of its famil
   sown = [recorded("kale", ("05-14", "06-03"), (1, 10))]
   plan = plan_of(with_sown("2027-06-01", sown, farm.source()))
   expect pickings(plan) == [[1, 1, 0, 0]]
-}
-
-test "a new sowing stays to stand in for another unless a past crop needs its feet" {
-  goals: List<Text> = [`{"crop": "kale", "to": "2027-06-03"}`, kale_goal]
-  (planted, expected): (Str, List<Text>) = each(
-    ("06-24", ["kale 13-47 on 1-10", "kale 34-54 on 11-20"]),
-    ("06-25", ["kale 13-54 on 1-10"]),
-  )
-  oats = past_crop("oats", "grass", "2027-{planted}", "2027-09-01", feet: (10, 10))
-  farm = GreensFarm { feet: 20, goals, history: [oats] }
-  expect outline(plan_of(farm.source())) == expected
 }
