@@ -162,3 +162,8 @@ pub const radish_goal: Str = `{"crop": "radish"}`
 
 pub const kale_farm = GreensFarm { feet: 40, goals: [kale_goal] }
 pub const radish_farm = GreensFarm { feet: 40, goals: [radish_goal] }
+
+// Ten feet for kale, in a bed that has this past crop.
+pub fn kale_around(past: Str) -> Text {
+  GreensFarm { feet: 10, goals: [kale_goal], history: [past] }.source()
+}

@@ -1,7 +1,7 @@
 import server/scenarios { CommandResult, run_command, write_file }
 import ./fixtures {
-  CropFigures, GreensFarm, as_of, chard_figures, chard_goal, edited, kale_figures, kale_goal,
-  past_crop, plan_of, radish_figures, radish_goal, recorded, small_farm, small_farm_with, with_sown,
+  CropFigures, GreensFarm, as_of, chard_figures, chard_goal, edited, kale_around, kale_figures,
+  kale_goal, past_crop, plan_of, radish_goal, recorded, small_farm, small_farm_with, with_sown,
 }
 import ./units { Span }
 
@@ -9,6 +9,11 @@ import ./units { Span }
 pub fn with_tool(scene: fn()) {
   files: [(Str, [u8])] = [("farm.json", small_farm)]
   scenarios.run(main, autostart: false, files: files, scene)
+}
+
+// What `record` prints for the example on June 14. It's called inside `with_tool`.
+pub fn junes_file() -> Text {
+  run_command("record - 2027-06-14", input: example_farm).stdout
 }
 
 test "boxes marks thin weeks and explains missed goals" with scenarios {
@@ -253,30 +258,6 @@ test "a failed sowing gives nothing, and is replaced as soon as it can be" with 
         GREENHOUSE
 
         No trays are used.
-
-        """,
-    }
-  })
-}
-
-test "a failed sowing's feet still have to rest" with scenarios {
-  with_tool(() => {
-    failed = `{"crop": "kale", "planted": "2027-05-04", "cleared": "2027-05-24", "where": [{"bed": "North"}]}`
-    farm = with_sown("2027-05-25", [failed], GreensFarm { feet: 10, goals: [kale_goal] }.source())
-    expect run_command("boxes -", input: farm) == CommandResult {
-      stdout: """
-        BOXES for 10 shares
-
-        Jun 3   0 crops  THIN  (empty)
-        Jun 10  0 crops  THIN  (empty)
-        Jun 17  0 crops  THIN  (empty)
-        Jun 24  0 crops  THIN  (empty)
-
-        Thin weeks, with fewer than 1 crop: 4 of 4
-
-        Goals that fall short:
-        kale  Jun 3 to Jun 10   too late to sow it
-        kale  Jun 17 to Jun 24  the free bed space is resting from its family
 
         """,
     }
@@ -536,11 +517,6 @@ test "record exits with 2 for a date that can't be today, and with 1 for a mista
     expect run_command("record - 2027-05-25", input: farm).exit_code == 0
     expect run_command("record - 2027-05-25", input: "[]").exit_code == 1
   })
-}
-
-// Ten feet for kale, in a bed that has this past crop.
-fn kale_around(past: Str) -> Text {
-  GreensFarm { feet: 10, goals: [kale_goal], history: [past] }.source()
 }
 
 test "feet that are saved for garlic in October grow kale in June" with scenarios {
@@ -911,10 +887,6 @@ test "typical cold after the day that a recorded sowing was cleared ends its win
   expect farm_file.parse(early_tomatoes("2027-05-20", cleared)).sown[0].window == window
 }
 
-fn junes_file() -> Text {
-  run_command("record - 2027-06-14", input: example_farm).stdout
-}
-
 test "the example's tomatoes fill the same boxes if they're recorded three days early"
     with scenarios {
   with_tool(() => {
@@ -922,114 +894,5 @@ test "the example's tomatoes fill the same boxes if they're recorded three days 
     expect june.count(on_time) == 2
     early = june.replace(on_time, `"tomato", "planted": "2027-05-11"`)
     expect run_command("boxes -", input: early) == run_command("boxes -", input: june)
-  })
-}
-
-test "a box that it's too late for is told of a ripe sowing that's too small" with scenarios {
-  with_tool(() => {
-    source = GreensFarm { feet: 10, goals: [kale_goal], shares: 11 }.source()
-    farm = with_sown("2027-06-10", [recorded("kale", ("05-14", "06-17"), (1, 10))], source)
-    expect run_command("boxes -", input: farm) == CommandResult {
-      stdout: """
-        BOXES for 11 shares
-
-        Jun 10  0 crops  THIN  (empty)
-        Jun 17  0 crops  THIN  (empty)
-        Jun 24  0 crops  THIN  (empty)
-
-        Thin weeks, with fewer than 1 crop: 3 of 3
-
-        Goals that fall short:
-        kale  Jun 10 to Jun 17  too late to sow it; a ripe sowing has only 10 portions left
-        kale  Jun 24            too late to sow it
-
-        """,
-    }
-  })
-}
-
-test "a box that it's too late for is told the most that one ripe sowing has unpromised"
-    with scenarios {
-  with_tool(() => {
-    sown = [
-      recorded("radish", ("05-14", "06-24"), (1, 11)),
-      recorded("radish", ("05-21", "06-17"), (12, 20), portions: 4),
-    ]
-    crops: List<CropFigures> = [
-      CropFigures { ..radish_figures, degree_days: 200, portions_per_foot: 1 },
-    ]
-    source = GreensFarm { feet: 20, goals: [radish_goal], crops }.source()
-    farm = with_sown("2027-06-10", sown, source)
-    expect run_command("boxes -", input: farm) == CommandResult {
-      stdout: """
-        BOXES for 10 shares
-
-        Jun 10  1 crop         radish
-        Jun 17  0 crops  THIN  (empty)
-        Jun 24  0 crops  THIN  (empty)
-
-        Thin weeks, with fewer than 1 crop: 2 of 3
-
-        Goals that fall short:
-        radish  Jun 17  too late to sow it; a ripe sowing has only 4 portions left
-        radish  Jun 24  too late to sow it; a ripe sowing has only 1 portion left
-
-        """,
-    }
-  })
-}
-
-test "the example with one more share in June is told why its peppers aren't picked"
-    with scenarios {
-  with_tool(() => {
-    farm = edited(junes_file(), [(`"shares": 40`, `"shares": 41`)])
-    expect run_command("boxes -", input: farm).stdout.lines().any(line => {
-      line.starts_with("pepper")
-        and line.ends_with("  too late to sow it; a ripe sowing has only 40 portions left")
-    })
-  })
-}
-
-test "a bed that rests for one day too long isn't called too small" with scenarios {
-  with_tool(() => {
-    farm = kale_around(`{"crop": "kale", "cleared": "2026-05-13"}`)
-    expect run_command("boxes -", input: farm) == CommandResult {
-      stdout: """
-        BOXES for 10 shares
-
-        Jun 3   0 crops  THIN  (empty)
-        Jun 10  1 crop         kale
-        Jun 17  1 crop         kale
-        Jun 24  1 crop         kale
-
-        Thin weeks, with fewer than 1 crop: 1 of 4
-
-        Goals that fall short:
-        kale  Jun 3  the free bed space is resting from its family
-
-        """,
-    }
-  })
-}
-
-test "a bed that has to rest ahead of a past crop isn't called too small" with scenarios {
-  with_tool(() => {
-    farm = kale_around(past_crop("mustard", "brassica", "2028-06-24", "2028-09-01"))
-    expect run_command("boxes -", input: farm) == CommandResult {
-      stdout: """
-        BOXES for 10 shares
-
-        Jun 3   1 crop         kale
-        Jun 10  1 crop         kale
-        Jun 17  1 crop         kale
-        Jun 24  0 crops  THIN  (empty)
-
-        Thin weeks, with fewer than 1 crop: 1 of 4
-
-        Goals that fall short:
-        kale  Jun 24  the free bed space is resting from its family
-
-        """,
-    }
   })
 }

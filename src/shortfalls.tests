@@ -1,7 +1,11 @@
+// The causes that are given for missed goals.
+
+import server/scenarios { CommandResult, run_command }
 import ./fixtures {
-  GreensFarm, as_of, kale_goal, past_crop, plan_of, recorded, small_farm, small_farm_with,
-  with_sown,
+  CropFigures, GreensFarm, as_of, edited, kale_around, kale_goal, past_crop, plan_of,
+  radish_figures, radish_goal, recorded, small_farm, small_farm_with, with_sown,
 }
+import ./main { junes_file, with_tool }
 
 // Each of its shortfalls as the crop, its weeks and the cause.
 fn missed(plan: Plan) -> List<Text> {
@@ -21,16 +25,6 @@ test "each shortfall names what would mend it" {
     == ["kale 0-3 rotation", "radish 0-3 rotation"]
 }
 
-test "a later past crop takes bed space on its own days, and before them only from its family" {
-  garlic = past_crop("garlic", "allium", "2027-06-17", "2028-07-15")
-  expect missed(plan_of(small_farm_with([("[]", "[{garlic}]")])))
-    == ["kale 2-3 beds", "radish 2-3 beds"]
-
-  mustard = past_crop("mustard", "brassica", "2027-06-17", "2027-10-15")
-  expect missed(plan_of(small_farm_with([("[]", "[{mustard}]")])))
-    == ["kale 0-1 rotation", "kale 2-3 beds", "radish 0-1 rotation", "radish 2-3 beds"]
-}
-
 test "it's too late to sow once the last day to start the seedlings has passed" {
   // The kale for June 3 has to be started by April 6.
   expect missed(plan_of(as_of("2027-04-06", small_farm))) == []
@@ -41,6 +35,149 @@ test "being too late to sow ranks after the season, and before the other causes"
   source = small_farm_with([("03-01", "04-10"), (`"trays": 4`, `"trays": 0`)])
   expect missed(plan_of(as_of("2027-04-14", source)))
     == ["kale 0-0 season", "kale 1-1 too_late", "kale 2-3 trays"]
+}
+
+test "a box that it's too late for is told of a ripe sowing that's too small" with scenarios {
+  with_tool(() => {
+    source = GreensFarm { feet: 10, goals: [kale_goal], shares: 11 }.source()
+    farm = with_sown("2027-06-10", [recorded("kale", ("05-14", "06-17"), (1, 10))], source)
+    expect run_command("boxes -", input: farm) == CommandResult {
+      stdout: """
+        BOXES for 11 shares
+
+        Jun 10  0 crops  THIN  (empty)
+        Jun 17  0 crops  THIN  (empty)
+        Jun 24  0 crops  THIN  (empty)
+
+        Thin weeks, with fewer than 1 crop: 3 of 3
+
+        Goals that fall short:
+        kale  Jun 10 to Jun 17  too late to sow it; a ripe sowing has only 10 portions left
+        kale  Jun 24            too late to sow it
+
+        """,
+    }
+  })
+}
+
+test "a box that it's too late for is told the most that one ripe sowing has unpromised"
+    with scenarios {
+  with_tool(() => {
+    sown = [
+      recorded("radish", ("05-14", "06-24"), (1, 11)),
+      recorded("radish", ("05-21", "06-17"), (12, 20), portions: 4),
+    ]
+    crops: List<CropFigures> = [
+      CropFigures { ..radish_figures, degree_days: 200, portions_per_foot: 1 },
+    ]
+    source = GreensFarm { feet: 20, goals: [radish_goal], crops }.source()
+    farm = with_sown("2027-06-10", sown, source)
+    expect run_command("boxes -", input: farm) == CommandResult {
+      stdout: """
+        BOXES for 10 shares
+
+        Jun 10  1 crop         radish
+        Jun 17  0 crops  THIN  (empty)
+        Jun 24  0 crops  THIN  (empty)
+
+        Thin weeks, with fewer than 1 crop: 2 of 3
+
+        Goals that fall short:
+        radish  Jun 17  too late to sow it; a ripe sowing has only 4 portions left
+        radish  Jun 24  too late to sow it; a ripe sowing has only 1 portion left
+
+        """,
+    }
+  })
+}
+
+test "the example with one more share in June is told why its peppers aren't picked"
+    with scenarios {
+  with_tool(() => {
+    farm = edited(junes_file(), [(`"shares": 40`, `"shares": 41`)])
+    expect run_command("boxes -", input: farm).stdout.lines().any(line => {
+      line.starts_with("pepper")
+        and line.ends_with("  too late to sow it; a ripe sowing has only 40 portions left")
+    })
+  })
+}
+
+test "a bed that rests for one day too long isn't called too small" with scenarios {
+  with_tool(() => {
+    farm = kale_around(`{"crop": "kale", "cleared": "2026-05-13"}`)
+    expect run_command("boxes -", input: farm) == CommandResult {
+      stdout: """
+        BOXES for 10 shares
+
+        Jun 3   0 crops  THIN  (empty)
+        Jun 10  1 crop         kale
+        Jun 17  1 crop         kale
+        Jun 24  1 crop         kale
+
+        Thin weeks, with fewer than 1 crop: 1 of 4
+
+        Goals that fall short:
+        kale  Jun 3  the free bed space is resting from its family
+
+        """,
+    }
+  })
+}
+
+test "a bed that has to rest ahead of a past crop isn't called too small" with scenarios {
+  with_tool(() => {
+    farm = kale_around(past_crop("mustard", "brassica", "2028-06-24", "2028-09-01"))
+    expect run_command("boxes -", input: farm) == CommandResult {
+      stdout: """
+        BOXES for 10 shares
+
+        Jun 3   1 crop         kale
+        Jun 10  1 crop         kale
+        Jun 17  1 crop         kale
+        Jun 24  0 crops  THIN  (empty)
+
+        Thin weeks, with fewer than 1 crop: 1 of 4
+
+        Goals that fall short:
+        kale  Jun 24  the free bed space is resting from its family
+
+        """,
+    }
+  })
+}
+
+test "a failed sowing's feet still have to rest" with scenarios {
+  with_tool(() => {
+    failed = `{"crop": "kale", "planted": "2027-05-04", "cleared": "2027-05-24", "where": [{"bed": "North"}]}`
+    farm = with_sown("2027-05-25", [failed], GreensFarm { feet: 10, goals: [kale_goal] }.source())
+    expect run_command("boxes -", input: farm) == CommandResult {
+      stdout: """
+        BOXES for 10 shares
+
+        Jun 3   0 crops  THIN  (empty)
+        Jun 10  0 crops  THIN  (empty)
+        Jun 17  0 crops  THIN  (empty)
+        Jun 24  0 crops  THIN  (empty)
+
+        Thin weeks, with fewer than 1 crop: 4 of 4
+
+        Goals that fall short:
+        kale  Jun 3 to Jun 10   too late to sow it
+        kale  Jun 17 to Jun 24  the free bed space is resting from its family
+
+        """,
+    }
+  })
+}
+
+test "a later past crop takes bed space on its own days, and before them only from its family" {
+  garlic = past_crop("garlic", "allium", "2027-06-17", "2028-07-15")
+  expect missed(plan_of(small_farm_with([("[]", "[{garlic}]")])))
+    == ["kale 2-3 beds", "radish 2-3 beds"]
+
+  mustard = past_crop("mustard", "brassica", "2027-06-17", "2027-10-15")
+  expect missed(plan_of(small_farm_with([("[]", "[{mustard}]")])))
+    == ["kale 0-1 rotation", "kale 2-3 beds", "radish 0-1 rotation", "radish 2-3 beds"]
 }
 
 test "feet under the crop's own sowings count as resting where a past crop's rest keeps them" {
