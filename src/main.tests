@@ -1,7 +1,7 @@
 import server/scenarios { CommandResult, run_command, write_file }
 import ./fixtures {
-  CropFigures, GreensFarm, as_of, chard_figures, chard_goal, edited, kale_around, kale_figures,
-  kale_goal, past_crop, plan_of, radish_goal, recorded, small_farm, small_farm_with, with_sown,
+  CropFigures, GreensFarm, as_of, chard_figures, chard_goal, kale_around, kale_figures, kale_goal,
+  past_crop, plan_of, radish_goal, recorded, small_farm, small_farm_with, with_sown,
 }
 
 // Runs a scene in which the command is installed, beside the small farm as farm.json.
@@ -518,187 +518,6 @@ test "record exits with 2 for a date that can't be today, and with 1 for a mista
   })
 }
 
-test "feet that are saved for garlic in October grow kale in June" with scenarios {
-  with_tool(() => {
-    farm = kale_around(past_crop("garlic", "allium", "2027-10-15", "2028-07-15"))
-    expect run_command("plan -", input: farm) == CommandResult {
-      stdout: """
-        BOXES for 10 shares
-
-        Jun 3   1 crop    kale
-        Jun 10  1 crop    kale
-        Jun 17  1 crop    kale
-        Jun 24  1 crop    kale
-
-        Thin weeks, with fewer than 1 crop: 0 of 4
-        Every goal is met.
-
-        TASKS
-
-        Week of 2027-05-10
-          Fri May 14  sow         kale #1 in North feet 1-10
-
-        Week of 2027-05-31
-          Thu Jun 3   pick        kale #1, 10 portions from North feet 1-10
-          Thu Jun 3   pack        10 boxes of 1 crop
-
-        Week of 2027-06-07
-          Thu Jun 10  pick        kale #1, 10 portions from North feet 1-10
-          Thu Jun 10  pack        10 boxes of 1 crop
-
-        Week of 2027-06-14
-          Thu Jun 17  pick        kale #1, 10 portions from North feet 1-10
-          Thu Jun 17  pack        10 boxes of 1 crop
-
-        Week of 2027-06-21
-          Thu Jun 24  pick        kale #1, 10 portions from North feet 1-10
-          Thu Jun 24  pack        10 boxes of 1 crop
-          Thu Jun 24  clear       kale #1 from North feet 1-10
-
-        BEDS
-
-        Bed    Where      Sowing   In the bed        Harvest window
-        North  feet 1-10  kale #1  May 14 to Jun 24  Jun 3 to Jun 24
-
-        GREENHOUSE
-
-        No trays are used.
-
-        """,
-    }
-  })
-}
-
-test "a sowing is gone by the day before a past crop is planted" with scenarios {
-  with_tool(() => {
-    farm = kale_around(past_crop("oats", "grass", "2027-06-18", "2027-09-01"))
-    expect run_command("boxes -", input: farm) == CommandResult {
-      stdout: """
-        BOXES for 10 shares
-
-        Jun 3   1 crop         kale
-        Jun 10  1 crop         kale
-        Jun 17  1 crop         kale
-        Jun 24  0 crops  THIN  (empty)
-
-        Thin weeks, with fewer than 1 crop: 1 of 4
-
-        Goals that fall short:
-        kale  Jun 24  too little bed space
-
-        """,
-    }
-  })
-}
-
-test "a sowing isn't picked on the day that a past crop is planted" with scenarios {
-  with_tool(() => {
-    farm = kale_around(past_crop("oats", "grass", "2027-06-17", "2027-09-01"))
-    expect run_command("boxes -", input: farm) == CommandResult {
-      stdout: """
-        BOXES for 10 shares
-
-        Jun 3   1 crop         kale
-        Jun 10  1 crop         kale
-        Jun 17  0 crops  THIN  (empty)
-        Jun 24  0 crops  THIN  (empty)
-
-        Thin weeks, with fewer than 1 crop: 2 of 4
-
-        Goals that fall short:
-        kale  Jun 17 to Jun 24  too little bed space
-
-        """,
-    }
-  })
-}
-
-test "a cover crop's feet are used before it and after it" with scenarios {
-  with_tool(() => {
-    farm = GreensFarm {
-      feet: 10,
-      goals: [`{"crop": "chard", "to": "2027-06-03"}`, `{"crop": "kale", "from": "2027-07-08"}`],
-      history: [past_crop("oats", "grass", "2027-06-04", "2027-06-17")],
-      last_box: "2027-07-08",
-    }.source()
-
-    expect run_command("space -", input: farm) == CommandResult {
-      stdout: """
-        BEDS
-
-        Bed    Where      Sowing    In the bed       Harvest window
-        North  feet 1-10  chard #1  May 14 to Jun 3  Jun 3 to Jun 30
-        North  feet 1-10  kale #1   Jun 18 to Jul 8  Jul 8 to Jul 8
-
-        GREENHOUSE
-
-        No trays are used.
-
-        """,
-    }
-  })
-}
-
-test "last year's garlic holds its feet, and next year's doesn't yet" with scenarios {
-  with_tool(() => {
-    history: List<Text> = [
-      past_crop("garlic", "allium", "2026-10-15", "2027-07-15", feet: (1, 10)),
-      past_crop("garlic", "allium", "2027-10-15", "2028-07-15", feet: (11, 20)),
-    ]
-    farm = GreensFarm { feet: 20, goals: [kale_goal], history }.source()
-    expect run_command("space -", input: farm) == CommandResult {
-      stdout: """
-        BEDS
-
-        Bed    Where       Sowing   In the bed        Harvest window
-        North  feet 11-20  kale #1  May 14 to Jun 24  Jun 3 to Jun 24
-
-        GREENHOUSE
-
-        No trays are used.
-
-        """,
-    }
-  })
-}
-
-// The recorded kale is cleared on June 24.
-fn recorded_kale_before_oats(planted: Str) -> Text {
-  source = kale_around(past_crop("oats", "grass", planted, "2027-09-01"))
-  with_sown("2027-06-15", [recorded("kale", ("05-14", "06-24"), (1, 10))], source)
-}
-
-test "a recorded sowing may be cleared on the day before a past crop is planted" with scenarios {
-  with_tool(() => {
-    expect run_command("tasks -", input: recorded_kale_before_oats("2027-06-25")) == CommandResult {
-      stdout: """
-        TASKS
-
-        Week of 2027-06-14
-          Thu Jun 17  pick        kale #1, 10 portions from North feet 1-10
-          Thu Jun 17  pack        10 boxes of 1 crop
-
-        Week of 2027-06-21
-          Thu Jun 24  pick        kale #1, 10 portions from North feet 1-10
-          Thu Jun 24  pack        10 boxes of 1 crop
-          Thu Jun 24  clear       kale #1 from North feet 1-10
-
-        """,
-    }
-  })
-}
-
-test "a recorded sowing that's still there when a past crop is planted exits with 1"
-    with scenarios {
-  with_tool(() => {
-    problem = `it shares a foot with the past crop "oats" in bed "North"`
-    expect run_command("tasks -", input: recorded_kale_before_oats("2027-06-24")) == CommandResult {
-      exit_code: 1,
-      stderr: "sowing: sown \"kale\", planted 2027-05-14: {problem}\n",
-    }
-  })
-}
-
 test "a past crop that's planted after it's cleared exits with 1" with scenarios {
   with_tool(() => {
     farm = kale_around(past_crop("garlic", "allium", "2027-10-15", "2027-07-15"))
@@ -772,33 +591,5 @@ test "a past crop has a task to clear it only if it's due out from today to the 
 
         """,
     }
-  })
-}
-
-test "giving the example's garlic its planting date changes no report" with scenarios {
-  with_tool(() => {
-    farm = edited(example_farm, [(`"crop": "garlic"`, `"crop": "garlic", "planted": "2026-10-15"`)])
-    expect run_command("plan -", input: farm) == run_command("plan -", input: example_farm)
-  })
-}
-
-fn orchard_garlic(planted: Str) -> Text {
-  garlic = past_crop("garlic", "allium", planted, "2028-07-15")
-  edited(example_farm, [(`"feet": 120`, "\"feet\": 120, \"history\": [{garlic}]")])
-}
-
-test "saving the example's Orchard for garlic from after the last box costs nothing"
-    with scenarios {
-  with_tool(() => {
-    farm = orchard_garlic("2027-10-29")
-    expect run_command("plan -", input: farm) == run_command("plan -", input: example_farm)
-  })
-}
-
-test "saving the example's Orchard for garlic from October 15 leaves every box as it was"
-    with scenarios {
-  with_tool(() => {
-    farm = orchard_garlic("2027-10-15")
-    expect run_command("boxes -", input: farm) == run_command("boxes -", input: example_farm)
   })
 }

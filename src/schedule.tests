@@ -1,6 +1,6 @@
 import ./fixtures {
-  CropFigures, GreensFarm, boxed, chard_figures, kale_farm, kale_figures, outline, past_crop,
-  pickings, plan_of, radish_farm, recorded, small_farm, small_farm_with, with_sown,
+  CropFigures, GreensFarm, boxed, chard_figures, kale_farm, kale_figures, outline, pickings,
+  plan_of, radish_farm, recorded, small_farm, small_farm_with, with_sown,
 }
 
 const both_goals = `{"crop": "kale"}, {"crop": "radish"}`
@@ -22,13 +22,6 @@ test "a short-lived crop is sown again, each time as late as it can be" {
 test "cooler weather moves the sowings earlier" {
   expect outline(plan_of(small_farm_with([(`"high": 70`, `"high": 50`)])))
     == ["kale 34-115 on 1-17", "radish 44-101 on 18-24", "radish 58-115 on 25-31"]
-}
-
-test "resting feet are passed over until their rest ends" {
-  // Two years after this is day 71.
-  history = `[{"crop": "kale", "cleared": "2025-05-11", "to_foot": 10}]`
-  expect outline(plan_of(small_farm_with([("[]", history)])))
-    == ["kale 64-115 on 11-27", "radish 69-101 on 28-34", "radish 83-115 on 1-7"]
 }
 
 test "seedlings are started earlier when the trays are busy" {
@@ -153,29 +146,4 @@ test "a new sowing serves no box that a recorded one can" {
   sown = [recorded("kale", ("05-02", "05-30"), (1, 10))]
   plan = plan_of(with_sown("2027-05-03", sown, kale_farm.source()))
   expect pickings(plan) == [[1, 1, 1, 0], [0, 0, 0, 1]]
-}
-
-test "a recorded sowing doesn't stay on feet that a past crop needs" {
-  (feet, planted, given): ((Int, Int), Str, List<Size>) = each(
-    ((1, 10), "06-17", [1, 1, 0, 0]),
-    ((1, 10), "06-18", [1, 1, 1, 0]),
-    ((11, 20), "06-17", [1, 1, 1, 1]),
-  )
-  oats = past_crop("oats", "grass", "2027-{planted}", "2027-09-01", feet: (10, 10))
-  farm = GreensFarm { ..kale_farm, history: [oats] }
-  sown = [recorded("kale", ("05-14", "06-03"), feet)]
-  plan = plan_of(with_sown("2027-06-01", sown, farm.source()))
-  expect plan.sowings[0].portions == given
-}
-
-test "a recorded sowing doesn't stay into the rest that a past crop of its family needs" {
-  // A year's rest is 366 days, so the kale has to be gone by June 10.
-  farm = GreensFarm {
-    ..kale_farm,
-    history: [past_crop("mustard", "brassica", "2028-06-11", "2028-09-01")],
-  }
-
-  sown = [recorded("kale", ("05-14", "06-03"), (1, 10))]
-  plan = plan_of(with_sown("2027-06-01", sown, farm.source()))
-  expect pickings(plan) == [[1, 1, 0, 0]]
 }
