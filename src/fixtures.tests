@@ -161,7 +161,6 @@ pub const kale_goal: Str = `{"crop": "kale"}`
 pub const radish_goal: Str = `{"crop": "radish"}`
 
 pub const kale_farm = GreensFarm { feet: 40, goals: [kale_goal] }
-pub const radish_farm = GreensFarm { feet: 40, goals: [radish_goal] }
 
 // Ten feet for kale, in a bed that has this past crop.
 pub fn kale_around(past: Str) -> Text {

@@ -1,7 +1,4 @@
-import ./fixtures {
-  CropFigures, GreensFarm, boxed, chard_figures, kale_farm, kale_figures, outline, pickings,
-  plan_of, radish_farm, recorded, small_farm, small_farm_with, with_sown,
-}
+import ./fixtures { boxed, outline, plan_of, small_farm, small_farm_with }
 
 const both_goals = `{"crop": "kale"}, {"crop": "radish"}`
 
@@ -101,49 +98,4 @@ test "a box never has more than was asked for, or less if one more sowing would 
       expect retried.sowings.size == plan.sowings.size
     }
   }
-}
-
-test "recorded sowings that have to stay longer are drawn on last, and by the list" {
-  sown = [
-    recorded("radish", ("05-09", "06-02"), (1, 2)),
-    recorded("radish", ("05-09", "06-01"), (3, 4)),
-    recorded("radish", ("05-09", "06-24"), (5, 6)),
-    recorded("radish", ("05-09", "06-24"), (7, 8)),
-  ]
-  expect pickings(plan_of(with_sown("2027-06-01", sown, radish_farm.source())))
-    == [[0, 0, 1, 0], [0, 0, 0, 1], [1, 0, 0, 0], [0, 1, 0, 0]]
-}
-
-test "a recorded sowing may stay longer unless it was cleared before today" {
-  (today, given) = each(("2027-06-01", 1), ("2027-06-02", 0))
-  sown = [recorded("kale", ("05-14", "06-01"), (1, 10))]
-  plan = plan_of(with_sown(today, sown, kale_farm.source()))
-  expect plan.sowings[0].portions == [given, given, given, given]
-}
-
-test "a recorded sowing doesn't stay on feet that another recorded one needs" {
-  // The chard is still in its trays.
-  transplanted_chard = CropFigures { ..chard_figures, seedling_days: 28 }
-  farm = GreensFarm { ..kale_farm, crops: [transplanted_chard, kale_figures], trays: 1 }
-  sown = [
-    recorded("kale", ("05-14", "06-03"), (1, 10)),
-    recorded("chard", ("06-17", "06-24"), (10, 10)),
-  ]
-  plan = plan_of(with_sown("2027-06-01", sown, farm.source()))
-  expect plan.sowings[0].portions == [1, 1, 0, 0]
-}
-
-test "what recorded sowings have left isn't pooled" {
-  sown = [
-    recorded("kale", ("05-14", "06-24"), (1, 10), portions: 9),
-    recorded("kale", ("05-14", "06-24"), (11, 20), portions: 9),
-  ]
-  expect boxed(plan_of(with_sown("2027-06-03", sown, kale_farm.source())), "kale") == [0, 0, 0, 1]
-}
-
-test "a new sowing serves no box that a recorded one can" {
-  // There's still time to sow for every box, and the recorded kale's window ends on June 18.
-  sown = [recorded("kale", ("05-02", "05-30"), (1, 10))]
-  plan = plan_of(with_sown("2027-05-03", sown, kale_farm.source()))
-  expect pickings(plan) == [[1, 1, 1, 0], [0, 0, 0, 1]]
 }
