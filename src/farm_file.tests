@@ -1,4 +1,6 @@
-import ./fixtures { as_of, past_crop, small_farm, small_farm_with }
+import server/scenarios { CommandResult, run_command }
+import ./fixtures { as_of, kale_around, past_crop, small_farm, small_farm_with }
+import ./main { with_tool }
 
 fn mistake(before: Str, after: Str) -> Text {
   _ = parse(small_farm_with([(before, after)])) catch e { return e.message }
@@ -59,6 +61,16 @@ test "a past crop may be planted before the season, in it or after it, whatever 
 test "a past crop isn't planted after it's cleared" {
   expect mistake("[]", "[{past_crop("garlic", "allium", "2027-07-16", "2027-07-15")}]")
     == `bed "North", past crop "garlic": it's cleared before it's planted`
+}
+
+test "a past crop that's planted after it's cleared exits with 1" with scenarios {
+  with_tool(() => {
+    farm = kale_around(past_crop("garlic", "allium", "2027-10-15", "2027-07-15"))
+    expect run_command("boxes -", input: farm) == CommandResult {
+      exit_code: 1,
+      stderr: "sowing: bed \"North\", past crop \"garlic\": it's cleared before it's planted\n",
+    }
+  })
 }
 
 test "past crops aren't checked against one another" {

@@ -1,9 +1,14 @@
+import server/scenarios { CommandResult, run_command }
 import ./farm_file
 import ./fixtures {
-  GreensFarm, kale_goal, past_crop, plan_of, radish_goal, recorded, small_farm, small_farm_with,
-  with_sown,
+  GreensFarm, example_farm, kale_goal, past_crop, plan_of, radish_goal, recorded, small_farm,
+  small_farm_with, with_sown,
 }
 import ./wording
+import ./main { with_tool }
+
+type SeasonDay = Int where 0 <= it <= 115
+type BedFeet = Int where 1 <= it <= 60
 
 fn record_on(date: Str, source: Str) -> Text {
   plan = plan_of(source)
@@ -70,8 +75,38 @@ test "odd names, a byte-order mark and millions of portions are read back" {
   expect farm.beds[0].name == `N"o\rd é` and farm.sown[0].portions_left == 2_000_001
 }
 
-type SeasonDay = Int where 0 <= it <= 115
-type BedFeet = Int where 1 <= it <= 60
+test "on April 14 the example has six sowings to record" with scenarios {
+  with_tool(() => {
+    run = run_command("record - 2027-04-14", input: example_farm)
+    expect run.exit_code == 0 and run.stdout.count("planted") == 6
+    expect run.stdout.contains(
+      `{"crop": "kale", "planted": "2027-04-24", "cleared": "2027-06-24", `
+        + `"where": [{"bed": "South 4", "from_foot": 1, "to_foot": 50}]}`
+    )
+    expect run_command("plan -", input: run.stdout).exit_code == 0
+  })
+}
+
+test "record exits with 2 for a date that can't be today, and with 1 for a mistake in the farm"
+    with scenarios {
+  with_tool(() => {
+    sown = [recorded("kale", ("05-04", "06-24"), (1, 10))]
+    farm = with_sown("2027-05-25", sown, GreensFarm { feet: 20, goals: [kale_goal] }.source())
+    (date, problem) = each(
+      ("2027-04-30", "is before the season's start"),
+      ("2027-05-24", "is before the farm file's today"),
+      ("2027-06-25", "is after the season's last box"),
+    )
+    expect run_command("record - {date}", input: farm)
+      == CommandResult { exit_code: 2, stderr: "sowing: {date} {problem}\n" }
+    for malformed in ["", "June", "2027-06-31", "2027-6-1"] {
+      expect run_command("record - {malformed}", input: farm).exit_code == 2
+    }
+
+    expect run_command("record - 2027-05-25", input: farm).exit_code == 0
+    expect run_command("record - 2027-05-25", input: "[]").exit_code == 1
+  })
+}
 
 test "what's recorded on any two days is accepted, and each sowing keeps its number" (
   days: (SeasonDay, SeasonDay),

@@ -1,3 +1,5 @@
+// When the scheduler sows, and that it leaves no room or ripe portion unused.
+
 import ./fixtures { boxed, outline, plan_of, small_farm, small_farm_with }
 
 const both_goals = `{"crop": "kale"}, {"crop": "radish"}`

@@ -1,5 +1,9 @@
+import server/scenarios { CommandResult, run_command }
 import ./farm_file
-import ./fixtures { edited, past_crop, recorded, small_farm, small_farm_with, with_sown }
+import ./fixtures {
+  GreensFarm, edited, kale_goal, past_crop, recorded, small_farm, small_farm_with, with_sown,
+}
+import ./main { with_tool }
 
 // The small farm's kale has 28 days in the greenhouse, at 16 feet to a tray.
 fn kale_entry(planted: Str, feet: (Int, Int)) -> Text { recorded("kale", (planted, "06-24"), feet) }
@@ -91,6 +95,19 @@ test "a recorded sowing keeps off a past crop's feet and their rest" {
   history = "[\{{past}, \"from_foot\": 10}]"
   expect mistake([kale_entry("05-04", (1, 10))], [("[]", history)]).ends_with(problem)
   expect mistake([kale_entry("05-04", (1, 9))], [("[]", history)]) == "no mistake"
+}
+
+test "a recorded sowing that breaks a rest exits with 1" with scenarios {
+  with_tool(() => {
+    turnip = `{"crop": "turnip", "family": "brassica", "cleared": "2026-10-01", "from_foot": 10}`
+    source = GreensFarm { feet: 20, goals: [kale_goal], history: [turnip] }.source()
+    farm = with_sown("2027-05-25", [recorded("kale", ("05-04", "06-24"), (1, 10))], source)
+    problem = `it breaks its family's rest, with the past crop "turnip" in bed "North"`
+    expect run_command("boxes -", input: farm) == CommandResult {
+      exit_code: 1,
+      stderr: "sowing: sown \"kale\", planted 2027-05-04: {problem}\n",
+    }
+  })
 }
 
 test "a recorded sowing may go ahead of a past crop, if it's gone in time for it and for their rest" {
