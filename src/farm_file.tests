@@ -1,5 +1,5 @@
 import server/scenarios { CommandResult, run_command }
-import ./fixtures { as_of, kale_around, past_crop, small_farm, small_farm_with }
+import ./fixtures { GreensFarm, as_of, kale_around, past_crop, small_farm, small_farm_with }
 import ./main { with_tool }
 
 fn mistake(before: Str, after: Str) -> Text {
@@ -24,6 +24,27 @@ test "a goal covers the boxes within its dates" {
     == [0, 1, 1, 0]
   expect radish_portions(`{"crop": "radish", "from": "2027-06-04", "every_weeks": 2}`)
     == [0, 1, 0, 1]
+}
+
+test "every_weeks counts from the first box within a goal's dates" with scenarios {
+  with_tool(() => {
+    goal = `{"crop": "kale", "from": "2027-06-04", "every_weeks": 2}`
+    farm = GreensFarm { feet: 10, goals: [goal] }.source()
+    expect run_command("boxes -", input: farm) == CommandResult {
+      stdout: """
+        BOXES for 10 shares
+
+        Jun 3   0 crops  THIN  (empty)
+        Jun 10  1 crop         kale
+        Jun 17  0 crops  THIN  (empty)
+        Jun 24  1 crop         kale
+
+        Thin weeks, with fewer than 1 crop: 2 of 4
+        Every goal is met.
+
+        """,
+    }
+  })
 }
 
 test "where a crop's goals overlap, the larger counts" {
@@ -89,6 +110,16 @@ test "a misspelled name can't slip past the rotation" {
     == `bed "North", past crop "Kale": crops spells it "kale"`
   expect mistake(`"allium"`, `"Brassica"`) == `two families are named "Brassica"`
   expect mistake(`"brassica": 2,`, "") == `crop "kale": the family "brassica" isn't in rest_years`
+}
+
+test "a past crop that differs only in case from a listed crop exits with 1" with scenarios {
+  with_tool(() => {
+    farm = kale_around(past_crop("Kale", "aster", cleared: "2026-10-01"))
+    expect run_command("boxes -", input: farm) == CommandResult {
+      exit_code: 1,
+      stderr: "sowing: bed \"North\", past crop \"Kale\": crops spells it \"kale\"\n",
+    }
+  })
 }
 
 test "a farm file's names, dates and feet have to agree with each other" {

@@ -105,7 +105,10 @@ pub fn GreensFarm.source(self) -> Text {
       "shares": {@shares},
       "variety": {@variety}{optional_field("trays", @trays)},
       "temperatures": \{{@temperatures}},
-      "rest_years": \{"amaranth": {@rest_years}, "brassica": {@rest_years}, "allium": 3, "grass": 0},
+      "rest_years": \{
+        "amaranth": {@rest_years}, "brassica": {@rest_years},
+        "allium": 3, "aster": 1, "grass": 0
+      },
       "beds": [\{"name": "North", "feet": {@feet}, "history": [{@history.join(", ")}]}],
       "crops": [{@crops.map(crop => crop.source()).join(", ")}],
       "goals": [{@goals.join(", ")}]
@@ -119,7 +122,9 @@ pub data CropFigures {
   family: Text,
   degree_days: Int = 200,
   harvest_days: Int = 28,
+  ceiling: Int? = none,
   coldest: Int? = none,
+  hottest: Int? = none,
   picked: Picked = :weekly,
   portions_per_foot: Int = 1,
   seedling_days: Int? = none,  // if it's transplanted, a tray holds the seedlings for 10 feet
@@ -127,9 +132,12 @@ pub data CropFigures {
 
 fn CropFigures.source(self) -> Text {
   growth = "\"base\": 50, \"degree_days\": {@degree_days}, \"harvest_days\": {@harvest_days}"
+  limits = optional_field("ceiling", @ceiling)
+    + optional_field("coldest", @coldest)
+    + optional_field("hottest", @hottest)
   var fields: List<Text> = [
     "\"name\": \"{@name}\", \"family\": \"{@family}\"",
-    "\"growth\": \{{growth}{optional_field("coldest", @coldest)}}",
+    "\"growth\": \{{growth}{limits}}",
     "\"harvest\": \{\"picked\": \"{@picked.name}\", \"portions_per_foot\": {@portions_per_foot}}",
   ]
   if @seedling_days is some(days) {

@@ -47,6 +47,45 @@ test "cold or heat closes the harvest window early" {
   expect tender.harvest_window(weather, 13) == Span { first: 23, last: 26 }
 }
 
+test "a ceiling slows a new sowing, and typical heat ends it" with scenarios {
+  with_tool(() => {
+    temperatures: List<Text> = [
+      `"05-01": {"low": 50, "high": 70}`,
+      `"06-10": {"low": 50, "high": 70}`,
+      `"06-20": {"low": 50, "high": 90}`,
+      `"12-31": {"low": 50, "high": 70}`,
+    ]
+    lettuce = CropFigures {
+      name: "lettuce",
+      family: "aster",
+      degree_days: 100,
+      ceiling: 60,
+      hottest: 85,
+    }
+
+    farm = GreensFarm {
+      feet: 10,
+      goals: [`{"crop": "lettuce"}`],
+      crops: [lettuce],
+      temperatures: temperatures.join(", "),
+    }.source()
+
+    expect run_command("space -", input: farm) == CommandResult {
+      stdout: """
+        BEDS
+
+        Bed    Where      Sowing      In the bed        Harvest window
+        North  feet 1-10  lettuce #1  May 14 to Jun 17  Jun 3 to Jun 17
+
+        GREENHOUSE
+
+        No trays are used.
+
+        """,
+    }
+  })
+}
+
 test "the harvest window ends with the season" {
   expect bean.harvest_window(spell(11, mild), 0) == Span { first: 10, last: 10 }
   expect bean.harvest_window(spell(10, mild), 0) is none

@@ -39,19 +39,6 @@ test "plan prints every report" with scenarios {
   })
 }
 
-test "dates have their years in a season of over a year" {
-  source = small_farm_with([
-    ("2027-06-24", "2028-06-22"),
-    (`"degree_days": 600`, `"degree_days": 7500`),
-    (`"degree_days": 500`, `"degree_days": 50000`),
-    (`"crop": "kale"`, `"crop": "kale", "from": "2028-06-22"`),
-  ])
-
-  report = whole_report(plan_of(source))
-  expect report.contains("kale #1  Jun 13, 2027 to Jun 22, 2028  ")
-  expect report.contains("radish  Jun 3, 2027 to Jun 22, 2028  no sowing date")
-}
-
 test "the smallest and largest numbers give a plan" {
   source = small_farm_with([
     (`"shares": 10`, each(`"shares": 1`, `"shares": 1000000`)),

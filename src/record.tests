@@ -1,8 +1,8 @@
 import server/scenarios { CommandResult, run_command }
 import ./farm_file
 import ./fixtures {
-  GreensFarm, example_farm, kale_goal, past_crop, plan_of, radish_goal, recorded, small_farm,
-  small_farm_with, with_sown,
+  CropFigures, GreensFarm, example_farm, kale_figures, kale_goal, past_crop, plan_of,
+  radish_figures, radish_goal, recorded, small_farm, small_farm_with, with_sown,
 }
 import ./wording
 import ./main { with_tool }
@@ -84,6 +84,29 @@ test "on April 14 the example has six sowings to record" with scenarios {
         + `"where": [{"bed": "South 4", "from_foot": 1, "to_foot": 50}]}`
     )
     expect run_command("plan -", input: run.stdout).exit_code == 0
+  })
+}
+
+test "record gives what's left of a crop that's picked once, and not of a weekly one"
+    with scenarios {
+  with_tool(() => {
+    crops: List<CropFigures> = [
+      kale_figures,
+      CropFigures { ..radish_figures, degree_days: 200, portions_per_foot: 2 },
+    ]
+    farm = GreensFarm { feet: 40, goals: [kale_goal, radish_goal], crops }.source()
+    expect run_command("record - 2027-06-11", input: farm) == CommandResult {
+      stdout: farm.trim_suffix("\n}") + """
+        ,
+          "today": "2027-06-11",
+          "sown": [
+            {recorded("kale", ("05-14", "06-24"), (1, 10))},
+            {recorded("radish", ("05-14", "06-24"), (11, 30), portions: 20)}
+          ]
+        }
+
+        """,
+    }
   })
 }
 

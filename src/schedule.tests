@@ -1,6 +1,11 @@
 // When the scheduler sows, and that it leaves no room or ripe portion unused.
 
-import ./fixtures { boxed, outline, plan_of, small_farm, small_farm_with }
+import server/scenarios { CommandResult, run_command }
+import ./fixtures {
+  CropFigures, GreensFarm, boxed, edited, kale_figures, kale_goal, outline, plan_of, small_farm,
+  small_farm_with,
+}
+import ./main { with_tool }
 
 const both_goals = `{"crop": "kale"}, {"crop": "radish"}`
 
@@ -34,6 +39,62 @@ test "seedlings are started earlier when the trays are busy" {
   ]))
 
   expect outline(plan) == ["radish 69-101 on 1-7", "radish 83-115 on 8-14", "kale 58-115 on 15-31"]
+}
+
+test "seedlings are started before the field opens, and go out after it" with scenarios {
+  with_tool(() => {
+    source = GreensFarm {
+      feet: 10,
+      goals: [kale_goal],
+      crops: [CropFigures { ..kale_figures, seedling_days: 14 }],
+      trays: 1,
+      last_box: "2027-06-10",
+    }.source()
+
+    farm = edited(source, [(`"start"`, `"field_opens": "2027-05-20", "start"`)])
+    expect run_command("plan -", input: farm) == CommandResult {
+      stdout: """
+        BOXES for 10 shares
+
+        Jun 3   0 crops  THIN  (empty)
+        Jun 10  1 crop         kale
+
+        Thin weeks, with fewer than 1 crop: 1 of 2
+
+        Goals that fall short:
+        kale  Jun 3  no sowing date has it ready then
+
+        TASKS
+
+        Week of 2027-05-03
+          Fri May 7   start       kale #1 in 1 tray of 10, to go out on May 21
+
+        Week of 2027-05-17
+          Fri May 21  transplant  kale #1 to North feet 1-10
+
+        Week of 2027-05-31
+          Thu Jun 3   pack        10 boxes of 0 crops (THIN)
+
+        Week of 2027-06-07
+          Thu Jun 10  pick        kale #1, 10 portions from North feet 1-10
+          Thu Jun 10  pack        10 boxes of 1 crop
+          Thu Jun 10  clear       kale #1 from North feet 1-10
+
+        BEDS
+
+        Bed    Where      Sowing   In the bed        Harvest window
+        North  feet 1-10  kale #1  May 21 to Jun 10  Jun 10 to Jun 10
+
+        GREENHOUSE
+
+        Week of     Trays in use
+        2027-05-03        1 of 1
+        2027-05-10        1 of 1
+        2027-05-17        1 of 1
+
+        """,
+    }
+  })
 }
 
 test "a farm with no beds or no goals has an empty plan" {

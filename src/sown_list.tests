@@ -142,6 +142,24 @@ test "recorded sowings keep off each other's feet and their rest, however they'r
     == "no mistake"
 }
 
+test "sowing again on a failed sowing's feet is accepted only in place of its entry"
+    with scenarios {
+  with_tool(() => {
+    source = GreensFarm { feet: 10, goals: [kale_goal] }.source()
+    failed = recorded("kale", ("05-04", "05-12"), (1, 10))
+    again = recorded("kale", ("05-14", "06-24"), (1, 10))
+    problem = `it breaks its family's rest, with the "kale" planted 2027-05-04`
+    both = with_sown("2027-05-20", [failed, again], source)
+    expect run_command("boxes -", input: both) == CommandResult {
+      exit_code: 1,
+      stderr: "sowing: sown \"kale\", planted 2027-05-14: {problem}\n",
+    }
+
+    replaced = with_sown("2027-05-20", [again], source)
+    expect run_command("boxes -", input: replaced).stdout.ends_with("Every goal is met.\n")
+  })
+}
+
 test "only the trays that recorded sowings use from today on have to be there" {
   one_tray = [(`"trays": 4`, `"trays": 1`)]
   expect mistake([kale_entry("04-30", (1, 24)), kale_entry("05-04", (25, 40))], one_tray)

@@ -1,3 +1,7 @@
+import server/scenarios { CommandResult, run_command }
+import ./fixtures { GreensFarm, chard_goal, edited }
+import ./main { with_tool }
+
 type Foot = Int where 1 <= it <= 12
 
 fn strip(bed: Size, first: Int, last: Int) -> Strip { Strip { bed, feet: Span { first, last } } }
@@ -20,4 +24,31 @@ test "a sowing takes the tightest strip, and is split only if it has to be" {
   expect cut(free, 12) == [strip(0, 1, 10), strip(2, 1, 2)]
   expect cut(free, 18) == free
   expect cut(free, 19) is none
+}
+
+test "a sowing that no one bed holds is split among several" with scenarios {
+  with_tool(() => {
+    goals: List<Text> = [chard_goal, `{"crop": "kale", "portions": 2}`]
+    source = GreensFarm { feet: 12, goals, last_box: "2027-06-03" }.source()
+    more_beds =
+      `{"name": "South", "feet": 10}, {"name": "East", "feet": 7}, {"name": "West", "feet": 5}`
+    farm = edited(source, [("[]}", "[]}, {more_beds}")])
+    expect run_command("tasks -", input: farm) == CommandResult {
+      stdout: """
+        TASKS
+
+        Week of 2027-05-10
+          Fri May 14  sow         chard #1 in South feet 1-10
+          Fri May 14  sow         kale #1 in North feet 1-12 and East feet 1-7 and West foot 1
+
+        Week of 2027-05-31
+          Thu Jun 3   pick        chard #1, 10 portions from South feet 1-10
+          Thu Jun 3   pick        kale #1, 20 portions from North feet 1-12 and East feet 1-7 and West foot 1
+          Thu Jun 3   pack        10 boxes of 2 crops
+          Thu Jun 3   clear       chard #1 from South feet 1-10
+          Thu Jun 3   clear       kale #1 from North feet 1-12 and East feet 1-7 and West foot 1
+
+        """,
+    }
+  })
 }
