@@ -2,12 +2,11 @@
 """Audits and replans random farms whose past crops have planting dates, as the other audits do."""
 
 import json
-import random
 from datetime import timedelta
 
-import audit
-from audit import iso, run
-from audit_replans import audit_replans
+from auditing.farms import invented_farm, some_of, varied_example
+from auditing.model import all_box_days, iso
+from auditing.seeds import audit_farms, audit_replans
 
 
 def with_dates(source, rng):
@@ -21,20 +20,19 @@ def with_dates(source, rng):
             family = rng.choice(list(farm["rest_years"]))
             rest = rng.choice([0, 0, 0, farm["rest_years"][family]])
             shift = int(365.25 * rest) + rng.randint(-1, 2)
-            planted = rng.choice(audit.all_box_days(farm)) + timedelta(shift)
+            planted = rng.choice(all_box_days(farm)) + timedelta(shift)
             dates = {"planted": planted, "cleared": planted + timedelta(rng.choice([0, 14, 60, 270]))}
             first, last = sorted(rng.randint(1, bed["feet"]) for _ in range(2))
-            feet = audit.some_of(rng, from_foot=first, to_foot=last)
+            feet = some_of(rng, from_foot=first, to_foot=last)
             bed["history"].append({"crop": "cover", "family": family, **dates, **feet})
     return json.dumps(farm, default=str)
 
 
 def dated_farm(rng):
-    source = audit.varied_example(run("example"), rng) if rng.random() < 0.4 else audit.invented_farm(rng)
+    source = varied_example(rng) if rng.random() < 0.4 else invented_farm(rng)
     return with_dates(source, rng)
 
 
-if __name__ == "__main__":
-    seen = audit.audit_farms("dated", 120, dated_farm)
-    assert seen["ahead"] > 500, seen
-    audit_replans("dated", 80, dated_farm)
+seen = audit_farms("dated", 120, dated_farm)
+assert seen["ahead"] > 500, seen
+audit_replans("dated", 80, dated_farm)

@@ -6,13 +6,15 @@ import random
 from collections import Counter
 from datetime import timedelta
 
-import audit
-import audit_replans
+from auditing.checks import audit
+from auditing.farms import invented_farm, some_of, upset
+from auditing.model import NO_BEDS, RESTING, all_box_days
+from auditing.replans import record
 
 
 def resting_farm(rng):
     """An invented farm, with a few goals and short beds, and past crops of those goals' families."""
-    farm = json.loads(audit.invented_farm(rng))
+    farm = json.loads(invented_farm(rng))
     families = {crop["name"]: crop["family"] for crop in farm["crops"]}
     farm.update(goals=farm["goals"][:3], beds=farm["beds"][:2], trays=100)
     farm["rest_years"] = dict.fromkeys(farm["rest_years"], 1)
@@ -22,10 +24,10 @@ def resting_farm(rng):
     for bed in farm["beds"]:
         bed.update(feet=rng.randint(1, 2 * farm["shares"]), history=[])
         for _ in range(rng.randint(1, 2)):
-            day = rng.choice(audit.all_box_days(farm)) + timedelta(rng.choice([-380, 366]) + rng.randint(-7, 7))
+            day = rng.choice(all_box_days(farm)) + timedelta(rng.choice([-380, 366]) + rng.randint(-7, 7))
             first, last = sorted(rng.randint(1, bed["feet"]) for _ in range(2))
             past = {"crop": "cover", "family": families[rng.choice(farm["goals"])["crop"]]}
-            feet = audit.some_of(rng, from_foot=first, to_foot=last)
+            feet = some_of(rng, from_foot=first, to_foot=last)
             bed["history"].append({**past, "planted": day, "cleared": day, **feet})
     return json.dumps(farm, default=str)
 
@@ -35,10 +37,10 @@ for seed in range(200):
     try:
         rng = random.Random(seed)
         source = resting_farm(rng)
-        seen += audit.audit(source) + audit.audit(audit_replans.upset(audit_replans.record(source, rng), rng))
+        seen += audit(source) + audit(upset(record(source, rng), rng))
     except Exception:
         print(f"the resting farm from seed {seed} failed")
         raise
 
 print(dict(seen))
-assert all(seen[case] > 100 for case in ("varied", audit.RESTING, audit.NO_BEDS)), seen
+assert all(seen[case] > 100 for case in ("varied", RESTING, NO_BEDS)), seen

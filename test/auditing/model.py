@@ -1,0 +1,286 @@
+"""A slow, plain model of a farm: its days, its weather, what holds each foot, and what it has room for."""
+
+from bisect import bisect_left
+from collections import Counter, defaultdict
+from dataclasses import dataclass, field
+from datetime import date, timedelta
+from fractions import Fraction
+from functools import cache
+from itertools import combinations
+from math import ceil, floor
+
+iso = date.fromisoformat
+
+NO_DATE = "no sowing date has it ready then"
+TOO_LATE = "too late to sow it"
+NO_TRAYS = "too few greenhouse trays"
+RESTING = "the free bed space is resting from its family"
+NO_BEDS = "too little bed space"
+
+
+@dataclass
+class Sowing:
+    """What the task list says to do with one sowing."""
+
+    crop: dict
+    started: date
+    trays: int
+    planted: date
+    feet: list
+    cleared: date = None
+    picks: Counter = field(default_factory=Counter)
+    entry: dict = None  # its entry in the farm file, if it's recorded
+    lived_to: date = date.min  # the last day that it's known to have lived through
+
+    def ripe_days(self, window):
+        return window(self.crop["name"], self.planted, self.lived_to)
+
+    def spare(self, day):
+        """What its feet could give on this day, beyond what the tasks pick."""
+        harvest = self.crop["harvest"]
+        taken = sum(self.picks.values()) if harvest["picked"] == "once" else self.picks[day]
+        return (self.entry or {}).get("portions", len(self.feet) * harvest["portions_per_foot"]) - taken
+
+
+def portions_left(sown):
+    whole = floor(len(sown.feet) * sown.crop["harvest"]["portions_per_foot"])
+    return (sown.entry or {}).get("portions", whole)
+
+
+def days(first, last):
+    return [first + timedelta(n) for n in range((last - first).days + 1)]
+
+
+def field_opens(farm):
+    return iso(farm["season"].get("field_opens", farm["season"]["start"]))
+
+
+def today_of(farm):
+    return iso(farm.get("today", farm["season"]["start"]))
+
+
+def all_box_days(farm):
+    return days(iso(farm["season"]["first_box"]), iso(farm["season"]["last_box"]))[::7]
+
+
+def box_days(farm):
+    return [day for day in all_box_days(farm) if day >= today_of(farm)]
+
+
+def wanted_portions(farm):
+    """What each share should get, by crop in order of priority, and then by day."""
+    wanted = defaultdict(Counter)
+    for goal in farm["goals"]:
+        first, last = iso(goal.get("from", "0001-01-01")), iso(goal.get("to", "9999-12-31"))
+        covered = [day for day in all_box_days(farm) if first <= day <= last]
+        for day in covered[:: goal.get("every_weeks", 1)]:
+            wanted[goal["crop"]][day] = max(wanted[goal["crop"]][day], goal.get("portions", 1))
+    return wanted
+
+
+def weather_of(farm):
+    listed = sorted(
+        (iso(f"2000-{day}").toordinal() + shift, both["low"], both["high"])
+        for day, both in farm["temperatures"].items()
+        for shift in (-366, 0, 366)
+    )
+
+    @cache
+    def weather(day):
+        at = day.replace(year=2000).toordinal()
+        before, after = next((a, b) for a, b in zip(listed, listed[1:]) if a[0] <= at < b[0])
+        part = Fraction(at - before[0], after[0] - before[0])
+        return [Fraction((a + (b - a) * part) * 10 // 1, 10) for a, b in zip(before[1:], after[1:])]
+
+    return weather
+
+
+def is_harsh(growth, low, high):
+    return low < growth.get("coldest", low) or high > growth.get("hottest", high)
+
+
+def warmth_of(growth, low, high):
+    """A day's warmth in hundredths of a degree day."""
+    ceiling = growth.get("ceiling", high)
+    return int(100 * max(Fraction(min(low, ceiling) + min(high, ceiling), 2) - growth["base"], 0))
+
+
+def windows_of(farm):
+    weather = weather_of(farm)
+    growths = {crop["name"]: crop["growth"] for crop in farm["crops"]}
+    season = days(iso(farm["season"]["start"]), iso(farm["season"]["last_box"]))
+
+    @cache
+    def daily_warmth(name):
+        growth = growths[name]
+        return [(day, warmth_of(growth, *weather(day)), is_harsh(growth, *weather(day))) for day in season]
+
+    @cache
+    def window(name, planted, lived_to=date.min):
+        """The days on which the crop can be picked."""
+        needed, ripe = growths[name]["degree_days"] * 100, []
+        for day, warmth, harsh in daily_warmth(name)[season.index(planted) :]:
+            if (harsh and day > lived_to) or len(ripe) == growths[name]["harvest_days"]:
+                break
+            if needed <= 0:
+                ripe.append(day)
+            needed -= warmth
+        return ripe
+
+    return window
+
+
+def past_stays(farm):
+    """For every foot of the farm, its past crops as (family, planted, cleared)."""
+    families, stays = {crop["name"]: crop["family"] for crop in farm["crops"]}, {}
+    for bed in farm["beds"]:
+        stays.update({(bed["name"], foot): [] for foot in range(1, bed["feet"] + 1)})
+        for past in bed.get("history", []):
+            family = past.get("family") or families[past["crop"]]
+            stay = (family, iso(past.get("planted", "0001-01-01")), iso(past["cleared"]))
+            for foot in range(past.get("from_foot", 1), past.get("to_foot", bed["feet"]) + 1):
+                stays[bed["name"], foot].append(stay)
+    return stays
+
+
+def recorded_sowings(farm):
+    """The file's recorded sowings by label, in the order of its list."""
+    crops = {crop["name"]: crop for crop in farm["crops"]}
+    lengths = {bed["name"]: bed["feet"] for bed in farm["beds"]}
+    entries, sowings = farm.get("sown", []), {}
+    for at, entry in enumerate(entries):
+        crop, planted = crops[entry["crop"]], iso(entry["planted"])
+        feet = [
+            (place["bed"], foot)
+            for place in entry["where"]
+            for foot in range(place.get("from_foot", 1), place.get("to_foot", lengths[place["bed"]]) + 1)
+        ]
+        started, trays = planted, 0
+        if seedlings := crop.get("seedlings"):
+            started -= timedelta(seedlings["days"])
+            trays = ceil(Fraction(len(feet) * seedlings["cells_per_foot"], seedlings["cells_per_tray"]))
+        number = sum(
+            other["crop"] == entry["crop"] and (other["planted"], n) <= (entry["planted"], at)
+            for n, other in enumerate(entries)
+        )
+        sown = Sowing(crop, started, trays, planted, feet, iso(entry["cleared"]), entry=entry)
+        sown.lived_to = min(sown.cleared, today_of(farm) - timedelta(1))
+        sowings[f"{crop['name']} #{number}"] = sown
+    return sowings
+
+
+def trays_by_day(farm, sowings):
+    in_use = Counter()
+    for sown in sowings.values():
+        in_use.update({day: sown.trays for day in days(max(sown.started, today_of(farm)), sown.planted)})
+    return in_use
+
+
+def is_sound(farm):
+    """The recorded sowings keep every rule that the farm file has for them."""
+    history = past_stays(farm)
+    sowings = recorded_sowings(farm)
+
+    def is_apart(sown, family, planted, cleared):
+        rest = farm["rest_years"][family] if family == sown.crop["family"] else 0
+        return max(sown.planted - cleared, planted - sown.cleared).days - 1 >= 365.25 * rest
+
+    return (
+        all(
+            iso(farm["season"]["start"]) <= sown.started < today_of(farm)
+            and field_opens(farm) <= sown.planted <= sown.cleared <= iso(farm["season"]["last_box"])
+            and all(place["from_foot"] <= place["to_foot"] for place in sown.entry["where"])
+            and len(set(sown.feet)) == len(sown.feet)
+            and all(foot in history for foot in sown.feet)
+            and all(is_apart(sown, *past) for foot in sown.feet for past in history[foot])
+            and portions_left(sown) <= len(sown.feet) * sown.crop["harvest"]["portions_per_foot"]
+            for sown in sowings.values()
+        )
+        and all(
+            set(a.feet).isdisjoint(b.feet) or is_apart(a, b.crop["family"], b.planted, b.cleared)
+            for a, b in combinations(sowings.values(), 2)
+        )
+        and all(trays <= farm["trays"] for trays in trays_by_day(farm, sowings).values())
+    )
+
+
+def feet_by_stays(farm, sowings):
+    """Counts the feet that hold each series of stays, as (the sowing's crop or None, family, planted, cleared)."""
+    stays = {foot: [(None, *stay) for stay in past] for foot, past in past_stays(farm).items()}
+    for sown in sowings.values():
+        for foot in sown.feet:
+            stays[foot].append((sown.crop["name"], sown.crop["family"], sown.planted, sown.cleared))
+    return Counter(map(tuple, stays.values()))
+
+
+def is_free(stays, first, last, rests):
+    """A foot is empty on these days, and for each family's years in `rests` around them."""
+    return all(
+        max(first - cleared, planted - last).days - 1 >= 365.25 * rests.get(family, 0)
+        for _, family, planted, cleared in stays
+    )
+
+
+def free_feet(ground, first, last, rests):
+    return sum(feet for stays, feet in ground.items() if is_free(stays, first, last, rests))
+
+
+def resting_under(name, ground, first, last, rests):
+    """The feet that only this crop's sowings hold on these days, and that a past crop's rest keeps from it."""
+    return sum(
+        feet
+        for stays, feet in ground.items()
+        if not is_free(stays, first, last, {})
+        and is_free([stay for stay in stays if stay[0] != name], first, last, {})
+        and not is_free([stay for stay in stays if stay[0] is None], first, last, rests)
+    )
+
+
+def cause_of(farm, window, ground, trays, crop, box):
+    """Tries every day for a sowing that gives each share one more portion, and says why none fits."""
+    seedlings = crop.get("seedlings")
+    raising = timedelta(seedlings["days"] if seedlings else 0)
+    earliest = max(iso(farm["season"]["start"]) + raising, field_opens(farm))
+    ready = [day for day in days(earliest, box) if box in window(crop["name"], day)]
+    if not ready:
+        return NO_DATE
+
+    ready = [day for day in ready if day - raising >= today_of(farm)]
+    if not ready:
+        return TOO_LATE
+
+    feet = ceil(Fraction(farm["shares"], crop["harvest"]["portions_per_foot"]))
+    rest = {crop["family"]: farm["rest_years"][crop["family"]]}
+
+    # Feet that are free from one day until the box are free from any later day too.
+    roomy = ready[bisect_left(ready, feet, key=lambda day: free_feet(ground, day, box, rest)) :]
+    if not roomy:
+        # A rest keeps feet from the box only if it does so even for the latest planting.
+        unrested = free_feet(ground, ready[-1], box, {}) + resting_under(crop["name"], ground, ready[-1], box, rest)
+        return RESTING if unrested >= feet else NO_BEDS
+
+    for day in roomy:
+        assert seedlings, f"{crop['name']} could be sown on {day}"
+        free = farm["trays"] - max(trays[held] for held in days(day - raising, day))
+        assert free * seedlings["cells_per_tray"] < feet * seedlings["cells_per_foot"]
+    return NO_TRAYS
+
+
+def could_stay(farm, sowings, sown, day):
+    """It isn't finished, and no later crop needs its feet or their rest if it stays until this day."""
+    feet, history = set(sown.feet), past_stays(farm)
+    others = {(family, planted) for foot in feet for family, planted, _ in history[foot]}
+    others |= {(one.crop["family"], one.planted) for one in sowings.values() if not feet.isdisjoint(one.feet)}
+    return sown.cleared >= today_of(farm) and all(
+        (planted - day).days - 1 >= 365.25 * rest
+        for family, planted in others
+        if planted > sown.planted
+        for rest in [farm["rest_years"][family] if family == sown.crop["family"] else 0]
+    )
+
+
+def left_unpicked(window, sowings, name, box):
+    """The most whole portions that stand ripe in one recorded sowing of the crop, and that no task picks."""
+    in_bed = [sown for sown in sowings.values() if sown.entry and sown.planted <= box <= sown.cleared]
+    ripe = [sown for sown in in_bed if sown.crop["name"] == name and box in sown.ripe_days(window)]
+    return max((floor(sown.spare(box)) for sown in ripe), default=0)
