@@ -2,14 +2,13 @@
 """Audits and replans crowded farms on which a past crop's rest ends, or has to begin, among the boxes."""
 
 import json
-import random
-from collections import Counter
 from datetime import timedelta
 
 from auditing.checks import audit
 from auditing.farms import invented_farm, some_of, upset
 from auditing.model import NO_BEDS, RESTING, all_box_days
 from auditing.replans import record
+from auditing.seeds import check_seeds
 
 
 def resting_farm(rng):
@@ -32,15 +31,9 @@ def resting_farm(rng):
     return json.dumps(farm, default=str)
 
 
-seen = Counter()
-for seed in range(200):
-    try:
-        rng = random.Random(seed)
-        source = resting_farm(rng)
-        seen += audit(source) + audit(upset(record(source, rng), rng))
-    except Exception:
-        print(f"the resting farm from seed {seed} failed")
-        raise
+def audit_and_replan(source, rng):
+    return audit(source) + audit(upset(record(source, rng), rng))
 
-print(dict(seen))
+
+seen = check_seeds("resting", 200, resting_farm, audit_and_replan)
 assert all(seen[case] > 100 for case in ("varied", RESTING, NO_BEDS)), seen

@@ -259,7 +259,7 @@ def audit(source):
 
 
 def audit_ranks(source):
-    """Adds the farm's goals one at a time, and returns how many it could check for taking a portion."""
+    """Adds the farm's goals one at a time, and counts those that it could check for taking a portion."""
     farm = json.loads(source)
 
     # A foot of cress comes first and keeps every box from being thin, so the goals go in order.
@@ -276,10 +276,10 @@ def audit_ranks(source):
 
     before = boxes()
     if len(before) < len(box_days(farm)):
-        return 0  # The first box is due before anything can be planted.
+        return Counter()  # The first box is due before anything can be planted.
     for goal in goals:
         farm["goals"].append(goal)
         after = boxes()
         assert not before - after, f"{goal} took {dict(before - after)}"
         before = after
-    return len(goals)
+    return Counter(ranked=len(goals))
