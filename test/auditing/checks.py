@@ -23,16 +23,17 @@ def counted(number, one, many):
     return f"{number:,} {one if number == 1 else many}"
 
 
-def check_rest(farm, earlier, cleared, later, planted):
-    """One family follows another on a foot, and if they're the same, after its rest's anniversary."""
-    rest = farm["rest_years"][earlier] if earlier == later else 0
-    assert planted.timetuple()[:3] > (cleared.year + rest, cleared.month, cleared.day)
+def check_rest(farm, earlier, later):
+    """One stay follows another on a foot, and if they're of one family, after its rest's anniversary."""
+    rest = farm["rest_years"][earlier.family] if earlier.family == later.family else 0
+    cleared = earlier.cleared
+    assert later.planted.timetuple()[:3] > (cleared.year + rest, cleared.month, cleared.day)
 
 
 def follow_tasks(farm, window, report):
     """Returns the sowings by label, and the portions that are picked by day and crop."""
     crops = {crop["name"]: crop for crop in farm["crops"]}
-    clearings = {foot: [] for foot in model.past_stays(farm)}
+    ended_stays = {foot: [] for foot in model.past_stays(farm)}
     occupant, trays, started, sowings = {}, {}, {}, model.recorded_sowings(farm)
     picked = defaultdict(Counter)
     today = today_of(farm)
@@ -43,7 +44,7 @@ def follow_tasks(farm, window, report):
             occupant.update(dict.fromkeys(sown.feet, label))
         else:
             for foot in sown.feet:
-                clearings[foot].append((sown.crop["family"], sown.cleared))
+                ended_stays[foot].append(sown.stay())
 
     for day, job, details in tasks_in(report):
         assert day >= today
@@ -74,8 +75,8 @@ def follow_tasks(farm, window, report):
             for foot in feet:
                 assert foot not in occupant
                 occupant[foot] = label
-                for family, cleared in clearings[foot]:
-                    check_rest(farm, family, cleared, crop["family"], day)
+                for earlier in ended_stays[foot]:
+                    check_rest(farm, earlier, sowings[label].stay())
         elif job == "pick":
             assert all(occupant[foot] == label for foot in feet)
             assert day in sowings[label].ripe_days(window)
@@ -90,7 +91,7 @@ def follow_tasks(farm, window, report):
             sown.cleared = day
             for foot in feet:
                 assert occupant.pop(foot) == label
-                clearings[foot].append((crop["family"], day))
+                ended_stays[foot].append(sown.stay())
 
     assert not occupant and not trays
     return sowings, picked
@@ -109,12 +110,12 @@ def check_history(farm, sowings):
     """Each sowing keeps off the past crops' days and rests. Returns how many go ahead of one."""
     history, ahead = model.past_stays(farm), set()
     for label, sown in sowings.items():
-        for family, planted, cleared in {stay for foot in sown.feet for stay in history[foot]}:
-            if sown.planted < planted:
-                check_rest(farm, sown.crop["family"], sown.cleared, family, planted)
+        for past in {stay for foot in sown.feet for stay in history[foot]}:
+            if sown.planted < past.planted:
+                check_rest(farm, sown.stay(), past)
                 ahead.add(label)
             else:
-                check_rest(farm, family, cleared, sown.crop["family"], sown.planted)
+                check_rest(farm, past, sown.stay())
     return Counter(ahead=len(ahead))
 
 

@@ -8,6 +8,7 @@ from fractions import Fraction
 from functools import cache
 from itertools import combinations
 from math import ceil, floor
+from typing import NamedTuple
 
 iso = date.fromisoformat
 
@@ -16,6 +17,16 @@ TOO_LATE = "too late to sow it"
 NO_TRAYS = "too few greenhouse trays"
 RESTING = "the free bed space is resting from its family"
 NO_BEDS = "too little bed space"
+
+
+class Stay(NamedTuple):
+    """The days on which a sowing or a past crop holds a foot, with both ends included."""
+
+    crop: str
+    family: str
+    planted: date  # it's date.min for a past crop that has no planting date
+    cleared: date
+    is_past_crop: bool
 
 
 @dataclass
@@ -31,6 +42,9 @@ class Sowing:
     picks: Counter = field(default_factory=Counter)
     entry: dict = None  # its entry in the farm file, if it's recorded
     lived_to: date = date.min  # the last day that it's known to have lived through
+
+    def stay(self):
+        return Stay(self.crop["name"], self.crop["family"], self.planted, self.cleared, is_past_crop=False)
 
     def ripe_days(self, window):
         return window(self.crop["name"], self.planted, self.lived_to)
@@ -131,13 +145,14 @@ def windows_of(farm):
 
 
 def past_stays(farm):
-    """For every foot of the farm, its past crops as (family, planted, cleared)."""
+    """For every foot of the farm, its past crops' stays."""
     families, stays = {crop["name"]: crop["family"] for crop in farm["crops"]}, {}
     for bed in farm["beds"]:
         stays.update({(bed["name"], foot): [] for foot in range(1, bed["feet"] + 1)})
         for past in bed.get("history", []):
             family = past.get("family") or families[past["crop"]]
-            stay = (family, iso(past.get("planted", "0001-01-01")), iso(past["cleared"]))
+            planted = iso(past["planted"]) if "planted" in past else date.min
+            stay = Stay(past["crop"], family, planted, iso(past["cleared"]), is_past_crop=True)
             for foot in range(past.get("from_foot", 1), past.get("to_foot", bed["feet"]) + 1):
                 stays[bed["name"], foot].append(stay)
     return stays
@@ -181,9 +196,9 @@ def is_sound(farm):
     history = past_stays(farm)
     sowings = recorded_sowings(farm)
 
-    def is_apart(sown, family, planted, cleared):
-        rest = farm["rest_years"][family] if family == sown.crop["family"] else 0
-        return max(sown.planted - cleared, planted - sown.cleared).days - 1 >= 365.25 * rest
+    def is_apart(sown, stay):
+        rest = farm["rest_years"][stay.family] if stay.family == sown.crop["family"] else 0
+        return max(sown.planted - stay.cleared, stay.planted - sown.cleared).days - 1 >= 365.25 * rest
 
     return (
         all(
@@ -192,32 +207,31 @@ def is_sound(farm):
             and all(place["from_foot"] <= place["to_foot"] for place in sown.entry["where"])
             and len(set(sown.feet)) == len(sown.feet)
             and all(foot in history for foot in sown.feet)
-            and all(is_apart(sown, *past) for foot in sown.feet for past in history[foot])
+            and all(is_apart(sown, past) for foot in sown.feet for past in history[foot])
             and portions_left(sown) <= len(sown.feet) * sown.crop["harvest"]["portions_per_foot"]
             for sown in sowings.values()
         )
         and all(
-            set(a.feet).isdisjoint(b.feet) or is_apart(a, b.crop["family"], b.planted, b.cleared)
-            for a, b in combinations(sowings.values(), 2)
+            set(a.feet).isdisjoint(b.feet) or is_apart(a, b.stay()) for a, b in combinations(sowings.values(), 2)
         )
         and all(trays <= farm["trays"] for trays in trays_by_day(farm, sowings).values())
     )
 
 
 def feet_by_stays(farm, sowings):
-    """Counts the feet that hold each series of stays, as (the sowing's crop or None, family, planted, cleared)."""
-    stays = {foot: [(None, *stay) for stay in past] for foot, past in past_stays(farm).items()}
+    """Counts the feet that hold each series of stays."""
+    stays = past_stays(farm)
     for sown in sowings.values():
         for foot in sown.feet:
-            stays[foot].append((sown.crop["name"], sown.crop["family"], sown.planted, sown.cleared))
+            stays[foot].append(sown.stay())
     return Counter(map(tuple, stays.values()))
 
 
 def is_free(stays, first, last, rests):
     """A foot is empty on these days, and for each family's years in `rests` around them."""
     return all(
-        max(first - cleared, planted - last).days - 1 >= 365.25 * rests.get(family, 0)
-        for _, family, planted, cleared in stays
+        max(first - stay.cleared, stay.planted - last).days - 1 >= 365.25 * rests.get(stay.family, 0)
+        for stay in stays
     )
 
 
@@ -231,8 +245,8 @@ def resting_under(name, ground, first, last, rests):
         feet
         for stays, feet in ground.items()
         if not is_free(stays, first, last, {})
-        and is_free([stay for stay in stays if stay[0] != name], first, last, {})
-        and not is_free([stay for stay in stays if stay[0] is None], first, last, rests)
+        and is_free([stay for stay in stays if stay.is_past_crop or stay.crop != name], first, last, {})
+        and not is_free([stay for stay in stays if stay.is_past_crop], first, last, rests)
     )
 
 
@@ -269,13 +283,13 @@ def cause_of(farm, window, ground, trays, crop, box):
 def could_stay(farm, sowings, sown, day):
     """It isn't finished, and no later crop needs its feet or their rest if it stays until this day."""
     feet, history = set(sown.feet), past_stays(farm)
-    others = {(family, planted) for foot in feet for family, planted, _ in history[foot]}
-    others |= {(one.crop["family"], one.planted) for one in sowings.values() if not feet.isdisjoint(one.feet)}
+    others = {past for foot in feet for past in history[foot]}
+    others |= {one.stay() for one in sowings.values() if not feet.isdisjoint(one.feet)}
     return sown.cleared >= today_of(farm) and all(
-        (planted - day).days - 1 >= 365.25 * rest
-        for family, planted in others
-        if planted > sown.planted
-        for rest in [farm["rest_years"][family] if family == sown.crop["family"] else 0]
+        (other.planted - day).days - 1 >= 365.25 * rest
+        for other in others
+        if other.planted > sown.planted
+        for rest in [farm["rest_years"][other.family] if other.family == sown.crop["family"] else 0]
     )
 
 
