@@ -1,75 +1,123 @@
 #!/usr/bin/env python3
-"""Times a very large farm, of 140 crops and 600 beds, with room to spare and then without."""
+"""Times very large farms, and tries those at the file's limits. Each case makes a farm of its own."""
 
 import json
-import os
-import subprocess
 import time
+from contextlib import contextmanager
 
-program = os.environ["PROGRAM"]
-farm = json.loads(subprocess.check_output([program, "example"]))
-farm["crops"] = [{**crop, "name": f"{crop['name']} {n}"} for crop in farm["crops"] for n in range(10)]
-farm["goals"] = [{"crop": crop["name"]} for crop in farm["crops"]]
-farm["beds"] = [
-    {
-        "name": f"Bed {n}",
-        "feet": 300,
-        "history": [
-            {"crop": farm["crops"][n * year % 140]["name"], "cleared": f"{year}-09-01"}
-            for year in range(2023, 2027)
-        ],
-    }
-    for n in range(600)
-]
+from auditing import program
 
-for shares, variety, thin_weeks in [(100, 8, 0), (2000, 140, 22)]:
-    farm.update(shares=shares, variety=variety, trays=1500)
+
+def run(*args, source):
+    return program.run(*args, source=source, timeout=None)
+
+
+@contextmanager
+def timed(name):
     start = time.monotonic()
-    report = subprocess.check_output([program, "plan", "-"], input=json.dumps(farm), text=True)
+    yield
+    print(f"{name} took {time.monotonic() - start:.1f} s")
+
+
+def large_farm(shares, variety, trays):
+    """It has 140 crops with a goal for each, and 600 beds with four years of history."""
+    farm = json.loads(program.example())
+    crops = [{**crop, "name": f"{crop['name']} {n}"} for crop in farm["crops"] for n in range(10)]
+    beds = [
+        {
+            "name": f"Bed {n}",
+            "feet": 300,
+            "history": [
+                {"crop": crops[n * year % 140]["name"], "cleared": f"{year}-09-01"} for year in range(2023, 2027)
+            ],
+        }
+        for n in range(600)
+    ]
+    farm.update(shares=shares, variety=variety, trays=trays, crops=crops, beds=beds)
+    farm["goals"] = [{"crop": crop["name"]} for crop in crops]
+    return farm
+
+
+def farm_with_extras(shares, variety):
+    """The large farm, with a second goal for each crop at the end of the list."""
+    farm = large_farm(shares, variety, trays=5000)
+    farm["goals"] += [{**goal, "portions": 2} for goal in farm["goals"]]
+    return farm
+
+
+def farm_of_longest_beds(count):
+    """It has one share and one goal, and each bed is as long and as fruitful as it can be."""
+    farm = large_farm(shares=1, variety=1, trays=5000)
+    farm["crops"][0]["harvest"]["portions_per_foot"] = 10_000
+    farm["goals"] = [{"crop": farm["crops"][0]["name"], "to": "2027-06-03"}]
+    farm["beds"] = [{"name": f"{n}", "feet": 1_000_000} for n in range(count)]
+    return farm
+
+
+def replan_in_july(farm):
+    """The file that's recorded at the height of the season, and the plan from there."""
+    recorded = run("record", "-", "2027-07-20", source=json.dumps(farm))
+    return json.loads(recorded), run("plan", "-", source=recorded)
+
+
+def time_plan(shares, variety, thin_weeks):
+    farm = large_farm(shares, variety, trays=1500)
+    with timed(f"{shares} shares"):
+        report = run("plan", "-", source=json.dumps(farm))
     assert f"crops: {thin_weeks} of 22\n" in report
-    print(f"{shares} shares took {time.monotonic() - start:.1f} s")
 
-# Each crop has a second goal at the end of the list, and each goal takes its own turn.
-extras = [{**goal, "portions": 2} for goal in farm["goals"]]
-farm.update(shares=400, variety=100, trays=5000, goals=farm["goals"] + extras)
-start = time.monotonic()
-report = subprocess.check_output([program, "plan", "-"], input=json.dumps(farm), text=True)
-assert " x2" in report and "too little bed space" in report
-print(f"{len(farm['goals'])} goals took {time.monotonic() - start:.1f} s")
 
-# With room to spare again, it's recorded at the height of its season, and planned from there.
-farm.update(shares=100, variety=8)
-start = time.monotonic()
-recorded = subprocess.check_output([program, "record", "-", "2027-07-20"], input=json.dumps(farm), text=True)
-report = subprocess.check_output([program, "plan", "-"], input=recorded, text=True)
-sown = json.loads(recorded)["sown"]
-assert len(sown) > 500 and "crops: 0 of 15\n" in report
-print(f"recording {len(sown)} sowings and replanning took {time.monotonic() - start:.1f} s")
+def time_second_goals():
+    """Each goal takes its own turn."""
+    farm = farm_with_extras(shares=400, variety=100)
+    with timed(f"{len(farm['goals'])} goals"):
+        report = run("plan", "-", source=json.dumps(farm))
+    assert " x2" in report and "too little bed space" in report
 
-# Half of each bed is saved for garlic, from a day between July and October.
-for n, bed in enumerate(farm["beds"]):
-    dates = {"planted": f"2027-{7 + n % 4:02}-15", "cleared": "2028-07-15"}
-    bed["history"].append({"crop": "garlic", "family": "allium", **dates, "to_foot": 150})
-start = time.monotonic()
-recorded = subprocess.check_output([program, "record", "-", "2027-07-20"], input=json.dumps(farm), text=True)
-report = subprocess.check_output([program, "plan", "-"], input=recorded, text=True)
-assert "crops: 0 of 15\n" in report and "garlic" not in report
-print(f"the same around {len(farm['beds'])} dated past crops took {time.monotonic() - start:.1f} s")
 
-# The most beds that a file may have, each as long and as fruitful as it can be, and then one more.
-farm["crops"][0]["harvest"]["portions_per_foot"] = 10_000
-farm.update(shares=1, variety=1, goals=[{"crop": farm["crops"][0]["name"], "to": "2027-06-03"}])
-for beds, code, error in [(1_000_000, 0, ""), (1_000_001, 1, "sowing: beds: there can be at most 1000000\n")]:
-    farm["beds"] = [{"name": f"{n}", "feet": 1_000_000} for n in range(beds)]
-    done = subprocess.run([program, "boxes", "-"], input=json.dumps(farm), capture_output=True, text=True)
-    assert (done.returncode, done.stderr) == (code, error)
-    assert done.stdout.endswith("Every goal is met.\n") == (code == 0)
+def time_replanning():
+    farm = farm_with_extras(shares=100, variety=8)
+    with timed("recording and replanning"):
+        recorded, report = replan_in_july(farm)
+    assert len(recorded["sown"]) > 500 and "crops: 0 of 15\n" in report
 
-# A recorded sowing on a thousand of those beds has far more portions than any other number allows.
-farm["beds"].pop()
-where = [{"bed": f"{n}"} for n in range(999_000, 1_000_000)]
-entry = {"crop": farm["crops"][0]["name"], "planted": "2027-04-19", "cleared": "2027-06-03", "where": where}
-farm.update(today="2027-06-03", sown=[entry])
-recorded = subprocess.check_output([program, "record", "-", "2027-06-04"], input=json.dumps(farm), text=True)
-assert json.loads(recorded)["sown"][0]["portions"] == 1000 * 1_000_000 * 10_000 - 1
-assert "0 crops" in subprocess.check_output([program, "boxes", "-"], input=recorded, text=True)
+
+def time_replanning_around_garlic():
+    """Half of each bed is saved for garlic, from a day between July and October."""
+    farm = farm_with_extras(shares=100, variety=8)
+    for n, bed in enumerate(farm["beds"]):
+        dates = {"planted": f"2027-{7 + n % 4:02}-15", "cleared": "2028-07-15"}
+        bed["history"].append({"crop": "garlic", "family": "allium", **dates, "to_foot": 150})
+    with timed(f"recording and replanning around {len(farm['beds'])} dated past crops"):
+        _, report = replan_in_july(farm)
+    assert "crops: 0 of 15\n" in report and "garlic" not in report
+
+
+def check_most_beds():
+    assert run("boxes", "-", source=json.dumps(farm_of_longest_beds(1_000_000))).endswith("Every goal is met.\n")
+
+
+def check_one_bed_too_many():
+    done = program.attempt("boxes", "-", source=json.dumps(farm_of_longest_beds(1_000_001)), timeout=None)
+    assert (done.returncode, done.stdout, done.stderr) == (1, "", "sowing: beds: there can be at most 1000000\n")
+
+
+def check_huge_recorded_sowing():
+    """One on a thousand of the longest beds has far more portions than any other number allows."""
+    farm = farm_of_longest_beds(1_000_000)
+    where = [{"bed": f"{n}"} for n in range(999_000, 1_000_000)]
+    entry = {"crop": farm["crops"][0]["name"], "planted": "2027-04-19", "cleared": "2027-06-03", "where": where}
+    farm.update(today="2027-06-03", sown=[entry])
+    recorded = run("record", "-", "2027-06-04", source=json.dumps(farm))
+    assert json.loads(recorded)["sown"][0]["portions"] == 1000 * 1_000_000 * 10_000 - 1
+    assert "0 crops" in run("boxes", "-", source=recorded)
+
+
+time_plan(shares=100, variety=8, thin_weeks=0)
+time_plan(shares=2000, variety=140, thin_weeks=22)
+time_second_goals()
+time_replanning()
+time_replanning_around_garlic()
+check_most_beds()
+check_one_bed_too_many()
+check_huge_recorded_sowing()
