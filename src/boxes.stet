@@ -9,7 +9,7 @@ import ./rules
 // Portions are for each share, since every share gets the same box.
 pub data Item { crop: read Crop, wanted: Size, portions: Size }
 
-// It has an item for each of the farm's goals, in their order, even if that has no portions.
+// It has an item for each of the farm's merged goals, in their order, even if that has no portions.
 pub data ShareBox { items: List<Item>, is_thin: Bool }
 
 pub fn ShareBox.variety(self) -> Size { @items.count(item => item.portions > 0) }
@@ -31,9 +31,9 @@ pub fn promised(plan: Plan, crop: Crop, week: Size) -> Size {
 
 // It lists each goal's crop with just what the sowings put in, and that's never more than the goal.
 pub spec fn ShareBox.follows_goals(self, plan: Plan, week: Int) -> Bool {
-  @items.size == plan.farm.goals.size and every at, item in @items {
-    item.crop == plan.farm.goals[at].crop
-      and plan.farm.goals[at].portions.get(week) == item.wanted
+  @items.size == plan.farm.merged_goals.size and every at, item in @items {
+    item.crop == plan.farm.merged_goals[at].crop
+      and plan.farm.merged_goals[at].portions.get(week) == item.wanted
       and item.portions == rules.portions_in_box(plan.sowings, item.crop.name, week)
       and item.portions <= item.wanted
   }
@@ -75,14 +75,14 @@ pub fn box_for(plan: Plan, week: Size) -> ShareBox {
   claim result.is_marked_truly(plan.farm.variety)
 
   spec day = plan.farm.season.first_box + 7 * week
-  prove every goal in plan.farm.goals {
+  prove every goal in plan.farm.merged_goals {
     rules.portions_in_box(plan.sowings, goal.crop.name, week) * plan.farm.shares
       <= rules.ready_harvest(plan.sowings, goal.crop, day, day)
   } by {
     harvest_covers_week(plan, goal, week)
   }
 
-  items = plan.farm.goals.map(goal => Item {
+  items = plan.farm.merged_goals.map(goal => Item {
     crop: goal.crop,
     wanted: goal.portions[week],
     portions: promised(plan, goal.crop, week),
@@ -112,9 +112,9 @@ pub proof fn nothing_is_picked_twice(
   last: Size,
 ) {
   require weekly == all_boxes(plan)
-  require at < plan.farm.goals.size and first <= last < weekly.size
+  require at < plan.farm.merged_goals.size and first <= last < weekly.size
 
-  spec crop = plan.farm.goals[at].crop
+  spec crop = plan.farm.merged_goals[at].crop
 
   require crop.harvest.picked is :once
 
@@ -123,5 +123,5 @@ pub proof fn nothing_is_picked_twice(
   claim weeks.sum(week => weekly[week].items[at].portions) * plan.farm.shares
     <= rules.ready_harvest(plan.sowings, crop, first_box + 7 * first, first_box + 7 * last)
 
-  harvest_covers_weeks(plan, plan.farm.goals[at], first, last)
+  harvest_covers_weeks(plan, plan.farm.merged_goals[at], first, last)
 }

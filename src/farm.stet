@@ -13,25 +13,26 @@ pub data Farm {
   variety: Count,  // a box with fewer different crops is thin
   trays: Amount,
   beds: List<Bed>,
-  goals: List<Goal>,  // all that's wanted of each crop, in the order of the crops' first goals
-  ranked_goals: List<Goal>,  // as the grower listed them, most important first
-  sown: List<Sowing> = [],  // the recorded sowings, as the grower listed them
+  // all that's wanted of each crop, in the order of the crops' first goals
+  goals: List<Goal>,            // as the grower listed them, most important first
+  merged_goals: List<Goal>,     // one for each crop, in the order of the crops' first goals
+  recorded: List<Sowing> = [],  // the file's `sown`, as the grower listed them
 }
 
 // A goal above this one is for the same crop.
-pub fn Farm.is_later_goal(self, rank: Size) -> Bool {
-  proved require rank < @ranked_goals.size
+pub fn Farm.repeats_a_crop(self, rank: Size) -> Bool {
+  proved require rank < @goals.size
 
-  @ranked_goals[..rank].any(above => above.crop.name == @ranked_goals[rank].crop.name)
+  @goals[..rank].any(above => above.crop.name == @goals[rank].crop.name)
 }
 
 // What the planner relies on, and what reading the file makes sure of.
 pub spec fn Farm.is_consistent(self) -> Bool {
-  (every goal in @goals { goal.covers(@season) })
-    and (every i, goal in @goals {
-      every j in 0..i { @goals[j].crop.name != goal.crop.name }
+  (every goal in @merged_goals { goal.covers(@season) })
+    and (every i, goal in @merged_goals {
+      every j in 0..i { @merged_goals[j].crop.name != goal.crop.name }
     })
-    and are_merged(@goals, @ranked_goals)
+    and are_merged(@merged_goals, @goals)
     and @season.today <= @season.first_box
     and @season.first_box + 7 * (@season.weeks - 1) < @season.weather.size <= max_day
     and @beds.size <= max_count

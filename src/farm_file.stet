@@ -57,7 +57,7 @@ FarmEntry is Json
 
 pub fn parse(source: Str) -> Farm {
   claim if succeeds {
-    result.is_consistent() and rules.are_sound_records(result.sown, result)
+    result.is_consistent() and rules.are_sound_records(result.recorded, result)
   }
 
   file = json.decode_strict<FarmEntry>(source) catch e {
@@ -69,7 +69,7 @@ pub fn parse(source: Str) -> Farm {
 
 fn read_farm(file: FarmEntry) -> Farm {
   claim if succeeds {
-    result.is_consistent() and rules.are_sound_records(result.sown, result)
+    result.is_consistent() and rules.are_sound_records(result.recorded, result)
   }
 
   // The rotation is only as good as the history, so no bed or past crop is lost or altered.
@@ -79,14 +79,14 @@ fn read_farm(file: FarmEntry) -> Farm {
   }
 
   claim if succeeds {
-    every goal in result.goals {
+    every goal in result.merged_goals {
       any entry in file.crops { file.describes_crop(entry, goal.crop) }
     }
   }
 
   // Nor is a recorded sowing, or the day that it's planned from.
   claim if succeeds {
-    result.sown.size == (file.sown else []).size and every at, sown in result.sown {
+    result.recorded.size == (file.sown else []).size and every at, sown in result.recorded {
       (file.sown else [])[at].describes(sown, result.beds, file.season.start)
         and any entry in file.crops { file.describes_crop(entry, sown.crop) }
     }
@@ -115,18 +115,18 @@ fn read_farm(file: FarmEntry) -> Farm {
   season = file.season_left(whole_season)
   crops = file.crops.map(crop => file.read_crop(crop))
   beds = file.beds.map(bed => file.read_bed(bed))
-  ranked_goals = file.goals.map(goal => read_goal(goal, crops, whole_season, season.weeks))
+  goals = file.goals.map(goal => read_goal(goal, crops, whole_season, season.weeks))
   var farm = Farm {
     season,
     shares: file.shares,
     variety: file.variety,
     trays: file.trays,
     beds,
-    goals: merge_goals(ranked_goals, season),
-    ranked_goals,
+    merged_goals: merge_goals(goals, season),
+    goals,
   }
 
-  farm.sown = read_sown(file.sown else [], crops, farm)
+  farm.recorded = read_sown(file.sown else [], crops, farm)
   farm
 }
 

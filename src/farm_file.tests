@@ -8,7 +8,7 @@ fn mistake(before: Str, after: Str) -> Text {
 }
 
 fn radish_portions(goals: Str) -> List<Size> {
-  parse(small_farm_with([(`{"crop": "radish"}`, goals)])).goals[1].portions
+  parse(small_farm_with([(`{"crop": "radish"}`, goals)])).merged_goals[1].portions
 }
 
 test "dates become days of the season" {
@@ -200,7 +200,7 @@ test "goals keep their weeks as boxes go out, even if they have none left" {
   goals = `{"crop": "kale", "to": "2027-06-03"}, {"crop": "radish", "every_weeks": 2}`
   source = small_farm_with([(`{"crop": "kale"}, {"crop": "radish"}`, goals)])
   farm = parse(as_of("2027-06-04", source))
-  expect farm.goals[0].portions == [0, 0, 0] and farm.goals[1].portions == [0, 1, 0]
+  expect farm.merged_goals[0].portions == [0, 0, 0] and farm.merged_goals[1].portions == [0, 1, 0]
 }
 
 test "today is within the season, and has a box left" {

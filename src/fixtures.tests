@@ -18,7 +18,8 @@ pub fn outline(plan: Plan) -> List<Text> {
 
 // What each share gets of the crop, week by week.
 pub fn boxed(plan: Plan, name: Str) -> List<Size> {
-  goal = plan.farm.goals.first_where(one => one.crop.name == name) else panic("it has a goal")
+  goal =
+    plan.farm.merged_goals.first_where(one => one.crop.name == name) else panic("it has a goal")
   List.filled_by(plan.farm.season.weeks, week => boxes.promised(plan, goal.crop, week))
 }
 

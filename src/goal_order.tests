@@ -55,7 +55,7 @@ fn DrawnFarm.with_first(self, count: Size) -> Farm {
 }
 
 fn expect_nothing_lost(before: Plan, after: Plan) {
-  for goal in before.farm.goals {
+  for goal in before.farm.merged_goals {
     for week in 0..before.farm.season.weeks {
       expect boxes.promised(after, goal.crop, week) >= boxes.promised(before, goal.crop, week)
     }

@@ -173,7 +173,7 @@ test "today's typical cold ends a recorded sowing" with scenarios {
 
 test "typical cold after the day that a recorded sowing was cleared ends its window" {
   (cleared, window): (Str, Span?) = each(("05-04", none), ("05-05", Span { first: 23, last: 54 }))
-  expect farm_file.parse(early_tomatoes("2027-05-20", cleared)).sown[0].window == window
+  expect farm_file.parse(early_tomatoes("2027-05-20", cleared)).recorded[0].window == window
 }
 
 test "the example's tomatoes fill the same boxes if they're recorded three days early"

@@ -44,7 +44,7 @@ test "a sowing stays to stand in for another unless a third one needs its feet" 
     (`"brassica": 2`, `"brassica": 0`),
     ("06-24", "07-08"),
   ])
-  (kale, radish) = (plan.farm.goals[0].crop, plan.farm.goals[1].crop)
+  (kale, radish) = (plan.farm.merged_goals[0].crop, plan.farm.merged_goals[1].crop)
   (third_planted, count) = each((101, 3), (102, 2))
   plan.sow(kale, 64, [1, 0, 0, 0, 0, 0])
   plan.sow(kale, 71, [0, 1, 0, 0, 0, 0])
@@ -60,7 +60,7 @@ test "a sowing may stay on feet that only the dropped one needed" {
     (`"brassica": 2`, `"brassica": 0`),
     ("06-24", "07-08"),
   ])
-  unrested = plan.farm.goals[0].crop
+  unrested = plan.farm.merged_goals[0].crop
   plan.sow(unrested, 64, [1, 0, 0, 0, 0, 0])
   plan.sow(unrested, 97, [0, 0, 0, 0, 0, 1])
   expect plan.drop_needless()

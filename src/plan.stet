@@ -20,10 +20,10 @@ pub type Plan {
 }
   claim @farm.is_consistent()
   claim if @is_pruned { rules.are_all_needed(@sowings, @farm) }
-  claim @farm.sown.size <= @sowings.size
+  claim @farm.recorded.size <= @sowings.size
   claim every at, one in @sowings {
-    if at < @farm.sown.size {
-      rules.keeps_to_record(one, @farm.sown[at], @farm.season)
+    if at < @farm.recorded.size {
+      rules.keeps_to_record(one, @farm.recorded[at], @farm.season)
     } else {
       rules.is_for_a_goal(one, @farm)
         and rules.is_cleared_at_a_picking(one, @farm.season)
@@ -36,7 +36,7 @@ pub type Plan {
   claim every one in @sowings {
     one.portions.size == @farm.season.weeks and one.in_bed.last < @farm.season.weather.size
   }
-  claim every goal in @farm.goals { rules.stay_within_goal(@sowings, goal) }
+  claim every goal in @farm.merged_goals { rules.stay_within_goal(@sowings, goal) }
   claim every one in @sowings { rules.lies_in_beds(one, @farm.beds) }
   claim every one in @sowings { strips.total_feet(one.strips) <= max_feet }
   claim every one in @sowings { rules.respects_history(one, @farm.beds) }
@@ -51,14 +51,14 @@ pub type Plan {
   claim rules.have_enough_trays(@sowings, @farm)
 
 pub fn Plan.new(take farm: Farm) -> Plan {
-  proved require farm.is_consistent() and rules.are_sound_records(farm.sown, farm)
+  proved require farm.is_consistent() and rules.are_sound_records(farm.recorded, farm)
 
-  Plan { sowings: farm.sown, farm }
+  Plan { sowings: farm.recorded, farm }
 }
 
 // The farm has a goal for this crop, and each week's box is at least this far short of it.
 pub spec fn Plan.lacks(self, crop: Crop, wanted: [Size]) -> Bool {
-  any goal in @farm.goals {
+  any goal in @farm.merged_goals {
     goal.crop == crop and wanted.size == goal.portions.size and every week, more in wanted {
       rules.portions_in_box(@sowings, crop.name, week) + more <= goal.portions[week]
     }
@@ -67,7 +67,7 @@ pub spec fn Plan.lacks(self, crop: Crop, wanted: [Size]) -> Bool {
 
 // The same, of one week's box.
 pub spec fn Plan.lacks_in_week(self, crop: Crop, week: Size, wanted: Size) -> Bool {
-  any goal in @farm.goals {
+  any goal in @farm.merged_goals {
     goal.crop == crop
       and week < goal.portions.size
       and rules.portions_in_box(@sowings, crop.name, week) + wanted <= goal.portions[week]
@@ -351,7 +351,7 @@ fn Plan.can_stand_in(self, kept: Size, dropped: Size) -> Bool {
 
   (sown, other) = (@sowings[kept], @sowings[dropped])
   if kept == dropped or sown.crop.name != other.crop.name { return false }
-  if dropped < @farm.sown.size or sown.is_finished(@farm.season) { return false }
+  if dropped < @farm.recorded.size or sown.is_finished(@farm.season) { return false }
 
   for week, portions in other.portions {
     if portions > 0 and not sown.is_in_window(@farm.season.box_day(week)) { return false }
@@ -400,7 +400,7 @@ fn Plan.find_stand_in(self) -> (Size, Size)? {
   }
 
   by_crop = positions_by_crop(@sowings)
-  for dropped in reverse @farm.sown.size..@sowings.size {
+  for dropped in reverse @farm.recorded.size..@sowings.size {
     invariant every later in dropped..@sowings.size {
       every kept in 0..@sowings.size { not rules.could_stand_in(@sowings, kept, later, @farm) }
     }
@@ -414,7 +414,7 @@ fn Plan.find_stand_in(self) -> (Size, Size)? {
 
 // Every box holds just what it does in the other plan.
 pub spec fn Plan.has_same_boxes(self, other: Plan) -> Bool {
-  every goal in @farm.goals {
+  every goal in @farm.merged_goals {
     every week in 0..@farm.season.weeks {
       rules.portions_in_box(@sowings, goal.crop.name, week)
         == rules.portions_in_box(other.sowings, goal.crop.name, week)
@@ -506,18 +506,18 @@ pub proof fn the_past_stands(plan: Plan, at: Size, bed: Size, foot: Int, day: Da
   require at < plan.sowings.size
 
   spec sown = plan.sowings[at]
-  claim at < plan.farm.sown.size
+  claim at < plan.farm.recorded.size
     or sowing_day(sown.crop, sown.in_bed.first) >= plan.farm.season.today
-  claim if at < plan.farm.sown.size and rules.holds(plan.farm.sown[at], bed, foot, day) {
-    sown.crop == plan.farm.sown[at].crop and rules.holds(sown, bed, foot, day)
+  claim if at < plan.farm.recorded.size and rules.holds(plan.farm.recorded[at], bed, foot, day) {
+    sown.crop == plan.farm.recorded[at].crop and rules.holds(sown, bed, foot, day)
   }
 }
 
 // Nobody is promised a portion from a sowing that has failed, or one that it no longer has.
 pub proof fn lost_portions_are_not_promised(plan: Plan, at: Size, week: Size) {
-  require at < plan.farm.sown.size and week < plan.farm.season.weeks
+  require at < plan.farm.recorded.size and week < plan.farm.season.weeks
 
-  spec (record, promised) = (plan.farm.sown[at], plan.sowings[at].portions)
+  spec (record, promised) = (plan.farm.recorded[at], plan.sowings[at].portions)
   claim if record.in_bed.last < plan.farm.season.today { promised[week] == 0 }
   claim if record.portions_left is some(left) {
     promised[week] * plan.farm.shares <= left

@@ -6,8 +6,8 @@ pub fn empty_plan(edits: [(Str, Str)]) -> Plan {
   Plan.new(farm_file.parse(small_farm_with([three_of_each] + edits)))
 }
 
-pub fn kale() -> Crop { empty_plan([]).farm.goals[0].crop }
-pub fn radish() -> Crop { empty_plan([]).farm.goals[1].crop }
+pub fn kale() -> Crop { empty_plan([]).farm.merged_goals[0].crop }
+pub fn radish() -> Crop { empty_plan([]).farm.merged_goals[1].crop }
 
 test "a crop that's picked once is sized for all the boxes in its window" {
   var plan = empty_plan([])
@@ -37,7 +37,7 @@ test "a sowing stops short of a later one that needs its feet" {
     (`"brassica": 2`, `"brassica": 0`),
     ("06-24", "07-01"),
   ])
-  unrested = plan.farm.goals[1].crop
+  unrested = plan.farm.merged_goals[1].crop
   plan.sow(unrested, 97, [0, 0, 0, 0, 3])
   plan.sow(unrested, 69, [1, 1, 0, 0, 0])
   expect plan.sowings[1].portions == [1, 0, 0, 0, 0]
@@ -58,7 +58,7 @@ test "a sowing stays for another box only if it's gone before the next one goes 
     (`"brassica": 2`, `"brassica": 0`),
     ("06-24", "07-08"),
   ])
-  (kale, radish) = (plan.farm.goals[0].crop, plan.farm.goals[1].crop)
+  (kale, radish) = (plan.farm.merged_goals[0].crop, plan.farm.merged_goals[1].crop)
   (next_planted, given) = each((101, 0), (102, 1))
   plan.sow(kale, 64, [1, 0, 0, 0, 0, 0])
   plan.sow(radish, next_planted, [0, 0, 0, 0, 0, 1])

@@ -40,7 +40,7 @@ fn portions_left(plan: Plan, sown: Sowing, today: Day) -> Size? {
 
 // The recorded sowings keep their order, which breaks ties, and the new ones follow by date.
 fn started_before(plan: Plan, today: Day) -> List<Sowing> {
-  recorded = plan.farm.sown.size
+  recorded = plan.farm.recorded.size
   new = plan.sowings[recorded..].filter(sown => sowing_day(sown.crop, sown.in_bed.first) < today)
   plan.sowings[..recorded] + new.sorted_by(sown => sown.in_bed.first)
 }

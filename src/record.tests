@@ -72,7 +72,7 @@ test "odd names, a byte-order mark and millions of portions are read back" {
     (`"feet": 40`, `"feet": 1000000`),
   ])
   farm = farm_file.parse(record_on("2027-05-24", "\u{FEFF}" + source))
-  expect farm.beds[0].name == `N"o\rd é` and farm.sown[0].portions_left == 2_000_001
+  expect farm.beds[0].name == `N"o\rd é` and farm.recorded[0].portions_left == 2_000_001
 }
 
 test "on April 14 the example has six sowings to record" with scenarios {
@@ -150,7 +150,7 @@ test "what's recorded on any two days is accepted, and each sowing keeps its num
     for at, label in wording.labels(before.sowings) {
       sown = before.sowings[at]
       if sowing_day(sown.crop, sown.in_bed.first) >= today { continue }
-      kept = after.farm.sown[labels.find(label) else panic("it keeps its number")]
+      kept = after.farm.recorded[labels.find(label) else panic("it keeps its number")]
       expect kept.in_bed == sown.in_bed and kept.strips == sown.strips
     }
   }

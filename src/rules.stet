@@ -141,12 +141,12 @@ pub spec fn have_enough_trays(sowings: [Sowing], farm: Farm) -> Bool {
 
 // Its crop is one that the farm wants, with the same family and figures.
 pub spec fn is_for_a_goal(sowing: Sowing, farm: Farm) -> Bool {
-  any goal in farm.goals { goal.crop == sowing.crop }
+  any goal in farm.merged_goals { goal.crop == sowing.crop }
 }
 
 // Its crop is one that no goal names, and nothing is picked from it.
 pub spec fn is_unwanted(sowing: Sowing, farm: Farm) -> Bool {
-  (every goal in farm.goals { goal.crop.name != sowing.crop.name })
+  (every goal in farm.merged_goals { goal.crop.name != sowing.crop.name })
     and every portions in sowing.portions { portions == 0 }
 }
 
@@ -223,7 +223,7 @@ pub spec fn could_stand_in(sowings: [Sowing], kept: Size, dropped: Size, farm: F
   last = max(sowing.in_bed.last, other.in_bed.last)
   longer = Sowing { ..sowing, in_bed: Span { first: sowing.in_bed.first, last } }
   kept != dropped
-    and dropped >= farm.sown.size
+    and dropped >= farm.recorded.size
     and sowing.in_bed.last >= farm.season.today
     and sowing.crop.name == other.crop.name
     and (every week, portions in other.portions {

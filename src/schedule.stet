@@ -74,7 +74,7 @@ fn is_met(plan: Plan, goal: Goal) -> Bool {
 
 // Sows until this week's goal is met or there's no room. Each sowing serves later weeks too.
 fn fill_week(edit plan: Plan, goal: Goal, days: [Day], week: Size) {
-  proved require goal.is_within(plan.farm.goals) and week < plan.farm.season.weeks
+  proved require goal.is_within(plan.farm.merged_goals) and week < plan.farm.season.weeks
   proved require are_planting_days(days, goal.crop, plan.farm.season, week)
   claim terminates
   claim never panics
@@ -100,10 +100,10 @@ fn fill_week(edit plan: Plan, goal: Goal, days: [Day], week: Size) {
 
 // Gives the boxes that are short of this goal whatever the crop's new sowings can spare.
 fn pick_spare_portions(edit plan: Plan, goal: Goal) {
-  proved require goal.is_within(plan.farm.goals)
+  proved require goal.is_within(plan.farm.merged_goals)
   claim plan.farm == old plan.farm and plan.progress() >= (old plan).progress()
 
-  for at in plan.farm.sown.size..plan.sowings.size {
+  for at in plan.farm.recorded.size..plan.sowings.size {
     if plan.sowings[at].crop.name != goal.crop.name { continue }
     for week in 0..goal.portions.size { plan.pick_more(at, week, missing(plan, goal, week)) }
   }
@@ -117,11 +117,11 @@ fn picking_order(in_bed: Span, day: Day) -> Day {
 
 // Gives this goal's boxes, earliest first, whatever the crop's recorded sowings can spare.
 fn draw_on_recorded(edit plan: Plan, goal: Goal) {
-  proved require goal.is_within(plan.farm.goals)
+  proved require goal.is_within(plan.farm.merged_goals)
   claim plan.farm == old plan.farm and plan.progress() >= (old plan).progress()
 
   var recorded = List<Size>()
-  for at, sown in plan.farm.sown {
+  for at, sown in plan.farm.recorded {
     if sown.crop.name == goal.crop.name { recorded.push(at) }
   }
 
@@ -143,18 +143,18 @@ fn draw_on_recorded(edit plan: Plan, goal: Goal) {
 
 // Gives a goal all the room that it can use, and the crop's sowings that can stay for it.
 fn fill_goal(edit plan: Plan, farm: Farm, rank: Size) {
-  proved require plan.farm == farm and rank < farm.ranked_goals.size
+  proved require plan.farm == farm and rank < farm.goals.size
   claim plan.farm == farm and plan.progress() >= (old plan).progress()
 
   // Each dropped sowing gives the goals another turn, and by then most have all that they ask for.
-  goal = farm.ranked_goals[rank]
+  goal = farm.goals[rank]
   if is_met(plan, goal) { return }
 
   // This waits for the goal's turn, or it could take portions or feet from the goals above it.
   draw_on_recorded(edit plan, goal)
 
   // What was sown for the crop's goals above this one may be enough for it too.
-  if farm.is_later_goal(rank) { pick_spare_portions(edit plan, goal) }
+  if farm.repeats_a_crop(rank) { pick_spare_portions(edit plan, goal) }
 
   for week, days in planting_days(goal.crop, farm.season) { fill_week(edit plan, goal, days, week) }
 
@@ -166,7 +166,7 @@ fn fill_goal(edit plan: Plan, farm: Farm, rank: Size) {
 // Goes down the list, of which `filled` goals have had their turn. A goal waits until the plan for
 // those above it is final, so it can take nothing from them.
 fn fill_by_priority(edit plan: Plan, farm: Farm, filled: Size = 0) {
-  proved require plan.farm == farm and filled <= farm.ranked_goals.size
+  proved require plan.farm == farm and filled <= farm.goals.size
   claim plan.farm == farm
   claim rules.are_all_needed(plan.sowings, farm)
 
@@ -175,11 +175,11 @@ fn fill_by_priority(edit plan: Plan, farm: Farm, filled: Size = 0) {
 
   var rank = filled
   loop {
-    decreases (most_progress(farm) - plan.progress(), farm.ranked_goals.size - rank)
+    decreases (most_progress(farm) - plan.progress(), farm.goals.size - rank)
 
     // The room that a dropped sowing leaves is offered to the goals from the top.
     if plan.drop_needless() { rank = 0 }
-    if rank == farm.ranked_goals.size { return }
+    if rank == farm.goals.size { return }
     fill_goal(edit plan, farm, rank)
     rank += 1
   }
@@ -190,14 +190,14 @@ fn fill_by_priority(edit plan: Plan, farm: Farm, filled: Size = 0) {
 // that a dropped sowing would leave to the goals above it.
 fn fill_first_goals(edit plan: Plan, farm: Farm) -> Size {
   proved require plan.farm == farm
-  claim plan.farm == farm and result <= farm.ranked_goals.size
+  claim plan.farm == farm and result <= farm.goals.size
 
-  for rank in 0..farm.ranked_goals.size {
-    if farm.is_later_goal(rank) { return rank }
+  for rank in 0..farm.goals.size {
+    if farm.repeats_a_crop(rank) { return rank }
     fill_goal(edit plan, farm, rank)
   }
 
-  farm.ranked_goals.size
+  farm.goals.size
 }
 
 // The goal, with no more than one portion in any box.
@@ -209,7 +209,7 @@ fn single_portions(goal: Goal) -> Goal {
 data Choice { goal: Goal, days: List<Day>, cost: F64, rank: Size }
 
 spec fn Choice.is_usable(self, farm: Farm, week: Int) -> Bool {
-  @goal.is_within(farm.goals) and are_planting_days(@days, @goal.crop, farm.season, week)
+  @goal.is_within(farm.merged_goals) and are_planting_days(@days, @goal.crop, farm.season, week)
 }
 
 spec fn are_usable(by_week: [List<Choice>], farm: Farm) -> Bool {
@@ -250,13 +250,13 @@ fn choices_by_week(farm: Farm) -> List<List<Choice>> {
   claim result.size == farm.season.weeks and are_usable(result, farm)
 
   var by_week = List.filled(farm.season.weeks, List<Choice>())
-  for goal in farm.goals {
+  for goal in farm.merged_goals {
     single = single_portions(goal)
     days_by_week = planting_days(goal.crop, farm.season)
     for week, days in days_by_week {
       if goal.portions[week] == 0 or days.is_empty() { continue }
       cost = cost_per_box(farm, goal, days_by_week, week)
-      rank = farm.ranked_goals.find_where(
+      rank = farm.goals.find_where(
         one => one.crop.name == goal.crop.name and one.portions[week] > 0
       ) else panic("a listed goal asks for it")
       by_week[week].push(Choice { goal: single, days, cost, rank })
@@ -272,10 +272,10 @@ fn fill_for_variety(edit plan: Plan, farm: Farm) {
   proved require plan.farm == farm
   claim plan.farm == farm
 
-  for goal in farm.goals { draw_on_recorded(edit plan, single_portions(goal)) }
+  for goal in farm.merged_goals { draw_on_recorded(edit plan, single_portions(goal)) }
 
   var choices = choices_by_week(farm)
-  for variety in 1..=min(farm.variety, farm.goals.size) {
+  for variety in 1..=min(farm.variety, farm.merged_goals.size) {
     invariant are_usable(choices, farm)
 
     for week in 0..farm.season.weeks {
@@ -305,7 +305,7 @@ fn thinness(plan: Plan) -> (Int, Int) {
 
 // Follows the order of the grower's goals, unless putting variety first makes the boxes less thin.
 pub fn make_plan(farm: Farm) -> Plan {
-  proved require farm.is_consistent() and rules.are_sound_records(farm.sown, farm)
+  proved require farm.is_consistent() and rules.are_sound_records(farm.recorded, farm)
   claim terminates
   claim never panics
   claim result.farm == farm

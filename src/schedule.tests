@@ -150,7 +150,7 @@ test "a box never has more than was asked for, or less if one more sowing would 
     (`"crop": "radish"`, "\"crop\": \"radish\", \"portions\": {portions}"),
   ]))
 
-  for goal in plan.farm.goals {
+  for goal in plan.farm.merged_goals {
     for week, wanted in goal.portions {
       promised = boxes.promised(plan, goal.crop, week)
       expect promised <= wanted

@@ -91,7 +91,7 @@ fn cause_of(plan: Plan, crop: Crop, days: [Day], week: Size) -> Cause {
 fn most_left_ripe(plan: Plan, crop: Crop, week: Size) -> Size {
   day = plan.farm.season.box_day(week)
   var most: Size = 0
-  for sown in plan.sowings[..plan.farm.sown.size] {
+  for sown in plan.sowings[..plan.farm.recorded.size] {
     if sown.crop.name == crop.name and sown.in_bed.has(day) and sown.is_in_window(day) {
       most = max(most, sown.harvest_left() - sown.promised(week) * plan.farm.shares)
     }
@@ -105,7 +105,7 @@ pub fn find(plan: Plan) -> List<Shortfall> {
   // season.
   from_the_start = Season { ..plan.farm.season, today: 0 }
   var found = List<Shortfall>()
-  for goal in plan.farm.goals {
+  for goal in plan.farm.merged_goals {
     for week, days in schedule.planting_days(goal.crop, from_the_start) {
       if boxes.promised(plan, goal.crop, week) >= goal.portions[week] { continue }
 

@@ -9,7 +9,7 @@ const legume = Family { name: "legume", rest_years: 1 }
 // It's in the greenhouse for the 28 days before `planted`, and then on feet 1 to 10 for 50 more.
 fn kale_sowing(planted: Day, trays: Size) -> Sowing {
   Sowing {
-    crop: farm_file.parse(small_farm).goals[0].crop,
+    crop: farm_file.parse(small_farm).merged_goals[0].crop,
     in_bed: Span { first: planted, last: planted + 50 },
     window: Span { first: planted + 30, last: planted + 50 },
     strips: [Strip { bed: 0, feet: Span { first: 1, last: 10 } }],

@@ -46,7 +46,7 @@ pub spec fn SownEntry.describes(self, sown: Sowing, beds: [Bed], start: Date) ->
 // Nothing is picked from them yet.
 pub fn read_sown(entries: [SownEntry], crops: [Crop], farm: Farm) -> List<Sowing> {
   proved require farm.is_consistent()
-  proved require every goal in farm.goals {
+  proved require every goal in farm.merged_goals {
     crops.first_where(listed => listed.name == goal.crop.name) == goal.crop
   }
 

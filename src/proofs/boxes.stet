@@ -16,7 +16,7 @@ proof fn subtotals_fit(plan: Plan, crop: Crop, week: Size) {
 
   spec total = rules.portions_in_box(plan.sowings, crop.name, week)
   prove total <= max_count by {
-    cases any goal in plan.farm.goals { goal.crop.name == crop.name }
+    cases any goal in plan.farm.merged_goals { goal.crop.name == crop.name }
   }
 
   prove every n in 0..=plan.sowings.size {
@@ -25,7 +25,7 @@ proof fn subtotals_fit(plan: Plan, crop: Crop, week: Size) {
 }
 
 proof fn harvest_covers_week(plan: Plan, goal: Goal, week: Size) {
-  require plan.farm.goals.has(goal)
+  require plan.farm.merged_goals.has(goal)
 
   spec day = plan.farm.season.first_box + 7 * week
   claim rules.portions_in_box(plan.sowings, goal.crop.name, week) * plan.farm.shares
@@ -35,7 +35,7 @@ proof fn harvest_covers_week(plan: Plan, goal: Goal, week: Size) {
 }
 
 proof fn harvest_covers_weeks(plan: Plan, goal: Goal, first: Size, last: Size) {
-  require plan.farm.goals.has(goal) and goal.crop.harvest.picked is :once
+  require plan.farm.merged_goals.has(goal) and goal.crop.harvest.picked is :once
   require first <= last < plan.farm.season.weeks
 
   spec weeks = range_list(first, last + 1)

@@ -8,12 +8,14 @@ import ../farm { Goal }
 // lower it, dropping a sowing raises it, and the goals set a limit to it.
 pub spec fn Plan.progress(self) -> Int { @sowings.sum(one => one.portions.sum() - 1) }
 
-pub spec fn most_progress(farm: Farm) -> Int { farm.goals.size * (farm.season.weeks * max_count) }
+pub spec fn most_progress(farm: Farm) -> Int {
+  farm.merged_goals.size * (farm.season.weeks * max_count)
+}
 
 pub proof fn progress_is_limited(plan: Plan) {
   claim plan.progress() <= most_progress(plan.farm)
 
-  spec goals = plan.farm.goals
+  spec goals = plan.farm.merged_goals
   prove every goal in goals {
     plan.sowings.sum(one => all_portions_from(one, goal)) <= plan.farm.season.weeks * max_count
   } by {
@@ -47,7 +49,7 @@ spec fn all_portions_from(one: Sowing, goal: Goal) -> Int {
 }
 
 proof fn crop_is_limited(plan: Plan, goal: Goal) {
-  require plan.farm.goals.has(goal)
+  require plan.farm.merged_goals.has(goal)
   claim plan.sowings.sum(one => all_portions_from(one, goal)) <= plan.farm.season.weeks * max_count
 
   spec weeks = range_list(0, plan.farm.season.weeks)
