@@ -86,9 +86,9 @@ fn read_farm(file: FarmEntry) -> Farm {
 
   // Nor is a recorded sowing, or the day that it's planned from.
   claim if succeeds {
-    result.recorded.size == (file.sown else []).size and every at, sown in result.recorded {
-      (file.sown else [])[at].describes(sown, result.beds, file.season.start)
-        and any entry in file.crops { file.describes_crop(entry, sown.crop) }
+    result.recorded.size == (file.sown else []).size and every at, record in result.recorded {
+      (file.sown else [])[at].describes(record, result.beds, file.season.start)
+        and any entry in file.crops { file.describes_crop(entry, record.crop) }
     }
   }
 

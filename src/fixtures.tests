@@ -10,9 +10,9 @@ pub fn plan_of(source: Str) -> Plan { schedule.make_plan(farm_file.parse(source)
 
 // Each sowing as its crop, its days in the bed and its feet.
 pub fn outline(plan: Plan) -> List<Text> {
-  plan.sowings.map(sown => {
-    feet = sown.strips.map(strip => "{strip.feet.first}-{strip.feet.last}").join(",")
-    "{sown.crop.name} {sown.in_bed.first}-{sown.in_bed.last} on {feet}"
+  plan.sowings.map(sowing => {
+    feet = sowing.strips.map(strip => "{strip.feet.first}-{strip.feet.last}").join(",")
+    "{sowing.crop.name} {sowing.in_bed.first}-{sowing.in_bed.last} on {feet}"
   })
 }
 
@@ -24,7 +24,7 @@ pub fn boxed(plan: Plan, name: Str) -> List<Size> {
 }
 
 // What each sowing gives a share, week by week.
-pub fn pickings(plan: Plan) -> List<List<Size>> { plan.sowings.map(sown => copy sown.portions) }
+pub fn pickings(plan: Plan) -> List<List<Size>> { plan.sowings.map(sowing => copy sowing.portions) }
 
 // A file with some of its text replaced. An edit that doesn't match exactly once fails the test.
 pub fn edited(source: Str, edits: [(Str, Str)]) -> Text {

@@ -26,7 +26,7 @@ test "a crop that's picked once stands in for another sowing only if its feet yi
   plan.sow(radish(), 69, [2, 0, 0, 0])
   plan.sow(radish(), 76, [0, later, 0, 0])
   expect plan.drop_needless() == (expected.size == 1)
-  expect plan.sowings.map(sown => copy sown.portions) == expected
+  expect plan.sowings.map(sowing => copy sowing.portions) == expected
 }
 
 test "a crop that's picked weekly stands in only if its feet yield both in every week" {
@@ -64,7 +64,7 @@ test "a sowing may stay on feet that only the dropped one needed" {
   plan.sow(unrested, 64, [1, 0, 0, 0, 0, 0])
   plan.sow(unrested, 97, [0, 0, 0, 0, 0, 1])
   expect plan.drop_needless()
-  expect plan.sowings.map(sown => sown.in_bed) == [Span { first: 64, last: 129 }]
+  expect plan.sowings.map(sowing => sowing.in_bed) == [Span { first: 64, last: 129 }]
 }
 
 test "a sowing that another can stand in for leaves its feet to a goal that's short"
@@ -154,6 +154,6 @@ test "a recorded sowing is neither dropped nor cleared early when another could 
 
 test "the example's peppers come from one sowing" {
   plan = plan_of(example_farm)
-  peppers = plan.sowings.filter(sown => sown.crop.name == "pepper")
+  peppers = plan.sowings.filter(sowing => sowing.crop.name == "pepper")
   expect peppers.size == 1 and peppers[0].portions.sum() == 7
 }

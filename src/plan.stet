@@ -9,7 +9,7 @@ import ./farm { Crop, Farm }
 import ./rotation { Stay }
 import ./rules
 import ./sizing
-import ./sowing { Sowing, free_strips, peak_trays, positions_by_crop, sowing_day }
+import ./sowing { Sowing, free_strips, peak_trays, positions_by_crop, sowing_day, window_for }
 import ./strips { max_feet }
 import ./units { Day, Span, max_count, max_day }
 
@@ -236,7 +236,7 @@ pub fn Plan.sow(edit self, crop: Crop, planted: Day, wanted: [Size]) {
     }
   }
 
-  window = sowing.window_for(crop, planted, @farm.season) else return
+  window = window_for(crop, planted, @farm.season) else return
   tray_room = @tray_room(crop, planted)
   pickings = @pickings(crop, planted, window, tray_room, wanted)
   if pickings.size == 0 { return }
@@ -263,10 +263,10 @@ pub fn Plan.sow(edit self, crop: Crop, planted: Day, wanted: [Size]) {
 spec fn Plan.has_feet_until(self, at: Size, day: Day, dropped: Size?) -> Bool {
   require at < @sowings.size
 
-  sown = @sowings[at]
-  if day <= sown.in_bed.last { return true }
+  sowing = @sowings[at]
+  if day <= sowing.in_bed.last { return true }
 
-  longer = Sowing { ..sown, in_bed: Span { first: sown.in_bed.first, last: day } }
+  longer = Sowing { ..sowing, in_bed: Span { first: sowing.in_bed.first, last: day } }
   rules.respects_history(longer, @farm.beds) and every other_at, other in @sowings {
     other_at == at or other_at == dropped or rules.respect_each_other(longer, other)
   }
@@ -277,11 +277,11 @@ fn Plan.may_stay_until(self, at: Size, day: Day, dropped: Size? = none) -> Bool 
   claim never panics
   claim result == @has_feet_until(at, day, dropped)
 
-  sown = @sowings[at]
-  if day <= sown.in_bed.last { return true }
+  sowing = @sowings[at]
+  if day <= sowing.in_bed.last { return true }
 
-  longer = Stay { family: sown.crop.family, days: Span { ..sown.in_bed, last: day } }
-  for strip in sown.strips {
+  longer = Stay { family: sowing.crop.family, days: Span { ..sowing.in_bed, last: day } }
+  for strip in sowing.strips {
     for past in @farm.beds[strip.bed].history {
       if not longer.may_use_feet_of(past) and past.feet.meets(strip.feet) { return false }
     }
@@ -289,7 +289,7 @@ fn Plan.may_stay_until(self, at: Size, day: Day, dropped: Size? = none) -> Bool 
 
   for other_at, other in @sowings {
     if other_at == at or other_at == dropped or longer.may_share_feet(other.stay()) { continue }
-    if sown.shares_feet_with(other) { return false }
+    if sowing.shares_feet_with(other) { return false }
   }
 
   true
@@ -301,12 +301,12 @@ fn Plan.yield_per_share(self, at: Size) -> Size {
   claim never panics
   claim result == rules.harvest_left(@sowings[at]) / @farm.shares
 
-  sown = @sowings[at]
-  prove every n in 0..=sown.strips.size {
-    0 <= sown.strips[..n].sum(strip => strip.length()) <= max_feet
+  sowing = @sowings[at]
+  prove every n in 0..=sowing.strips.size {
+    0 <= sowing.strips[..n].sum(strip => strip.length()) <= max_feet
   }
 
-  sown.harvest_left() / @farm.shares
+  sowing.harvest_left() / @farm.shares
 }
 
 // How many more portions for each share a sowing could give this week's box, from the feet it has.
@@ -315,11 +315,11 @@ fn Plan.spare_portions(self, at: Size, week: Size) -> Size {
   claim never panics
   claim if result > 0 { @has_feet_until(at, @farm.season.first_box + 7 * week, none) }
 
-  sown = @sowings[at]
+  sowing = @sowings[at]
   day = @farm.season.box_day(week)
-  if not sown.is_in_window(day) or sown.is_finished(@farm.season) { return 0 }
+  if not sowing.is_in_window(day) or sowing.is_finished(@farm.season) { return 0 }
 
-  spare = @yield_per_share(at) - sown.promised(week)
+  spare = @yield_per_share(at) - sowing.promised(week)
   if spare > 0 and @may_stay_until(at, day) { spare } else { 0 }
 }
 
@@ -337,9 +337,9 @@ pub fn Plan.pick_more(edit self, at: Size, week: Size, wanted: Size) {
   if more == 0 { return }
 
   day = @farm.season.box_day(week)
-  edit sown = @sowings[at]
-  sown.portions[week] += more
-  sown.in_bed.last = max(sown.in_bed.last, day)
+  edit sowing = @sowings[at]
+  sowing.portions[week] += more
+  sowing.in_bed.last = max(sowing.in_bed.last, day)
   @is_pruned = false
 }
 
@@ -349,17 +349,17 @@ fn Plan.can_stand_in(self, kept: Size, dropped: Size) -> Bool {
   claim never panics
   claim result == rules.could_stand_in(@sowings, kept, dropped, @farm)
 
-  (sown, other) = (@sowings[kept], @sowings[dropped])
-  if kept == dropped or sown.crop.name != other.crop.name { return false }
-  if dropped < @farm.recorded.size or sown.is_finished(@farm.season) { return false }
+  (sowing, other) = (@sowings[kept], @sowings[dropped])
+  if kept == dropped or sowing.crop.name != other.crop.name { return false }
+  if dropped < @farm.recorded.size or sowing.is_finished(@farm.season) { return false }
 
   for week, portions in other.portions {
-    if portions > 0 and not sown.is_in_window(@farm.season.box_day(week)) { return false }
+    if portions > 0 and not sowing.is_in_window(@farm.season.box_day(week)) { return false }
   }
 
   harvest = @yield_per_share(kept)
-  has_enough = match sown.crop.harvest.picked {
-    :once => other.portions.sum() <= harvest - sown.portions.sum()
+  has_enough = match sowing.crop.harvest.picked {
+    :once => other.portions.sum() <= harvest - sowing.portions.sum()
     :weekly => @joint_portions(kept, dropped).all(portions => portions <= harvest)
   }
 
@@ -431,9 +431,9 @@ fn Plan.stand_in(edit self, kept: Size, dropped: Size) {
 
   portions = @joint_portions(kept, dropped)
   cleared = max(@sowings[kept].in_bed.last, @sowings[dropped].in_bed.last)
-  edit sown = @sowings[kept]
-  sown.portions = portions
-  sown.in_bed.last = cleared
+  edit sowing = @sowings[kept]
+  sowing.portions = portions
+  sowing.in_bed.last = cleared
   _ = @sowings.remove(dropped)
 }
 
@@ -461,8 +461,14 @@ pub proof fn one_crop_to_a_foot(plan: Plan, i: Size, j: Size, bed: Size, foot: I
 }
 
 // The feet that the grower saved for a past crop are there for it, on each day that they gave.
-pub proof fn past_crops_have_their_feet(plan: Plan, sown: Sowing, bed: Size, foot: Int, day: Day) {
-  require plan.sowings.has(sown) and rules.holds(sown, bed, foot, day)
+pub proof fn past_crops_have_their_feet(
+  plan: Plan,
+  sowing: Sowing,
+  bed: Size,
+  foot: Int,
+  day: Day,
+) {
+  require plan.sowings.has(sowing) and rules.holds(sowing, bed, foot, day)
   claim every past in plan.farm.beds[bed].history {
     not (past.feet.first <= foot <= past.feet.last
       and (past.planted else day) <= day <= past.cleared)
@@ -482,18 +488,18 @@ pub proof fn portions_come_from_the_ground(plan: Plan, at: Size, week: Size) {
 // The second rule from the same place. Whatever of its family grew on a foot before a sowing, in
 // this plan or in the past, was cleared more than the rest's years earlier. A past crop of its
 // family that's still to come goes in as long after.
-pub proof fn each_foot_has_its_rest(plan: Plan, sown: Sowing, bed: Size, foot: Int, day: Day) {
-  require plan.sowings.has(sown) and rules.holds(sown, bed, foot, day)
+pub proof fn each_foot_has_its_rest(plan: Plan, sowing: Sowing, bed: Size, foot: Int, day: Day) {
+  require plan.sowings.has(sowing) and rules.holds(sowing, bed, foot, day)
   claim every past in plan.farm.beds[bed].history {
-    if past.family.name == sown.crop.family.name and past.feet.first <= foot <= past.feet.last {
+    if past.family.name == sowing.crop.family.name and past.feet.first <= foot <= past.feet.last {
       day - past.cleared > 365 * past.family.rest_years
-        or (past.planted is some(planted) and planted - day > 365 * sown.crop.family.rest_years)
+        or (past.planted is some(planted) and planted - day > 365 * sowing.crop.family.rest_years)
     }
   }
 
   claim every earlier in plan.sowings {
-    if earlier.crop.family.name == sown.crop.family.name
-        and earlier.in_bed.first < sown.in_bed.first
+    if earlier.crop.family.name == sowing.crop.family.name
+        and earlier.in_bed.first < sowing.in_bed.first
         and rules.holds(earlier, bed, foot, earlier.in_bed.first) {
       day - earlier.in_bed.last > 365 * earlier.crop.family.rest_years
     }
@@ -505,11 +511,11 @@ pub proof fn each_foot_has_its_rest(plan: Plan, sown: Sowing, bed: Size, foot: I
 pub proof fn the_past_stands(plan: Plan, at: Size, bed: Size, foot: Int, day: Day) {
   require at < plan.sowings.size
 
-  spec sown = plan.sowings[at]
+  spec sowing = plan.sowings[at]
   claim at < plan.farm.recorded.size
-    or sowing_day(sown.crop, sown.in_bed.first) >= plan.farm.season.today
+    or sowing_day(sowing.crop, sowing.in_bed.first) >= plan.farm.season.today
   claim if at < plan.farm.recorded.size and rules.holds(plan.farm.recorded[at], bed, foot, day) {
-    sown.crop == plan.farm.recorded[at].crop and rules.holds(sown, bed, foot, day)
+    sowing.crop == plan.farm.recorded[at].crop and rules.holds(sowing, bed, foot, day)
   }
 }
 
@@ -526,13 +532,13 @@ pub proof fn lost_portions_are_not_promised(plan: Plan, at: Size, week: Size) {
 }
 
 // Nobody is promised a portion from a crop that a typical frost or heat wave is still to end.
-pub proof fn no_box_counts_on_luck(plan: Plan, sown: Sowing, week: Size, day: Day) {
-  require plan.sowings.has(sown) and week < sown.portions.size and sown.portions[week] > 0
+pub proof fn no_box_counts_on_luck(plan: Plan, sowing: Sowing, week: Size, day: Day) {
+  require plan.sowings.has(sowing) and week < sowing.portions.size and sowing.portions[week] > 0
 
   spec season = plan.farm.season
 
-  require max(season.today, sown.in_bed.first) <= day <= season.first_box + 7 * week
+  require max(season.today, sowing.in_bed.first) <= day <= season.first_box + 7 * week
 
-  claim if sown.crop.growth.coldest is some(limit) { season.weather[day].low >= limit }
-  claim if sown.crop.growth.hottest is some(limit) { season.weather[day].high <= limit }
+  claim if sowing.crop.growth.coldest is some(limit) { season.weather[day].low >= limit }
+  claim if sowing.crop.growth.hottest is some(limit) { season.weather[day].high <= limit }
 }

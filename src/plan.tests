@@ -12,17 +12,17 @@ pub fn radish() -> Crop { empty_plan([]).farm.merged_goals[1].crop }
 test "a crop that's picked once is sized for all the boxes in its window" {
   var plan = empty_plan([])
   plan.sow(radish(), 69, [1, 1, 1, 1])
-  sown = plan.sowings[0]
-  expect sown.window == Span { first: 94, last: 103 }
-  expect sown.in_bed == Span { first: 69, last: 101 }
-  expect sown.portions == [1, 1, 0, 0] and sown.feet() == 7 and sown.trays == 0
+  sowing = plan.sowings[0]
+  expect sowing.window == Span { first: 94, last: 103 }
+  expect sowing.in_bed == Span { first: 69, last: 101 }
+  expect sowing.portions == [1, 1, 0, 0] and sowing.feet() == 7 and sowing.trays == 0
 }
 
 test "a crop that's picked weekly is sized for its largest box" {
   var plan = empty_plan([])
   plan.sow(kale(), 64, [1, 2, 0, 1])
-  sown = plan.sowings[0]
-  expect sown.portions == [1, 2, 0, 1] and sown.feet() == 34 and sown.trays == 3
+  sowing = plan.sowings[0]
+  expect sowing.portions == [1, 2, 0, 1] and sowing.feet() == 34 and sowing.trays == 3
 }
 
 test "a sowing shrinks to the feet or the trays that there are" {

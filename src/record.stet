@@ -9,28 +9,29 @@ import ./sowing { Sowing, sowing_day }
 import ./units { Day }
 
 // What it gives each share before this day, in the first so many weeks.
-spec fn picked_before(sown: Sowing, season: Season, day: Day, weeks: Int) -> Int {
+spec fn picked_before(sowing: Sowing, season: Season, day: Day, weeks: Int) -> Int {
   range_list(0, weeks).sum(week => if season.first_box + 7 * week < day {
-    rules.portions_from(sown, sown.crop.name, week)
+    rules.portions_from(sowing, sowing.crop.name, week)
   } else {
     0
   })
 }
 
 // What it has left for all shares on this day, or none if that's still its feet's weekly yield.
-fn portions_left(plan: Plan, sown: Sowing, today: Day) -> Size? {
-  claim if sown.crop.harvest.picked is :once {
+fn portions_left(plan: Plan, sowing: Sowing, today: Day) -> Size? {
+  claim if sowing.crop.harvest.picked is :once {
     result is some(left)
-      and left + plan.farm.shares * picked_before(sown, plan.farm.season, today, sown.portions.size)
-        == rules.harvest_left(sown)
+      and left
+          + plan.farm.shares * picked_before(sowing, plan.farm.season, today, sowing.portions.size)
+        == rules.harvest_left(sowing)
   }
 
-  if sown.crop.harvest.picked is :weekly { return sown.portions_left }
+  if sowing.crop.harvest.picked is :weekly { return sowing.portions_left }
 
-  var left = sown.harvest_left()
-  for week, portions in sown.portions {
-    invariant left + plan.farm.shares * picked_before(sown, plan.farm.season, today, week)
-      == rules.harvest_left(sown)
+  var left = sowing.harvest_left()
+  for week, portions in sowing.portions {
+    invariant left + plan.farm.shares * picked_before(sowing, plan.farm.season, today, week)
+      == rules.harvest_left(sowing)
 
     if plan.farm.season.box_day(week) < today { left -= portions * plan.farm.shares }
   }
@@ -41,24 +42,26 @@ fn portions_left(plan: Plan, sown: Sowing, today: Day) -> Size? {
 // The recorded sowings keep their order, which breaks ties, and the new ones follow by date.
 fn started_before(plan: Plan, today: Day) -> List<Sowing> {
   recorded = plan.farm.recorded.size
-  new = plan.sowings[recorded..].filter(sown => sowing_day(sown.crop, sown.in_bed.first) < today)
-  plan.sowings[..recorded] + new.sorted_by(sown => sown.in_bed.first)
+  new = plan.sowings[recorded..].filter(
+    sowing => sowing_day(sowing.crop, sowing.in_bed.first) < today
+  )
+  plan.sowings[..recorded] + new.sorted_by(sowing => sowing.in_bed.first)
 }
 
-fn entry_text(plan: Plan, sown: Sowing, today: Day) -> Text {
+fn entry_text(plan: Plan, sowing: Sowing, today: Day) -> Text {
   season = plan.farm.season
-  places = sown.strips.map(strip => {
+  places = sowing.strips.map(strip => {
     bed = json.quote(plan.farm.beds[strip.bed].name)
     "\{\"bed\": {bed}, \"from_foot\": {strip.feet.first}, \"to_foot\": {strip.feet.last}}"
   })
 
   var fields: List<Text> = [
-    "\"crop\": {json.quote(sown.crop.name)}",
-    "\"planted\": \"{season.date(sown.in_bed.first)}\"",
-    "\"cleared\": \"{season.date(sown.in_bed.last)}\"",
+    "\"crop\": {json.quote(sowing.crop.name)}",
+    "\"planted\": \"{season.date(sowing.in_bed.first)}\"",
+    "\"cleared\": \"{season.date(sowing.in_bed.last)}\"",
     "\"where\": [{places.join(", ")}]",
   ]
-  if portions_left(plan, sown, today) is some(left) { fields.push("\"portions\": {left}") }
+  if portions_left(plan, sowing, today) is some(left) { fields.push("\"portions\": {left}") }
   "\{{fields.join(", ")}}"
 }
 
@@ -76,7 +79,7 @@ fn other_fields(source: Str) -> List<Text> {
 
 // `source` is the file that the plan's farm was read from.
 pub fn farm_text(source: Str, plan: Plan, today: Day) -> Text {
-  lines = started_before(plan, today).map(sown => "\n    {entry_text(plan, sown, today)}")
+  lines = started_before(plan, today).map(sowing => "\n    {entry_text(plan, sowing, today)}")
   var fields = other_fields(source) catch e { panic("the file was read once already: {e}") }
   fields.push("\"today\": \"{plan.farm.season.date(today)}\"")
   fields.push(if lines.is_empty() { "\"sown\": []" } else { "\"sown\": [{lines.join(",")}\n  ]" })

@@ -148,10 +148,10 @@ test "what's recorded on any two days is accepted, and each sowing keeps its num
     after = plan_of(source)
     labels = wording.labels(after.sowings)
     for at, label in wording.labels(before.sowings) {
-      sown = before.sowings[at]
-      if sowing_day(sown.crop, sown.in_bed.first) >= today { continue }
+      sowing = before.sowings[at]
+      if sowing_day(sowing.crop, sowing.in_bed.first) >= today { continue }
       kept = after.farm.recorded[labels.find(label) else panic("it keeps its number")]
-      expect kept.in_bed == sown.in_bed and kept.strips == sown.strips
+      expect kept.in_bed == sowing.in_bed and kept.strips == sowing.strips
     }
   }
 }

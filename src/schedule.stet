@@ -121,8 +121,8 @@ fn draw_on_recorded(edit plan: Plan, goal: Goal) {
   claim plan.farm == old plan.farm and plan.progress() >= (old plan).progress()
 
   var recorded = List<Size>()
-  for at, sown in plan.farm.recorded {
-    if sown.crop.name == goal.crop.name { recorded.push(at) }
+  for at, record in plan.farm.recorded {
+    if record.crop.name == goal.crop.name { recorded.push(at) }
   }
 
   for week in 0..goal.portions.size {

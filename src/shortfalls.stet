@@ -49,10 +49,10 @@ fn free_or_resting_feet(plan: Plan, crop: Crop, days: Span) -> Int {
     bed.history.filter_map(past => if past.is_in_bed_during(days) { past.feet } else { none })
   })
 
-  for sown in plan.sowings {
-    if not sown.in_bed.meets(days) { continue }
-    for strip in sown.strips {
-      if sown.crop.name == crop.name {
+  for sowing in plan.sowings {
+    if not sowing.in_bed.meets(days) { continue }
+    for strip in sowing.strips {
+      if sowing.crop.name == crop.name {
         held[strip.bed].append(rested_parts(strip, beds[strip.bed], stay))
       } else {
         held[strip.bed].push(strip.feet)
@@ -91,9 +91,9 @@ fn cause_of(plan: Plan, crop: Crop, days: [Day], week: Size) -> Cause {
 fn most_left_ripe(plan: Plan, crop: Crop, week: Size) -> Size {
   day = plan.farm.season.box_day(week)
   var most: Size = 0
-  for sown in plan.sowings[..plan.farm.recorded.size] {
-    if sown.crop.name == crop.name and sown.in_bed.has(day) and sown.is_in_window(day) {
-      most = max(most, sown.harvest_left() - sown.promised(week) * plan.farm.shares)
+  for sowing in plan.sowings[..plan.farm.recorded.size] {
+    if sowing.crop.name == crop.name and sowing.in_bed.has(day) and sowing.is_in_window(day) {
+      most = max(most, sowing.harvest_left() - sowing.promised(week) * plan.farm.shares)
     }
   }
 

@@ -34,13 +34,13 @@ spec fn Place.describes(self, strip: Strip, beds: [Bed]) -> Bool {
     and strip.feet.last == (@to_foot else beds[strip.bed].feet)
 }
 
-pub spec fn SownEntry.describes(self, sown: Sowing, beds: [Bed], start: Date) -> Bool {
-  sown.crop.name == @crop
-    and sown.in_bed.first == time.days_between(start, @planted)
-    and sown.in_bed.last == time.days_between(start, @cleared)
-    and sown.portions_left == @portions
-    and sown.strips.size == @places.size
-    and every at, place in @places { place.describes(sown.strips[at], beds) }
+pub spec fn SownEntry.describes(self, record: Sowing, beds: [Bed], start: Date) -> Bool {
+  record.crop.name == @crop
+    and record.in_bed.first == time.days_between(start, @planted)
+    and record.in_bed.last == time.days_between(start, @cleared)
+    and record.portions_left == @portions
+    and record.strips.size == @places.size
+    and every at, place in @places { place.describes(record.strips[at], beds) }
 }
 
 // Nothing is picked from them yet.
@@ -52,8 +52,8 @@ pub fn read_sown(entries: [SownEntry], crops: [Crop], farm: Farm) -> List<Sowing
 
   claim if succeeds { rules.are_sound_records(result, farm) }
   claim if succeeds {
-    result.size == entries.size and every at, sown in result {
-      entries[at].describes(sown, farm.beds, farm.season.start) and crops.has(sown.crop)
+    result.size == entries.size and every at, record in result {
+      entries[at].describes(record, farm.beds, farm.season.start) and crops.has(record.crop)
     }
   }
 
@@ -64,11 +64,11 @@ pub fn read_sown(entries: [SownEntry], crops: [Crop], farm: Farm) -> List<Sowing
   for entry in entries {
     crop = crops.first_where(listed => listed.name == entry.crop)
       else fail entry.mistake("it isn't in crops")
-    sown = entry.read_sowing(crop, entry.read_strips(farm.beds, bed_positions), farm.season)
-    entry.check_history(sown, farm.beds)
-    entry.check_others(sown, recorded, farm.season)
-    entry.check_trays(sown, recorded, farm)
-    recorded.push(sown)
+    record = entry.read_sowing(crop, entry.read_strips(farm.beds, bed_positions), farm.season)
+    entry.check_history(record, farm.beds)
+    entry.check_others(record, recorded, farm.season)
+    entry.check_trays(record, recorded, farm)
+    recorded.push(record)
   }
 
   recorded
@@ -142,27 +142,27 @@ fn SownEntry.read_sowing(self, crop: Crop, strips: [Strip], season: Season) -> S
   }
 }
 
-fn SownEntry.check_history(self, sown: Sowing, beds: [Bed]) {
-  proved require rules.lies_in_beds(sown, beds)
-  claim succeeds == rules.respects_history(sown, beds)
+fn SownEntry.check_history(self, record: Sowing, beds: [Bed]) {
+  proved require rules.lies_in_beds(record, beds)
+  claim succeeds == rules.respects_history(record, beds)
 
-  for strip in sown.strips {
+  for strip in record.strips {
     for past in beds[strip.bed].history {
-      if sown.stay().may_use_feet_of(past) or not past.feet.meets(strip.feet) { continue }
+      if record.stay().may_use_feet_of(past) or not past.feet.meets(strip.feet) { continue }
 
-      clash = clash_text(past.is_in_bed_during(sown.in_bed))
+      clash = clash_text(past.is_in_bed_during(record.in_bed))
       fail @mistake("{clash} the past crop \"{past.name}\" in bed \"{beds[strip.bed].name}\"")
     }
   }
 }
 
-fn SownEntry.check_others(self, sown: Sowing, others: [Sowing], season: Season) {
-  claim succeeds == every other in others { rules.respect_each_other(sown, other) }
+fn SownEntry.check_others(self, record: Sowing, others: [Sowing], season: Season) {
+  claim succeeds == every other in others { rules.respect_each_other(record, other) }
 
   for other in others {
-    if sown.stay().may_share_feet(other.stay()) or not sown.shares_feet_with(other) { continue }
+    if record.stay().may_share_feet(other.stay()) or not record.shares_feet_with(other) { continue }
 
-    clash = clash_text(sown.in_bed.meets(other.in_bed))
+    clash = clash_text(record.in_bed.meets(other.in_bed))
     fail @mistake("{clash} the \"{other.crop.name}\" planted {season.date(other.in_bed.first)}")
   }
 }
@@ -171,16 +171,16 @@ fn clash_text(is_at_once: Bool) -> Str {
   if is_at_once { "it shares a foot with" } else { "it breaks its family's rest, with" }
 }
 
-fn SownEntry.check_trays(self, sown: Sowing, others: [Sowing], farm: Farm) {
+fn SownEntry.check_trays(self, record: Sowing, others: [Sowing], farm: Farm) {
   proved require rules.have_enough_trays(others, farm)
-  proved require rules.starts_before_today(sown.crop, sown.in_bed.first, farm.season)
+  proved require rules.starts_before_today(record.crop, record.in_bed.first, farm.season)
   proved require every other in others { rules.is_sound_record(other, farm) }
-  claim if succeeds { rules.have_enough_trays(others + [sown], farm) }
+  claim if succeeds { rules.have_enough_trays(others + [record], farm) }
 
-  if sown.in_bed.first < farm.season.today { return }
+  if record.in_bed.first < farm.season.today { return }
 
-  days = Span { first: farm.season.today, last: sown.in_bed.first }
-  needed = peak_trays(others, days) + sown.trays
+  days = Span { first: farm.season.today, last: record.in_bed.first }
+  needed = peak_trays(others, days) + record.trays
   if needed > farm.trays {
     fail @mistake("it brings the trays in use to {needed}, and the greenhouse has {farm.trays}")
   }

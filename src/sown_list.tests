@@ -18,10 +18,11 @@ fn mistake(sown: [Text], edits: [(Str, Str)] = []) -> Text {
 
 test "a recorded sowing has its window and its trays, and the whole bed unless it says" {
   entry = `{"crop": "kale", "planted": "2027-05-04", "cleared": "2027-06-10", "where": [{"bed": "North"}]}`
-  sown = farm_file.parse(with_sown("2027-05-01", [entry], small_farm)).recorded[0]
-  expect sown.in_bed == Span { first: 64, last: 101 }
-  expect sown.window == Span { first: 94, last: 115 }
-  expect sown.strips == [Strip { bed: 0, feet: Span { first: 1, last: 40 } }] and sown.trays == 3
+  record = farm_file.parse(with_sown("2027-05-01", [entry], small_farm)).recorded[0]
+  expect record.in_bed == Span { first: 64, last: 101 }
+  expect record.window == Span { first: 94, last: 115 }
+  expect record.strips == [Strip { bed: 0, feet: Span { first: 1, last: 40 } }]
+    and record.trays == 3
 }
 
 test "sown needs a today, even if it's empty" {

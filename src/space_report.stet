@@ -16,12 +16,12 @@ data Plot { feet: Span, in_bed: Span, window: Span?, label: Text }
 fn plots_by_bed(plan: Plan) -> List<List<Plot>> {
   var by_bed = List.filled(plan.farm.beds.size, List<Plot>())
   for at, label in wording.labels(plan.sowings) {
-    sown = plan.sowings[at]
-    for strip in sown.strips {
+    sowing = plan.sowings[at]
+    for strip in sowing.strips {
       by_bed[strip.bed].push(Plot {
         feet: strip.feet,
-        in_bed: sown.in_bed,
-        window: sown.window,
+        in_bed: sowing.in_bed,
+        window: sowing.window,
         label,
       })
     }

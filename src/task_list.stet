@@ -14,29 +14,29 @@ data Task { day: Day, job: Job, details: Text }
 
 const weekday_names = ["Mon", "Tue", "Wed", "Thu", "Fri", "Sat", "Sun"]
 
-fn place_of(sown: Sowing, farm: Farm) -> Text {
-  sown.strips.map(strip => "{farm.beds[strip.bed].name} {feet_text(strip.feet)}").join(" and ")
+fn place_of(sowing: Sowing, farm: Farm) -> Text {
+  sowing.strips.map(strip => "{farm.beds[strip.bed].name} {feet_text(strip.feet)}").join(" and ")
 }
 
-fn sowing_tasks(sown: Sowing, label: Str, farm: Farm) -> List<Task> {
-  (planted, place) = (sown.in_bed.first, place_of(sown, farm))
+fn sowing_tasks(sowing: Sowing, label: Str, farm: Farm) -> List<Task> {
+  (planted, place) = (sowing.in_bed.first, place_of(sowing, farm))
   var tasks = List<Task>()
-  if sown.crop.seedlings is some(seedlings) {
-    trays = "{sown.trays.with_noun("tray", "trays")} of {seedlings.cells_per_tray}"
+  if sowing.crop.seedlings is some(seedlings) {
+    trays = "{sowing.trays.with_noun("tray", "trays")} of {seedlings.cells_per_tray}"
     details = "{label} in {trays}, to go out on {short_date(farm.season, planted)}"
-    tasks.push(Task { day: sowing_day(sown.crop, planted), job: :start, details })
+    tasks.push(Task { day: sowing_day(sowing.crop, planted), job: :start, details })
     tasks.push(Task { day: planted, job: :transplant, details: "{label} to {place}" })
   } else {
     tasks.push(Task { day: planted, job: :sow, details: "{label} in {place}" })
   }
 
-  for week, portions in sown.portions {
+  for week, portions in sowing.portions {
     if portions == 0 { continue }
     details = "{label}, {(portions * farm.shares).with_noun("portion", "portions")} from {place}"
     tasks.push(Task { day: farm.season.box_day(week), job: :pick, details })
   }
 
-  tasks.push(Task { day: sown.in_bed.last, job: :clear, details: "{label} from {place}" })
+  tasks.push(Task { day: sowing.in_bed.last, job: :clear, details: "{label} from {place}" })
   tasks
 }
 
