@@ -7,11 +7,10 @@ import unicode
 import ./climate { Climate }
 import ./farm { Bed, Crop, Family, Farm, Goal, Harvest, PastCrop, Season, Seedlings, are_merged }
 import ./growth { Growth }
+import ./mistake { Mistake }
 import ./rules
 import ./sown_list { SownEntry, read_sown }
 import ./units { Amount, Count, Span, max_count }
-
-pub data Mistake { message: Text }
 
 // A plan is for one season, though it may start the year before. More is a mistyped year.
 const max_season_days = 731

@@ -3,7 +3,7 @@
 import json { Json }
 import time { Date }
 import ./farm { Bed, Crop, Farm, Season }
-import ./farm_file { Mistake }
+import ./mistake { Mistake }
 import ./rules
 import ./sizing
 import ./sowing { Sowing, peak_trays, sowing_day }

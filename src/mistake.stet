@@ -1,0 +1,3 @@
+// Why a farm file is refused, in words for the grower.
+
+pub data Mistake { message: Text }
