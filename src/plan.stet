@@ -22,7 +22,7 @@ pub type Plan {
   claim if @is_pruned { rules.are_all_needed(@sowings, @farm) }
   claim @farm.recorded.size <= @sowings.size
   claim every at, one in @sowings {
-    if at < @farm.recorded.size {
+    if rules.is_recorded(at, @farm) {
       rules.keeps_to_record(one, @farm.recorded[at], @farm.season)
     } else {
       rules.is_for_a_goal(one, @farm)
@@ -55,6 +55,17 @@ pub fn Plan.new(take farm: Farm) -> Plan {
 
   Plan { sowings: farm.recorded, farm }
 }
+
+// The recorded sowings come first, as the file lists them, and are never dropped. So the new ones
+// always begin at this position.
+pub fn Plan.first_new(self) -> Size { @farm.recorded.size }
+
+fn Plan.is_recorded(self, at: Size) -> Bool { at < @first_new() }
+
+// As they stand in this plan, with their pickings.
+pub fn Plan.recorded_sowings(self) -> [Sowing] { @sowings[..@first_new()] }
+
+pub fn Plan.new_sowings(self) -> [Sowing] { @sowings[@first_new()..] }
 
 // The farm has a goal for this crop, and each week's box is at least this far short of it.
 pub spec fn Plan.lacks(self, crop: Crop, wanted: [Size]) -> Bool {
@@ -351,7 +362,7 @@ fn Plan.can_stand_in(self, kept: Size, dropped: Size) -> Bool {
 
   (sowing, other) = (@sowings[kept], @sowings[dropped])
   if kept == dropped or sowing.crop.name != other.crop.name { return false }
-  if dropped < @farm.recorded.size or sowing.is_finished(@farm.season) { return false }
+  if @is_recorded(dropped) or sowing.is_finished(@farm.season) { return false }
 
   for week, portions in other.portions {
     if portions > 0 and not sowing.is_in_window(@farm.season.box_day(week)) { return false }
@@ -400,7 +411,7 @@ fn Plan.find_stand_in(self) -> (Size, Size)? {
   }
 
   by_crop = positions_by_crop(@sowings)
-  for dropped in reverse @farm.recorded.size..@sowings.size {
+  for dropped in reverse @first_new()..@sowings.size {
     invariant every later in dropped..@sowings.size {
       every kept in 0..@sowings.size { not rules.could_stand_in(@sowings, kept, later, @farm) }
     }
@@ -512,16 +523,17 @@ pub proof fn the_past_stands(plan: Plan, at: Size, bed: Size, foot: Int, day: Da
   require at < plan.sowings.size
 
   spec sowing = plan.sowings[at]
-  claim at < plan.farm.recorded.size
+  claim rules.is_recorded(at, plan.farm)
     or sowing_day(sowing.crop, sowing.in_bed.first) >= plan.farm.season.today
-  claim if at < plan.farm.recorded.size and rules.holds(plan.farm.recorded[at], bed, foot, day) {
+  claim if rules.is_recorded(at, plan.farm)
+      and rules.holds(plan.farm.recorded[at], bed, foot, day) {
     sowing.crop == plan.farm.recorded[at].crop and rules.holds(sowing, bed, foot, day)
   }
 }
 
 // Nobody is promised a portion from a sowing that has failed, or one that it no longer has.
 pub proof fn lost_portions_are_not_promised(plan: Plan, at: Size, week: Size) {
-  require at < plan.farm.recorded.size and week < plan.farm.season.weeks
+  require rules.is_recorded(at, plan.farm) and week < plan.farm.season.weeks
 
   spec (record, promised) = (plan.farm.recorded[at], plan.sowings[at].portions)
   claim if record.in_bed.last < plan.farm.season.today { promised[week] == 0 }

@@ -41,11 +41,9 @@ fn portions_left(plan: Plan, sowing: Sowing, today: Day) -> Size? {
 
 // The recorded sowings keep their order, which breaks ties, and the new ones follow by date.
 fn started_before(plan: Plan, today: Day) -> List<Sowing> {
-  recorded = plan.farm.recorded.size
-  new = plan.sowings[recorded..].filter(
-    sowing => sowing_day(sowing.crop, sowing.in_bed.first) < today
-  )
-  plan.sowings[..recorded] + new.sorted_by(sowing => sowing.in_bed.first)
+  started =
+    plan.new_sowings().filter(sowing => sowing_day(sowing.crop, sowing.in_bed.first) < today)
+  plan.recorded_sowings() + started.sorted_by(sowing => sowing.in_bed.first)
 }
 
 fn entry_text(plan: Plan, sowing: Sowing, today: Day) -> Text {

@@ -173,6 +173,9 @@ pub spec fn are_sound_records(records: [Sowing], farm: Farm) -> Bool {
   }
 }
 
+// A plan's sowing at this position is the farm's recorded one at the same position.
+pub spec fn is_recorded(at: Size, farm: Farm) -> Bool { at < farm.recorded.size }
+
 // It's the recorded sowing still. It may stay longer for a picking, unless it was cleared before
 // today.
 pub spec fn keeps_to_record(sowing: Sowing, record: Sowing, season: Season) -> Bool {
@@ -223,7 +226,7 @@ pub spec fn could_stand_in(sowings: [Sowing], kept: Size, dropped: Size, farm: F
   last = max(sowing.in_bed.last, other.in_bed.last)
   longer = Sowing { ..sowing, in_bed: Span { first: sowing.in_bed.first, last } }
   kept != dropped
-    and dropped >= farm.recorded.size
+    and not is_recorded(dropped, farm)
     and sowing.in_bed.last >= farm.season.today
     and sowing.crop.name == other.crop.name
     and (every week, portions in other.portions {

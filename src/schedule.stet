@@ -103,7 +103,7 @@ fn pick_spare_portions(edit plan: Plan, goal: Goal) {
   proved require goal.is_within(plan.farm.merged_goals)
   claim plan.farm == old plan.farm and plan.progress() >= (old plan).progress()
 
-  for at in plan.farm.recorded.size..plan.sowings.size {
+  for at in plan.first_new()..plan.sowings.size {
     if plan.sowings[at].crop.name != goal.crop.name { continue }
     for week in 0..goal.portions.size { plan.pick_more(at, week, missing(plan, goal, week)) }
   }

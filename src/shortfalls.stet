@@ -91,7 +91,7 @@ fn cause_of(plan: Plan, crop: Crop, days: [Day], week: Size) -> Cause {
 fn most_left_ripe(plan: Plan, crop: Crop, week: Size) -> Size {
   day = plan.farm.season.box_day(week)
   var most: Size = 0
-  for sowing in plan.sowings[..plan.farm.recorded.size] {
+  for sowing in plan.recorded_sowings() {
     if sowing.crop.name == crop.name and sowing.in_bed.has(day) and sowing.is_in_window(day) {
       most = max(most, sowing.harvest_left() - sowing.promised(week) * plan.farm.shares)
     }
