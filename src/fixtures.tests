@@ -5,6 +5,9 @@ import ./farm { Picked }
 import ./farm_file
 import ./plan { Plan }
 import ./schedule
+import ./sowing { Sowing }
+import ./strips { Strip }
+import ./units { Day, Span }
 
 pub fn plan_of(source: Str) -> Plan { schedule.make_plan(farm_file.parse(source)) }
 
@@ -78,6 +81,19 @@ pub const example_farm: Str = embed "../examples/farm.json"
 pub const small_farm: Str = embed "../test/small_farm.json"
 
 pub fn small_farm_with(edits: [(Str, Str)]) -> Text { edited(small_farm, edits) }
+
+// A sowing of the small farm's kale. It's in the greenhouse for the 28 days before `planted`, and
+// then on feet 1 to 10 for 50 more.
+pub fn kale_sowing(planted: Day, trays: Size) -> Sowing {
+  Sowing {
+    crop: farm_file.parse(small_farm).merged_goals[0].crop,
+    in_bed: Span { first: planted, last: planted + 50 },
+    window: Span { first: planted + 30, last: planted + 50 },
+    strips: [Strip { bed: 0, feet: Span { first: 1, last: 10 } }],
+    trays,
+    portions: [],
+  }
+}
 
 // An edit that asks for three portions of each of the small farm's crops in every box.
 pub const three_of_each: (Str, Str) = (

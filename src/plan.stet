@@ -5,11 +5,13 @@
 
 part proofs/plan
 
+import ./bed_space { free_strips }
 import ./farm { Crop, Farm }
+import ./greenhouse { peak_trays }
 import ./rotation { Stay }
 import ./rules
 import ./sizing
-import ./sowing { Sowing, free_strips, peak_trays, positions_by_crop, sowing_day, window_for }
+import ./sowing { Sowing, sowing_day, window_for }
 import ./strips { max_feet }
 import ./units { Day, Span, max_count, max_day }
 
@@ -397,6 +399,22 @@ fn Plan.joint_portions(self, a: Size, b: Size) -> List<Size> {
   }
 
   joint
+}
+
+// For each crop's name, the positions of its sowings.
+fn positions_by_crop(sowings: [Sowing]) -> Map<Text, List<Size>> {
+  claim never panics
+  claim every at, sowing in sowings {
+    result.get(sowing.crop.name) is some(positions) and positions.has(at)
+  }
+
+  claim every _, positions in result {
+    every at in positions { at < sowings.size }
+  }
+
+  var by_crop = Map<Text, List<Size>>()
+  for at, sowing in sowings { by_crop.get_or_insert(sowing.crop.name, []).push(at) }
+  by_crop
 }
 
 // A sowing that can stand in for another, and that other. Of two that could each stand in for the

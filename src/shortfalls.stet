@@ -1,12 +1,13 @@
 // The goals that a plan misses, and what stands in the way of each.
 
+import ./bed_space { taken_by_past_crops }
 import ./boxes
 import ./farm { Bed, Crop, Season }
 import ./plan { Plan }
 import ./rotation { Stay }
 import ./schedule
 import ./sizing
-import ./sowing { sowing_day, taken_by_past_crops }
+import ./sowing { sowing_day }
 import ./strips { Strip }
 import ./units { Day, Span, max_day }
 

@@ -3,10 +3,11 @@
 import json { Json }
 import time { Date }
 import ./farm { Bed, Crop, Farm, Season }
+import ./greenhouse { peak_trays }
 import ./mistake { Mistake }
 import ./rules
 import ./sizing
-import ./sowing { Sowing, peak_trays, sowing_day }
+import ./sowing { Sowing, sowing_day }
 import ./strips { Strip, are_apart, max_feet, total_feet }
 import ./units { Span }
 

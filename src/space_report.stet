@@ -2,8 +2,8 @@
 
 import unicode
 import ./farm { Season }
+import ./greenhouse { peak_trays }
 import ./plan { Plan }
-import ./sowing { peak_trays }
 import ./units { Span }
 import ./wording { feet_text, short_date }
 

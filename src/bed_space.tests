@@ -1,22 +1,10 @@
 import ./farm { Family, PastCrop }
-import ./farm_file
-import ./fixtures { small_farm }
+import ./fixtures { kale_sowing }
+import ./units { Day }
 
 const brassica = Family { name: "brassica", rest_years: 2 }
 const allium = Family { name: "allium", rest_years: 3 }
 const legume = Family { name: "legume", rest_years: 1 }
-
-// It's in the greenhouse for the 28 days before `planted`, and then on feet 1 to 10 for 50 more.
-fn kale_sowing(planted: Day, trays: Size) -> Sowing {
-  Sowing {
-    crop: farm_file.parse(small_farm).merged_goals[0].crop,
-    in_bed: Span { first: planted, last: planted + 50 },
-    window: Span { first: planted + 30, last: planted + 50 },
-    strips: [Strip { bed: 0, feet: Span { first: 1, last: 10 } }],
-    trays,
-    portions: [],
-  }
-}
 
 // The bed has garlic on feet 31 to 40 until day 20, and kale from day 50 to day 100.
 fn free_feet(family: Family, first: Day, last: Day) -> List<(Int, Int)> {
@@ -42,11 +30,4 @@ test "feet are free only if they're empty for the whole stay" {
 test "only the feet that a family grew on have to rest from it" {
   expect free_feet(brassica, 101, 150) == [(11, 40)]
   expect free_feet(allium, 101, 150) == [(1, 30)]
-}
-
-test "trays come back the day after planting out" {
-  season = Span { first: 0, last: 100 }
-  expect peak_trays([kale_sowing(30, 2), kale_sowing(58, 3)], season) == 5
-  expect peak_trays([kale_sowing(30, 2), kale_sowing(59, 3)], season) == 3
-  expect peak_trays([kale_sowing(30, 2)], Span { first: 31, last: 100 }) == 0
 }
