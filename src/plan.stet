@@ -16,10 +16,14 @@ import ./units { Day, Span, max_count, max_day }
 pub type Plan {
   pub readonly farm: Farm,
   pub readonly sowings: List<Sowing>,
-  is_pruned: Bool = false,  // no sowing has changed since the needless ones were dropped
+  // no sowing has changed since the needless ones were dropped
+
+  // No sowing has changed since the needless ones were dropped. It's only here for speed: the
+  // scheduler asks to drop them before every goal's turn, and most turns change nothing.
+  is_searched_for_needless: Bool = false,
 }
   claim @farm.is_consistent()
-  claim if @is_pruned { rules.are_all_needed(@sowings, @farm) }
+  claim if @is_searched_for_needless { rules.are_all_needed(@sowings, @farm) }
   claim @farm.recorded.size <= @sowings.size
   claim every at, one in @sowings {
     if rules.is_recorded(at, @farm) {

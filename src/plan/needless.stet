@@ -120,10 +120,10 @@ pub fn Plan.drop_needless(edit self) -> Bool {
   claim rules.are_all_needed(@sowings, @farm)
   claim if result { @progress() > (old self).progress() } else { @sowings == old @sowings }
 
-  if @is_pruned { return false }
+  if @is_searched_for_needless { return false }
 
   count = @sowings.size
   while @find_stand_in() is some((kept, dropped)) { @stand_in(kept, dropped) }
-  @is_pruned = true
+  @is_searched_for_needless = true
   @sowings.size < count
 }

@@ -4,7 +4,7 @@ part of plan
 
 // It would keep the rules with the past crops, and with every other sowing but `dropped`, if it
 // were left in the bed until `day`.
-spec fn Plan.has_feet_until(self, at: Size, day: Day, dropped: Size?) -> Bool {
+spec fn Plan.keeps_rules_if_left_until(self, at: Size, day: Day, dropped: Size?) -> Bool {
   require at < @sowings.size
 
   sowing = @sowings[at]
@@ -19,7 +19,7 @@ spec fn Plan.has_feet_until(self, at: Size, day: Day, dropped: Size?) -> Bool {
 fn Plan.may_stay_until(self, at: Size, day: Day, dropped: Size? = none) -> Bool {
   proved require at < @sowings.size and day <= max_day
   claim never panics
-  claim result == @has_feet_until(at, day, dropped)
+  claim result == @keeps_rules_if_left_until(at, day, dropped)
 
   sowing = @sowings[at]
   if day <= sowing.in_bed.last { return true }
@@ -57,7 +57,9 @@ fn Plan.yield_per_share(self, at: Size) -> Size {
 fn Plan.spare_portions(self, at: Size, week: Size) -> Size {
   proved require at < @sowings.size and week < @farm.season.weeks
   claim never panics
-  claim if result > 0 { @has_feet_until(at, @farm.season.first_box + 7 * week, none) }
+  claim if result > 0 {
+    @keeps_rules_if_left_until(at, @farm.season.first_box + 7 * week, none)
+  }
 
   sowing = @sowings[at]
   day = @farm.season.box_day(week)
@@ -84,5 +86,5 @@ pub fn Plan.pick_more(edit self, at: Size, week: Size, wanted: Size) {
   edit sowing = @sowings[at]
   sowing.portions[week] += more
   sowing.in_bed.last = max(sowing.in_bed.last, day)
-  @is_pruned = false
+  @is_searched_for_needless = false
 }

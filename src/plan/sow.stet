@@ -34,7 +34,7 @@ pub fn Plan.tray_room(self, crop: Crop, planted: Day) -> Size? {
 }
 
 // The feet that are free on these days would yield this many portions for each share.
-pub spec fn Plan.has_feet_for(self, crop: Crop, in_bed: Span, portions: Int) -> Bool {
+pub spec fn Plan.free_feet_would_yield(self, crop: Crop, in_bed: Span, portions: Int) -> Bool {
   in_bed.last <= max_day
     and portions * @farm.shares * 100
       <= @bed_room(Stay { family: crop.family, days: in_bed })
@@ -45,7 +45,7 @@ pub spec fn Plan.has_feet_for(self, crop: Crop, in_bed: Span, portions: Int) -> 
 pub fn Plan.capacity(self, crop: Crop, in_bed: Span, tray_room: Size?) -> Size {
   proved require in_bed.last <= max_day
   claim never panics
-  claim @has_feet_for(crop, in_bed, result)
+  claim @free_feet_would_yield(crop, in_bed, result)
   claim if tray_room is some(room) {
     result * @farm.shares * 100 <= room * crop.harvest.portions_per_foot.units
   }
@@ -71,10 +71,11 @@ fn Plan.pickings(
   proved require planted < window.first and window.last <= max_day
   claim never panics
   claim planted <= result.last_day <= window.last
-  claim @has_feet_for(crop, Span { first: planted, last: result.last_day }, result.size)
+  claim @free_feet_would_yield(crop, Span { first: planted, last: result.last_day }, result.size)
   claim result.portions.size == wanted.size
   claim every week in 0..wanted.size {
-    if is_first_wanted(wanted, week) and @has_room(crop, planted, window, tray_room, week) {
+    if is_first_wanted(wanted, week)
+        and @can_serve_in_window(crop, planted, window, tray_room, week) {
       result.portions[week] > 0
     }
   }
@@ -88,7 +89,11 @@ fn Plan.pickings(
     invariant pickings.fits(@farm, crop, window, tray_room)
 
     // This is why `sow` can always cut its feet out of the free ones.
-    invariant @has_feet_for(crop, Span { first: planted, last: pickings.last_day }, pickings.size)
+    invariant @free_feet_would_yield(
+      crop,
+      Span { first: planted, last: pickings.last_day },
+      pickings.size,
+    )
 
     day = @farm.season.box_day(week)
     if asked == 0 or not window.has(day) { continue }
@@ -114,7 +119,7 @@ pub spec fn is_first_wanted(wanted: [Size], week: Size) -> Bool {
 }
 
 // `can_serve`, for a window and trays that are already worked out.
-spec fn Plan.has_room(
+spec fn Plan.can_serve_in_window(
   self,
   crop: Crop,
   planted: Day,
@@ -187,5 +192,5 @@ pub fn Plan.sow(edit self, crop: Crop, planted: Day, wanted: [Size]) {
   }
 
   @sowings.push(Sowing { crop, in_bed, window, strips: pieces, trays, portions: pickings.portions })
-  @is_pruned = false
+  @is_searched_for_needless = false
 }
