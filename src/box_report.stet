@@ -25,7 +25,7 @@ fn box_row(date: Str, box: ShareBox) -> List<Text> {
 
 fn shortfall_row(season: Season, run: Shortfall) -> List<Text> {
   (first, last) = (box_date(season, run.weeks.first), box_date(season, run.weeks.last))
-  [run.crop, if run.weeks.length() == 1 { first } else { "{first} to {last}" }, run.cause_text()]
+  [run.crop, if run.weeks.length() == 1 { first } else { "{first} to {last}" }, run.cause.text()]
 }
 
 pub fn text(plan: Plan) -> Text {

@@ -11,26 +11,27 @@ import ./sowing { sowing_day }
 import ./strips { Strip }
 import ./units { Day, Span, max_day }
 
-pub table Cause | text: Str {
-  season        | "no sowing date has it ready then"
-  too_late      | "too late to sow it"
-  trays         | "too few greenhouse trays"
-  rotation      | "the free bed space is resting from its family"
-  beds          | "too little bed space"
+pub type Cause =
+  | season
+  | too_late(left_ripe: Size)  // the most portions that one recorded sowing has left for the box
+  | trays
+  | rotation
+  | beds
+
+pub fn Cause.text(self) -> Text {
+  match self {
+    :season => "no sowing date has it ready then"
+    :too_late(0) => "too late to sow it"
+    :too_late(left) =>
+      "too late to sow it; a ripe sowing has only {left.with_noun("portion", "portions")} left"
+    :trays => "too few greenhouse trays"
+    :rotation => "the free bed space is resting from its family"
+    :beds => "too little bed space"
+  }
 }
 
-// A run of weeks in which a crop is short for the same cause, and with as much left ripe.
-pub data Shortfall {
-  crop: Text,
-  weeks: Span,
-  cause: Cause,
-  left_ripe: Size,  // the most portions in one recorded sowing. It's 0 unless it's too late to sow
-}
-
-pub fn Shortfall.cause_text(self) -> Text {
-  if @left_ripe == 0 { return @cause.text }
-  "{@cause.text}; a ripe sowing has only {@left_ripe.with_noun("portion", "portions")} left"
-}
+// A run of weeks in which a crop is short for the same cause.
+pub data Shortfall { crop: Text, weeks: Span, cause: Cause }
 
 // The parts of a strip that the bed's past crops and their rests leave to this stay.
 fn rested_parts(strip: Strip, bed: Bed, stay: Stay) -> List<Span> {
@@ -69,25 +70,6 @@ fn free_or_resting_feet(plan: Plan, crop: Crop, days: Span) -> Int {
   feet
 }
 
-// Why one more portion for each share can't be planted on any of these days.
-fn cause_of(plan: Plan, crop: Crop, days: [Day], week: Size) -> Cause {
-  proved require schedule.are_planting_days(
-    days,
-    crop,
-    Season { ..plan.farm.season, today: 0 },
-    week,
-  )
-
-  if days.is_empty() { return :season }
-  if sowing_day(crop, days[0]) < plan.farm.season.today { return :too_late }
-
-  // The latest planting has the shortest stay, and so the most room.
-  in_bed = Span { first: days[0], last: plan.farm.season.box_day(week) }
-  feet = sizing.feet_to_yield(crop.harvest, plan.farm.shares)
-  if plan.bed_room(Stay { family: crop.family, days: in_bed }) >= feet { return :trays }
-  if free_or_resting_feet(plan, crop, in_bed) >= feet { :rotation } else { :beds }
-}
-
 // The most portions that one of the crop's recorded sowings has ready for this box, unpromised.
 fn most_left_ripe(plan: Plan, crop: Crop, week: Size) -> Size {
   day = plan.farm.season.box_day(week)
@@ -101,6 +83,27 @@ fn most_left_ripe(plan: Plan, crop: Crop, week: Size) -> Size {
   most
 }
 
+// Why one more portion for each share can't be planted on any of these days.
+fn cause_of(plan: Plan, crop: Crop, days: [Day], week: Size) -> Cause {
+  proved require schedule.are_planting_days(
+    days,
+    crop,
+    Season { ..plan.farm.season, today: 0 },
+    week,
+  )
+
+  if days.is_empty() { return :season }
+  if sowing_day(crop, days[0]) < plan.farm.season.today {
+    return :too_late(most_left_ripe(plan, crop, week))
+  }
+
+  // The latest planting has the shortest stay, and so the most room.
+  in_bed = Span { first: days[0], last: plan.farm.season.box_day(week) }
+  feet = sizing.feet_to_yield(crop.harvest, plan.farm.shares)
+  if plan.bed_room(Stay { family: crop.family, days: in_bed }) >= feet { return :trays }
+  if free_or_resting_feet(plan, crop, in_bed) >= feet { :rotation } else { :beds }
+}
+
 pub fn find(plan: Plan) -> List<Shortfall> {
   // The sowing dates that have passed count too, to tell a box that's too soon from one out of
   // season.
@@ -111,10 +114,9 @@ pub fn find(plan: Plan) -> List<Shortfall> {
       if boxes.promised(plan, goal.crop, week) >= goal.portions[week] { continue }
 
       cause = cause_of(plan, goal.crop, days, week)
-      left_ripe = if cause is :too_late { most_left_ripe(plan, goal.crop, week) } else { 0 }
       if edit found.last() is some(run)
           and run.crop == goal.crop.name
-          and (run.cause, run.left_ripe) == (cause, left_ripe)
+          and run.cause == cause
           and run.weeks.last == week - 1 {
         run.weeks.last = week
       } else {
@@ -122,7 +124,6 @@ pub fn find(plan: Plan) -> List<Shortfall> {
           crop: goal.crop.name,
           weeks: Span { first: week, last: week },
           cause,
-          left_ripe,
         })
       }
     }

@@ -9,7 +9,7 @@ import ./main { junes_file, with_tool }
 
 // Each of its shortfalls as the crop, its weeks and the cause.
 fn missed(plan: Plan) -> List<Text> {
-  find(plan).map(run => "{run.crop} {run.weeks.first}-{run.weeks.last} {run.cause.name}")
+  find(plan).map(run => "{run.crop} {run.weeks.first}-{run.weeks.last} {run.cause}")
 }
 
 // Feet that kale left on this day rest until May 14, which is a day too late for the box of June 3.
@@ -28,13 +28,13 @@ test "each shortfall names what would mend it" {
 test "it's too late to sow once the last day to start the seedlings has passed" {
   // The kale for June 3 has to be started by April 6.
   expect missed(plan_of(as_of("2027-04-06", small_farm))) == []
-  expect missed(plan_of(as_of("2027-04-07", small_farm))) == ["kale 0-0 too_late"]
+  expect missed(plan_of(as_of("2027-04-07", small_farm))) == ["kale 0-0 too_late(0)"]
 }
 
 test "being too late to sow ranks after the season, and before the other causes" {
   source = small_farm_with([("03-01", "04-10"), (`"trays": 4`, `"trays": 0`)])
   expect missed(plan_of(as_of("2027-04-14", source)))
-    == ["kale 0-0 season", "kale 1-1 too_late", "kale 2-3 trays"]
+    == ["kale 0-0 season", "kale 1-1 too_late(0)", "kale 2-3 trays"]
 }
 
 test "a box that it's too late for is told of a ripe sowing that's too small" with scenarios {
