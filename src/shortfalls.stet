@@ -83,14 +83,13 @@ fn most_left_ripe(plan: Plan, crop: Crop, week: Size) -> Size {
   most
 }
 
+// The same boxes, but with every sowing date since the start still open. A box that one of the
+// passed dates could have filled is too late to sow for, and not out of season.
+fn with_passed_dates(season: Season) -> Season { Season { ..season, today: 0 } }
+
 // Why one more portion for each share can't be planted on any of these days.
 fn cause_of(plan: Plan, crop: Crop, days: [Day], week: Size) -> Cause {
-  proved require schedule.are_planting_days(
-    days,
-    crop,
-    Season { ..plan.farm.season, today: 0 },
-    week,
-  )
+  proved require schedule.are_planting_days(days, crop, with_passed_dates(plan.farm.season), week)
 
   if days.is_empty() { return :season }
   if sowing_day(crop, days[0]) < plan.farm.season.today {
@@ -105,12 +104,10 @@ fn cause_of(plan: Plan, crop: Crop, days: [Day], week: Size) -> Cause {
 }
 
 pub fn find(plan: Plan) -> List<Shortfall> {
-  // The sowing dates that have passed count too, to tell a box that's too soon from one out of
-  // season.
-  from_the_start = Season { ..plan.farm.season, today: 0 }
+  season = with_passed_dates(plan.farm.season)
   var found = List<Shortfall>()
   for goal in plan.farm.merged_goals {
-    for week, days in schedule.planting_days(goal.crop, from_the_start) {
+    for week, days in schedule.planting_days(goal.crop, season) {
       if boxes.promised(plan, goal.crop, week) >= goal.portions[week] { continue }
 
       cause = cause_of(plan, goal.crop, days, week)
