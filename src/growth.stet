@@ -104,7 +104,7 @@ fn Growth.ripening_day(self, weather: [Weather], planted: Day, at_risk: Day) -> 
 
 // The days on which a crop that goes in the bed on `planted` can be picked. `weather` has an item
 // for each day of the season, and can end the crop only from `at_risk` on.
-pub fn Growth.harvest_window(self, weather: [Weather], planted: Day, at_risk: Day = 0) -> Span? {
+pub fn Growth.harvest_window(self, weather: [Weather], planted: Day, at_risk: Day) -> Span? {
   require 0 <= planted < weather.size
   claim if result is some(window) { @allows(window, weather, planted, at_risk) }
 

@@ -27,9 +27,9 @@ fn early_tomatoes(today: Str, cleared: Str = "06-24") -> Text {
 
 test "warm weather ripens a crop sooner" {
   weather = spell(20, mild) + spell(20, hot)
-  expect bean.harvest_window(weather, 0) == Span { first: 10, last: 13 }
-  expect bean.harvest_window(weather, 16) == Span { first: 22, last: 25 }
-  expect bean.harvest_window(weather, 20) == Span { first: 24, last: 27 }
+  expect bean.harvest_window(weather, 0, at_risk: 0) == Span { first: 10, last: 13 }
+  expect bean.harvest_window(weather, 16, at_risk: 0) == Span { first: 22, last: 25 }
+  expect bean.harvest_window(weather, 20, at_risk: 0) == Span { first: 24, last: 27 }
 }
 
 test "a day's warmth is its mean above the base" {
@@ -42,9 +42,9 @@ test "a day's warmth is its mean above the base" {
 test "cold or heat closes the harvest window early" {
   tender = Growth { ..bean, coldest: 50, hottest: 70 }
   weather = spell(12, mild) + [each(frosty, hot)] + spell(20, mild)
-  expect tender.harvest_window(weather, 0) == Span { first: 10, last: 11 }
-  expect tender.harvest_window(weather, each(2..13)) is none
-  expect tender.harvest_window(weather, 13) == Span { first: 23, last: 26 }
+  expect tender.harvest_window(weather, 0, at_risk: 0) == Span { first: 10, last: 11 }
+  expect tender.harvest_window(weather, each(2..13), at_risk: 0) is none
+  expect tender.harvest_window(weather, 13, at_risk: 0) == Span { first: 23, last: 26 }
 }
 
 test "a ceiling slows a new sowing, and typical heat ends it" with scenarios {
@@ -87,9 +87,9 @@ test "a ceiling slows a new sowing, and typical heat ends it" with scenarios {
 }
 
 test "the harvest window ends with the season" {
-  expect bean.harvest_window(spell(11, mild), 0) == Span { first: 10, last: 10 }
-  expect bean.harvest_window(spell(10, mild), 0) is none
-  expect bean.harvest_window(spell(300, frosty), 0) is none
+  expect bean.harvest_window(spell(11, mild), 0, at_risk: 0) == Span { first: 10, last: 10 }
+  expect bean.harvest_window(spell(10, mild), 0, at_risk: 0) is none
+  expect bean.harvest_window(spell(300, frosty), 0, at_risk: 0) is none
 }
 
 test "a crop stands a day that's exactly at its limits" {

@@ -64,5 +64,5 @@ pub fn sowing_day(crop: Crop, planted: Day) -> Day {
 pub fn window_for(crop: Crop, planted: Day, season: Season) -> Span? {
   if not season.field_opens <= planted < season.weather.size { return none }
   if sowing_day(crop, planted) < season.today { return none }
-  crop.growth.harvest_window(season.weather, planted)
+  crop.growth.harvest_window(season.weather, planted, at_risk: season.today)
 }
