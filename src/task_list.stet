@@ -18,6 +18,7 @@ fn place_of(sowing: Sowing, farm: Farm) -> Text {
   sowing.strips.map(strip => "{farm.beds[strip.bed].name} {feet_text(strip.feet)}").join(" and ")
 }
 
+// Those that are still to do. A recorded sowing has had some of its tasks done before today.
 fn sowing_tasks(sowing: Sowing, label: Str, farm: Farm) -> List<Task> {
   (planted, place) = (sowing.in_bed.first, place_of(sowing, farm))
   var tasks = List<Task>()
@@ -37,6 +38,7 @@ fn sowing_tasks(sowing: Sowing, label: Str, farm: Farm) -> List<Task> {
   }
 
   tasks.push(Task { day: sowing.in_bed.last, job: :clear, details: "{label} from {place}" })
+  tasks.retain(task => task.day >= farm.season.today)
   tasks
 }
 
@@ -47,7 +49,7 @@ fn clearing_task(past: PastCrop, bed: Bed) -> Task {
 
 // The plan counts on past crops being gone when the grower said they would be. So each one that's
 // due out from today to the last box has a task to clear it.
-spec fn clear_past_crops(tasks: [Task], farm: Farm) -> Bool {
+spec fn is_every_past_crop_cleared(tasks: [Task], farm: Farm) -> Bool {
   every bed in farm.beds {
     every past in bed.history {
       if farm.season.today <= past.cleared < farm.season.weather.size {
@@ -62,12 +64,14 @@ spec fn clear_past_crops(tasks: [Task], farm: Farm) -> Bool {
 }
 
 fn past_crop_tasks(farm: Farm) -> List<Task> {
-  claim clear_past_crops(result, farm)
+  claim is_every_past_crop_cleared(result, farm)
 
   var tasks = List<Task>()
   for bed in farm.beds {
     for past in bed.history {
-      if past.cleared < farm.season.weather.size { tasks.push(clearing_task(past, bed)) }
+      if farm.season.today <= past.cleared < farm.season.weather.size {
+        tasks.push(clearing_task(past, bed))
+      }
     }
   }
 
@@ -85,14 +89,13 @@ fn packing_tasks(plan: Plan) -> List<Task> {
 }
 
 fn all_tasks(plan: Plan) -> List<Task> {
-  claim clear_past_crops(result, plan.farm)
+  claim is_every_past_crop_cleared(result, plan.farm)
 
   var tasks = past_crop_tasks(plan.farm) + packing_tasks(plan)
   for at, label in wording.labels(plan.sowings) {
     tasks.append(sowing_tasks(plan.sowings[at], label, plan.farm))
   }
 
-  tasks.retain(task => task.day >= plan.farm.season.today)
   tasks.sort_by(task => (task.day, Int(task.job)))
   tasks
 }
