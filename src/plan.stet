@@ -16,7 +16,6 @@ import ./units { Day, Span, max_count, max_day }
 pub type Plan {
   pub readonly farm: Farm,
   pub readonly sowings: List<Sowing>,
-  // no sowing has changed since the needless ones were dropped
 
   // No sowing has changed since the needless ones were dropped. It's only here for speed: the
   // scheduler asks to drop them before every goal's turn, and most turns change nothing.
