@@ -1,35 +1,65 @@
 # Sowing for Weekly Shares
 
-`sowing` works backward from a farm's weekly vegetable boxes. It schedules repeated sowings by the
-warmth that each crop needs, fits them into beds around the rotation, and reserves greenhouse trays.
+`sowing` is a command for growers who pack a box of vegetables for their subscribers every week. You
+describe your beds, your crops, your typical temperatures and what you want in the boxes. It works backward
+from each box to say what to sow, when and where. It fits the sowings around your crop rotation, reserves
+greenhouse trays for the seedlings, and marks the weeks whose boxes will be thin.
 
-    stet build -o tmp/sowing
-    tmp/sowing example > tmp/farm.json   # a farm to edit. Its crop figures are only illustrations
-    tmp/sowing boxes tmp/farm.json       # the expected boxes, thin weeks and missed goals
-    tmp/sowing tasks tmp/farm.json       # the work, week by week
-    tmp/sowing space tmp/farm.json       # what holds each bed, and the trays in use
-    tmp/sowing plan tmp/farm.json        # all three
-    tmp/sowing record tmp/farm.json 2027-06-14 > tmp/june.json   # the farm as of that day, to replan
+## Planning a season
 
-Some lines from the example's boxes and tasks:
+Build the command in this folder with `stet build -o tmp/sowing`. Then have it print a farm file to start
+from. The example's crop figures are only illustrations, so replace them with your own.
 
-    Sep 16  6 crops        lettuce, tomato x2, carrot, kale, zucchini, pepper
-    Sep 23  4 crops  THIN  lettuce, carrot, kale, pepper
+    $ tmp/sowing example > tmp/farm.json
+
+`boxes` shows what each subscriber gets, week by week. It ends with the goals that the plan misses, and why.
+
+    $ tmp/sowing boxes tmp/farm.json | head -n 6
+    BOXES for 40 shares
+
+    Jun 3   5 crops  THIN  lettuce, kale, radish, spinach, scallion
+    Jun 10  5 crops  THIN  lettuce, kale, radish, spinach, scallion
+    Jun 17  5 crops  THIN  lettuce, kale, pea, radish, scallion
+    Jun 24  6 crops        lettuce, kale, pea, radish, beet, scallion
+    $ tmp/sowing boxes tmp/farm.json | tail -n 7
+    Thin weeks, with fewer than 6 crops: 4 of 22
 
     Goals that fall short:
     carrot  Jun 17 to Jun 24  no sowing date has it ready then
     bean    Aug 5 to Aug 26   too little bed space
+    bean    Sep 9             too little bed space
+    beet    Sep 16            too little bed space
+
+`tasks` lists the work for each week.
+
+    $ tmp/sowing tasks tmp/farm.json | head -n 8
+    TASKS
+
+    Week of 2027-03-08
+      Tue Mar 9   start       scallion #1 in 2 trays of 128, to go out on Apr 13
 
     Week of 2027-03-22
       Mon Mar 22  start       lettuce #1 in 1 tray of 128, to go out on Apr 19
+      Sat Mar 27  start       kale #1 in 2 trays of 72, to go out on Apr 24
 
-A file named `-` is standard input. It exits with 0 for a plan, even a thin one, with 1 for a mistake
-in the farm file, with 2 for a wrong command or date or a file that can't be read, and with 101 if the
-report can't be written, as on a full disk. It writes no files.
+`space` shows what holds each bed, and then how many trays are in use.
+
+    $ tmp/sowing space tmp/farm.json | head -n 6
+    BEDS
+
+    Bed      Where         Sowing       In the bed        Harvest window
+    North 1  feet 1-67     spinach #1   Apr 25 to Jun 10  Jun 3 to Jun 16
+    North 1  feet 1-67     carrot #3    Jun 24 to Sep 2   Aug 12 to Sep 8
+    North 1  feet 68-147   carrot #2    May 20 to Aug 5   Jul 15 to Aug 11
+
+`plan` prints all three reports. The command writes no files, and reads standard input if you give `-` as
+the file. It exits with 0 for a plan, even a thin one, and with 1 for a mistake in the farm file. It exits
+with 2 for a wrong command or date or a file that can't be read, and with 101 if the report can't be
+written, as on a full disk.
 
 ## The farm file
 
-It's JSON, like [examples/farm.json](examples/farm.json). Fields in *italics* may be left out.
+The farm file is JSON, like [examples/farm.json](examples/farm.json). Fields in *italics* may be left out.
 
 | Field | What it says |
 |-|-|
@@ -63,27 +93,38 @@ earlier. Any past crop has a task to clear it, if that's due from `today` to `la
 
 ## How it plans
 
-It takes the goals in order, and for each box that still needs the crop, sows on the latest day that
+The planner takes the goals in order, and for each box that still needs the crop, sows on the latest day that
 has room. If that leaves thin weeks, it plans again with variety first: one portion each of the
 crops that take least bed space, spread over all the weeks, and only then the rest of the goals. It
 keeps the plan whose thin boxes lack fewer crops in all.
 
 In its turn, a goal also gets whatever the crop's sowings can spare, and such a sowing stays in the bed
 longer if nothing needs its feet. If one sowing can give all of another's portions in that way, the
-other is dropped, and its feet and trays are offered to the goals from the top. It never moves or
+other is dropped, and its feet and trays are offered to the goals from the top. The planner never moves or
 enlarges a sowing, so a better plan may exist.
 
 ## Replanning in season
 
-`sowing record FARM DATE` prints the farm file with `today` set to DATE, and with a line in `sown` for
-each sowing that its plan starts before then:
+`record` prints the farm file as of a date. It sets `today` to that date, and adds a line to `sown` for each
+sowing that the plan starts before then. Save it under a new name.
 
-    {"crop": "kale", "planted": "2027-04-24", "cleared": "2027-06-24", "where": [{"bed": "South 4", "from_foot": 1, "to_foot": 50}]}
+    $ tmp/sowing record tmp/farm.json 2027-06-14 > tmp/june.json
+    $ grep -m 1 planted tmp/june.json
+        {"crop": "scallion", "planted": "2027-04-13", "cleared": "2027-06-24", "where": [{"bed": "North 2", "from_foot": 1, "to_foot": 40}], "portions": 80},
 
-Save that under a new name, correct it to what really happened, and plan from it. For a sowing that
-failed, set `cleared` to a day before `today`. For a poor one, lower its `portions`. Remove one that
-never reached the bed. An entry that breaks the rules on dates, feet, rests, yields or trays is a
-mistake, which names its crop and planting date.
+**Run `record` before you edit anything,** since it records the plan of the file as it stands. If you change
+the shares first, say, it records sowings that you were never told to make. **Use it to move `today` on, too.**
+Moving `today` by hand forgets what was sown meanwhile, so the new plan may sow over it.
+
+Then correct the new file to what really happened, and plan from it.
+- If a sowing failed, set its `cleared` to a day before `today`.
+- If you sowed again on a failed sowing's feet, replace the failed entry with the new one. Listing both is
+  refused if it breaks the family's rest.
+- If a sowing is poor, lower its `portions`.
+- If a sowing never reached the bed, remove its entry.
+
+An entry that breaks the rules on dates, feet, rests, yields or trays is refused, with a message that names
+its crop and planting date.
 
 Typical weather doesn't end a recorded sowing on a day that it has lived through: one before `today`, and
 no later than its `cleared`. Those days give their warmth as usual.
@@ -96,20 +137,21 @@ have filled is short because it's `too late to sow it`. What isn't yet sown is p
 can differ from the old plan even if nothing was corrected.
 
 **Sowings aren't pooled, so one more share can empty the boxes.** Every share gets the same box, and a sowing
-is picked only if it alone can give each share a whole portion. One that was sized for 40 shares gives nothing
-to 41, even if there's another like it. Lowering its `portions` below `shares` does the same. Where it's too
-late to sow more, `boxes` gives the most that one recorded sowing has ripe in the bed and not promised, for
-that week if it's picked weekly, and otherwise in all:
+is made or picked only if it alone can give each share a whole portion. One that was sized for 40 shares gives
+nothing to 41, even if there's another like it. Lowering its `portions` below `shares` does the same. Where it's
+too late to sow more, `boxes` gives the most that one recorded sowing has ripe in the bed and not promised, for
+that week if it's picked weekly, and otherwise in all.
 
-    pepper  Aug 12 to Sep 23  too late to sow it; a ripe sowing has only 40 portions left
+    $ sed 's/"shares": 40/"shares": 41/' tmp/june.json | tmp/sowing boxes - | grep ^pepper
+    pepper    Aug 12 to Sep 23  too late to sow it; a ripe sowing has only 40 portions left
 
 ## What's proved, and what's tested
 
 The proofs are about the plan, once the file is read and before anything is printed. They don't say that
 it's a good plan: one that sows nothing new would keep every rule for sowings and boxes below.
 
-Proved of every sowing, recorded or new (src/plan.stet and src/schedule.stet). These rules are written
-apart from the planner, in src/rules.stet and src/growth.stet, and call none of its code.
+These rules are proved of every sowing, whether it's recorded or new. They're written apart from the planner,
+in src/rules.stet and src/growth.stet, and call none of its code.
 - No foot of bed holds two sowings at once, or a sowing and a past crop. No sowing runs off its bed.
 - A family never returns to a foot before its rest ends, between two sowings, or between a sowing and a
   past crop in either order. Past crops aren't checked against one another, even those still to be planted.
@@ -127,7 +169,7 @@ apart from the planner, in src/rules.stet and src/growth.stet, and call none of 
   too, within that other's window and yield, and without taking feet or a rest that anything else needs.
   Dropping a needless sowing leaves every box as it was.
 
-Proved of every week's box (src/boxes.stet):
+These are proved of every week's box.
 - It holds just what the sowings put in it, and no more of a crop than the largest goal for that week.
 - Each crop in it has a sowing that's in the bed, and in its window, on that day. Those sowings have
   enough whole portions for every share.
@@ -135,38 +177,33 @@ Proved of every week's box (src/boxes.stet):
   that are ready in those weeks have.
 - It's marked thin exactly when it has fewer different crops than `variety`.
 
-Proved of the list of tasks (src/task_list.stet):
-- Every past crop that's due out from `today` to `last_box` has a task to clear it on that day. The task's
-  wording and the rest of the list are only tested.
+It's proved that every past crop that's due out from `today` to `last_box` has a task to clear it on that
+day. The task's wording and the rest of the list of tasks are only tested.
 
-Proved of a farm file that's accepted (src/farm_file.stet, src/sown_list.stet and src/schedule.stet):
+These are proved of every farm file that's accepted.
 - The plan uses the file's shares, variety, trays and `today`, and its figures for each crop and rest.
 - No bed, past crop or recorded sowing is lost. Each bed keeps its length, each past crop its family, dates
   and feet, and each recorded sowing its crop, dates, feet and portions.
 - Planning always ends, and never crashes unless memory runs out. That doesn't limit how long it takes.
 
-Only tested:
-- **The rest of reading the file.** That's decoding the JSON, the season's dates, each day's filled-in
-  temperatures, and the goals: that none is lost, and each has the crop, weeks, portions and rank that you
-  gave it. The rules above take all of these as they were read.
-- **Refusals.** That a sound file is accepted, and that one is refused if its names or families disagree,
-  or a past crop is planted after it's cleared.
-- **All that's printed.** That's the reports, the causes of missed goals, and the file that `record` prints,
-  including that it's accepted as a farm file. So is the promise that reading and printing never crash.
-- **How well goals are met.** It's proved that the planner goes on sowing a crop for a box until the goal is
-  met or it finds no room. It's only tested that it finds all the room and every spare portion, that every
-  goal gets its turn, and that a last goal takes nothing from those above it while no week is thin.
-- **Thrift and speed.** That boxes draw on recorded sowings first and in the right order, that a sowing
-  takes no more feet or trays than it needs, and how long a large farm takes.
+The rest is only tested.
+- **Reading the rest of the file is tested.** That covers decoding the JSON, the season's dates, each day's
+  filled-in temperatures, and the goals: that none is lost, and each has the crop, weeks, portions and rank
+  that you gave it. The rules above take all of these as they were read.
+- **Refusals are tested.** The tests check that a sound file is accepted, and that one is refused if its
+  names or families disagree, or a past crop is planted after it's cleared.
+- **All that's printed is tested.** That covers the reports, the causes of missed goals, and the file that
+  `record` prints, including that it's accepted as a farm file. So is the promise that reading and printing
+  never crash.
+- **How well goals are met is tested.** It's proved that the planner goes on sowing a crop for a box
+  until the goal is met or it finds no room. It's only tested that it finds all the room and every spare
+  portion, that every goal gets its turn, and that a last goal takes nothing from those above it while no
+  week is thin.
+- **Thrift and speed are tested.** The tests check that boxes draw on recorded sowings first and in the right
+  order, and that a sowing takes no more feet or trays than it needs. They also time some very large farms.
 
-test/audit.py checks the printed plans with none of the program's code, on 100 variations of the example
-and 200 farms with invented crops, climates and seasons. It follows the printed tasks foot by foot, checks
-each rule again, and compares every other report with what it found. Where a box falls short, it
-tries every planting day and every sowing, to confirm the cause, that no further sowing would fit,
-and that none has a portion to spare. It also plans each farm again one goal at a time, with no week
-thin, to see that no box loses a portion. test/audit_replans.py records 100 such farms twice each, fails
-and alters their sowings, gives them a day of harsh weather, and audits the new plans in the same way. It
-also mistypes entries, to see that just the unsound ones are refused. test/audit_dated.py gives past crops
-planting dates, and runs the first audit on 120 such farms and the second on 80. test/audit_rests.py audits
-200 crowded farms whose rests end or begin among the boxes. test/size.py runs very large farms, and
-test/goal_order.py times a goal for each crop and box in several orders, and checks that no plan has changed.
+Besides the small farms that are worked out by hand, the tests audit hundreds of random ones, both as first
+planned and after a season's mishaps. The audits share no code with the program. They follow each printed
+task list foot by foot, check every rule again, and search for room that the plan missed.
+
+To check the proofs, run `stet prove`. To run the tests and the audits, run `stet test --scripts`.
