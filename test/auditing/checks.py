@@ -37,14 +37,14 @@ def follow_tasks(farm, window, report):
     occupant, trays, started, sowings = {}, {}, {}, model.recorded_sowings(farm)
     picked = defaultdict(Counter)
     today = today_of(farm)
-    for label, sown in sowings.items():
-        if sown.planted >= today:
-            trays[label], started[label] = sown.trays, sown.started
-        elif sown.cleared >= today:
-            occupant.update(dict.fromkeys(sown.feet, label))
+    for label, sowing in sowings.items():
+        if sowing.planted >= today:
+            trays[label], started[label] = sowing.trays, sowing.started
+        elif sowing.cleared >= today:
+            occupant.update(dict.fromkeys(sowing.feet, label))
         else:
-            for foot in sown.feet:
-                ended_stays[foot].append(sown.stay())
+            for foot in sowing.feet:
+                ended_stays[foot].append(sowing.stay())
 
     for day, job, details in tasks_in(report):
         assert day >= today
@@ -86,12 +86,12 @@ def follow_tasks(farm, window, report):
             assert sowings[label].spare(day) >= 0
             picked[day][crop["name"]] += portions
         else:
-            sown = sowings[label]
-            assert day == max([*sown.picks, sown.cleared or date.min])
-            sown.cleared = day
+            sowing = sowings[label]
+            assert day == max([*sowing.picks, sowing.cleared or date.min])
+            sowing.cleared = day
             for foot in feet:
                 assert occupant.pop(foot) == label
-                ended_stays[foot].append(sown.stay())
+                ended_stays[foot].append(sowing.stay())
 
     assert not occupant and not trays
     return sowings, picked
@@ -99,23 +99,23 @@ def follow_tasks(farm, window, report):
 
 def check_sizes(sowings):
     """No new sowing takes a foot or a tray that it could do without."""
-    for sown in (sown for sown in sowings.values() if not sown.entry):
-        assert min(map(sown.spare, sown.picks)) < sown.crop["harvest"]["portions_per_foot"]
-        if seedlings := sown.crop.get("seedlings"):
-            cells = len(sown.feet) * seedlings["cells_per_foot"]
-            assert (sown.trays - 1) * seedlings["cells_per_tray"] < cells
+    for sowing in (sowing for sowing in sowings.values() if not sowing.entry):
+        assert min(map(sowing.spare, sowing.picks)) < sowing.crop["harvest"]["portions_per_foot"]
+        if seedlings := sowing.crop.get("seedlings"):
+            cells = len(sowing.feet) * seedlings["cells_per_foot"]
+            assert (sowing.trays - 1) * seedlings["cells_per_tray"] < cells
 
 
 def check_history(farm, sowings):
     """Each sowing keeps off the past crops' days and rests. Returns how many go ahead of one."""
     history, ahead = model.past_stays(farm), set()
-    for label, sown in sowings.items():
-        for past in {stay for foot in sown.feet for stay in history[foot]}:
-            if sown.planted < past.planted:
-                check_rest(farm, sown.stay(), past)
+    for label, sowing in sowings.items():
+        for past in {stay for foot in sowing.feet for stay in history[foot]}:
+            if sowing.planted < past.planted:
+                check_rest(farm, sowing.stay(), past)
                 ahead.add(label)
             else:
-                check_rest(farm, past, sown.stay())
+                check_rest(farm, past, sowing.stay())
     return Counter(ahead=len(ahead))
 
 
@@ -141,19 +141,19 @@ def check_beds(farm, window, sowings, report):
     _, *rows = table_after("BEDS\n\n", report)
     names = [bed["name"] for bed in farm["beds"]]
     assert [name for name, _ in groupby(row[0] for row in rows)] == names
-    used = {bed for sown in sowings.values() for bed, _ in sown.feet}
+    used = {bed for sowing in sowings.values() for bed, _ in sowing.feet}
     unused = [[name, "(none)"] for name in names if name not in used]
     assert [row for row in rows if row[0] not in used] == unused
 
     listed = defaultdict(list)
     for bed, where, label, in_bed, harvest in (row for row in rows if row[0] in used):
-        sown = sowings[label]
-        ripe = sown.ripe_days(window)
-        assert in_bed == f"{short(farm, sown.planted)} to {short(farm, sown.cleared)}"
+        sowing = sowings[label]
+        ripe = sowing.ripe_days(window)
+        assert in_bed == f"{short(farm, sowing.planted)} to {short(farm, sowing.cleared)}"
         assert harvest == (f"{short(farm, ripe[0])} to {short(farm, ripe[-1])}" if ripe else "none")
         listed[label] += feet_in(f"{bed} {where}")
-    for label, sown in sowings.items():
-        assert sorted(listed[label]) == sorted(sown.feet)
+    for label, sowing in sowings.items():
+        assert sorted(listed[label]) == sorted(sowing.feet)
 
 
 def check_greenhouse(farm, sowings, report):
@@ -189,20 +189,20 @@ def check_boxes(farm, picked, report):
 
 def check_nothing_to_pick(farm, window, sowings, name, box):
     """No sowing of the crop has a portion to spare for each share in this box."""
-    for label, sown in sowings.items():
-        if sown.crop["name"] == name and box in sown.ripe_days(window):
-            has_more = sown.spare(box) >= farm["shares"] and model.could_stay(farm, sowings, sown, box)
+    for label, sowing in sowings.items():
+        if sowing.crop["name"] == name and box in sowing.ripe_days(window):
+            has_more = sowing.spare(box) >= farm["shares"] and model.could_stay(farm, sowings, sowing, box)
             assert not has_more, f"{label} could be picked on {box}"
 
 
 def check_all_needed(farm, window, sowings):
     """No new sowing's pickings could all come from one other sowing of its crop."""
-    for label, sown in sowings.items():
-        others = {name: other for name, other in sowings.items() if other is not sown}
+    for label, sowing in sowings.items():
+        others = {name: other for name, other in sowings.items() if other is not sowing}
         for name, other in others.items():
             ripe = other.ripe_days(window)
-            if not sown.entry and other.crop is sown.crop and all(day in ripe for day in sown.picks):
-                both = replace(other, picks=other.picks + sown.picks)
+            if not sowing.entry and other.crop is sowing.crop and all(day in ripe for day in sowing.picks):
+                both = replace(other, picks=other.picks + sowing.picks)
                 has_enough = min(map(both.spare, both.picks)) >= 0
                 can_stay = model.could_stay(farm, others, other, max(both.picks))
                 assert not (has_enough and can_stay), f"{name} could stand in for {label}"
@@ -222,7 +222,7 @@ def check_goals(farm, window, sowings, picked, report):
     crops = {crop["name"]: crop for crop in farm["crops"]}
     ground, trays = model.feet_by_stays(farm, sowings), model.trays_by_day(farm, sowings)
     wanted, rows, counts = model.wanted_portions(farm), [], Counter()
-    assert all(sown.crop["name"] in wanted or (sown.entry and not sown.picks) for sown in sowings.values())
+    assert all(sowing.crop["name"] in wanted or (sowing.entry and not sowing.picks) for sowing in sowings.values())
     for name, portions in wanted.items():
         causes = {}
         for day in box_days(farm):

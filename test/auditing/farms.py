@@ -116,19 +116,19 @@ def invented_farm(rng):
 def upset(source, rng):
     """Some sowings fail, suffer or were never made, and the shares and goals change."""
     farm = json.loads(source)
-    for sown in model.recorded_sowings(json.loads(source, parse_float=Fraction)).values():
-        entry = farm["sown"][farm["sown"].index(sown.entry)]
+    for sowing in model.recorded_sowings(json.loads(source, parse_float=Fraction)).values():
+        entry = farm["sown"][farm["sown"].index(sowing.entry)]
         place = entry["where"][0]
-        if sown.planted < today_of(farm) and place["from_foot"] < place["to_foot"] and rng.random() < 0.5:
+        if sowing.planted < today_of(farm) and place["from_foot"] < place["to_foot"] and rng.random() < 0.5:
             # It's listed as two, so that its boxes have a choice.
             middle = (place["from_foot"] + place["to_foot"]) // 2
             entry.pop("portions", None)
             farm["sown"].append({**entry, "where": [{**place, "from_foot": middle + 1}]})
             place["to_foot"] = middle
         elif rng.random() < 0.3:
-            entry["portions"] = rng.randint(0, model.portions_left(sown))
+            entry["portions"] = rng.randint(0, model.portions_left(sowing))
         if rng.random() < 0.3:
-            entry["cleared"] = f"{rng.choice(days(sown.planted, sown.cleared))}"
+            entry["cleared"] = f"{rng.choice(days(sowing.planted, sowing.cleared))}"
 
     def some(items):
         return rng.sample(items, len(items) - rng.randint(0, len(items) // 3))

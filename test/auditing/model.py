@@ -56,9 +56,9 @@ class Sowing:
         return (self.entry or {}).get("portions", len(self.feet) * harvest["portions_per_foot"]) - taken
 
 
-def portions_left(sown):
-    whole = floor(len(sown.feet) * sown.crop["harvest"]["portions_per_foot"])
-    return (sown.entry or {}).get("portions", whole)
+def portions_left(sowing):
+    whole = floor(len(sowing.feet) * sowing.crop["harvest"]["portions_per_foot"])
+    return (sowing.entry or {}).get("portions", whole)
 
 
 def days(first, last):
@@ -178,16 +178,16 @@ def recorded_sowings(farm):
             other["crop"] == entry["crop"] and (other["planted"], n) <= (entry["planted"], at)
             for n, other in enumerate(entries)
         )
-        sown = Sowing(crop, started, trays, planted, feet, iso(entry["cleared"]), entry=entry)
-        sown.lived_to = min(sown.cleared, today_of(farm) - timedelta(1))
-        sowings[f"{crop['name']} #{number}"] = sown
+        sowing = Sowing(crop, started, trays, planted, feet, iso(entry["cleared"]), entry=entry)
+        sowing.lived_to = min(sowing.cleared, today_of(farm) - timedelta(1))
+        sowings[f"{crop['name']} #{number}"] = sowing
     return sowings
 
 
 def trays_by_day(farm, sowings):
     in_use = Counter()
-    for sown in sowings.values():
-        in_use.update({day: sown.trays for day in days(max(sown.started, today_of(farm)), sown.planted)})
+    for sowing in sowings.values():
+        in_use.update({day: sowing.trays for day in days(max(sowing.started, today_of(farm)), sowing.planted)})
     return in_use
 
 
@@ -196,20 +196,20 @@ def is_sound(farm):
     history = past_stays(farm)
     sowings = recorded_sowings(farm)
 
-    def is_apart(sown, stay):
-        rest = farm["rest_years"][stay.family] if stay.family == sown.crop["family"] else 0
-        return max(sown.planted - stay.cleared, stay.planted - sown.cleared).days - 1 >= 365.25 * rest
+    def is_apart(sowing, stay):
+        rest = farm["rest_years"][stay.family] if stay.family == sowing.crop["family"] else 0
+        return max(sowing.planted - stay.cleared, stay.planted - sowing.cleared).days - 1 >= 365.25 * rest
 
     return (
         all(
-            iso(farm["season"]["start"]) <= sown.started < today_of(farm)
-            and field_opens(farm) <= sown.planted <= sown.cleared <= iso(farm["season"]["last_box"])
-            and all(place["from_foot"] <= place["to_foot"] for place in sown.entry["where"])
-            and len(set(sown.feet)) == len(sown.feet)
-            and all(foot in history for foot in sown.feet)
-            and all(is_apart(sown, past) for foot in sown.feet for past in history[foot])
-            and portions_left(sown) <= len(sown.feet) * sown.crop["harvest"]["portions_per_foot"]
-            for sown in sowings.values()
+            iso(farm["season"]["start"]) <= sowing.started < today_of(farm)
+            and field_opens(farm) <= sowing.planted <= sowing.cleared <= iso(farm["season"]["last_box"])
+            and all(place["from_foot"] <= place["to_foot"] for place in sowing.entry["where"])
+            and len(set(sowing.feet)) == len(sowing.feet)
+            and all(foot in history for foot in sowing.feet)
+            and all(is_apart(sowing, past) for foot in sowing.feet for past in history[foot])
+            and portions_left(sowing) <= len(sowing.feet) * sowing.crop["harvest"]["portions_per_foot"]
+            for sowing in sowings.values()
         )
         and all(
             set(a.feet).isdisjoint(b.feet) or is_apart(a, b.stay()) for a, b in combinations(sowings.values(), 2)
@@ -221,9 +221,9 @@ def is_sound(farm):
 def feet_by_stays(farm, sowings):
     """Counts the feet that hold each series of stays."""
     stays = past_stays(farm)
-    for sown in sowings.values():
-        for foot in sown.feet:
-            stays[foot].append(sown.stay())
+    for sowing in sowings.values():
+        for foot in sowing.feet:
+            stays[foot].append(sowing.stay())
     return Counter(map(tuple, stays.values()))
 
 
@@ -280,21 +280,21 @@ def cause_of(farm, window, ground, trays, crop, box):
     return NO_TRAYS
 
 
-def could_stay(farm, sowings, sown, day):
+def could_stay(farm, sowings, sowing, day):
     """It isn't finished, and no later crop needs its feet or their rest if it stays until this day."""
-    feet, history = set(sown.feet), past_stays(farm)
+    feet, history = set(sowing.feet), past_stays(farm)
     others = {past for foot in feet for past in history[foot]}
     others |= {one.stay() for one in sowings.values() if not feet.isdisjoint(one.feet)}
-    return sown.cleared >= today_of(farm) and all(
+    return sowing.cleared >= today_of(farm) and all(
         (other.planted - day).days - 1 >= 365.25 * rest
         for other in others
-        if other.planted > sown.planted
-        for rest in [farm["rest_years"][other.family] if other.family == sown.crop["family"] else 0]
+        if other.planted > sowing.planted
+        for rest in [farm["rest_years"][other.family] if other.family == sowing.crop["family"] else 0]
     )
 
 
 def left_unpicked(window, sowings, name, box):
     """The most whole portions that stand ripe in one recorded sowing of the crop, and that no task picks."""
-    in_bed = [sown for sown in sowings.values() if sown.entry and sown.planted <= box <= sown.cleared]
-    ripe = [sown for sown in in_bed if sown.crop["name"] == name and box in sown.ripe_days(window)]
-    return max((floor(sown.spare(box)) for sown in ripe), default=0)
+    in_bed = [sowing for sowing in sowings.values() if sowing.entry and sowing.planted <= box <= sowing.cleared]
+    ripe = [sowing for sowing in in_bed if sowing.crop["name"] == name and box in sowing.ripe_days(window)]
+    return max((floor(sowing.spare(box)) for sowing in ripe), default=0)

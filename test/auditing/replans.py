@@ -30,13 +30,13 @@ def record(source, rng):
     assert list(map(json.loads, lines)) == after["sown"]
 
     recorded = model.recorded_sowings(after)
-    assert set(recorded) == {label for label, sown in sowings.items() if sown.started < today}
+    assert set(recorded) == {label for label, sowing in sowings.items() if sowing.started < today}
     for label, kept in recorded.items():
-        sown = sowings[label]
-        assert (kept.planted, kept.cleared, kept.feet) == (sown.planted, sown.cleared, sown.feet)
-        picked = sum(portions for day, portions in sown.picks.items() if day < today)
-        is_once = sown.crop["harvest"]["picked"] == "once"
-        assert model.portions_left(kept) == model.portions_left(sown) - (picked if is_once else 0)
+        sowing = sowings[label]
+        assert (kept.planted, kept.cleared, kept.feet) == (sowing.planted, sowing.cleared, sowing.feet)
+        picked = sum(portions for day, portions in sowing.picks.items() if day < today)
+        is_once = sowing.crop["harvest"]["picked"] == "once"
+        assert model.portions_left(kept) == model.portions_left(sowing) - (picked if is_once else 0)
     run("boxes", "-", source=printed)
     return printed
 
@@ -48,22 +48,22 @@ def check_drawing_order(source):
     """
     farm, window, sowings = planned(source)
     listed, seen = list(sowings.values()), Counter()
-    for at, sown in enumerate(listed):
-        if not sown.entry:
+    for at, sowing in enumerate(listed):
+        if not sowing.entry:
             continue
-        seen["stayed"] += sown.cleared > iso(sown.entry["cleared"])
-        seen["drawn"] += bool(sown.picks)
-        seen["outlived"] += any(day not in window(sown.crop["name"], sown.planted) for day in sown.picks)
-        for day in sown.ripe_days(window):
-            if day > iso(sown.entry["cleared"]) or sown.spare(day) < farm["shares"]:
+        seen["stayed"] += sowing.cleared > iso(sowing.entry["cleared"])
+        seen["drawn"] += bool(sowing.picks)
+        seen["outlived"] += any(day not in window(sowing.crop["name"], sowing.planted) for day in sowing.picks)
+        for day in sowing.ripe_days(window):
+            if day > iso(sowing.entry["cleared"]) or sowing.spare(day) < farm["shares"]:
                 continue
             for other_at, other in enumerate(listed):
-                if other is sown or other.crop is not sown.crop or day not in other.picks:
+                if other is sowing or other.crop is not sowing.crop or day not in other.picks:
                     continue
                 assert other.entry, f"a new sowing is picked on {day}"
                 due = iso(other.entry["cleared"])
                 assert not due < day == other.cleared, f"a sowing stays for {day}"
-                assert (due, other_at) < (sown.cleared, at), f"a later sowing is picked on {day}"
+                assert (due, other_at) < (sowing.cleared, at), f"a later sowing is picked on {day}"
                 seen["passed over"] += 1
     return seen
 
